@@ -29,7 +29,11 @@ pub fn Score.is_silent(self, bar: Int) -> Bool {
   0 <= bar < @bar_count() and bar % (clicked_bars + @silence) >= clicked_bars
 }
 
-// The first bar of a silence. The silences are numbered from 0.
+// Which silence a bar is in. They're numbered from 0.
+pub fn Score.silence_of(self, bar: Int) -> Int? {
+  if @is_silent(bar) { bar / (clicked_bars + @silence) } else { none }
+}
+
 pub fn Score.first_bar_of(self, silence: Int) -> Int {
   silence * (clicked_bars + @silence) + clicked_bars
 }
