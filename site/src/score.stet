@@ -29,6 +29,15 @@ pub fn Score.is_silent(self, bar: Int) -> Bool {
   0 <= bar < @bar_count() and bar % (clicked_bars + @silence) >= clicked_bars
 }
 
+pub fn Score.bars(self) -> List<Int> { List.filled_by(@bar_count(), bar => bar) }
+
+pub fn Score.silent_bars(self) -> List<Int> { @bars().filter(bar => @is_silent(bar)) }
+
+// The clicked bars, apart from those in which a player is finding the band again after a silence.
+pub fn Score.settled_bars(self) -> List<Int> {
+  @bars().filter(bar => not @is_silent(bar) and not @is_silent(bar - 1))
+}
+
 // Which silence a bar is in. They're numbered from 0.
 pub fn Score.silence_of(self, bar: Int) -> Int? {
   if @is_silent(bar) { bar / (clicked_bars + @silence) } else { none }
