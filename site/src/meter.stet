@@ -52,7 +52,10 @@ pub fn read_groups(text: Str) -> List<Int> {
 
 pub fn write_groups(groups: [Int]) -> Text { groups.map(group => "{group}").join("+") }
 
-// How many eighths into the bar a beat starts. Beats are numbered from 0.
+// The numbers of a bar's beats, which start from 0.
+pub fn Meter.beats(self) -> List<Int> { List.filled_by(@groups.size, beat => beat) }
+
+// How many eighths into the bar a beat starts.
 pub fn Meter.start_of(self, beat: Int) -> Int { @groups[..beat].sum() }
 
 // The beat that leads into this one. For the first, that's the last of the bar before.

@@ -1,0 +1,109 @@
+// Tells three faults apart by what they do to the lengths of a player's usual bar.
+//
+//   A misplaced beat takes from one length just what it gives to its neighbor.
+//   A squeezed long beat is too short for the player's own short beats, at any tempo.
+//   A rush shortens the short beats and the long ones alike.
+import ./faults { Fault }
+import ./meter { Meter, long, short }
+import ./score { Score }
+
+const least_tempo_change = 3  // This is in percent.
+
+pub fn shape_faults(meter: Meter, lengths: [Int], tolerance: Int) -> List<Fault> {
+  var faults = List<Fault>(), mended = lengths.list()
+
+  // Even a slight shift is undone first, since a long beat that starts late would look squeezed.
+  if misplaced_beat(meter, lengths) is some(beat) {
+    late_by = shift_of(meter, lengths, beat)
+    mended[meter.beat_before(beat)] -= late_by
+    mended[beat] += late_by
+    if late_by.abs() > tolerance { faults.push(:misplaced(beat, late_by)) }
+  }
+
+  short_length = max(mean_length(meter, mended, short), 1)
+  for beat, length in mended {
+    if meter.groups[beat] != long { continue }
+    excess = length - short_length * long / short
+    tenths = rounded(length * short * 10, short_length)
+    if excess < -tolerance { faults.push(:squeezed(beat, tenths)) }
+    if excess > tolerance { faults.push(:stretched(beat, tenths)) }
+  }
+
+  faults
+}
+
+// A change of tempo counts if it's large enough to carry the player off the band in one silence.
+pub fn tempo_fault(score: Score, lengths: [Int], tolerance: Int) -> Fault? {
+  is_in_proportion =
+    shape_faults(score.meter, lengths, tolerance).all(fault => fault is :misplaced(_, _))
+  change = if is_in_proportion {
+    tempo_change(score, lengths)
+  } else {
+    shared_change(score, lengths)
+  }
+
+  drift = (lengths.sum() - score.bar_length()).abs() * score.silence
+  if change.abs() < least_tempo_change or drift <= tolerance { return none }
+  if change > 0 { :rushed(change) } else { :dragged(-change) }
+}
+
+// By how many percent the whole bar was faster than the band's.
+pub fn tempo_change(score: Score, lengths: [Int]) -> Int {
+  percent_faster(lengths.sum(), score.bar_length())
+}
+
+pub fn mean_length(meter: Meter, lengths: [Int], group: Int) -> Int {
+  beats = meter.beats().filter(beat => meter.groups[beat] == group)
+  beats.sum(beat => lengths[beat]) / beats.size
+}
+
+// A clipped long beat shortens the bar too, so only what both kinds of beat share is a rush.
+fn shared_change(score: Score, lengths: [Int]) -> Int {
+  of_short = percent_faster(mean_length(score.meter, lengths, short), short * score.eighth)
+  of_long = percent_faster(mean_length(score.meter, lengths, long), long * score.eighth)
+  if of_short * of_long <= 0 { return 0 }
+  if of_short.abs() < of_long.abs() { of_short } else { of_long }
+}
+
+// The beat that's furthest out of place, if that explains the bar better than a wrong proportion of
+// long to short does. Each explanation is scored by the squares of what it leaves unexplained.
+fn misplaced_beat(meter: Meter, lengths: [Int]) -> Int? {
+  beats = meter.beats()
+  suspect = try beats.max_by(beat => shift_of(meter, lengths, beat).abs())
+  left_by_shift = beats.sum(beat => excess_of(meter, lengths, beat).pow(2))
+    - 2 * shift_of(meter, lengths, suspect).pow(2)
+  if left_by_shift < left_by_proportion(meter, lengths) { suspect } else { none }
+}
+
+// A wrong proportion explains long beats that are all too short or all too long, by any amounts. It
+// doesn't explain some of each, or short beats that differ.
+fn left_by_proportion(meter: Meter, lengths: [Int]) -> Int {
+  short_length = mean_length(meter, lengths, short)
+  var of_short = 0, too_short = 0, too_long = 0
+  for beat, group in meter.groups {
+    excess = lengths[beat] - short_length * group / short
+    if group == short {
+      of_short += excess.pow(2)
+    } else if excess < 0 {
+      too_short += excess.pow(2)
+    } else {
+      too_long += excess.pow(2)
+    }
+  }
+
+  of_short + min(too_short, too_long)
+}
+
+// How late a beat seems to start, going by its own length and that of the beat before.
+fn shift_of(meter: Meter, lengths: [Int], beat: Int) -> Int {
+  (excess_of(meter, lengths, meter.beat_before(beat)) - excess_of(meter, lengths, beat)) / 2
+}
+
+// How much longer a beat was than its share of the bar that was played.
+fn excess_of(meter: Meter, lengths: [Int], beat: Int) -> Int {
+  lengths[beat] - lengths.sum() * meter.groups[beat] / meter.eighths
+}
+
+fn percent_faster(played: Int, written: Int) -> Int { rounded(written * 100, played) - 100 }
+
+fn rounded(dividend: Int, divisor: Int) -> Int { (2 * dividend + divisor).floor_div(2 * divisor) }

@@ -1,0 +1,46 @@
+import ./players { score_of }
+
+fn faults_of(groups: [Int], lengths: [Int]) -> List<Fault> {
+  score = score_of(groups)
+  var faults = shape_faults(score.meter, lengths, 60)
+  if tempo_fault(score, lengths, 60) is some(fault) { faults.push(fault) }
+  faults
+}
+
+test "the same long beat of 500 ms is three different faults, by its neighbors" {
+  expect faults_of([2, 2, 3], [400, 400, 500]) == [:squeezed(2, 25)]
+  expect faults_of([2, 2, 3], [400, 500, 500]) == [:misplaced(2, 100)]
+  expect faults_of([2, 2, 3], [333, 333, 500]) == [:rushed(20)]
+}
+
+test "a bar that's evened out has a squeezed long beat, and no change of tempo" {
+  expect faults_of([2, 2, 3], [467, 467, 466]) == [:squeezed(2, 20)]
+  expect faults_of([2, 2, 3], [400, 400, 400]) == [:squeezed(2, 20)]
+}
+
+test "seven that's padded toward eight has a stretched long beat" {
+  expect faults_of([3, 2, 2], [760, 400, 400]) == [:stretched(0, 38)]
+}
+
+test "any beat can be misplaced, the downbeat too" {
+  expect faults_of([2, 2, 3], [310, 490, 600]) == [:misplaced(1, -90)]
+  expect faults_of([2, 2, 3], [500, 400, 500]) == [:misplaced(0, -100)]
+}
+
+test "a long beat that's only a little late isn't called squeezed" {
+  expect faults_of([2, 2, 3], [400, 450, 550]) == []
+}
+
+test "of two long beats, only the squeezed one is named" {
+  expect faults_of([3, 2, 2, 3], [600, 400, 400, 480]) == [:squeezed(3, 24)]
+}
+
+test "a rush can come with another fault" {
+  expect faults_of([2, 2, 3], [370, 370, 460]) == [:squeezed(2, 25), :rushed(8)]
+  expect faults_of([2, 2, 3], [380, 480, 470]) == [:misplaced(2, 100), :rushed(5)]
+}
+
+test "a tempo within two percent is held" {
+  expect faults_of([2, 2, 3], [392, 392, 588]) == []
+  expect faults_of([2, 2, 3], [412, 412, 618]) == [:dragged(3)]
+}
