@@ -61,8 +61,10 @@ pub fn mean_length(meter: Meter, lengths: [Int], group: Int) -> Int {
 fn shared_change(score: Score, lengths: [Int]) -> Int {
   of_short = percent_faster(mean_length(score.meter, lengths, short), short * score.eighth)
   of_long = percent_faster(mean_length(score.meter, lengths, long), long * score.eighth)
-  if of_short * of_long <= 0 { return 0 }
-  if of_short.abs() < of_long.abs() { of_short } else { of_long }
+  shared = if of_short.abs() < of_long.abs() { of_short } else { of_long }
+
+  // Single beats are measured less well than whole bars, so this takes twice the evidence.
+  if of_short * of_long > 0 and shared.abs() >= 2 * least_tempo_change { shared } else { 0 }
 }
 
 // The beat that's furthest out of place, if that explains the bar better than a wrong proportion of

@@ -53,7 +53,18 @@ fn is_stray(score: Score, tap: Int) -> Bool {
 fn has_drifted(score: Score, taps: [Int]) -> Bool { taps.count(tap => is_stray(score, tap)) >= 2 }
 
 fn pace_in(score: Score, silence: Int, taps: [Int]) -> Int {
-  if has_drifted(score, taps) { best_pace(score, silence, taps) } else { band_pace }
+  if not has_drifted(score, taps) or only_regroups(score, taps) { return band_pace }
+  best_pace(score, silence, taps)
+}
+
+// A player who hits every downbeat, and whose other taps all fall on eighths, has the band's pace.
+fn only_regroups(score: Score, taps: [Int]) -> Bool {
+  downbeats = taps.count(tap => is_near_multiple(tap, score.bar_length(), score.slack()))
+  downbeats >= score.silence and taps.all(tap => is_near_multiple(tap, score.eighth, score.slack()))
+}
+
+fn is_near_multiple(time: Int, unit: Int, slack: Int) -> Bool {
+  (time + slack).floor_mod(unit) <= 2 * slack
 }
 
 fn best_pace(score: Score, silence: Int, taps: [Int]) -> Int {
@@ -72,24 +83,31 @@ fn at_pace(score: Score, silence: Int, pace: Int, tap: Int) -> Int {
   start + (tap - start) * pace / band_pace
 }
 
-// A pace fits if it puts the taps near beats, one to a beat, and skips a beat just where there's a
-// gap that's too long for any beat. Without that last part, a wrong pace could hide a missed tap.
+// How badly a pace explains a silence's taps, in squared milliseconds. A player who regroups a bar
+// is far from its inner beats at any pace, so the downbeats count for more.
 fn misfit(score: Score, silence: Int, pace: Int, taps: [Int]) -> Int {
-  stumble = 2 * score.eighth.pow(2)
-  longest_beat = score.eighth * 36 / 10
   first_step = score.step(score.first_bar_of(silence), 0)
-  var total = 0, previous = Hit { at: score.time_of(first_step), step: first_step }
+  var previous = Hit { at: score.time_of(first_step), step: first_step }
+
+  // A pace that's a fifth off the band's is as unlikely as a downbeat that's an eighth off.
+  var total = (score.eighth * (pace - band_pace) * 5 / band_pace).pow(2)
   for tap in taps {
     at = at_pace(score, silence, pace, tap)
     hit = Hit { at, step: nearest_step(score, at) }
-    skips_a_beat = hit.step > previous.step + 1
-    follows_a_gap = hit.at - previous.at > longest_beat
-    total += hit.error(score).pow(2)
-    if hit.step == previous.step or skips_a_beat != follows_a_gap { total += stumble }
+    total += hit.error(score).pow(2) / (if score.beat_of(hit.step) == 0 { 1 } else { 3 })
+    if is_stumble(score, previous, hit) { total += 2 * score.eighth.pow(2) }
     previous = hit
   }
 
   total
+}
+
+// Taps should go one to a beat, and skip a beat just where there's a gap too long for any beat.
+// Without that last part, a wrong pace could win by hiding a missed tap.
+fn is_stumble(score: Score, previous: Hit, hit: Hit) -> Bool {
+  skips_a_beat = hit.step > previous.step + 1
+  follows_a_gap = hit.at - previous.at > score.eighth * 36 / 10
+  hit.step == previous.step or skips_a_beat != follows_a_gap
 }
 
 // Leave out any one tap, and every later tap is still matched to the same beat. The only exception

@@ -10,14 +10,19 @@ pub fn score_of(groups: [Int], silence: Silence = 2) -> Score {
 
 pub fn exact(groups: [Int]) -> List<Int> { groups.map(group => group * 100) }
 
-// One tap for each beat of a round. The lengths of his beats are in hundredths of an eighth. He
-// keeps his own time through a silence and the downbeat after it, and then rejoins the clicks.
+// The taps of a round, given the lengths of the player's beats in hundredths of an eighth. He keeps
+// his own time through a silence and the downbeat after it, and then rejoins the clicks. If he's so
+// far behind that he hears them come back, he gives up the beats that he hasn't played.
 pub fn play(score: Score, with_clicks: [Int], alone: [Int]) -> List<Int> {
   var taps = List<Int>(), time = 0
-  for bar in 0..score.bar_count() {
+  for bar in score.bars() {
     start = bar * score.meter.eighths * 100
-    taps.push(if score.is_silent(bar - 1) { time } else { start })
-    if not (score.is_silent(bar) and score.is_silent(bar - 1)) { time = start }
+    taps.push(time)
+    if not score.is_silent(bar) {
+      taps.retain(tap => tap <= start + 130)
+      time = start
+    }
+
     lengths = if score.is_silent(bar) { alone } else { with_clicks }
     for beat, length in lengths {
       if beat > 0 { taps.push(time) }
@@ -25,7 +30,7 @@ pub fn play(score: Score, with_clicks: [Int], alone: [Int]) -> List<Int> {
     }
   }
 
-  taps.map(tap => tap * score.eighth / 100).sorted()
+  taps.map(tap => tap * score.eighth / 100)
 }
 
 // A player who's right for as long as he has the clicks.

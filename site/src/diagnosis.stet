@@ -1,0 +1,100 @@
+// Turns a performance into a verdict. The silent bars and the clicked ones are judged apart, since
+// most players are only wrong once the clicks have gone.
+import ./bar_shape { shape_faults, tempo_fault }
+import ./faults { Fault }
+import ./performance { Performance }
+import ./regrouping { find_regrouping }
+import ./score { Score }
+
+pub type When = in_silence | with_clicks | throughout
+pub data Finding { fault: Fault, when: When }
+
+// A round that's judged and has no findings was clean.
+pub type Verdict = too_few_taps | judged(List<Finding>)
+
+pub fn diagnose(played: Performance) -> Verdict {
+  score = played.score
+  if sat_out(played, score.silent_bars()) or sat_out(played, score.bars()) { return :too_few_taps }
+
+  // Until he's playing the right groups, their lengths are beside the point.
+  if find_regrouping(played) is some(found) {
+    return :judged([Finding { fault: :regrouped(found.groups), when: when_of(score, found.bars) }])
+  }
+
+  if stumbles_often(played) or played.usual_bar(score.silent_bars()) is none { return unsteady() }
+  findings = merge(faults_alone(played), faults_with_clicks(played))
+  if findings.is_empty() and is_scattered(played) { unsteady() } else { :judged(findings) }
+}
+
+fn sat_out(played: Performance, bars: [Int]) -> Bool {
+  tapped = played.hits.count(hit => bars.has(played.score.bar_of(hit.step)))
+  tapped * 2 < bars.size * played.score.meter.groups.size
+}
+
+fn when_of(score: Score, bars: [Int]) -> When {
+  silent = bars.count(bar => score.is_silent(bar))
+  if silent == bars.size { :in_silence } else if silent == 0 { :with_clicks } else { :throughout }
+}
+
+fn unsteady() -> Verdict { :judged([Finding { fault: :unsteady, when: :throughout }]) }
+
+fn faults_alone(played: Performance) -> List<Fault> {
+  bars = played.score.silent_bars()
+  usual = played.usual_bar(bars) else return []
+  tolerance = tolerance_for(played, bars, usual)
+  var faults = shape_faults(played.score.meter, usual, tolerance)
+  if tempo_fault(played.score, usual, tolerance) is some(fault) { faults.push(fault) }
+  faults
+}
+
+fn faults_with_clicks(played: Performance) -> List<Fault> {
+  bars = played.score.settled_bars()
+  usual = played.usual_bar(bars) else return []
+  faults = shape_faults(played.score.meter, usual, tolerance_for(played, bars, usual))
+  if not faults.is_empty() { return faults }
+  late_by = played.usual_error(bars) else return []
+  if late_by.abs() > played.score.slack() { [:off_the_click(late_by)] } else { [] }
+}
+
+// A few wobbly bars can seem to have a habit by chance. So the more they differ from the usual bar,
+// and the fewer there are, the larger a fault must be before it's named.
+fn tolerance_for(played: Performance, bars: [Int], usual: [Int]) -> Int {
+  wobbles = played.score.meter.beats().flat_map(beat => {
+    played.lengths_of(beat, bars).map(length => (length - usual[beat]).abs())
+  })
+
+  mean_wobble = F64(wobbles.sum()) / F64(wobbles.size)
+  by_chance = 10.0 * mean_wobble / F64(bars.size).sqrt()
+  by_chance.to_int_clamped(played.score.slack(), played.score.eighth * 7 / 10)
+}
+
+fn stumbles_often(played: Performance) -> Bool {
+  (played.missed_count() + played.extra_count()) * 6 > played.score.step_count()
+}
+
+// Whether more than one beat in eight had a length that was well off.
+fn is_scattered(played: Performance) -> Bool {
+  score = played.score
+  [score.silent_bars(), score.settled_bars()].any(bars => {
+    errors = score.meter.beats().flat_map(beat => {
+      played.lengths_of(beat, bars).map(length => length - score.meter.groups[beat] * score.eighth)
+    })
+
+    errors.count(error => error.abs() > score.slack() * 3 / 2) * 8 > errors.size
+  })
+}
+
+fn merge(alone: [Fault], clicked: [Fault]) -> List<Finding> {
+  var findings = alone.map(fault => Finding {
+    fault,
+    when: if clicked.any(other => other.is_like(fault)) { :throughout } else { :in_silence },
+  })
+
+  for fault in clicked {
+    if not alone.any(other => other.is_like(fault)) {
+      findings.push(Finding { fault, when: :with_clicks })
+    }
+  }
+
+  findings
+}

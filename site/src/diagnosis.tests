@@ -1,0 +1,114 @@
+import ./players { exact, patterns, play, play_alone, play_well, score_of, without, wobble }
+
+fn verdict_on(score: Score, taps: [Int]) -> Verdict { diagnose(Performance(score, taps, 0)) }
+
+fn only(fault: Fault, when: When) -> Verdict { :judged([Finding { fault, when }]) }
+
+test "a good round is clean, whichever tap is missed" {
+  score = score_of(patterns[each(0..6)], silence: each(1, 3))
+  taps = wobble(play_well(score), 15, 3)
+  expect verdict_on(score, taps) == :judged([])
+  for missed in 0..taps.size {
+    expect verdict_on(score, without(taps, missed)) == :judged([])
+  }
+}
+
+test "a finding says whether the clicks made a difference" {
+  score = score_of([2, 2, 3])
+  (right, evened) = ([200, 200, 300], [220, 220, 260])
+  expect verdict_on(score, play(score, right, evened)) == only(:squeezed(2, 24), :in_silence)
+  expect verdict_on(score, play(score, evened, right)) == only(:squeezed(2, 24), :with_clicks)
+  expect verdict_on(score, play(score, evened, evened)) == only(:squeezed(2, 24), :throughout)
+}
+
+test "another grouping is named, even if it has fewer beats" {
+  score = score_of([2, 2, 2, 3], silence: each(1, 2, 3, 4))
+  others: List<List<Int>> = [[3, 2, 2, 2], [2, 3, 2, 2], [2, 2, 3, 2], [3, 3, 3]]
+  groups = others[each(0..4)]
+  taps = wobble(play_alone(score, exact(groups)), 20, 4)
+  expect verdict_on(score, taps) == only(:regrouped(groups), :in_silence)
+}
+
+test "a beat that's six tenths of an eighth late is misplaced, and not regrouped" {
+  score = score_of([2, 2, 3])
+  expect verdict_on(score, play_alone(score, [200, 260, 240]))
+    == only(:misplaced(2, 120), :in_silence)
+}
+
+test "a delay is a finding only if it wasn't measured" {
+  score = score_of([2, 2, 3])
+  late = play_well(score).map(tap => tap + 90)
+  expect diagnose(Performance(score, late, 90)) == :judged([])
+  expect diagnose(Performance(score, late, 0)) == only(:off_the_click(90), :with_clicks)
+}
+
+test "sitting out the silences, or hitting every eighth, doesn't pass" {
+  score = score_of([2, 2, 3], silence: each(1, 2, 3, 4))
+  expect verdict_on(score, []) == :too_few_taps
+  expect verdict_on(score, play_well(score).filter(tap => not score.is_silent(score.bar_at(tap))))
+    == :too_few_taps
+  expect verdict_on(score, List.filled_by(score.bar_count() * 7, eighth => eighth * 200))
+    == only(:unsteady, :throughout)
+}
+
+test "any taps at all get a verdict" (score: Score, gaps: List<u8>) {
+  var taps = List<Int>(), time = 0
+  for gap in gaps.repeat(8).first_items(120) {
+    time += Int(gap) * score.eighth / 50
+    taps.push(time)
+  }
+
+  _ = verdict_on(score, taps)
+}
+
+type Habit = steady | evens | clips | pads | comes_in_late | rushes | drags | rotates
+
+fn lengths_for(habit: Habit, groups: [Int]) -> List<Int> {
+  var lengths = exact(groups)
+  even = lengths.sum() / lengths.size
+  match habit {
+    :steady => {}
+    :evens => lengths = lengths.map(length => (length + 2 * even) / 3)
+    :clips => lengths = lengths.map(length => min(length, 220))
+    :pads => lengths = lengths.map(length => if length == 300 { 375 } else { length })
+    :comes_in_late => (lengths[0], lengths[1]) = (lengths[0] + 50, lengths[1] - 50)
+    :rushes => lengths = lengths.map(length => length * 92 / 100)
+    :drags => lengths = lengths.map(length => length * 108 / 100)
+    :rotates => lengths.rotate_right(1)
+  }
+
+  lengths
+}
+
+fn is_named(habit: Habit, verdict: Verdict) -> Bool {
+  :judged(findings) = verdict else return false
+  if findings.is_empty() { return habit == :steady }
+  findings.all(finding => match finding.fault {
+    :squeezed(_, _) => habit is :evens | :clips
+    :stretched(_, _) => habit == :pads
+    :misplaced(beat, _) => habit == :comes_in_late and beat == 1
+    :rushed(_) => habit == :rushes
+    :dragged(_) => habit == :drags
+    :regrouped(_) => habit == :rotates
+    :off_the_click(_) | :unsteady => false
+  })
+}
+
+test "each habit is named for what it is, through a wobbly hand" {
+  groups = patterns[each(1..6)]
+  score = score_of(groups, silence: each(2, 3))
+  for habit in Habit.all {
+    taps = wobble(play_alone(score, lengths_for(habit, groups)), 20, Int(habit))
+    expect is_named(habit, verdict_on(score, taps))
+  }
+}
+
+test "in a bar of two beats, a late long beat is the same thing as a squeezed one" {
+  score = score_of([2, 3])
+  expect verdict_on(score, play_alone(score, [250, 250])) == only(:squeezed(1, 20), :in_silence)
+}
+
+test "a player who never finishes the silent bar before the clicks return is unsteady" {
+  score = score_of([3, 3, 2], silence: 1)
+  expect verdict_on(score, play_alone(score, [375, 375, 200])) == only(:unsteady, :throughout)
+}
