@@ -1,0 +1,43 @@
+// The band's set list, and how far the player has come with each dance.
+import json { Json }
+import ./coach { Plan }
+import ./meter { Meter }
+import ./score { Score }
+
+pub const slowest_tempo = 100
+pub const fastest_tempo = 600
+
+pub type Tempo = Int where slowest_tempo <= it <= fastest_tempo  // This is in eighths a minute.
+
+pub data Pattern is Json { name: Text, meter: Meter, tempo: Tempo }
+pub data Dance is Json { key id: Int, pattern: Pattern, plan: Plan = Plan {} }
+pub data SetList is Json { dances: List<Dance> = [], next_id: Int = 1 }
+
+// The tempo of the next round, which may be below the band's.
+pub fn Dance.tempo(self) -> Int { @pattern.tempo * @plan.speed / 100 }
+
+pub fn Dance.score(self) -> Score {
+  eighth = (60_000 + @tempo() / 2) / @tempo()
+  Score { meter: @pattern.meter, eighth, silence: @plan.silence }
+}
+
+pub fn SetList.add(edit self, take pattern: Pattern) -> Int {
+  @dances.push(Dance { id: @next_id, pattern })
+  @next_id += 1
+  @next_id - 1
+}
+
+pub fn starter_set() -> SetList {
+  var set_list = SetList {}
+  _ = set_list.add(traditional("Račenica", [2, 2, 3], 300))
+  _ = set_list.add(traditional("Lesno", [3, 2, 2], 200))
+  _ = set_list.add(traditional("Čoček", [2, 2, 2, 3], 320))
+  _ = set_list.add(traditional("Pajduška", [2, 3], 300))
+  _ = set_list.add(traditional("Kopanica", [2, 2, 3, 2, 2], 375))
+  set_list
+}
+
+fn traditional(name: Str, groups: [Int], tempo: Tempo) -> Pattern {
+  meter = Meter(groups.sum(), groups) catch _ { panic("a traditional dance has a valid meter") }
+  Pattern { name, meter, tempo }
+}

@@ -1,0 +1,14 @@
+svg { display: block; width: 100%; }
+text { text-anchor: middle; }
+
+.hoop { fill: #1b100d; stroke: #6b4226; stroke-width: 12; }
+.lacing { fill: none; stroke: #d9bf94; stroke-width: 12; stroke-dasharray: 3 39.41; }
+.head { fill: var(--skin); stroke: #c9ab7c; stroke-width: 3; }
+.title { fill: var(--ink); font: 700 38px var(--font-heading); }
+
+.beat path { fill: none; stroke: var(--short-beat); stroke-width: 30; stroke-linecap: round; }
+.beat.long path { stroke: var(--long-beat); }
+.beat text { fill: var(--skin); font-size: 13px; font-weight: 700; }
+.onset { fill: var(--ink); }
+.stud { fill: var(--ink); opacity: 0.3; }
+.subdivided .stud { fill: white; stroke: var(--ink); stroke-width: 2; opacity: 1; }

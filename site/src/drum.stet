@@ -1,0 +1,44 @@
+// The drum shows a bar as a ring, with an arc for each beat and a stud for each eighth.
+import math { tau }
+import ./meter { Meter, long, write_groups }
+
+const ring_radius = 132.0
+
+pub view Drum(meter: Meter, subdivided: [Int]) {
+  <svg viewBox="-170 -170 340 340" aria-hidden="true">
+    <circle class="hoop" r="162"/>
+    <circle class="lacing" r="162"/>
+    <circle class="head" r="108"/>
+    for beat in meter.beats() {
+      <BeatArc meter={meter} beat={beat} is_subdivided={subdivided.has(beat)}/>
+    }
+    <text class="title" y="8">{write_groups(meter.groups)}</text>
+  </svg>
+}
+
+view BeatArc(meter: Meter, beat: Int, is_subdivided: Bool) {
+  group = meter.groups.get(beat) else return
+  eighth = 1.0 / F64(meter.eighths)
+  start = F64(meter.start_of(beat)) * eighth
+
+  // The arc stops short to leave room for its round end and the next one's.
+  (from_x, from_y) = on_ring(start)
+  (to_x, to_y) = on_ring(start + F64(group) * eighth - 0.043)
+  is_over_half = if F64(group) * eighth > 0.543 { 1 } else { 0 }
+
+  <g class="beat" class.long={group == long} class.subdivided={is_subdivided}>
+    <path d="M {from_x} {from_y} A {ring_radius} {ring_radius} 0 {is_over_half} 1 {to_x} {to_y}"/>
+    <circle class="onset" cx={from_x} cy={from_y} r="11"/>
+    <text x={from_x} y={from_y + 4.5}>"{beat + 1}"</text>
+    for part in 1..group {
+      (x, y) = on_ring(start + F64(part) * eighth)
+      <circle class="stud" cx={x} cy={y} r="5"/>
+    }
+  </g>
+}
+
+// The point that's this fraction of a turn clockwise from the top, to a tenth of a unit.
+fn on_ring(turn: F64) -> (F64, F64) {
+  (x, y) = ((turn * tau).sin() * ring_radius, -(turn * tau).cos() * ring_radius)
+  ((x * 10.0).round() / 10.0, (y * 10.0).round() / 10.0)
+}
