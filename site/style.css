@@ -15,7 +15,9 @@
   --late: light-dark(#c2341d, #ff8a70);
 }
 
-body { background: light-dark(#faf4e8, #161110); }
+html, body { background: light-dark(#faf4e8, #161110); }
+h2 { font-family: var(--font-heading); font-size: 1.4rem; font-weight: 700; }
+h1, h2, h3, p, figure { margin: 0; }
 
 .page::before {
   content: "";

@@ -1,12 +1,16 @@
 import site
+import ./controls
 import ./library
 import ./set_list { SetList }
+import ./speaker { Speaker, WebAudio }
 import ./stage { Stage }
+
+with Speaker = WebAudio {}
 
 const config = site.Config { base: "./" }
 
 view Page() {
-  <div class="page">
+  <div class="page" on.keydown={controls.press_on_page(event)}>
     <header class="masthead">
       <h1>"Uneven"</h1>
       <p>"Hold a dance's short and long beats after the clicks drop out."</p>

@@ -4,7 +4,11 @@ text { text-anchor: middle; }
 .hoop { fill: #1b100d; stroke: #6b4226; stroke-width: 12; }
 .lacing { fill: none; stroke: #d9bf94; stroke-width: 12; stroke-dasharray: 3 39.41; }
 .head { fill: var(--skin); stroke: #c9ab7c; stroke-width: 3; }
-.title { fill: var(--ink); font: 700 38px var(--font-heading); }
+.title { fill: var(--ink); font-family: var(--font-heading); font-weight: 700; }
+.caption { fill: #6b4c36; font-size: 13px; }
+
+.ring { opacity: var(--ring-opacity, 1); }
+.moving .beat:not(.sounding) { opacity: 0.4; transition: opacity 0.15s; }
 
 .beat path { fill: none; stroke: var(--short-beat); stroke-width: 30; stroke-linecap: round; }
 .beat.long path { stroke: var(--long-beat); }

@@ -4,19 +4,30 @@ import ./meter { Meter, long, write_groups }
 
 const ring_radius = 132.0
 
-pub view Drum(meter: Meter, subdivided: [Int]) {
+// `position` is how many eighths into the bar the music is, if that's to be shown.
+pub view Drum(meter: Meter, subdivided: [Int], position: Int?, title: Str, caption: Str) {
   <svg viewBox="-170 -170 340 340" aria-hidden="true">
     <circle class="hoop" r="162"/>
     <circle class="lacing" r="162"/>
     <circle class="head" r="108"/>
-    for beat in meter.beats() {
-      <BeatArc meter={meter} beat={beat} is_subdivided={subdivided.has(beat)}/>
-    }
-    <text class="title" y="8">{write_groups(meter.groups)}</text>
+    <g class="ring" class.moving={position is not none}>
+      for beat in meter.beats() {
+        <BeatArc
+          meter={meter}
+          beat={beat}
+          is_subdivided={subdivided.has(beat)}
+          is_sounding={
+            position is some(eighth) and meter.start_of(beat) <= eighth < meter.start_of(beat + 1)
+          }
+        />
+      }
+    </g>
+    <text class="title" y="6" font-size={min(40, 330 / max(title.size, 1))}>{title}</text>
+    <text class="caption" y="34">{caption}</text>
   </svg>
 }
 
-view BeatArc(meter: Meter, beat: Int, is_subdivided: Bool) {
+view BeatArc(meter: Meter, beat: Int, is_subdivided: Bool, is_sounding: Bool) {
   group = meter.groups.get(beat) else return
   eighth = 1.0 / F64(meter.eighths)
   start = F64(meter.start_of(beat)) * eighth
@@ -26,7 +37,12 @@ view BeatArc(meter: Meter, beat: Int, is_subdivided: Bool) {
   (to_x, to_y) = on_ring(start + F64(group) * eighth - 0.043)
   is_over_half = if F64(group) * eighth > 0.543 { 1 } else { 0 }
 
-  <g class="beat" class.long={group == long} class.subdivided={is_subdivided}>
+  <g
+    class="beat"
+    class.long={group == long}
+    class.subdivided={is_subdivided}
+    class.sounding={is_sounding}
+  >
     <path d="M {from_x} {from_y} A {ring_radius} {ring_radius} 0 {is_over_half} 1 {to_x} {to_y}"/>
     <circle class="onset" cx={from_x} cy={from_y} r="11"/>
     <text x={from_x} y={from_y + 4.5}>"{beat + 1}"</text>

@@ -76,7 +76,14 @@ pub fn Score.clicks(self, subdivided: [Int]) -> List<Click> {
   clicks
 }
 
-pub fn Score.clicks_of(self, step: Int, is_subdivided: Bool) -> List<Click> {
+// To hear how a dance goes, a round is played up to its first silence.
+pub fn Score.sample_end(self) -> Int { clicked_bars * @bar_length() }
+
+pub fn Score.sample_clicks(self) -> List<Click> {
+  @clicks([]).filter(click => click.at < @sample_end())
+}
+
+fn Score.clicks_of(self, step: Int, is_subdivided: Bool) -> List<Click> {
   beat = @beat_of(step)
   List.filled_by(if is_subdivided { @meter.groups[beat] } else { 1 }, part => Click {
     at: @time_of(step) + part * @eighth,

@@ -2,6 +2,7 @@
 import ./dances { Dance }
 import ./library
 import ./meter { long, write_groups }
+import ./practice
 
 pub view SetList() {
   <section id="set-list" class="stack" aria-label="Set list">
@@ -17,7 +18,7 @@ view DanceButton(dance: Dance) {
     class="plain dance"
     aria-label="Practice {pattern.name}"
     aria-pressed={library.chosen?.id == dance.id}
-    on.click={library.choose(dance.id)}
+    on.click={choose(dance.id)}
   >
     <strong>{pattern.name}</strong>
     <small>"{pattern.meter.eighths}/8 · {write_groups(pattern.meter.groups)}"</small>
@@ -25,4 +26,10 @@ view DanceButton(dance: Dance) {
       for beat, group in pattern.meter.groups key beat { <span class.long={group == long}></span> }
     </span>
   </button>
+}
+
+fn choose(id: Int) {
+  practice.stop()
+  library.choose(id)
+  Window.scroll_into_view("stage")
 }

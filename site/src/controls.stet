@@ -1,0 +1,46 @@
+// What the buttons and the keys do.
+import widgets/shortcuts { Command }
+import ./library
+import ./practice
+import ./transport
+
+pub type Control = start | listen | stop
+
+const commands: List<Command<Control>> = [
+  Command { id: Control.start, label: "Start", keys: "s" },
+  Command { id: Control.listen, label: "Listen", keys: "l" },
+  Command { id: Control.stop, label: "Stop", keys: "escape" },
+]
+
+var listener = shortcuts.Listener()
+
+// The drum ripples each time this changes.
+pub var strokes = 0
+
+pub fn run(control: Control) {
+  if control == :stop { return practice.stop() }
+  if practice.is_busy { return }
+  dance = library.chosen else return
+  if control == :listen { practice.listen(dance) } else { practice.start_warm_up() }
+
+  // With the focus on the drum, a tap that comes after the end can't press a button.
+  Window.focus("drum")
+}
+
+pub fn strike(time_stamp: F64) {
+  @strokes += 1
+  transport.tap(time_stamp)
+}
+
+pub fn press_on_page(event: KeyEvent) {
+  if practice.is_busy { press_on_drum(event) }
+  if @listener.press(event, commands) is some(control) { run(control) }
+}
+
+pub fn press_on_drum(event: KeyEvent) {
+  is_stick = event.code is "Space" | "KeyF" | "KeyJ" and not (event.ctrl or event.meta or event.alt)
+  if not is_stick { return }
+  event.prevent_default()
+  event.stop_propagation()
+  if not event.repeat { strike(event.time_stamp) }
+}
