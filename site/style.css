@@ -39,6 +39,16 @@ main {
   padding-bottom: 3rem;
 }
 
+.panel {
+  display: grid;
+  grid-template-columns: minmax(0, 1fr);
+  gap: 0.6rem;
+  padding: 1rem 1.25rem;
+  border: 1px solid var(--border);
+  border-radius: 1rem;
+  background: var(--card);
+}
+
 @media (max-width: 72rem) {
   main { grid-template-columns: 23rem minmax(0, 1fr); }
   #set-list { order: 1; }

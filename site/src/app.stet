@@ -1,6 +1,7 @@
 import site
 import ./controls
 import ./library
+import ./report { Report }
 import ./set_list { SetList }
 import ./speaker { Speaker, WebAudio }
 import ./stage { Stage }
@@ -17,7 +18,10 @@ view Page() {
     </header>
     <main>
       <SetList/>
-      if library.chosen is some(dance) { <Stage dance={dance}/> }
+      if library.chosen is some(dance) {
+        <Stage dance={dance}/>
+        <Report dance={dance}/>
+      }
     </main>
   </div>
 }

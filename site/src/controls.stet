@@ -4,7 +4,7 @@ import ./library
 import ./practice
 import ./transport
 
-pub type Control = start | listen | stop
+pub type Control = start | warm_up | listen | stop
 
 const commands: List<Command<Control>> = [
   Command { id: Control.start, label: "Start", keys: "s" },
@@ -18,10 +18,15 @@ var listener = shortcuts.Listener()
 pub var strokes = 0
 
 pub fn run(control: Control) {
-  if control == :stop { return practice.stop() }
-  if practice.is_busy { return }
+  // Stop is the only control that works while something is playing, and works only then.
+  if practice.is_busy != (control == :stop) { return }
   dance = library.chosen else return
-  if control == :listen { practice.listen(dance) } else { practice.start_warm_up() }
+  match control {
+    :start => practice.start(dance)
+    :warm_up => practice.start_warm_up()
+    :listen => practice.listen(dance)
+    :stop => practice.stop()
+  }
 
   // With the focus on the drum, a tap that comes after the end can't press a button.
   Window.focus("drum")

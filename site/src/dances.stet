@@ -21,10 +21,24 @@ pub fn Dance.score(self) -> Score {
   Score { meter: @pattern.meter, eighth, silence: @plan.silence }
 }
 
+// Whether this is the same dance with the same music, whatever it's called by now.
+pub fn Dance.is_same_as(self, other: Dance) -> Bool {
+  @id == other.id
+    and @pattern.meter == other.pattern.meter
+    and @pattern.tempo == other.pattern.tempo
+}
+
 pub fn SetList.add(edit self, take pattern: Pattern) -> Int {
   @dances.push(Dance { id: @next_id, pattern })
   @next_id += 1
   @next_id - 1
+}
+
+// Another tab may have changed or removed the dance during the round, and then it's left alone.
+pub fn SetList.record(edit self, played: Dance, take next: Plan) {
+  if edit @dances.first_where(dance => dance.is_same_as(played)) is some(dance) {
+    dance.plan = next
+  }
 }
 
 pub fn starter_set() -> SetList {

@@ -1,6 +1,6 @@
 // Helpers with which the page tests hear the clicks and tap along.
-import test_tabs { BrowserTab, css, wait }
-import ./score { Click }
+import test_tabs { BrowserTab, css, open_tab, wait }
+import ./score { Click, Score }
 import ./speaker { Speaker }
 
 pub data QuietSpeaker {}
@@ -29,3 +29,16 @@ pub fn warm_up_with(tab: BrowserTab, delay: Int, button: Str = "Warm up") {
 }
 
 pub fn prompt(tab: BrowserTab) -> Text { tab.texts(css("#prompt")).join("") }
+
+pub fn warm_tab(delay: Int = 0) -> BrowserTab {
+  tab = open_tab("/")
+  warm_up_with(tab, delay)
+  tab
+}
+
+pub fn play_round(tab: BrowserTab, score: Score, taps: [Int]) {
+  tab.click("Start round")
+  tap_along(tab, taps, 500 - score.start(), score.end() + 800)
+}
+
+pub fn plan(tab: BrowserTab) -> List<Text> { tab.texts(css("#plan dd")) }

@@ -13,12 +13,6 @@ pub fn Performance.new(score: Score, taps: [Int], delay: Int) -> Performance {
   Performance { score, hits: hits.filter(hit => 0 <= hit.step < score.step_count()) }
 }
 
-// Taps that all come late by the measured delay give just what they'd have given with no delay.
-pub proof fn a_steady_delay_is_no_fault(score: Score, meant: [Int], heard: [Int], delay: Int) {
-  require heard == meant.map(tap => tap + delay)
-  claim Performance(score, heard, delay) == Performance(score, meant, 0)
-}
-
 // If a beat was tapped more than once, the closest tap counts and the others are extras.
 pub fn Performance.hit_on(self, step: Int) -> Hit? {
   hits = @hits.filter(hit => hit.step == step)

@@ -1,10 +1,12 @@
 // What the player is doing now.
 import ./dances { Dance }
+import ./library
+import ./outcome { Outcome, judge_round }
 import ./score { Click, Score }
 import ./transport
 import ./warm_up { WarmUpError }
 
-pub type Activity = resting | listening(Score) | warming_up
+pub type Activity = resting | listening(Score) | warming_up | playing(dance: Dance, delay: Int)
 pub type Notice = no_sound | interrupted | warm_up_failed(WarmUpError) | warmed_up
 
 pub var activity = Activity.resting
@@ -13,11 +15,29 @@ pub var notice: Notice? = none
 // This isn't saved, since he may have other headphones on next time.
 pub var delay: Int? = none
 
+var last_outcome: Outcome? = none
+
+// A round's outcome shows until the next round, for as long as its dance is the chosen one.
+pub live outcome = if @last_outcome is some(last)
+    and library.chosen is some(dance)
+    and dance.is_same_as(last.dance) {
+  @last_outcome
+} else {
+  none
+}
+
 pub live is_busy = @activity is not :resting
 
 pub fn listen(dance: Dance) { begin(:listening(dance.score())) }
 
 pub fn start_warm_up() { begin(:warming_up) }
+
+// There's no round without a measured delay, so the first start is a warm-up.
+pub fn start(dance: Dance) {
+  measured = @delay else return start_warm_up()
+  @last_outcome = none
+  begin(:playing(dance, measured))
+}
 
 pub fn stop() {
   begin.stop()
@@ -35,6 +55,7 @@ action begin(next: Activity) {
       :listening(score) =>
         await transport.run(score.sample_clicks(), score.start(), score.sample_end())
       :warming_up => await run_warm_up()
+      :playing(dance, measured) => await run_round(dance, measured)
     }
   } catch _ {
     @notice = :no_sound
@@ -51,6 +72,20 @@ fn run_warm_up() {
   }
 
   @notice = :warmed_up
+}
+
+fn run_round(dance: Dance, measured: Int) {
+  score = dance.score()
+
+  // The last tap is as late as all the others, so the round waits for it.
+  await transport.run(
+    score.clicks(dance.plan.subdivided),
+    score.start(),
+    score.end() + max(measured, 0),
+  )
+  judged = judge_round(dance, transport.taps, measured)
+  library.record(judged)
+  @last_outcome = judged
 }
 
 // Taps can't reach a page that's been left, and they mustn't count as missed.

@@ -1,16 +1,11 @@
 // The dark panel where the playing happens.
 import icons { Icon }
 import ./controls
+import ./cues { face_of, prompt }
 import ./dances { Dance }
 import ./drum { Drum }
-import ./meter { write_groups }
-import ./practice { Notice }
-import ./score { Score }
-import ./transport
-import ./warm_up
-
-// What's on the drum at this moment.
-data Face { title: Text, caption: Text, position: Int? = none, is_dimmed: Bool = false }
+import ./plan_strip { PlanStrip }
+import ./practice
 
 pub view Stage(dance: Dance) {
   live face = face_of(dance)
@@ -40,6 +35,7 @@ pub view Stage(dance: Dance) {
     </button>
     <Buttons/>
     <p id="prompt" role="status">{prompt()}</p>
+    <PlanStrip dance={dance}/>
     <footer>
       <p>
         "Tap the drum, "
@@ -52,7 +48,15 @@ pub view Stage(dance: Dance) {
         <kbd>"Esc"</kbd>
         " stops."
       </p>
-      if practice.delay is some(delay) { <p id="delay">"Steady delay: {delay} ms"</p> }
+      if practice.delay is some(delay) {
+        <p>
+          <span id="delay">"Steady delay: {delay} ms"</span>
+          " · "
+          <button class="link" disabled={practice.is_busy} on.click={controls.run(:warm_up)}>
+            "Warm up again"
+          </button>
+        </p>
+      }
     </footer>
   </section>
 }
@@ -60,7 +64,8 @@ pub view Stage(dance: Dance) {
 view Buttons() {
   <div class="buttons">
     <button class="primary" disabled={practice.is_busy} on.click={controls.run(:start)}>
-      <Icon name={icons.play}/>"Warm up"
+      <Icon name={icons.play}/>
+      if practice.delay is none { "Warm up" } else { "Start round" }
     </button>
     <button disabled={practice.is_busy} on.click={controls.run(:listen)}>
       <Icon name={icons.ear}/>"Listen"
@@ -69,50 +74,4 @@ view Buttons() {
       <Icon name={icons.square}/>"Stop"
     </button>
   </div>
-}
-
-fn face_of(dance: Dance) -> Face {
-  groups = write_groups(dance.pattern.meter.groups)
-  now = transport.now else return Face { title: groups, caption: "one tap to each beat" }
-  match practice.activity {
-    :resting => Face { title: groups, caption: "" }
-    :listening(score) => Face {
-      title: groups,
-      caption: "listen",
-      position: position_at(score, now),
-    }
-    :warming_up => {
-      heard = (now.floor_div(warm_up.spacing) + 1).clamp(0, warm_up.click_count)
-      Face {
-        title: "{heard} of {warm_up.click_count}",
-        caption: "tap with each click",
-        is_dimmed: true,
-      }
-    }
-  }
-}
-
-fn position_at(score: Score, now: Int) -> Int? {
-  if now < score.start() { none } else { now.floor_mod(score.bar_length()) / score.eighth }
-}
-
-fn prompt() -> Str {
-  if practice.notice is some(notice) { return notice_text(notice) }
-  match practice.activity {
-    :listening(_) => "First with every eighth ticked out, then just the beats."
-    :warming_up => "Go by your ears, and tap with each click."
-    :resting => "Begin with twelve even clicks, so that the lag of your speakers and hands isn't held against you."
-  }
-}
-
-fn notice_text(notice: Notice) -> Str {
-  match notice {
-    :no_sound => "This browser wouldn't play sound, and the drill needs it."
-    :interrupted => "Stopped, since you left the page. Nothing was counted."
-    :warm_up_failed(:too_few_taps) =>
-      "That was too few taps to measure. Warm up again, and tap with every click."
-    :warm_up_failed(:unsteady) =>
-      "Those taps were too scattered to measure. Warm up again, and relax into the click."
-    :warmed_up => "You're warmed up. Your steady delay will be taken off every tap."
-  }
 }

@@ -1,0 +1,5 @@
+#plan { display: grid; grid-template-columns: repeat(3, 1fr); gap: 0.5rem; margin: 0; }
+#plan div { display: block; padding: 0.35rem; border-radius: var(--radius); background: #ffffff0d; }
+dt { color: var(--muted-foreground); font-size: 0.8rem; font-weight: 400; }
+dd { margin: 0; font-weight: 600; }
+.helping dd { color: var(--short-beat); }

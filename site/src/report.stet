@@ -1,0 +1,63 @@
+// The column beside the drum: what the last round showed, or else what the next one holds.
+import icons { Icon }
+import ./dances { Dance }
+import ./outcome { Outcome }
+import ./practice
+import ./wording
+
+pub view Report(dance: Dance) {
+  <section id="report" aria-label="Results">
+    if practice.outcome is some(outcome) {
+      <VerdictCard outcome={outcome}/>
+    } else {
+      <Introduction dance={dance}/>
+    }
+  </section>
+}
+
+view Introduction(dance: Dance) {
+  <div class="panel">
+    <h2>"Keep going when the clicks stop"</h2>
+    <p>
+      "After two bars of count-in, tap once on each beat. Three times, the clicks drop out for "
+      "{wording.bars(dance.plan.silence)}. Then you'll see whether you squeezed the long beat, "
+      "misplaced it, regrouped the bar or rushed, and the next round will help with just that."
+    </p>
+  </div>
+}
+
+view VerdictCard(outcome: Outcome) {
+  meter = outcome.dance.pattern.meter
+  is_clean = outcome.verdict == :judged([])
+
+  <div id="verdict" class="panel" class.clean={is_clean}>
+    match outcome.verdict {
+      :too_few_taps => {
+        <h2>{wording.headline(meter, outcome.verdict)}</h2>
+        <p>"Tap on every beat, and keep going when the clicks stop. This round wasn't counted."</p>
+      }
+      :judged(_) if is_clean => {
+        <h2>{wording.headline(meter, outcome.verdict)}</h2>
+        if outcome.dance.plan.is_hardest() {
+          <p>"That was the band's tempo, with the longest silences and no help. Živeli!"</p>
+        } else {
+          <p>"Your bars kept their shape and their tempo through the silences."</p>
+        }
+      }
+      :judged(findings) => for index, finding in findings key index {
+        <div class="finding">
+          <h2>{wording.fault_name(meter, finding.fault)}</h2>
+          <span class="badge">{wording.when_text(finding.when)}</span>
+          <p>{wording.explanation(meter, finding.fault)}</p>
+        </div>
+      }
+    }
+    <p id="next">
+      <Icon name={icons.arrow_right}/>
+      <span>
+        <strong>"Next round: "</strong>
+        {wording.plan_change(meter, outcome.dance.plan, outcome.next)}
+      </span>
+    </p>
+  </div>
+}

@@ -1,0 +1,110 @@
+import test_tabs { css, wait }
+import ./drummer { QuietSpeaker, plan, play_round, prompt, tap_along, warm_tab, warm_up_with }
+import ./players { play_alone, play_well, score_of, without }
+import ./score { Score }
+import ./speaker { Speaker }
+
+with test_tabs, Speaker = QuietSpeaker {}
+
+// This is the first round of the first dance.
+fn first_round() -> Score { score_of([2, 2, 3], silence: 1) }
+
+test "a long delay and a missed tap don't spoil a good round" {
+  tab = warm_tab(delay: 420)
+  play_round(tab, first_round(), without(play_well(first_round()), 7).map(tap => tap + 420))
+  expect tab.texts(css("#verdict h2")) == ["You held it"] and prompt(tab) == "You held it"
+  expect tab.texts(css("#next")) == ["Next round: The silences grow to 2 bars."]
+  expect plan(tab) == ["100%", "2 bars", "none"]
+}
+
+test "each fault is named, and gets its own help" {
+  cases: List<(List<Int>, Text, Text)> = [
+    ([200, 200, 250], "Long beat squeezed", "beat 3"),
+    ([200, 250, 250], "Long beat misplaced", "beat 2"),
+    ([200, 300, 200], "Regrouped as 2+3+2", "beats 2 and 3"),
+    ([184, 184, 276], "Rushing", "every beat"),
+  ]
+  (lengths, name, subdivided) = cases[each(0..4)]
+  tab = warm_tab()
+  play_round(tab, first_round(), play_alone(first_round(), lengths))
+  expect tab.texts(css("#verdict h2")) == [name]
+  expect tab.texts(css("#verdict .badge")) == ["in the silence"]
+  expect plan(tab) == ["100%", "1 bar", subdivided]
+}
+
+test "a lasting fault is subdivided and then slowed, in that dance alone, and that's saved" {
+  tab = warm_tab()
+  for _ in 0..2 {
+    play_round(tab, first_round(), play_alone(first_round(), [200, 200, 250]))
+  }
+
+  first_bar = Speaker.play.calls[2].args.clicks.filter(click => 2800 <= click.at < 4200)
+  expect first_bar.map(click => click.at - 2800) == [0, 400, 800, 1000, 1200]
+
+  tab.reload()
+  expect plan(tab) == ["90%", "1 bar", "beat 3"]
+  expect tab.texts(css("#stage header p")) == ["7/8 at 270 eighths a minute"]
+  tab.click("Listen")
+  expect Speaker.play.calls[3].args.clicks[1].at == 222
+  tab.click("Practice Lesno")
+  expect plan(tab) == ["100%", "1 bar", "none"]
+}
+
+test "nothing on the page keeps time during a silence" {
+  tab = warm_tab()
+  tab.click("Start round")
+  tap_along(tab, [], 3300, 2700)
+  expect tab.texts(css(".sounding")) == ["3"]
+  wait(300ms)
+  silent_screen = tab.screen()
+  for _ in 0..5 {
+    wait(200ms)
+    expect tab.texts(css("#drum .title")) == ["Hold it"]
+    expect tab.count(css(".sounding")) == 0 and tab.screen() == silent_screen
+  }
+}
+
+test "a round that's cut short goes quiet, and counts for nothing" {
+  tab = warm_tab()
+  tab.press("s")
+  tap_along(tab, play_well(first_round())[..27], 3300, 12_100)
+  hushes = Speaker.hush.calls.size
+  match each(0..4) {
+    0 => tab.click("Stop")
+    1 => tab.press("escape")
+    2 => tab.click("Practice Lesno")
+    else => {
+      tab.hide()
+      tab.show()
+    }
+  }
+
+  expect Speaker.hush.calls.size > hushes
+  wait(5s)
+  tab.click("Practice Račenica")
+  expect tab.count(css("#verdict")) == 0 and plan(tab) == ["100%", "1 bar", "none"]
+}
+
+test "a round with no taps changes nothing, and late taps start nothing" {
+  tab = warm_tab()
+  play_round(tab, first_round(), [])
+  tab.press("space")
+  expect tab.texts(css("#verdict h2")) == ["Too few taps to judge"]
+  expect plan(tab) == ["100%", "1 bar", "none"] and tab.is_enabled("Start round")
+}
+
+test "starting twice plays one round" {
+  tab = warm_tab()
+  tab.press("s")
+  tab.press("s")
+  tab.press("l")
+  expect Speaker.play.calls.size == 2
+}
+
+test "a second warm-up replaces the delay, unless it fails" {
+  tab = warm_tab(delay: 40)
+  warm_up_with(tab, 250, button: "Warm up again")
+  tab.click("Warm up again")
+  wait(10s)
+  expect tab.texts(css("#delay")) == ["Steady delay: 250 ms"]
+}
