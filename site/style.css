@@ -49,6 +49,9 @@ main {
   background: var(--card);
 }
 
+figcaption { display: flex; flex-wrap: wrap; align-items: baseline; justify-content: space-between; gap: 0 1rem; margin: 0; }
+.panel h3 { color: var(--foreground); font-size: 1rem; }
+
 @media (max-width: 72rem) {
   main { grid-template-columns: 23rem minmax(0, 1fr); }
   #set-list { order: 1; }

@@ -48,11 +48,11 @@ pub fn tempo_fault(score: Score, lengths: [Int], tolerance: Int) -> Fault? {
 }
 
 // By how many percent the whole bar was faster than the band's.
-pub fn tempo_change(score: Score, lengths: [Int]) -> Int {
+fn tempo_change(score: Score, lengths: [Int]) -> Int {
   percent_faster(lengths.sum(), score.bar_length())
 }
 
-pub fn mean_length(meter: Meter, lengths: [Int], group: Int) -> Int {
+fn mean_length(meter: Meter, lengths: [Int], group: Int) -> Int {
   beats = meter.beats().filter(beat => meter.groups[beat] == group)
   beats.sum(beat => lengths[beat]) / beats.size
 }

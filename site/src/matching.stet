@@ -26,6 +26,8 @@ pub fn match_taps(score: Score, taps: [Int]) -> List<Hit> {
 // How late a hit is against the band. An early one is negative.
 pub fn Hit.error(self, score: Score) -> Int { @at - score.time_of(@step) }
 
+pub fn Hit.is_on_time(self, score: Score) -> Bool { @error(score).abs() <= score.slack() }
+
 pub fn nearest_step(score: Score, time: Int) -> Int {
   bar = score.bar_at(time)
   var nearest = score.step(bar, 0)
@@ -46,7 +48,7 @@ fn taps_in(score: Score, silence: Int, taps: [Int]) -> List<Int> {
 }
 
 fn is_stray(score: Score, tap: Int) -> Bool {
-  (tap - score.time_of(nearest_step(score, tap))).abs() > score.slack()
+  not Hit { at: tap, step: nearest_step(score, tap) }.is_on_time(score)
 }
 
 // This counts the strays, and not their share, so that missing a good tap can't make it true.

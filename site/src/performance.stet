@@ -24,7 +24,7 @@ pub fn Performance.counted_hits(self) -> List<Hit> {
 }
 
 pub fn Performance.on_time_count(self) -> Int {
-  @counted_hits().count(hit => hit.error(@score).abs() <= @score.slack())
+  @counted_hits().count(hit => hit.is_on_time(@score))
 }
 
 pub fn Performance.missed_count(self) -> Int { @score.step_count() - @counted_hits().size }

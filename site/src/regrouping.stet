@@ -31,11 +31,17 @@ fn groups_in(played: Performance, bar: Int) -> List<Int>? {
 // A beat that's just over half an eighth late rounds to a new grouping, but it's only misplaced.
 fn is_convincing(played: Performance, regrouping: Regrouping) -> Bool {
   eighth = played.score.eighth
-  bars = regrouping.bars.filter_map(bar => played.gaps_in(bar))
-  for beat, group in regrouping.groups {
-    usual = median(bars.map(gaps => gaps[beat])) else return false
-    if (usual - group * eighth).abs() > eighth * 3 / 10 { return false }
+  for beat, length in regrouping.usual_bar(played) {
+    if (length - regrouping.groups[beat] * eighth).abs() > eighth * 3 / 10 { return false }
   }
 
   true
+}
+
+pub fn Regrouping.usual_bar(self, played: Performance) -> List<Int> {
+  bars = @bars.filter_map(bar => played.gaps_in(bar))
+  List.filled_by(
+    @groups.size,
+    beat => median(bars.map(gaps => gaps[beat])) else panic("a regrouping has bars"),
+  )
 }

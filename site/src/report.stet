@@ -1,16 +1,30 @@
 // The column beside the drum: what the last round showed, or else what the next one holds.
 import icons { Icon }
 import ./dances { Dance }
+import ./figures { marks_of, marks_so_far }
 import ./outcome { Outcome }
 import ./practice
+import ./round_chart { RoundChart }
+import ./score { Score }
+import ./shape_chart { ShapeChart }
+import ./transport
 import ./wording
 
 pub view Report(dance: Dance) {
   <section id="report" aria-label="Results">
     if practice.outcome is some(outcome) {
+      played = outcome.played
       <VerdictCard outcome={outcome}/>
+      <ShapeChart played={played}/>
+      <RoundChart
+        score={played.score}
+        marks={marks_of(played)}
+        current_bar={none}
+        summary="{played.on_time_count()} of {played.score.step_count()} beats on time"
+      />
     } else {
       <Introduction dance={dance}/>
+      <LiveChart score={dance.score()}/>
     }
   </section>
 }
@@ -24,6 +38,29 @@ view Introduction(dance: Dance) {
       "misplaced it, regrouped the bar or rushed, and the next round will help with just that."
     </p>
   </div>
+}
+
+view LiveChart(score: Score) {
+  live marks = if practice.activity is :playing(_, delay) {
+    marks_so_far(score, transport.taps, delay)
+  } else {
+    []
+  }
+
+  live current_bar = clicked_bar_now(score)
+  seconds = (score.end() - score.start()).ceil_div(1000)
+
+  <RoundChart
+    score={score}
+    marks={@marks}
+    current_bar={@current_bar}
+    summary="{score.bar_count()} bars, about {seconds} seconds"
+  />
+}
+
+fn clicked_bar_now(score: Score) -> Int? {
+  bar = score.bar_at(try transport.now)
+  if practice.activity is :playing(_, _) and not score.is_silent(bar) { bar } else { none }
 }
 
 view VerdictCard(outcome: Outcome) {

@@ -60,7 +60,7 @@ test "nothing on the page keeps time during a silence" {
   for _ in 0..5 {
     wait(200ms)
     expect tab.texts(css("#drum .title")) == ["Hold it"]
-    expect tab.count(css(".sounding")) == 0 and tab.screen() == silent_screen
+    expect tab.count(css(".sounding, .current")) == 0 and tab.screen() == silent_screen
   }
 }
 

@@ -43,7 +43,8 @@ header p { color: var(--muted-foreground); }
 
 .buttons { display: flex; gap: 0.5rem; }
 .buttons button { min-height: 2.75rem; }
-.buttons .primary { flex: 1; }
+.buttons .primary { flex: 1; border-color: transparent; background: var(--short-beat); color: var(--ink); font-weight: 700; }
+.buttons .primary:enabled:hover { background: #f3c268; }
 
 /* This keeps its height, so that the page doesn't shift under a tapping finger. */
 #prompt { min-height: 3em; line-height: 1.5; text-wrap: balance; }

@@ -1,0 +1,25 @@
+.bar { display: grid; grid-template-columns: calc(3rem + 12%) 1fr; align-items: center; height: 1.3rem; padding-inline: 0.4rem 0.9rem; }
+.bar small { color: var(--muted-foreground); font-size: 0.75rem; line-height: 1; }
+.bar.silent { background: var(--muted); }
+.bar.current { border-radius: 4px; box-shadow: inset 0 0 0 2px var(--short-beat); }
+
+.track { position: relative; display: flex; height: 100%; }
+.group { --color: var(--short-beat); box-sizing: border-box; border-left: 1px solid color-mix(in srgb, var(--foreground) 35%, transparent); }
+.group.long { --color: var(--long-beat); }
+.bar:not(.silent) .group { padding-block: 2px; background: color-mix(in srgb, var(--color) 22%, transparent) content-box; }
+
+.on_time { color: var(--on-time); }
+.early { color: var(--early); }
+.late { color: var(--late); }
+.extra, .missed { color: var(--muted-foreground); }
+
+.dot { box-sizing: border-box; width: 11px; height: 11px; border-radius: 50%; background: currentColor; }
+.dot.extra { border: 2px solid; background: none; }
+.dot.missed { border-radius: 0; color: var(--foreground); clip-path: polygon(15% 0, 50% 35%, 85% 0, 100% 15%, 65% 50%, 100% 85%, 85% 100%, 50% 65%, 15% 100%, 0 85%, 35% 50%, 0 15%); }
+
+.track .dot { position: absolute; top: 50%; translate: -5px -50%; }
+.whisker { position: absolute; top: calc(50% - 1px); height: 2px; background: currentColor; }
+.whisker.extra { display: none; }
+
+.legend { display: flex; flex-wrap: wrap; justify-content: center; gap: 0.25rem 1rem; color: var(--muted-foreground); font-size: 0.8rem; }
+.legend > span { display: flex; align-items: center; gap: 0.3rem; }
