@@ -1,4 +1,5 @@
 import site
+import widgets/toasts
 import ./controls
 import ./library
 import ./report { Report }
@@ -21,7 +22,13 @@ view Page() {
       if library.chosen is some(dance) {
         <Stage dance={dance}/>
         <Report dance={dance}/>
+      } else {
+        <div class="panel">
+          <h2>"The set list is empty"</h2>
+          <p>"Add one of the band's dances, and its drum will appear here."</p>
+        </div>
       }
     </main>
+    <toasts.ToastList/>
   </div>
 }

@@ -34,6 +34,18 @@ pub fn SetList.add(edit self, take pattern: Pattern) -> Int {
   @next_id - 1
 }
 
+// What was learned about one rhythm says nothing about another, so only a new name keeps it.
+pub fn SetList.rewrite(edit self, id: Int, take pattern: Pattern) {
+  if edit @dances.first_where(dance => dance.id == id) is some(dance) {
+    fresh = Dance { id, pattern }
+    if dance.is_same_as(fresh) { dance.pattern = fresh.pattern } else { dance = fresh }
+  }
+}
+
+pub fn SetList.put_back(edit self, take dance: Dance, place: Int) {
+  if @dances.all(other => other.id != dance.id) { @dances.insert(min(place, @dances.size), dance) }
+}
+
 // Another tab may have changed or removed the dance during the round, and then it's left alone.
 pub fn SetList.record(edit self, played: Dance, take next: Plan) {
   if edit @dances.first_where(dance => dance.is_same_as(played)) is some(dance) {

@@ -1,6 +1,8 @@
 // The set list as it's saved in this browser, and the dance that's being practiced.
 import storage
-import ./dances { starter_set }
+import extra/sortable { Move }
+import widgets/toasts
+import ./dances { Pattern, starter_set }
 import ./outcome { Outcome }
 
 live saved = storage.slot("set-list", starter_set())
@@ -13,3 +15,24 @@ pub live chosen = @all.get(@all.find_where(dance => dance.id == @chosen_id) else
 pub fn choose(id: Int) { @chosen_id = id }
 
 pub fn record(outcome: Outcome) { @saved.change(it => it.record(outcome.dance, outcome.next)) }
+
+pub fn add(pattern: Pattern) { @chosen_id = @saved.change(it => it.add(pattern)) }
+
+pub fn rewrite(id: Int, pattern: Pattern) { @saved.change(it => it.rewrite(id, pattern)) }
+
+pub fn reorder(move: Move<Int>) {
+  // If the first dance was only chosen for being first, it stays chosen wherever it goes.
+  @chosen_id = @chosen?.id
+  @saved.change(it => move.apply(edit it.dances, dance => dance.id))
+}
+
+pub action remove(id: Int) {
+  overlap if running
+
+  place = @all.find_where(dance => dance.id == id) else return
+  removed = @all[place]
+  @saved.change(it => it.dances.retain(dance => dance.id != id))
+  if await toasts.show_with_button("Removed {removed.pattern.name}", "Undo") {
+    @saved.change(it => it.put_back(removed, place))
+  }
+}

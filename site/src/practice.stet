@@ -18,9 +18,7 @@ pub var delay: Int? = none
 var last_outcome: Outcome? = none
 
 // A round's outcome shows until the next round, for as long as its dance is the chosen one.
-pub live outcome = if @last_outcome is some(last)
-    and library.chosen is some(dance)
-    and dance.is_same_as(last.dance) {
+pub live outcome = if @last_outcome is some(last) and is_chosen(last.dance) {
   @last_outcome
 } else {
   none
@@ -96,3 +94,12 @@ task stop_when_left {
   stop()
   @notice = :interrupted
 }
+
+// Another tab may change or remove the dance that's being played.
+task stop_when_the_dance_goes {
+  run while @activity is :playing(dance, _) and not is_chosen(dance)
+
+  stop()
+}
+
+fn is_chosen(dance: Dance) -> Bool { library.chosen is some(chosen) and chosen.is_same_as(dance) }

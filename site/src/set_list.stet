@@ -1,13 +1,49 @@
 // The list of dances to choose from.
-import ./dances { Dance }
+import icons { Icon }
+import extra/sortable { Sortable }
+import ./dances { Dance, Pattern }
+import ./editor { Editor }
 import ./library
 import ./meter { long, write_groups }
 import ./practice
 
+type Editing = nothing | new_dance | existing(Dance)
+
+var editing = Editing.nothing
+
 pub view SetList() {
-  <section id="set-list" class="stack" aria-label="Set list">
+  <section id="set-list" aria-label="Set list">
     <h2>"Set list"</h2>
-    for dance in library.all { <DanceButton dance={dance}/> }
+    <Sortable
+      items={library.all}
+      id={dance => dance.id}
+      name={dance => dance.pattern.name}
+      label="Dances"
+      by_handle_only={true}
+      on.move={library.reorder(value)}
+    >
+      view row(dance) {
+        <div class="entry">
+          <DanceButton dance={dance}/>
+          <button
+            class="ghost icon small"
+            aria-label="Edit {dance.pattern.name}"
+            on.click={open_editor(:existing(dance))}
+          >
+            <Icon name={icons.pencil}/>
+          </button>
+        </div>
+      }
+    </Sortable>
+    <button on.click={open_editor(:new_dance)}><Icon name={icons.plus}/>"Add a dance"</button>
+    if @editing is not :nothing {
+      <Editor
+        original={if @editing is :existing(dance) { some(dance.pattern) } else { none }}
+        on.save={save(value)}
+        on.remove={remove()}
+        on.close={@editing = :nothing}
+      />
+    }
   </section>
 }
 
@@ -32,4 +68,24 @@ fn choose(id: Int) {
   practice.stop()
   library.choose(id)
   Window.scroll_into_view("stage")
+}
+
+fn open_editor(take next: Editing) {
+  practice.stop()
+  @editing = next
+}
+
+fn save(pattern: Pattern) {
+  match @editing {
+    :nothing => {}
+    :new_dance => library.add(pattern)
+    :existing(dance) => library.rewrite(dance.id, pattern)
+  }
+
+  @editing = :nothing
+}
+
+fn remove() {
+  if @editing is :existing(dance) { library.remove(dance.id) }
+  @editing = :nothing
 }

@@ -1,0 +1,121 @@
+import test_tabs { BrowserTab, css, open_blank_tab, open_tab, wait }
+import ./drummer { QuietSpeaker, plan, play_round, warm_tab }
+import ./players { play_well, score_of }
+import ./speaker { Speaker }
+
+with test_tabs, Speaker = QuietSpeaker {}
+
+fn names(tab: BrowserTab) -> List<Text> { tab.texts(css(".dance strong")) }
+
+fn enter_dance(tab: BrowserTab) {
+  tab.click("Add a dance")
+  tab.type("Name", " Eleno ")
+  tab.type("Eighths in a bar", "12")
+  tab.type("Groups", "3 2 2 3 2")
+  tab.type("Eighths a minute", "240")
+}
+
+fn pass_a_round(tab: BrowserTab) {
+  score = score_of([2, 2, 3], silence: 1)
+  play_round(tab, score, play_well(score))
+}
+
+test "a new dance is chosen, and is still there after a reload" {
+  tab = open_tab("/")
+  enter_dance(tab)
+  expect tab.texts(css("dialog .beat.long")) == ["1", "4"]
+  tab.click("Save")
+  expect tab.texts(css("#stage header")) == ["Eleno 12/8 at 240 eighths a minute"]
+  tab.reload()
+  expect tab.texts(css(".dance small")).last() == "12/8 · 3+2+2+3+2"
+}
+
+test "a mistake is explained, and can't be saved" {
+  tab = open_tab("/")
+  enter_dance(tab)
+  (field, text, problem) = each(
+    ("Groups", "2+2+3", "These groups add up to 7, but the bar has 12."),
+    ("Eighths in a bar", "11", "These groups add up to 12, but the bar has 11."),
+    ("Eighths in a bar", "", "A bar can have from 5 to 25 eighths."),
+    ("Groups", "4+3+3+2", "Each group is a 2 or a 3. Write a 4 as 2+2."),
+    ("Groups", "3333", "That's an even meter. It needs both a 2 and a 3."),
+    ("Eighths a minute", "601", "The tempo can be from 100 to 600 eighths a minute."),
+    ("Name", " ", "Give the dance a name."),
+  )
+  tab.type(field, text)
+  tab.press("enter")
+  expect tab.texts(css("#problem")) == [problem] and tab.is_disabled("Save")
+  expect Speaker.play.calls.is_empty()
+  tab.click("Cancel")
+  expect names(tab).size == 5
+  tab.click("Add a dance")
+  expect tab.value("Name") == ""
+}
+
+test "a new name keeps a dance's progress, and new groups start it over" {
+  tab = warm_tab()
+  pass_a_round(tab)
+  tab.click("Edit Račenica")
+  tab.type("Name", "Opener")
+  tab.click("Save")
+  expect plan(tab) == ["100%", "2 bars", "none"] and tab.count(css("#verdict")) == 1
+  tab.click("Edit Opener")
+  tab.type("Groups", "232")
+  tab.click("Save")
+  expect plan(tab) == ["100%", "1 bar", "none"] and tab.count(css("#verdict")) == 0
+}
+
+test "a removed dance can be put back in its place" {
+  tab = open_tab("/")
+  tab.click("Edit Lesno")
+  tab.click("Remove")
+  expect names(tab) == ["Račenica", "Čoček", "Pajduška", "Kopanica"]
+  tab.click("Undo")
+  expect names(tab) == ["Račenica", "Lesno", "Čoček", "Pajduška", "Kopanica"]
+}
+
+test "an empty set list says what to do" {
+  tab = open_tab("/")
+  for name in names(tab) {
+    tab.click("Edit {name}")
+    tab.click("Remove")
+  }
+
+  expect tab.is_visible("The set list is empty")
+  enter_dance(tab)
+  tab.click("Save")
+  expect names(tab) == ["Eleno"] and tab.is_enabled("Warm up")
+}
+
+test "a saved pattern that doesn't add up is never shown" {
+  tab = open_blank_tab()
+  (eighths, shown) = each((7, "Mine"), (8, "Račenica"))
+  saved = `{"dances":[{"id":1,"pattern":{"name":"Mine","tempo":300,"meter":{"eighths":N,"groups":[2,2,3]}}}]}`
+  tab.store(:local, "set-list", saved.replace("N", "{eighths}"))
+  tab.visit("/")
+  expect names(tab).first() == shown
+}
+
+test "a round stops if another tab changes its dance, but not if it adds one" {
+  tab = warm_tab()
+  other = open_tab("/")
+  tab.click("Start round")
+  wait(4s)
+  enter_dance(other)
+  other.click("Save")
+  expect tab.is_enabled("Stop") and names(tab).size == 6
+  other.click("Edit Račenica")
+  other.type("Groups", "322")
+  other.click("Save")
+  expect tab.is_disabled("Stop")
+}
+
+test "moving the first dance down keeps it chosen, and the order is saved" {
+  tab = open_tab("/")
+  tab.press_in("Move Račenica", "space")
+  tab.press("down")
+  tab.press("space")
+  expect tab.texts(css("#stage h2")) == ["Račenica"]
+  tab.reload()
+  expect names(tab) == ["Lesno", "Račenica", "Čoček", "Pajduška", "Kopanica"]
+}
