@@ -48,7 +48,7 @@ fn face_in_round(score: Score, now: Int) -> Face {
   }
 
   if bar == -1 {
-    return Face { title: "Ready", caption: "come in on the next bar", position }
+    return Face { title: "Get set", caption: "come in on the next bar", position }
   }
 
   caption = if score.is_silent(bar + 1) {

@@ -1,4 +1,5 @@
 // The band's set list, and how far the player has come with each dance.
+import fields
 import json { Json }
 import ./coach { Plan }
 import ./meter { Meter }
@@ -10,7 +11,26 @@ pub const fastest_tempo = 600
 pub type Tempo = Int where slowest_tempo <= it <= fastest_tempo  // This is in eighths a minute.
 
 pub data Pattern is Json { name: Text, meter: Meter, tempo: Tempo }
-pub data Dance is Json { key id: Int, pattern: Pattern, plan: Plan = Plan {} }
+
+pub data Round is Json {
+  number: Int,
+  speed: Int,
+  silence: Int,
+  percent_on_time: Int,
+  heard: Text,
+  is_clean: Bool,
+}
+
+pub Round is fields.Fields
+
+pub data Dance is Json {
+  key id: Int,
+  pattern: Pattern,
+  plan: Plan = Plan {},
+  rounds: List<Round> = [],
+  is_ready: Bool = false,  // The latest round was the hardest, and it was clean.
+}
+
 pub data SetList is Json { dances: List<Dance> = [], next_id: Int = 1 }
 
 // The tempo of the next round, which may be below the band's.
@@ -44,13 +64,6 @@ pub fn SetList.rewrite(edit self, id: Int, take pattern: Pattern) {
 
 pub fn SetList.put_back(edit self, take dance: Dance, place: Int) {
   if @dances.all(other => other.id != dance.id) { @dances.insert(min(place, @dances.size), dance) }
-}
-
-// Another tab may have changed or removed the dance during the round, and then it's left alone.
-pub fn SetList.record(edit self, played: Dance, take next: Plan) {
-  if edit @dances.first_where(dance => dance.is_same_as(played)) is some(dance) {
-    dance.plan = next
-  }
 }
 
 pub fn starter_set() -> SetList {

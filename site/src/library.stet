@@ -14,7 +14,7 @@ pub live chosen = @all.get(@all.find_where(dance => dance.id == @chosen_id) else
 
 pub fn choose(id: Int) { @chosen_id = id }
 
-pub fn record(outcome: Outcome) { @saved.change(it => it.record(outcome.dance, outcome.next)) }
+pub fn record(outcome: Outcome) { @saved.change(it => outcome.record_in(edit it)) }
 
 pub fn add(pattern: Pattern) { @chosen_id = @saved.change(it => it.add(pattern)) }
 

@@ -1,8 +1,11 @@
 // All that comes of playing one round.
 import ./coach { Plan, next_plan }
-import ./dances { Dance }
+import ./dances { Dance, Round, SetList }
 import ./diagnosis { Verdict, diagnose }
 import ./performance { Performance }
+import ./wording
+
+const rounds_kept = 10
 
 // `dance` is as it was when the round began.
 pub data Outcome { dance: Dance, played: Performance, verdict: Verdict, next: Plan }
@@ -20,6 +23,27 @@ fn outcome_of(dance: Dance, played: Performance) -> Outcome {
   }
 
   Outcome { dance, played, verdict, next }
+}
+
+pub fn Outcome.is_clean(self) -> Bool { @verdict == :judged([]) }
+
+// Another tab may have changed or removed the dance during the round, and then it's left alone.
+pub fn Outcome.record_in(self, edit set_list: SetList) {
+  if @verdict == :too_few_taps { return }
+  place = set_list.dances.find_where(dance => dance.is_same_as(@dance)) else return
+  edit saved = set_list.dances[place]
+  saved.plan = @next
+  saved.is_ready = @is_clean() and @dance.plan.is_hardest()
+  saved.rounds.push(Round {
+    number: (saved.rounds.last()?.number else 0) + 1,
+    speed: @dance.plan.speed,
+    silence: @dance.plan.silence,
+    percent_on_time: @played.on_time_count() * 100 / @played.score.step_count(),
+    heard: wording.headline(@dance.pattern.meter, @verdict),
+    is_clean: @is_clean(),
+  })
+
+  if saved.rounds.size > rounds_kept { _ = saved.rounds.remove(0) }
 }
 
 // Taps that all come late by the measured delay get the same matches, the same verdict and the same

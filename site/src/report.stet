@@ -2,6 +2,7 @@
 import icons { Icon }
 import ./dances { Dance }
 import ./figures { marks_of, marks_so_far }
+import ./history { History }
 import ./outcome { Outcome }
 import ./practice
 import ./round_chart { RoundChart }
@@ -26,6 +27,7 @@ pub view Report(dance: Dance) {
       <Introduction dance={dance}/>
       <LiveChart score={dance.score()}/>
     }
+    if not dance.rounds.is_empty() { <History key={dance.id} dance={dance}/> }
   </section>
 }
 
@@ -65,7 +67,7 @@ fn clicked_bar_now(score: Score) -> Int? {
 
 view VerdictCard(outcome: Outcome) {
   meter = outcome.dance.pattern.meter
-  is_clean = outcome.verdict == :judged([])
+  is_clean = outcome.is_clean()
 
   <div id="verdict" class="panel" class.clean={is_clean}>
     match outcome.verdict {

@@ -21,6 +21,7 @@
 
 .dance:hover strong { color: var(--primary-text); }
 .dance strong { font: 700 1.1rem var(--font-heading); }
+.dance .badge { justify-self: start; margin-top: 0.3rem; }
 .dance small { color: var(--muted-foreground); }
 
 .stitches { display: flex; gap: 3px; }

@@ -61,6 +61,7 @@ view DanceButton(dance: Dance) {
     <span class="stitches">
       for beat, group in pattern.meter.groups key beat { <span class.long={group == long}></span> }
     </span>
+    if dance.is_ready { <span class="badge success">"Ready"</span> }
   </button>
 }
 

@@ -1,0 +1,30 @@
+// The table of a dance's latest rounds.
+import extra/data_table { column }
+import ./dances { Dance }
+import ./wording
+
+pub view History(dance: Dance) {
+  live columns = [
+    column("number", "Round"),
+    column("heard", "Result"),
+    column("speed", "Tempo", numeric: true),
+    column("silence", "Silences", numeric: true),
+    column("percent_on_time", "On time", numeric: true),
+  ]
+  live table = data_table.table(dance.rounds.reversed(), round => "{round.number}", @columns)
+
+  <div id="history" class="panel">
+    <h3>"Latest rounds"</h3>
+    <data_table.Table table={@table} label="Latest rounds" cards={false}>
+      view cell(round, field) {
+        match field {
+          "speed" => "{round.speed}%"
+          "silence" => "{wording.bars(round.silence)}"
+          "percent_on_time" => "{round.percent_on_time}%"
+          "heard" => <span class.success={round.is_clean}>{round.heard}</span>
+          else => "{round.number}"
+        }
+      }
+    </data_table.Table>
+  </div>
+}
