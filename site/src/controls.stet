@@ -4,7 +4,7 @@ import ./library
 import ./practice
 import ./transport
 
-pub type Control = start | warm_up | listen | stop
+pub type Control = start | warm_up | listen | replay | stop
 
 const commands: List<Command<Control>> = [
   Command { id: Control.start, label: "Start", keys: "s" },
@@ -25,11 +25,12 @@ pub fn run(control: Control) {
     :start => practice.start(dance)
     :warm_up => practice.start_warm_up()
     :listen => practice.listen(dance)
+    :replay => practice.replay()
     :stop => practice.stop()
   }
 
   // With the focus on the drum, a tap that comes after the end can't press a button.
-  Window.focus("drum")
+  if control != :replay { Window.focus("drum") }
 }
 
 pub fn strike(time_stamp: F64) {

@@ -20,6 +20,11 @@ pub fn face_of(dance: Dance) -> Face {
       position: position_at(score, now),
     }
     :playing(playing, _) => face_in_round(playing.score(), now)
+    :replaying(played) => Face {
+      title: "Replay",
+      caption: "you and the band",
+      position: position_at(played.score, now),
+    }
     :warming_up => {
       heard = (now.floor_div(warm_up.spacing) + 1).clamp(0, warm_up.click_count)
       Face {
@@ -74,6 +79,7 @@ pub fn prompt() -> Text {
     :listening(_) => "First with every eighth ticked out, then just the beats."
     :warming_up => "Go by your ears, and tap with each click."
     :playing(_, _) => "Tap once on each beat, with the clicks and without them."
+    :replaying(_) => "The low drum is you. The clicks go on through the silences."
     :resting => resting_prompt()
   }
 }

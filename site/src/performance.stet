@@ -1,7 +1,7 @@
 // What a player did in a round, as measurements. Nothing here says whether it was good.
 import ./averages { median }
 import ./matching { Hit, match_taps }
-import ./score { Score }
+import ./score { Click, Score }
 
 // All that's said about a round comes from this, and it can only be made with the delay taken off.
 pub type Performance { pub readonly score: Score, pub readonly hits: List<Hit> }
@@ -66,4 +66,10 @@ pub fn Performance.gaps_in(self, bar: Int) -> List<Int>? {
 pub fn Performance.usual_error(self, bars: [Int]) -> Int? {
   hits = @counted_hits().filter(hit => bars.has(@score.bar_of(hit.step)))
   median(hits.map(hit => hit.error(@score)))
+}
+
+// The taps, with the band's beats sounding on through the silences.
+pub fn Performance.replay(self) -> List<Click> {
+  band = List.filled_by(@score.step_count(), step => @score.clicks_of(step, false)).flatten()
+  band + @hits.map(hit => Click { at: hit.at, voice: :tap })
 }

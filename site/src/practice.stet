@@ -2,11 +2,18 @@
 import ./dances { Dance }
 import ./library
 import ./outcome { Outcome, judge_round }
-import ./score { Click, Score }
+import ./performance { Performance }
+import ./score { Score }
 import ./transport
 import ./warm_up { WarmUpError }
 
-pub type Activity = resting | listening(Score) | warming_up | playing(dance: Dance, delay: Int)
+pub type Activity =
+  | resting
+  | listening(Score)
+  | warming_up
+  | playing(dance: Dance, delay: Int)
+  | replaying(Performance)
+
 pub type Notice = no_sound | interrupted | warm_up_failed(WarmUpError) | warmed_up
 
 pub var activity = Activity.resting
@@ -37,6 +44,8 @@ pub fn start(dance: Dance) {
   begin(:playing(dance, measured))
 }
 
+pub fn replay() { begin(:replaying((@outcome else return).played)) }
+
 pub fn stop() {
   begin.stop()
   transport.stop()
@@ -54,6 +63,7 @@ action begin(next: Activity) {
         await transport.run(score.sample_clicks(), score.start(), score.sample_end())
       :warming_up => await run_warm_up()
       :playing(dance, measured) => await run_round(dance, measured)
+      :replaying(played) => await run_replay(played)
     }
   } catch _ {
     @notice = :no_sound
@@ -84,6 +94,11 @@ fn run_round(dance: Dance, measured: Int) {
   judged = judge_round(dance, transport.taps, measured)
   library.record(judged)
   @last_outcome = judged
+}
+
+fn run_replay(played: Performance) {
+  start = min(played.hits.first()?.at else 0, 0)
+  await transport.run(played.replay(), start, played.score.end())
 }
 
 // Taps can't reach a page that's been left, and they mustn't count as missed.

@@ -8,4 +8,5 @@
 .finding h2 { overflow-wrap: anywhere; }
 .finding p { flex-basis: 100%; }
 
-#next { display: flex; align-items: center; gap: 0.5rem; padding-top: 0.6rem; border-top: 1px solid var(--border); }
+footer { display: flex; flex-wrap: wrap; align-items: center; gap: 0.5rem; padding-top: 0.6rem; border-top: 1px solid var(--border); }
+#next { flex: 1 1 14rem; }

@@ -1,5 +1,6 @@
 // The column beside the drum: what the last round showed, or else what the next one holds.
 import icons { Icon }
+import ./controls
 import ./dances { Dance }
 import ./figures { marks_of, marks_so_far }
 import ./history { History }
@@ -11,6 +12,8 @@ import ./shape_chart { ShapeChart }
 import ./transport
 import ./wording
 
+live current_bar = sounding_bar()
+
 pub view Report(dance: Dance) {
   <section id="report" aria-label="Results">
     if practice.outcome is some(outcome) {
@@ -20,7 +23,7 @@ pub view Report(dance: Dance) {
       <RoundChart
         score={played.score}
         marks={marks_of(played)}
-        current_bar={none}
+        current_bar={@current_bar}
         summary="{played.on_time_count()} of {played.score.step_count()} beats on time"
       />
     } else {
@@ -49,7 +52,6 @@ view LiveChart(score: Score) {
     []
   }
 
-  live current_bar = clicked_bar_now(score)
   seconds = (score.end() - score.start()).ceil_div(1000)
 
   <RoundChart
@@ -60,9 +62,16 @@ view LiveChart(score: Score) {
   />
 }
 
-fn clicked_bar_now(score: Score) -> Int? {
-  bar = score.bar_at(try transport.now)
-  if practice.activity is :playing(_, _) and not score.is_silent(bar) { bar } else { none }
+fn sounding_bar() -> Int? {
+  now = try transport.now
+  match practice.activity {
+    :replaying(played) => played.score.bar_at(now)
+    :playing(dance, _) => {
+      bar = dance.score().bar_at(now)
+      if dance.score().is_silent(bar) { none } else { bar }
+    }
+    :resting | :listening(_) | :warming_up => none
+  }
 }
 
 view VerdictCard(outcome: Outcome) {
@@ -91,12 +100,24 @@ view VerdictCard(outcome: Outcome) {
         </div>
       }
     }
-    <p id="next">
-      <Icon name={icons.arrow_right}/>
-      <span>
+    <footer>
+      <p id="next">
         <strong>"Next round: "</strong>
         {wording.plan_change(meter, outcome.dance.plan, outcome.next)}
-      </span>
-    </p>
+      </p>
+      if outcome.verdict != :too_few_taps { <ReplayButton/> }
+    </footer>
   </div>
+}
+
+view ReplayButton() {
+  live is_replaying = practice.activity is :replaying(_)
+
+  <button
+    disabled={practice.is_busy and not @is_replaying}
+    on.click={controls.run(if @is_replaying { :stop } else { :replay })}
+  >
+    <Icon name={if @is_replaying { icons.square } else { icons.headphones }}/>
+    if @is_replaying { "Stop the replay" } else { "Hear it back" }
+  </button>
 }

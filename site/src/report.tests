@@ -108,3 +108,19 @@ test "a second warm-up replaces the delay, unless it fails" {
   wait(10s)
   expect tab.texts(css("#delay")) == ["Steady delay: 250 ms"]
 }
+
+test "the replay has his taps without the delay, and every beat of the band's" {
+  tab = warm_tab(delay: 200)
+  taps = play_alone(first_round(), [200, 200, 250])
+  play_round(tab, first_round(), taps.map(tap => tap + 200))
+  tab.click("Hear it back")
+  clicks = Speaker.play.calls[2].args.clicks
+  expect clicks.filter(click => click.voice == :tap).map(click => click.at) == taps
+  expect clicks.filter(click => click.voice != :tap).map(click => click.at)
+    == play_well(first_round())
+
+  wait(4s)
+  expect tab.count(css(".bar:nth-child(3).current")) == 1
+  tab.click("Stop the replay")
+  expect tab.is_enabled("Hear it back") and tab.count(css("#history tbody tr")) == 1
+}

@@ -83,7 +83,7 @@ pub fn Score.sample_clicks(self) -> List<Click> {
   @clicks([]).filter(click => click.at < @sample_end())
 }
 
-fn Score.clicks_of(self, step: Int, is_subdivided: Bool) -> List<Click> {
+pub fn Score.clicks_of(self, step: Int, is_subdivided: Bool) -> List<Click> {
   beat = @beat_of(step)
   List.filled_by(if is_subdivided { @meter.groups[beat] } else { 1 }, part => Click {
     at: @time_of(step) + part * @eighth,
