@@ -8,7 +8,7 @@ import ./score { Silence }
 pub const longest_silence = 4
 pub const full_speed = 100
 pub const lowest_speed = 60
-const speed_step = 10
+pub const speed_step = 10
 
 // This is a percent of the band's tempo.
 pub type Speed = Int where lowest_speed <= it <= full_speed

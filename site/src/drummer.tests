@@ -41,4 +41,11 @@ pub fn play_round(tab: BrowserTab, score: Score, taps: [Int]) {
   tap_along(tab, taps, 500 - score.start(), score.end() + 800)
 }
 
-pub fn plan(tab: BrowserTab) -> List<Text> { tab.texts(css("#plan dd")) }
+pub fn plan(tab: BrowserTab) -> List<Text> {
+  bars = tab.value("Next silences").to_int() else panic("the choices are numbers")
+  [
+    "{tab.value("Next tempo")}%",
+    bars.with_noun("bar", "bars"),
+    tab.texts(css("#subdivided")).join(""),
+  ]
+}

@@ -2,6 +2,7 @@
 import storage
 import extra/sortable { Move }
 import widgets/toasts
+import ./coach { Plan }
 import ./dances { Pattern, starter_set }
 import ./outcome { Outcome }
 
@@ -19,6 +20,12 @@ pub fn record(outcome: Outcome) { @saved.change(it => outcome.record_in(edit it)
 pub fn add(pattern: Pattern) { @chosen_id = @saved.change(it => it.add(pattern)) }
 
 pub fn rewrite(id: Int, pattern: Pattern) { @saved.change(it => it.rewrite(id, pattern)) }
+
+pub fn set_plan(id: Int, plan: Plan) {
+  @saved.change(it => {
+    if edit it.dances.first_where(dance => dance.id == id) is some(dance) { dance.plan = plan }
+  })
+}
 
 pub fn reorder(move: Move<Int>) {
   // If the first dance was only chosen for being first, it stays chosen wherever it goes.

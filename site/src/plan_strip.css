@@ -3,3 +3,5 @@
 dt { color: var(--muted-foreground); font-size: 0.8rem; font-weight: 400; }
 dd { margin: 0; font-weight: 600; }
 .helping dd { color: var(--short-beat); }
+select { width: auto; height: auto; min-height: 0; padding-block: 0; border: 0; background-color: transparent; box-shadow: none; color: inherit; font: inherit; }
+option { background: var(--ink); color: var(--skin); }

@@ -1,16 +1,45 @@
-// The help that the next round will have.
-import ./coach { full_speed }
+// What the next round will be like. The coach sets this, but the player can overrule it.
+import ./coach { Plan, full_speed, longest_silence, lowest_speed, speed_step }
 import ./dances { Dance }
+import ./library
+import ./practice
 import ./wording
 
 pub view PlanStrip(dance: Dance) {
   plan = dance.plan
 
   <dl id="plan">
-    <div class.helping={plan.speed < full_speed}><dt>"Tempo"</dt><dd>"{plan.speed}%"</dd></div>
-    <div><dt>"Silences"</dt><dd>{wording.bars(plan.silence)}</dd></div>
+    <div class.helping={plan.speed < full_speed}>
+      <dt>"Tempo"</dt>
+      <dd>
+        <select
+          aria-label="Next tempo"
+          disabled={practice.is_busy}
+          value={plan.speed}
+          on.change={library.set_plan(dance.id, Plan { ..plan, speed: value })}
+        >
+          for speed in lowest_speed..=full_speed by speed_step {
+            <option value="{speed}">"{speed}%"</option>
+          }
+        </select>
+      </dd>
+    </div>
+    <div>
+      <dt>"Silences"</dt>
+      <dd>
+        <select
+          aria-label="Next silences"
+          disabled={practice.is_busy}
+          value={plan.silence}
+          on.change={library.set_plan(dance.id, Plan { ..plan, silence: value })}
+        >
+          for bars in 1..=longest_silence { <option value="{bars}">{wording.bars(bars)}</option> }
+        </select>
+      </dd>
+    </div>
     <div class.helping={not plan.subdivided.is_empty()}>
-      <dt>"Subdivided"</dt><dd>{wording.beat_list(dance.pattern.meter, plan.subdivided)}</dd>
+      <dt>"Subdivided"</dt>
+      <dd id="subdivided">{wording.beat_list(dance.pattern.meter, plan.subdivided)}</dd>
     </div>
   </dl>
 }

@@ -1,5 +1,6 @@
 // The column beside the drum: what the last round showed, or else what the next one holds.
 import icons { Icon }
+import ./coach { Plan }
 import ./controls
 import ./dances { Dance }
 import ./figures { marks_of, marks_so_far }
@@ -18,7 +19,7 @@ pub view Report(dance: Dance) {
   <section id="report" aria-label="Results">
     if practice.outcome is some(outcome) {
       played = outcome.played
-      <VerdictCard outcome={outcome}/>
+      <VerdictCard outcome={outcome} next={dance.plan}/>
       <ShapeChart played={played}/>
       <RoundChart
         score={played.score}
@@ -74,7 +75,7 @@ fn sounding_bar() -> Int? {
   }
 }
 
-view VerdictCard(outcome: Outcome) {
+view VerdictCard(outcome: Outcome, next: Plan) {
   meter = outcome.dance.pattern.meter
   is_clean = outcome.is_clean()
 
@@ -103,7 +104,7 @@ view VerdictCard(outcome: Outcome) {
     <footer>
       <p id="next">
         <strong>"Next round: "</strong>
-        {wording.plan_change(meter, outcome.dance.plan, outcome.next)}
+        {wording.plan_change(meter, outcome.dance.plan, next)}
       </p>
       if outcome.verdict != :too_few_taps { <ReplayButton/> }
     </footer>

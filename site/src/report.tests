@@ -124,3 +124,18 @@ test "the replay has his taps without the delay, and every beat of the band's" {
   tab.click("Stop the replay")
   expect tab.is_enabled("Hear it back") and tab.count(css("#history tbody tr")) == 1
 }
+
+test "the player can overrule the coach, between rounds" {
+  tab = warm_tab()
+  play_round(tab, first_round(), play_well(first_round()))
+  tab.type("Next tempo", "80%")
+  tab.type("Next silences", "3 bars")
+  expect tab.texts(css("#next"))
+    == ["Next round: The tempo drops to 80% of the band's. The silences grow to 3 bars."]
+
+  slower = Score { ..first_round(), eighth: 250, silence: 3 }
+  play_round(tab, slower, play_well(slower))
+  expect prompt(tab) == "You held it" and plan(tab) == ["90%", "3 bars", "none"]
+  tab.click("Start round")
+  expect tab.is_disabled("Next tempo") and tab.is_disabled("Next silences")
+}
