@@ -29,9 +29,18 @@ pub fn Hit.error(self, score: Score) -> Int { @at - score.time_of(@step) }
 pub fn Hit.is_on_time(self, score: Score) -> Bool { @error(score).abs() <= score.slack() }
 
 pub fn nearest_step(score: Score, time: Int) -> Int {
+  // No beat of the bar that the time is in is nearer, and nor is the next downbeat.
+  claim every other in score.step(score.bar_at(time), 0)..=score.step(score.bar_at(time) + 1, 0) {
+    (score.time_of(result) - time).abs() <= (score.time_of(other) - time).abs()
+  }
+
   bar = score.bar_at(time)
   var nearest = score.step(bar, 0)
   for step in score.step(bar, 1)..=score.step(bar + 1, 0) {
+    invariant every other in score.step(bar, 0)..step {
+      (score.time_of(nearest) - time).abs() <= (score.time_of(other) - time).abs()
+    }
+
     if (score.time_of(step) - time).abs() < (score.time_of(nearest) - time).abs() { nearest = step }
   }
 
@@ -132,4 +141,30 @@ pub proof fn a_missed_tap_costs_only_itself(
 
   claim match_taps(score, without_it)[before.size + later]
     == match_taps(score, with_it)[before.size + 1 + later]
+
+  if silence_at(score, after[later]) is some(silence) {
+    keeps_its_pace(score, silence, before, missed, after, with_it, without_it)
+  }
+}
+
+proof fn keeps_its_pace(
+  score: Score,
+  silence: Int,
+  before: [Int],
+  missed: Int,
+  after: [Int],
+  with_it: [Int],
+  without_it: [Int],
+) {
+  require with_it == before + [missed] + after and without_it == before + after
+  require silence_at(score, missed) != silence
+    or not has_drifted(score, taps_in(score, silence, with_it))
+  claim pace_in(score, silence, taps_in(score, silence, without_it))
+    == pace_in(score, silence, taps_in(score, silence, with_it))
+
+  if silence_at(score, missed) == silence {
+    prove not has_drifted(score, taps_in(score, silence, without_it))
+  } else {
+    prove identical(taps_in(score, silence, without_it), taps_in(score, silence, with_it))
+  }
 }

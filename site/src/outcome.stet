@@ -48,7 +48,18 @@ pub fn Outcome.record_in(self, edit set_list: SetList) {
 
 // Taps that all come late by the measured delay get the same matches, the same verdict and the same
 // next round as they would have with no delay.
-pub proof fn a_steady_delay_is_no_fault(dance: Dance, meant: [Int], heard: [Int], delay: Int) {
+pub proof fn a_steady_delay_is_no_fault(
+  dance: Dance,
+  meant: [Int],
+  heard: [Int],
+  delay: Int,
+  delayed: Outcome,
+  undelayed: Outcome,
+) {
   require heard == meant.map(tap => tap + delay)
-  claim judge_round(dance, heard, delay) == judge_round(dance, meant, 0)
+  require identical(delayed, judge_round(dance, heard, delay))
+  require identical(undelayed, judge_round(dance, meant, 0))
+  claim delayed == undelayed
+
+  prove identical(Performance(dance.score(), heard, delay), Performance(dance.score(), meant, 0))
 }
