@@ -30,6 +30,7 @@ h1, h2, h3, p, figure { margin: 0; }
 .masthead { display: flex; flex-wrap: wrap; align-items: baseline; gap: 0 1rem; padding-block: 0.9rem; }
 .masthead h1 { color: var(--primary-text); font-size: 2rem; }
 .masthead p { color: var(--muted-foreground); }
+.masthead a { display: none; }
 
 main {
   display: grid;
@@ -55,6 +56,7 @@ figcaption { display: flex; flex-wrap: wrap; align-items: baseline; justify-cont
 @media (max-width: 72rem) {
   main { grid-template-columns: 23rem minmax(0, 1fr); }
   #set-list { order: 1; }
+  .masthead a { display: inline; }
 }
 
 @media (max-width: 52rem) {

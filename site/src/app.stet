@@ -16,6 +16,7 @@ view Page() {
     <header class="masthead">
       <h1>"Uneven"</h1>
       <p>"Hold a dance's short and long beats after the clicks drop out."</p>
+      <a href="#set-list">"Choose a dance"</a>
     </header>
     <main>
       <SetList/>

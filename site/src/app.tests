@@ -1,6 +1,9 @@
-import test_tabs { css, open_tab }
+import test_tabs { css, open_tab, wait }
+import ./drummer { QuietSpeaker, play_round }
+import ./players { play_alone, score_of }
+import ./speaker { Speaker }
 
-with test_tabs
+with test_tabs, Speaker = QuietSpeaker {}
 
 test "the drum shows the dance that's chosen" {
   tab = open_tab("/")
@@ -14,4 +17,26 @@ test "the drum shows the dance that's chosen" {
   // The long beat starts six ninths of the way round, which is at eight o'clock.
   expect tab.attribute(css(".beat.long .onset"), "cx") == "-114.3"
   expect tab.attribute(css(".beat.long .onset"), "cy") == "66"
+}
+
+test "on a phone, a finger's tap counts as it lands, and the results fit the screen" {
+  set_time_limit(180s)
+  tab = open_tab("/")
+  tab.resize(360, 740)
+  tab.set_frame_rate(4)
+  tab.click("Warm up")
+  wait(580ms)
+  for _ in 0..12 {
+    tab.finger_down("Drum", 150, 150)
+    wait(200ms)
+    tab.finger_up()
+    wait(550ms)
+  }
+
+  wait(1s)
+  expect tab.texts(css("#delay")) == ["Steady delay: 80 ms"]
+  score = score_of([2, 2, 3], silence: 1)
+  play_round(tab, score, play_alone(score, [180, 180, 225]).map(tap => tap + 80))
+  expect tab.texts(css("#verdict h2")) == ["Long beat squeezed", "Rushing"]
+  expect not tab.overflows_horizontally(css("html, #history > div"))
 }

@@ -13,6 +13,26 @@ test "a good round is clean, whichever tap is missed" {
   }
 }
 
+test "in any meter at any tempo, a missed tap and a measured delay are no fault" (
+  score: Score,
+  missed: u8,
+  delay: i8,
+) {
+  taps = play_well(score).map(tap => tap + Int(delay) * 4)
+  played = Performance(score, without(taps, Int(missed) % taps.size), Int(delay) * 4)
+  expect diagnose(played) == :judged([]) and played.on_time_count() == taps.size - 1
+}
+
+test "a bar that's wrong a different way each time is unsteady" {
+  score = score_of([2, 2, 3])
+  var taps = play_well(score)
+  for bar in score.silent_bars() {
+    taps[score.step(bar, 1)] += if bar % 2 == 0 { 110 } else { -110 }
+  }
+
+  expect verdict_on(score, taps) == only(:unsteady, :throughout)
+}
+
 test "a finding says whether the clicks made a difference" {
   score = score_of([2, 2, 3])
   (right, evened) = ([200, 200, 300], [220, 220, 260])

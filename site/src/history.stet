@@ -5,11 +5,11 @@ import ./wording
 
 pub view History(dance: Dance) {
   live columns = [
-    column("number", "Round"),
-    column("heard", "Result"),
-    column("speed", "Tempo", numeric: true),
-    column("silence", "Silences", numeric: true),
-    column("percent_on_time", "On time", numeric: true),
+    column("number", "No.", sortable: false),
+    column("heard", "Result", sortable: false),
+    column("speed", "Tempo", sortable: false),
+    column("silence", "Silences", sortable: false),
+    column("percent_on_time", "On time", sortable: false),
   ]
   live table = data_table.table(dance.rounds.reversed(), round => "{round.number}", @columns)
 

@@ -47,8 +47,10 @@ pub fn nearest_step(score: Score, time: Int) -> Int {
   nearest
 }
 
-// A player is on his own until he has had time to hear the click that ends the silence.
+// A player is on his own from an eighth into a silence, which is past its downbeat but before even
+// an early second beat, until he has had time to hear the click that ends it.
 fn silence_at(score: Score, time: Int) -> Int? {
+  if score.silence_of(score.bar_at(time - score.eighth)) is some(silence) { return silence }
   score.silence_of(score.bar_at(time - score.eighth * 3 / 2))
 }
 

@@ -39,3 +39,9 @@ test "an extra tap shifts no others" {
   hits = match_taps(score, (taps + [extra]).sorted())
   expect hits.filter(hit => hit.at != extra).map(hit => hit.step) == count_to(taps.size)
 }
+
+test "a player who enters a silence ahead of the click, and then rushes, is followed" {
+  score = score_of([2, 2, 3], silence: 1)
+  taps = play_alone(score, [180, 180, 225]).map(tap => tap - 80)
+  expect steps_of(score, taps) == count_to(taps.size)
+}

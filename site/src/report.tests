@@ -38,6 +38,7 @@ test "a lasting fault is subdivided and then slowed, in that dance alone, and th
     play_round(tab, first_round(), play_alone(first_round(), [200, 200, 250]))
   }
 
+  expect tab.has_text(css("#verdict"), "it lasted 2.5 eighths, and it needs 3.")
   first_bar = Speaker.play.calls[2].args.clicks.filter(click => 2800 <= click.at < 4200)
   expect first_bar.map(click => click.at - 2800) == [0, 400, 800, 1000, 1200]
 
@@ -91,6 +92,18 @@ test "a round with no taps changes nothing, and late taps start nothing" {
   tab.press("space")
   expect tab.texts(css("#verdict h2")) == ["Too few taps to judge"]
   expect plan(tab) == ["100%", "1 bar", "none"] and tab.is_enabled("Start round")
+}
+
+test "F and J tap too, and both at once are one stroke" {
+  tab = warm_tab()
+  tab.click("Start round")
+  wait(3300ms)
+  tab.press("f")
+  wait(20ms)
+  tab.press("j")
+  wait(380ms)
+  tab.press("j")
+  expect tab.count(css(".bar .dot")) == 2
 }
 
 test "starting twice plays one round" {

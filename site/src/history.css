@@ -1,0 +1,1 @@
+#history :global(:is(th, td)) { min-width: 0; padding-inline: 0.3rem; background: var(--card); font-size: 0.9rem; white-space: normal; }
