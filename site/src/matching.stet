@@ -165,6 +165,7 @@ proof fn keeps_its_pace(
     == pace_in(score, silence, taps_in(score, silence, with_it))
 
   if silence_at(score, missed) == silence {
+    // With one tap fewer, there can't be more strays.
     prove not has_drifted(score, taps_in(score, silence, without_it))
   } else {
     prove identical(taps_in(score, silence, without_it), taps_in(score, silence, with_it))

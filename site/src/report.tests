@@ -17,6 +17,14 @@ test "a long delay and a missed tap don't spoil a good round" {
   expect plan(tab) == ["100%", "2 bars", "none"]
 }
 
+test "the round waits for a last tap that's delayed past its end" {
+  tab = warm_tab(delay: 500)
+  tab.click("Practice Kopanica")
+  score = Score { ..score_of([2, 2, 3, 2, 2], silence: 1), eighth: 160 }
+  play_round(tab, score, play_well(score).map(tap => tap + 500))
+  expect tab.texts(css("#round-chart figcaption span")) == ["50 of 50 beats on time"]
+}
+
 test "each fault is named, and gets its own help" {
   cases: List<(List<Int>, Text, Text)> = [
     ([200, 200, 250], "Long beat squeezed", "beat 3"),
