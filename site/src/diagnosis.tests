@@ -33,6 +33,12 @@ test "a bar that's wrong a different way each time is unsteady" {
   expect verdict_on(score, taps) == only(:unsteady, :throughout)
 }
 
+test "a hand that wobbles by up to 70 ms is seldom taken for a habit" {
+  score = score_of([2, 2, 3], silence: 1)
+  verdicts = List.filled_by(200, seed => verdict_on(score, wobble(play_well(score), 70, seed)))
+  expect verdicts.count(verdict => verdict != :judged([])) <= 15
+}
+
 test "a finding says whether the clicks made a difference" {
   score = score_of([2, 2, 3])
   (right, evened) = ([200, 200, 300], [220, 220, 260])

@@ -53,6 +53,9 @@ test "a lasting fault is subdivided and then slowed, in that dance alone, and th
   tab.reload()
   expect plan(tab) == ["90%", "1 bar", "beat 3"]
   expect tab.texts(css("#stage header p")) == ["7/8 at 270 eighths a minute"]
+  expect tab.texts(css("#drum .subdivided")) == ["3"]
+  expect tab.texts(css("figcaption span")) == ["10 bars, about 19 seconds"]
+  expect tab.texts(css("#history tbody tr")).first() == "2 Long beat squeezed 100% 1 bar 90%"
   tab.click("Listen")
   expect Speaker.play.calls[3].args.clicks[1].at == 222
   tab.click("Practice Lesno")

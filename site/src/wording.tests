@@ -7,6 +7,8 @@ test "a long beat is numbered only if there are several" {
 test "early and late aren't swapped" {
   meter = Meter(7, [2, 2, 3])
   expect fault_name(meter, :off_the_click(70)) == "Behind the click"
+  expect explanation(meter, :rushed(6)) == "Short and long beats alike ran 6% fast."
+  expect explanation(meter, :dragged(4)) == "Short and long beats alike ran 4% slow."
   expect explanation(meter, :misplaced(0, -70))
     == "It came 70 ms early, while the beats around it stayed put. Count out beat 3 to place it."
 }
