@@ -1,6 +1,9 @@
 import ./dances { starter_set }
+import ./diagnosis { Finding }
+import ./faults { Fault }
 import ./meter { Meter }
-import ./players { play_well }
+import ./players { play_alone, play_well }
+import ./score { Silence }
 
 test "only the last ten rounds are kept, and their numbers go on" {
   var set_list = starter_set()
@@ -18,4 +21,44 @@ test "a round isn't recorded if its dance has been given other groups" {
   before = copy set_list
   outcome.record_in(edit set_list)
   expect set_list == before
+}
+
+fn dance_named(name: Str, silence: Silence) -> Dance {
+  dances = starter_set().dances
+  dance = dances.first_where(dance => dance.pattern.name == name) else panic("it's a starter")
+  Dance { ..dance, plan: Plan { silence } }
+}
+
+fn heard_in(outcome: Outcome) -> Text {
+  wording.headline(outcome.dance.pattern.meter, outcome.verdict)
+}
+
+fn in_silence(fault: Fault) -> Verdict { :judged([Finding { fault, when: :in_silence }]) }
+
+// The bar and the beat that the tap at this time was matched to, both counted from 1.
+fn place_of(outcome: Outcome, tap: Int) -> (Int, Int) {
+  hit = outcome.played.hits.first_where(hit => hit.at == tap) else panic("he tapped then")
+  (outcome.played.score.bar_of(hit.step) + 1, outcome.played.score.beat_of(hit.step) + 1)
+}
+
+test "a player who misplaces the long beat and misses a tap has missed only that beat" {
+  dance = dance_named("Račenica", 3)
+  taps = play_alone(dance.score(), [200, 150, 350]).filter(tap => tap != 4600)
+  outcome = judge_round(dance, taps, 0)
+  expect [4900, 5600, 6000, 6300, 7000].map(tap => place_of(outcome, tap))
+    == [(4, 3), (5, 1), (5, 2), (5, 3), (6, 1)]
+  expect outcome.played.missed_count() == 1 and outcome.played.hit_on(10) is none
+  expect outcome.verdict == in_silence(:misplaced(2, -100))
+  expect heard_in(outcome) == "Long beat misplaced"
+  expect outcome.next == Plan { silence: 3, subdivided: [1] }
+}
+
+test "a player who stretches the long beat and misses a tap keeps his other beats" {
+  dance = dance_named("Račenica", 4)
+  taps = play_alone(dance.score(), [200, 200, 400])
+  outcome = judge_round(dance, taps.filter(tap => tap != 3200), 0)
+  expect outcome.played.hits
+    == judge_round(dance, taps, 0).played.hits.filter(hit => hit.at != 3200)
+  expect [4400, 6000, 7600].map(tap => place_of(outcome, tap)) == [(4, 1), (5, 1), (6, 1)]
+  expect heard_in(outcome) == "Long beat stretched"
 }
