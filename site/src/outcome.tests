@@ -62,3 +62,17 @@ test "a player who stretches the long beat and misses a tap keeps his other beat
   expect [4400, 6000, 7600].map(tap => place_of(outcome, tap)) == [(4, 1), (5, 1), (6, 1)]
   expect heard_in(outcome) == "Long beat stretched"
 }
+
+test "Čoček that's played as 2+2+2+4 has a stretched long beat" {
+  dance = dance_named("Čoček", each(2, 3, 4))
+  outcome = judge_round(dance, play_alone(dance.score(), [200, 200, 200, 400]), 0)
+  expect outcome.verdict == in_silence(:stretched(3, 40))
+  expect outcome.next == Plan { ..dance.plan, subdivided: [3] }
+}
+
+test "Kopanica that's played as 2+2+4+2+2 has a stretched long beat" {
+  dance = dance_named("Kopanica", each(2, 3, 4))
+  outcome = judge_round(dance, play_alone(dance.score(), [200, 200, 400, 200, 200]), 0)
+  expect outcome.verdict == in_silence(:stretched(2, 40))
+  expect outcome.next == Plan { ..dance.plan, subdivided: [2] }
+}
