@@ -1,4 +1,8 @@
-import ./players { patterns, play_alone, play_well, score_of, without, wobble }
+import random
+import ./players {
+  any_habit, any_score, with_long_beats, exact, go_wrong_in, patterns, play_alone, play_well,
+  score_of, times_of, without, wobble,
+}
 
 fn steps_of(score: Score, taps: [Int]) -> List<Int> { match_taps(score, taps).map(hit => hit.step) }
 
@@ -29,6 +33,46 @@ test "whichever tap a drifting player misses, the others keep their beats" {
   expect steps_of(score, taps) == count_to(taps.size)
   for missed in 0..taps.size {
     expect steps_of(score, without(taps, missed)) == without(count_to(taps.size), missed)
+  }
+}
+
+fn expect_beats_as_meant(score: Score, lengths: [Int], missed: Int) {
+  meant = go_wrong_in(score, score.silent_bars(), lengths)
+  (taps, steps) = (times_of(meant), meant.map(hit => hit.step))
+  expect steps_of(score, taps) == steps
+  expect steps_of(score, without(taps, missed % taps.size)) == without(steps, missed % taps.size)
+}
+
+test "with any habit, each tap gets the beat that was meant, though one is missed" (seed: u32) {
+  var dice = random.new(seed)
+  for _ in 0..10 {
+    score = any_score(edit dice)
+    expect_beats_as_meant(score, any_habit(edit dice, score.meter), dice.below(score.step_count()))
+  }
+}
+
+// A gap of four eighths is a held beat for one of these players, and a missed tap for the other.
+test "long beats of two eighths and of four are told apart, whichever tap is missed" {
+  score = score_of(patterns[each(0..6)], silence: each(1, 2, 3, 4))
+  for missed in 0..score.step_count() {
+    expect_beats_as_meant(score, with_long_beats(score.meter, 200), missed)
+    expect_beats_as_meant(score, with_long_beats(score.meter, 400), missed)
+  }
+}
+
+test "whichever tap a player who regroups misses, the others keep their beats" {
+  cases: List<(List<Int>, List<Int>)> = [
+    ([2, 2, 3], [3, 2, 2]),
+    ([3, 2, 2], [2, 2, 3]),
+    ([2, 2, 2, 3], [3, 3, 3]),
+    ([3, 3, 2], [2, 2, 2, 2]),
+  ]
+  (written, played) = cases[each(0..4)]
+  score = score_of(written, silence: each(1, 2, 3, 4))
+  taps = wobble(play_alone(score, exact(played)), 20, 5)
+  steps = steps_of(score, taps)
+  for missed in 0..taps.size {
+    expect steps_of(score, without(taps, missed)) == without(steps, missed)
   }
 }
 

@@ -1,5 +1,6 @@
 // Imaginary drummers, for the tests of the rules and of the page.
-import random
+import random { Rng }
+import ./matching { Hit }
 import ./meter { Meter }
 import ./score { Score, Silence }
 
@@ -10,28 +11,39 @@ pub fn score_of(groups: [Int], silence: Silence = 2) -> Score {
 
 pub fn exact(groups: [Int]) -> List<Int> { groups.map(group => group * 100) }
 
-// The taps of a round, given the lengths of the player's beats in hundredths of an eighth. He keeps
-// his own time through a silence and the downbeat after it, and then rejoins the clicks. If he's so
-// far behind that he hears them come back, he gives up the beats that he hasn't played.
-pub fn play(score: Score, with_clicks: [Int], alone: [Int]) -> List<Int> {
-  var taps = List<Int>(), time = 0
+// The taps of a round and the beats that they're meant for, given the lengths of each bar's beats in
+// hundredths of an eighth. He keeps his own time through a silence and the downbeat after it, and
+// then rejoins the clicks. If he's so far behind that he hears them come back, he gives up the
+// beats that he hasn't played.
+pub fn perform(score: Score, lengths_in: fn(Int) -> List<Int>) -> List<Hit> {
+  var hits = List<Hit>(), time = 0
   for bar in score.bars() {
     start = bar * score.meter.eighths * 100
-    taps.push(time)
+    hits.push(Hit { at: time, step: score.step(bar, 0) })
     if not score.is_silent(bar) {
-      taps.retain(tap => tap <= start + 130)
+      hits.retain(hit => hit.at <= start + 130)
       time = start
     }
 
-    lengths = if score.is_silent(bar) { alone } else { with_clicks }
-    for beat, length in lengths {
-      if beat > 0 { taps.push(time) }
+    for beat, length in lengths_in(bar) {
+      if beat > 0 { hits.push(Hit { at: time, step: score.step(bar, beat) }) }
       time += length
     }
   }
 
-  taps.map(tap => tap * score.eighth / 100)
+  hits.map(hit => Hit { ..hit, at: hit.at * score.eighth / 100 })
 }
+
+pub fn play(score: Score, with_clicks: [Int], alone: [Int]) -> List<Int> {
+  times_of(perform(score, bar => if score.is_silent(bar) { alone } else { with_clicks }))
+}
+
+// A player who's right in all but these bars.
+pub fn go_wrong_in(score: Score, bars: [Int], lengths: [Int]) -> List<Hit> {
+  perform(score, bar => if bars.has(bar) { lengths } else { exact(score.meter.groups) })
+}
+
+pub fn times_of(hits: [Hit]) -> List<Int> { hits.map(hit => hit.at) }
 
 // A player who's right for as long as he has the clicks.
 pub fn play_alone(score: Score, lengths: [Int]) -> List<Int> {
@@ -52,6 +64,44 @@ pub fn wobble(taps: [Int], reach: Int, seed: Int) -> List<Int> {
 
 pub fn without(taps: [Int], missed: Int) -> List<Int> {
   taps[..missed].list() + taps[missed + 1..].list()
+}
+
+// Any meter at any tempo. Generated values lean toward the small and even, so this uses dice.
+pub fn any_score(edit dice: Rng) -> Score {
+  var groups: List<Int> = [2, 3]
+  for _ in 0..dice.below(dice.between(3, 11)) {
+    if groups.sum() <= 22 { groups.push(dice.between(2, 3)) }
+  }
+
+  dice.shuffle(edit groups)
+  Score {
+    meter: Meter(groups.sum(), groups),
+    eighth: 60_000 / dice.between(60, 600),
+    silence: dice.between(1, 4),
+  }
+}
+
+pub fn with_long_beats(meter: Meter, length: Int) -> List<Int> {
+  meter.groups.map(group => if group == 3 { length } else { 200 })
+}
+
+pub fn scaled(meter: Meter, percent: Int) -> List<Int> { meter.groups.map(group => group * percent) }
+
+pub fn with_late_beat(meter: Meter, beat: Int, late_by: Int) -> List<Int> {
+  var lengths = exact(meter.groups)
+  lengths[beat - 1] += late_by
+  lengths[beat] -= late_by
+  lengths
+}
+
+pub fn any_habit(edit dice: Rng, meter: Meter) -> List<Int> {
+  beats = meter.groups.size
+  match dice.below(4) {
+    0 => with_long_beats(meter, 25 * dice.between(8, 16))
+    1 => List.filled(beats, meter.eighths * 100 / beats)
+    2 => scaled(meter, dice.between(85, 115))
+    else => with_late_beat(meter, dice.between(1, beats - 1), 10 * dice.between(-5, 5))
+  }
 }
 
 pub const patterns: List<List<Int>> = [
