@@ -68,8 +68,10 @@ fn tolerance_for(played: Performance, bars: [Int], usual: [Int]) -> Int {
   by_chance.to_int_clamped(played.score.slack(), played.score.eighth * 7 / 10)
 }
 
+// Beats that he gave up come of being late, which is a fault with a name of its own.
 fn stumbles_often(played: Performance) -> Bool {
-  (played.missed_count() + played.extra_count()) * 6 > played.score.step_count()
+  given_up = played.score.steps().count(step => played.gave_up(step))
+  (played.missed_count() - given_up + played.extra_count()) * 6 > played.score.step_count()
 }
 
 // Whether more than one beat in eight had a length that was well off.

@@ -138,3 +138,9 @@ test "a player who never finishes the silent bar before the clicks return is uns
   score = score_of([3, 3, 2], silence: 1)
   expect verdict_on(score, play_alone(score, [375, 375, 200])) == only(:unsteady, :throughout)
 }
+
+test "the beats that a late player gives up don't make him unsteady" {
+  score = score_of([3, 3, 2], silence: 4)
+  expect verdict_on(score, without(play_alone(score, [400, 400, 200]), 7))
+    == :judged([0, 1].map(beat => Finding { fault: :stretched(beat, 40), when: :in_silence }))
+}

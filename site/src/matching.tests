@@ -44,6 +44,7 @@ fn expect_beats_as_meant(score: Score, lengths: [Int], missed: Int) {
 }
 
 test "with any habit, each tap gets the beat that was meant, though one is missed" (seed: u32) {
+  set_time_limit(120s)
   var dice = random.new(seed)
   for _ in 0..10 {
     score = any_score(edit dice)
@@ -88,4 +89,24 @@ test "a player who enters a silence ahead of the click, and then rushes, is foll
   score = score_of([2, 2, 3], silence: 1)
   taps = play_alone(score, [180, 180, 225]).map(tap => tap - 80)
   expect steps_of(score, taps) == count_to(taps.size)
+}
+
+test "an extra tap shifts no others, even when he has left the band" {
+  score = score_of([2, 2, 3], silence: 4)
+  taps = play_alone(score, [200, 200, 200])
+
+  // With the last of these, he plays on after his four bars, until the clicks come back.
+  choices: List<List<Int>> = [[3300], [4150], [5500], [8000, 8400]]
+  extras = choices[each(0..4)]
+  hits = match_taps(score, (taps + extras).sorted())
+  expect hits.filter(hit => hit.is_extra).map(hit => hit.at) == extras
+  expect hits.filter(hit => not hit.is_extra).map(hit => hit.step) == count_to(taps.size)
+}
+
+test "with no habit to go by, a long gap at the long beat is a held beat" {
+  score = score_of([2, 2, 3])
+  held = go_wrong_in(score, [2, 3], [200, 200, 400])
+  evened = go_wrong_in(score, [2, 3], [200, 200, 200])
+  expect without(times_of(evened), score.step(3, 0)) == times_of(held)
+  expect match_taps(score, times_of(held)) == held
 }

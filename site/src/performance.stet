@@ -15,12 +15,12 @@ pub fn Performance.new(score: Score, taps: [Int], delay: Int) -> Performance {
 
 // If a beat was tapped more than once, the closest tap counts and the others are extras.
 pub fn Performance.hit_on(self, step: Int) -> Hit? {
-  hits = @hits.filter(hit => hit.step == step)
+  hits = @hits.filter(hit => hit.step == step and not hit.is_extra)
   hits.min_by(hit => hit.error(@score).abs())
 }
 
 pub fn Performance.counted_hits(self) -> List<Hit> {
-  List.filled_by(@score.step_count(), step => step).filter_map(step => @hit_on(step))
+  @score.steps().filter_map(step => @hit_on(step))
 }
 
 pub fn Performance.on_time_count(self) -> Int {
@@ -28,6 +28,16 @@ pub fn Performance.on_time_count(self) -> Int {
 }
 
 pub fn Performance.missed_count(self) -> Int { @score.step_count() - @counted_hits().size }
+
+// Whether he was so far behind that the clicks were back before he came to this beat.
+pub fn Performance.gave_up(self, step: Int) -> Bool {
+  if @hit_on(step) is not none { return false }
+  last = @hits.last_where(hit => hit.step < step and not hit.is_extra) else return false
+  silence = @score.silence_of(@score.bar_of(last.step)) else return false
+  landing = @score.step_after(silence)
+  step <= landing
+    and @score.time_of(step) + last.error(@score) > @score.time_of(landing) + @score.slack()
+}
 
 pub fn Performance.extra_count(self) -> Int { @hits.size - @counted_hits().size }
 

@@ -11,9 +11,9 @@ pub fn score_of(groups: [Int], silence: Silence = 2) -> Score {
 
 pub fn exact(groups: [Int]) -> List<Int> { groups.map(group => group * 100) }
 
-// The taps of a round and the beats that they're meant for, given the lengths of each bar's beats in
-// hundredths of an eighth. He keeps his own time through a silence and the downbeat after it, and
-// then rejoins the clicks. If he's so far behind that he hears them come back, he gives up the
+// The taps of a round and the beats that they're meant for, given the lengths of each bar's beats
+// in hundredths of an eighth. He keeps his own time through a silence and the downbeat after it,
+// and then rejoins the clicks. If he's so far behind that he hears them come back, he gives up the
 // beats that he hasn't played.
 pub fn perform(score: Score, lengths_in: fn(Int) -> List<Int>) -> List<Hit> {
   var hits = List<Hit>(), time = 0
@@ -85,7 +85,9 @@ pub fn with_long_beats(meter: Meter, length: Int) -> List<Int> {
   meter.groups.map(group => if group == 3 { length } else { 200 })
 }
 
-pub fn scaled(meter: Meter, percent: Int) -> List<Int> { meter.groups.map(group => group * percent) }
+pub fn scaled(meter: Meter, percent: Int) -> List<Int> {
+  meter.groups.map(group => group * percent)
+}
 
 pub fn with_late_beat(meter: Meter, beat: Int, late_by: Int) -> List<Int> {
   var lengths = exact(meter.groups)

@@ -52,6 +52,11 @@ pub fn Score.step_count(self) -> Int { @step(@bar_count(), 0) }
 
 pub fn Score.step(self, bar: Int, beat: Int) -> Int { bar * @meter.groups.size + beat }
 
+pub fn Score.steps(self) -> List<Int> { List.filled_by(@step_count(), step => step) }
+
+// The downbeat with which the clicks come back.
+pub fn Score.step_after(self, silence: Int) -> Int { @step(@first_bar_of(silence) + @silence, 0) }
+
 pub fn Score.bar_of(self, step: Int) -> Int { step.floor_div(@meter.groups.size) }
 
 pub fn Score.beat_of(self, step: Int) -> Int { step.floor_mod(@meter.groups.size) }
