@@ -2,7 +2,7 @@ import ./dances { starter_set }
 import ./diagnosis { Finding }
 import ./faults { Fault }
 import ./meter { Meter }
-import ./players { play_alone, play_well }
+import ./players { play_alone, play_well, scatter }
 import ./score { Silence }
 
 test "only the last ten rounds are kept, and their numbers go on" {
@@ -75,4 +75,33 @@ test "Kopanica that's played as 2+2+4+2+2 has a stretched long beat" {
   outcome = judge_round(dance, play_alone(dance.score(), [200, 200, 400, 200, 200]), 0)
   expect outcome.verdict == in_silence(:stretched(2, 40))
   expect outcome.next == Plan { ..dance.plan, subdivided: [2] }
+}
+
+test "a long beat that alone changes the bar's length is squeezed or stretched" {
+  dance = dance_named("Račenica", 2)
+  (length, fault) = each((270, Fault.squeezed(2, 27)), (330, Fault.stretched(2, 33)))
+  outcome = judge_round(dance, play_alone(dance.score(), [200, 200, length]), 0)
+  expect outcome.verdict == in_silence(fault)
+  expect outcome.next == Plan { silence: 2, subdivided: [2] }
+  expect heard_in(judge_round(dance, play_alone(dance.score(), [184, 184, 276]), 0)) == "Rushing"
+}
+
+// What he's told in each of 300 rounds, with a hand whose standard deviation is 20 ms.
+fn heard_through_a_wobble(dance: Dance, taps: [Int]) -> List<Text> {
+  List.filled_by(300, seed => heard_in(judge_round(dance, scatter(taps, 20.0, seed), 0)))
+}
+
+test "through a wobbly hand, a squeezed long beat is seldom called a rush" {
+  set_time_limit(120s)
+  dance = dance_named("Račenica", 1)
+  heard = heard_through_a_wobble(dance, play_alone(dance.score(), [200, 200, 250]))
+  expect heard.count(text => text.contains("Rushing")) <= 30
+  expect heard.count(text => text.contains("squeezed") or text.contains("evened out")) > 150
+}
+
+test "a wobbly hand with no habit is clean in 19 rounds of 20" {
+  set_time_limit(120s)
+  dance = dance_named("Račenica", each(1, 2, 3, 4))
+  heard = heard_through_a_wobble(dance, play_well(dance.score()))
+  expect heard.count(text => text == "You held it") >= 285
 }

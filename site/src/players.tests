@@ -62,6 +62,13 @@ pub fn wobble(taps: [Int], reach: Int, seed: Int) -> List<Int> {
   moved.sorted()
 }
 
+// Moves each tap by a normal distribution with this standard deviation, in milliseconds.
+pub fn scatter(taps: [Int], deviation: F64, seed: Int) -> List<Int> {
+  var dice = random.new(seed), moved = List<Int>()
+  for tap in taps { moved.push(tap + (dice.normal() * deviation).round().to_int_clamped(-999, 999)) }
+  moved.sorted()
+}
+
 pub fn without(taps: [Int], missed: Int) -> List<Int> {
   taps[..missed].list() + taps[missed + 1..].list()
 }
