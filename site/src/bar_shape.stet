@@ -34,6 +34,11 @@ pub fn shape_faults(meter: Meter, lengths: [Int], tolerance: Int) -> List<Fault>
 
 // A change of tempo counts if it's large enough to carry the player off the band in one silence.
 pub fn tempo_fault(score: Score, lengths: [Int], tolerance: Int) -> Fault? {
+  // Short beats that are exactly the band's are never called a rush or a drag.
+  claim if result is not none {
+    any beat, group in score.meter.groups { group == 2 and lengths[beat] != 2 * score.eighth }
+  }
+
   is_in_proportion =
     shape_faults(score.meter, lengths, tolerance).all(fault => fault is :misplaced(_, _))
   change = if is_in_proportion {

@@ -1,4 +1,8 @@
-import ./players { exact, patterns, play, play_alone, play_well, score_of, without, wobble }
+import random
+import ./players {
+  any_score, exact, patterns, perform, play, play_alone, play_well, score_of, times_of, without,
+  wobble,
+}
 
 fn verdict_on(score: Score, taps: [Int]) -> Verdict { diagnose(Performance(score, taps, 0)) }
 
@@ -143,4 +147,23 @@ test "the beats that a late player gives up don't make him unsteady" {
   score = score_of([3, 3, 2], silence: 4)
   expect verdict_on(score, without(play_alone(score, [400, 400, 200]), 7))
     == :judged([0, 1].map(beat => Finding { fault: :stretched(beat, 40), when: :in_silence }))
+}
+
+test "whatever he does to the long beats, exact short ones are no rush or drag" (seed: u32) {
+  set_time_limit(120s)
+  var dice = random.new(seed)
+  for _ in 0..5 {
+    score = any_score(edit dice)
+    (usual, spread) = (dice.between(230, 370), dice.between(0, 30))
+    var bars = score.bars().map(_ => exact(score.meter.groups))
+    for bar in score.silent_bars() {
+      for edit length in bars[bar] {
+        if length == 300 { length = usual + dice.between(-spread, spread) }
+      }
+    }
+
+    if verdict_on(score, times_of(perform(score, bar => bars[bar]))) is :judged(findings) {
+      expect findings.filter(finding => finding.fault is :rushed(_) | :dragged(_)) == []
+    }
+  }
 }
