@@ -9,6 +9,19 @@ import ./score { Score }
 
 const least_tempo_change = 3  // This is in percent.
 
+// All that's wrong with a bar that he played on his own.
+pub fn bar_faults(score: Score, lengths: [Int], tolerance: Int) -> List<Fault> {
+  var faults = shape_faults(score.meter, lengths, tolerance)
+  if tempo_fault(score, lengths, tolerance) is some(fault) { faults.push(fault) }
+
+  // If he left the band and his short beats didn't do it, his long ones did, however slightly.
+  if faults.is_empty() and leaves_the_band(score, lengths, tolerance) {
+    return proportion_faults(score.meter, lengths, score.slack() / 2)
+  }
+
+  faults
+}
+
 pub fn shape_faults(meter: Meter, lengths: [Int], tolerance: Int) -> List<Fault> {
   var faults = List<Fault>(), mended = lengths.list()
 
@@ -20,8 +33,13 @@ pub fn shape_faults(meter: Meter, lengths: [Int], tolerance: Int) -> List<Fault>
     if late_by.abs() > tolerance { faults.push(:misplaced(beat, late_by)) }
   }
 
-  short_length = max(mean_length(meter, mended, short), 1)
-  for beat, length in mended {
+  faults + proportion_faults(meter, mended, tolerance)
+}
+
+fn proportion_faults(meter: Meter, lengths: [Int], tolerance: Int) -> List<Fault> {
+  var faults = List<Fault>()
+  short_length = max(mean_length(meter, lengths, short), 1)
+  for beat, length in lengths {
     if meter.groups[beat] != long { continue }
     excess = length - short_length * long / short
     tenths = rounded(length * short * 10, short_length)
@@ -32,24 +50,51 @@ pub fn shape_faults(meter: Meter, lengths: [Int], tolerance: Int) -> List<Fault>
   faults
 }
 
-// A change of tempo counts if it's large enough to carry the player off the band in one silence.
-pub fn tempo_fault(score: Score, lengths: [Int], tolerance: Int) -> Fault? {
-  // Short beats that are exactly the band's are never called a rush or a drag.
-  claim if result is not none {
-    any beat, group in score.meter.groups { group == 2 and lengths[beat] != 2 * score.eighth }
+spec fn changes_a_short_beat(score: Score, lengths: [Int]) -> Bool {
+  any beat, group in score.meter.groups {
+    group == 2 and beat < lengths.size and lengths[beat] != 2 * score.eighth
   }
+}
 
-  is_in_proportion =
-    shape_faults(score.meter, lengths, tolerance).all(fault => fault is :misplaced(_, _))
+fn tempo_fault(score: Score, lengths: [Int], tolerance: Int) -> Fault? {
+  // Short beats that are exactly the band's are never called a rush or a drag.
+  claim if result is not none { changes_a_short_beat(score, lengths) }
+
+  faults = shape_faults(score.meter, lengths, tolerance)
+  is_in_proportion = faults.all(fault => fault is :misplaced(_, _))
   change = if is_in_proportion {
     tempo_change(score, lengths)
   } else {
     shared_change(score, lengths)
   }
 
-  drift = (lengths.sum() - score.bar_length()).abs() * score.silence
-  if change.abs() < least_tempo_change or drift <= tolerance { return none }
+  if not leaves_the_band(score, lengths, tolerance) { return none }
+  if not short_beats_share(score, lengths, change, faults) { return none }
   if change > 0 { :rushed(change) } else { :dragged(-change) }
+}
+
+// A bar's length counts as wrong if that's enough to carry the player off the band in one silence.
+fn leaves_the_band(score: Score, lengths: [Int], tolerance: Int) -> Bool {
+  drift = (lengths.sum() - score.bar_length()).abs() * score.silence
+  tempo_change(score, lengths).abs() >= least_tempo_change and drift > tolerance
+}
+
+// Whether the short beats are nearer to this change of tempo than they are to the band's. Those on
+// either side of a misplaced beat are left out, unless there are no others.
+fn short_beats_share(score: Score, lengths: [Int], change: Int, faults: [Fault]) -> Bool {
+  claim if result { changes_a_short_beat(score, lengths) }
+
+  meter = score.meter
+  short_beats = meter.beats().filter(beat => meter.groups[beat] == short)
+  undisturbed = short_beats.filter(beat => {
+    not faults.any(fault => {
+      fault is :misplaced(moved, _) and (beat == moved or beat == meter.beat_before(moved))
+    })
+  })
+
+  beats = if undisturbed.is_empty() { short_beats } else { undisturbed }
+  gained = beats.sum(beat => short * score.eighth - lengths[beat])
+  gained * change > 0 and gained.abs() * 200 >= change.abs() * beats.size * short * score.eighth
 }
 
 // By how many percent the whole bar was faster than the band's.

@@ -1,10 +1,7 @@
 import ./players { score_of }
 
 fn faults_of(groups: [Int], lengths: [Int]) -> List<Fault> {
-  score = score_of(groups)
-  var faults = shape_faults(score.meter, lengths, 60)
-  if tempo_fault(score, lengths, 60) is some(fault) { faults.push(fault) }
-  faults
+  bar_faults(score_of(groups), lengths, 60)
 }
 
 test "the same long beat of 500 ms is three different faults, by its neighbors" {

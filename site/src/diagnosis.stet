@@ -1,6 +1,6 @@
 // Turns a performance into a verdict. The silent bars and the clicked ones are judged apart, since
 // most players are only wrong once the clicks have gone.
-import ./bar_shape { shape_faults, tempo_fault }
+import ./bar_shape { bar_faults, shape_faults }
 import ./faults { Fault }
 import ./performance { Performance }
 import ./regrouping { find_regrouping }
@@ -41,10 +41,7 @@ fn unsteady() -> Verdict { :judged([Finding { fault: :unsteady, when: :throughou
 fn faults_alone(played: Performance) -> List<Fault> {
   bars = played.score.silent_bars()
   usual = played.usual_bar(bars) else return []
-  tolerance = tolerance_for(played, bars, usual)
-  var faults = shape_faults(played.score.meter, usual, tolerance)
-  if tempo_fault(played.score, usual, tolerance) is some(fault) { faults.push(fault) }
-  faults
+  bar_faults(played.score, usual, tolerance_for(played, bars, usual))
 }
 
 fn faults_with_clicks(played: Performance) -> List<Fault> {

@@ -65,7 +65,10 @@ pub fn wobble(taps: [Int], reach: Int, seed: Int) -> List<Int> {
 // Moves each tap by a normal distribution with this standard deviation, in milliseconds.
 pub fn scatter(taps: [Int], deviation: F64, seed: Int) -> List<Int> {
   var dice = random.new(seed), moved = List<Int>()
-  for tap in taps { moved.push(tap + (dice.normal() * deviation).round().to_int_clamped(-999, 999)) }
+  for tap in taps {
+    moved.push(tap + (dice.normal() * deviation).round().to_int_clamped(-999, 999))
+  }
+
   moved.sorted()
 }
 
