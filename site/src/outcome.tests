@@ -2,7 +2,7 @@ import ./dances { starter_set }
 import ./diagnosis { Finding }
 import ./faults { Fault }
 import ./meter { Meter }
-import ./players { play_alone, play_well, scatter }
+import ./players { go_wrong_in, play_alone, play_well, scatter, times_of, without }
 import ./score { Silence }
 
 test "only the last ten rounds are kept, and their numbers go on" {
@@ -104,4 +104,40 @@ test "a wobbly hand with no habit is clean in 19 rounds of 20" {
   dance = dance_named("Račenica", each(1, 2, 3, 4))
   heard = heard_through_a_wobble(dance, play_well(dance.score()))
   expect heard.count(text => text == "You held it") >= 285
+}
+
+// What he's told of a round of Račenica with 4-bar silences, which beats are then subdivided, and
+// whether the dance is ready.
+fn after_the_hardest_round(taps: [Int]) -> (Text, List<Int>, Bool) {
+  var set_list = starter_set()
+  outcome = judge_round(dance_named("Račenica", 4), taps, 0)
+  outcome.record_in(edit set_list)
+  (heard_in(outcome), set_list.dances[0].plan.subdivided, set_list.dances[0].is_ready)
+}
+
+test "one silence that's plainly wrong is named, and the dance isn't ready" {
+  score = dance_named("Račenica", 4).score()
+  second = [8, 9, 10, 11]
+  expect after_the_hardest_round(times_of(go_wrong_in(score, second, [200, 200, 200])))
+    == ("Long beat evened out", [2], false)
+  expect after_the_hardest_round(times_of(go_wrong_in(score, second, [180, 180, 270])))
+    == ("Rushing", [0, 1, 2], false)
+}
+
+test "a fault in the last bar of each silence is named" {
+  score = dance_named("Račenica", 4).score()
+  expect after_the_hardest_round(times_of(go_wrong_in(score, [5, 11, 17], [200, 200, 200])))
+    == ("Long beat evened out", [2], false)
+}
+
+test "one missed tap, or one bad bar, still leaves a dance ready" {
+  score = dance_named("Račenica", 4).score()
+  for step in score.steps() {
+    expect after_the_hardest_round(without(play_well(score), step)) == ("You held it", [], true)
+  }
+
+  for bar in score.silent_bars() {
+    expect after_the_hardest_round(times_of(go_wrong_in(score, [bar], [200, 200, 200])))
+      == ("You held it", [], true)
+  }
 }
