@@ -97,3 +97,27 @@ fn merge(alone: [Fault], clicked: [Fault]) -> List<Finding> {
 
   findings
 }
+
+// A round is never clean if, in every bar of a silence of two bars or more, the same beat was half
+// an eighth too long or too short, or the bar was a tenth. `way` is 1 for long, and -1 for short.
+pub proof fn a_lost_silence_is_never_clean(
+  played: Performance,
+  silence: Int,
+  beat: Int?,
+  way: Int,
+) {
+  require 0 <= silence < 3 and played.score.silence >= 2 and (way == 1 or way == -1)
+  require if beat is some(number) { 0 <= number < played.score.meter.groups.size }
+  require every bar in played.score.bars_of(silence) { is_plainly_off(played, bar, beat, way) }
+  claim if diagnose(played) returns verdict { verdict != :judged([]) }
+}
+
+spec fn is_plainly_off(played: Performance, bar: Int, beat: Int?, way: Int) -> Bool {
+  score = played.score
+  from = score.step(bar, beat else 0)
+  to = score.step(bar, if beat is some(number) { number + 1 } else { score.meter.groups.size })
+  (some(first), some(last)) = (played.hit_on(from), played.hit_on(to)) else return false
+  written = score.time_of(to) - score.time_of(from)
+  excess = if way == 1 { last.at - first.at - written } else { written - (last.at - first.at) }
+  if beat is none { excess * 10 >= written } else { excess * 2 >= score.eighth }
+}

@@ -1,7 +1,8 @@
-import random
+import random { Rng }
+import ./meter { Meter }
 import ./players {
-  any_score, exact, patterns, perform, play, play_alone, play_well, score_of, times_of, without,
-  wobble,
+  any_score, exact, go_wrong_in, scaled, with_late_beat, with_long_beats, patterns, perform, play,
+  play_alone, play_well, score_of, times_of, without, wobble,
 }
 
 fn verdict_on(score: Score, taps: [Int]) -> Verdict { diagnose(Performance(score, taps, 0)) }
@@ -166,4 +167,70 @@ test "whatever he does to the long beats, exact short ones are no rush or drag" 
       expect findings.filter(finding => finding.fault is :rushed(_) | :dragged(_)) == []
     }
   }
+}
+
+// Half of these are only just plain.
+fn any_plain_fault(edit dice: Rng, meter: Meter) -> (Habit, List<Int>) {
+  more = max(dice.between(-4, 5), 0)
+  match dice.below(if meter.groups.size > 2 { 5 } else { 4 }) {
+    0 => (:clips, with_long_beats(meter, 250 - more * 10))
+    1 => (:pads, with_long_beats(meter, 350 + more * 10))
+    2 => (:rushes, scaled(meter, 90 - more))
+    3 => (:drags, scaled(meter, 110 + more))
+    else => (:comes_in_late, with_late_beat(meter, 1, 50))
+  }
+}
+
+test "a plain fault in every bar of one silence is named, and no missed tap hides it" (seed: u32) {
+  set_time_limit(120s)
+  var dice = random.new(seed)
+  for _ in 0..5 {
+    score = Score { ..any_score(edit dice), silence: dice.between(2, 4) }
+    (habit, lengths) = any_plain_fault(edit dice, score.meter)
+    silence = dice.below(3)
+    bars = score.bars().filter(bar => score.silence_of(bar) == silence)
+    taps = times_of(go_wrong_in(score, bars, lengths))
+    expect is_named(habit, verdict_on(score, taps))
+
+    missed = score.step(bars[0], 0) + dice.below(score.step(bars.size, 0))
+    expect verdict_on(score, without(taps, missed % taps.size)) != :judged([])
+  }
+}
+
+test "a plain fault in some bar of each silence is named" (seed: u32) {
+  set_time_limit(120s)
+  var dice = random.new(seed)
+  for _ in 0..5 {
+    score = any_score(edit dice)
+    (habit, lengths) = any_plain_fault(edit dice, score.meter)
+    var bars = List<Int>()
+    for silence in 0..3 {
+      bars.push(score.first_bar_of(silence) + dice.below(score.silence))
+    }
+
+    meant = go_wrong_in(score, bars, lengths)
+    verdict = verdict_on(score, times_of(meant))
+
+    // A stretch and a drag are alike, unless he finished both kinds of beat before he gave up.
+    finished = meant.map(hit => hit.step - 1).filter(step => bars.has(score.bar_of(step)))
+    if Set.of(finished.map(step => score.meter.groups[score.beat_of(step)])).size == 2 {
+      expect is_named(habit, verdict)
+    } else {
+      expect verdict == only(:unsteady, :throughout)
+    }
+  }
+}
+
+test "a silence that's sat out, or wrong in a different way in each bar, is unsteady" {
+  score = score_of([2, 2, 3, 2, 2])
+  sat_one_out = play_well(score).filter(tap => score.silence_of(score.bar_at(tap)) != 1)
+  expect verdict_on(score, sat_one_out) == only(:unsteady, :throughout)
+
+  mixed = perform(score, bar => match bar {
+    6 => with_long_beats(score.meter, 250)
+    7 => scaled(score.meter, 110)
+    else => exact(score.meter.groups)
+  })
+
+  expect verdict_on(score, times_of(mixed)) == only(:unsteady, :throughout)
 }

@@ -29,6 +29,11 @@ pub fn Outcome.is_clean(self) -> Bool { @verdict == :judged([]) }
 
 // Another tab may have changed or removed the dance during the round, and then it's left alone.
 pub fn Outcome.record_in(self, edit set_list: SetList) {
+  // Only a clean round makes a dance ready.
+  claim every index, dance in set_list.dances {
+    not dance.is_ready or (old set_list.dances).get(index)?.is_ready == true or @is_clean()
+  }
+
   if @verdict == :too_few_taps { return }
   place = set_list.dances.find_where(dance => dance.is_same_as(@dance)) else return
   edit saved = set_list.dances[place]

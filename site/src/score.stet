@@ -47,6 +47,10 @@ pub fn Score.first_bar_of(self, silence: Int) -> Int {
   silence * (clicked_bars + @silence) + clicked_bars
 }
 
+pub fn Score.bars_of(self, silence: Int) -> List<Int> {
+  List.filled_by(@silence, bar => @first_bar_of(silence) + bar)
+}
+
 // A step is a beat's number in the whole round, so in 2+2+3 the second bar begins with step 3.
 pub fn Score.step_count(self) -> Int { @step(@bar_count(), 0) }
 
