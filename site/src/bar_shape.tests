@@ -41,3 +41,7 @@ test "a tempo within two percent is held" {
   expect faults_of([2, 2, 3], [392, 392, 588]) == []
   expect faults_of([2, 2, 3], [412, 412, 618]) == [:dragged(3)]
 }
+
+test "in 3+3+2, a beat that's out of place beside the short one is misplaced" {
+  expect faults_of([3, 3, 2], [600, 500, 500]) == [:misplaced(2, -100)]
+}
