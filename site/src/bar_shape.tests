@@ -1,4 +1,5 @@
-import ./players { score_of }
+import random
+import ./players { any_score, score_of, with_late_beat }
 
 fn faults_of(groups: [Int], lengths: [Int]) -> List<Fault> {
   bar_faults(score_of(groups), lengths, 60)
@@ -44,4 +45,16 @@ test "a tempo within two percent is held" {
 
 test "in 3+3+2, a beat that's out of place beside the short one is misplaced" {
   expect faults_of([3, 3, 2], [600, 500, 500]) == [:misplaced(2, -100)]
+}
+
+test "in any bar of three beats or more, a misplaced beat is named as just that" (seed: u32) {
+  var dice = random.new(seed)
+  meter = any_score(edit dice).meter
+  if meter.groups.size == 2 { return }
+  for beat in 1..meter.groups.size {
+    for late_by in [-100, 100] {
+      lengths = with_late_beat(meter, beat, late_by / 2).map(length => length * 2)
+      expect faults_of(meter.groups, lengths) == [:misplaced(beat, late_by)]
+    }
+  }
 }
