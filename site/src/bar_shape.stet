@@ -11,7 +11,7 @@ const least_tempo_change = 3  // This is in percent.
 
 // All that's wrong with a bar that he played on his own.
 pub fn bar_faults(score: Score, lengths: [Int], tolerance: Int) -> List<Fault> {
-  var faults = shape_faults(score.meter, lengths, tolerance)
+  var faults = shape_faults(score, lengths, tolerance)
   if tempo_fault(score, lengths, tolerance) is some(fault) { faults.push(fault) }
 
   // If he left the band and his short beats didn't do it, his long ones did, however slightly.
@@ -22,11 +22,12 @@ pub fn bar_faults(score: Score, lengths: [Int], tolerance: Int) -> List<Fault> {
   faults
 }
 
-pub fn shape_faults(meter: Meter, lengths: [Int], tolerance: Int) -> List<Fault> {
+pub fn shape_faults(score: Score, lengths: [Int], tolerance: Int) -> List<Fault> {
+  meter = score.meter
   var faults = List<Fault>(), mended = lengths.list()
 
   // Even a slight shift is undone first, since a long beat that starts late would look squeezed.
-  if misplaced_beat(meter, lengths) is some(beat) {
+  if misplaced_beat(score, lengths) is some(beat) {
     late_by = shift_of(meter, lengths, beat)
     mended[meter.beat_before(beat)] -= late_by
     mended[beat] += late_by
@@ -60,7 +61,7 @@ fn tempo_fault(score: Score, lengths: [Int], tolerance: Int) -> Fault? {
   // Short beats that are exactly the band's are never called a rush or a drag.
   claim if result is not none { changes_a_short_beat(score, lengths) }
 
-  faults = shape_faults(score.meter, lengths, tolerance)
+  faults = shape_faults(score, lengths, tolerance)
   is_in_proportion = faults.all(fault => fault is :misplaced(_, _))
   change = if is_in_proportion {
     tempo_change(score, lengths)
@@ -119,12 +120,14 @@ fn shared_change(score: Score, lengths: [Int]) -> Int {
 
 // The beat that's furthest out of place, if that explains the bar better than a wrong proportion of
 // long to short does. Each explanation is scored by the squares of what it leaves unexplained.
-fn misplaced_beat(meter: Meter, lengths: [Int]) -> Int? {
+fn misplaced_beat(score: Score, lengths: [Int]) -> Int? {
+  meter = score.meter
   beats = meter.beats()
   suspect = try beats.max_by(beat => shift_of(meter, lengths, beat).abs())
   left_by_shift = beats.sum(beat => excess_of(meter, lengths, beat).pow(2))
     - 2 * shift_of(meter, lengths, suspect).pow(2)
-  if left_by_shift < left_by_proportion(meter, lengths) { suspect } else { none }
+  left_otherwise = left_by_proportion(meter, lengths) + left_by_lone_short_beat(score, lengths)
+  if left_by_shift < left_otherwise { suspect } else { none }
 }
 
 // A wrong proportion explains long beats that are all too short or all too long, by any amounts. It
@@ -144,6 +147,17 @@ fn left_by_proportion(meter: Meter, lengths: [Int]) -> Int {
   }
 
   of_short + min(too_short, too_long)
+}
+
+// If a bar has just one short beat, moving that throws all the long ones out of proportion. What
+// gives it away is that the short beat isn't the band's, and that the long ones differ by as much.
+fn left_by_lone_short_beat(score: Score, lengths: [Int]) -> Int {
+  meter = score.meter
+  of_long =
+    meter.beats().filter(beat => meter.groups[beat] == long).map(beat => lengths[beat]).sorted()
+  if of_long.size != lengths.size - 1 { return 0 }
+  short_error = (mean_length(meter, lengths, short) - short * score.eighth).abs()
+  min(short_error, of_long[of_long.size - 1] - of_long[0]).pow(2) / 2
 }
 
 // How late a beat seems to start, going by its own length and that of the beat before.

@@ -47,7 +47,7 @@ fn faults_alone(played: Performance) -> List<Fault> {
 fn faults_with_clicks(played: Performance) -> List<Fault> {
   bars = played.score.settled_bars()
   usual = played.usual_bar(bars) else return []
-  faults = shape_faults(played.score.meter, usual, tolerance_for(played, bars, usual))
+  faults = shape_faults(played.score, usual, tolerance_for(played, bars, usual))
   if not faults.is_empty() { return faults }
   late_by = played.usual_error(bars) else return []
   if late_by.abs() > played.score.slack() { [:off_the_click(late_by)] } else { [] }
