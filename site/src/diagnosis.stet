@@ -2,6 +2,7 @@
 // most players are only wrong once the clicks have gone.
 import ./bar_shape { bar_faults, shape_faults }
 import ./faults { Fault }
+import ./lapses { lapsed_bars, lost_a_silence }
 import ./performance { Performance }
 import ./regrouping { find_regrouping }
 import ./score { Score }
@@ -12,7 +13,12 @@ pub data Finding { fault: Fault, when: When }
 // A round that's judged and has no findings was clean.
 pub type Verdict = too_few_taps | judged(List<Finding>)
 
+// Some of the silent bars, and what was plainly wrong with them but not with his usual one.
+pub data Lapse { bars: List<Int>, lengths: List<Int>, faults: List<Fault> }
+
 pub fn diagnose(played: Performance) -> Verdict {
+  claim if result == :judged([]) { not lost_a_silence(played) }
+
   score = played.score
   if sat_out(played, score.silent_bars()) or sat_out(played, score.bars()) { return :too_few_taps }
 
@@ -21,9 +27,51 @@ pub fn diagnose(played: Performance) -> Verdict {
     return :judged([Finding { fault: :regrouped(found.groups), when: when_of(score, found.bars) }])
   }
 
-  if stumbles_often(played) or played.usual_bar(score.silent_bars()) is none { return unsteady() }
-  findings = merge(faults_alone(played), faults_with_clicks(played))
-  if findings.is_empty() and is_scattered(played) { unsteady() } else { :judged(findings) }
+  if stumbles_often(played) { return unsteady() }
+  alone = faults_alone(played)
+  if alone.is_empty() and played.usual_bar(score.silent_bars()) is none { return unsteady() }
+  findings = merge(alone, faults_with_clicks(played))
+  if not findings.is_empty() { return :judged(findings) }
+  has_lapsed = lost_a_silence(played) or not lapsed_bars(played).is_empty()
+  if has_lapsed or is_scattered(played) { unsteady() } else { :judged([]) }
+}
+
+// Each has a fault that those before it don't.
+pub fn lapses_of(played: Performance) -> List<Lapse> {
+  has_a_habit = not usual_faults(played, played.score.silent_bars()).is_empty()
+  found = lapsed_bars(played).filter_map(bars => {
+    lengths = try played.likely_bar(bars)
+    if has_a_habit and is_as_usual(played, lengths) { return none }
+    Lapse { bars, lengths, faults: plainest_faults(played, lengths) }
+  })
+
+  // A beat that he puts early in some bars and late in others is unsteady, and not misplaced.
+  all_faults = found.flat_map(lapse => lapse.faults)
+  var lapses = List<Lapse>(), named = List<Fault>()
+  for lapse in found {
+    faults = lapse.faults.filter(fault => {
+      not fault.is_among(named) and not all_faults.any(other => other.contradicts(fault))
+    })
+
+    named.extend(faults)
+    if not faults.is_empty() { lapses.push(Lapse { ..lapse, faults }) }
+  }
+
+  lapses
+}
+
+// A few wobbly bars can seem to have a second fault, so a slight one is named only if it's all
+// there is.
+fn plainest_faults(played: Performance, lengths: [Int]) -> List<Fault> {
+  score = played.score
+  clear = bar_faults(score, lengths, max(score.slack(), played.wobble()))
+  if clear.is_empty() { bar_faults(score, lengths, score.slack()) } else { clear }
+}
+
+fn is_as_usual(played: Performance, lengths: [Int]) -> Bool {
+  usual = played.usual_bar(played.score.silent_bars()) else return false
+  margin = max(played.wobble(), played.score.eighth / 20)
+  played.score.meter.beats().all(beat => (lengths[beat] - usual[beat]).abs() <= margin)
 }
 
 fn sat_out(played: Performance, bars: [Int]) -> Bool {
@@ -38,8 +86,16 @@ fn when_of(score: Score, bars: [Int]) -> When {
 
 fn unsteady() -> Verdict { :judged([Finding { fault: :unsteady, when: :throughout }]) }
 
+// Lapses can pull the usual bar to a shape that he never played, so the other bars have to agree.
 fn faults_alone(played: Performance) -> List<Fault> {
-  bars = played.score.silent_bars()
+  (bars, lapses) = (played.score.silent_bars(), lapses_of(played))
+  lapsed = lapses.flat_map(lapse => lapse.faults)
+  elsewhere = usual_faults(played, bars.filter(bar => not lapses.any(lapse => lapse.bars.has(bar))))
+  usual = usual_faults(played, bars)
+  usual.filter(fault => fault.is_among(elsewhere) and not fault.is_among(lapsed)) + lapsed
+}
+
+fn usual_faults(played: Performance, bars: [Int]) -> List<Fault> {
   usual = played.usual_bar(bars) else return []
   bar_faults(played.score, usual, tolerance_for(played, bars, usual))
 }
@@ -86,38 +142,12 @@ fn is_scattered(played: Performance) -> Bool {
 fn merge(alone: [Fault], clicked: [Fault]) -> List<Finding> {
   var findings = alone.map(fault => Finding {
     fault,
-    when: if clicked.any(other => other.is_like(fault)) { :throughout } else { :in_silence },
+    when: if fault.is_among(clicked) { :throughout } else { :in_silence },
   })
 
   for fault in clicked {
-    if not alone.any(other => other.is_like(fault)) {
-      findings.push(Finding { fault, when: :with_clicks })
-    }
+    if not fault.is_among(alone) { findings.push(Finding { fault, when: :with_clicks }) }
   }
 
   findings
-}
-
-// A round is never clean if, in every bar of a silence of two bars or more, the same beat was half
-// an eighth too long or too short, or the bar was a tenth. `way` is 1 for long, and -1 for short.
-pub proof fn a_lost_silence_is_never_clean(
-  played: Performance,
-  silence: Int,
-  beat: Int?,
-  way: Int,
-) {
-  require 0 <= silence < 3 and played.score.silence >= 2 and (way == 1 or way == -1)
-  require if beat is some(number) { 0 <= number < played.score.meter.groups.size }
-  require every bar in played.score.bars_of(silence) { is_plainly_off(played, bar, beat, way) }
-  claim if diagnose(played) returns verdict { verdict != :judged([]) }
-}
-
-spec fn is_plainly_off(played: Performance, bar: Int, beat: Int?, way: Int) -> Bool {
-  score = played.score
-  from = score.step(bar, beat else 0)
-  to = score.step(bar, if beat is some(number) { number + 1 } else { score.meter.groups.size })
-  (some(first), some(last)) = (played.hit_on(from), played.hit_on(to)) else return false
-  written = score.time_of(to) - score.time_of(from)
-  excess = if way == 1 { last.at - first.at - written } else { written - (last.at - first.at) }
-  if beat is none { excess * 10 >= written } else { excess * 2 >= score.eighth }
 }

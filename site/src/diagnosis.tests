@@ -1,8 +1,8 @@
 import random { Rng }
 import ./meter { Meter }
 import ./players {
-  any_score, exact, go_wrong_in, scaled, with_late_beat, with_long_beats, patterns, perform, play,
-  play_alone, play_well, score_of, times_of, without, wobble,
+  any_score, exact, go_wrong_in, scaled, scatter, with_late_beat, with_long_beats, patterns,
+  perform, play, play_alone, play_well, score_of, times_of, without, wobble,
 }
 
 fn verdict_on(score: Score, taps: [Int]) -> Verdict { diagnose(Performance(score, taps, 0)) }
@@ -188,7 +188,7 @@ test "a plain fault in every bar of one silence is named, and no missed tap hide
     score = Score { ..any_score(edit dice), silence: dice.between(2, 4) }
     (habit, lengths) = any_plain_fault(edit dice, score.meter)
     silence = dice.below(3)
-    bars = score.bars().filter(bar => score.silence_of(bar) == silence)
+    bars = score.bars_of(silence)
     taps = times_of(go_wrong_in(score, bars, lengths))
     expect is_named(habit, verdict_on(score, taps))
 
@@ -233,4 +233,43 @@ test "a silence that's sat out, or wrong in a different way in each bar, is unst
   })
 
   expect verdict_on(score, times_of(mixed)) == only(:unsteady, :throughout)
+}
+
+test "a bar of evened long beats isn't taken for a regrouping, though it's a whole beat short" {
+  score = score_of([3, 3, 2, 3], silence: 4)
+  taps = times_of(go_wrong_in(score, [4, 8, 14], with_long_beats(score.meter, 200)))
+  expect is_named(:clips, verdict_on(score, taps))
+}
+
+test "silences with different faults have each named, and nothing that he never played" {
+  score = score_of([2, 2, 3], silence: 3)
+
+  // The usual bar is then 400, 400 and 540 ms, which looks squeezed.
+  meant = perform(score, bar => match score.silence_of(bar) {
+    some(0) => scaled(score.meter, 90)
+    some(1) => with_late_beat(score.meter, 2, 50)
+    else => exact(score.meter.groups)
+  })
+
+  faults: List<Fault> = [:misplaced(2, 100), :rushed(11)]
+  expect verdict_on(score, times_of(meant))
+    == :judged(faults.map(fault => Finding { fault, when: :in_silence }))
+}
+
+test "one stray tap in a silence is forgiven, even a downbeat that spoils both its bars" {
+  score = score_of([2, 2, 3])
+  for step in score.step(score.first_bar_of(1), 1)..=score.step_after(1) {
+    var taps = play_well(score)
+    taps[step] += 150
+    expect verdict_on(score, taps) == :judged([])
+  }
+}
+
+test "a wobbly hand doesn't hide a silence whose long beats were a whole eighth off" {
+  score = score_of([2, 2, 3], silence: each(2, 4))
+  taps =
+    times_of(go_wrong_in(score, score.bars_of(1), with_long_beats(score.meter, each(200, 400))))
+  for seed in 0..100 {
+    expect verdict_on(score, scatter(taps, 20.0, seed)) != :judged([])
+  }
 }

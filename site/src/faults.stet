@@ -10,12 +10,22 @@ pub type Fault =
   | off_the_click(late_by: Int)
   | unsteady
 
+pub fn Fault.is_among(self, faults: [Fault]) -> Bool { faults.any(other => other.is_like(self)) }
+
 // Whether these are the same mistake, though one may be larger.
-pub fn Fault.is_like(self, other: Fault) -> Bool {
+fn Fault.is_like(self, other: Fault) -> Bool {
   match (self, other) {
     (:squeezed(beat, _), :squeezed(other_beat, _)) => beat == other_beat
     (:stretched(beat, _), :stretched(other_beat, _)) => beat == other_beat
     (:misplaced(beat, _), :misplaced(other_beat, _)) => beat == other_beat
+    (:rushed(_), :rushed(_)) | (:dragged(_), :dragged(_)) => true
     else => self == other
   }
+}
+
+// Whether these put one beat out of place, in opposite directions.
+pub fn Fault.contradicts(self, other: Fault) -> Bool {
+  (:misplaced(beat, late_by), :misplaced(other_beat, other_late_by)) =
+    (self, other) else return false
+  beat == other_beat and (late_by < 0) != (other_late_by < 0)
 }

@@ -20,10 +20,11 @@ const manners: List<Manner> = paces.flat_map(pace => {
 })
 
 // A misfit says how unlikely a reading is. A gap that's n tenths of an eighth off adds n squared,
-// so a missed tap is as unlikely as a beat that's a whole eighth off.
-const missed_tap_misfit = 100
+// so a missed tap is a little likelier than a beat that's a whole eighth off.
+const missed_tap_misfit = 80
 const extra_tap_misfit = 125
 const playing_on_misfit = 50  // He has finished early, and keeps the beat until the clicks return.
+const repeat_misfit = 10  // A long beat is wrong in just the way that the one before was.
 const regrouped_tap_misfit = 8  // Without this, some grouping would explain any wobble.
 
 // A long gap can be a held beat or a missed tap. This outweighs the miss, so his habit decides.
@@ -35,10 +36,16 @@ data Course { score: Score, regroups: Bool, places: List<Hit> }
 
 // One way to read a silence's taps. So far it has come to a `place`, which he tapped `at` this
 // time.
-data Reading { hits: List<Hit>, place: Int, at: Int, misfit: Int }
+data Reading {
+  hits: List<Hit>,
+  place: Int,
+  at: Int,
+  misfit: Int,
+  long_excess: Int = 0,  // His latest long beat was this much longer than the course's.
+}
 
 // One way to read the next tap, going on from the reading that has the number `from`.
-data Move { from: Int, place: Int, misfit: Int }
+data Move { from: Int, place: Int, misfit: Int, long_excess: Int? = none }
 
 pub fn manner_of(score: Score, silence: Int, taps: [Int]) -> Manner {
   likeliest(manner => Course(score, silence, manner).best_reading(taps).misfit)
@@ -124,6 +131,7 @@ fn Course.advance(self, readings: [Reading], tap: Int) -> List<Reading> {
       place: move.place,
       at: if is_extra { before.at } else { tap },
       misfit: move.misfit,
+      long_excess: move.long_excess else before.long_excess,
     })
 
     if kept.size == 3 { break }
@@ -141,14 +149,23 @@ fn Course.moves(self, readings: [Reading], tap: Int) -> List<Move> {
     moves.push(Move { from, place: reading.place, misfit: reading.misfit + as_extra })
     for place in reading.place + 1..@places.size {
       late_by = tap - @due(reading, place)
-      misfit = (late_by * 10).pow(2) / @score.eighth.pow(2) + @stride_misfit(reading.place, place)
-      moves.push(Move { from, place, misfit: reading.misfit + misfit })
+      is_long =
+        not @regroups and place == reading.place + 1 and @score.is_long(@places[reading.place].step)
+      var misfit = @gap_misfit(late_by) + @stride_misfit(reading.place, place)
+      if is_long {
+        misfit = min(misfit, @gap_misfit(late_by - reading.long_excess) + repeat_misfit)
+      }
+
+      long_excess = if is_long { some(late_by) } else { none }
+      moves.push(Move { from, place, misfit: reading.misfit + misfit, long_excess })
       if late_by < 0 { break }
     }
   }
 
   moves
 }
+
+fn Course.gap_misfit(self, error: Int) -> Int { (error * 10).pow(2) / @score.eighth.pow(2) }
 
 fn Course.due(self, reading: Reading, place: Int) -> Int {
   reading.at + @places[place].at - @places[reading.place].at

@@ -15,6 +15,8 @@ pub fn Performance.new(score: Score, taps: [Int], delay: Int) -> Performance {
 
 // If a beat was tapped more than once, the closest tap counts and the others are extras.
 pub fn Performance.hit_on(self, step: Int) -> Hit? {
+  claim if result is some(hit) { hit.step == step }
+
   hits = @hits.filter(hit => hit.step == step and not hit.is_extra)
   hits.min_by(hit => hit.error(@score).abs())
 }
@@ -61,6 +63,61 @@ pub fn Performance.usual_bar(self, bars: [Int]) -> List<Int>? {
   }
 
   usual
+}
+
+// How much longer than the band's a beat was. If a missed tap joins a long beat to a short one,
+// the long one is taken to be what was wrong with the gap.
+pub fn Performance.likely_excess(self, step: Int) -> Int? {
+  if @excess_between(step, step + 1) is some(excess) { return excess }
+  if not @score.is_long(step) { return none }
+  (neighbor, from) = if @hit_on(step) is none { (step - 1, step - 1) } else { (step + 1, step) }
+  if @score.is_long(neighbor) or not @score.is_silent(@score.bar_of(neighbor)) { return none }
+  @excess_between(from, from + 2)
+}
+
+fn Performance.excess_between(self, from: Int, to: Int) -> Int? {
+  (try @hit_on(to)).at - (try @hit_on(from)).at - (@score.time_of(to) - @score.time_of(from))
+}
+
+// This is like `usual_bar`, but makes do with a few bars. A beat that he never finished is taken to
+// be like the others of its kind.
+pub fn Performance.likely_bar(self, bars: [Int]) -> List<Int>? {
+  meter = @score.meter
+  found = meter.beats().map(beat => {
+    if median(@lengths_of(beat, bars)) is some(length) { return some(length) }
+    excess = median(bars.filter_map(bar => @likely_excess(@score.step(bar, beat))))
+    excess.map(known => meter.groups[beat] * @score.eighth + known)
+  })
+
+  var lengths = List<Int>()
+  for beat, group in meter.groups {
+    alike = meter.beats().filter(other => meter.groups[other] == group)
+    length = found[beat] else try median(alike.filter_map(other => found[other]))
+    if length <= 0 { return none }
+    lengths.push(length)
+  }
+
+  lengths
+}
+
+// A bar's downbeat and the next one, or the outermost taps between them if one was missed.
+pub fn Performance.ends_of(self, bar: Int) -> (Hit, Hit)? {
+  (from, to) = (@score.step(bar, 0), @score.step(bar, @score.meter.groups.size))
+  if (@hit_on(from), @hit_on(to)) is (some(first), some(last)) { return (first, last) }
+  hits = @score.steps()[from..=to].filter_map(step => @hit_on(step))
+  if hits.size < 2 { none } else { (hits[0], hits[hits.size - 1]) }
+}
+
+// How far off his hand may leave a length by chance, going by how his lengths vary with the clicks.
+// This is about three standard deviations.
+pub fn Performance.wobble(self) -> Int {
+  deviations = @score.meter.beats().flat_map(beat => {
+    lengths = @lengths_of(beat, @score.settled_bars())
+    usual = median(lengths) else return []
+    lengths.map(length => (length - usual).abs())
+  })
+
+  if deviations.is_empty() { 0 } else { deviations.sum() * 9 / (2 * deviations.size) }
 }
 
 // The gaps between all the taps from a bar's downbeat to the next, whichever beats they matched.

@@ -1,6 +1,6 @@
 // A score is the timetable of one round: when each beat falls, and which of them are clicked.
 // Times are in milliseconds from the first beat that's to be tapped, so the count-in is negative.
-import ./meter { Meter }
+import ./meter { Meter, long }
 
 pub const count_in_bars = 2
 pub const clicked_bars = 2
@@ -64,6 +64,8 @@ pub fn Score.step_after(self, silence: Int) -> Int { @step(@first_bar_of(silence
 pub fn Score.bar_of(self, step: Int) -> Int { step.floor_div(@meter.groups.size) }
 
 pub fn Score.beat_of(self, step: Int) -> Int { step.floor_mod(@meter.groups.size) }
+
+pub fn Score.is_long(self, step: Int) -> Bool { @meter.groups[@beat_of(step)] == long }
 
 pub fn Score.time_of(self, step: Int) -> Int {
   @bar_of(step) * @bar_length() + @meter.start_of(@beat_of(step)) * @eighth

@@ -1,0 +1,155 @@
+// Finds the silent bars that were plainly wrong, even if they're too few to change the usual bar.
+import ./diagnosis { diagnose }
+import ./performance { Performance }
+import ./score { Score, silence_count }
+
+// One beat, or with none the whole bar, was too long (`way` is 1) or too short (-1).
+data Symptom { beat: Int?, way: Int }
+
+// How far a bar went a symptom's way, and how far is plain. Both are in milliseconds.
+data Slip { size: Int, plain: Int }
+
+// Each set of bars that share a symptom. It's a whole silence, or else three or more other bars.
+pub fn lapsed_bars(played: Performance) -> List<List<Int>> {
+  wobble = played.wobble()
+  symptoms(played.score).flat_map(symptom => bars_with(played, symptom, wobble))
+}
+
+// Whether every bar of a silence was wrong, be it all in one way or not.
+pub fn lost_a_silence(played: Performance) -> Bool {
+  wobble = played.wobble()
+  long_silences(played.score).any(silence => {
+    symptoms(played.score).any(symptom => is_plain_throughout(played, symptom, silence))
+      or fell_apart(played, silence, wobble)
+  })
+}
+
+fn symptoms(score: Score) -> List<Symptom> { symptoms_going(score, -1) + symptoms_going(score, 1) }
+
+fn symptoms_going(score: Score, way: Int) -> List<Symptom> {
+  score.meter.beats().map(beat => Symptom { beat, way }) + [Symptom { beat: none, way }]
+}
+
+// One bad bar is forgiven, even if it's a whole silence.
+fn long_silences(score: Score) -> List<Int> {
+  List.filled_by(if score.silence >= 2 { silence_count } else { 0 }, silence => silence)
+}
+
+fn bars_with(played: Performance, symptom: Symptom, wobble: Int) -> List<List<Int>> {
+  score = played.score
+  lost = long_silences(score).filter(silence => {
+    is_plain_throughout(played, symptom, silence)
+      or is_plain_on_average(played, symptom, silence, wobble)
+  })
+
+  var found = lost.map(silence => score.bars_of(silence))
+  scattered = score.silent_bars().filter(bar => {
+    shows(played, symptom, bar, wobble) and not found.any(bars => bars.has(bar))
+  })
+
+  if scattered.size >= silence_count { found.push(scattered) }
+  found
+}
+
+// No wobble excuses this.
+fn is_plain_throughout(played: Performance, symptom: Symptom, silence: Int) -> Bool {
+  played.score.bars_of(silence).all(bar => is_plain_in(played, symptom, bar))
+}
+
+fn is_plain_in(played: Performance, symptom: Symptom, bar: Int) -> Bool {
+  slip_in(played, symptom, bar) is some(slip) and slip.size >= slip.plain
+}
+
+// A wobble may leave one bar of a wrong silence just short of plain, or a missed tap may hide one.
+fn is_plain_on_average(played: Performance, symptom: Symptom, silence: Int, wobble: Int) -> Bool {
+  slips = played.score.bars_of(silence).filter_map(bar => slip_in(played, symptom, bar))
+  if slips.is_empty() or slips.any(slip => slip.size <= slip.plain / 2) { return false }
+
+  // The bar that he was too late to finish can't be measured, but it bears the others out.
+  if symptom.way == 1 and played.gave_up(played.score.step_after(silence)) { return true }
+  total = slips.sum(slip => slip.size)
+  by_chance = wobble * (slips.size + 1) * 2 / 3
+  total > by_chance and total >= slips.sum(slip => slip.plain)
+}
+
+fn shows(played: Performance, symptom: Symptom, bar: Int, wobble: Int) -> Bool {
+  slip_in(played, symptom, bar) is some(slip) and slip.size >= slip.plain and slip.size > wobble
+}
+
+// Whether each bar was wrong in some way, or wasn't played. One stray downbeat spoils the bars on
+// both sides of it, so it takes more than that. Any symptom will do, so chance gets a wider margin.
+fn fell_apart(played: Performance, silence: Int, wobble: Int) -> Bool {
+  score = played.score
+  steps = score.steps()[score.step(score.first_bar_of(silence), 1)..=score.step_after(silence)]
+  lost_beats = steps.count(step => not (played.hit_on(step) is some(hit) and hit.is_on_time(score)))
+  lost_beats >= 2 and score.bars_of(silence).all(bar => {
+    slip_in(played, Symptom { beat: none, way: 1 }, bar) is none
+      or symptoms(score).any(symptom => shows(played, symptom, bar, wobble * 3 / 2))
+  })
+}
+
+// Half an eighth is plain in a beat, and so is a pace that's 10% off, which for a faster one makes
+// the bar 9% shorter.
+fn slip_in(played: Performance, symptom: Symptom, bar: Int) -> Slip? {
+  score = played.score
+  (excess, plain) = if symptom.beat is some(beat) {
+    (try played.likely_excess(score.step(bar, beat)), score.eighth / 2)
+  } else {
+    (first, last) = try played.ends_of(bar)
+    written = score.time_of(last.step) - score.time_of(first.step)
+    (last.at - first.at - written, written * 9 / 100)
+  }
+
+  Slip { size: excess * symptom.way, plain }
+}
+
+spec fn is_plainly_off(played: Performance, bar: Int, beat: Int?, way: Int) -> Bool {
+  score = played.score
+  from = score.step(bar, beat else 0)
+  to = score.step(bar, if beat is some(number) { number + 1 } else { score.meter.groups.size })
+  (some(first), some(last)) = (played.hit_on(from), played.hit_on(to)) else return false
+  written = score.time_of(to) - score.time_of(from)
+  excess = if way == 1 { last.at - first.at - written } else { written - (last.at - first.at) }
+  if beat is none { excess * 10 >= written } else { excess * 2 >= score.eighth }
+}
+
+// A round is never clean if, in every bar of a silence of two bars or more, the same beat was half
+// an eighth too long or too short, or the bar was a tenth. `way` is 1 for long, and -1 for short.
+pub proof fn a_lost_silence_is_never_clean(
+  played: Performance,
+  silence: Int,
+  beat: Int?,
+  way: Int,
+) {
+  require 0 <= silence < 3 and played.score.silence >= 2 and (way == 1 or way == -1)
+  require if beat is some(number) { 0 <= number < played.score.meter.groups.size }
+  require every bar in played.score.bars_of(silence) { is_plainly_off(played, bar, beat, way) }
+  claim if diagnose(played) returns verdict { verdict != :judged([]) }
+
+  spec symptom = Symptom { beat, way }
+  has_every_symptom(played.score, symptom)
+  prove every bar in played.score.bars_of(silence) {
+    if is_plain_in(played, symptom, bar) returns is_plain { is_plain }
+  } by {
+    measures_what_is_plain(played, symptom, bar)
+  }
+
+  prove if is_plain_throughout(played, symptom, silence) returns is_plain { is_plain }
+  prove long_silences(played.score)[silence] == silence
+  prove if lost_a_silence(played) returns is_lost { is_lost }
+}
+
+proof fn has_every_symptom(score: Score, symptom: Symptom) {
+  require symptom.way == 1 or symptom.way == -1
+  require if symptom.beat is some(number) { 0 <= number < score.meter.groups.size }
+  claim symptoms(score).has(symptom)
+
+  prove symptoms_going(score, symptom.way)[symptom.beat else score.meter.groups.size] == symptom
+}
+
+proof fn measures_what_is_plain(played: Performance, symptom: Symptom, bar: Int) {
+  require symptom.way == 1 or symptom.way == -1
+  require if symptom.beat is some(number) { 0 <= number < played.score.meter.groups.size }
+  require is_plainly_off(played, bar, symptom.beat, symptom.way)
+  claim if is_plain_in(played, symptom, bar) returns is_plain { is_plain }
+}
