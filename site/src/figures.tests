@@ -1,6 +1,6 @@
-import test_tabs { css }
+import test_tabs { BrowserTab, css }
 import ./drummer { QuietSpeaker, play_round, tap_along, warm_tab }
-import ./players { play_alone, play_well, score_of, without }
+import ./players { go_wrong_in, play_alone, play_well, score_of, times_of, without }
 import ./speaker { Speaker }
 
 with test_tabs, Speaker = QuietSpeaker {}
@@ -43,4 +43,25 @@ test "during a round, only the taps with the clicks are shown" {
   tap_along(tab, play_well(score_of([2, 2, 3], silence: 1))[..11].map(tap => tap + 150), 3300, 4900)
   expect tab.count(css(".bar .dot.on_time")) == 8 and tab.count(css(".bar.silent .dot")) == 0
   expect tab.count(css(".bar:nth-child(4).current")) == 1
+}
+
+fn play_long_silences(taps: [Int]) -> BrowserTab {
+  tab = warm_tab()
+  tab.set_frame_rate(2)
+  tab.type("Next silences", "4 bars")
+  play_round(tab, score_of([2, 2, 3], silence: 4), taps)
+  tab
+}
+
+test "the charts show the silence that he lost, and how far from the band he came out" {
+  score = score_of([2, 2, 3], silence: 4)
+  tab = play_long_silences(times_of(go_wrong_in(score, score.bars_of(1), [200, 200, 200])))
+  expect tab.texts(css("#verdict h2")) == ["Long beat evened out"] and not tab.is_visible("Ready")
+  expect tab.texts(css("#shape-chart figcaption span")) == ["Silent bars were up to 200 ms short"]
+  expect tab.texts(css(".shape"))[2..] == ["Silence 2 400 400 400", "The rest 400 400 600"]
+  expect tab.texts(css(".landings li")) == [
+    "Silence 1: you came out with the band",
+    "Silence 2: you came out 800 ms ahead of the band",
+    "Silence 3: you came out with the band",
+  ]
 }
