@@ -1,6 +1,6 @@
 import test_tabs { BrowserTab, css }
 import ./drummer { QuietSpeaker, play_round, tap_along, warm_tab }
-import ./players { go_wrong_in, play_alone, play_well, score_of, times_of, without }
+import ./players { go_wrong_in, perform, play_alone, play_well, score_of, times_of, without }
 import ./speaker { Speaker }
 
 with test_tabs, Speaker = QuietSpeaker {}
@@ -64,4 +64,27 @@ test "the charts show the silence that he lost, and how far from the band he cam
     "Silence 2: you came out 800 ms ahead of the band",
     "Silence 3: you came out with the band",
   ]
+}
+
+test "however far ahead or behind he gets, each tap is drawn to scale and clear of the others" {
+  set_time_limit(240s)
+  score = score_of([2, 2, 3], silence: 4)
+  meant = perform(score, bar => match score.silence_of(bar) {
+    some(0) => [200, 200, 400]
+    some(1) => [200, 200, 200]
+    else => [200, 200, 300]
+  })
+
+  tab = play_long_silences(times_of(meant))
+  tab.resize(360, 740)
+  chart = tab.bounding_box(css("#round-chart [role=img]"))
+  (dots, lines) = (tab.bounding_boxes(css(".track .dot")), tab.bounding_boxes(css(".whisker")))
+  expect dots.size == score.step_count()
+  expect dots.all(dot => chart.x <= dot.x and dot.x + dot.width <= chart.x + chart.width)
+  expect dots.all(dot => dots.count(other => dot.overlaps(other)) == 1)
+  expect lines.all(line => lines.count(other => line.overlaps(other)) <= 1)
+
+  // The longest line is that of the downbeat that came 800 ms early, in a bar of 1,400.
+  longest = lines.map(line => line.width).max() else 0.0
+  expect (longest - tab.bounding_boxes(css(".track"))[0].width * 8.0 / 14.0).abs() < 1.0
 }
