@@ -1,4 +1,6 @@
 // The numbers and marks that the charts draw.
+import ./diagnosis { lapses_of }
+import ./lapses { lost_a_silence }
 import ./matching { Hit, nearest_step }
 import ./performance { Performance }
 import ./regrouping { find_regrouping }
@@ -10,6 +12,8 @@ pub type MarkKind = on_time | early | late | extra | missed
 pub data Mark { bar: Int, beat: Int, tap: Int, kind: MarkKind }
 
 pub data BarShape { groups: List<Int>, lengths: List<Int> }
+
+pub data LabeledShape { label: Text, shape: BarShape? }
 
 pub fn marks_of(played: Performance) -> List<Mark> {
   score = played.score
@@ -51,6 +55,35 @@ fn timing_of(score: Score, hit: Hit) -> MarkKind {
   if hit.is_on_time(score) { :on_time } else if hit.error(score) < 0 { :early } else { :late }
 }
 
+// Splits a bar's marks into lanes, in each of which their lines are at least `gap` apart.
+pub fn in_lanes(marks: [Mark], gap: Int) -> List<List<Mark>> {
+  var lanes = List<List<Mark>>()
+  for mark in marks.sorted_by(mark => mark.start()) {
+    match lanes.find_where(lane => lane.all(other => other.end() + gap <= mark.start())) {
+      some(free) => lanes[free].push(mark)
+      none => lanes.push([mark])
+    }
+  }
+
+  lanes
+}
+
+// A mark's line joins its tap to its beat, and an extra tap has none.
+pub fn Mark.start(self) -> Int {
+  if @kind == :extra { @tap } else { min(@beat, @tap) }
+}
+
+pub fn Mark.end(self) -> Int {
+  if @kind == :extra { @tap } else { max(@beat, @tap) }
+}
+
+// How late he was at the end of a silence. It's none if he had stopped by then.
+pub fn landing_error(played: Performance, silence: Int) -> Int? {
+  landing = played.score.step_after(silence)
+  last = try played.counted_hits().last_where(hit => hit.step <= landing)
+  if last.step >= landing - 1 or played.gave_up(landing) { last.error(played.score) } else { none }
+}
+
 pub fn band_shape(score: Score) -> BarShape {
   BarShape {
     groups: score.meter.groups,
@@ -66,4 +99,76 @@ pub fn player_shape(played: Performance, bars: [Int]) -> BarShape? {
   }
 
   BarShape { groups: played.score.meter.groups, lengths: try played.usual_bar(bars) }
+}
+
+// The silent bars that the verdict singles out are shown apart from the others.
+pub fn silent_shapes(played: Performance) -> List<LabeledShape> {
+  score = played.score
+  var rest = score.silent_bars(), shapes = List<LabeledShape>()
+  for (bars, shape) in singled_out(played) {
+    shapes.push(LabeledShape { label: label_of(score, bars), shape })
+    rest.retain(bar => not bars.has(bar))
+  }
+
+  shape = player_shape(played, rest)
+  if shapes.is_empty() {
+    return [LabeledShape { label: label_of(score, rest), shape }]
+  }
+
+  if shape is not none { shapes.push(LabeledShape { label: "The rest", shape }) }
+  shapes
+}
+
+fn singled_out(played: Performance) -> List<(List<Int>, BarShape)> {
+  score = played.score
+  if find_regrouping(played) is some(found) {
+    bars = found.bars.filter(bar => score.is_silent(bar))
+    is_usual = bars.size * 2 >= score.silent_bars().size
+    if bars.is_empty() or is_usual { return [] }
+    return [(bars, BarShape { groups: found.groups, lengths: found.usual_bar(played) })]
+  }
+
+  lapses_of(played).sorted_by(lapse => lapse.bars[0]).map(lapse => {
+    (lapse.bars, BarShape { groups: score.meter.groups, lengths: lapse.lengths })
+  })
+}
+
+fn label_of(score: Score, bars: [Int]) -> Text {
+  if bars == score.silent_bars() { return "In silence" }
+  if score.silence_of(bars[0]) is some(silence) and bars == score.bars_of(silence) {
+    return "Silence {silence + 1}"
+  }
+
+  bars.size.with_noun("silent bar", "silent bars")
+}
+
+// The usual bar speaks for them all, unless one was nearly half an eighth from it.
+pub fn length_summary(played: Performance) -> Text? {
+  score = played.score
+  usual = (try player_shape(played, score.silent_bars())).lengths.sum() - score.bar_length()
+  measured = score.silent_bars().filter_map(bar => played.gaps_in(bar))
+  shown = silent_shapes(played).filter_map(row => row.shape?.lengths)
+  excesses = (measured + shown).map(lengths => lengths.sum() - score.bar_length())
+  (least, most) = (try excesses.min(), try excesses.max())
+  if max(usual - least, most - usual) >= score.eighth * 9 / 20 {
+    if least < 0 < most {
+      return "Silent bars were from {off_by(least)} to {off_by(most)}"
+    }
+
+    return "Silent bars were up to {off_by(if least < 0 { least } else { most })}"
+  }
+
+  if usual.abs() <= score.slack() / 2 and lost_a_silence(played) {
+    return "Silent bars kept their length, but not their beats"
+  }
+
+  if usual == 0 {
+    "Silent bars were just the right length"
+  } else {
+    "Silent bars were {off_by(usual)}"
+  }
+}
+
+fn off_by(excess: Int) -> Text {
+  "{excess.abs()} ms {if excess < 0 { "short" } else { "long" }}"
 }

@@ -88,3 +88,49 @@ test "however far ahead or behind he gets, each tap is drawn to scale and clear 
   longest = lines.map(line => line.width).max() else 0.0
   expect (longest - tab.bounding_boxes(css(".track"))[0].width * 8.0 / 14.0).abs() < 1.0
 }
+
+fn shape_chart_of(score: Score, taps: [Int]) -> List<Text> {
+  played = Performance(score, taps, 0)
+  rows = silent_shapes(played).map(row => {
+    "{row.label}: {(row.shape?.lengths else []).map(length => "{length}").join(" ")}"
+  })
+
+  rows + [length_summary(played) else "none"]
+}
+
+test "the usual bar is split wherever the verdict is about some of the silent bars" {
+  score = score_of([2, 2, 3])
+  expect shape_chart_of(score, play_well(score))
+    == ["In silence: 400 400 600", "Silent bars were just the right length"]
+  expect shape_chart_of(score, times_of(go_wrong_in(score, [3, 7, 11], [200, 200, 200]))) == [
+    "3 silent bars: 400 400 400",
+    "The rest: 400 400 600",
+    "Silent bars were up to 200 ms short",
+  ]
+  expect shape_chart_of(score, times_of(go_wrong_in(score, [10, 11], [300, 200, 200]))) == [
+    "Silence 3: 600 400 400",
+    "The rest: 400 400 600",
+    "Silent bars kept their length, but not their beats",
+  ]
+
+  mixed = perform(score, bar => match score.silence_of(bar) {
+    some(0) => [180, 180, 270]
+    some(1) => [200, 200, 350]
+    else => [200, 200, 300]
+  })
+
+  expect shape_chart_of(score, times_of(mixed)) == [
+    "Silence 1: 360 360 540",
+    "Silence 2: 400 400 700",
+    "The rest: 400 400 600",
+    "Silent bars were from 140 ms short to 100 ms long",
+  ]
+}
+
+test "a player who gives up comes out as late as his last tap, and one who stops doesn't come out" {
+  score = score_of([2, 2, 3], silence: 4)
+  taps = times_of(go_wrong_in(score, score.bars_of(0), [200, 200, 400]))
+  played = Performance(score, taps.filter(tap => not 10 <= score.bar_at(tap) <= 12), 0)
+  expect (landing_error(played, 0), landing_error(played, 1), landing_error(played, 2))
+    == (some(600), none, some(0))
+}

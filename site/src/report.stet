@@ -3,12 +3,12 @@ import icons { Icon }
 import ./coach { Plan }
 import ./controls
 import ./dances { Dance }
-import ./figures { marks_of, marks_so_far }
+import ./figures { landing_error, marks_of, marks_so_far }
 import ./history { History }
 import ./outcome { Outcome }
 import ./practice
 import ./round_chart { RoundChart }
-import ./score { Score }
+import ./score { Score, silence_count }
 import ./shape_chart { ShapeChart }
 import ./transport
 import ./wording
@@ -24,6 +24,7 @@ pub view Report(dance: Dance) {
       <RoundChart
         score={played.score}
         marks={marks_of(played)}
+        landings={List.filled_by(silence_count, silence => landing_error(played, silence))}
         current_bar={@current_bar}
         summary="{played.on_time_count()} of {played.score.step_count()} beats on time"
       />
@@ -58,6 +59,7 @@ view LiveChart(score: Score) {
   <RoundChart
     score={score}
     marks={@marks}
+    landings={[]}
     current_bar={@current_bar}
     summary="{score.bar_count()} bars, about {seconds} seconds"
   />

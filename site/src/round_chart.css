@@ -1,12 +1,17 @@
-.bar { display: grid; grid-template-columns: calc(3rem + 12%) 1fr; align-items: center; height: 1.3rem; padding-inline: 0.4rem 0.9rem; }
+.bar { display: grid; grid-template-columns: calc(3.75rem + 12%) 1fr; align-items: center; min-height: 1.3rem; padding-inline: 0.4rem 0.9rem; }
 .bar small { color: var(--muted-foreground); font-size: 0.75rem; line-height: 1; }
 .bar.silent { background: var(--muted); }
+.bar.silent + .silent { border-top: 1px solid var(--card); }
 .bar.current { border-radius: 4px; box-shadow: inset 0 0 0 2px var(--short-beat); }
 
-.track { position: relative; display: flex; height: 100%; }
+.track { display: flex; height: 100%; }
 .group { --color: var(--short-beat); box-sizing: border-box; border-left: 1px solid color-mix(in srgb, var(--foreground) 35%, transparent); }
 .group.long { --color: var(--long-beat); }
 .bar:not(.silent) .group { padding-block: 2px; background: color-mix(in srgb, var(--color) 22%, transparent) content-box; }
+
+/* The lanes lie over the groups, and a row grows to hold them. */
+.lanes { display: grid; flex: none; align-content: center; width: 100%; margin-left: -100%; padding-block: 3px; }
+.lane { position: relative; height: 12px; }
 
 .on_time { color: var(--on-time); }
 .early { color: var(--early); }
@@ -19,7 +24,8 @@
 
 .track .dot { position: absolute; top: 50%; translate: -5px -50%; }
 .whisker { position: absolute; top: calc(50% - 1px); height: 2px; background: currentColor; }
-.whisker.extra { display: none; }
+
+.landings { margin: 0; padding: 0; font-size: 0.9rem; list-style: none; }
 
 .legend { display: flex; flex-wrap: wrap; justify-content: center; gap: 0.25rem 1rem; color: var(--muted-foreground); font-size: 0.8rem; }
 .legend > span { display: flex; align-items: center; gap: 0.3rem; }

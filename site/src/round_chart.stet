@@ -1,17 +1,32 @@
 // A round from top to bottom, with a row for each bar and a dot for each tap.
-import ./figures { Mark, MarkKind }
+import ./figures { Mark, MarkKind, in_lanes }
 import ./meter { long }
 import ./score { Score }
 
-pub view RoundChart(score: Score, marks: [Mark], current_bar: Int?, summary: Str) {
+// A bar is drawn narrower if that's needed to fit a tap that's far outside it. These are in ms, and
+// `width` is the bar's with both of the others.
+data Margins { before: Int, after: Int, width: Int }
+
+// `landings` has how late he came out of each silence, once the round is over.
+pub view RoundChart(score: Score, marks: [Mark], landings: [Int?], current_bar: Int?, summary: Str) {
+  live margins = margins_for(score, marks)
+
   <figure id="round-chart" class="panel">
     <figcaption><h3>"Bar by bar"</h3><span>{summary}</span></figcaption>
+    if not landings.is_empty() {
+      <ul class="landings">
+        for silence, late_by in landings key silence {
+          <li>"Silence {silence + 1}: {landing_text(score, late_by)}"</li>
+        }
+      </ul>
+    }
     <div role="img" aria-label="Each tap beside its beat. {summary}">
       for bar in score.bars() {
         <BarRow
           score={score}
           bar={bar}
           marks={marks.filter(mark => mark.bar == bar)}
+          margins={@margins}
           is_current={current_bar == bar}
         />
       }
@@ -24,37 +39,61 @@ pub view RoundChart(score: Score, marks: [Mark], current_bar: Int?, summary: Str
   </figure>
 }
 
-view BarRow(score: Score, bar: Int, marks: [Mark], is_current: Bool) {
+view BarRow(score: Score, bar: Int, marks: [Mark], margins: Margins, is_current: Bool) {
   meter = score.meter
   is_silent = score.is_silent(bar)
+  lanes = in_lanes(marks, margins.width / 20)
 
   <div class="bar" class.silent={is_silent} class.current={is_current}>
     <small>
       if bar == 0 or is_silent != score.is_silent(bar - 1) {
-        if is_silent { "silence" } else { "clicks" }
+        if score.silence_of(bar) is some(silence) { "silence {silence + 1}" } else { "clicks" }
       }
     </small>
-    <div class="track">
+    <div
+      class="track"
+      style.margin-left="{percent(margins.before, margins.width)}%"
+      style.margin-right="{percent(margins.after, margins.width)}%"
+    >
       for beat, group in meter.groups key beat {
         <span
           class="group"
           class.long={group == long}
-          style.width="{percent(score, group * score.eighth)}%"
+          style.width="{percent(group, meter.eighths)}%"
         ></span>
       }
-      for index, mark in marks key index {
-        <span
-          class="whisker {mark.kind.name}"
-          style.left="{percent(score, min(mark.beat, mark.tap))}%"
-          style.right="{100.0 - percent(score, max(mark.beat, mark.tap))}%"
-        ></span>
-        <span class="dot {mark.kind.name}" style.left="{percent(score, mark.tap)}%"></span>
-      }
+      <div class="lanes">
+        for index, lane in lanes key index { <Lane bar_length={score.bar_length()} marks={lane}/> }
+      </div>
     </div>
   </div>
 }
 
-// A time as a share of the bar. A tap that has drifted far outside its bar is drawn at the margin.
-fn percent(score: Score, time: Int) -> F64 {
-  F64((time * 1000 / score.bar_length()).clamp(-150, 1020)) / 10.0
+view Lane(bar_length: Int, marks: [Mark]) {
+  <div class="lane">
+    for index, mark in marks key index {
+      <span
+        class="whisker {mark.kind.name}"
+        style.left="{percent(mark.start(), bar_length)}%"
+        style.right="{100.0 - percent(mark.end(), bar_length)}%"
+      ></span>
+      <span class="dot {mark.kind.name}" style.left="{percent(mark.tap, bar_length)}%"></span>
+    }
+  </div>
+}
+
+// The style sheet already leaves room for 15% of a bar before it, and 2% after.
+fn margins_for(score: Score, marks: [Mark]) -> Margins {
+  taps = marks.map(mark => mark.tap)
+  before = max(-(taps.min() else 0) - score.bar_length() * 15 / 100, 0)
+  after = max((taps.max() else 0) - score.bar_length() * 102 / 100, 0)
+  Margins { before, after, width: before + score.bar_length() + after }
+}
+
+fn percent(part: Int, whole: Int) -> F64 { F64(part * 1000 / whole) / 10.0 }
+
+fn landing_text(score: Score, landing: Int?) -> Text {
+  late_by = landing else return "you didn't play to its end"
+  if late_by.abs() <= score.slack() { return "you came out with the band" }
+  "you came out {late_by.abs()} ms {if late_by < 0 { "ahead of" } else { "behind" }} the band"
 }

@@ -1,24 +1,25 @@
 // The player's usual bar under the band's, to one scale.
-import ./figures { BarShape, band_shape, player_shape }
+import ./figures { BarShape, band_shape, length_summary, player_shape, silent_shapes }
 import ./meter { long }
 import ./performance { Performance }
 
 pub view ShapeChart(played: Performance) {
   score = played.score
   clicked = player_shape(played, score.settled_bars())
-  silent = player_shape(played, score.silent_bars())
-  widest = max(score.bar_length(), max(clicked?.lengths.sum() else 0, silent?.lengths.sum() else 0))
+  silent = silent_shapes(played)
+  widest_silent = silent.filter_map(row => row.shape?.lengths.sum()).max() else 0
+  widest = max(score.bar_length(), max(clicked?.lengths.sum() else 0, widest_silent))
 
   <figure id="shape-chart" class="panel">
     <figcaption>
       <h3>"Your usual bar, in ms"</h3>
-      if silent is some(shape) {
-        <span>{length_text(shape.lengths.sum() - score.bar_length())}</span>
-      }
+      if length_summary(played) is some(summary) { <span>{summary}</span> }
     </figcaption>
     <ShapeRow label="The band" shape={band_shape(score)} widest={widest}/>
     <ShapeRow label="With clicks" shape={clicked} widest={widest}/>
-    <ShapeRow label="In silence" shape={silent} widest={widest}/>
+    for index, row in silent key index {
+      <ShapeRow label={row.label} shape={row.shape} widest={widest}/>
+    }
   </figure>
 }
 
@@ -40,9 +41,4 @@ view ShapeRow(label: Str, shape: BarShape?, widest: Int) {
       <p class="muted">"Too few beats to measure"</p>
     }
   </div>
-}
-
-fn length_text(excess: Int) -> Text {
-  if excess == 0 { return "Silent bars were just the right length" }
-  "Silent bars were {excess.abs()} ms {if excess < 0 { "short" } else { "long" }}"
 }
