@@ -208,16 +208,24 @@ test "a plain fault in some bar of each silence is named" (seed: u32) {
       bars.push(score.first_bar_of(silence) + dice.below(score.silence))
     }
 
-    meant = go_wrong_in(score, bars, lengths)
-    verdict = verdict_on(score, times_of(meant))
+    expect_named_if_finished(score, bars, habit, lengths)
+  }
+}
 
-    // A stretch and a drag are alike, unless he finished both kinds of beat before he gave up.
-    finished = meant.map(hit => hit.step - 1).filter(step => bars.has(score.bar_of(step)))
-    if Set.of(finished.map(step => score.meter.groups[score.beat_of(step)])).size == 2 {
-      expect is_named(habit, verdict)
-    } else {
-      expect verdict == only(:unsteady, :throughout)
-    }
+test "a fault in last bars that he's too late to finish is unsteady, and not clean" {
+  expect_named_if_finished(score_of([3, 3, 2], silence: 4), [5, 11, 17], :pads, [400, 400, 200])
+}
+
+fn expect_named_if_finished(score: Score, bars: [Int], habit: Habit, lengths: [Int]) {
+  meant = go_wrong_in(score, bars, lengths)
+  verdict = verdict_on(score, times_of(meant))
+
+  // A stretch and a drag are alike, unless he finished both kinds of beat before he gave up.
+  finished = meant.map(hit => hit.step - 1).filter(step => bars.has(score.bar_of(step)))
+  if Set.of(finished.map(step => score.meter.groups[score.beat_of(step)])).size == 2 {
+    expect is_named(habit, verdict)
+  } else {
+    expect verdict == only(:unsteady, :throughout)
   }
 }
 

@@ -8,7 +8,13 @@ import ./score { Score }
 data Margins { before: Int, after: Int, width: Int }
 
 // `landings` has how late he came out of each silence, once the round is over.
-pub view RoundChart(score: Score, marks: [Mark], landings: [Int?], current_bar: Int?, summary: Str) {
+pub view RoundChart(
+  score: Score,
+  marks: [Mark],
+  landings: [Int?],
+  current_bar: Int?,
+  summary: Str,
+) {
   live margins = margins_for(score, marks)
 
   <figure id="round-chart" class="panel">
