@@ -21,8 +21,9 @@ pub fn match_taps(score: Score, taps: [Int]) -> List<Hit> {
   })
 }
 
+// No habit is held against a silence in which he stayed with the band.
 fn followed_hits(score: Score, silence: Int, taps: [Int], habit: Manner) -> List<Hit> {
-  if habit == band_manner and not has_drifted(score, taps) { return [] }
+  if not has_drifted(score, taps) { return [] }
   follow(score, silence, taps, habit)
 }
 
@@ -68,14 +69,25 @@ fn taps_in(score: Score, silence: Int, taps: [Int]) -> List<Int> {
 }
 
 fn is_off_by(score: Score, tap: Int, margin: Int) -> Bool {
+  claim result == ((tap - score.time_of(nearest_step(score, tap))).abs() > margin)
+
   nearest_hit(score, tap).error(score).abs() > margin
 }
 
 // It takes two taps that are off the beat, or one that's so far off that its nearest beat is a
 // guess. This counts them, and not their share, so that missing a good tap can't make it true.
 fn has_drifted(score: Score, taps: [Int]) -> Bool {
+  claim result == not stays_with_the_band(score, taps)
+
   taps.count(tap => is_off_by(score, tap, score.slack())) >= 2
     or taps.any(tap => is_off_by(score, tap, score.eighth * 7 / 10))
+}
+
+// At most one tap is over three tenths of an eighth and 40 ms from a beat, and none over seven
+// tenths. This is kept apart from the code, so that no slip there can narrow a claim.
+spec fn stays_with_the_band(score: Score, taps: [Int]) -> Bool {
+  taps.count(tap => is_off_by(score, tap, max(score.eighth * 3 / 10, 40))) <= 1
+    and every tap in taps { not is_off_by(score, tap, score.eighth * 7 / 10) }
 }
 
 fn manner_in(score: Score, silence: Int, taps: [Int]) -> Manner {
@@ -88,8 +100,22 @@ fn habit_of(score: Score, taps: [Int]) -> Manner {
   habit_among(manner_in(score, 0, taps), manner_in(score, 1, taps), manner_in(score, 2, taps))
 }
 
+// With the clicks, and in any silence where he stayed with the band, a tap goes to the band's
+// nearest beat. Nothing that he did elsewhere changes that.
+pub proof fn staying_keeps_the_bands_beats(score: Score, taps: [Int], index: Int) {
+  require 0 <= index < taps.size
+  require if silence_at(score, taps[index]) is some(silence) {
+    stays_with_the_band(score, taps_in(score, silence, taps))
+  }
+
+  claim if match_taps(score, taps) returns hits {
+    (nearest_step(score, taps[index]) returns _)
+      and hits[index] == Hit { at: taps[index], step: nearest_step(score, taps[index]) }
+  }
+}
+
 // Leave out any one tap, and every later tap is still matched to the same beat. This says nothing
-// of the rest of that tap's silence if he was being followed through it, or of two other silences
+// of the rest of that tap's silence if he had left the band in it, or of two other silences
 // that he played in different manners, where the one that he drifted in has the deciding vote.
 pub proof fn a_missed_tap_costs_only_itself(
   score: Score,
@@ -104,13 +130,8 @@ pub proof fn a_missed_tap_costs_only_itself(
   require 0 <= later < after.size
   require if silence_at(score, missed) is some(silence)
       and silence_at(score, after[later]) is some(other) {
-    if other == silence {
-      not has_drifted(score, taps_in(score, silence, with_it))
-        and habit_of(score, with_it) == band_manner
-    } else {
-      not has_drifted(score, taps_in(score, silence, with_it))
-        or is_outvoted(score, silence, with_it)
-    }
+    stays_with_the_band(score, taps_in(score, silence, with_it))
+      or (other != silence and is_outvoted(score, silence, with_it))
   }
 
   claim if match_taps(score, with_it) returns hits {
@@ -122,6 +143,19 @@ pub proof fn a_missed_tap_costs_only_itself(
   if silence_at(score, after[later]) is some(silence) {
     keeps_his_habit(score, before, missed, after, with_it, without_it)
     keeps_its_taps(score, silence, before, missed, after, with_it, without_it)
+    if silence_at(score, missed) == silence {
+      staying_keeps_the_bands_beats(score, with_it, before.size + 1 + later)
+      staying_keeps_the_bands_beats(score, without_it, before.size + later)
+    } else {
+      is_matched_alike(
+        score,
+        silence,
+        with_it,
+        before.size + 1 + later,
+        without_it,
+        before.size + later,
+      )
+    }
   }
 }
 
@@ -129,6 +163,26 @@ pub proof fn a_missed_tap_costs_only_itself(
 spec fn is_outvoted(score: Score, silence: Int, taps: [Int]) -> Bool {
   (one, other) = if silence == 0 { (1, 2) } else if silence == 1 { (0, 2) } else { (0, 1) }
   manner_in(score, one, taps) == manner_in(score, other, taps)
+}
+
+proof fn is_matched_alike(
+  score: Score,
+  silence: Int,
+  taps: [Int],
+  index: Int,
+  others: [Int],
+  other_index: Int,
+) {
+  require 0 <= index < taps.size and 0 <= other_index < others.size
+  require taps[index] == others[other_index] and silence_at(score, taps[index]) == silence
+  require identical(taps_in(score, silence, taps), taps_in(score, silence, others))
+  require if habit_of(score, taps) returns habit {
+    if habit_of(score, others) returns other { identical(other, habit) }
+  }
+
+  claim if match_taps(score, taps) returns hits {
+    if match_taps(score, others) returns other_hits { hits[index] == other_hits[other_index] }
+  }
 }
 
 proof fn keeps_his_habit(
@@ -141,7 +195,8 @@ proof fn keeps_his_habit(
 ) {
   require with_it == before + [missed] + after and without_it == before + after
   require if silence_at(score, missed) is some(silence) {
-    not has_drifted(score, taps_in(score, silence, with_it)) or is_outvoted(score, silence, with_it)
+    stays_with_the_band(score, taps_in(score, silence, with_it))
+      or is_outvoted(score, silence, with_it)
   }
 
   claim if habit_of(score, with_it) returns habit {
@@ -168,7 +223,7 @@ proof fn keeps_its_taps(
   }
 
   // With one tap fewer, there can't be more that are off the beat.
-  claim if not has_drifted(score, taps_in(score, silence, with_it)) {
-    not has_drifted(score, taps_in(score, silence, without_it))
+  claim if stays_with_the_band(score, taps_in(score, silence, with_it)) {
+    stays_with_the_band(score, taps_in(score, silence, without_it))
   }
 }

@@ -1,7 +1,7 @@
 import random
 import ./players {
-  any_habit, any_score, with_long_beats, exact, go_wrong_in, patterns, play_alone, play_well,
-  score_of, times_of, without, wobble,
+  any_habit, any_score, with_long_beats, exact, go_wrong_in, patterns, play_alone, play_silences,
+  play_well, score_of, times_of, without, wobble,
 }
 
 fn steps_of(score: Score, taps: [Int]) -> List<Int> { match_taps(score, taps).map(hit => hit.step) }
@@ -19,6 +19,21 @@ test "whichever tap a good player misses, the others keep their beats" {
   taps = wobble(play_well(score), 50, 1)
   for missed in 0..taps.size {
     expect steps_of(score, without(taps, missed)) == without(count_to(taps.size), missed)
+  }
+}
+
+test "in a silence that he holds, no missed tap moves the others, whatever his habit" (seed: u32) {
+  set_time_limit(120s)
+  var dice = random.new(seed)
+  score = any_score(edit dice)
+  held = dice.below(3)
+  var ways = List.filled(3, any_habit(edit dice, score.meter))
+  ways[held] = exact(score.meter.groups)
+  meant = play_silences(score, ways)
+  own = meant.filter(hit => silence_at(score, hit.at) == held)
+  for missed in dice.sample(own, min(own.size, 5)) {
+    hits = match_taps(score, times_of(meant).filter(tap => tap != missed.at))
+    expect own.filter(hit => not hits.has(hit)) == [missed]
   }
 }
 
@@ -40,7 +55,39 @@ fn expect_beats_as_meant(score: Score, lengths: [Int], missed: Int) {
   meant = go_wrong_in(score, score.silent_bars(), lengths)
   (taps, steps) = (times_of(meant), meant.map(hit => hit.step))
   expect steps_of(score, taps) == steps
-  expect steps_of(score, without(taps, missed % taps.size)) == without(steps, missed % taps.size)
+
+  gone = missed % taps.size
+  fewer = without(taps, gone)
+  var expected = without(steps, gone)
+  if looks_held_without(score, meant[gone], fewer) is some(silence) {
+    for index, tap in fewer {
+      if index >= gone and silence_at(score, tap) == silence { expected[index] += 1 }
+    }
+  }
+
+  expect steps_of(score, fewer) == expected
+}
+
+// The 1-bar silence, if any, in which two stretched long beats left him a whole beat behind, and he
+// missed the tap between them. What's left is the band's own bar, with two taps missed.
+fn looks_held_without(score: Score, missed: Hit, fewer: [Int]) -> Int? {
+  if score.silence > 1 or not (score.is_long(missed.step - 1) and score.is_long(missed.step)) {
+    return none
+  }
+
+  next = try fewer.first_where(tap => tap > missed.at)
+  silence = try silence_at(score, next)
+  if has_drifted(score, taps_in(score, silence, fewer)) { return none }
+  if nearest_step(score, next) == missed.step + 2 { silence } else { none }
+}
+
+test "taps that are all on the band's beats go to those, even if his habit could have made them" {
+  score = score_of([3, 3, 2], silence: 1)
+  stretched = play_alone(score, [400, 400, 200]).filter(tap => tap != 4000)
+  held = play_silences(score, [[300, 300, 200], [400, 400, 200], [400, 400, 200]])
+    .filter(hit => hit.at != 3800 and hit.at != 4400)
+  expect stretched == times_of(held)
+  expect match_taps(score, stretched) == held
 }
 
 test "with any habit, each tap gets the beat that was meant, though one is missed" (seed: u32) {

@@ -2,7 +2,7 @@ import ./dances { starter_set }
 import ./diagnosis { Finding }
 import ./faults { Fault }
 import ./meter { Meter }
-import ./players { go_wrong_in, play_alone, play_well, scatter, times_of, without }
+import ./players { go_wrong_in, play_alone, play_silences, play_well, scatter, times_of, without }
 import ./score { Silence }
 
 test "only the last ten rounds are kept, and their numbers go on" {
@@ -61,6 +61,16 @@ test "a player who stretches the long beat and misses a tap keeps his other beat
     == judge_round(dance, taps, 0).played.hits.filter(hit => hit.at != 3200)
   expect [4400, 6000, 7600].map(tap => place_of(outcome, tap)) == [(4, 1), (5, 1), (6, 1)]
   expect heard_in(outcome) == "Long beat stretched"
+}
+
+test "a missed tap costs only itself in an exact silence, though he stretched the other two" {
+  dance = dance_named("Račenica", 2)
+  meant = play_silences(dance.score(), [[200, 200, 400], [200, 200, 300], [200, 200, 400]])
+    .filter(hit => hit.at != 9800)
+  outcome = judge_round(dance, times_of(meant), 0)
+  expect outcome.played.hits == meant
+  expect outcome.verdict == in_silence(:stretched(2, 40))
+  expect outcome.next == Plan { silence: 2, subdivided: [2] }
 }
 
 test "Čoček that's played as 2+2+2+4 has a stretched long beat" {

@@ -43,6 +43,14 @@ pub fn go_wrong_in(score: Score, bars: [Int], lengths: [Int]) -> List<Hit> {
   perform(score, bar => if bars.has(bar) { lengths } else { exact(score.meter.groups) })
 }
 
+// A player who has a way of his own for each of the three silences.
+pub fn play_silences(score: Score, ways: [List<Int>]) -> List<Hit> {
+  perform(score, bar => match score.silence_of(bar) {
+    some(silence) => ways[silence]
+    none => exact(score.meter.groups)
+  })
+}
+
 pub fn times_of(hits: [Hit]) -> List<Int> { hits.map(hit => hit.at) }
 
 // A player who's right for as long as he has the clicks.
