@@ -1,8 +1,8 @@
 import random { Rng }
 import ./meter { Meter }
 import ./players {
-  any_score, exact, go_wrong_in, scaled, scatter, with_late_beat, with_long_beats, patterns,
-  perform, play, play_alone, play_well, score_of, times_of, without, wobble,
+  any_regrouping, any_score, exact, go_wrong_in, scaled, scatter, with_late_beat, with_long_beats,
+  patterns, perform, play, play_alone, play_well, score_of, times_of, without, wobble,
 }
 
 fn verdict_on(score: Score, taps: [Int]) -> Verdict { diagnose(Performance(score, taps, 0)) }
@@ -194,6 +194,38 @@ test "a plain fault in every bar of one silence is named, and no missed tap hide
 
     missed = score.step(bars[0], 0) + dice.below(score.step(bars.size, 0))
     expect verdict_on(score, without(taps, missed % taps.size)) != :judged([])
+  }
+}
+
+// The taps that a round would be clean without, from a silence's first downbeat to the one after.
+fn taps_that_hide(score: Score, silence: Int, taps: [Int]) -> List<Int> {
+  from = score.first_bar_of(silence) * score.bar_length() - score.eighth
+  to = score.time_of(score.step_after(silence)) + score.eighth * 3 / 2
+  taps.filter(missed => {
+    from < missed < to and verdict_on(score, taps.filter(tap => tap != missed)) == :judged([])
+  })
+}
+
+test "a regrouped silence is never clean, whichever of its taps is missed" (seed: u32) {
+  set_time_limit(120s)
+  var dice = random.new(seed)
+  score = score_of(patterns[dice.below(6)], silence: dice.between(2, 4))
+  silence = dice.below(3)
+  lengths = exact(any_regrouping(edit dice, score.meter))
+  taps = times_of(go_wrong_in(score, score.bars_of(silence), lengths))
+  expect taps_that_hide(score, silence, wobble(taps, dice.between(0, 20), seed)) == []
+}
+
+test "in any meter at any tempo, no missed tap hides a regrouped silence" (seed: u32) {
+  set_time_limit(120s)
+  var dice = random.new(seed)
+  for _ in 0..5 {
+    score = Score { ..any_score(edit dice), silence: dice.between(2, 4) }
+    bars = score.bars_of(dice.below(3))
+    groups = any_regrouping(edit dice, score.meter)
+    taps = times_of(go_wrong_in(score, bars, exact(groups)))
+    missed = score.step(bars[0], 0) + dice.between(0, bars.size * groups.size)
+    expect verdict_on(score, without(taps, missed)) != :judged([])
   }
 }
 

@@ -27,8 +27,13 @@ const playing_on_misfit = 50  // He has finished early, and keeps the beat until
 const repeat_misfit = 10  // A long beat is wrong in just the way that the one before was.
 const regrouped_tap_misfit = 8  // Without this, some grouping would explain any wobble.
 
-// A long gap can be a held beat or a missed tap. This outweighs the miss, so his habit decides.
-const change_of_habit_misfit = 150
+// Only this many regrouped bars pay for their taps. If all did, a long silence of 2+3+2 would be
+// likelier as 3+2+2 that had slipped by a beat.
+const doubted_bars = 2
+
+// A long gap can be a held beat or a missed tap. This outweighs the miss, so his habit decides. It
+// doesn't outweigh an extra tap, or a habit could explain away a beat that he really played.
+const change_of_habit_misfit = 120
 
 // The places at which he might tap in some manner, from a silence's first downbeat to the one
 // after.
@@ -180,8 +185,9 @@ fn Course.stride_misfit(self, from: Int, to: Int) -> Int {
   }
 
   leaves_a_lone_eighth = to - from == 1 or downbeat - to == 1
+  doubt = if from < doubted_bars * @score.meter.eighths { regrouped_tap_misfit } else { 0 }
   (to - from - 1) / long * missed_tap_misfit
-    + (if leaves_a_lone_eighth { extra_tap_misfit } else { regrouped_tap_misfit })
+    + (if leaves_a_lone_eighth { extra_tap_misfit } else { doubt })
 }
 
 // He has missed the beats that were left, but for any that he gave up when the clicks came back.

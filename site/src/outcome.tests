@@ -2,7 +2,9 @@ import ./dances { starter_set }
 import ./diagnosis { Finding }
 import ./faults { Fault }
 import ./meter { Meter }
-import ./players { go_wrong_in, play_alone, play_silences, play_well, scatter, times_of, without }
+import ./players {
+  go_wrong_in, play_alone, play_silences, play_well, scatter, times_of, with_long_beats, without,
+}
 import ./score { Silence }
 
 test "only the last ten rounds are kept, and their numbers go on" {
@@ -87,6 +89,12 @@ test "Kopanica that's played as 2+2+4+2+2 has a stretched long beat" {
   expect outcome.next == Plan { ..dance.plan, subdivided: [2] }
 }
 
+test "a long beat that's held for over four eighths, bar after bar, is stretched" {
+  dance = dance_named(each("Račenica", "Čoček"), each(2, 3, 4))
+  taps = play_alone(dance.score(), with_long_beats(dance.pattern.meter, each(425, 450)))
+  expect heard_in(judge_round(dance, taps, 0)) == "Long beat stretched"
+}
+
 test "a long beat that alone changes the bar's length is squeezed or stretched" {
   dance = dance_named("Račenica", 2)
   (length, fault) = each((270, Fault.squeezed(2, 27)), (330, Fault.stretched(2, 33)))
@@ -132,6 +140,14 @@ test "one silence that's plainly wrong is named, and the dance isn't ready" {
     == ("Long beat evened out", [2], false)
   expect after_the_hardest_round(times_of(go_wrong_in(score, second, [180, 180, 270])))
     == ("Rushing", [0, 1, 2], false)
+}
+
+test "a regrouped silence is named, though a missed tap leaves the rest looking like the dance" {
+  dance = dance_named("Lesno", 4)
+  taps = times_of(go_wrong_in(dance.score(), [2, 3, 4, 5], [200, 300, 200]))
+  outcome = judge_round(dance, taps.filter(tap => tap != 4800), 0)
+  expect heard_in(outcome) == "Regrouped as 2+3+2"
+  expect outcome.next == Plan { silence: 4, subdivided: [0, 1] }
 }
 
 test "a fault in the last bar of each silence is named" {

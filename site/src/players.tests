@@ -114,6 +114,15 @@ pub fn with_late_beat(meter: Meter, beat: Int, late_by: Int) -> List<Int> {
   lengths
 }
 
+// Some other way to split the bar into twos and threes. Every meter has one.
+pub fn any_regrouping(edit dice: Rng, meter: Meter) -> List<Int> {
+  loop {
+    var groups = List<Int>()
+    while groups.sum() < meter.eighths { groups.push(dice.between(2, 3)) }
+    if groups.sum() == meter.eighths and groups != meter.groups { return groups }
+  }
+}
+
 pub fn any_habit(edit dice: Rng, meter: Meter) -> List<Int> {
   beats = meter.groups.size
   match dice.below(4) {
