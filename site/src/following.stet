@@ -64,13 +64,24 @@ pub fn follow(score: Score, silence: Int, taps: [Int], habit: Manner) -> List<Hi
   Course(score, silence, found).best_reading(taps).hits
 }
 
-// The manner that two of the three silences share, or else the middle one.
+// The middle one of the three silences' manners. If no two are alike, he has no habit.
 pub fn habit_among(first: Manner, second: Manner, third: Manner) -> Manner {
+  if not (first.is_like(second) or second.is_like(third) or third.is_like(first)) {
+    return Manner {}
+  }
+
   Manner {
     pace: middle(first.pace, second.pace, third.pace),
     long_tenths: middle(first.long_tenths, second.long_tenths, third.long_tenths),
     regroups: if first.regroups == second.regroups { first.regroups } else { third.regroups },
   }
+}
+
+// Whether one way of playing could have been heard as either of these.
+pub fn Manner.is_like(self, other: Manner) -> Bool {
+  @regroups == other.regroups
+    and (@pace - other.pace).abs() <= 20
+    and (@long_tenths - other.long_tenths).abs() <= 5
 }
 
 fn middle(first: Int, second: Int, third: Int) -> Int {

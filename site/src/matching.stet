@@ -86,6 +86,7 @@ fn has_drifted(score: Score, taps: [Int]) -> Bool {
 // At most one tap is over three tenths of an eighth and 40 ms from a beat, and none over seven
 // tenths. This is kept apart from the code, so that no slip there can narrow a claim.
 spec fn stays_with_the_band(score: Score, taps: [Int]) -> Bool {
+  opaque
   taps.count(tap => is_off_by(score, tap, max(score.eighth * 3 / 10, 40))) <= 1
     and every tap in taps { not is_off_by(score, tap, score.eighth * 7 / 10) }
 }
@@ -114,9 +115,9 @@ pub proof fn staying_keeps_the_bands_beats(score: Score, taps: [Int], index: Int
   }
 }
 
-// Leave out any one tap, and every later tap is still matched to the same beat. This says nothing
-// of the rest of that tap's silence if he had left the band in it, or of two other silences
-// that he played in different manners, where the one that he drifted in has the deciding vote.
+// Leave out any one tap, and every later tap is still matched to the same beat. If he had left the
+// band in that tap's silence, this says nothing of the rest of it. Nor does it of a later silence
+// in which he left the band again, if that tap may decide what his habit is.
 pub proof fn a_missed_tap_costs_only_itself(
   score: Score,
   before: [Int],
@@ -131,7 +132,9 @@ pub proof fn a_missed_tap_costs_only_itself(
   require if silence_at(score, missed) is some(silence)
       and silence_at(score, after[later]) is some(other) {
     stays_with_the_band(score, taps_in(score, silence, with_it))
+      or stays_with_the_band(score, taps_in(score, other, with_it))
       or (other != silence and is_outvoted(score, silence, with_it))
+      or (other != silence and all_differ(score, with_it) and all_differ(score, without_it))
   }
 
   claim if match_taps(score, with_it) returns hits {
@@ -140,21 +143,19 @@ pub proof fn a_missed_tap_costs_only_itself(
     }
   }
 
+  spec (index, other_index) = (before.size + 1 + later, before.size + later)
+  prove with_it[index] == after[later] and without_it[other_index] == after[later]
   if silence_at(score, after[later]) is some(silence) {
-    keeps_his_habit(score, before, missed, after, with_it, without_it)
     keeps_its_taps(score, silence, before, missed, after, with_it, without_it)
-    if silence_at(score, missed) == silence {
-      staying_keeps_the_bands_beats(score, with_it, before.size + 1 + later)
-      staying_keeps_the_bands_beats(score, without_it, before.size + later)
+    if stays_with_the_band(score, taps_in(score, silence, with_it)) {
+      prove stays_with_the_band(score, taps_in(score, silence, without_it))
+      staying_keeps_the_bands_beats(score, with_it, index)
+      staying_keeps_the_bands_beats(score, without_it, other_index)
     } else {
-      is_matched_alike(
-        score,
-        silence,
-        with_it,
-        before.size + 1 + later,
-        without_it,
-        before.size + later,
-      )
+      prove silence_at(score, missed) != silence
+      prove identical(taps_in(score, silence, with_it), taps_in(score, silence, without_it))
+      keeps_his_habit(score, before, missed, after, with_it, without_it)
+      is_matched_alike(score, silence, with_it, index, without_it, other_index)
     }
   }
 }
@@ -163,6 +164,19 @@ pub proof fn a_missed_tap_costs_only_itself(
 spec fn is_outvoted(score: Score, silence: Int, taps: [Int]) -> Bool {
   (one, other) = if silence == 0 { (1, 2) } else if silence == 1 { (0, 2) } else { (0, 1) }
   manner_in(score, one, taps) == manner_in(score, other, taps)
+}
+
+// Whether no two silences were played alike.
+spec fn all_differ(score: Score, taps: [Int]) -> Bool {
+  (first, second, third) =
+    (manner_in(score, 0, taps), manner_in(score, 1, taps), manner_in(score, 2, taps))
+  differ(first, second) and differ(second, third) and differ(third, first)
+}
+
+spec fn differ(one: Manner, other: Manner) -> Bool {
+  one.regroups != other.regroups
+    or not -20 <= one.pace - other.pace <= 20
+    or not -5 <= one.long_tenths - other.long_tenths <= 5
 }
 
 proof fn is_matched_alike(
@@ -197,6 +211,7 @@ proof fn keeps_his_habit(
   require if silence_at(score, missed) is some(silence) {
     stays_with_the_band(score, taps_in(score, silence, with_it))
       or is_outvoted(score, silence, with_it)
+      or (all_differ(score, with_it) and all_differ(score, without_it))
   }
 
   claim if habit_of(score, with_it) returns habit {

@@ -99,6 +99,51 @@ test "with any habit, each tap gets the beat that was meant, though one is misse
   }
 }
 
+test "in three silences that all differ, no missed tap moves a tap of a later one" {
+  set_time_limit(120s)
+  score = score_of([2, 2, 3], silence: each(1, 2, 3))
+  (rushed, evened, stretched, early) =
+    ([180, 180, 270], [200, 200, 200], [200, 200, 400], [200, 150, 350])
+  var unused: List<List<Int>> = [rushed, evened, stretched, early]
+  first = unused.remove(each(0..4))
+  second = unused.remove(each(0..3))
+  meant = play_silences(score, [first, second, unused[each(0..2)]])
+  for missed, hit in meant {
+    silence = silence_at(score, hit.at) else continue
+    if silence == 2 { break }
+    hits = match_taps(score, without(times_of(meant), missed))
+    landing = score.step_after(silence)
+    expect hits.filter(later => later.step > landing) == meant.filter(later => later.step > landing)
+  }
+}
+
+test "however he plays each silence, a missed tap puts no later silence in the wrong" (seed: u32) {
+  set_time_limit(120s)
+  var dice = random.new(seed)
+  for _ in 0..5 {
+    score = any_score(edit dice)
+    var ways = List<List<Int>>()
+    for _ in 0..3 { ways.push(any_habit(edit dice, score.meter)) }
+    meant = play_silences(score, ways)
+    silence = dice.below(2)
+    missed = dice.choice(taps_in(score, silence, times_of(meant))) else panic("he plays in it")
+    with_it = match_taps(score, times_of(meant))
+    without_it = match_taps(score, times_of(meant).filter(tap => tap != missed))
+    right = meant.filter(hit => hit.step > score.step_after(silence) and with_it.has(hit))
+    expect right.filter(hit => not without_it.has(hit)) == []
+  }
+}
+
+// This is why the claim can't cover every later silence: the last has to be read by the first two.
+test "the same last silence is evened for one player, and stretched for another" {
+  score = score_of([2, 2, 3])
+  stretched = go_wrong_in(score, score.silent_bars(), [200, 200, 400])
+  evened = go_wrong_in(score, score.silent_bars(), [200, 200, 200]).filter(hit => hit.at != 15_200)
+  expect taps_in(score, 2, times_of(evened)) == taps_in(score, 2, times_of(stretched))
+  expect match_taps(score, times_of(evened)) == evened
+  expect match_taps(score, times_of(stretched)) == stretched
+}
+
 // A gap of four eighths is a held beat for one of these players, and a missed tap for the other.
 test "long beats of two eighths and of four are told apart, whichever tap is missed" {
   score = score_of(patterns[each(0..6)], silence: each(1, 2, 3, 4))
