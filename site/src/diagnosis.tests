@@ -216,6 +216,39 @@ test "a regrouped silence is never clean, whichever of its taps is missed" (seed
   expect taps_that_hide(score, silence, wobble(taps, dice.between(0, 20), seed)) == []
 }
 
+test "a silence of three equal beats is never clean, with a slight wobble and a missed tap" {
+  set_time_limit(120s)
+  score = score_of([2, 2, 3], silence: each(2, 3, 4))
+  silence = each(0..3)
+  taps = times_of(go_wrong_in(score, score.bars_of(silence), [233, 233, 234]))
+  for reach in 0..=20 {
+    expect taps_that_hide(score, silence, wobble(taps, reach, reach * 3 + silence)) == []
+  }
+}
+
+test "a guess at the bar that a missed tap hides doesn't clear those that were measured" {
+  score = score_of([2, 2, 3], silence: 3)
+  meant = perform(score, bar => match bar {
+    2 => [240, 240, 220]
+    3 => [220, 220, 260]
+    4 => [200, 265, 235]
+    else => [200, 200, 300]
+  })
+
+  expect taps_that_hide(score, 0, times_of(meant)) == []
+}
+
+test "a missed downbeat doesn't hide two bars that were each a tenth too short" {
+  score = score_of([2, 2, 3])
+  meant = perform(score, bar => match bar {
+    2 => [185, 185, 260]
+    3 => [160, 185, 285]
+    else => [200, 200, 300]
+  })
+
+  expect taps_that_hide(score, 0, times_of(meant)) == []
+}
+
 test "in any meter at any tempo, no missed tap hides a regrouped silence" (seed: u32) {
   set_time_limit(120s)
   var dice = random.new(seed)

@@ -3,6 +3,8 @@ import ./diagnosis { diagnose }
 import ./performance { Performance }
 import ./score { Score, silence_count }
 
+const plain_percent = 9  // A pace that's 10% faster makes a bar this much shorter.
+
 // One beat, or with none the whole bar, was too long (`way` is 1) or too short (-1).
 data Symptom { beat: Int?, way: Int }
 
@@ -51,18 +53,57 @@ fn bars_with(played: Performance, symptom: Symptom, wobble: Int) -> List<List<In
   found
 }
 
-// No wobble excuses this.
+// No wobble excuses this, and nor does a missed tap. That hides one bar, or if it's a downbeat the
+// lengths of two, which are then measured together.
 fn is_plain_throughout(played: Performance, symptom: Symptom, silence: Int) -> Bool {
-  played.score.bars_of(silence).all(bar => is_plain_in(played, symptom, bar))
+  bars = played.score.bars_of(silence)
+  unseen = bars.first_where(bar => not is_plain_in(played, symptom, bar)) else return true
+  is_hidden_in(played, symptom, unseen) and bars.all(bar => {
+    bar <= unseen
+      or is_plain_in(played, symptom, bar)
+      or (bar == unseen + 1 and is_plain_in_pair(played, symptom, unseen))
+  })
+}
+
+// Whether a tap that it takes to measure the symptom is missing.
+fn is_hidden_in(played: Performance, symptom: Symptom, bar: Int) -> Bool {
+  from = played.score.step(bar, symptom.beat else 0)
+  to = from + (if symptom.beat is none { played.score.meter.groups.size } else { 1 })
+  played.hit_on(from) is none or played.hit_on(to) is none
+}
+
+// Whether this bar and the next have no downbeat between them, and a pace that's plainly off.
+fn is_plain_in_pair(played: Performance, symptom: Symptom, bar: Int) -> Bool {
+  score = played.score
+  if symptom.beat is not none or played.hit_on(score.step(bar + 1, 0)) is not none { return false }
+  first = played.hit_on(score.step(bar, 0)) else return false
+  last = played.hit_on(score.step(bar + 1, score.meter.groups.size)) else return false
+  written = score.time_of(last.step) - score.time_of(first.step)
+  (last.at - first.at - written) * symptom.way >= written * plain_percent / 100
 }
 
 fn is_plain_in(played: Performance, symptom: Symptom, bar: Int) -> Bool {
   slip_in(played, symptom, bar) is some(slip) and slip.size >= slip.plain
 }
 
-// A wobble may leave one bar of a wrong silence just short of plain, or a missed tap may hide one.
+// A wobble may leave one bar of a wrong silence just short of plain. What's guessed of a bar that a
+// missed tap hides may bear the others out, but it can't clear them.
 fn is_plain_on_average(played: Performance, symptom: Symptom, silence: Int, wobble: Int) -> Bool {
-  slips = played.score.bars_of(silence).filter_map(bar => slip_in(played, symptom, bar))
+  bars = played.score.bars_of(silence)
+  measured = bars.filter(bar => not is_hidden_in(played, symptom, bar))
+  averages_out_plain(played, symptom, silence, bars, wobble)
+    or (2 <= measured.size < bars.size
+      and averages_out_plain(played, symptom, silence, measured, wobble))
+}
+
+fn averages_out_plain(
+  played: Performance,
+  symptom: Symptom,
+  silence: Int,
+  bars: [Int],
+  wobble: Int,
+) -> Bool {
+  slips = bars.filter_map(bar => slip_in(played, symptom, bar))
   if slips.is_empty() or slips.any(slip => slip.size <= slip.plain / 2) { return false }
 
   // The bar that he was too late to finish can't be measured, but it bears the others out.
@@ -88,8 +129,7 @@ fn fell_apart(played: Performance, silence: Int, wobble: Int) -> Bool {
   })
 }
 
-// Half an eighth is plain in a beat, and so is a pace that's 10% off, which for a faster one makes
-// the bar 9% shorter.
+// Half an eighth is plain in a beat, and so is a pace that's 10% off.
 fn slip_in(played: Performance, symptom: Symptom, bar: Int) -> Slip? {
   score = played.score
   (excess, plain) = if symptom.beat is some(beat) {
@@ -97,7 +137,7 @@ fn slip_in(played: Performance, symptom: Symptom, bar: Int) -> Slip? {
   } else {
     (first, last) = try played.ends_of(bar)
     written = score.time_of(last.step) - score.time_of(first.step)
-    (last.at - first.at - written, written * 9 / 100)
+    (last.at - first.at - written, written * plain_percent / 100)
   }
 
   Slip { size: excess * symptom.way, plain }
@@ -137,6 +177,123 @@ pub proof fn a_lost_silence_is_never_clean(
   prove if is_plain_throughout(played, symptom, silence) returns is_plain { is_plain }
   prove long_silences(played.score)[silence] == silence
   prove if lost_a_silence(played) returns is_lost { is_lost }
+}
+
+// Nor is that round clean without any one of its taps, so long as the others keep their beats.
+pub proof fn no_missed_tap_hides_a_lost_silence(
+  whole: Performance,
+  played: Performance,
+  missed: Int,
+  silence: Int,
+  beat: Int?,
+  way: Int,
+) {
+  require 0 <= silence < 3 and whole.score.silence >= 2 and (way == 1 or way == -1)
+  require if beat is some(number) { 0 <= number < whole.score.meter.groups.size }
+  require every bar in whole.score.bars_of(silence) { is_plainly_off(whole, bar, beat, way) }
+  require lacks_only(played, whole, missed)
+  claim if diagnose(played) returns verdict { verdict != :judged([]) }
+
+  spec symptom = Symptom { beat, way }
+  has_every_symptom(played.score, symptom)
+  stays_plain(whole, played, missed, silence, symptom)
+  prove long_silences(played.score)[silence] == silence
+  prove if lost_a_silence(played) returns is_lost { is_lost }
+}
+
+spec fn lacks_only(played: Performance, whole: Performance, missed: Int) -> Bool {
+  identical(played.score, whole.score)
+    and played.hit_on(missed) is none
+    and every step: Int { step == missed or played.hit_on(step) == whole.hit_on(step) }
+}
+
+spec fn needs(score: Score, symptom: Symptom, bar: Int, step: Int) -> Bool {
+  beats = score.meter.groups.size
+  from = bar * beats + (symptom.beat else 0)
+  step == from or step == from + (if symptom.beat is none { beats } else { 1 })
+}
+
+proof fn stays_plain(
+  whole: Performance,
+  played: Performance,
+  missed: Int,
+  silence: Int,
+  symptom: Symptom,
+) {
+  require 0 <= silence < 3 and whole.score.silence >= 2 and (symptom.way == 1 or symptom.way == -1)
+  require if symptom.beat is some(number) { 0 <= number < whole.score.meter.groups.size }
+  require every bar in whole.score.bars_of(silence) {
+    is_plainly_off(whole, bar, symptom.beat, symptom.way)
+  }
+
+  require lacks_only(played, whole, missed)
+  claim if is_plain_throughout(played, symptom, silence) returns is_plain { is_plain }
+
+  prove every bar in played.score.bars_of(silence) {
+    if needs(played.score, symptom, bar, missed) {
+      if is_hidden_in(played, symptom, bar) returns is_hidden { is_hidden }
+    } else {
+      if is_plain_in(played, symptom, bar) returns is_plain { is_plain }
+    }
+  } by {
+    is_plain_or_hidden(whole, played, missed, symptom, bar)
+  }
+
+  prove every bar in played.score.bars_of(silence) {
+    every later in played.score.bars_of(silence) {
+      if bar < later
+          and needs(played.score, symptom, bar, missed)
+          and needs(played.score, symptom, later, missed) {
+        later == bar + 1
+          and (if is_plain_in_pair(played, symptom, bar) returns is_plain { is_plain })
+      }
+    }
+  } by {
+    hides_at_most_a_pair(whole, played, missed, symptom, bar, later)
+  }
+}
+
+proof fn hides_at_most_a_pair(
+  whole: Performance,
+  played: Performance,
+  missed: Int,
+  symptom: Symptom,
+  bar: Int,
+  later: Int,
+) {
+  require (symptom.way == 1 or symptom.way == -1) and bar < later
+  require is_plainly_off(whole, bar, symptom.beat, symptom.way)
+  require is_plainly_off(whole, later, symptom.beat, symptom.way)
+  require lacks_only(played, whole, missed)
+  require needs(played.score, symptom, bar, missed) and needs(played.score, symptom, later, missed)
+  claim later == bar + 1
+  claim if is_plain_in_pair(played, symptom, bar) returns is_plain { is_plain }
+
+  spec beats = played.score.meter.groups.size
+  prove beats >= 2
+  prove later * beats >= bar * beats + beats
+  prove symptom.beat is none and missed == later * beats and missed == bar * beats + beats
+  prove later == bar + 1
+}
+
+proof fn is_plain_or_hidden(
+  whole: Performance,
+  played: Performance,
+  missed: Int,
+  symptom: Symptom,
+  bar: Int,
+) {
+  require symptom.way == 1 or symptom.way == -1
+  require if symptom.beat is some(number) { 0 <= number < whole.score.meter.groups.size }
+  require is_plainly_off(whole, bar, symptom.beat, symptom.way)
+    and lacks_only(played, whole, missed)
+  claim if needs(played.score, symptom, bar, missed) {
+    if is_hidden_in(played, symptom, bar) returns is_hidden { is_hidden }
+  } else {
+    if is_plain_in(played, symptom, bar) returns is_plain { is_plain }
+  }
+
+  if not needs(played.score, symptom, bar, missed) { measures_what_is_plain(played, symptom, bar) }
 }
 
 proof fn has_every_symptom(score: Score, symptom: Symptom) {

@@ -66,13 +66,20 @@ pub fn Performance.usual_bar(self, bars: [Int]) -> List<Int>? {
 }
 
 // How much longer than the band's a beat was. If a missed tap joins a long beat to a short one,
-// the long one is taken to be what was wrong with the gap.
+// the short one is taken to be like the bar's others, and the long one gets the rest of the gap.
 pub fn Performance.likely_excess(self, step: Int) -> Int? {
   if @excess_between(step, step + 1) is some(excess) { return excess }
   if not @score.is_long(step) { return none }
   (neighbor, from) = if @hit_on(step) is none { (step - 1, step - 1) } else { (step + 1, step) }
   if @score.is_long(neighbor) or not @score.is_silent(@score.bar_of(neighbor)) { return none }
-  @excess_between(from, from + 2)
+  (try @excess_between(from, from + 2)) - @short_excess_in(@score.bar_of(step))
+}
+
+// How much longer than the band's a bar's short beats usually were, so far as that's known.
+fn Performance.short_excess_in(self, bar: Int) -> Int {
+  steps = @score.meter.beats().map(beat => @score.step(bar, beat))
+  short_steps = steps.filter(step => not @score.is_long(step))
+  median(short_steps.filter_map(step => @excess_between(step, step + 1))) else 0
 }
 
 fn Performance.excess_between(self, from: Int, to: Int) -> Int? {

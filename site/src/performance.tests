@@ -16,6 +16,13 @@ test "a missed tap hides the lengths on either side of it, and no others" {
   expect played.gaps_in(2) == [800, 600]
 }
 
+test "a long beat that a missed tap hides is guessed from the bar's short ones" {
+  score = score_of([2, 2, 3], silence: 1)
+  (lengths, excess) = each(([230, 230, 240], -120), ([200, 200, 250], -100), ([180, 180, 270], -60))
+  played = Performance(score, without(play_alone(score, lengths), 8), 0)
+  expect played.likely_excess(8) == excess and played.likely_excess(7) is none
+}
+
 test "of two taps on one beat, the closer counts" {
   score = score_of([2, 2, 3])
   played = Performance(score, (play_well(score) + [290]).sorted(), 0)
