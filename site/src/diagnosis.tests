@@ -277,6 +277,11 @@ test "a plain fault in some bar of each silence is named" (seed: u32) {
   }
 }
 
+test "three dragged bars are named, though one leaves him too late to finish the next" {
+  score = Score { ..score_of([3, 2, 2, 3, 3, 3]), eighth: 101 }
+  expect_named_if_finished(score, [2, 7, 10], :drags, scaled(score.meter, 112))
+}
+
 test "a fault in last bars that he's too late to finish is unsteady, and not clean" {
   expect_named_if_finished(score_of([3, 3, 2], silence: 4), [5, 11, 17], :pads, [400, 400, 200])
 }

@@ -11,7 +11,7 @@ data Symptom { beat: Int?, way: Int }
 // How far a bar went a symptom's way, and how far is plain. Both are in milliseconds.
 data Slip { size: Int, plain: Int }
 
-// Each set of bars that share a symptom. It's a whole silence, or else three or more other bars.
+// Each set of bars that share a symptom. It's a lost silence, or else three or more other bars.
 pub fn lapsed_bars(played: Performance) -> List<List<Int>> {
   wobble = played.wobble()
   symptoms(played.score).flat_map(symptom => bars_with(played, symptom, wobble))
@@ -40,7 +40,7 @@ fn long_silences(score: Score) -> List<Int> {
 fn bars_with(played: Performance, symptom: Symptom, wobble: Int) -> List<List<Int>> {
   score = played.score
   lost = long_silences(score).filter(silence => {
-    is_plain_throughout(played, symptom, silence)
+    score.bars_of(silence).all(bar => is_plain_in(played, symptom, bar))
       or is_plain_on_average(played, symptom, silence, wobble)
   })
 
@@ -49,7 +49,15 @@ fn bars_with(played: Performance, symptom: Symptom, wobble: Int) -> List<List<In
     shows(played, symptom, bar, wobble) and not found.any(bars => bars.has(bar))
   })
 
-  if scattered.size >= silence_count { found.push(scattered) }
+  if scattered.size >= silence_count { return found + [scattered] }
+
+  // A hidden bar may have been fine, so the fault is named from the others.
+  for silence in long_silences(score) {
+    if not lost.has(silence) and is_plain_throughout(played, symptom, silence) {
+      found.push(score.bars_of(silence).filter(bar => is_plain_in(played, symptom, bar)))
+    }
+  }
+
   found
 }
 
