@@ -3,6 +3,7 @@
 import ./bar_shape { bar_faults, shape_faults }
 import ./faults { Fault }
 import ./lapses { lapsed_bars, lost_a_silence }
+import ./meter { short }
 import ./performance { Performance }
 import ./regrouping { find_regrouping }
 import ./score { Score }
@@ -16,8 +17,33 @@ pub type Verdict = too_few_taps | judged(List<Finding>)
 // Some of the silent bars, and what was plainly wrong with them but not with his usual one.
 pub data Lapse { bars: List<Int>, lengths: List<Int>, faults: List<Fault> }
 
+// He's told that he rushed only if a short beat was too short, and that he dragged only if one was
+// too long. So a player whose short beats are all exact is told neither.
+pub spec fn is_fair_to_short_beats(played: Performance, fault: Fault) -> Bool {
+  match fault {
+    :rushed(_) => has_a_short_beat_off(played, -1)
+    :dragged(_) => has_a_short_beat_off(played, 1)
+    else => true
+  }
+}
+
+pub spec fn has_a_short_beat_off(played: Performance, way: Int) -> Bool {
+  opaque
+  groups = played.score.meter.groups
+  any hit in played.hits {
+    any next in played.hits {
+      next.step == hit.step + 1
+        and groups[hit.step.floor_mod(groups.size)] == 2
+        and (next.at - hit.at - 2 * played.score.eighth) * way > 0
+    }
+  }
+}
+
 pub fn diagnose(played: Performance) -> Verdict {
   claim if result == :judged([]) { not lost_a_silence(played) }
+  claim if result is :judged(findings) {
+    every finding in findings { is_fair_to_short_beats(played, finding.fault) }
+  }
 
   score = played.score
   if sat_out(played, score.silent_bars()) or sat_out(played, score.bars()) { return :too_few_taps }
@@ -38,11 +64,15 @@ pub fn diagnose(played: Performance) -> Verdict {
 
 // Each has a fault that those before it don't.
 pub fn lapses_of(played: Performance) -> List<Lapse> {
+  claim every lapse in result {
+    every fault in lapse.faults { is_fair_to_short_beats(played, fault) }
+  }
+
   has_a_habit = not usual_faults(played, played.score.silent_bars()).is_empty()
   found = lapsed_bars(played).filter_map(bars => {
     lengths = try played.likely_bar(bars)
     if has_a_habit and is_as_usual(played, lengths) { return none }
-    Lapse { bars, lengths, faults: plainest_faults(played, lengths) }
+    Lapse { bars, lengths, faults: plainest_faults(played, bars, lengths) }
   })
 
   // A beat that he puts early in some bars and late in others is unsteady, and not misplaced.
@@ -62,10 +92,38 @@ pub fn lapses_of(played: Performance) -> List<Lapse> {
 
 // A few wobbly bars can seem to have a second fault, so a slight one is named only if it's all
 // there is.
-fn plainest_faults(played: Performance, lengths: [Int]) -> List<Fault> {
+fn plainest_faults(played: Performance, bars: [Int], lengths: [Int]) -> List<Fault> {
+  slack = played.score.slack()
+  clear = faults_in(played, bars, lengths, max(slack, played.wobble()))
+  if clear.is_empty() { faults_in(played, bars, lengths, slack) } else { clear }
+}
+
+// `lengths` are the middle ones of these bars, and the middle of two is moved by one misread beat.
+// So a change of tempo has to show in the beats themselves.
+fn faults_in(played: Performance, bars: [Int], lengths: [Int], tolerance: Int) -> List<Fault> {
+  claim every fault in result { is_fair_to_short_beats(played, fault) }
+
+  bar_faults(played.score, lengths, tolerance).filter(fault => match fault {
+    :rushed(_) => short_beats_went(played, bars, -1)
+    :dragged(_) => short_beats_went(played, bars, 1)
+    else => true
+  })
+}
+
+// Whether more short beats were too long (`way` is 1) or too short (-1) than were exact.
+fn short_beats_went(played: Performance, bars: [Int], way: Int) -> Bool {
+  claim if result { has_a_short_beat_off(played, way) }
+
   score = played.score
-  clear = bar_faults(score, lengths, max(score.slack(), played.wobble()))
-  if clear.is_empty() { bar_faults(score, lengths, score.slack()) } else { clear }
+  steps = score.steps().filter(step => bars.has(score.bar_of(step)) and not score.is_long(step))
+  changed = steps.count(step => is_short_beat_off(played, step, way))
+  changed > steps.count(step => played.length_of(step) == short * score.eighth)
+}
+
+fn is_short_beat_off(played: Performance, step: Int, way: Int) -> Bool {
+  claim if result and not played.score.is_long(step) { has_a_short_beat_off(played, way) }
+
+  played.length_of(step) is some(length) and (length - short * played.score.eighth) * way > 0
 }
 
 fn is_as_usual(played: Performance, lengths: [Int]) -> Bool {
@@ -88,6 +146,8 @@ fn unsteady() -> Verdict { :judged([Finding { fault: :unsteady, when: :throughou
 
 // Lapses can pull the usual bar to a shape that he never played, so the other bars have to agree.
 fn faults_alone(played: Performance) -> List<Fault> {
+  claim every fault in result { is_fair_to_short_beats(played, fault) }
+
   (bars, lapses) = (played.score.silent_bars(), lapses_of(played))
   lapsed = lapses.flat_map(lapse => lapse.faults)
   elsewhere = usual_faults(played, bars.filter(bar => not lapses.any(lapse => lapse.bars.has(bar))))
@@ -97,10 +157,12 @@ fn faults_alone(played: Performance) -> List<Fault> {
 
 fn usual_faults(played: Performance, bars: [Int]) -> List<Fault> {
   usual = played.usual_bar(bars) else return []
-  bar_faults(played.score, usual, tolerance_for(played, bars, usual))
+  faults_in(played, bars, usual, tolerance_for(played, bars, usual))
 }
 
 fn faults_with_clicks(played: Performance) -> List<Fault> {
+  claim every fault in result { not (fault is :rushed(_) | :dragged(_)) }
+
   bars = played.score.settled_bars()
   usual = played.usual_bar(bars) else return []
   faults = shape_faults(played.score, usual, tolerance_for(played, bars, usual))
@@ -140,6 +202,8 @@ fn is_scattered(played: Performance) -> Bool {
 }
 
 fn merge(alone: [Fault], clicked: [Fault]) -> List<Finding> {
+  claim every finding in result { alone.has(finding.fault) or clicked.has(finding.fault) }
+
   var findings = alone.map(fault => Finding {
     fault,
     when: if fault.is_among(clicked) { :throughout } else { :in_silence },

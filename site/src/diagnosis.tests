@@ -2,7 +2,8 @@ import random { Rng }
 import ./meter { Meter }
 import ./players {
   any_regrouping, any_score, exact, go_wrong_in, scaled, scatter, with_late_beat, with_long_beats,
-  patterns, perform, play, play_alone, play_well, score_of, times_of, without, wobble,
+  patterns, perform, play, play_alone, play_silences, play_well, score_of, times_of, without,
+  wobble,
 }
 
 fn verdict_on(score: Score, taps: [Int]) -> Verdict { diagnose(Performance(score, taps, 0)) }
@@ -166,6 +167,38 @@ test "whatever he does to the long beats, exact short ones are no rush or drag" 
     if verdict_on(score, times_of(perform(score, bar => bars[bar]))) is :judged(findings) {
       expect findings.filter(finding => finding.fault is :rushed(_) | :dragged(_)) == []
     }
+  }
+}
+
+fn tempo_findings(score: Score, taps: [Int]) -> List<Finding> {
+  :judged(findings) = verdict_on(score, taps) else panic("he played the round")
+  findings.filter(finding => finding.fault is :rushed(_) | :dragged(_))
+}
+
+// The claim starts from matched taps, and a missed downbeat in two bars is where they're misread.
+test "exact short beats are no rush or drag, even if a missed tap is taken for a held beat" {
+  score = score_of(patterns[each(0..5)])
+  for length in 200..=400 by 10 {
+    meant = go_wrong_in(score, score.bars_of(1), with_long_beats(score.meter, length))
+    for missed in score.step(6, 0)..=score.step(8, 0) {
+      expect tempo_findings(score, times_of(meant.filter(hit => hit.step != missed))) == []
+    }
+  }
+}
+
+test "exact short beats are no rush or drag, with three unlike silences and a miss" (seed: u32) {
+  set_time_limit(120s)
+  var dice = random.new(seed)
+  for _ in 0..5 {
+    score = any_score(edit dice)
+    var ways = List<List<Int>>()
+    for _ in 0..3 {
+      ways.push(with_long_beats(score.meter, 25 * dice.between(8, 16)))
+    }
+
+    taps = times_of(play_silences(score, ways))
+    missed = dice.choice(taps.filter(tap => score.is_silent(score.bar_at(tap))))
+    expect tempo_findings(score, taps.filter(tap => tap != missed)) == []
   }
 }
 

@@ -15,7 +15,7 @@ pub fn Performance.new(score: Score, taps: [Int], delay: Int) -> Performance {
 
 // If a beat was tapped more than once, the closest tap counts and the others are extras.
 pub fn Performance.hit_on(self, step: Int) -> Hit? {
-  claim if result is some(hit) { hit.step == step }
+  claim if result is some(hit) { hit.step == step and @hits.has(hit) }
 
   hits = @hits.filter(hit => hit.step == step and not hit.is_extra)
   hits.min_by(hit => hit.error(@score).abs())
@@ -44,7 +44,7 @@ pub fn Performance.gave_up(self, step: Int) -> Bool {
 pub fn Performance.extra_count(self) -> Int { @hits.size - @counted_hits().size }
 
 // A beat lasts from its tap to the next beat's. If either was missed, its length isn't known.
-fn Performance.length_of(self, step: Int) -> Int? {
+pub fn Performance.length_of(self, step: Int) -> Int? {
   (try @hit_on(step + 1)).at - (try @hit_on(step)).at
 }
 
