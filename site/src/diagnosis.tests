@@ -202,6 +202,12 @@ test "exact short beats are no rush or drag, with three unlike silences and a mi
   }
 }
 
+test "a habit doesn't make an extra of a real beat, and so a drag of exact short ones" {
+  score = score_of([3, 2])
+  meant = play_silences(score, [[400, 200], [400, 200], [each(225, 250), 200]])
+  expect tempo_findings(score, times_of(meant.filter(hit => hit.step != score.step_after(2)))) == []
+}
+
 // Half of these are only just plain.
 fn any_plain_fault(edit dice: Rng, meter: Meter) -> (Habit, List<Int>) {
   more = max(dice.between(-4, 5), 0)

@@ -61,7 +61,19 @@ pub fn follow(score: Score, silence: Int, taps: [Int], habit: Manner) -> List<Hi
     Course(score, silence, manner).best_reading(taps).misfit + manner.misfit_with(habit)
   })
 
-  Course(score, silence, found).best_reading(taps).hits
+  hits = Course(score, silence, found).best_reading(taps).hits
+  if not discards_a_beat(score, hits) { return hits }
+  Course(score, silence, manner_of(score, silence, taps)).best_reading(taps).hits
+}
+
+// Whether a tap that's a whole beat from those on both sides is read as an extra. No habit is
+// reason enough for that, so the silence's own taps then decide.
+fn discards_a_beat(score: Score, hits: [Hit]) -> Bool {
+  hits.any(extra => {
+    extra.is_extra
+      and hits.any(later => later.at > extra.at and not later.is_extra)
+      and hits.all(other => other == extra or (other.at - extra.at).abs() > score.eighth * 3 / 2)
+  })
 }
 
 // The middle one of the three silences' manners. If no two are alike, he has no habit.
