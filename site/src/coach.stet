@@ -23,22 +23,69 @@ pub fn Plan.is_hardest(self) -> Bool {
   @speed == full_speed and @silence == longest_silence and @subdivided.is_empty()
 }
 
+// The next two say what README.md's table does, and share no helper with the code that they judge.
+spec fn needs_ticks(groups: [Int], beat: Int, fault: Fault) -> Bool {
+  0 <= beat < groups.size and match fault {
+    :squeezed(long_beat, _) | :stretched(long_beat, _) => beat == long_beat
+    :misplaced(moved, _) => beat == (moved - 1).floor_mod(groups.size)
+    :regrouped(played) => every index in 0..played.size {
+      played[..index].sum() != groups[..beat].sum() or played[index] != groups[beat]
+    }
+    :rushed(_) => true
+    else => false
+  }
+}
+
+spec fn needs_slowing(groups: [Int], ticked: [Int], fault: Fault) -> Bool {
+  match fault {
+    :dragged(_) | :unsteady => true
+    :rushed(_) | :off_the_click(_) => false
+    else => every beat in 0..groups.size {
+      if needs_ticks(groups, beat, fault) { ticked.has(beat) }
+    }
+  }
+}
+
 pub fn next_plan(meter: Meter, plan: Plan, faults: [Fault]) -> Plan {
   // A beat is subdivided just when a fault was heard in it.
   claim every beat in result.subdivided {
-    any fault in faults { is_to_blame(meter, beat, fault) }
+    any fault in faults { needs_ticks(meter.groups, beat, fault) }
   }
 
   claim every beat in 0..meter.groups.size {
     every fault in faults {
-      if is_to_blame(meter, beat, fault) { result.subdivided.has(beat) }
+      if needs_ticks(meter.groups, beat, fault) { result.subdivided.has(beat) }
     }
   }
 
-  // The tempo drops just when a fault calls for that, if it can, and only by one step.
+  // The tempo drops just when a fault calls for that, if it can, and by one step.
   claim (result.speed < plan.speed)
-    == (plan.speed > 60 and (any fault in faults { calls_for_slowing(meter, plan, fault) }))
-  claim result.speed >= plan.speed - 10
+    == (plan.speed > 60
+      and (any fault in faults { needs_slowing(meter.groups, plan.subdivided, fault) }))
+  claim if result.speed < plan.speed { result.speed == max(plan.speed - 10, 60) }
+
+  // The silences shrink just when he rushes with every beat ticked out, and by one bar.
+  claim (result.silence < plan.silence)
+    == (plan.silence > 1
+      and (any fault in faults { fault is :rushed(_) })
+      and (every beat in 0..meter.groups.size { plan.subdivided.has(beat) }))
+  claim result.silence >= plan.silence - 1
+
+  // Nobody is slowed for being ahead, or for a delay that may be his headphones'.
+  claim if every fault in faults { fault is :rushed(_) | :off_the_click(_) } {
+    result.speed >= plan.speed
+  }
+
+  // A clean round takes away one kind of help, so he's never stuck, or thrown by two changes.
+  claim if faults.is_empty() {
+    if not plan.subdivided.is_empty() {
+      result.speed == plan.speed and result.silence == plan.silence
+    } else if plan.speed < 100 {
+      result.speed == min(plan.speed + 10, 100) and result.silence == plan.silence
+    } else {
+      result.silence == min(plan.silence + 1, 4)
+    }
+  }
 
   // Playing well never sets him back, and struggling never makes the drill harder.
   claim if faults.is_empty() {
@@ -49,8 +96,8 @@ pub fn next_plan(meter: Meter, plan: Plan, faults: [Fault]) -> Plan {
 
   if faults.is_empty() { return harder(plan) }
   slows = faults.any(fault => calls_for_slowing(meter, plan, fault))
-  still_rushes =
-    faults.any(fault => fault is :rushed(_)) and plan.subdivided.size == meter.groups.size
+  still_rushes = faults.any(fault => fault is :rushed(_))
+    and meter.beats().all(beat => plan.subdivided.has(beat))
   Plan {
     speed: if slows { max(plan.speed - speed_step, lowest_speed) } else { plan.speed },
     silence: if still_rushes { max(plan.silence - 1, 1) } else { plan.silence },
@@ -69,6 +116,8 @@ fn harder(plan: Plan) -> Plan {
 
 // Whether hearing this beat's eighths would help with a fault.
 fn is_to_blame(meter: Meter, beat: Int, fault: Fault) -> Bool {
+  claim if 0 <= beat < meter.groups.size { result == needs_ticks(meter.groups, beat, fault) }
+
   match fault {
     :squeezed(long_beat, _) | :stretched(long_beat, _) => beat == long_beat
     // A beat is placed by counting out the one that leads into it.
@@ -82,7 +131,7 @@ fn is_to_blame(meter: Meter, beat: Int, fault: Fault) -> Bool {
 // Whether another grouping has a beat with the same start and length as this one.
 fn survives_in(groups: [Int], meter: Meter, beat: Int) -> Bool {
   for index, group in groups {
-    if groups[..index].sum() == meter.start_of(beat) { return group == meter.groups[beat] }
+    if groups[..index].sum() == meter.start_of(beat) and group == meter.groups[beat] { return true }
   }
 
   false
@@ -91,6 +140,8 @@ fn survives_in(groups: [Int], meter: Meter, beat: Int) -> Bool {
 // Slowing down is for a player who can't keep up, or whom subdivisions haven't helped. It would
 // only leave a rusher further ahead.
 fn calls_for_slowing(meter: Meter, plan: Plan, fault: Fault) -> Bool {
+  claim result == needs_slowing(meter.groups, plan.subdivided, fault)
+
   match fault {
     :dragged(_) | :unsteady => true
     :rushed(_) | :off_the_click(_) => false
