@@ -62,6 +62,15 @@ test "a lasting fault is subdivided and then slowed, in that dance alone, and th
   expect plan(tab) == ["100%", "1 bar", "none"]
 }
 
+test "the speaker gets the plan's ticks in each clicked bar, and nothing in a silent one" {
+  tab = warm_tab()
+  play_round(tab, first_round(), play_alone(first_round(), [200, 250, 250]))
+  tab.click("Start round")
+  times = Speaker.play.calls[2].args.clicks.map(click => click.at - 2800)
+  expect times.filter(time => time >= 0)
+    == [0, 1, 3, 4, 6, 7, 9].flat_map(bar => [0, 400, 600, 800].map(time => bar * 1400 + time))
+}
+
 test "nothing on the page keeps time during a silence" {
   tab = warm_tab()
   tab.click("Start round")

@@ -75,16 +75,118 @@ pub fn Score.time_of(self, step: Int) -> Int {
 // but never less than a good player's hand wobbles.
 pub fn Score.slack(self) -> Int { max(@eighth * 3 / 10, 40) }
 
+// These say what should sound, and share no helper with the code that they judge. A `part` is one
+// of a beat's eighths.
+spec fn should_sound(score: Score, subdivided: [Int], bar: Int, beat: Int, part: Int) -> Bool {
+  bar < 0 or (bar % (2 + score.silence) < 2 and (part == 0 or subdivided.has(beat)))
+}
+
+spec fn is_click_of(score: Score, click: Click, bar: Int, beat: Int, part: Int) -> Bool {
+  click.at == (bar * score.meter.eighths + score.meter.groups[..beat].sum() + part) * score.eighth
+    and (click.voice == :subdivision) == (part > 0)
+    and (click.voice == :downbeat) == (part == 0 and beat == 0)
+    and click.voice != :tap
+}
+
+spec fn is_planned(score: Score, subdivided: [Int], click: Click) -> Bool {
+  opaque
+  any bar in -2..=3 * (2 + score.silence) {
+    any beat in 0..score.meter.groups.size {
+      any part in 0..score.meter.groups[beat] {
+        should_sound(score, subdivided, bar, beat, part)
+          and is_click_of(score, click, bar, beat, part)
+      }
+    }
+  }
+}
+
+spec fn sounds_in_full(
+  score: Score,
+  subdivided: [Int],
+  clicks: [Click],
+  bar: Int,
+  beat: Int,
+) -> Bool {
+  every part in 0..score.meter.groups[beat] {
+    if should_sound(score, subdivided, bar, beat, part) {
+      any click in clicks { is_click_of(score, click, bar, beat, part) }
+    }
+  }
+}
+
+spec fn is_in_a_silence(score: Score, time: Int) -> Bool {
+  opaque
+  time >= 0 and (time / (score.meter.eighths * score.eighth)) % (2 + score.silence) >= 2
+}
+
 // All that sounds in a round. The beats in `subdivided` have each of their eighths ticked out.
 pub fn Score.clicks(self, subdivided: [Int]) -> List<Click> {
+  // A silent bar has no clicks.
+  claim every click in result { not is_in_a_silence(self, click.at) }
+
+  // After the count-in, only the plan's beats are ticked out.
+  claim every click in result { is_planned(self, subdivided, click) }
+
+  // Nothing that should sound is left out.
+  claim every bar in -2..=3 * (2 + @silence) {
+    every beat in 0..@meter.groups.size { sounds_in_full(self, subdivided, result, bar, beat) }
+  }
+
   var clicks = List<Click>()
-  for step in @step(-count_in_bars, 0)..@step_count() {
-    if @is_silent(@bar_of(step)) { continue }
-    is_count_in = step < 0
-    clicks.append(@clicks_of(step, is_count_in or subdivided.has(@beat_of(step))))
+  for bar in -count_in_bars..@bar_count() {
+    if not @is_silent(bar) { clicks.append(@clicks_in(bar, subdivided)) }
   }
 
   clicks
+}
+
+fn Score.clicks_in(self, bar: Int, subdivided: [Int]) -> List<Click> {
+  require -2 <= bar <= 3 * (2 + @silence) and (bar < 0 or bar % (2 + @silence) < 2)
+  claim every click in result {
+    is_planned(self, subdivided, click) and not is_in_a_silence(self, click.at)
+  }
+
+  claim every beat in 0..@meter.groups.size { sounds_in_full(self, subdivided, result, bar, beat) }
+
+  var clicks = List<Click>()
+  for beat in 0..@meter.groups.size {
+    is_count_in = bar < 0
+    step = @step(bar, beat)
+    prove step.floor_div(@meter.groups.size) == bar and step.floor_mod(@meter.groups.size) == beat
+    more = @clicks_of(step, is_count_in or subdivided.has(beat))
+    prove every part, click in more {
+      is_planned(self, subdivided, click) and not is_in_a_silence(self, click.at)
+    } by {
+      sounds_as_planned(self, subdivided, click, bar, beat, part)
+    }
+
+    clicks.append(more)
+  }
+
+  clicks
+}
+
+proof fn sounds_as_planned(
+  score: Score,
+  subdivided: [Int],
+  click: Click,
+  bar: Int,
+  beat: Int,
+  part: Int,
+) {
+  require -2 <= bar <= 3 * (2 + score.silence)
+  require 0 <= beat < score.meter.groups.size and 0 <= part < score.meter.groups[beat]
+  require should_sound(score, subdivided, bar, beat, part)
+    and is_click_of(score, click, bar, beat, part)
+  claim is_planned(score, subdivided, click)
+  claim not is_in_a_silence(score, click.at)
+
+  spec groups = score.meter.groups
+  spec length = score.meter.eighths * score.eighth
+  prove groups.sum() == groups[..beat].sum() + groups[beat] + groups[beat + 1..].sum()
+  prove 0 <= groups[..beat].sum() + part < score.meter.eighths
+  prove bar * length <= click.at < (bar + 1) * length
+  prove if bar >= 0 { click.at / length == bar } else { click.at < 0 }
 }
 
 // To hear how a dance goes, a round is played up to its first silence.
@@ -95,6 +197,12 @@ pub fn Score.sample_clicks(self) -> List<Click> {
 }
 
 pub fn Score.clicks_of(self, step: Int, is_subdivided: Bool) -> List<Click> {
+  spec beats = @meter.groups.size
+  claim result.size == if is_subdivided { @meter.groups[step.floor_mod(beats)] } else { 1 }
+  claim every part, click in result {
+    is_click_of(self, click, step.floor_div(beats), step.floor_mod(beats), part)
+  }
+
   beat = @beat_of(step)
   List.filled_by(if is_subdivided { @meter.groups[beat] } else { 1 }, part => Click {
     at: @time_of(step) + part * @eighth,
