@@ -60,6 +60,14 @@ pub fn nearest_step(score: Score, time: Int) -> Int {
 // A player is on his own from an eighth into a silence, which is past its downbeat but before even
 // an early second beat, until he has had time to hear the click that ends it.
 fn silence_at(score: Score, time: Int) -> Int? {
+  spec bars = 2 + score.silence
+  spec length = score.meter.eighths * score.eighth
+  claim if result is some(silence) {
+    0 <= silence < 3
+      and (silence * bars + 2) * length + score.eighth <= time
+      and time < (silence + 1) * bars * length + score.eighth * 3 / 2
+  }
+
   if score.silence_of(score.bar_at(time - score.eighth)) is some(silence) { return silence }
   score.silence_of(score.bar_at(time - score.eighth * 3 / 2))
 }

@@ -1,7 +1,8 @@
 // All that comes of playing one round.
 import ./coach { Plan, next_plan }
 import ./dances { Dance, Round, SetList }
-import ./diagnosis { Verdict, diagnose }
+import ./diagnosis { Verdict, diagnose, is_fair_to_short_beats }
+import ./lapses { lost_a_silence }
 import ./performance { Performance }
 import ./wording
 
@@ -11,6 +12,25 @@ const rounds_kept = 10
 pub data Outcome { dance: Dance, played: Performance, verdict: Verdict, next: Plan }
 
 pub fn judge_round(dance: Dance, taps: [Int], delay: Int) -> Outcome {
+  // What's proved of a diagnosis holds of the round that's shown and saved.
+  claim if result.verdict is :judged(findings) {
+    every finding in findings { is_fair_to_short_beats(result.played, finding.fault) }
+  }
+
+  claim if result.verdict == :judged([]) { not lost_a_silence(result.played) }
+
+  // A round that he sat out changes nothing.
+  claim if result.verdict == :too_few_taps { result.next == dance.plan }
+
+  // Only a clean round makes the drill harder, and it never makes it easier.
+  claim if result.verdict == :judged([]) {
+    result.next.subdivided.is_empty()
+      and result.next.speed >= dance.plan.speed
+      and result.next.silence >= dance.plan.silence
+  } else {
+    result.next.speed <= dance.plan.speed and result.next.silence <= dance.plan.silence
+  }
+
   outcome_of(dance, Performance(dance.score(), taps, delay))
 }
 
@@ -29,9 +49,20 @@ pub fn Outcome.is_clean(self) -> Bool { @verdict == :judged([]) }
 
 // Another tab may have changed or removed the dance during the round, and then it's left alone.
 pub fn Outcome.record_in(self, edit set_list: SetList) {
-  // Only a clean round makes a dance ready.
+  spec was_hardest =
+    @dance.plan.speed == 100 and @dance.plan.silence == 4 and @dance.plan.subdivided.size == 0
+  spec earns_it = @verdict == :judged([]) and was_hardest
+
+  // Only the hardest round makes a dance ready, and only if it was clean.
   claim every index, dance in set_list.dances {
-    not dance.is_ready or (old set_list.dances).get(index)?.is_ready == true or @is_clean()
+    not dance.is_ready or (old set_list.dances).get(index)?.is_ready == true or earns_it
+  }
+
+  // No dance changes but the one that was played, and that gets the round's plan.
+  claim set_list.dances.size == (old set_list.dances).size
+  claim every index, dance in set_list.dances {
+    (old set_list.dances).get(index) == dance
+      or (dance.id == @dance.id and dance.plan == @next and dance.is_ready == earns_it)
   }
 
   if @verdict == :too_few_taps { return }

@@ -15,6 +15,16 @@ test "only the last ten rounds are kept, and their numbers go on" {
   expect set_list.dances[0].rounds.map(round => round.number) == [3, 4, 5, 6, 7, 8, 9, 10, 11, 12]
 }
 
+test "a dance stops being ready after a faulty round, but not after one that he sat out" {
+  var set_list = starter_set()
+  dance = dance_named("Račenica", 4)
+  judge_round(dance, play_well(dance.score()), 0).record_in(edit set_list)
+  judge_round(dance, [], 0).record_in(edit set_list)
+  expect set_list.dances.map(saved => saved.is_ready) == [true, false, false, false, false]
+  judge_round(dance, play_alone(dance.score(), [200, 200, 250]), 0).record_in(edit set_list)
+  expect not set_list.dances[0].is_ready
+}
+
 test "a round isn't recorded if its dance has been given other groups" {
   var set_list = starter_set()
   dance = set_list.dances[0]

@@ -16,6 +16,7 @@ pub fn Performance.new(score: Score, taps: [Int], delay: Int) -> Performance {
 // If a beat was tapped more than once, the closest tap counts and the others are extras.
 pub fn Performance.hit_on(self, step: Int) -> Hit? {
   claim if result is some(hit) { hit.step == step and @hits.has(hit) }
+  claim (result is none) == every hit in @hits { hit.step != step or hit.is_extra }
 
   hits = @hits.filter(hit => hit.step == step and not hit.is_extra)
   hits.min_by(hit => hit.error(@score).abs())

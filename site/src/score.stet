@@ -48,6 +48,9 @@ pub fn Score.first_bar_of(self, silence: Int) -> Int {
 }
 
 pub fn Score.bars_of(self, silence: Int) -> List<Int> {
+  claim result.size == @silence
+  claim every index, bar in result { bar == silence * (2 + @silence) + 2 + index }
+
   List.filled_by(@silence, bar => @first_bar_of(silence) + bar)
 }
 
