@@ -3,6 +3,8 @@ import ./diagnosis { diagnose }
 import ./performance { Performance }
 import ./score { Score, silence_count }
 
+part lemmas/lapses
+
 const plain_percent = 9  // A pace that's 10% faster makes a bar this much shorter.
 
 // One beat, or with none the whole bar, was too long (`way` is 1) or too short (-1).
@@ -213,108 +215,4 @@ spec fn lacks_only(played: Performance, whole: Performance, missed: Int) -> Bool
   identical(played.score, whole.score)
     and played.hit_on(missed) is none
     and every step: Int { step == missed or played.hit_on(step) == whole.hit_on(step) }
-}
-
-spec fn needs(score: Score, symptom: Symptom, bar: Int, step: Int) -> Bool {
-  beats = score.meter.groups.size
-  from = bar * beats + (symptom.beat else 0)
-  step == from or step == from + (if symptom.beat is none { beats } else { 1 })
-}
-
-proof fn stays_plain(
-  whole: Performance,
-  played: Performance,
-  missed: Int,
-  silence: Int,
-  symptom: Symptom,
-) {
-  require 0 <= silence < 3 and whole.score.silence >= 2 and (symptom.way == 1 or symptom.way == -1)
-  require if symptom.beat is some(number) { 0 <= number < whole.score.meter.groups.size }
-  require every bar in whole.score.bars_of(silence) {
-    is_plainly_off(whole, bar, symptom.beat, symptom.way)
-  }
-
-  require lacks_only(played, whole, missed)
-  claim if is_plain_throughout(played, symptom, silence) returns is_plain { is_plain }
-
-  prove every bar in played.score.bars_of(silence) {
-    if needs(played.score, symptom, bar, missed) {
-      if is_hidden_in(played, symptom, bar) returns is_hidden { is_hidden }
-    } else {
-      if is_plain_in(played, symptom, bar) returns is_plain { is_plain }
-    }
-  } by {
-    is_plain_or_hidden(whole, played, missed, symptom, bar)
-  }
-
-  prove every bar in played.score.bars_of(silence) {
-    every later in played.score.bars_of(silence) {
-      if bar < later
-          and needs(played.score, symptom, bar, missed)
-          and needs(played.score, symptom, later, missed) {
-        later == bar + 1
-          and (if is_plain_in_pair(played, symptom, bar) returns is_plain { is_plain })
-      }
-    }
-  } by {
-    hides_at_most_a_pair(whole, played, missed, symptom, bar, later)
-  }
-}
-
-proof fn hides_at_most_a_pair(
-  whole: Performance,
-  played: Performance,
-  missed: Int,
-  symptom: Symptom,
-  bar: Int,
-  later: Int,
-) {
-  require (symptom.way == 1 or symptom.way == -1) and bar < later
-  require is_plainly_off(whole, bar, symptom.beat, symptom.way)
-  require is_plainly_off(whole, later, symptom.beat, symptom.way)
-  require lacks_only(played, whole, missed)
-  require needs(played.score, symptom, bar, missed) and needs(played.score, symptom, later, missed)
-  claim later == bar + 1
-  claim if is_plain_in_pair(played, symptom, bar) returns is_plain { is_plain }
-
-  spec beats = played.score.meter.groups.size
-  prove beats >= 2
-  prove later * beats >= bar * beats + beats
-  prove symptom.beat is none and missed == later * beats and missed == bar * beats + beats
-  prove later == bar + 1
-}
-
-proof fn is_plain_or_hidden(
-  whole: Performance,
-  played: Performance,
-  missed: Int,
-  symptom: Symptom,
-  bar: Int,
-) {
-  require symptom.way == 1 or symptom.way == -1
-  require if symptom.beat is some(number) { 0 <= number < whole.score.meter.groups.size }
-  require is_plainly_off(whole, bar, symptom.beat, symptom.way)
-    and lacks_only(played, whole, missed)
-  claim if needs(played.score, symptom, bar, missed) {
-    if is_hidden_in(played, symptom, bar) returns is_hidden { is_hidden }
-  } else {
-    if is_plain_in(played, symptom, bar) returns is_plain { is_plain }
-  }
-
-  if not needs(played.score, symptom, bar, missed) { measures_what_is_plain(played, symptom, bar) }
-}
-
-proof fn has_every_symptom(score: Score, symptom: Symptom) {
-  require symptom.way == 1 or symptom.way == -1
-  require if symptom.beat is some(number) { 0 <= number < score.meter.groups.size }
-  claim symptoms(score).has(symptom)
-
-  prove symptoms_going(score, symptom.way)[symptom.beat else score.meter.groups.size] == symptom
-}
-
-proof fn measures_what_is_plain(played: Performance, symptom: Symptom, bar: Int) {
-  require symptom.way == 1 or symptom.way == -1
-  require if symptom.beat is some(number) { 0 <= number < played.score.meter.groups.size }
-  require is_plainly_off(played, bar, symptom.beat, symptom.way)
-  claim if is_plain_in(played, symptom, bar) returns is_plain { is_plain }
 }

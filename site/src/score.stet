@@ -184,12 +184,10 @@ proof fn sounds_as_planned(
   claim is_planned(score, subdivided, click)
   claim not is_in_a_silence(score, click.at)
 
+  // A beat ends within its bar, so its clicks can't spill into the next.
   spec groups = score.meter.groups
-  spec length = score.meter.eighths * score.eighth
   prove groups.sum() == groups[..beat].sum() + groups[beat] + groups[beat + 1..].sum()
   prove 0 <= groups[..beat].sum() + part < score.meter.eighths
-  prove bar * length <= click.at < (bar + 1) * length
-  prove if bar >= 0 { click.at / length == bar } else { click.at < 0 }
 }
 
 // To hear how a dance goes, a round is played up to its first silence.
