@@ -67,10 +67,11 @@ fn bars_with(played: Performance, symptom: Symptom, wobble: Int) -> List<List<In
 // lengths of two, which are then measured together.
 fn is_plain_throughout(played: Performance, symptom: Symptom, silence: Int) -> Bool {
   bars = played.score.bars_of(silence)
-  unseen = bars.first_where(bar => not is_plain_in(played, symptom, bar)) else return true
-  is_hidden_in(played, symptom, unseen) and bars.all(bar => {
-    bar <= unseen
-      or is_plain_in(played, symptom, bar)
+  if bars.all(bar => is_plain_in(played, symptom, bar)) { return true }
+  unseen = bars.first_where(bar => is_hidden_in(played, symptom, bar)) else return false
+  bars.all(bar => {
+    bar == unseen
+      or (is_plain_in(played, symptom, bar) and not is_hidden_in(played, symptom, bar))
       or (bar == unseen + 1 and is_plain_in_pair(played, symptom, unseen))
   })
 }

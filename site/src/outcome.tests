@@ -134,6 +134,16 @@ test "a wobbly hand with no habit is clean in 19 rounds of 20" {
   expect heard.count(text => text == "You held it") >= 285
 }
 
+test "a wobbly hand that misses a silent downbeat is seldom faulted for it" {
+  set_time_limit(120s)
+
+  // In Pajduška's short bar, a wobble passes for a change of pace more often.
+  (name, fewest) = each(("Račenica", 285), ("Pajduška", 275))
+  dance = dance_named(name, 2)
+  taps = without(play_well(dance.score()), dance.score().step(each(2, 3, 4), 0))
+  expect heard_through_a_wobble(dance, taps).count(text => text == "You held it") >= fewest
+}
+
 // What he's told of a round of Račenica with 4-bar silences, which beats are then subdivided, and
 // whether the dance is ready.
 fn after_the_hardest_round(taps: [Int]) -> (Text, List<Int>, Bool) {

@@ -24,11 +24,12 @@ proof fn stays_plain(
   claim if is_plain_throughout(played, symptom, silence) returns is_plain { is_plain }
 
   prove every bar in played.score.bars_of(silence) {
-    if needs(played.score, symptom, bar, missed) {
-      if is_hidden_in(played, symptom, bar) returns is_hidden { is_hidden }
-    } else {
-      if is_plain_in(played, symptom, bar) returns is_plain { is_plain }
-    }
+    (if is_hidden_in(played, symptom, bar) returns is_hidden {
+      is_hidden == needs(played.score, symptom, bar, missed)
+    })
+      and (if is_plain_in(played, symptom, bar) returns is_plain {
+        is_plain or needs(played.score, symptom, bar, missed)
+      })
   } by {
     is_plain_or_hidden(whole, played, missed, symptom, bar)
   }
@@ -55,7 +56,7 @@ proof fn hides_at_most_a_pair(
   bar: Int,
   later: Int,
 ) {
-  require (symptom.way == 1 or symptom.way == -1) and bar < later
+  require (symptom.way == 1 or symptom.way == -1) and 0 <= bar < later < 20
   require is_plainly_off(whole, bar, symptom.beat, symptom.way)
   require is_plainly_off(whole, later, symptom.beat, symptom.way)
   require lacks_only(played, whole, missed)
@@ -77,14 +78,16 @@ proof fn is_plain_or_hidden(
   symptom: Symptom,
   bar: Int,
 ) {
-  require symptom.way == 1 or symptom.way == -1
+  require (symptom.way == 1 or symptom.way == -1) and 0 <= bar < 20
   require if symptom.beat is some(number) { 0 <= number < whole.score.meter.groups.size }
   require is_plainly_off(whole, bar, symptom.beat, symptom.way)
-    and lacks_only(played, whole, missed)
-  claim if needs(played.score, symptom, bar, missed) {
-    if is_hidden_in(played, symptom, bar) returns is_hidden { is_hidden }
-  } else {
-    if is_plain_in(played, symptom, bar) returns is_plain { is_plain }
+  require lacks_only(played, whole, missed)
+  claim if is_hidden_in(played, symptom, bar) returns is_hidden {
+    is_hidden == needs(played.score, symptom, bar, missed)
+  }
+
+  claim if is_plain_in(played, symptom, bar) returns is_plain {
+    is_plain or needs(played.score, symptom, bar, missed)
   }
 
   if not needs(played.score, symptom, bar, missed) { measures_what_is_plain(played, symptom, bar) }
