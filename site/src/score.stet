@@ -144,7 +144,7 @@ pub fn Score.clicks(self, subdivided: [Int]) -> List<Click> {
 }
 
 fn Score.clicks_in(self, bar: Int, subdivided: [Int]) -> List<Click> {
-  require -2 <= bar <= 3 * (2 + @silence) and (bar < 0 or bar % (2 + @silence) < 2)
+  proved require -2 <= bar <= 3 * (2 + @silence) and (bar < 0 or bar % (2 + @silence) < 2)
   claim every click in result {
     is_planned(self, subdivided, click) and not is_in_a_silence(self, click.at)
   }
