@@ -204,8 +204,10 @@ test "exact short beats are no rush or drag, with three unlike silences and a mi
 
 test "a habit doesn't make an extra of a real beat, and so a drag of exact short ones" {
   score = score_of([3, 2])
-  meant = play_silences(score, [[400, 200], [400, 200], [each(225, 250), 200]])
-  expect tempo_findings(score, times_of(meant.filter(hit => hit.step != score.step_after(2)))) == []
+  held = each(375, 400)
+  meant = play_silences(score, [[held, 200], [held, 200], [each(225, 250), 200]])
+  missed = each(21, 24)
+  expect tempo_findings(score, times_of(meant.filter(hit => hit.step != missed))) == []
 }
 
 // Half of these are only just plain.

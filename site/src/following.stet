@@ -62,16 +62,16 @@ pub fn follow(score: Score, silence: Int, taps: [Int], habit: Manner) -> List<Hi
   })
 
   hits = Course(score, silence, found).best_reading(taps).hits
-  if not discards_a_beat(score, hits) { return hits }
+  if not discards_a_beat(score, silence, hits) { return hits }
   Course(score, silence, manner_of(score, silence, taps)).best_reading(taps).hits
 }
 
-// Whether a tap that's a whole beat from those on both sides is read as an extra. No habit is
-// reason enough for that, so the silence's own taps then decide.
-fn discards_a_beat(score: Score, hits: [Hit]) -> Bool {
+// Whether a tap that's a whole beat from any other is read as an extra, though he had beats left to
+// play. No habit is reason enough for that, so the silence's own taps then decide.
+fn discards_a_beat(score: Score, silence: Int, hits: [Hit]) -> Bool {
   hits.any(extra => {
     extra.is_extra
-      and hits.any(later => later.at > extra.at and not later.is_extra)
+      and extra.step < score.step_after(silence)
       and hits.all(other => other == extra or (other.at - extra.at).abs() > score.eighth * 3 / 2)
   })
 }
