@@ -150,7 +150,9 @@ fn faults_alone(played: Performance) -> List<Fault> {
 
   (bars, lapses) = (played.score.silent_bars(), lapses_of(played))
   lapsed = lapses.flat_map(lapse => lapse.faults)
-  elsewhere = usual_faults(played, bars.filter(bar => not lapses.any(lapse => lapse.bars.has(bar))))
+  unfinished = lapsed_bars(played).filter(found => played.likely_bar(found) is none)
+  apart = lapses.flat_map(lapse => lapse.bars) + unfinished.flatten()
+  elsewhere = usual_faults(played, bars.filter(bar => not apart.has(bar)))
   usual = usual_faults(played, bars)
   usual.filter(fault => fault.is_among(elsewhere) and not fault.is_among(lapsed)) + lapsed
 }

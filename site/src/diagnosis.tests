@@ -327,6 +327,12 @@ test "a fault in last bars that he's too late to finish is unsteady, and not cle
   expect_named_if_finished(score_of([3, 3, 2], silence: 4), [5, 11, 17], :pads, [400, 400, 200])
 }
 
+test "last bars that he never finishes aren't named by mixing them with his good ones" {
+  score = score_of([3, 3, 3, 2])
+  expect_named_if_finished(score, [3, 7, 11], :pads, with_long_beats(score.meter, 390))
+  expect_named_if_finished(score, [3, 7, 11], :drags, scaled(score.meter, 114))
+}
+
 fn expect_named_if_finished(score: Score, bars: [Int], habit: Habit, lengths: [Int]) {
   meant = go_wrong_in(score, bars, lengths)
   verdict = verdict_on(score, times_of(meant))
