@@ -195,6 +195,13 @@ test "an extra tap shifts no others, even when he has left the band" {
   expect hits.filter(hit => not hit.is_extra).map(hit => hit.step) == count_to(taps.size)
 }
 
+test "a long gap is a missed tap if he clipped or evened the long beat in both other silences" {
+  score = score_of([2, 2, 3])
+  habit = each([200, 200, 250], [200, 200, 225], [233, 233, 234])
+  meant = play_silences(score, [habit, habit, [200, 200, 200]]).filter(hit => hit.at != 15_200)
+  expect match_taps(score, times_of(meant)) == meant
+}
+
 test "with no habit to go by, a long gap at the long beat is a held beat" {
   score = score_of([2, 2, 3])
   held = go_wrong_in(score, [2, 3], [200, 200, 400])
