@@ -187,3 +187,12 @@ test "one missed tap, or one bad bar, still leaves a dance ready" {
       == ("You held it", [], true)
   }
 }
+
+test "a player who's on every beat, and taps the long one's last eighth too, has misplaced none" {
+  dance = dance_named("Čoček", 4)
+  score = dance.score()
+  extras = score.silent_bars().map(bar => score.time_of(score.step(bar, 3)) + 2 * score.eighth)
+  outcome = judge_round(dance, (play_well(score) + extras).sorted(), 0)
+  expect heard_in(outcome) == "You held it"
+  expect (outcome.played.on_time_count(), outcome.played.extra_count()) == (76, 12)
+}
