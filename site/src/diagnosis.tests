@@ -83,6 +83,21 @@ test "sitting out the silences, or hitting every eighth, doesn't pass" {
     == only(:unsteady, :throughout)
 }
 
+test "a player who's on every beat has no habit, whichever eighth he fills in" (seed: u32) {
+  set_time_limit(120s)
+  var dice = random.new(seed)
+  for _ in 0..3 {
+    score = any_score(edit dice)
+    beat = dice.below(score.meter.groups.size)
+    into_it = dice.between(1, score.meter.groups[beat] - 1) * score.eighth
+    extras = score.silent_bars().map(bar => score.time_of(score.step(bar, beat)) + into_it)
+    played = Performance(score, (play_well(score) + extras).sorted(), 0)
+    expect played.on_time_count() == score.step_count()
+    is_too_many = extras.size * 6 > score.step_count()
+    expect diagnose(played) == if is_too_many { only(:unsteady, :throughout) } else { :judged([]) }
+  }
+}
+
 test "any taps at all get a verdict" (score: Score, gaps: List<u8>) {
   var taps = List<Int>(), time = 0
   for gap in gaps.repeat(8).first_items(120) {

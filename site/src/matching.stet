@@ -125,6 +125,28 @@ pub proof fn staying_keeps_the_bands_beats(score: Score, taps: [Int], index: Int
   }
 }
 
+// If each beat of a silence has a tap that's on time, no extra taps can take those from their
+// beats. With two bars or more he may miss one too, apart from the downbeat that ends it.
+pub proof fn extra_taps_move_no_beat(score: Score, taps: [Int], index: Int, missed: Int) {
+  require 0 <= index < taps.size
+  require silence_at(score, taps[index]) is some(silence)
+    and taps_every_beat(score, silence, taps_in(score, silence, taps), missed)
+  claim if match_taps(score, taps) returns hits {
+    (nearest_step(score, taps[index]) returns _)
+      and hits[index] == Hit { at: taps[index], step: nearest_step(score, taps[index]) }
+  }
+}
+
+spec fn taps_every_beat(score: Score, silence: Int, taps: [Int], missed: Int) -> Bool {
+  beats = score.meter.groups.size
+  first = (silence * (2 + score.silence) + 2) * beats
+  landing = (silence * (2 + score.silence) + 2 + score.silence) * beats
+  every step in first + 1..=landing {
+    (step == missed and step < landing and score.silence >= 2)
+      or any tap in taps { (tap - score.time_of(step)).abs() <= max(score.eighth * 3 / 10, 40) }
+  }
+}
+
 // Leave out any one tap, and every later tap is still matched to the same beat. If he had left the
 // band in that tap's silence, this says nothing of the rest of it. Nor does it of a later silence
 // in which he left the band again, if that tap may decide what his habit is.
