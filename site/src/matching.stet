@@ -25,7 +25,7 @@ pub fn match_taps(score: Score, taps: [Int]) -> List<Hit> {
 
 // No habit is held against a silence in which he stayed with the band.
 fn followed_hits(score: Score, silence: Int, taps: [Int], habit: Manner) -> List<Hit> {
-  if not has_drifted(score, taps) { return [] }
+  if not has_left_the_band(score, silence, taps) { return [] }
   follow(score, silence, taps, habit)
 }
 
@@ -84,6 +84,35 @@ fn is_off_by(score: Score, tap: Int, margin: Int) -> Bool {
   nearest_hit(score, tap).error(score).abs() > margin
 }
 
+// Taps that are off the beat are only extras, if he has played the band's beats as well.
+fn has_left_the_band(score: Score, silence: Int, taps: [Int]) -> Bool {
+  has_drifted(score, taps) and not has_the_bands_beats(score, silence, taps)
+}
+
+// He may have missed one, if there are two bars to go by. Without the last, he may be anywhere.
+fn has_the_bands_beats(score: Score, silence: Int, taps: [Int]) -> Bool {
+  claim every missed: Int {
+    if taps_every_beat(score, silence, taps, missed) { result }
+  }
+
+  landing = score.step_after(silence)
+  var may_miss = score.silence > 1
+  for step in score.step(score.first_bar_of(silence), 1)..=landing {
+    invariant every missed: Int {
+      may_miss
+        or score.silence == 1
+        or missed < step
+        or not taps_every_beat(score, silence, taps, missed)
+    }
+
+    if taps.any(tap => Hit { at: tap, step }.is_on_time(score)) { continue }
+    if step == landing or not may_miss { return false }
+    may_miss = false
+  }
+
+  true
+}
+
 // It takes two taps that are off the beat, or one that's so far off that its nearest beat is a
 // guess. This counts them, and not their share, so that missing a good tap can't make it true.
 fn has_drifted(score: Score, taps: [Int]) -> Bool {
@@ -103,7 +132,7 @@ spec fn stays_with_the_band(score: Score, taps: [Int]) -> Bool {
 
 fn manner_in(score: Score, silence: Int, taps: [Int]) -> Manner {
   own = taps_in(score, silence, taps)
-  if has_drifted(score, own) { manner_of(score, silence, own) } else { band_manner }
+  if has_left_the_band(score, silence, own) { manner_of(score, silence, own) } else { band_manner }
 }
 
 // A missed tap can disguise the manner of its own silence, but the other two outvote it.
@@ -127,7 +156,7 @@ pub proof fn staying_keeps_the_bands_beats(score: Score, taps: [Int], index: Int
 
 // If each beat of a silence has a tap that's on time, no extra taps can take those from their
 // beats. With two bars or more he may miss one too, apart from the downbeat that ends it.
-pub proof fn extra_taps_move_no_beat(score: Score, taps: [Int], index: Int, missed: Int) {
+pub proof fn extra_taps_move_no_beat(score: Score, taps: [Int], index: Int, missed: Size) {
   require 0 <= index < taps.size
   require silence_at(score, taps[index]) is some(silence)
     and taps_every_beat(score, silence, taps_in(score, silence, taps), missed)
@@ -135,15 +164,21 @@ pub proof fn extra_taps_move_no_beat(score: Score, taps: [Int], index: Int, miss
     (nearest_step(score, taps[index]) returns _)
       and hits[index] == Hit { at: taps[index], step: nearest_step(score, taps[index]) }
   }
+
+  if silence_at(score, taps[index]) is some(silence) {
+    prove if has_the_bands_beats(score, silence, taps_in(score, silence, taps)) returns has { has }
+  }
 }
 
 spec fn taps_every_beat(score: Score, silence: Int, taps: [Int], missed: Int) -> Bool {
+  opaque
   beats = score.meter.groups.size
   first = (silence * (2 + score.silence) + 2) * beats
   landing = (silence * (2 + score.silence) + 2 + score.silence) * beats
   every step in first + 1..=landing {
-    (step == missed and step < landing and score.silence >= 2)
-      or any tap in taps { (tap - score.time_of(step)).abs() <= max(score.eighth * 3 / 10, 40) }
+    (step == missed and step < landing and score.silence >= 2) or any tap in taps {
+      (tap - score.time_of(step)).abs() <= max(score.eighth * 3 / 10, 40)
+    }
   }
 }
 
