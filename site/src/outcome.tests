@@ -3,7 +3,8 @@ import ./diagnosis { Finding }
 import ./faults { Fault }
 import ./meter { Meter }
 import ./players {
-  go_wrong_in, play_alone, play_silences, play_well, scatter, times_of, with_long_beats, without,
+  go_wrong_in, play_alone, play_on, play_silences, play_well, scatter, times_of, with_long_beats,
+  without,
 }
 import ./score { Silence }
 
@@ -195,4 +196,15 @@ test "a player who's on every beat, and taps the long one's last eighth too, has
   outcome = judge_round(dance, (play_well(score) + extras).sorted(), 0)
   expect heard_in(outcome) == "You held it"
   expect (outcome.played.on_time_count(), outcome.played.extra_count()) == (76, 12)
+}
+
+test "a player who evens the long beat out, plays on and misses a tap keeps his other beats" {
+  // He misses the downbeat after his first silence, or in Lesno the tap that ends its long beat.
+  (name, silence, missed) = each(("Kopanica", 3, 8320), ("Pajduška", 4, 5200), ("Lesno", 1, 4800))
+  dance = dance_named(name, Silence(silence))
+  meant = play_on(dance.score(), with_long_beats(dance.pattern.meter, 200), :rejoins)
+  fewer = meant.filter(hit => hit.at != missed)
+  outcome = judge_round(dance, times_of(fewer), 0)
+  expect fewer.size == meant.size - 1 and outcome.played.hits == fewer
+  expect not heard_in(outcome).contains("stretched")
 }

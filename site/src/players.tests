@@ -51,6 +51,34 @@ pub fn play_silences(score: Score, ways: [List<Int>]) -> List<Hit> {
   })
 }
 
+// What he does with the bar in which the clicks come back.
+pub type Comeback = rejoins | waits_it_out | carries_on
+
+// A player who has one way through every silence. He can't know that he has finished early, so he
+// plays on until he hears the clicks, and the taps after his last downbeat are extras.
+pub fn play_on(score: Score, lengths: [Int], comeback: Comeback) -> List<Hit> {
+  var hits = go_wrong_in(score, [], [])
+  for silence in 0..3 {
+    (first, landing) = (score.step(score.first_bar_of(silence), 0), score.step_after(silence))
+    heard = score.time_of(landing) + score.eighth * 13 / 10
+    next_bar = score.time_of(landing) + score.bar_length()
+    stop = if comeback == :carries_on { next_bar - score.eighth * 3 / 2 } else { heard }
+    var own = List<Hit>(), elapsed = 0
+    loop {
+      (at, step) = (score.time_of(first) + elapsed * score.eighth / 100, first + own.size)
+      if at > stop { break }
+      own.push(Hit { at, step: min(step, landing), is_extra: step > landing })
+      elapsed += lengths[score.beat_of(step)]
+    }
+
+    back = if comeback == :rejoins { max(heard, own[own.size - 1].at + score.eighth) } else { next_bar }
+    hits.retain(hit => hit.step < first or hit.at >= back)
+    hits.extend(own)
+  }
+
+  hits.sorted_by(hit => hit.at)
+}
+
 pub fn times_of(hits: [Hit]) -> List<Int> { hits.map(hit => hit.at) }
 
 // A player who's right for as long as he has the clicks.
