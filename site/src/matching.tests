@@ -1,7 +1,7 @@
 import random
 import ./players {
-  any_habit, any_score, with_long_beats, exact, go_wrong_in, patterns, play_alone, play_silences,
-  play_well, score_of, times_of, without, wobble,
+  any_habit, any_score, with_long_beats, exact, go_wrong_in, patterns, play_alone, play_on,
+  play_silences, play_well, score_of, times_of, without, wobble,
 }
 
 fn steps_of(score: Score, taps: [Int]) -> List<Int> { match_taps(score, taps).map(hit => hit.step) }
@@ -96,6 +96,31 @@ test "with any habit, each tap gets the beat that was meant, though one is misse
   for _ in 0..10 {
     score = any_score(edit dice)
     expect_beats_as_meant(score, any_habit(edit dice, score.meter), dice.below(score.step_count()))
+  }
+}
+
+// The one that may move is a tap that he played on, which can pass for a downbeat that he missed.
+test "with any habit, a player who plays on has at most one tap moved by a miss" (seed: u32) {
+  set_time_limit(120s)
+  var dice = random.new(seed)
+  for _ in 0..3 {
+    score = any_score(edit dice)
+    meant = play_on(score, any_habit(edit dice, score.meter), :rejoins)
+    missed = score.step_after(dice.below(3)) - max(dice.between(-3, score.step(1, 0) - 1), 0)
+    with_it = match_taps(score, times_of(meant))
+    without_it =
+      match_taps(score, times_of(meant.filter(hit => hit.step != missed or hit.is_extra)))
+    expect without_it.count(hit => not with_it.has(hit)) <= 1
+  }
+}
+
+test "whichever tap is missed by a player who evens out and plays on, the others keep their beats" {
+  set_time_limit(120s)
+  score = score_of(patterns[each(0, 1, 2, 4, 5)], silence: each(1, 2, 3, 4))
+  meant = play_on(score, with_long_beats(score.meter, 200), :rejoins)
+  for missed in taps_in(score, 1, times_of(meant)) {
+    fewer = meant.filter(hit => hit.at != missed)
+    expect match_taps(score, times_of(fewer)) == fewer
   }
 }
 
