@@ -23,7 +23,6 @@ const manners: List<Manner> = paces.flat_map(pace => {
 // so a missed tap is a little likelier than a beat that's a whole eighth off.
 const missed_tap_misfit = 80
 const extra_tap_misfit = 125
-const playing_on_misfit = 50  // He has finished early, and keeps the beat until the clicks return.
 const repeat_misfit = 10  // A long beat is wrong in just the way that the one before was.
 const regrouped_tap_misfit = 8  // Without this, some grouping would explain any wobble.
 
@@ -34,6 +33,10 @@ const doubted_bars = 2
 // A long gap can be a held beat or a missed tap. This outweighs the miss, so his habit decides. It
 // doesn't outweigh an extra tap, or a habit could explain away a beat that he really played.
 const change_of_habit_misfit = 120
+
+// He has finished early, and keeps the beat until the clicks return. A habit must outweigh this and
+// a missed tap together, or his last tap would make the miss look like a held beat.
+const playing_on_misfit = 35
 
 // The places at which he might tap in some manner, from a silence's first downbeat to the one
 // after.
@@ -50,7 +53,7 @@ data Reading {
 }
 
 // One way to read the next tap, going on from the reading that has the number `from`.
-data Move { from: Int, place: Int, misfit: Int, long_excess: Int? = none }
+data Move { from: Int, place: Int, misfit: Int, long_excess: Int? = none, is_extra: Bool = false }
 
 pub fn manner_of(score: Score, silence: Int, taps: [Int]) -> Manner {
   likeliest(manner => Course(score, silence, manner).best_reading(taps).misfit)
@@ -152,12 +155,11 @@ fn Course.advance(self, readings: [Reading], tap: Int) -> List<Reading> {
   var kept = List<Reading>()
   for move in @moves(readings, tap).sorted_by(move => move.misfit) {
     if kept.any(other => other.place == move.place) { continue }
-    before = readings[move.from]
-    is_extra = move.place == before.place
+    (before, is_extra) = (readings[move.from], move.is_extra)
     kept.push(Reading {
       hits: before.hits + [Hit { at: tap, step: @places[move.place].step, is_extra }],
       place: move.place,
-      at: if is_extra { before.at } else { tap },
+      at: if move.place == before.place { before.at } else { tap },
       misfit: move.misfit,
       long_excess: move.long_excess else before.long_excess,
     })
@@ -174,7 +176,12 @@ fn Course.moves(self, readings: [Reading], tap: Int) -> List<Move> {
   for from, reading in readings {
     plays_on = reading.place == @places.size - 1 and tap - reading.at > @score.eighth * 3 / 2
     as_extra = if plays_on { playing_on_misfit } else { extra_tap_misfit }
-    moves.push(Move { from, place: reading.place, misfit: reading.misfit + as_extra })
+    extra = Move { from, place: reading.place, misfit: reading.misfit + as_extra, is_extra: true }
+    moves.push(extra)
+    if @playing_past_misfit(reading, tap) is some(misfit) {
+      moves.push(Move { ..extra, place: @places.size - 1, misfit: reading.misfit + misfit })
+    }
+
     for place in reading.place + 1..@places.size {
       late_by = tap - @due(reading, place)
       is_long =
@@ -192,6 +199,16 @@ fn Course.moves(self, readings: [Reading], tap: Int) -> List<Move> {
 
   moves
 }
+
+// How unlikely it is that he finished early, missed his last downbeat, and played on to this tap.
+fn Course.playing_past_misfit(self, reading: Reading, tap: Int) -> Int? {
+  if @regroups or reading.place != @places.size - 2 { return none }
+  downbeat = @due(reading, reading.place + 1)
+  if downbeat >= @clicks_return() - @score.slack() { return none }
+  missed_tap_misfit + @gap_misfit(tap - downbeat - (@places[1].at - @places[0].at))
+}
+
+fn Course.clicks_return(self) -> Int { @places[0].at + @score.silence * @score.bar_length() }
 
 fn Course.gap_misfit(self, error: Int) -> Int { (error * 10).pow(2) / @score.eighth.pow(2) }
 
@@ -215,9 +232,8 @@ fn Course.stride_misfit(self, from: Int, to: Int) -> Int {
 
 // He has missed the beats that were left, but for any that he gave up when the clicks came back.
 fn Course.ending_misfit(self, reading: Reading) -> Int {
-  clicks_return = @places[0].at + @score.silence * @score.bar_length()
   var owed = reading.place
-  while owed + 1 < @places.size and @due(reading, owed + 1) <= clicks_return + @score.slack() {
+  while owed + 1 < @places.size and @due(reading, owed + 1) <= @clicks_return() + @score.slack() {
     owed += 1
   }
 

@@ -106,10 +106,18 @@ test "with any habit, a player who plays on has at most one tap moved by a miss"
   for _ in 0..3 {
     score = any_score(edit dice)
     meant = play_on(score, any_habit(edit dice, score.meter), :rejoins)
-    missed = score.step_after(dice.below(3)) - max(dice.between(-3, score.step(1, 0) - 1), 0)
-    with_it = match_taps(score, times_of(meant))
-    without_it =
-      match_taps(score, times_of(meant.filter(hit => hit.step != missed or hit.is_extra)))
+    silence = dice.below(3)
+    step = score.step_after(silence) - max(dice.between(-3, score.step(1, 0) - 1), 0)
+    missed = meant.first_where(hit => hit.step == step) else continue  // He gave it up.
+    (taps, fewer) = (times_of(meant), times_of(meant.filter(hit => hit != missed)))
+
+    // These have the taps of a regrouping, or of the band's own bar. README.md lists both.
+    if manner_in(score, silence, taps).regroups
+        or looks_held_without(score, missed, fewer) is not none {
+      continue
+    }
+
+    (with_it, without_it) = (match_taps(score, taps), match_taps(score, fewer))
     expect without_it.count(hit => not with_it.has(hit)) <= 1
   }
 }
