@@ -208,3 +208,17 @@ test "a player who evens the long beat out, plays on and misses a tap keeps his 
   expect fewer.size == meant.size - 1 and outcome.played.hits == fewer
   expect not heard_in(outcome).contains("stretched")
 }
+
+test "a player who waits for the next downbeat to rejoin is still told of his squeeze" {
+  dance = dance_named("Račenica", each(1, 2))
+  outcome = judge_round(dance, times_of(play_on(dance.score(), [200, 200, 250], :waits_it_out)), 0)
+  expect heard_in(outcome) == "Long beat squeezed"
+  expect outcome.next == Plan { ..dance.plan, subdivided: [2] }
+}
+
+test "a rusher who plays on until he hears the clicks isn't slowed for one missed tap" {
+  dance = dance_named("Kopanica", 4)
+  taps = times_of(play_on(dance.score(), [170, 170, 255, 170, 170], :rejoins))
+  outcome = judge_round(dance, without(taps, 1), 0)
+  expect heard_in(outcome) == "Rushing" and outcome.next.speed == 100
+}
