@@ -1,9 +1,9 @@
 import random { Rng }
 import ./meter { Meter }
 import ./players {
-  any_regrouping, any_score, exact, go_wrong_in, scaled, scatter, with_late_beat, with_long_beats,
-  patterns, perform, play, play_alone, play_silences, play_well, score_of, times_of, without,
-  wobble,
+  Comeback, any_regrouping, any_score, play_on, exact, go_wrong_in, scaled, scatter, with_late_beat,
+  with_long_beats, patterns, perform, play, play_alone, play_silences, play_well, score_of,
+  times_of, without, wobble,
 }
 
 fn verdict_on(score: Score, taps: [Int]) -> Verdict { diagnose(Performance(score, taps, 0)) }
@@ -250,6 +250,23 @@ test "a plain fault in every bar of one silence is named, and no missed tap hide
 
     missed = score.step(bars[0], 0) + dice.below(score.step(bars.size, 0))
     expect verdict_on(score, without(taps, missed % taps.size)) != :judged([])
+  }
+}
+
+test "however he finds the band again, a plain fault keeps its name" (seed: u32) {
+  set_time_limit(120s)
+  var dice = random.new(seed)
+  score = any_score(edit dice)
+  (habit, lengths) = any_plain_fault(edit dice, score.meter)
+  is_measurable = is_named(habit, verdict_on(score, play_alone(score, lengths)))
+  for comeback in Comeback.all {
+    verdict = verdict_on(score, times_of(play_on(score, lengths, comeback)))
+
+    // Playing on with two long beats evened out is the same thing as regrouping the bar into twos.
+    is_in_twos = habit == :clips and score.meter.groups.count(group => group == 3) >= 2
+    expect is_named(habit, verdict)
+      or not is_measurable
+      or (is_in_twos and is_named(:rotates, verdict))
   }
 }
 
