@@ -53,13 +53,15 @@ pub fn diagnose(played: Performance) -> Verdict {
     return :judged([Finding { fault: :regrouped(found.groups), when: when_of(score, found.bars) }])
   }
 
-  if stumbles_often(played) { return unsteady() }
+  // A fault leaves him off the band, so fumbling his way back mustn't keep it from being named.
+  if stumbles_often(played, score.judged_bars()) { return unsteady() }
   alone = faults_alone(played)
   if alone.is_empty() and played.usual_bar(score.silent_bars()) is none { return unsteady() }
   findings = merge(alone, faults_with_clicks(played))
   if not findings.is_empty() { return :judged(findings) }
   has_lapsed = lost_a_silence(played) or not lapsed_bars(played).is_empty()
-  if has_lapsed or is_scattered(played) { unsteady() } else { :judged([]) }
+  is_shaky = is_scattered(played) or stumbles_often(played, score.bars())
+  if has_lapsed or is_shaky { unsteady() } else { :judged([]) }
 }
 
 // Each has a fault that those before it don't.
@@ -186,9 +188,12 @@ fn tolerance_for(played: Performance, bars: [Int], usual: [Int]) -> Int {
 }
 
 // Beats that he gave up come of being late, which is a fault with a name of its own.
-fn stumbles_often(played: Performance) -> Bool {
-  given_up = played.score.steps().count(step => played.gave_up(step))
-  (played.missed_count() - given_up + played.extra_count()) * 6 > played.score.step_count()
+fn stumbles_often(played: Performance, bars: [Int]) -> Bool {
+  score = played.score
+  steps = score.steps().filter(step => bars.has(score.bar_of(step)))
+  missed = steps.count(step => played.hit_on(step) is none and not played.gave_up(step))
+  extra = played.hits.count(hit => steps.has(hit.step) and played.hit_on(hit.step) != hit)
+  (missed + extra) * 6 > score.step_count()
 }
 
 // Whether more than one beat in eight had a length that was well off.

@@ -270,6 +270,12 @@ test "however he finds the band again, a plain fault keeps its name" (seed: u32)
   }
 }
 
+test "with no fault to explain it, sitting out the bars after the silences is unsteady" {
+  score = score_of([2, 2, 3], silence: 1)
+  taps = times_of(play_on(score, [200, 200, 300], :waits_it_out))
+  expect verdict_on(score, taps) == only(:unsteady, :throughout)
+}
+
 // The taps that a round would be clean without, from a silence's first downbeat to the one after.
 fn taps_that_hide(score: Score, silence: Int, taps: [Int]) -> List<Int> {
   from = score.first_bar_of(silence) * score.bar_length() - score.eighth

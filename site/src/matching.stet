@@ -67,11 +67,11 @@ fn silence_at(score: Score, time: Int) -> Int? {
   claim if result is some(silence) {
     0 <= silence < 3
       and (silence * bars + 2) * length + score.eighth <= time
-      and time < (silence + 1) * bars * length + score.eighth * 3 / 2
+      and time <= (silence + 1) * bars * length + score.eighth * 3 / 2
   }
 
   if score.silence_of(score.bar_at(time - score.eighth)) is some(silence) { return silence }
-  score.silence_of(score.bar_at(time - score.eighth * 3 / 2))
+  score.silence_of(score.bar_at(time - score.eighth * 3 / 2 - 1))
 }
 
 fn taps_in(score: Score, silence: Int, taps: [Int]) -> List<Int> {

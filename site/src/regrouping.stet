@@ -10,7 +10,7 @@ pub data Regrouping { groups: List<Int>, bars: List<Int> }
 pub fn find_regrouping(played: Performance) -> Regrouping? {
   score = played.score
   var bars_by_groups = Map<List<Int>, List<Int>>()
-  for bar in score.settled_bars() + score.silent_bars() {
+  for bar in score.judged_bars() {
     groups = groups_in(played, bar) else continue
     if groups != score.meter.groups { bars_by_groups.get_or_insert(groups, []).push(bar) }
   }

@@ -38,6 +38,9 @@ pub fn Score.settled_bars(self) -> List<Int> {
   @bars().filter(bar => not @is_silent(bar) and not @is_silent(bar - 1))
 }
 
+// All the bars but those in which he's finding the band again.
+pub fn Score.judged_bars(self) -> List<Int> { @settled_bars() + @silent_bars() }
+
 // Which silence a bar is in. They're numbered from 0.
 pub fn Score.silence_of(self, bar: Int) -> Int? {
   if @is_silent(bar) { bar / (clicked_bars + @silence) } else { none }
