@@ -222,3 +222,10 @@ test "a rusher who plays on until he hears the clicks isn't slowed for one misse
   outcome = judge_round(dance, without(taps, 1), 0)
   expect heard_in(outcome) == "Rushing" and outcome.next.speed == 100
 }
+
+test "one stray tap with the clicks doesn't excuse five squeezed bars" {
+  dance = dance_named("Čoček", 4)
+  var taps = times_of(go_wrong_in(dance.score(), [3, 4, 9, 10, 15], [200, 200, 200, 250]))
+  taps[1] += 170
+  expect heard_in(judge_round(dance, taps, 0)) == "Long beat squeezed"
+}
