@@ -356,6 +356,20 @@ test "a plain fault in some bar of each silence is named" (seed: u32) {
   }
 }
 
+test "no stray tap with the clicks changes what's said of three wrong bars" (seed: u32) {
+  set_time_limit(120s)
+  var dice = random.new(seed)
+  for _ in 0..2 {
+    score = Score { ..any_score(edit dice), silence: dice.between(2, 4) }
+    (habit, lengths) = any_plain_fault(edit dice, score.meter)
+    var taps =
+      times_of(go_wrong_in(score, [0, 1, 2].map(silence => score.first_bar_of(silence)), lengths))
+    stray = dice.below(score.step(2, 0))
+    taps[stray] += score.eighth * dice.between(-95, 95) / 100
+    expect is_named(habit, verdict_on(score, taps))
+  }
+}
+
 test "three dragged bars are named, though one leaves him too late to finish the next" {
   score = Score { ..score_of([3, 2, 2, 3, 3, 3]), eighth: 101 }
   expect_named_if_finished(score, [2, 7, 10], :drags, scaled(score.meter, 112))
