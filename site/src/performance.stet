@@ -117,7 +117,6 @@ pub fn Performance.ends_of(self, bar: Int) -> (Hit, Hit)? {
 }
 
 // How far off his hand may leave a length by chance, going by how his lengths vary with the clicks.
-// This is about three standard deviations.
 pub fn Performance.wobble(self) -> Int {
   deviations = @score.meter.beats().flat_map(beat => {
     lengths = @lengths_of(beat, @score.settled_bars())
@@ -125,6 +124,15 @@ pub fn Performance.wobble(self) -> Int {
     lengths.map(length => (length - usual).abs())
   })
 
+  // One stray tap throws two lengths far beyond the others, and says nothing about his hand.
+  sorted = deviations.sorted()
+  others = sorted.first_items(max(sorted.size - 2, 0)).list()
+  limit = max(reach_of(others) * 2, @score.slack())
+  reach_of(others + sorted.last_items(2).filter(deviation => deviation <= limit))
+}
+
+// This is about three standard deviations.
+fn reach_of(deviations: [Int]) -> Int {
   if deviations.is_empty() { 0 } else { deviations.sum() * 9 / (2 * deviations.size) }
 }
 
