@@ -229,3 +229,11 @@ test "one stray tap with the clicks doesn't excuse five squeezed bars" {
   taps[1] += 170
   expect heard_in(judge_round(dance, taps, 0)) == "Long beat squeezed"
 }
+
+test "one tap that's 100 ms late doesn't make a good round unsteady, or lower its tempo" {
+  dance = dance_named("Račenica", 1)
+  var taps = play_well(dance.score())
+  taps[each(4, 7)] += 100
+  outcome = judge_round(dance, taps, 0)
+  expect heard_in(outcome) == "You held it" and outcome.next == Plan { silence: 2 }
+}
