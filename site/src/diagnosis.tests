@@ -29,6 +29,18 @@ test "in any meter at any tempo, a missed tap and a measured delay are no fault"
   expect diagnose(played) == :judged([]) and played.on_time_count() == taps.size - 1
 }
 
+test "in any meter at any tempo, one stray tap is no fault" (seed: u32) {
+  set_time_limit(120s)
+  var dice = random.new(seed)
+  for _ in 0..3 {
+    score = any_score(edit dice)
+    var taps = play_well(score)
+    stray = dice.below(taps.size)
+    taps[stray] += score.eighth * dice.between(-150, 150) / 100
+    expect verdict_on(score, taps) == :judged([])
+  }
+}
+
 test "a bar that's wrong a different way each time is unsteady" {
   score = score_of([2, 2, 3])
   var taps = play_well(score)
