@@ -196,16 +196,23 @@ fn stumbles_often(played: Performance, bars: [Int]) -> Bool {
   (missed + extra) * 6 > score.step_count()
 }
 
-// Whether more than one beat in eight had a length that was well off.
+// Whether more than one beat in eight had a length that was well off, and no one tap is to blame.
 fn is_scattered(played: Performance) -> Bool {
   score = played.score
   [score.silent_bars(), score.settled_bars()].any(bars => {
-    errors = score.meter.beats().flat_map(beat => {
-      played.lengths_of(beat, bars).map(length => length - score.meter.groups[beat] * score.eighth)
-    })
+    steps = score.steps().filter(step => bars.has(score.bar_of(step)))
+    measured = steps.filter(step => played.length_of(step) is not none)
+    off = measured.filter(step => is_well_off(played, step, step + 1))
 
-    errors.count(error => error.abs() > score.slack() * 3 / 2) * 8 > errors.size
+    // A stray tap gives to one beat what it takes from the next.
+    is_one_stray =
+      off is [first, second] and second == first + 1 and not is_well_off(played, first, second + 1)
+    off.size * 8 > measured.size and off.size > 1 and not is_one_stray
   })
+}
+
+fn is_well_off(played: Performance, from: Int, to: Int) -> Bool {
+  played.excess_between(from, to) is some(excess) and excess.abs() > played.score.slack() * 3 / 2
 }
 
 fn merge(alone: [Fault], clicked: [Fault]) -> List<Finding> {

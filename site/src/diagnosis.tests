@@ -41,6 +41,13 @@ test "in any meter at any tempo, one stray tap is no fault" (seed: u32) {
   }
 }
 
+test "two stray taps among a few beats are still unsteady" {
+  score = score_of([2, 2, 3], silence: 1)
+  var taps = play_well(score)
+  (taps[1], taps[4]) = (taps[1] - 100, taps[4] + 100)
+  expect verdict_on(score, taps) == only(:unsteady, :throughout)
+}
+
 test "a bar that's wrong a different way each time is unsteady" {
   score = score_of([2, 2, 3])
   var taps = play_well(score)

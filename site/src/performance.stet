@@ -83,7 +83,8 @@ fn Performance.short_excess_in(self, bar: Int) -> Int {
   median(short_steps.filter_map(step => @excess_between(step, step + 1))) else 0
 }
 
-fn Performance.excess_between(self, from: Int, to: Int) -> Int? {
+// How much longer than the band he took from one beat to another, if he tapped both.
+pub fn Performance.excess_between(self, from: Int, to: Int) -> Int? {
   (try @hit_on(to)).at - (try @hit_on(from)).at - (@score.time_of(to) - @score.time_of(from))
 }
 
