@@ -23,6 +23,12 @@ test "a player who can't keep up is slowed at once, down to 60%" {
   expect after(Plan { speed: 60 }, [fault]) == Plan { speed: 60 }
 }
 
+test "an unsteady player keeps the subdivisions that he had" {
+  helped = Plan { subdivided: [3] }
+  expect after(helped, [:unsteady]) == Plan { ..helped, speed: 90 }
+  expect after(Plan { ..helped, speed: 60 }, [:unsteady]) == Plan { ..helped, speed: 60 }
+}
+
 test "a rush that outlasts its subdivisions shortens the silence" {
   expect after(Plan { silence: 3 }, [:rushed(5)]).silence == 3
   helped = Plan { silence: 3, subdivided: [0, 1, 2, 3] }
