@@ -23,7 +23,7 @@ const manners: List<Manner> = paces.flat_map(pace => {
 // so a missed tap is a little likelier than a beat that's a whole eighth off.
 const missed_tap_misfit = 80
 const extra_tap_misfit = 125
-const repeat_misfit = 10  // A long beat is wrong in just the way that the one before was.
+const repeat_misfit = 10        // A long beat is wrong in just the way that the one before was.
 const regrouped_tap_misfit = 8  // Without this, some grouping would explain any wobble.
 
 // Only this many regrouped bars pay for their taps. If all did, a long silence of 2+3+2 would be

@@ -71,7 +71,12 @@ pub fn play_on(score: Score, lengths: [Int], comeback: Comeback) -> List<Hit> {
       elapsed += lengths[score.beat_of(step)]
     }
 
-    back = if comeback == :rejoins { max(heard, own[own.size - 1].at + score.eighth) } else { next_bar }
+    back = if comeback == :rejoins {
+      max(heard, own[own.size - 1].at + score.eighth)
+    } else {
+      next_bar
+    }
+
     hits.retain(hit => hit.step < first or hit.at >= back)
     hits.extend(own)
   }
