@@ -31,6 +31,14 @@ pub fn judge_round(dance: Dance, taps: [Int], delay: Int) -> Outcome {
     result.next.speed <= dance.plan.speed and result.next.silence <= dance.plan.silence
   }
 
+  // An unsteady round doesn't show that he can do without any of his subdivisions.
+  claim if result.verdict is :judged(findings)
+      and (any finding in findings { finding.fault == :unsteady }) {
+    every beat in 0..dance.pattern.meter.groups.size {
+      if dance.plan.subdivided.has(beat) { result.next.subdivided.has(beat) }
+    }
+  }
+
   outcome_of(dance, Performance(dance.score(), taps, delay))
 }
 
