@@ -47,14 +47,19 @@ spec fn needs_slowing(groups: [Int], ticked: [Int], fault: Fault) -> Bool {
 }
 
 pub fn next_plan(meter: Meter, plan: Plan, faults: [Fault]) -> Plan {
-  // A beat is subdivided just when a fault was heard in it.
+  // A beat is subdivided just when a fault was heard in it, or he was unsteady and it already was.
   claim every beat in result.subdivided {
-    any fault in faults { needs_ticks(meter.groups, beat, fault) }
+    any fault in faults {
+      needs_ticks(meter.groups, beat, fault) or (fault == :unsteady and plan.subdivided.has(beat))
+    }
   }
 
   claim every beat in 0..meter.groups.size {
     every fault in faults {
-      if needs_ticks(meter.groups, beat, fault) { result.subdivided.has(beat) }
+      if needs_ticks(meter.groups, beat, fault)
+          or (fault == :unsteady and plan.subdivided.has(beat)) {
+        result.subdivided.has(beat)
+      }
     }
   }
 
@@ -98,10 +103,16 @@ pub fn next_plan(meter: Meter, plan: Plan, faults: [Fault]) -> Plan {
   slows = faults.any(fault => calls_for_slowing(meter, plan, fault))
   still_rushes = faults.any(fault => fault is :rushed(_))
     and meter.beats().all(beat => plan.subdivided.has(beat))
+
+  // An unsteady round doesn't show which beats he can do without.
+  keeps_ticks = faults.has(:unsteady)
   Plan {
     speed: if slows { max(plan.speed - speed_step, lowest_speed) } else { plan.speed },
     silence: if still_rushes { max(plan.silence - 1, 1) } else { plan.silence },
-    subdivided: meter.beats().filter(beat => faults.any(fault => is_to_blame(meter, beat, fault))),
+    subdivided: meter.beats().filter(beat => {
+      faults.any(fault => is_to_blame(meter, beat, fault))
+        or (keeps_ticks and plan.subdivided.has(beat))
+    }),
   }
 }
 
