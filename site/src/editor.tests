@@ -1,6 +1,7 @@
 import test_tabs { BrowserTab, css, open_blank_tab, open_tab, wait }
 import ./drummer { QuietSpeaker, plan, play_round, warm_tab }
 import ./players { play_well, score_of }
+import ./score { Score }
 import ./speaker { Speaker }
 
 with test_tabs, Speaker = QuietSpeaker {}
@@ -108,6 +109,21 @@ test "a round stops if another tab changes its dance, but not if it adds one" {
   other.type("Groups", "322")
   other.click("Save")
   expect tab.is_disabled("Stop")
+}
+
+test "renaming a dance doesn't undo the tempo or the rounds that another tab has saved" {
+  tab = open_tab("/")
+  tab.click("Edit Račenica")
+  tab.type("Name", "Opener")
+  other = warm_tab()
+  other.click("Edit Račenica")
+  other.type("Eighths a minute", "240")
+  other.click("Save")
+  score = Score { ..score_of([2, 2, 3], silence: 1), eighth: 250 }
+  play_round(other, score, play_well(score))
+  tab.click("Save")
+  expect tab.texts(css("#stage header")) == ["Opener 7/8 at 240 eighths a minute"]
+  expect tab.texts(css("#history tbody tr")) == ["1 You held it 100% 1 bar 100%"]
 }
 
 test "moving the first dance down keeps it chosen, and the order is saved" {
