@@ -126,6 +126,38 @@ test "renaming a dance doesn't undo the tempo or the rounds that another tab has
   expect tab.texts(css("#history tbody tr")) == ["1 You held it 100% 1 bar 100%"]
 }
 
+const changes: List<(Text, Text)> = [
+  ("Name", "Opener"), ("Groups", "2+3+2"), ("Eighths a minute", "240"),
+]
+
+fn change_racenica(tab: BrowserTab, change: (Text, Text)) {
+  tab.click("Edit Račenica")
+  tab.type(change.0, change.1)
+}
+
+test "whichever fields two tabs change at once, both changes are kept" {
+  (mine, theirs) = (changes[each(0..3)], changes[each(0..3)])
+  (tab, other) = (open_tab("/"), open_tab("/"))
+  change_racenica(tab, mine)
+  change_racenica(other, theirs)
+  other.click("Save")
+  tab.click("Save")
+  other.click("Edit {names(other)[0]}")
+  expect other.value(mine.0) == mine.1 and other.value(theirs.0) == theirs.1
+}
+
+test "whichever field is changed, it's saved though another tab has removed the dance" {
+  mine = changes[each(0..3)]
+  (tab, other) = (open_tab("/"), open_tab("/"))
+  change_racenica(tab, mine)
+  other.click("Edit Račenica")
+  other.click("Remove")
+  tab.click("Save")
+  expect names(tab).size == 5
+  tab.click("Edit {names(tab)[4]}")
+  expect tab.value(mine.0) == mine.1
+}
+
 test "moving the first dance down keeps it chosen, and the order is saved" {
   tab = open_tab("/")
   tab.press_in("Move Račenica", "space")
