@@ -54,12 +54,30 @@ pub fn SetList.add(edit self, take pattern: Pattern) -> Int {
   @next_id - 1
 }
 
-// What was learned about one rhythm says nothing about another, so only a new name keeps it.
-pub fn SetList.rewrite(edit self, id: Int, take pattern: Pattern) {
-  if edit @dances.first_where(dance => dance.id == id) is some(dance) {
-    fresh = Dance { id, pattern }
-    if dance.is_same_as(fresh) { dance.pattern = fresh.pattern } else { dance = fresh }
+// `opened` is the dance as it was when he began to edit it. Another tab may have changed or removed
+// it since, so it's put back if need be, and gets only the changes that he made.
+pub fn SetList.rewrite(edit self, opened: Dance, typed: Pattern) {
+  @put_back(opened, @dances.size)
+  if edit @dances.first_where(dance => dance.id == opened.id) is some(dance) {
+    dance.rewrite(opened.pattern, typed)
   }
+}
+
+// What was learned about one rhythm says nothing about another, so only a new name keeps it.
+fn Dance.rewrite(edit self, opened: Pattern, typed: Pattern) {
+  // If he left the music alone, nothing but the name changes.
+  claim if typed.meter == opened.meter and typed.tempo == opened.tempo {
+    self == Dance { ..old self, pattern: Pattern { ..old @pattern, name: @pattern.name } }
+  }
+
+  pattern = Pattern {
+    name: if typed.name == opened.name { @pattern.name } else { typed.name },
+    meter: if typed.meter == opened.meter { @pattern.meter } else { typed.meter },
+    tempo: if typed.tempo == opened.tempo { @pattern.tempo } else { typed.tempo },
+  }
+
+  fresh = Dance { id: @id, pattern }
+  if @is_same_as(fresh) { @pattern = fresh.pattern } else { self = fresh }
 }
 
 pub fn SetList.put_back(edit self, take dance: Dance, place: Int) {

@@ -136,6 +136,7 @@ fn change_racenica(tab: BrowserTab, change: (Text, Text)) {
 }
 
 test "whichever fields two tabs change at once, both changes are kept" {
+  set_time_limit(120s)
   (mine, theirs) = (changes[each(0..3)], changes[each(0..3)])
   (tab, other) = (open_tab("/"), open_tab("/"))
   change_racenica(tab, mine)

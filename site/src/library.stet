@@ -3,7 +3,7 @@ import storage
 import extra/sortable { Move }
 import widgets/toasts
 import ./coach { Plan }
-import ./dances { Pattern, starter_set }
+import ./dances { Dance, Pattern, starter_set }
 import ./outcome { Outcome }
 
 live saved = storage.slot("set-list", starter_set())
@@ -19,7 +19,7 @@ pub fn record(outcome: Outcome) { @saved.change(it => outcome.record_in(edit it)
 
 pub fn add(pattern: Pattern) { @chosen_id = @saved.change(it => it.add(pattern)) }
 
-pub fn rewrite(id: Int, pattern: Pattern) { @saved.change(it => it.rewrite(id, pattern)) }
+pub fn rewrite(opened: Dance, typed: Pattern) { @saved.change(it => it.rewrite(opened, typed)) }
 
 pub fn set_plan(id: Int, plan: Plan) {
   @saved.change(it => {

@@ -80,7 +80,7 @@ fn save(pattern: Pattern) {
   match @editing {
     :nothing => {}
     :new_dance => library.add(pattern)
-    :existing(dance) => library.rewrite(dance.id, pattern)
+    :existing(dance) => library.rewrite(dance, pattern)
   }
 
   @editing = :nothing
