@@ -97,6 +97,21 @@ test "a saved pattern that doesn't add up is never shown" {
   expect names(tab).first() == shown
 }
 
+test "he's told if his set list can't be read, and a copy outlasts the next save" {
+  tab = open_tab("/")
+  enter_dance(tab)
+  tab.click("Save")
+  expect not tab.has_text(css("#set-list"), "couldn't be read")
+  saved = tab.stored(:local, "set-list") else panic("he has saved a dance")
+  damaged = each(saved.replace(`"eighths":5`, `"eighths":6`), saved.first_bytes(200).text(), "null")
+  tab.store(:local, "set-list", damaged)
+  tab.reload()
+  expect names(tab).size == 5 and tab.has_text(css("#set-list"), "couldn't be read")
+  enter_dance(tab)
+  tab.click("Save")
+  expect tab.stored(:local, "set-list.unread") == damaged
+}
+
 test "a round stops if another tab changes its dance, but not if it adds one" {
   tab = warm_tab()
   other = open_tab("/")
