@@ -10,6 +10,7 @@ live saved = storage.slot("set-list", starter_set())
 
 var chosen_id: Int? = none
 
+pub live is_unreadable = @saved.is_unreadable
 pub live all = @saved.value.dances
 pub live chosen = @all.get(@all.find_where(dance => dance.id == @chosen_id) else 0)
 

@@ -14,6 +14,12 @@ var editing = Editing.nothing
 pub view SetList() {
   <section id="set-list" aria-label="Set list">
     <h2>"Set list"</h2>
+    if library.is_unreadable {
+      <p class="alert warning" role="alert">
+        "Your saved set list couldn't be read, so these are the starter dances. "
+        "Your next round or change starts a new list, and the browser keeps a copy of the old one."
+      </p>
+    }
     <Sortable
       items={library.all}
       id={dance => dance.id}
