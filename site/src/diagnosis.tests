@@ -289,6 +289,14 @@ test "however he finds the band again, a plain fault keeps its name" (seed: u32)
   }
 }
 
+test "a player who squeezes two long beats, and plays on far ahead of the band, isn't dragging" {
+  meters: List<List<Int>> = [[3, 3, 2], [3, 3, 2, 2]]
+  score = score_of(meters[each(0, 1)], silence: 4)
+  taps = times_of(play_on(score, with_long_beats(score.meter, 230), :rejoins))
+  expect verdict_on(score, taps)
+    == :judged([0, 1].map(beat => Finding { fault: :squeezed(beat, 23), when: :in_silence }))
+}
+
 test "with no fault to explain it, sitting out the bars after the silences is unsteady" {
   score = score_of([2, 2, 3], silence: 1)
   taps = times_of(play_on(score, [200, 200, 300], :waits_it_out))
