@@ -14,10 +14,10 @@ pub data Manner {
 // These reach from 2+4 in the time of 2+3, to 3+3+2 made into three equal beats.
 const paces: List<Int> = [100, 90, 110, 80, 120, 130]
 
+// A regrouping keeps the bar's length, so it has no other pace.
 const manners: List<Manner> = paces.flat_map(pace => {
   [30, 25, 35, 20, 40].map(long_tenths => Manner { pace, long_tenths })
-    + [Manner { pace, regroups: true }]
-})
+}) + [Manner { regroups: true }]
 
 // A misfit says how unlikely a reading is. A gap that's n tenths of an eighth off adds n squared,
 // so a missed tap is a little likelier than a beat that's a whole eighth off.
@@ -175,7 +175,7 @@ fn Course.moves(self, readings: [Reading], tap: Int) -> List<Move> {
   var moves = List<Move>()
   for from, reading in readings {
     plays_on = reading.place == @places.size - 1 and tap - reading.at > @score.eighth * 3 / 2
-    as_extra = if plays_on { playing_on_misfit } else { extra_tap_misfit }
+    as_extra = if plays_on { @playing_on_cost(reading) } else { extra_tap_misfit }
     extra = Move { from, place: reading.place, misfit: reading.misfit + as_extra, is_extra: true }
     moves.push(extra)
     if @playing_past_misfit(reading, tap) is some(misfit) {
@@ -198,6 +198,14 @@ fn Course.moves(self, readings: [Reading], tap: Int) -> List<Move> {
   }
 
   moves
+}
+
+// Only his first two such taps pay. If all did, the further ahead he got, the likelier it would
+// seem that he had kept the bar and split it into more beats.
+fn Course.playing_on_cost(self, reading: Reading) -> Int {
+  landing = @places[reading.place].step
+  paid = reading.hits.count(hit => hit.is_extra and hit.step == landing)
+  if paid < 2 { playing_on_misfit } else { 0 }
 }
 
 // How unlikely it is that he finished early, missed his last downbeat, and played on to this tap.
