@@ -237,3 +237,33 @@ test "one tap that's 100 ms late doesn't make a good round unsteady, or lower it
   outcome = judge_round(dance, taps, 0)
   expect heard_in(outcome) == "You held it" and outcome.next == Plan { silence: 2 }
 }
+
+// An exact round of Račenica, but for the taps at these times.
+fn leaving_out(silence: Silence, times: [Int]) -> List<Int> {
+  taps = play_well(dance_named("Račenica", silence).score())
+  expect times.all(time => taps.has(time))
+  taps.filter(tap => not times.has(tap))
+}
+
+test "a player who dodges the long beat is told so, and isn't ready" {
+  taps = leaving_out(4, [3600, 5000, 6400, 7800, 12_000, 13_400, 14_800, 16_200])
+  expect after_the_hardest_round(taps) == ("Long beat left out", [1], false)
+  expect judge_round(dance_named("Račenica", 4), taps, 0).next
+    == Plan { silence: 4, subdivided: [1] }
+}
+
+test "a beat that's left out of every silent bar is counted into, and then slowed" {
+  (dance, taps) = (dance_named("Račenica", 1), leaving_out(1, [3600, 7800, 12_000]))
+  first = judge_round(dance, taps, 0)
+  expect heard_in(first) == "Long beat left out" and first.next == Plan { subdivided: [1] }
+  second = judge_round(Dance { ..dance, plan: first.next }, taps, 0)
+  expect second.verdict == first.verdict and second.next == Plan { speed: 90, subdivided: [1] }
+}
+
+test "a beat may be missed twice but not three times, and two such beats are unsteady" {
+  expect after_the_hardest_round(leaving_out(4, [3200, 13_000])) == ("You held it", [], true)
+  expect after_the_hardest_round(leaving_out(4, [3200, 13_000, 22_800]))
+    == ("Beat 2 left out", [0], false)
+  expect after_the_hardest_round(leaving_out(4, [3200, 13_000, 22_800, 6400, 16_200, 20_400]))
+    == ("Unsteady", [], false)
+}
