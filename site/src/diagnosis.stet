@@ -39,8 +39,21 @@ pub spec fn has_a_short_beat_off(played: Performance, way: Int) -> Bool {
   }
 }
 
+// Whether some beat has no tap in three silent bars. This shares no helper with the code.
+pub spec fn leaves_a_beat_out(played: Performance) -> Bool {
+  opaque
+  (beats, period) = (played.score.meter.groups.size, 2 + played.score.silence)
+  any beat in 0..beats {
+    range_list(0, 3 * period + 1).count(bar => {
+      bar % period >= 2
+        and every hit in played.hits { hit.step != bar * beats + beat or hit.is_extra }
+    }) >= 3
+  }
+}
+
 pub fn diagnose(played: Performance) -> Verdict {
   claim if result == :judged([]) { not lost_a_silence(played) }
+  claim if result == :judged([]) { not leaves_a_beat_out(played) }
   claim if result is :judged(findings) {
     every finding in findings { is_fair_to_short_beats(played, finding.fault) }
   }

@@ -477,3 +477,26 @@ test "a wobbly hand doesn't hide a silence whose long beats were a whole eighth 
     expect verdict_on(score, scatter(taps, 20.0, seed)) != :judged([])
   }
 }
+
+fn steps_in(score: Score, bars: [Int], beat: Int) -> List<Int> {
+  bars.map(bar => score.step(bar, beat))
+}
+
+// The taps of a player who's with the band in his own way, but for these steps.
+fn skipping(score: Score, lengths: [Int], steps: [Int]) -> List<Int> {
+  meant = go_wrong_in(score, score.silent_bars(), lengths)
+  times_of(meant.filter(hit => not steps.has(hit.step)))
+}
+
+// The claim starts from matched taps, so this checks that no matching fills the gaps.
+test "a beat that's left out of three silent bars is never clean, however he plays" (seed: u32) {
+  set_time_limit(120s)
+  var dice = random.new(seed)
+  for _ in 0..5 {
+    score = any_score(edit dice)
+    bars = dice.sample(score.silent_bars(), 3)
+    steps = steps_in(score, bars, dice.below(score.meter.groups.size))
+    taps = skipping(score, scaled(score.meter, dice.between(97, 103)), steps)
+    expect verdict_on(score, wobble(taps, dice.between(0, 50), seed)) != :judged([])
+  }
+}

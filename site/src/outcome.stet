@@ -1,7 +1,7 @@
 // All that comes of playing one round.
 import ./coach { Plan, next_plan }
 import ./dances { Dance, Round, SetList }
-import ./diagnosis { Verdict, diagnose, is_fair_to_short_beats }
+import ./diagnosis { Verdict, diagnose, is_fair_to_short_beats, leaves_a_beat_out }
 import ./lapses { lost_a_silence }
 import ./performance { Performance }
 import ./wording
@@ -18,6 +18,7 @@ pub fn judge_round(dance: Dance, taps: [Int], delay: Int) -> Outcome {
   }
 
   claim if result.verdict == :judged([]) { not lost_a_silence(result.played) }
+  claim if result.verdict == :judged([]) { not leaves_a_beat_out(result.played) }
 
   // A round that he sat out changes nothing.
   claim if result.verdict == :too_few_taps { result.next == dance.plan }
