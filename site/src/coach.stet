@@ -27,7 +27,7 @@ pub fn Plan.is_hardest(self) -> Bool {
 spec fn needs_ticks(groups: [Int], beat: Int, fault: Fault) -> Bool {
   0 <= beat < groups.size and match fault {
     :squeezed(long_beat, _) | :stretched(long_beat, _) => beat == long_beat
-    :misplaced(moved, _) => beat == (moved - 1).floor_mod(groups.size)
+    :misplaced(moved, _) | :left_out(moved, _, _) => beat == (moved - 1).floor_mod(groups.size)
     :regrouped(played) => every index in 0..played.size {
       played[..index].sum() != groups[..beat].sum() or played[index] != groups[beat]
     }
@@ -132,7 +132,7 @@ fn is_to_blame(meter: Meter, beat: Int, fault: Fault) -> Bool {
   match fault {
     :squeezed(long_beat, _) | :stretched(long_beat, _) => beat == long_beat
     // A beat is placed by counting out the one that leads into it.
-    :misplaced(misplaced, _) => beat == meter.beat_before(misplaced)
+    :misplaced(lost, _) | :left_out(lost, _, _) => beat == meter.beat_before(lost)
     :regrouped(groups) => not survives_in(groups, meter, beat)
     :rushed(_) => true
     :dragged(_) | :off_the_click(_) | :unsteady => false
@@ -156,7 +156,7 @@ fn calls_for_slowing(meter: Meter, plan: Plan, fault: Fault) -> Bool {
   match fault {
     :dragged(_) | :unsteady => true
     :rushed(_) | :off_the_click(_) => false
-    :squeezed(_, _) | :stretched(_, _) | :misplaced(_, _) | :regrouped(_) => {
+    :squeezed(_, _) | :stretched(_, _) | :misplaced(_, _) | :left_out(_, _, _) | :regrouped(_) => {
       meter.beats().all(beat => plan.subdivided.has(beat) or not is_to_blame(meter, beat, fault))
     }
   }

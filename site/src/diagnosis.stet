@@ -8,6 +8,8 @@ import ./performance { Performance }
 import ./regrouping { find_regrouping }
 import ./score { Score }
 
+const too_many_misses = 3  // This is of one beat.
+
 pub type When = in_silence | with_clicks | throughout
 pub data Finding { fault: Fault, when: When }
 
@@ -39,21 +41,58 @@ pub spec fn has_a_short_beat_off(played: Performance, way: Int) -> Bool {
   }
 }
 
-// Whether some beat has no tap in three silent bars. This shares no helper with the code.
+// Whether some beat has no tap in three silent bars. This is kept apart from the code's own count.
 pub spec fn leaves_a_beat_out(played: Performance) -> Bool {
   opaque
-  (beats, period) = (played.score.meter.groups.size, 2 + played.score.silence)
-  any beat in 0..beats {
-    range_list(0, 3 * period + 1).count(bar => {
-      bar % period >= 2
-        and every hit in played.hits { hit.step != bar * beats + beat or hit.is_extra }
-    }) >= 3
+  any beat in 0..played.score.meter.groups.size {
+    played.score.silent_bars().count(bar => has_no_tap(played, bar, beat)) >= 3
   }
+}
+
+spec fn has_no_tap(played: Performance, bar: Int, beat: Int) -> Bool {
+  step = bar * played.score.meter.groups.size + beat
+  every hit in played.hits { hit.step != step or hit.is_extra }
 }
 
 pub fn diagnose(played: Performance) -> Verdict {
   claim if result == :judged([]) { not lost_a_silence(played) }
   claim if result == :judged([]) { not leaves_a_beat_out(played) }
+  claim if result is :judged(findings) {
+    every finding in findings { is_fair_to_short_beats(played, finding.fault) }
+  }
+
+  // A beat that's left out is named only if it's all that's wrong.
+  verdict = judge_timing(played)
+  if verdict != :judged([]) and verdict != unsteady() { return verdict }
+  left_out = beats_left_out(played)
+  if left_out.is_empty() { return verdict }
+  [beat] = left_out else return unsteady()
+  if verdict != :judged([]) and judge_timing(played.filled_in(beat)) != :judged([]) {
+    return unsteady()
+  }
+
+  :judged([left_out_finding(played, beat)])
+}
+
+fn beats_left_out(played: Performance) -> List<Int> {
+  claim if result.is_empty() { not leaves_a_beat_out(played) }
+
+  bars = played.score.silent_bars()
+  played.score.meter.beats().filter(beat => played.misses_of(beat, bars) >= too_many_misses)
+}
+
+fn left_out_finding(played: Performance, beat: Int) -> Finding {
+  bars = played.score.silent_bars()
+  is_with_clicks_too = played.misses_of(beat, played.score.settled_bars()) >= too_many_misses
+  Finding {
+    fault: :left_out(beat, played.misses_of(beat, bars), bars.size),
+    when: if is_with_clicks_too { :throughout } else { :in_silence },
+  }
+}
+
+// This counts missed taps, but doesn't ask which beats they were.
+fn judge_timing(played: Performance) -> Verdict {
+  claim if result == :judged([]) { not lost_a_silence(played) }
   claim if result is :judged(findings) {
     every finding in findings { is_fair_to_short_beats(played, finding.fault) }
   }

@@ -156,7 +156,7 @@ fn is_named(habit: Habit, verdict: Verdict) -> Bool {
     :rushed(_) => habit == :rushes
     :dragged(_) => habit == :drags
     :regrouped(_) => habit == :rotates
-    :off_the_click(_) | :unsteady => false
+    :left_out(_, _, _) | :off_the_click(_) | :unsteady => false
   })
 }
 
@@ -499,4 +499,65 @@ test "a beat that's left out of three silent bars is never clean, however he pla
     taps = skipping(score, scaled(score.meter, dice.between(97, 103)), steps)
     expect verdict_on(score, wobble(taps, dice.between(0, 50), seed)) != :judged([])
   }
+}
+
+test "any beat is named if it's left out of three silent bars or more" (seed: u32) {
+  set_time_limit(120s)
+  var dice = random.new(seed)
+  for _ in 0..5 {
+    score = any_score(edit dice)
+    (beat, silent_bars) = (dice.below(score.meter.groups.size), 3 * score.silence)
+    bars = dice.sample(score.silent_bars(), dice.between(3, silent_bars))
+    taps = skipping(score, exact(score.meter.groups), steps_in(score, bars, beat))
+    expect verdict_on(score, wobble(taps, dice.between(0, 10), seed))
+      == only(:left_out(beat, bars.size, silent_bars), :in_silence)
+  }
+}
+
+test "any two beats that are each left out of three silent bars are unsteady" (seed: u32) {
+  set_time_limit(120s)
+  var dice = random.new(seed)
+  score = Score { ..any_score(edit dice), silence: dice.between(2, 4) }
+  var steps = List<Int>()
+  for beat in dice.sample(score.meter.beats(), 2) {
+    steps.extend(steps_in(score, dice.sample(score.silent_bars(), 3), beat))
+  }
+
+  expect verdict_on(score, skipping(score, exact(score.meter.groups), steps))
+    == only(:unsteady, :throughout)
+}
+
+test "a beat that's left out with the clicks too is left out throughout" {
+  score = score_of([2, 2, 3], silence: 2)
+  beat = each(0..3)
+  expect verdict_on(score, skipping(score, [200, 200, 300], steps_in(score, score.bars(), beat)))
+    == only(:left_out(beat, 6, 6), :throughout)
+}
+
+test "a beat that's left out is named, whichever other tap is missed or strays" {
+  score = score_of([2, 2, 3], silence: 1)
+  taps = skipping(score, [200, 200, 300], steps_in(score, score.silent_bars(), 2))
+  expected = only(:left_out(2, 3, 3), :in_silence)
+  late_by = each(-130, 130)
+  for index in 0..taps.size {
+    var strayed = copy taps
+    strayed[index] += late_by
+    expect verdict_on(score, strayed) == expected
+    expect verdict_on(score, without(taps, index)) == expected
+  }
+}
+
+test "a beat that's left out isn't named if something else is wrong" {
+  score = score_of([2, 2, 3], silence: 4)
+  steps = steps_in(score, [2, 8, 14], 1)
+  expect verdict_on(score, skipping(score, [200, 200, 250], steps))
+    == only(:squeezed(2, 25), :in_silence)
+
+  doubled = score.silent_bars().map(bar => score.time_of(score.step(bar, 2)) + 200)
+  expect verdict_on(score, (skipping(score, [200, 200, 300], steps) + doubled).sorted())
+    == only(:unsteady, :throughout)
+
+  every_time = steps_in(score, score.silent_bars(), 2)
+  expect verdict_on(score, skipping(score, [184, 184, 276], every_time))
+    == only(:unsteady, :throughout)
 }

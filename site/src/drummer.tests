@@ -1,5 +1,6 @@
 // Helpers with which the page tests hear the clicks and tap along.
 import test_tabs { BrowserTab, css, open_tab, wait }
+import ./players { score_of }
 import ./score { Click, Score }
 import ./speaker { Speaker }
 
@@ -39,6 +40,15 @@ pub fn warm_tab(delay: Int = 0) -> BrowserTab {
 pub fn play_round(tab: BrowserTab, score: Score, taps: [Int]) {
   tab.click("Start round")
   tap_along(tab, taps, 500 - score.start(), score.end() + 800)
+}
+
+// Plays the first dance's hardest round.
+pub fn play_long_silences(taps: [Int]) -> BrowserTab {
+  tab = warm_tab()
+  tab.set_frame_rate(2)
+  tab.type("Next silences", "4 bars")
+  play_round(tab, score_of([2, 2, 3], silence: 4), taps)
+  tab
 }
 
 pub fn plan(tab: BrowserTab) -> List<Text> {

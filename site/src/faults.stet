@@ -4,6 +4,7 @@ pub type Fault =
   | squeezed(beat: Int, tenths: Int)  // The long beat lasted this many tenths of an eighth, not 30.
   | stretched(beat: Int, tenths: Int)
   | misplaced(beat: Int, late_by: Int)
+  | left_out(beat: Int, bars: Int, silent_bars: Int)
   | regrouped(groups: List<Int>)
   | rushed(percent: Int)
   | dragged(percent: Int)

@@ -1,5 +1,5 @@
-import test_tabs { BrowserTab, css }
-import ./drummer { QuietSpeaker, play_round, tap_along, warm_tab }
+import test_tabs { css }
+import ./drummer { QuietSpeaker, play_long_silences, play_round, tap_along, warm_tab }
 import ./players { go_wrong_in, perform, play_alone, play_well, score_of, times_of, without }
 import ./speaker { Speaker }
 
@@ -43,14 +43,6 @@ test "during a round, only the taps with the clicks are shown" {
   tap_along(tab, play_well(score_of([2, 2, 3], silence: 1))[..11].map(tap => tap + 150), 3300, 4900)
   expect tab.count(css(".bar .dot.on_time")) == 8 and tab.count(css(".bar.silent .dot")) == 0
   expect tab.count(css(".bar:nth-child(4).current")) == 1
-}
-
-fn play_long_silences(taps: [Int]) -> BrowserTab {
-  tab = warm_tab()
-  tab.set_frame_rate(2)
-  tab.type("Next silences", "4 bars")
-  play_round(tab, score_of([2, 2, 3], silence: 4), taps)
-  tab
 }
 
 test "the charts show the silence that he lost, and how far from the band he came out" {

@@ -32,6 +32,24 @@ pub fn Performance.on_time_count(self) -> Int {
 
 pub fn Performance.missed_count(self) -> Int { @score.step_count() - @counted_hits().size }
 
+// How many of these bars have no tap on this beat.
+pub fn Performance.misses_of(self, beat: Int, bars: [Int]) -> Int {
+  bars.count(bar => @hit_on(@score.step(bar, beat)) is none)
+}
+
+// The round as it would have been, had he played this beat wherever he had time to. Each new tap is
+// as early or late as the better of its neighbors, so that a stray one isn't copied.
+pub fn Performance.filled_in(self, beat: Int) -> Performance {
+  added = @score.bars().filter_map(bar => {
+    step = @score.step(bar, beat)
+    if @hit_on(step) is not none or @gave_up(step) { return none }
+    errors = [step - 1, step + 1].filter_map(neighbor => @hit_on(neighbor)?.error(@score))
+    Hit { at: @score.time_of(step) + (errors.min_by(error => error.abs()) else 0), step }
+  })
+
+  Performance { score: @score, hits: (@hits + added).sorted_by(hit => hit.at) }
+}
+
 // Whether he was so far behind that the clicks were back before he came to this beat.
 pub fn Performance.gave_up(self, step: Int) -> Bool {
   if @hit_on(step) is not none { return false }

@@ -1,5 +1,7 @@
 import test_tabs { css, wait }
-import ./drummer { QuietSpeaker, plan, play_round, prompt, tap_along, warm_tab, warm_up_with }
+import ./drummer {
+  QuietSpeaker, plan, play_long_silences, play_round, prompt, tap_along, warm_tab, warm_up_with,
+}
 import ./players { play_alone, play_well, score_of, without }
 import ./score { Score }
 import ./speaker { Speaker }
@@ -171,4 +173,14 @@ test "the player can overrule the coach, between rounds" {
   expect prompt(tab) == "You held it" and plan(tab) == ["90%", "3 bars", "none"]
   tab.click("Start round")
   expect tab.is_disabled("Next tempo") and tab.is_disabled("Next silences")
+}
+
+test "a beat that's left out is named, with its count of bars, and gets its help" {
+  score = score_of([2, 2, 3], silence: 4)
+  dodged = [3600, 5000, 6400, 7800, 12_000, 13_400, 14_800, 16_200]
+  tab = play_long_silences(play_well(score).filter(tap => not dodged.has(tap)))
+  expect tab.texts(css("#verdict h2")) == ["Long beat left out"] and not tab.is_visible("Ready")
+  expect tab.texts(css(".finding p"))
+    == ["It had no tap in 8 of 12 silent bars. Count out beat 2 to place it."]
+  expect plan(tab) == ["100%", "4 bars", "beat 2"]
 }

@@ -31,7 +31,13 @@ pub fn Score.is_silent(self, bar: Int) -> Bool {
 
 pub fn Score.bars(self) -> List<Int> { List.filled_by(@bar_count(), bar => bar) }
 
-pub fn Score.silent_bars(self) -> List<Int> { @bars().filter(bar => @is_silent(bar)) }
+pub fn Score.silent_bars(self) -> List<Int> {
+  claim every bar: Int {
+    result.has(bar) == (0 <= bar < 3 * (2 + @silence) and bar % (2 + @silence) >= 2)
+  }
+
+  @bars().filter(bar => @is_silent(bar))
+}
 
 // The clicked bars, apart from those in which a player is finding the band again after a silence.
 pub fn Score.settled_bars(self) -> List<Int> {

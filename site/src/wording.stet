@@ -16,6 +16,7 @@ pub fn fault_name(meter: Meter, fault: Fault) -> Text {
     :squeezed(beat, _) => "{beat_name(meter, beat)} squeezed"
     :stretched(beat, _) => "{beat_name(meter, beat)} stretched"
     :misplaced(beat, _) => "{beat_name(meter, beat)} misplaced"
+    :left_out(beat, _, _) => "{beat_name(meter, beat)} left out"
     :regrouped(groups) => "Regrouped as {write_groups(groups)}"
     :rushed(_) => "Rushing"
     :dragged(_) => "Dragging"
@@ -31,8 +32,10 @@ pub fn explanation(meter: Meter, fault: Fault) -> Text {
     :misplaced(beat, late_by) => {
       side = if late_by > 0 { "late" } else { "early" }
       "It came {late_by.abs()} ms {side}, while the beats around it stayed put. "
-        + "Count out beat {meter.beat_before(beat) + 1} to place it."
+        + how_to_place(meter, beat)
     }
+    :left_out(beat, count, silent_bars) =>
+      "It had no tap in {count} of {silent_bars} silent bars. {how_to_place(meter, beat)}"
     :regrouped(_) =>
       "Your bars were the right length, but the band splits them {write_groups(meter.groups)}."
     :rushed(percent) => "Short and long beats alike ran {percent}% fast."
@@ -91,6 +94,10 @@ pub fn beat_list(meter: Meter, beats: [Int]) -> Text {
 fn beat_name(meter: Meter, beat: Int) -> Text {
   if meter.groups[beat] != long { return "Beat {beat + 1}" }
   if meter.groups.count(group => group == long) == 1 { "Long beat" } else { "Long beat {beat + 1}" }
+}
+
+fn how_to_place(meter: Meter, beat: Int) -> Text {
+  "Count out beat {meter.beat_before(beat) + 1} to place it."
 }
 
 fn long_length(tenths: Int) -> Text {
