@@ -561,3 +561,22 @@ test "a beat that's left out isn't named if something else is wrong" {
   expect verdict_on(score, skipping(score, [184, 184, 276], every_time))
     == only(:unsteady, :throughout)
 }
+
+test "missing one beat twice is forgiven, in any two bars and however short the silences" {
+  set_time_limit(120s)
+  score = score_of(patterns[each(0..4)], silence: each(1, 2))
+  for beat in score.meter.beats() {
+    for second in score.bars() {
+      for first in 0..second {
+        taps = skipping(score, exact(score.meter.groups), steps_in(score, [first, second], beat))
+        expect verdict_on(score, taps) == :judged([])
+      }
+    }
+  }
+}
+
+test "missing one beat twice doesn't clear a slight rush that it hides" {
+  score = score_of([2, 2, 3], silence: 1)
+  steps = steps_in(score, [2, 5], each(0..3))
+  expect verdict_on(score, skipping(score, [186, 186, 279], steps)) != :judged([])
+}
