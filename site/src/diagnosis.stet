@@ -108,12 +108,23 @@ fn judge_timing(played: Performance) -> Verdict {
   // A fault leaves him off the band, so fumbling his way back mustn't keep it from being named.
   if stumbles_often(played, score.judged_bars()) { return unsteady() }
   alone = faults_alone(played)
-  if alone.is_empty() and played.usual_bar(score.silent_bars()) is none { return unsteady() }
+  if alone.is_empty() and not has_enough_to_pass(played) { return unsteady() }
   findings = merge(alone, faults_with_clicks(played))
   if not findings.is_empty() { return :judged(findings) }
   has_lapsed = lost_a_silence(played) or not lapsed_bars(played).is_empty()
   is_shaky = is_scattered(played) or stumbles_often(played, score.bars())
   if has_lapsed or is_shaky { unsteady() } else { :judged([]) }
+}
+
+// It takes a usual bar to pass. With 1-bar silences, missing one beat twice leaves too few lengths
+// for that, so the round is then measured with that beat filled in.
+fn has_enough_to_pass(played: Performance) -> Bool {
+  (score, bars) = (played.score, played.score.silent_bars())
+  played.usual_bar(bars) is not none or score.meter.beats().any(beat => {
+    if played.misses_of(beat, score.bars()) != too_many_misses - 1 { return false }
+    filled = played.filled_in(beat)
+    filled.usual_bar(bars) is not none and faults_alone(filled).is_empty()
+  })
 }
 
 // Each has a fault that those before it don't.
