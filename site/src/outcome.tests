@@ -267,3 +267,23 @@ test "a beat may be missed twice but not three times, and two such beats are uns
   expect after_the_hardest_round(leaving_out(4, [3200, 13_000, 22_800, 6400, 16_200, 20_400]))
     == ("Unsteady", [], false)
 }
+
+test "a player who comes out of two silences an eighth ahead held it, but is no longer ready" {
+  var set_list = starter_set()
+  dance = dance_named("Račenica", 4)
+  exact = play_well(dance.score())
+  judge_round(dance, exact, 0).record_in(edit set_list)
+  expect set_list.dances[0].is_ready
+
+  taps = exact.map(tap => if tap is 4200..=8400 | 12_600..=16_800 { tap - 200 } else { tap })
+  outcome = judge_round(dance, taps, 0)
+  outcome.record_in(edit set_list)
+  expect heard_in(outcome) == "You held it" and set_list.dances[0].plan == dance.plan
+  expect not set_list.dances[0].is_ready
+}
+
+test "a player who comes out a little ahead, or misses the downbeat there, is ready" {
+  score = dance_named("Račenica", 4).score()
+  expect after_the_hardest_round(play_alone(score, [196, 196, 294])) == ("You held it", [], true)
+  expect after_the_hardest_round(leaving_out(4, [16_800])) == ("You held it", [], true)
+}
