@@ -77,13 +77,6 @@ pub fn Mark.end(self) -> Int {
   if @kind == :extra { @tap } else { max(@beat, @tap) }
 }
 
-// How late he was at the end of a silence. It's none if he had stopped by then.
-pub fn landing_error(played: Performance, silence: Int) -> Int? {
-  landing = played.score.step_after(silence)
-  last = try played.counted_hits().last_where(hit => hit.step <= landing)
-  if last.step >= landing - 1 or played.gave_up(landing) { last.error(played.score) } else { none }
-}
-
 pub fn band_shape(score: Score) -> BarShape {
   BarShape {
     groups: score.meter.groups,

@@ -123,6 +123,6 @@ test "a player who gives up comes out as late as his last tap, and one who stops
   score = score_of([2, 2, 3], silence: 4)
   taps = times_of(go_wrong_in(score, score.bars_of(0), [200, 200, 400]))
   played = Performance(score, taps.filter(tap => not 10 <= score.bar_at(tap) <= 12), 0)
-  expect (landing_error(played, 0), landing_error(played, 1), landing_error(played, 2))
+  expect (played.landing_error(0), played.landing_error(1), played.landing_error(2))
     == (some(600), none, some(0))
 }

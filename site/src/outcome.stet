@@ -56,13 +56,21 @@ fn outcome_of(dance: Dance, played: Performance) -> Outcome {
 
 pub fn Outcome.is_clean(self) -> Bool { @verdict == :judged([]) }
 
+// Whether the chart has a figure for this silence, and it's within seven tenths of an eighth.
+spec fn came_out_with_the_band(played: Performance, silence: Int) -> Bool {
+  played.landing_error(silence) is some(late_by)
+    and -7 * played.score.eighth <= 10 * late_by <= 7 * played.score.eighth
+}
+
 // Another tab may have changed or removed the dance during the round, and then it's left alone.
 pub fn Outcome.record_in(self, edit set_list: SetList) {
   spec was_hardest =
     @dance.plan.speed == 100 and @dance.plan.silence == 4 and @dance.plan.subdivided.size == 0
-  spec earns_it = @verdict == :judged([]) and was_hardest
+  spec kept_the_band = every silence in 0..3 { came_out_with_the_band(@played, silence) }
+  spec earns_it = @verdict == :judged([]) and was_hardest and kept_the_band
 
-  // Only the hardest round makes a dance ready, and only if it was clean.
+  // Only the hardest round makes a dance ready, and only if it was clean and he came out of every
+  // silence with the band.
   claim every index, dance in set_list.dances {
     not dance.is_ready or (old set_list.dances).get(index)?.is_ready == true or earns_it
   }

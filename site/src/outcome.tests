@@ -1,10 +1,11 @@
-import ./dances { starter_set }
+import random { Rng }
+import ./dances { Pattern, starter_set }
 import ./diagnosis { Finding }
 import ./faults { Fault }
 import ./meter { Meter }
 import ./players {
-  go_wrong_in, play_alone, play_on, play_silences, play_well, scatter, times_of, with_long_beats,
-  without,
+  any_score, go_wrong_in, play_alone, play_on, play_silences, play_well, scatter, times_of,
+  with_long_beats, without,
 }
 import ./score { Silence }
 
@@ -286,4 +287,45 @@ test "a player who comes out a little ahead, or misses the downbeat there, is re
   score = dance_named("Račenica", 4).score()
   expect after_the_hardest_round(play_alone(score, [196, 196, 294])) == ("You held it", [], true)
   expect after_the_hardest_round(leaving_out(4, [16_800])) == ("You held it", [], true)
+}
+
+// Any meter at any tempo, with the hardest plan.
+fn any_hardest_dance(edit dice: Rng) -> Dance {
+  meter = any_score(edit dice).meter
+  pattern = Pattern { name: "Kolo", meter, tempo: dice.between(100, 600) }
+  Dance { id: 1, pattern, plan: Plan { silence: 4 } }
+}
+
+fn is_ready_after(dance: Dance, taps: [Int]) -> Bool {
+  var set_list = SetList { dances: [dance] }
+  judge_round(dance, taps, 0).record_in(edit set_list)
+  set_list.dances[0].is_ready
+}
+
+// The claim starts from the chart's figure, and this from where he really was.
+test "a player who slips in one bar is ready just if he comes out near the band" (seed: u32) {
+  set_time_limit(120s)
+  var dice = random.new(seed)
+  for _ in 0..3 {
+    dance = any_hardest_dance(edit dice)
+    (score, silence) = (dance.score(), dice.below(3))
+    landing = score.step_after(silence)
+    from = score.time_of(landing - dice.below(score.step(4, 0)))
+    slip = score.eighth * dice.between(-100, 100) / 100
+    taps = play_well(score).map(tap => {
+      if from <= tap <= score.time_of(landing) { tap + slip } else { tap }
+    })
+
+    expect is_ready_after(dance, taps) == (slip.abs() * 10 <= score.eighth * 7)
+  }
+}
+
+test "in any meter at any tempo, one missed tap leaves an exact round ready" (seed: u32) {
+  set_time_limit(120s)
+  var dice = random.new(seed)
+  dance = any_hardest_dance(edit dice)
+  (score, landing) = (dance.score(), dance.score().step_after(dice.below(3)))
+  for missed in [landing - 1, landing, dice.below(score.step_count())] {
+    expect is_ready_after(dance, without(play_well(score), missed))
+  }
 }

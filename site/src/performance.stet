@@ -60,6 +60,13 @@ pub fn Performance.gave_up(self, step: Int) -> Bool {
     and @score.time_of(step) + last.error(@score) > @score.time_of(landing) + @score.slack()
 }
 
+// How late he was at the end of a silence. It's none if he had stopped by then.
+pub fn Performance.landing_error(self, silence: Int) -> Int? {
+  landing = @score.step_after(silence)
+  last = try @counted_hits().last_where(hit => hit.step <= landing)
+  if last.step >= landing - 1 or @gave_up(landing) { last.error(@score) } else { none }
+}
+
 pub fn Performance.extra_count(self) -> Int { @hits.size - @counted_hits().size }
 
 // A beat lasts from its tap to the next beat's. If either was missed, its length isn't known.

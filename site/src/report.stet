@@ -3,7 +3,7 @@ import icons { Icon }
 import ./coach { Plan }
 import ./controls
 import ./dances { Dance }
-import ./figures { landing_error, marks_of, marks_so_far }
+import ./figures { marks_of, marks_so_far }
 import ./history { History }
 import ./outcome { Outcome }
 import ./practice
@@ -24,7 +24,7 @@ pub view Report(dance: Dance) {
       <RoundChart
         score={played.score}
         marks={marks_of(played)}
-        landings={List.filled_by(silence_count, silence => landing_error(played, silence))}
+        landings={List.filled_by(silence_count, silence => played.landing_error(silence))}
         current_bar={@current_bar}
         summary="{played.on_time_count()} of {played.score.step_count()} beats on time"
       />
