@@ -28,7 +28,7 @@ pub data Dance is Json {
   pattern: Pattern,
   plan: Plan = Plan {},
   rounds: List<Round> = [],
-  is_ready: Bool = false,  // The latest round was the hardest, and it was clean.
+  is_ready: Bool = false,  // The latest round was the hardest, clean, and with the band.
 }
 
 pub data SetList is Json { dances: List<Dance> = [], next_id: Int = 1 }

@@ -4,6 +4,7 @@ import ./dances { Dance, Round, SetList }
 import ./diagnosis { Verdict, diagnose, is_fair_to_short_beats, leaves_a_beat_out }
 import ./lapses { lost_a_silence }
 import ./performance { Performance }
+import ./score { silence_count }
 import ./wording
 
 const rounds_kept = 10
@@ -56,6 +57,18 @@ fn outcome_of(dance: Dance, played: Performance) -> Outcome {
 
 pub fn Outcome.is_clean(self) -> Bool { @verdict == :judged([]) }
 
+// The silences that he came out of too far from the band, or didn't play to their end.
+pub fn Outcome.silences_off_the_band(self) -> List<Int> {
+  claim every silence in 0..3 {
+    result.has(silence) != came_out_with_the_band(@played, silence)
+  }
+
+  List.filled_by(silence_count, silence => silence).filter(silence => {
+    late_by = @played.landing_error(silence) else return true
+    late_by.abs() > @played.score.landing_slack()
+  })
+}
+
 // Whether the chart has a figure for this silence, and it's within seven tenths of an eighth.
 spec fn came_out_with_the_band(played: Performance, silence: Int) -> Bool {
   played.landing_error(silence) is some(late_by)
@@ -86,7 +99,7 @@ pub fn Outcome.record_in(self, edit set_list: SetList) {
   place = set_list.dances.find_where(dance => dance.is_same_as(@dance)) else return
   edit saved = set_list.dances[place]
   saved.plan = @next
-  saved.is_ready = @is_clean() and @dance.plan.is_hardest()
+  saved.is_ready = @is_clean() and @dance.plan.is_hardest() and @silences_off_the_band().is_empty()
   saved.rounds.push(Round {
     number: (saved.rounds.last()?.number else 0) + 1,
     speed: @dance.plan.speed,

@@ -178,7 +178,7 @@ test "a fault in the last bar of each silence is named" {
     == ("Long beat evened out", [2], false)
 }
 
-test "one missed tap, or one bad bar, still leaves a dance ready" {
+test "one missed tap leaves a dance ready, and so does one bad bar that keeps him with the band" {
   score = dance_named("Račenica", 4).score()
   for step in score.steps() {
     expect after_the_hardest_round(without(play_well(score), step)) == ("You held it", [], true)
@@ -186,6 +186,8 @@ test "one missed tap, or one bad bar, still leaves a dance ready" {
 
   for bar in score.silent_bars() {
     expect after_the_hardest_round(times_of(go_wrong_in(score, [bar], [200, 200, 200])))
+      == ("You held it", [], false)
+    expect after_the_hardest_round(times_of(go_wrong_in(score, [bar], [233, 233, 234])))
       == ("You held it", [], true)
   }
 }
@@ -287,6 +289,19 @@ test "a player who comes out a little ahead, or misses the downbeat there, is re
   score = dance_named("Račenica", 4).score()
   expect after_the_hardest_round(play_alone(score, [196, 196, 294])) == ("You held it", [], true)
   expect after_the_hardest_round(leaving_out(4, [16_800])) == ("You held it", [], true)
+}
+
+test "seven tenths of an eighth from the band is ready, and any more isn't" {
+  (late_by, is_ready) = each((-141, false), (-140, true), (140, true), (141, false), (250, false))
+  landing = each(8400, 16_800, 25_200)
+  taps = (leaving_out(4, [landing]) + [landing + late_by]).sorted()
+  expect after_the_hardest_round(taps) == ("You held it", [], is_ready)
+}
+
+test "a silence that he doesn't play to its end keeps a dance from being ready" {
+  taps = leaving_out(4, [24_600, 25_200])
+  expect after_the_hardest_round(taps) == ("You held it", [], false)
+  expect judge_round(dance_named("Račenica", 4), taps, 0).silences_off_the_band() == [2]
 }
 
 // Any meter at any tempo, with the hardest plan.

@@ -89,10 +89,13 @@ view VerdictCard(outcome: Outcome, next: Plan) {
       }
       :judged(_) if is_clean => {
         <h2>{wording.headline(meter, outcome.verdict)}</h2>
-        if outcome.dance.plan.is_hardest() {
+        off_the_band = outcome.silences_off_the_band()
+        if not outcome.dance.plan.is_hardest() {
+          <p>"Your bars kept their shape and their tempo through the silences."</p>
+        } else if off_the_band.is_empty() {
           <p>"That was the band's tempo, with the longest silences and no help. Živeli!"</p>
         } else {
-          <p>"Your bars kept their shape and their tempo through the silences."</p>
+          <p>{wording.why_not_ready(outcome.played.score, off_the_band)}</p>
         }
       }
       :judged(findings) => for index, finding in findings key index {

@@ -2,7 +2,7 @@ import test_tabs { css, wait }
 import ./drummer {
   QuietSpeaker, plan, play_long_silences, play_round, prompt, tap_along, warm_tab, warm_up_with,
 }
-import ./players { play_alone, play_well, score_of, without }
+import ./players { go_wrong_in, play_alone, play_well, score_of, times_of, without }
 import ./score { Score }
 import ./speaker { Speaker }
 
@@ -183,4 +183,22 @@ test "a beat that's left out is named, with its count of bars, and gets its help
   expect tab.texts(css(".finding p"))
     == ["It had no tap in 8 of 12 silent bars. Count out beat 2 to place it."]
   expect plan(tab) == ["100%", "4 bars", "beat 2"]
+}
+
+test "a clean, hardest round says which silences kept it from Ready, and takes the mark away" {
+  set_time_limit(120s)
+  score = score_of([2, 2, 3], silence: 4)
+  tab = play_long_silences(play_alone(score, [196, 196, 294]))
+  expect tab.texts(css(".landings li"))[0] == "Silence 1: you came out 112 ms ahead of the band"
+  expect tab.texts(css("#set-list .badge")) == ["Ready"]
+    and tab.has_text(css("#verdict"), "Živeli!")
+
+  play_round(tab, score, times_of(go_wrong_in(score, [2, 8], [200, 200, 200])))
+  expect tab.texts(css("#verdict h2")) == ["You held it"]
+    and tab.count(css("#set-list .badge")) == 0
+  expect tab.texts(css("#verdict p")) == [
+    "Silences 1 and 2 kept this dance from Ready. "
+      + "Play each silence to its end, and come out within 140 ms of the band.",
+    "Next round: The same again.",
+  ]
 }

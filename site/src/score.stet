@@ -87,6 +87,9 @@ pub fn Score.time_of(self, step: Int) -> Int {
 // but never less than a good player's hand wobbles.
 pub fn Score.slack(self) -> Int { max(@eighth * 3 / 10, 40) }
 
+// How far from the band a player may come out of a silence, and still come in with it.
+pub fn Score.landing_slack(self) -> Int { @eighth * 7 / 10 }
+
 // These say what should sound, and share no helper with the code that they judge. A `part` is one
 // of a beat's eighths.
 spec fn should_sound(score: Score, subdivided: [Int], bar: Int, beat: Int, part: Int) -> Bool {

@@ -3,6 +3,7 @@ import ./coach { Plan, full_speed }
 import ./diagnosis { Verdict, When }
 import ./faults { Fault }
 import ./meter { Meter, long, write_groups }
+import ./score { Score }
 
 pub fn headline(meter: Meter, verdict: Verdict) -> Text {
   :judged(findings) = verdict else return "Too few taps to judge"
@@ -54,6 +55,12 @@ pub table when_text(when: When) -> Str {
   :throughout  => "throughout"
 }
 
+// Why a clean round with the hardest plan didn't make its dance ready.
+pub fn why_not_ready(score: Score, silences: [Int]) -> Text {
+  "{numbered("Silence", silences)} kept this dance from Ready. Play each silence to its end, "
+    + "and come out within {score.landing_slack()} ms of the band."
+}
+
 // What's different about the next round.
 pub fn plan_change(meter: Meter, before: Plan, after: Plan) -> Text {
   var changes = List<Text>()
@@ -85,10 +92,15 @@ pub fn bars(count: Int) -> Text { count.with_noun("bar", "bars") }
 
 pub fn beat_list(meter: Meter, beats: [Int]) -> Text {
   if beats.size == meter.groups.size { return "every beat" }
-  numbers = beats.map(beat => "{beat + 1}")
+  numbered("beat", beats)
+}
+
+// Such as "beats 1, 2 and 4", from indexes that start at 0.
+fn numbered(noun: Str, indexes: [Int]) -> Text {
+  numbers = indexes.map(index => "{index + 1}")
   last = numbers.last() else return "none"
-  if numbers.size == 1 { return "beat {last}" }
-  "beats {numbers[..numbers.size - 1].join(", ")} and {last}"
+  if numbers.size == 1 { return "{noun} {last}" }
+  "{noun}s {numbers[..numbers.size - 1].join(", ")} and {last}"
 }
 
 fn beat_name(meter: Meter, beat: Int) -> Text {
