@@ -126,3 +126,14 @@ test "a player who gives up comes out as late as his last tap, and one who stops
   expect (played.landing_error(0), played.landing_error(1), played.landing_error(2))
     == (some(600), none, some(0))
 }
+
+test "with one missed tap and one that's far off, the chart has him come out with the band" {
+  score = score_of([2, 2, 3], silence: 3)
+  taps = (play_well(score).filter(tap => tap != 4200 and tap != 5600) + [5350]).sorted()
+  tab = warm_tab()
+  tab.set_frame_rate(2)
+  tab.type("Next silences", "3 bars")
+  play_round(tab, score, taps)
+  expect tab.texts(css("#round-chart figcaption span")) == ["46 of 48 beats on time"]
+  expect tab.texts(css(".landings li"))[0] == "Silence 1: you came out with the band"
+}

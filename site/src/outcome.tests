@@ -2,6 +2,7 @@ import random { Rng }
 import ./dances { Pattern, starter_set }
 import ./diagnosis { Finding }
 import ./faults { Fault }
+import ./matching { Hit }
 import ./meter { Meter }
 import ./players {
   any_score, go_wrong_in, play_alone, play_on, play_silences, play_well, scatter, times_of,
@@ -343,4 +344,13 @@ test "in any meter at any tempo, one missed tap leaves an exact round ready" (se
   for missed in [landing - 1, landing, dice.below(score.step_count())] {
     expect is_ready_after(dance, without(play_well(score), missed))
   }
+}
+
+test "one missed tap and one that's far off leave the exact ones on time" {
+  taps = (leaving_out(3, [4200, 5600]) + [5350]).sorted()
+  played = judge_round(dance_named("Račenica", 3), taps, 0).played
+  expect (played.on_time_count(), played.score.step_count()) == (46, 48)
+  expect played.landing_error(0) == 0
+  expect played.counted_hits().filter(hit => not hit.is_on_time(played.score))
+    == [Hit { at: 5350, step: 12 }]
 }
