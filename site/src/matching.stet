@@ -154,6 +154,21 @@ pub proof fn staying_keeps_the_bands_beats(score: Score, taps: [Int], index: Int
   }
 }
 
+// In a silence with just one tap that isn't on time, however far off, every other tap goes to the
+// band's nearest beat. It doesn't matter which taps he missed, or what he did elsewhere.
+pub proof fn one_stray_tap_moves_no_other(score: Score, taps: [Int], index: Int) {
+  spec slack = max(score.eighth * 3 / 10, 40)
+
+  require 0 <= index < taps.size and not is_off_by(score, taps[index], slack)
+  require silence_at(score, taps[index]) is some(silence)
+    and taps_in(score, silence, taps).count(tap => is_off_by(score, tap, slack)) <= 1
+
+  claim if match_taps(score, taps) returns hits {
+    (nearest_step(score, taps[index]) returns _)
+      and hits[index] == Hit { at: taps[index], step: nearest_step(score, taps[index]) }
+  }
+}
+
 // If each beat of a silence has a tap that's on time, no extra taps can take those from their
 // beats. With two bars or more he may miss one too, apart from the downbeat that ends it.
 pub proof fn extra_taps_move_no_beat(score: Score, taps: [Int], index: Int, missed: Size) {

@@ -37,6 +37,26 @@ test "in a silence that he holds, no missed tap moves the others, whatever his h
   }
 }
 
+test "with one tap however far off, and any one missed, the exact ones keep their beats" (
+  seed: u32,
+) {
+  set_time_limit(120s)
+  var dice = random.new(seed)
+  for _ in 0..5 {
+    score = any_score(edit dice)
+    held = dice.below(3)
+    var ways = List.filled(3, any_habit(edit dice, score.meter))
+    ways[held] = exact(score.meter.groups)
+    meant = play_silences(score, ways)
+    own = meant.filter(hit => silence_at(score, hit.at) == held)
+    picked = dice.sample(own, 2)
+    stray = picked[0].at + score.eighth * dice.between(-250, 250) / 100
+    taps = times_of(meant.filter(hit => not picked.has(hit))) + [stray]
+    hits = match_taps(score, taps.sorted())
+    expect own.all(hit => picked.has(hit) or hits.has(hit))
+  }
+}
+
 // The proof leaves out a silence in which the player has drifted, so those are tried here.
 test "whichever tap a drifting player misses, the others keep their beats" {
   score = score_of([2, 2, 3], silence: each(1, 2, 3, 4))
