@@ -26,7 +26,22 @@ pub fn match_taps(score: Score, taps: [Int]) -> List<Hit> {
 // No habit is held against a silence in which he stayed with the band.
 fn followed_hits(score: Score, silence: Int, taps: [Int], habit: Manner) -> List<Hit> {
   if not has_left_the_band(score, silence, taps) { return [] }
-  follow(score, silence, taps, habit)
+  hits = follow(score, silence, taps, habit)
+
+  // If just one tap is off the beat, following him may place that one, but may move no other.
+  if off_beat_count(score, taps) <= 1 and hits.any(hit => is_moved_off_its_beat(score, hit)) {
+    return []
+  }
+
+  hits
+}
+
+fn is_moved_off_its_beat(score: Score, hit: Hit) -> Bool {
+  not is_off_by(score, hit.at, score.slack()) and hit != nearest_hit(score, hit.at)
+}
+
+fn off_beat_count(score: Score, taps: [Int]) -> Int {
+  taps.count(tap => is_off_by(score, tap, score.slack()))
 }
 
 fn hit_among(score: Score, followed: [Hit], tap: Int) -> Hit {
@@ -118,8 +133,7 @@ fn has_the_bands_beats(score: Score, silence: Int, taps: [Int]) -> Bool {
 fn has_drifted(score: Score, taps: [Int]) -> Bool {
   claim result == not stays_with_the_band(score, taps)
 
-  taps.count(tap => is_off_by(score, tap, score.slack())) >= 2
-    or taps.any(tap => is_off_by(score, tap, score.eighth * 7 / 10))
+  off_beat_count(score, taps) >= 2 or taps.any(tap => is_off_by(score, tap, score.eighth * 7 / 10))
 }
 
 // At most one tap is over three tenths of an eighth and 40 ms from a beat, and none over seven

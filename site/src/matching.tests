@@ -73,32 +73,26 @@ test "whichever tap a drifting player misses, the others keep their beats" {
 
 fn expect_beats_as_meant(score: Score, lengths: [Int], missed: Int) {
   meant = go_wrong_in(score, score.silent_bars(), lengths)
-  (taps, steps) = (times_of(meant), meant.map(hit => hit.step))
-  expect steps_of(score, taps) == steps
+  expect steps_of(score, times_of(meant)) == expected_steps(score, meant)
 
-  gone = missed % taps.size
-  fewer = without(taps, gone)
-  var expected = without(steps, gone)
-  if looks_held_without(score, meant[gone], fewer) is some(silence) {
-    for index, tap in fewer {
-      if index >= gone and silence_at(score, tap) == silence { expected[index] += 1 }
-    }
-  }
-
-  expect steps_of(score, fewer) == expected
+  fewer = meant.filter(hit => hit != meant[missed % meant.size])
+  expect steps_of(score, times_of(fewer)) == expected_steps(score, fewer)
 }
 
-// The 1-bar silence, if any, in which two stretched long beats left him a whole beat behind, and he
-// missed the tap between them. What's left is the band's own bar, with two taps missed.
-fn looks_held_without(score: Score, missed: Hit, fewer: [Int]) -> Int? {
-  if score.silence > 1 or not (score.is_long(missed.step - 1) and score.is_long(missed.step)) {
-    return none
-  }
+fn expected_steps(score: Score, meant: [Hit]) -> List<Int> {
+  mistaken = [0, 1, 2].filter(silence => looks_held(score, silence, meant))
+  meant.map(hit => match silence_at(score, hit.at) {
+    some(silence) if mistaken.has(silence) => nearest_step(score, hit.at)
+    else => hit.step
+  })
+}
 
-  next = try fewer.first_where(tap => tap > missed.at)
-  silence = try silence_at(score, next)
-  if has_drifted(score, taps_in(score, silence, fewer)) { return none }
-  if nearest_step(score, next) == missed.step + 2 { silence } else { none }
+// Whether he got a whole beat from the band in a silence, and yet all but one of his taps are
+// on its beats. What's left is the band's own rhythm, with taps missed and at most one stray.
+fn looks_held(score: Score, silence: Int, meant: [Hit]) -> Bool {
+  own = meant.filter(hit => silence_at(score, hit.at) == silence)
+  on_a_beat = own.filter(hit => nearest_hit(score, hit.at).is_on_time(score))
+  own.size - on_a_beat.size <= 1 and on_a_beat.any(hit => not hit.is_on_time(score))
 }
 
 test "taps that are all on the band's beats go to those, even if his habit could have made them" {
@@ -107,7 +101,22 @@ test "taps that are all on the band's beats go to those, even if his habit could
   held = play_silences(score, [[300, 300, 200], [400, 400, 200], [400, 400, 200]])
     .filter(hit => hit.at != 3800 and hit.at != 4400)
   expect stretched == times_of(held)
-  expect match_taps(score, stretched) == held
+  expect steps_of(score, stretched) == expected_steps(score, held)
+  expect match_taps(score, stretched).has(Hit { at: 4800, step: score.step_after(0) })
+}
+
+test "taps that are on the band's beats but for one go to those, even if he meant others" {
+  score = score_of([2, 2, 3])
+  held = go_wrong_in(score, [2, 3], [200, 200, 500])
+  slipped = go_wrong_in(score, [3], [200, 200, 200]).filter(hit => hit.at != 4200)
+  expect times_of(held) == times_of(slipped)
+  expect match_taps(score, times_of(held)) == slipped
+}
+
+test "a lone stray tap keeps the beat that it was meant for, if that moves no other" {
+  score = score_of([2, 2, 3], silence: each(1, 4))
+  meant = go_wrong_in(score, [score.first_bar_of(1) + score.silence - 1], [200, 200, 425])
+  expect match_taps(score, times_of(meant)) == meant
 }
 
 test "with any habit, each tap gets the beat that was meant, though one is missed" (seed: u32) {
@@ -133,7 +142,7 @@ test "with any habit, a player who plays on has at most one tap moved by a miss"
 
     // These have the taps of a regrouping, or of the band's own bar. README.md lists both.
     if manner_in(score, silence, taps).regroups
-        or looks_held_without(score, missed, fewer) is not none {
+        or looks_held(score, silence, meant.filter(hit => hit != missed)) {
       continue
     }
 
