@@ -40,7 +40,11 @@ pub fn strike(time_stamp: F64) {
 
 pub fn press_on_page(event: KeyEvent) {
   if practice.is_busy { press_on_drum(event) }
-  if @listener.press(event, commands) is some(control) { run(control) }
+  if shortcut_for(edit @listener, event) is some(control) { run(control) }
+}
+
+fn shortcut_for(edit keys: shortcuts.Listener, event: KeyEvent) -> Control? {
+  keys.press(event, commands)
 }
 
 pub fn press_on_drum(event: KeyEvent) {
