@@ -1,4 +1,5 @@
 // What the buttons and the keys do.
+import unicode
 import widgets/shortcuts { Command }
 import ./library
 import ./practice
@@ -44,7 +45,21 @@ pub fn press_on_page(event: KeyEvent) {
 }
 
 fn shortcut_for(edit keys: shortcuts.Listener, event: KeyEvent) -> Control? {
-  keys.press(event, commands)
+  keys.press(KeyEvent { ..event, key: latin_key(event) }, commands)
+}
+
+// On a layout without Latin letters, the keys in the places of S and L stand for those. A keyboard
+// that reports no place, as one on a screen may, is taken to be Serbian.
+fn latin_key(event: KeyEvent) -> Text {
+  if event.key.chars.all(letter => unicode.script(letter) is :latin | :common | :inherited) {
+    return event.key
+  }
+
+  match (event.code[..], event.key[..]) {
+    ("KeyS", _) | ("", "с") => "s"
+    ("KeyL", _) | ("", "л") => "l"
+    else => event.key
+  }
 }
 
 pub fn press_on_drum(event: KeyEvent) {
