@@ -41,3 +41,22 @@ test "a browser that has no sound says so" {
   tab.click("Warm up")
   expect prompt(tab).starts_with("This browser wouldn't play sound") and tab.is_enabled("Warm up")
 }
+
+test "a warm-up that's over 100 ms ahead is accepted with a warning, until one isn't" {
+  tab = open_tab("/")
+  (lag, measured) = each((600, -150), (-101, -101))
+  warm_up_with(tab, lag)
+  expect tab.texts(css("#delay")) == ["Steady delay: {measured} ms"]
+  tab.click("Start round")
+  expect prompt(tab).starts_with("Tap once on each beat")
+  expect tab.texts(css("#stage .warning")) == [
+    "Your taps came well ahead of the clicks. Sound that's over half a second late looks the same, "
+      + "so if your headphones are wireless, warm up again with wired ones.",
+  ]
+
+  tab.click("Stop")
+  later = each(-100, 120)
+  warm_up_with(tab, later, button: "Warm up again")
+  expect tab.texts(css("#delay")) == ["Steady delay: {later} ms"]
+  expect tab.count(css("#stage .warning")) == 0
+}

@@ -6,6 +6,7 @@ import ./dances { Dance }
 import ./drum { Drum }
 import ./plan_strip { PlanStrip }
 import ./practice
+import ./warm_up
 
 pub view Stage(dance: Dance) {
   live face = face_of(dance)
@@ -35,6 +36,12 @@ pub view Stage(dance: Dance) {
     </button>
     <Buttons/>
     <p id="prompt" role="status">{prompt()}</p>
+    if practice.delay is some(delay) and warm_up.may_be_very_late(delay) {
+      <p class="alert warning" role="alert">
+        "Your taps came well ahead of the clicks. Sound that's over half a second late looks "
+        "the same, so if your headphones are wireless, warm up again with wired ones."
+      </p>
+    }
     <PlanStrip dance={dance}/>
     <footer>
       <p>

@@ -12,6 +12,7 @@ const fewest_taps = 6
 
 // People tap a little ahead of a click, but wireless headphones can put them half a second behind.
 const furthest_ahead = 200
+const usual_furthest_ahead = 100
 const widest_wobble = 60
 
 pub const end = click_count * spacing - furthest_ahead
@@ -38,6 +39,9 @@ pub fn measure_delay(taps: [Int]) -> Int {
   if agreeing * 4 < lags.size * 3 { fail WarmUpError.unsteady }
   delay
 }
+
+// Taps that are far ahead of the clicks may really be over half a second behind the ones before.
+pub fn may_be_very_late(delay: Int) -> Bool { delay < -usual_furthest_ahead }
 
 // If six or more taps each come the same time after a measured click, that's the delay that's
 // found.
