@@ -580,3 +580,10 @@ test "missing one beat twice doesn't clear a slight rush that it hides" {
   steps = steps_in(score, [2, 5], each(0..3))
   expect verdict_on(score, skipping(score, [186, 186, 279], steps)) != :judged([])
 }
+
+test "a beat that's left out three times isn't forgiven because an early tap is taken for it" {
+  score = score_of([3, 2, 2], silence: 1)
+  var taps = skipping(score, [300, 200, 200], steps_in(score, score.silent_bars(), 1))
+  taps = taps.map(tap => if tap is 12_200 | 12_600 { tap - 115 } else { tap })
+  expect verdict_on(score, taps) != :judged([])
+}
