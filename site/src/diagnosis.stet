@@ -122,6 +122,10 @@ fn has_enough_to_pass(played: Performance) -> Bool {
   (score, bars) = (played.score, played.score.silent_bars())
   played.usual_bar(bars) is not none or score.meter.beats().any(beat => {
     if played.misses_of(beat, score.bars()) != too_many_misses - 1 { return false }
+
+    // If its other tap is off the beat, that may be a neighbor's, and he never played this one.
+    tapped = bars.filter_map(bar => played.hit_on(score.step(bar, beat)))
+    if not tapped.all(hit => hit.is_on_time(score)) { return false }
     filled = played.filled_in(beat)
     filled.usual_bar(bars) is not none and faults_alone(filled).is_empty()
   })
