@@ -219,6 +219,7 @@ fn faults_alone(played: Performance) -> List<Fault> {
 
   (bars, lapses) = (played.score.silent_bars(), lapses_of(played))
   lapsed = lapses.flat_map(lapse => lapse.faults)
+  prove every fault in lapsed { is_fair_to_short_beats(played, fault) }
   unfinished = lapsed_bars(played).filter(found => played.likely_bar(found) is none)
   apart = lapses.flat_map(lapse => lapse.bars) + unfinished.flatten()
   elsewhere = usual_faults(played, bars.filter(bar => not apart.has(bar)))
@@ -227,6 +228,8 @@ fn faults_alone(played: Performance) -> List<Fault> {
 }
 
 fn usual_faults(played: Performance, bars: [Int]) -> List<Fault> {
+  claim every fault in result { is_fair_to_short_beats(played, fault) }
+
   usual = played.usual_bar(bars) else return []
   faults_in(played, bars, usual, tolerance_for(played, bars, usual))
 }
