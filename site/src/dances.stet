@@ -4,13 +4,16 @@ import json { Json }
 import ./coach { Plan }
 import ./meter { Meter }
 import ./score { Score }
+import ./strokes { Stroke, fit_part, has_both_strokes }
 
 pub const slowest_tempo = 100
 pub const fastest_tempo = 600
 
 pub type Tempo = Int where slowest_tempo <= it <= fastest_tempo  // This is in eighths a minute.
 
-pub data Pattern is Json { name: Text, meter: Meter, tempo: Tempo }
+// `strokes` is whatever was saved, which an old or a damaged save may not fit to the meter. So it's
+// only read through `part()`.
+pub data Pattern is Json { name: Text, meter: Meter, tempo: Tempo, strokes: List<Stroke> = [:low] }
 
 pub data Round is Json {
   number: Int,
@@ -32,6 +35,20 @@ pub data Dance is Json {
 }
 
 pub data SetList is Json { dances: List<Dance> = [], next_id: Int = 1 }
+
+pub fn Pattern.part(self) -> List<Stroke> {
+  // Whatever was saved, each beat has exactly one stroke, and there's at least one of each kind.
+  claim result.size == @meter.groups.size
+  claim result.has(:low) and result.has(:high)
+
+  // A part that fits is left as it is.
+  claim if @strokes.size == @meter.groups.size and @strokes.has(:low) and @strokes.has(:high) {
+    result == @strokes
+  }
+
+  part = fit_part(@strokes, @meter.groups.size)
+  if has_both_strokes(part) { part } else { fit_part([:low], @meter.groups.size) }
+}
 
 // The tempo of the next round, which may be below the band's.
 pub fn Dance.tempo(self) -> Int { @pattern.tempo * @plan.speed / 100 }
@@ -63,21 +80,43 @@ pub fn SetList.rewrite(edit self, opened: Dance, typed: Pattern) {
   }
 }
 
-// What was learned about one rhythm says nothing about another, so only a new name keeps it.
+// What was learned about one rhythm says nothing about another, so only a new name or part keeps
+// it.
 fn Dance.rewrite(edit self, opened: Pattern, typed: Pattern) {
+  spec has_same_rhythm = typed.meter == opened.meter and typed.tempo == opened.tempo
+
   // If he left the music alone, nothing but the name changes.
-  claim if typed.meter == opened.meter and typed.tempo == opened.tempo {
+  claim if has_same_rhythm and typed.part() == opened.part() {
     self == Dance { ..old self, pattern: Pattern { ..old @pattern, name: @pattern.name } }
+  }
+
+  // A new part keeps the plan, the rounds and Ready.
+  claim if has_same_rhythm {
+    @plan == old @plan and @rounds == old @rounds and @is_ready == old @is_ready
   }
 
   pattern = Pattern {
     name: if typed.name == opened.name { @pattern.name } else { typed.name },
     meter: if typed.meter == opened.meter { @pattern.meter } else { typed.meter },
     tempo: if typed.tempo == opened.tempo { @pattern.tempo } else { typed.tempo },
+    strokes: merge_strokes(opened, typed, @pattern),
   }
 
   fresh = Dance { id: @id, pattern }
   if @is_same_as(fresh) { @pattern = fresh.pattern } else { self = fresh }
+}
+
+// Another tab's part is kept unless he changed a stroke, and then on any beats that his lacks.
+fn merge_strokes(opened: Pattern, typed: Pattern, saved: Pattern) -> List<Stroke> {
+  (his, theirs) = (typed.part(), saved.part())
+  is_changed = his != fit_part(opened.part(), his.size)
+  if not is_changed and typed.meter == opened.meter { return saved.strokes }
+  merged = if is_changed { his + theirs[min(his.size, theirs.size)..] } else { theirs }
+
+  // One tab's part may be all one stroke, once it's cut down to the other's groups.
+  for_the_groups = if typed.meter == opened.meter { theirs } else { his }
+  part = fit_part(merged, for_the_groups.size)
+  if has_both_strokes(part) { part } else { for_the_groups }
 }
 
 pub fn SetList.put_back(edit self, take dance: Dance, place: Int) {
@@ -88,13 +127,13 @@ pub fn starter_set() -> SetList {
   var set_list = SetList {}
   _ = set_list.add(traditional("Račenica", [2, 2, 3], 300))
   _ = set_list.add(traditional("Lesno", [3, 2, 2], 200))
-  _ = set_list.add(traditional("Čoček", [2, 2, 2, 3], 320))
+  _ = set_list.add(traditional("Čoček", [2, 2, 2, 3], 320, strokes: [:low, :high, :low, :high]))
   _ = set_list.add(traditional("Pajduška", [2, 3], 300))
-  _ = set_list.add(traditional("Kopanica", [2, 2, 3, 2, 2], 375))
+  _ = set_list.add(traditional("Kopanica", [2, 2, 3, 2, 2], 375, strokes: [:low, :high, :low, :high, :high]))
   set_list
 }
 
-fn traditional(name: Str, groups: [Int], tempo: Tempo) -> Pattern {
+fn traditional(name: Str, groups: [Int], tempo: Tempo, strokes: [Stroke] = [:low]) -> Pattern {
   meter = Meter(groups.sum(), groups) catch _ { panic("a traditional dance has a valid meter") }
-  Pattern { name, meter, tempo }
+  Pattern { name, meter, tempo, strokes }
 }

@@ -4,6 +4,7 @@ import ./dances { Pattern }
 import ./draft { Draft }
 import ./drum { Drum }
 import ./meter { Meter }
+import ./strokes { Stroke }
 
 pub view Editor(original: Pattern?, on.save: Pattern, on.remove, on.close) {
   var typed = original.map(pattern => Draft.from(pattern)) else Draft {}
@@ -37,6 +38,9 @@ pub view Editor(original: Pattern?, on.save: Pattern, on.remove, on.close) {
           <div class="no-drum">"The bar shows here once it adds up."</div>
         }
       </div>
+      if @preview is some(meter) {
+        <PartPicker part={@typed.part(meter)} on.pick={@typed.set_stroke(value.0, value.1)}/>
+      }
       <p id="problem" role="status">{@problem else ""}</p>
       if original is not none {
         <small class="muted">"Changing the groups or the tempo starts its drill over."</small>
@@ -50,4 +54,26 @@ pub view Editor(original: Pattern?, on.save: Pattern, on.remove, on.close) {
       </footer>
     </form>
   </dialog.AlertDialog>
+}
+
+// Each beat is a column, with its high stroke above its low one.
+view PartPicker(part: [Stroke], on.pick: (Size, Stroke)) {
+  <fieldset id="part">
+    <legend>"Part"</legend>
+    for beat, chosen in part key beat {
+      <div class="strokes">
+        <small aria-hidden="true">"{beat + 1}"</small>
+        for stroke in Stroke.all.reversed() {
+          <button
+            type="button"
+            aria-label="Beat {beat + 1} {stroke.name}"
+            aria-pressed={stroke == chosen}
+            on.click={on.pick((beat, stroke))}
+          >
+            {stroke.name}
+          </button>
+        }
+      </div>
+    }
+  </fieldset>
 }

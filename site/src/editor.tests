@@ -183,3 +183,92 @@ test "moving the first dance down keeps it chosen, and the order is saved" {
   tab.reload()
   expect names(tab) == ["Lesno", "Račenica", "Čoček", "Pajduška", "Kopanica"]
 }
+
+// The part as the open editor shows it.
+fn picked(tab: BrowserTab) -> Text { tab.texts(css("#part [aria-pressed=true]")).join("-") }
+
+fn part_of(tab: BrowserTab, name: Str) -> Text {
+  tab.click("Edit {name}")
+  part = picked(tab)
+  tab.click("Cancel")
+  part
+}
+
+fn regroup(tab: BrowserTab, eighths: Str, groups: Str) {
+  tab.type("Eighths in a bar", eighths)
+  tab.type("Groups", groups)
+}
+
+test "a dance starts with beat 1 low and the rest high, but for Čoček and Kopanica" {
+  tab = open_tab("/")
+  enter_dance(tab)
+  tab.click("Save")
+  expect names(tab).map(name => part_of(tab, name)) == [
+    "low-high-high", "low-high-high", "low-high-low-high", "low-high", "low-high-low-high-high",
+    "low-high-high-high-high",
+  ]
+}
+
+test "a part that's all one stroke is explained, and can't be saved" {
+  tab = open_tab("/")
+  tab.click("Edit Pajduška")
+  tab.click(each("Beat 1 high", "Beat 2 low"))
+  tab.press_in("Name", "enter")
+  expect tab.texts(css("#problem")) == ["The part needs at least one low stroke and one high one."]
+  expect tab.is_disabled("Save")
+  tab.click("Cancel")
+  expect part_of(tab, "Pajduška") == "low-high"
+}
+
+test "beats keep their strokes by number, however the groups are retyped" {
+  tab = open_tab("/")
+  tab.click("Edit Kopanica")
+  regroup(tab, "5", "23")
+  expect picked(tab) == "low-high"
+  regroup(tab, "13", "232222")
+  tab.click("Beat 5 low")
+  tab.click("Save")
+  tab.reload()
+  expect part_of(tab, "Kopanica") == "low-high-low-high-low-high"
+}
+
+test "if one tab changes the part and another the groups, each beat has one stroke" {
+  set_time_limit(120s)
+  (eighths, groups, clicks, merged) = each(
+    ("9", "2223", ["Beat 1 low", "Beat 3 low"], "low-high-low-high"),
+    ("5", "23", ["Beat 1 high", "Beat 2 low"], "high-low"),
+    ("5", "23", ["Beat 1 high", "Beat 3 low"], "low-high"),
+  )
+  (tab, other) = (open_tab("/"), open_tab("/"))
+  tab.click("Edit Račenica")
+  for target in clicks { tab.click(target) }
+  other.click("Edit Račenica")
+  regroup(other, eighths, groups)
+  for saver in if each(true, false) { [tab, other] } else { [other, tab] } { saver.click("Save") }
+  expect part_of(tab, "Račenica") == merged
+}
+
+test "renaming a dance doesn't undo the part that another tab has saved" {
+  (tab, other) = (open_tab("/"), open_tab("/"))
+  change_racenica(tab, ("Name", "Opener"))
+  other.click("Edit Račenica")
+  other.click("Beat 3 low")
+  other.click("Save")
+  tab.click("Save")
+  expect part_of(other, "Opener") == "low-high-low"
+}
+
+test "a saved part that doesn't fit its dance is made to, and the dance is kept" {
+  tab = open_blank_tab()
+  (strokes, shown) = each(
+    (`[]`, "low-high-high"),
+    (`["high","low"]`, "high-low-high"),
+    (`["low","low","high","low"]`, "low-low-high"),
+    (`["high","high","high","low"]`, "low-high-high"),
+  )
+  pattern = `{"name":"Mine","tempo":300,"meter":{"eighths":7,"groups":[2,2,3]},"strokes":S}`
+  saved = `{"dances":[{"id":1,"pattern":P}]}`.replace("P", pattern.replace("S", strokes))
+  tab.store(:local, "set-list", saved)
+  tab.visit("/")
+  expect part_of(tab, "Mine") == shown
+}
