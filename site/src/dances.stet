@@ -32,6 +32,7 @@ pub data Dance is Json {
   plan: Plan = Plan {},
   rounds: List<Round> = [],
   is_ready: Bool = false,  // The latest round was the hardest, clean, and with the band.
+  is_two_handed: Bool = false,
 }
 
 pub data SetList is Json { dances: List<Dance> = [], next_id: Int = 1 }
@@ -64,6 +65,18 @@ pub fn Dance.is_same_as(self, other: Dance) -> Bool {
     and @pattern.meter == other.pattern.meter
     and @pattern.tempo == other.pattern.tempo
 }
+
+// Whether this dance still has the music of a round of `played`. Only two hands play the part.
+pub fn Dance.has_music_of(self, played: Dance) -> Bool {
+  @is_same_as(played) and (not played.is_two_handed or @pattern.part() == played.pattern.part())
+}
+
+// Whether a round that began as `played` can go on, and count for this dance.
+pub fn Dance.is_set_up_for(self, played: Dance) -> Bool {
+  @has_music_of(played) and @is_two_handed == played.is_two_handed
+}
+
+pub fn Dance.set_two_handed(edit self, is_on: Bool) { @is_two_handed = is_on }
 
 pub fn SetList.add(edit self, take pattern: Pattern) -> Int {
   @dances.push(Dance { id: @next_id, pattern })
@@ -102,7 +115,7 @@ fn Dance.rewrite(edit self, opened: Pattern, typed: Pattern) {
     strokes: merge_strokes(opened, typed, @pattern),
   }
 
-  fresh = Dance { id: @id, pattern }
+  fresh = Dance { id: @id, pattern, is_two_handed: @is_two_handed }
   if @is_same_as(fresh) { @pattern = fresh.pattern } else { self = fresh }
 }
 

@@ -16,3 +16,11 @@ text { text-anchor: middle; }
 .onset { fill: var(--ink); }
 .stud { fill: var(--ink); opacity: 0.3; }
 .subdivided .stud { fill: white; stroke: var(--ink); stroke-width: 2; opacity: 1; }
+
+.low-half { fill: #e2c898; }
+.seam { fill: none; stroke: #a98652; stroke-width: 2; }
+.halves text { fill: var(--ink); font-size: 16px; font-weight: 700; text-transform: capitalize; }
+.plate { fill: var(--skin); stroke: var(--ink); stroke-width: 1.5; }
+.plate.low { fill: var(--ink); stroke: var(--skin); }
+.sign { fill: var(--ink); }
+.plate.low + .sign { fill: var(--skin); }

@@ -28,6 +28,14 @@ pub fn set_plan(id: Int, plan: Plan) {
   })
 }
 
+pub fn set_two_handed(id: Int, is_on: Bool) {
+  @saved.change(it => {
+    if edit it.dances.first_where(dance => dance.id == id) is some(dance) {
+      dance.set_two_handed(is_on)
+    }
+  })
+}
+
 pub fn reorder(move: Move<Int>) {
   // If the first dance was only chosen for being first, it stays chosen wherever it goes.
   @chosen_id = @chosen?.id

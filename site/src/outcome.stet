@@ -96,7 +96,7 @@ pub fn Outcome.record_in(self, edit set_list: SetList) {
   }
 
   if @verdict == :too_few_taps { return }
-  place = set_list.dances.find_where(dance => dance.is_same_as(@dance)) else return
+  place = set_list.dances.find_where(dance => dance.is_set_up_for(@dance)) else return
   edit saved = set_list.dances[place]
   saved.plan = @next
   saved.is_ready = @is_clean() and @dance.plan.is_hardest() and @silences_off_the_band().is_empty()

@@ -5,3 +5,5 @@ dd { margin: 0; font-weight: 600; }
 .helping dd { color: var(--short-beat); }
 select { width: auto; height: auto; min-height: 0; padding-block: 0; border: 0; background-color: transparent; box-shadow: none; color: inherit; font: inherit; }
 option { background: var(--ink); color: var(--skin); }
+
+#two-hands { display: flex; align-items: center; justify-content: center; gap: 0.6rem; min-height: 2.75rem; border-radius: var(--radius); background: #ffffff0d; font-weight: 600; }

@@ -42,4 +42,14 @@ pub view PlanStrip(dance: Dance) {
       <dd id="subdivided">{wording.beat_list(dance.pattern.meter, plan.subdivided)}</dd>
     </div>
   </dl>
+  <label id="two-hands">
+    <input
+      type="checkbox"
+      role="switch"
+      disabled={practice.is_busy}
+      checked={dance.is_two_handed}
+      on.change={library.set_two_handed(dance.id, checked)}
+    />
+    "Two hands"
+  </label>
 }

@@ -25,7 +25,7 @@ pub var delay: Int? = none
 var last_outcome: Outcome? = none
 
 // A round's outcome shows until the next round, for as long as its dance is the chosen one.
-pub live outcome = if @last_outcome is some(last) and is_chosen(last.dance) {
+pub live outcome = if @last_outcome is some(last) and library.chosen?.has_music_of(last.dance) == true {
   @last_outcome
 } else {
   none
@@ -112,9 +112,7 @@ task stop_when_left {
 
 // Another tab may change or remove the dance that's being played.
 task stop_when_the_dance_goes {
-  run while @activity is :playing(dance, _) and not is_chosen(dance)
+  run while @activity is :playing(dance, _) and library.chosen?.is_set_up_for(dance) != true
 
   stop()
 }
-
-fn is_chosen(dance: Dance) -> Bool { library.chosen is some(chosen) and chosen.is_same_as(dance) }

@@ -31,6 +31,7 @@ pub view Stage(dance: Dance) {
         position={@face.position}
         title={@face.title}
         caption={@face.caption}
+        part={if dance.is_two_handed { dance.pattern.part() } else { [] }}
       />
       if controls.strokes > 0 { <span class="ripple" key={controls.strokes}></span> }
     </button>
@@ -44,11 +45,22 @@ pub view Stage(dance: Dance) {
     }
     <PlanStrip dance={dance}/>
     <footer>
+      if dance.is_two_handed {
+        <p id="part-words">"The part is {dance.pattern.part().map(stroke => stroke.name).join("-")}."</p>
+      }
       <p>
-        "Tap the drum, "
-        <kbd>"Space"</kbd> ", "
-        <kbd>"F"</kbd>
-        " or "
+        if dance.is_two_handed {
+          "Low is the left half, "
+          <kbd>"F"</kbd>
+          " or "
+          <kbd>"Space"</kbd>
+          ", and high the right half or "
+        } else {
+          "Tap the drum, "
+          <kbd>"Space"</kbd> ", "
+          <kbd>"F"</kbd>
+          " or "
+        }
         <kbd>"J"</kbd> ". "
         <kbd>"S"</kbd>
         " starts, "

@@ -1,0 +1,78 @@
+import test_tabs { css, open_blank_tab, open_tab, wait }
+import ./drummer { QuietSpeaker, plan, warm_tab }
+import ./speaker { Speaker }
+
+with test_tabs, Speaker = QuietSpeaker {}
+
+test "the switch is off at first, is saved for its dance alone, and puts the part on the drum" {
+  tab = open_tab("/")
+  tab.click("Practice Čoček")
+  expect not tab.is_checked("Two hands") and tab.count(css("#drum :is(.halves, .plate)")) == 0
+  tab.click("Two hands")
+  tab.reload()
+  expect not tab.is_checked("Two hands")
+  tab.click("Practice Čoček")
+  expect tab.is_checked("Two hands")
+  expect tab.texts(css("#drum .halves text")) == ["low", "high"]
+  expect tab.texts(css("#drum .beat:has(.sign.low)")) == ["1", "3"]
+  expect tab.texts(css("#drum .beat:has(.sign.high)")) == ["2", "4"]
+  expect tab.texts(css("#part-words")) == ["The part is low-high-low-high."]
+}
+
+test "the switch is locked while anything plays, and the shortcuts work from it" {
+  tab = warm_tab()
+  tab.click("Two hands")
+  match each(0..3) {
+    0 => tab.press("s")
+    1 => tab.press("l")
+    else => tab.click("Warm up again")
+  }
+
+  expect tab.is_disabled("Two hands")
+  tab.press("space")
+  tab.click("Stop")
+  expect tab.is_enabled("Two hands") and tab.is_checked("Two hands")
+}
+
+test "a round stops if another tab turns its switch, or changes a part that's being played" {
+  (is_on, turns_switch) = (each(true, false), each(true, false))
+  (tab, other) = (warm_tab(), open_tab("/"))
+  if is_on { tab.click("Two hands") }
+  tab.click("Start round")
+  wait(4s)
+  if turns_switch {
+    other.click("Two hands")
+  } else {
+    other.click("Edit Račenica")
+    other.click("Beat 3 low")
+    other.click("Save")
+  }
+
+  expect tab.is_disabled("Stop") == (is_on or turns_switch)
+}
+
+// This is what the page wrote before it had parts.
+const old_save = """
+  \{"dances":[\{"id":1,"pattern":\{"name":"Račenica","meter":\{"eighths":7,"groups":[2,2,3]\},
+  "tempo":300\},"plan":\{"speed":100,"silence":4,"subdivided":[]\},"rounds":[\{"number":1,
+  "speed":100,"silence":4,"percent_on_time":100,"heard":"You held it","is_clean":true\}],
+  "is_ready":true\},\{"id":5,"pattern":\{"name":"Kopanica","meter":\{"eighths":11,
+  "groups":[2,2,3,2,2]\},"tempo":375\},"plan":\{"speed":100,"silence":2,"subdivided":[2]\},
+  "rounds":[\{"number":1,"speed":100,"silence":2,"percent_on_time":63,
+  "heard":"Long beat squeezed","is_clean":false\}],"is_ready":false\}],"next_id":6\}
+  """
+
+test "an old set list opens as it was, with the switch off and only beat 1 low" {
+  tab = open_blank_tab()
+  tab.store(:local, "set-list", old_save)
+  tab.visit("/")
+  expect tab.texts(css(".dance")) == ["Račenica 7/8 · 2+2+3 Ready", "Kopanica 11/8 · 2+2+3+2+2"]
+  expect plan(tab) == ["100%", "4 bars", "none"] and not tab.is_checked("Two hands")
+  expect tab.texts(css("#history tbody tr")) == ["1 You held it 100% 4 bars 100%"]
+
+  tab.click("Practice Kopanica")
+  expect plan(tab) == ["100%", "2 bars", "beat 3"] and not tab.is_checked("Two hands")
+  expect tab.texts(css("#history tbody tr")) == ["1 Long beat squeezed 100% 2 bars 63%"]
+  tab.click("Two hands")
+  expect tab.texts(css("#part-words")) == ["The part is low-high-high-high-high."]
+}
