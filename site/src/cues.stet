@@ -14,10 +14,10 @@ pub fn face_of(dance: Dance) -> Face {
   now = transport.now else return Face { title: groups, caption: "one tap to each beat" }
   match practice.activity {
     :resting => Face { title: groups, caption: "" }
-    :listening(score) => Face {
+    :listening(heard) => Face {
       title: groups,
       caption: "listen",
-      position: position_at(score, now),
+      position: position_at(heard.score(), now),
     }
     :playing(playing, _) => face_in_round(playing.score(), now)
     :replaying(played) => Face {

@@ -3,7 +3,7 @@ import fields
 import json { Json }
 import ./coach { Plan }
 import ./meter { Meter }
-import ./score { Score }
+import ./score { Click, Score }
 import ./strokes { Stroke, fit_part, has_both_strokes }
 
 pub const slowest_tempo = 100
@@ -57,6 +57,19 @@ pub fn Dance.tempo(self) -> Int { @pattern.tempo * @plan.speed / 100 }
 pub fn Dance.score(self) -> Score {
   eighth = (60_000 + @tempo() / 2) / @tempo()
   Score { meter: @pattern.meter, eighth, silence: @plan.silence }
+}
+
+// All that sounds in the next round. With two hands, the count-in sounds the part.
+pub fn Dance.clicks(self) -> List<Click> {
+  score = @score()
+  clicks = score.clicks(@plan.subdivided)
+  if @is_two_handed { score.with_part(clicks, @pattern.part(), 0) } else { clicks }
+}
+
+pub fn Dance.sample_clicks(self) -> List<Click> {
+  score = @score()
+  clicks = score.sample_clicks()
+  if @is_two_handed { score.with_part(clicks, @pattern.part(), score.end()) } else { clicks }
 }
 
 // Whether this is the same dance with the same music, whatever it's called by now.

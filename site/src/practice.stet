@@ -3,13 +3,12 @@ import ./dances { Dance }
 import ./library
 import ./outcome { Outcome, judge_round }
 import ./performance { Performance }
-import ./score { Score }
 import ./transport
 import ./warm_up { WarmUpError }
 
 pub type Activity =
   | resting
-  | listening(Score)
+  | listening(Dance)
   | warming_up
   | playing(dance: Dance, delay: Int)
   | replaying(Performance)
@@ -25,7 +24,8 @@ pub var delay: Int? = none
 var last_outcome: Outcome? = none
 
 // A round's outcome shows until the next round, for as long as its dance is the chosen one.
-pub live outcome = if @last_outcome is some(last) and library.chosen?.has_music_of(last.dance) == true {
+pub live outcome = if @last_outcome is some(last)
+    and library.chosen?.has_music_of(last.dance) == true {
   @last_outcome
 } else {
   none
@@ -33,7 +33,7 @@ pub live outcome = if @last_outcome is some(last) and library.chosen?.has_music_
 
 pub live is_busy = @activity is not :resting
 
-pub fn listen(dance: Dance) { begin(:listening(dance.score())) }
+pub fn listen(dance: Dance) { begin(:listening(dance)) }
 
 pub fn start_warm_up() { begin(:warming_up) }
 
@@ -59,8 +59,11 @@ action begin(next: Activity) {
   {
     match next {
       :resting => {}
-      :listening(score) =>
-        await transport.run(score.sample_clicks(), score.start(), score.sample_end())
+      :listening(dance) => await transport.run(
+        dance.sample_clicks(),
+        dance.score().start(),
+        dance.score().sample_end(),
+      )
       :warming_up => await run_warm_up()
       :playing(dance, measured) => await run_round(dance, measured)
       :replaying(played) => await run_replay(played)
@@ -86,11 +89,7 @@ fn run_round(dance: Dance, measured: Int) {
   score = dance.score()
 
   // The last tap is as late as all the others, so the round waits for it.
-  await transport.run(
-    score.clicks(dance.plan.subdivided),
-    score.start(),
-    score.end() + max(measured, 0),
-  )
+  await transport.run(dance.clicks(), score.start(), score.end() + max(measured, 0))
   judged = judge_round(dance, transport.taps, measured)
   library.record(judged)
   @last_outcome = judged

@@ -1,6 +1,7 @@
 // A score is the timetable of one round: when each beat falls, and which of them are clicked.
 // Times are in milliseconds from the first beat that's to be tapped, so the count-in is negative.
 import ./meter { Meter, long }
+import ./strokes { Stroke }
 
 pub const count_in_bars = 2
 pub const clicked_bars = 2
@@ -13,7 +14,9 @@ pub type EighthLength = Int where 100 <= it <= 1000
 pub data Score { meter: Meter, eighth: EighthLength, silence: Silence }
 
 pub type Voice = downbeat | beat | subdivision | tap
-pub data Click { at: Int, voice: Voice }
+
+// A beat or a tap that has a `stroke` sounds low or high.
+pub data Click { at: Int, voice: Voice, stroke: Stroke? = none }
 
 pub fn Score.bar_length(self) -> Int { @meter.eighths * @eighth }
 
@@ -220,5 +223,20 @@ pub fn Score.clicks_of(self, step: Int, is_subdivided: Bool) -> List<Click> {
   List.filled_by(if is_subdivided { @meter.groups[beat] } else { 1 }, part => Click {
     at: @time_of(step) + part * @eighth,
     voice: if part > 0 { :subdivision } else if beat == 0 { :downbeat } else { :beat },
+  })
+}
+
+// The same clicks, but each beat before the time `until` has its stroke of the part.
+pub fn Score.with_part(self, clicks: [Click], part: [Stroke], until: Int) -> List<Click> {
+  // The part adds no click and moves none, so silences stay silent.
+  claim result.size == clicks.size
+  claim every index, click in result {
+    click.at == clicks[index].at and click.voice == clicks[index].voice
+  }
+
+  clicks.map(click => {
+    eighths = click.at.floor_mod(@bar_length()) / @eighth
+    beat = @meter.beats().first_where(beat => @meter.start_of(beat) == eighths)
+    Click { ..click, stroke: if click.at < until { beat.map(known => part[known]) } else { none } }
   })
 }

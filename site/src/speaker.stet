@@ -2,6 +2,7 @@
 // make one late.
 import browser
 import ./score { Click, Voice }
+import ./strokes { Stroke }
 
 pub port Speaker {
   // A click's time counts from a start that's a moment away. The answer is how far away, in ms.
@@ -11,13 +12,19 @@ pub port Speaker {
 
 const lead_seconds = 0.5
 
-data Sound { pitch: F64, loudness: F64, seconds: F64 }
+data Sound { pitch: F64, loudness: F64, seconds: F64, is_reedy: Bool = false }
 
-table sound_of(voice: Voice) -> Sound {
-  :downbeat    => Sound { pitch: 1320.0, loudness: 0.6, seconds: 0.12 }
-  :beat        => Sound { pitch: 880.0, loudness: 0.5, seconds: 0.09 }
-  :subdivision => Sound { pitch: 1760.0, loudness: 0.14, seconds: 0.04 }
-  :tap         => Sound { pitch: 260.0, loudness: 0.6, seconds: 0.16 }
+// A plain downbeat is higher than the other beats, so the part has a tone of its own. Otherwise the
+// plain clicks would sound like another part.
+table sound_of(voice: Voice, stroke: Stroke?) -> Sound {
+  :downbeat    | none        => Sound { pitch: 1320.0, loudness: 0.6, seconds: 0.12 }
+  :downbeat    | some(:low)  => Sound { pitch: 330.0, loudness: 0.4, seconds: 0.2, is_reedy: true }
+  :downbeat    | some(:high) => Sound { pitch: 990.0, loudness: 0.35, seconds: 0.2, is_reedy: true }
+  :beat        | none        => Sound { pitch: 880.0, loudness: 0.5, seconds: 0.09 }
+  :beat        | some(:low)  => Sound { pitch: 330.0, loudness: 0.25, seconds: 0.1, is_reedy: true }
+  :beat        | some(:high) => Sound { pitch: 990.0, loudness: 0.2, seconds: 0.1, is_reedy: true }
+  :subdivision | _           => Sound { pitch: 1760.0, loudness: 0.14, seconds: 0.04 }
+  :tap         | _           => Sound { pitch: 260.0, loudness: 0.6, seconds: 0.16 }
 }
 
 // A browser allows sound only after a click or a key press, so this is made when it's first needed.
@@ -43,7 +50,7 @@ fn schedule(clicks: [Click]) -> Speaker.play {
   output = GainNode(context, gain: 0.8)
   output.connect(context.destination)
   for click in clicks {
-    strike(context, output, sound_of(click.voice), start + F64(click.at) / 1000.0)
+    strike(context, output, sound_of(click.voice, click.stroke), start + F64(click.at) / 1000.0)
   }
 
   @outlet = output
@@ -71,7 +78,11 @@ fn time_being_heard(context: AudioContext) -> F64 {
 }
 
 fn strike(context: AudioContext, output: GainNode, sound: Sound, at: F64) {
-  tone = OscillatorNode(context, frequency: sound.pitch, type: :triangle)
+  tone = OscillatorNode(
+    context,
+    frequency: sound.pitch,
+    type: if sound.is_reedy { :square } else { :triangle },
+  )
   volume = GainNode(context, gain: 0.0)
   volume.gain.set_value_at_time(sound.loudness, at)
   volume.gain.exponential_ramp_to_value_at_time(0.001, at + sound.seconds)

@@ -76,3 +76,35 @@ test "an old set list opens as it was, with the switch off and only beat 1 low" 
   tab.click("Two hands")
   expect tab.texts(css("#part-words")) == ["The part is low-high-high-high-high."]
 }
+
+// The strokes that were last handed to the speaker, as "L" and "H", with "x" for a plain beat and
+// "." for a subdivision.
+fn sounded() -> Text {
+  call = Speaker.play.calls.last() else panic("something was played")
+  call.args.clicks
+    .map(click => match (click.voice, click.stroke) {
+      (_, some(:low)) => "L"
+      (_, some(:high)) => "H"
+      (:subdivision, none) => "."
+      (_, none) => "x"
+    })
+    .join("")
+}
+
+test "Listen and the count-in sound the part, but only with the switch on" {
+  tab = warm_tab()
+  tab.click("Practice Čoček")
+  tab.click("Listen")
+  expect sounded() == "x.x.x.x..".repeat(2) + "xxxx".repeat(2)
+  tab.click("Stop")
+  tab.click("Start round")
+  expect sounded() == "x.x.x.x..".repeat(2) + "xxxx".repeat(7)
+  tab.click("Stop")
+
+  tab.click("Two hands")
+  tab.click("Listen")
+  expect sounded() == "L.H.L.H..".repeat(2) + "LHLH".repeat(2)
+  tab.click("Stop")
+  tab.click("Start round")
+  expect sounded() == "L.H.L.H..".repeat(2) + "xxxx".repeat(7)
+}
