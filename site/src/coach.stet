@@ -39,7 +39,7 @@ spec fn needs_ticks(groups: [Int], beat: Int, fault: Fault) -> Bool {
 spec fn needs_slowing(groups: [Int], ticked: [Int], fault: Fault) -> Bool {
   match fault {
     :dragged(_) | :unsteady => true
-    :rushed(_) | :off_the_click(_) => false
+    :rushed(_) | :off_the_click(_) | :turned_round(_) | :wrong_stroke(_, _) => false
     else => every beat in 0..groups.size {
       if needs_ticks(groups, beat, fault) { ticked.has(beat) }
     }
@@ -135,7 +135,7 @@ fn is_to_blame(meter: Meter, beat: Int, fault: Fault) -> Bool {
     :misplaced(lost, _) | :left_out(lost, _, _) => beat == meter.beat_before(lost)
     :regrouped(groups) => not survives_in(groups, meter, beat)
     :rushed(_) => true
-    :dragged(_) | :off_the_click(_) | :unsteady => false
+    :dragged(_) | :off_the_click(_) | :unsteady | :turned_round(_) | :wrong_stroke(_, _) => false
   }
 }
 
@@ -155,7 +155,7 @@ fn calls_for_slowing(meter: Meter, plan: Plan, fault: Fault) -> Bool {
 
   match fault {
     :dragged(_) | :unsteady => true
-    :rushed(_) | :off_the_click(_) => false
+    :rushed(_) | :off_the_click(_) | :turned_round(_) | :wrong_stroke(_, _) => false
     :squeezed(_, _) | :stretched(_, _) | :misplaced(_, _) | :left_out(_, _, _) | :regrouped(_) => {
       meter.beats().all(beat => plan.subdivided.has(beat) or not is_to_blame(meter, beat, fault))
     }

@@ -3,6 +3,7 @@ import unicode
 import widgets/shortcuts { Command }
 import ./library
 import ./practice
+import ./strokes { Stroke }
 import ./transport
 
 pub type Control = start | warm_up | listen | replay | stop
@@ -34,9 +35,14 @@ pub fn run(control: Control) {
   if control != :replay { Window.focus("drum") }
 }
 
-pub fn strike(time_stamp: F64) {
+fn strike(time_stamp: F64, stroke: Stroke) {
   @strokes += 1
-  transport.tap(time_stamp)
+  transport.tap(time_stamp, stroke)
+}
+
+pub fn touch_drum(event: PointerEvent) {
+  if event.button != 0 { return }
+  strike(event.time_stamp, if event.x < event.width / 2.0 { :low } else { :high })
 }
 
 pub fn press_on_page(event: KeyEvent) {
@@ -67,5 +73,5 @@ pub fn press_on_drum(event: KeyEvent) {
   if not is_stick { return }
   event.prevent_default()
   event.stop_propagation()
-  if not event.repeat { strike(event.time_stamp) }
+  if not event.repeat { strike(event.time_stamp, if event.code == "KeyJ" { :high } else { :low }) }
 }

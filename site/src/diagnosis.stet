@@ -206,7 +206,7 @@ fn sat_out(played: Performance, bars: [Int]) -> Bool {
   tapped * 2 < bars.size * played.score.meter.groups.size
 }
 
-fn when_of(score: Score, bars: [Int]) -> When {
+pub fn when_of(score: Score, bars: [Int]) -> When {
   silent = bars.count(bar => score.is_silent(bar))
   if silent == bars.size { :in_silence } else if silent == 0 { :with_clicks } else { :throughout }
 }

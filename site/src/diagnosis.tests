@@ -157,6 +157,7 @@ fn is_named(habit: Habit, verdict: Verdict) -> Bool {
     :dragged(_) => habit == :drags
     :regrouped(_) => habit == :rotates
     :left_out(_, _, _) | :off_the_click(_) | :unsteady => false
+    :turned_round(_) | :wrong_stroke(_, _) => false
   })
 }
 

@@ -3,6 +3,7 @@ import test_tabs { BrowserTab, css, open_tab, wait }
 import ./players { score_of }
 import ./score { Click, Score }
 import ./speaker { Speaker }
+import ./strokes { Stroke, Tap }
 
 pub data QuietSpeaker {}
 
@@ -13,11 +14,15 @@ pub QuietSpeaker is Speaker {
 
 // Taps at these times, which count from `from` ms ahead, and then waits until the time `to`.
 pub fn tap_along(tab: BrowserTab, taps: [Int], from: Int, to: Int) {
+  strike_along(taps.map(at => Tap { at, stroke: :low }), from, to, _ => tab.press("space"))
+}
+
+pub fn strike_along(taps: [Tap], from: Int, to: Int, strike: fn(Stroke)) {
   var now = -from
   for tap in taps {
-    wait(Duration.from_ms(tap - now))
-    tab.press("space")
-    now = tap
+    wait(Duration.from_ms(tap.at - now))
+    strike(tap.stroke)
+    now = tap.at
   }
 
   wait(Duration.from_ms(to - now))
@@ -40,6 +45,22 @@ pub fn warm_tab(delay: Int = 0) -> BrowserTab {
 pub fn play_round(tab: BrowserTab, score: Score, taps: [Int]) {
   tab.click("Start round")
   tap_along(tab, taps, 500 - score.start(), score.end() + 800)
+}
+
+// Plays low strokes on F, and high ones on J.
+pub fn play_strokes(tab: BrowserTab, score: Score, taps: [Tap]) {
+  tab.click("Start round")
+  strike_along(taps, 500 - score.start(), score.end() + 800, stroke => {
+    tab.press(if stroke == :low { "f" } else { "j" })
+  })
+}
+
+pub fn two_handed_tab(silence: Str = "1 bar", delay: Int = 0) -> BrowserTab {
+  tab = warm_tab(delay: delay)
+  tab.set_frame_rate(2)
+  tab.click("Two hands")
+  tab.type("Next silences", silence)
+  tab
 }
 
 // Plays the first dance's hardest round.

@@ -10,6 +10,13 @@ pub type Fault =
   | dragged(percent: Int)
   | off_the_click(late_by: Int)
   | unsteady
+  | turned_round(downbeat: Int)  // He began the part on this beat.
+  | wrong_stroke(beats: List<Int>, times: Int)
+
+pub fn Fault.is_of_strokes(self) -> Bool { self is :turned_round(_) | :wrong_stroke(_, _) }
+
+// With such a fault, which beat a tap was meant for can't be trusted.
+pub fn Fault.hides_strokes(self) -> Bool { self is :unsteady | :regrouped(_) }
 
 pub fn Fault.is_among(self, faults: [Fault]) -> Bool { faults.any(other => other.is_like(self)) }
 

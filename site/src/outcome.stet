@@ -2,17 +2,27 @@
 import ./coach { Plan, next_plan }
 import ./dances { Dance, Round, SetList }
 import ./diagnosis { Verdict, diagnose, is_fair_to_short_beats, leaves_a_beat_out }
+import ./hands { Tally, tally_strokes }
 import ./lapses { lost_a_silence }
 import ./performance { Performance }
 import ./score { silence_count }
+import ./strokes { Tap }
 import ./wording
 
 const rounds_kept = 10
 
-// `dance` is as it was when the round began.
-pub data Outcome { dance: Dance, played: Performance, verdict: Verdict, next: Plan }
+// `dance` is as it was when the round began. `taps` have had the delay taken off, and `tally` is
+// none if no strokes were judged.
+pub data Outcome {
+  dance: Dance,
+  taps: List<Tap>,
+  played: Performance,
+  tally: Tally?,
+  verdict: Verdict,
+  next: Plan,
+}
 
-pub fn judge_round(dance: Dance, taps: [Int], delay: Int) -> Outcome {
+pub fn judge_round(dance: Dance, taps: [Tap], delay: Int) -> Outcome {
   // What's proved of a diagnosis holds of the round that's shown and saved.
   claim if result.verdict is :judged(findings) {
     every finding in findings { is_fair_to_short_beats(result.played, finding.fault) }
@@ -41,18 +51,31 @@ pub fn judge_round(dance: Dance, taps: [Int], delay: Int) -> Outcome {
     }
   }
 
-  outcome_of(dance, Performance(dance.score(), taps, delay))
+  played = Performance(dance.score(), taps.map(tap => tap.at), delay)
+  outcome_of(dance, taps.map(tap => Tap { ..tap, at: tap.at - delay }), played)
 }
 
-fn outcome_of(dance: Dance, played: Performance) -> Outcome {
-  verdict = diagnose(played)
-  next = match verdict {
-    :too_few_taps => dance.plan
-    :judged(findings) =>
-      next_plan(dance.pattern.meter, dance.plan, findings.map(found => found.fault))
+fn outcome_of(dance: Dance, taps: [Tap], played: Performance) -> Outcome {
+  :judged(timing) = diagnose(played) else return Outcome {
+    dance,
+    taps,
+    played,
+    tally: none,
+    verdict: :too_few_taps,
+    next: dance.plan,
   }
 
-  Outcome { dance, played, verdict, next }
+  part = dance.pattern.part()
+  judges_strokes = dance.is_two_handed and not timing.any(found => found.fault.hides_strokes())
+  tally = if judges_strokes { some(tally_strokes(played, taps, part)) } else { none }
+  findings = if tally?.finding(played.score, part) is some(found) {
+    timing + [found]
+  } else {
+    timing
+  }
+
+  next = next_plan(dance.pattern.meter, dance.plan, findings.map(found => found.fault))
+  Outcome { dance, taps, played, tally, verdict: :judged(findings), next }
 }
 
 pub fn Outcome.is_clean(self) -> Bool { @verdict == :judged([]) }
@@ -116,16 +139,19 @@ pub fn Outcome.record_in(self, edit set_list: SetList) {
 // next round as they would have with no delay.
 pub proof fn a_steady_delay_is_no_fault(
   dance: Dance,
-  meant: [Int],
-  heard: [Int],
+  meant: [Tap],
+  heard: [Tap],
   delay: Int,
   delayed: Outcome,
   undelayed: Outcome,
 ) {
-  require heard == meant.map(tap => tap + delay)
+  require heard == meant.map(tap => Tap { ..tap, at: tap.at + delay })
   require identical(delayed, judge_round(dance, heard, delay))
   require identical(undelayed, judge_round(dance, meant, 0))
   claim delayed == undelayed
 
-  prove identical(Performance(dance.score(), heard, delay), Performance(dance.score(), meant, 0))
+  prove identical(
+    Performance(dance.score(), heard.map(tap => tap.at), delay),
+    Performance(dance.score(), meant.map(tap => tap.at), 0),
+  )
 }

@@ -10,10 +10,15 @@ import ./players {
 }
 import ./score { Silence }
 
+// These rounds have the switch off, so the strokes don't matter.
+fn judge_times(dance: Dance, times: [Int], delay: Int) -> Outcome {
+  judge_round(dance, times.map(at => Tap { at, stroke: :low }), delay)
+}
+
 test "only the last ten rounds are kept, and their numbers go on" {
   var set_list = starter_set()
   dance = set_list.dances[0]
-  outcome = judge_round(dance, play_well(dance.score()), 0)
+  outcome = judge_times(dance, play_well(dance.score()), 0)
   for _ in 0..12 { outcome.record_in(edit set_list) }
   expect set_list.dances[0].rounds.map(round => round.number) == [3, 4, 5, 6, 7, 8, 9, 10, 11, 12]
 }
@@ -21,17 +26,17 @@ test "only the last ten rounds are kept, and their numbers go on" {
 test "a dance stops being ready after a faulty round, but not after one that he sat out" {
   var set_list = starter_set()
   dance = dance_named("Račenica", 4)
-  judge_round(dance, play_well(dance.score()), 0).record_in(edit set_list)
-  judge_round(dance, [], 0).record_in(edit set_list)
+  judge_times(dance, play_well(dance.score()), 0).record_in(edit set_list)
+  judge_times(dance, [], 0).record_in(edit set_list)
   expect set_list.dances.map(saved => saved.is_ready) == [true, false, false, false, false]
-  judge_round(dance, play_alone(dance.score(), [200, 200, 250]), 0).record_in(edit set_list)
+  judge_times(dance, play_alone(dance.score(), [200, 200, 250]), 0).record_in(edit set_list)
   expect not set_list.dances[0].is_ready
 }
 
 test "a round isn't recorded if its dance has been given other groups" {
   var set_list = starter_set()
   dance = set_list.dances[0]
-  outcome = judge_round(dance, play_well(dance.score()), 0)
+  outcome = judge_times(dance, play_well(dance.score()), 0)
   set_list.dances[0].pattern.meter = Meter(5, [2, 3])
   before = copy set_list
   outcome.record_in(edit set_list)
@@ -59,7 +64,7 @@ fn place_of(outcome: Outcome, tap: Int) -> (Int, Int) {
 test "a player who misplaces the long beat and misses a tap has missed only that beat" {
   dance = dance_named("Račenica", 3)
   taps = play_alone(dance.score(), [200, 150, 350]).filter(tap => tap != 4600)
-  outcome = judge_round(dance, taps, 0)
+  outcome = judge_times(dance, taps, 0)
   expect [4900, 5600, 6000, 6300, 7000].map(tap => place_of(outcome, tap))
     == [(4, 3), (5, 1), (5, 2), (5, 3), (6, 1)]
   expect outcome.played.missed_count() == 1 and outcome.played.hit_on(10) is none
@@ -71,9 +76,9 @@ test "a player who misplaces the long beat and misses a tap has missed only that
 test "a player who stretches the long beat and misses a tap keeps his other beats" {
   dance = dance_named("Račenica", 4)
   taps = play_alone(dance.score(), [200, 200, 400])
-  outcome = judge_round(dance, taps.filter(tap => tap != 3200), 0)
+  outcome = judge_times(dance, taps.filter(tap => tap != 3200), 0)
   expect outcome.played.hits
-    == judge_round(dance, taps, 0).played.hits.filter(hit => hit.at != 3200)
+    == judge_times(dance, taps, 0).played.hits.filter(hit => hit.at != 3200)
   expect [4400, 6000, 7600].map(tap => place_of(outcome, tap)) == [(4, 1), (5, 1), (6, 1)]
   expect heard_in(outcome) == "Long beat stretched"
 }
@@ -82,7 +87,7 @@ test "a missed tap costs only itself in an exact silence, though he stretched th
   dance = dance_named("Račenica", 2)
   meant = play_silences(dance.score(), [[200, 200, 400], [200, 200, 300], [200, 200, 400]])
     .filter(hit => hit.at != 9800)
-  outcome = judge_round(dance, times_of(meant), 0)
+  outcome = judge_times(dance, times_of(meant), 0)
   expect outcome.played.hits == meant
   expect outcome.verdict == in_silence(:stretched(2, 40))
   expect outcome.next == Plan { silence: 2, subdivided: [2] }
@@ -90,14 +95,14 @@ test "a missed tap costs only itself in an exact silence, though he stretched th
 
 test "Čoček that's played as 2+2+2+4 has a stretched long beat" {
   dance = dance_named("Čoček", each(2, 3, 4))
-  outcome = judge_round(dance, play_alone(dance.score(), [200, 200, 200, 400]), 0)
+  outcome = judge_times(dance, play_alone(dance.score(), [200, 200, 200, 400]), 0)
   expect outcome.verdict == in_silence(:stretched(3, 40))
   expect outcome.next == Plan { ..dance.plan, subdivided: [3] }
 }
 
 test "Kopanica that's played as 2+2+4+2+2 has a stretched long beat" {
   dance = dance_named("Kopanica", each(2, 3, 4))
-  outcome = judge_round(dance, play_alone(dance.score(), [200, 200, 400, 200, 200]), 0)
+  outcome = judge_times(dance, play_alone(dance.score(), [200, 200, 400, 200, 200]), 0)
   expect outcome.verdict == in_silence(:stretched(2, 40))
   expect outcome.next == Plan { ..dance.plan, subdivided: [2] }
 }
@@ -105,21 +110,21 @@ test "Kopanica that's played as 2+2+4+2+2 has a stretched long beat" {
 test "a long beat that's held for over four eighths, bar after bar, is stretched" {
   dance = dance_named(each("Račenica", "Čoček"), each(2, 3, 4))
   taps = play_alone(dance.score(), with_long_beats(dance.pattern.meter, each(425, 450)))
-  expect heard_in(judge_round(dance, taps, 0)) == "Long beat stretched"
+  expect heard_in(judge_times(dance, taps, 0)) == "Long beat stretched"
 }
 
 test "a long beat that alone changes the bar's length is squeezed or stretched" {
   dance = dance_named("Račenica", 2)
   (length, fault) = each((270, Fault.squeezed(2, 27)), (330, Fault.stretched(2, 33)))
-  outcome = judge_round(dance, play_alone(dance.score(), [200, 200, length]), 0)
+  outcome = judge_times(dance, play_alone(dance.score(), [200, 200, length]), 0)
   expect outcome.verdict == in_silence(fault)
   expect outcome.next == Plan { silence: 2, subdivided: [2] }
-  expect heard_in(judge_round(dance, play_alone(dance.score(), [184, 184, 276]), 0)) == "Rushing"
+  expect heard_in(judge_times(dance, play_alone(dance.score(), [184, 184, 276]), 0)) == "Rushing"
 }
 
 // What he's told in each of 300 rounds, with a hand whose standard deviation is 20 ms.
 fn heard_through_a_wobble(dance: Dance, taps: [Int]) -> List<Text> {
-  List.filled_by(300, seed => heard_in(judge_round(dance, scatter(taps, 20.0, seed), 0)))
+  List.filled_by(300, seed => heard_in(judge_times(dance, scatter(taps, 20.0, seed), 0)))
 }
 
 test "through a wobbly hand, a squeezed long beat is seldom called a rush" {
@@ -151,7 +156,7 @@ test "a wobbly hand that misses a silent downbeat is seldom faulted for it" {
 // whether the dance is ready.
 fn after_the_hardest_round(taps: [Int]) -> (Text, List<Int>, Bool) {
   var set_list = starter_set()
-  outcome = judge_round(dance_named("Račenica", 4), taps, 0)
+  outcome = judge_times(dance_named("Račenica", 4), taps, 0)
   outcome.record_in(edit set_list)
   (heard_in(outcome), set_list.dances[0].plan.subdivided, set_list.dances[0].is_ready)
 }
@@ -168,7 +173,7 @@ test "one silence that's plainly wrong is named, and the dance isn't ready" {
 test "a regrouped silence is named, though a missed tap leaves the rest looking like the dance" {
   dance = dance_named("Lesno", 4)
   taps = times_of(go_wrong_in(dance.score(), [2, 3, 4, 5], [200, 300, 200]))
-  outcome = judge_round(dance, taps.filter(tap => tap != 4800), 0)
+  outcome = judge_times(dance, taps.filter(tap => tap != 4800), 0)
   expect heard_in(outcome) == "Regrouped as 2+3+2"
   expect outcome.next == Plan { silence: 4, subdivided: [0, 1] }
 }
@@ -197,7 +202,7 @@ test "a player who's on every beat, and taps the long one's last eighth too, has
   dance = dance_named("Čoček", 4)
   score = dance.score()
   extras = score.silent_bars().map(bar => score.time_of(score.step(bar, 3)) + 2 * score.eighth)
-  outcome = judge_round(dance, (play_well(score) + extras).sorted(), 0)
+  outcome = judge_times(dance, (play_well(score) + extras).sorted(), 0)
   expect heard_in(outcome) == "You held it"
   expect (outcome.played.on_time_count(), outcome.played.extra_count()) == (76, 12)
 }
@@ -208,14 +213,14 @@ test "a player who evens the long beat out, plays on and misses a tap keeps his 
   dance = dance_named(name, Silence(silence))
   meant = play_on(dance.score(), with_long_beats(dance.pattern.meter, 200), :rejoins)
   fewer = meant.filter(hit => hit.at != missed)
-  outcome = judge_round(dance, times_of(fewer), 0)
+  outcome = judge_times(dance, times_of(fewer), 0)
   expect fewer.size == meant.size - 1 and outcome.played.hits == fewer
   expect not heard_in(outcome).contains("stretched")
 }
 
 test "a player who waits for the next downbeat to rejoin is still told of his squeeze" {
   dance = dance_named("Račenica", each(1, 2))
-  outcome = judge_round(dance, times_of(play_on(dance.score(), [200, 200, 250], :waits_it_out)), 0)
+  outcome = judge_times(dance, times_of(play_on(dance.score(), [200, 200, 250], :waits_it_out)), 0)
   expect heard_in(outcome) == "Long beat squeezed"
   expect outcome.next == Plan { ..dance.plan, subdivided: [2] }
 }
@@ -223,7 +228,7 @@ test "a player who waits for the next downbeat to rejoin is still told of his sq
 test "a rusher who plays on until he hears the clicks isn't slowed for one missed tap" {
   dance = dance_named("Kopanica", 4)
   taps = times_of(play_on(dance.score(), [170, 170, 255, 170, 170], :rejoins))
-  outcome = judge_round(dance, without(taps, 1), 0)
+  outcome = judge_times(dance, without(taps, 1), 0)
   expect heard_in(outcome) == "Rushing" and outcome.next.speed == 100
 }
 
@@ -231,14 +236,14 @@ test "one stray tap with the clicks doesn't excuse five squeezed bars" {
   dance = dance_named("Čoček", 4)
   var taps = times_of(go_wrong_in(dance.score(), [3, 4, 9, 10, 15], [200, 200, 200, 250]))
   taps[1] += 170
-  expect heard_in(judge_round(dance, taps, 0)) == "Long beat squeezed"
+  expect heard_in(judge_times(dance, taps, 0)) == "Long beat squeezed"
 }
 
 test "one tap that's 100 ms late doesn't make a good round unsteady, or lower its tempo" {
   dance = dance_named("Račenica", 1)
   var taps = play_well(dance.score())
   taps[each(4, 7)] += 100
-  outcome = judge_round(dance, taps, 0)
+  outcome = judge_times(dance, taps, 0)
   expect heard_in(outcome) == "You held it" and outcome.next == Plan { silence: 2 }
 }
 
@@ -252,15 +257,15 @@ fn leaving_out(silence: Silence, times: [Int]) -> List<Int> {
 test "a player who dodges the long beat is told so, and isn't ready" {
   taps = leaving_out(4, [3600, 5000, 6400, 7800, 12_000, 13_400, 14_800, 16_200])
   expect after_the_hardest_round(taps) == ("Long beat left out", [1], false)
-  expect judge_round(dance_named("Račenica", 4), taps, 0).next
+  expect judge_times(dance_named("Račenica", 4), taps, 0).next
     == Plan { silence: 4, subdivided: [1] }
 }
 
 test "a beat that's left out of every silent bar is counted into, and then slowed" {
   (dance, taps) = (dance_named("Račenica", 1), leaving_out(1, [3600, 7800, 12_000]))
-  first = judge_round(dance, taps, 0)
+  first = judge_times(dance, taps, 0)
   expect heard_in(first) == "Long beat left out" and first.next == Plan { subdivided: [1] }
-  second = judge_round(Dance { ..dance, plan: first.next }, taps, 0)
+  second = judge_times(Dance { ..dance, plan: first.next }, taps, 0)
   expect second.verdict == first.verdict and second.next == Plan { speed: 90, subdivided: [1] }
 }
 
@@ -276,11 +281,11 @@ test "a player who comes out of two silences an eighth ahead held it, but is no 
   var set_list = starter_set()
   dance = dance_named("Račenica", 4)
   exact = play_well(dance.score())
-  judge_round(dance, exact, 0).record_in(edit set_list)
+  judge_times(dance, exact, 0).record_in(edit set_list)
   expect set_list.dances[0].is_ready
 
   taps = exact.map(tap => if tap is 4200..=8400 | 12_600..=16_800 { tap - 200 } else { tap })
-  outcome = judge_round(dance, taps, 0)
+  outcome = judge_times(dance, taps, 0)
   outcome.record_in(edit set_list)
   expect heard_in(outcome) == "You held it" and set_list.dances[0].plan == dance.plan
   expect not set_list.dances[0].is_ready
@@ -302,7 +307,7 @@ test "seven tenths of an eighth from the band is ready, and any more isn't" {
 test "a silence that he doesn't play to its end keeps a dance from being ready" {
   taps = leaving_out(4, [24_600, 25_200])
   expect after_the_hardest_round(taps) == ("You held it", [], false)
-  expect judge_round(dance_named("Račenica", 4), taps, 0).silences_off_the_band() == [2]
+  expect judge_times(dance_named("Račenica", 4), taps, 0).silences_off_the_band() == [2]
 }
 
 // Any meter at any tempo, with the hardest plan.
@@ -314,7 +319,7 @@ fn any_hardest_dance(edit dice: Rng) -> Dance {
 
 fn is_ready_after(dance: Dance, taps: [Int]) -> Bool {
   var set_list = SetList { dances: [dance] }
-  judge_round(dance, taps, 0).record_in(edit set_list)
+  judge_times(dance, taps, 0).record_in(edit set_list)
   set_list.dances[0].is_ready
 }
 
@@ -348,7 +353,7 @@ test "in any meter at any tempo, one missed tap leaves an exact round ready" (se
 
 test "one missed tap and one that's far off leave the exact ones on time" {
   taps = (leaving_out(3, [4200, 5600]) + [5350]).sorted()
-  played = judge_round(dance_named("Račenica", 3), taps, 0).played
+  played = judge_times(dance_named("Račenica", 3), taps, 0).played
   expect (played.on_time_count(), played.score.step_count()) == (46, 48)
   expect played.landing_error(0) == 0
   expect played.counted_hits().filter(hit => not hit.is_on_time(played.score))

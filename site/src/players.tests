@@ -3,6 +3,7 @@ import random { Rng }
 import ./matching { Hit }
 import ./meter { Meter }
 import ./score { Score, Silence }
+import ./strokes { Stroke, Tap }
 
 // At 300 eighths a minute, an eighth lasts 200 ms.
 pub fn score_of(groups: [Int], silence: Silence = 2) -> Score {
@@ -92,6 +93,30 @@ pub fn play_alone(score: Score, lengths: [Int]) -> List<Int> {
 }
 
 pub fn play_well(score: Score) -> List<Int> { play_alone(score, exact(score.meter.groups)) }
+
+// Gives each tap its beat's stroke of this part.
+pub fn with_strokes(hits: [Hit], part: [Stroke]) -> List<Tap> {
+  hits.map(hit => Tap { at: hit.at, stroke: part[hit.step % part.size] })
+}
+
+pub fn play_part(score: Score, part: [Stroke]) -> List<Tap> {
+  with_strokes(go_wrong_in(score, [], []), part)
+}
+
+// Moves the taps at these times to the other hand.
+pub fn swap_hands(taps: [Tap], times: [Int]) -> List<Tap> {
+  expect times.all(time => taps.any(tap => tap.at == time))
+  taps.map(tap => {
+    other: Stroke = if tap.stroke == :low { :high } else { :low }
+    if times.has(tap.at) { Tap { ..tap, stroke: other } } else { tap }
+  })
+}
+
+// Račenica with 4-bar silences, whose second one is played high-high-low.
+pub fn turned_racenica(score: Score) -> List<Tap> {
+  swapped = score.bars_of(1).flat_map(bar => [score.step(bar, 0), score.step(bar, 2)])
+  swap_hands(play_part(score, [:low, :high, :high]), swapped.map(step => score.time_of(step)))
+}
 
 // Moves each tap by up to `reach` milliseconds either way, and more often by a little than a lot.
 pub fn wobble(taps: [Int], reach: Int, seed: Int) -> List<Int> {

@@ -77,7 +77,7 @@ action begin(next: Activity) {
 
 fn run_warm_up() {
   await transport.run(warm_up.clicks(), 0, warm_up.end)
-  @delay = warm_up.measure_delay(transport.taps) catch error {
+  @delay = warm_up.measure_delay(transport.taps.map(tap => tap.at)) catch error {
     @notice = :warm_up_failed(error)
     return
   }

@@ -49,7 +49,7 @@ view Introduction(dance: Dance) {
 
 view LiveChart(score: Score) {
   live marks = if practice.activity is :playing(_, delay) {
-    marks_so_far(score, transport.taps, delay)
+    marks_so_far(score, transport.taps.map(tap => tap.at), delay)
   } else {
     []
   }

@@ -47,6 +47,9 @@ pub fn Score.settled_bars(self) -> List<Int> {
   @bars().filter(bar => not @is_silent(bar) and not @is_silent(bar - 1))
 }
 
+// Whether the clicks come back in this bar.
+pub fn Score.is_comeback(self, bar: Int) -> Bool { @is_silent(bar - 1) and not @is_silent(bar) }
+
 // All the bars but those in which he's finding the band again.
 pub fn Score.judged_bars(self) -> List<Int> { @settled_bars() + @silent_bars() }
 

@@ -22,7 +22,7 @@ pub view Stage(dance: Dance) {
       class.dimmed={@face.is_dimmed}
       class.busy={practice.is_busy}
       aria-label="Drum"
-      on.pointerdown={if event.button == 0 { controls.strike(event.time_stamp) }}
+      on.pointerdown={controls.touch_drum(event)}
       on.keydown={controls.press_on_drum(event)}
     >
       <Drum

@@ -5,6 +5,8 @@ pub type Stroke = low | high
 
 pub Stroke is Json
 
+pub data Tap { at: Int, stroke: Stroke }
+
 pub fn has_both_strokes(part: [Stroke]) -> Bool { part.has(:low) and part.has(:high) }
 
 // Beats keep their strokes by number, and new ones are high.

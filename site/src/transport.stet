@@ -3,12 +3,13 @@
 import browser
 import ./score { Click }
 import ./speaker { Speaker }
+import ./strokes { Stroke, Tap }
 
 pub data NoSound {}
 
 // This is none until the sound has been started, and after it has ended.
 pub var now: Int? = none
-pub var taps: List<Int> = []
+pub var taps: List<Tap> = []
 
 // The page's time at which the run's clock reads 0.
 var origin: F64? = none
@@ -34,12 +35,12 @@ pub fn stop() {
 }
 
 // The event's own time stamp says when the finger landed, however long its handler had to wait.
-pub fn tap(time_stamp: F64) {
+pub fn tap(time_stamp: F64, stroke: Stroke) {
   time = whole_ms(time_stamp - (@origin else return))
 
-  // Two fingers that land together are one stroke.
-  if @taps.last() is some(last) and time - last < 60 { return }
-  @taps.push(time)
+  // Two fingers that land together are one tap, with the first one's stroke.
+  if @taps.last() is some(last) and time - last.at < 60 { return }
+  @taps.push(Tap { at: time, stroke })
 }
 
 fn whole_ms(time: F64) -> Int {

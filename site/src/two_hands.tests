@@ -1,6 +1,9 @@
 import test_tabs { css, open_blank_tab, open_tab, wait }
-import ./drummer { QuietSpeaker, plan, warm_tab }
+import ./drummer { QuietSpeaker, plan, play_round, play_strokes, two_handed_tab, warm_tab }
+import ./players { play_part, play_well, score_of, swap_hands }
+import ./score { Score }
 import ./speaker { Speaker }
+import ./strokes { Tap }
 
 with test_tabs, Speaker = QuietSpeaker {}
 
@@ -107,4 +110,35 @@ test "Listen and the count-in sound the part, but only with the switch on" {
   tab.click("Stop")
   tab.click("Start round")
   expect sounded() == "L.H.L.H..".repeat(2) + "xxxx".repeat(7)
+}
+
+fn first_round() -> Score { score_of([2, 2, 3], silence: 1) }
+
+fn racenica(score: Score) -> List<Tap> { play_part(score, [:low, :high, :high]) }
+
+test "F is low and J is high, and a third wrong stroke is a fault" {
+  tab = two_handed_tab()
+  play_strokes(tab, first_round(), swap_hands(racenica(first_round()), [3200, 7400, 11_600]))
+  expect tab.texts(css(".finding"))
+    == ["Wrong stroke on beat 2 in the silence You played the other stroke there 3 times."]
+
+  play_strokes(tab, first_round(), swap_hands(racenica(first_round()), [3200, 7400]))
+  expect tab.texts(css("#verdict h2")) == ["You held it"]
+}
+
+test "Space is low" {
+  tab = two_handed_tab()
+  play_round(tab, first_round(), play_well(first_round()))
+  expect tab.texts(css(".finding"))
+    == ["Wrong stroke on beats 2 and 3 throughout You played the other stroke there 7 times each."]
+}
+
+test "two taps that are merged have the first one's stroke" {
+  tab = two_handed_tab()
+  doubled = racenica(first_round()).flat_map(tap => {
+    if tap.stroke == :high { [tap, Tap { at: tap.at + 30, stroke: :low }] } else { [tap] }
+  })
+
+  play_strokes(tab, first_round(), doubled)
+  expect tab.texts(css("#verdict h2")) == ["You held it"] and tab.count(css(".bar .dot.extra")) == 0
 }

@@ -23,6 +23,8 @@ pub fn fault_name(meter: Meter, fault: Fault) -> Text {
     :dragged(_) => "Dragging"
     :off_the_click(late_by) => if late_by > 0 { "Behind the click" } else { "Ahead of the click" }
     :unsteady => "Unsteady"
+    :turned_round(_) => "Bar turned round"
+    :wrong_stroke(beats, _) => "Wrong stroke on {numbered("beat", beats)}"
   }
 }
 
@@ -46,6 +48,11 @@ pub fn explanation(meter: Meter, fault: Fault) -> Text {
         + "If you've changed speakers or headphones, warm up again."
     }
     :unsteady => "Too many beats were missed, doubled or scattered for one habit to stand out."
+    :turned_round(downbeat) => "You took beat {downbeat + 1} for the downbeat, and began the part there."
+    :wrong_stroke(beats, times) => {
+      how_often = if times == 1 { "once" } else { "{times} times" }
+      "You played the other stroke there {how_often}{if beats.size > 1 { " each" } else { "" }}."
+    }
   }
 }
 

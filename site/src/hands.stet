@@ -1,0 +1,61 @@
+// Judges a two-handed round's strokes against the part. The taps have been matched to their beats
+// by then, going by their times alone.
+import ./diagnosis { Finding, when_of }
+import ./faults { Fault }
+import ./performance { Performance }
+import ./score { Score }
+import ./strokes { Stroke, Tap }
+
+const forgiven_strokes = 2
+
+// The steps whose strokes were judged, and those of them that were wrong.
+pub data Tally { judged: List<Int>, wrong: List<Int> }
+
+pub fn stroke_at(taps: [Tap], time: Int) -> Stroke {
+  claim taps.has(Tap { at: time, stroke: result })
+
+  taps.first_where(tap => tap.at == time)?.stroke else panic("every hit is one of the taps")
+}
+
+// `taps` have had the delay taken off, as the performance's have.
+pub fn tally_strokes(played: Performance, taps: [Tap], part: [Stroke]) -> Tally {
+  score = played.score
+  judged = score.steps().filter(step => {
+    not score.is_comeback(score.bar_of(step)) and played.hit_on(step) is not none
+  })
+
+  wrong = judged.filter(step => {
+    played.hit_on(step) is some(hit) and stroke_at(taps, hit.at) != part[score.beat_of(step)]
+  })
+
+  Tally { judged, wrong }
+}
+
+pub fn Tally.finding(self, score: Score, part: [Stroke]) -> Finding? {
+  claim (result is none) == (@wrong.size < 3)
+  claim if result is some(finding) { finding.fault.is_of_strokes() }
+
+  if @wrong.size <= forgiven_strokes { return none }
+  downbeat = score.meter.beats().first_where(beat => beat > 0 and @is_turned_to(beat, score, part))
+  Finding {
+    fault: if downbeat is some(beat) { :turned_round(beat) } else { @most_often_wrong(score) },
+    when: when_of(score, @wrong.map(step => score.bar_of(step))),
+  }
+}
+
+// Whether most of the wrong strokes come of beginning the part on this beat, in two bars or more.
+fn Tally.is_turned_to(self, downbeat: Int, score: Score, part: [Stroke]) -> Bool {
+  turned = score.bars().filter(bar => score.meter.beats().all(beat => {
+    step = score.step(bar, beat)
+    would_be_wrong = part[(beat - downbeat).floor_mod(part.size)] != part[beat]
+    @judged.has(step) and @wrong.has(step) == would_be_wrong
+  }))
+
+  turned.size >= 2 and @wrong.count(step => turned.has(score.bar_of(step))) * 2 > @wrong.size
+}
+
+fn Tally.most_often_wrong(self, score: Score) -> Fault {
+  counts = score.meter.beats().map(beat => @wrong.count(step => score.beat_of(step) == beat))
+  most = counts.max() else panic("a bar has beats")
+  :wrong_stroke(score.meter.beats().filter(beat => counts[beat] == most), most)
+}

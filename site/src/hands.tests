@@ -1,0 +1,211 @@
+import random { Rng }
+import ./coach { Plan }
+import ./dances { Dance, Pattern, starter_set }
+import ./diagnosis { Verdict, When }
+import ./outcome { Outcome, judge_round }
+import ./players {
+  any_habit, any_score, go_wrong_in, play_part, swap_hands, turned_racenica, with_strokes,
+}
+import ./score { Silence }
+import ./wording
+
+fn two_handed(name: Str, silence: Silence) -> Dance {
+  dances = starter_set().dances
+  dance = dances.first_where(dance => dance.pattern.name == name) else panic("it's a starter")
+  Dance { ..dance, plan: Plan { silence }, is_two_handed: true }
+}
+
+fn exact_taps(dance: Dance) -> List<Tap> { play_part(dance.score(), dance.pattern.part()) }
+
+// Such as "Bar turned round, in the silence: You took…", for each fault, and then the count.
+fn told(outcome: Outcome) -> List<Text> {
+  meter = outcome.dance.pattern.meter
+  :judged(findings) = outcome.verdict else return ["too few taps"]
+  lines = findings.map(found => {
+    "{wording.fault_name(meter, found.fault)}, {wording.when_text(found.when)}: "
+      + wording.explanation(meter, found.fault)
+  })
+
+  tally = outcome.tally else return lines
+  lines + ["{tally.judged.size - tally.wrong.size} of {tally.judged.size}"]
+}
+
+// An exact round of Račenica, but for the other hand at these times.
+fn told_of_swaps(silence: Silence, times: [Int]) -> List<Text> {
+  dance = two_handed("Račenica", silence)
+  told(judge_round(dance, swap_hands(exact_taps(dance), times), 0))
+}
+
+test "the right strokes are clean, with a delay or a missed tap too" {
+  dance = two_handed("Račenica", 4)
+  taps = exact_taps(dance)
+  expect told(judge_round(dance, taps, 0)) == ["48 of 48"]
+  expect told(judge_round(dance, taps.map(tap => Tap { ..tap, at: tap.at + 120 }), 120))
+    == ["48 of 48"]
+  expect told(judge_round(dance, taps.filter(tap => tap.at != 4200), 0)) == ["47 of 47"]
+}
+
+test "two wrong strokes are forgiven, and three aren't, unless the clicks are coming back" {
+  expect told_of_swaps(1, [3200, 7400]) == ["19 of 21"]
+  expect told_of_swaps(1, [3200, 7400, 11_600]) == [
+    "Wrong stroke on beat 2, in the silence: You played the other stroke there 3 times.",
+    "18 of 21",
+  ]
+  expect told_of_swaps(1, [4200, 4600, 5000, 8400, 8800, 9200]) == ["21 of 21"]
+  expect told_of_swaps(1, [12_600, 13_000, 13_400]) == ["21 of 21"]
+}
+
+test "beats that tie are all named, and the badge goes by all the wrong strokes" {
+  expect told_of_swaps(1, [0, 1800, 6400])[0]
+    == "Wrong stroke on beats 1, 2 and 3, with the clicks: You played the other stroke there once each."
+  expect told_of_swaps(1, [0, 3200, 7400])[0]
+    == "Wrong stroke on beat 2, throughout: You played the other stroke there 2 times."
+}
+
+test "a silence that's begun on the long beat is turned round" {
+  dance = two_handed("Račenica", 4)
+  expect told(judge_round(dance, turned_racenica(dance.score()), 0)) == [
+    "Bar turned round, in the silence: You took beat 3 for the downbeat, and began the part there.",
+    "40 of 48",
+  ]
+}
+
+fn headline_of(dance: Dance, taps: [Tap]) -> Text {
+  wording.headline(dance.pattern.meter, judge_round(dance, taps, 0).verdict)
+}
+
+test "it takes two whole bars, turned the same way, with over half of the wrong strokes" {
+  dance = two_handed("Račenica", 1)
+  (swaps, headline) = each(
+    ([2800, 3600, 7000, 7800], "Bar turned round"),
+    ([2800, 3600, 7000, 7800, 400, 1800, 6000], "Bar turned round"),
+    ([2800, 3600, 7000, 7800, 400, 1800, 6000, 10_200], "Wrong stroke on beat 2"),
+    ([2800, 3600, 7000], "Wrong stroke on beat 1"),
+    ([2800, 3600, 7000, 7400], "Wrong stroke on beat 1"),
+  )
+  expect headline_of(dance, swap_hands(exact_taps(dance), swaps)) == headline
+
+  turned = swap_hands(exact_taps(dance), [2800, 3600, 7000, 7800])
+  expect headline_of(dance, turned.filter(tap => tap.at != 7400)) == "Wrong stroke on beats 1 and 3"
+}
+
+test "an extra tap isn't judged, and doesn't lend its stroke to a beat" {
+  dance = two_handed("Račenica", 1)
+  extras = [300, 1900, 3300].map(at => Tap { at, stroke: :low })
+  taps = (exact_taps(dance) + extras).sorted_by(tap => tap.at)
+  expect told(judge_round(dance, taps, 0)) == ["21 of 21"]
+}
+
+test "a stroke fault follows a timing fault, but an unsteady or regrouped round has none" {
+  dance = two_handed("Račenica", 2)
+  (score, silent) = (dance.score(), dance.score().silent_bars())
+  squeezed = go_wrong_in(score, silent, [200, 200, 250])
+  on_beat_2 = squeezed.filter(hit => hit.step % 3 == 1 and silent.has(hit.step / 3))
+  taps = swap_hands(with_strokes(squeezed, [:low, :high, :high]), on_beat_2.map(hit => hit.at))
+  expect headline_of(dance, taps) == "Long beat squeezed · Wrong stroke on beat 2"
+
+  regrouped = with_strokes(go_wrong_in(score, silent, [300, 200, 200]), [:low])
+  expect headline_of(dance, regrouped) == "Regrouped as 3+2+2"
+  gappy = play_part(score, [:low]).filter(tap => not 2800 < tap.at < 5600)
+  expect headline_of(dance, gappy) == "Unsteady"
+  for unjudged in [regrouped, gappy, []] { expect judge_round(dance, unjudged, 0).tally is none }
+}
+
+fn any_dance(edit dice: Rng) -> Dance {
+  score = any_score(edit dice)
+  var strokes = List<Stroke>()
+  for _ in score.meter.groups { strokes.push(Stroke.all[dice.below(2)]) }
+  pattern = Pattern { name: "Kolo", meter: score.meter, tempo: dice.between(100, 600), strokes }
+  Dance { id: 1, pattern, plan: Plan { silence: score.silence }, is_two_handed: true }
+}
+
+// The ticket's rule, worked out from what he played in each bar. A missed beat is none.
+fn plain_finding(part: [Stroke], silence: Int, bars: [List<Stroke?>]) -> Finding? {
+  var wrong = List<(Int, Int)>(), judged = List<Int>()
+  for bar, strokes in bars {
+    if bar > 0 and bar % (2 + silence) == 0 { continue }
+    judged.push(bar)
+    for beat, stroke in strokes {
+      if stroke is some(known) and known != part[beat] { wrong.push((bar, beat)) }
+    }
+  }
+
+  if wrong.size < 3 { return none }
+  silent = wrong.count(((bar, _)) => bar % (2 + silence) >= 2)
+  when: When = if silent == 0 {
+    :with_clicks
+  } else if silent < wrong.size {
+    :throughout
+  } else {
+    :in_silence
+  }
+
+  for first in 1..part.size {
+    turned = judged.filter(bar => bars[bar][first..] + bars[bar][..first] == part.map(s => some(s)))
+    inside = wrong.count(((bar, _)) => turned.has(bar))
+    if turned.size > 1 and inside > wrong.size - inside {
+      return Finding { fault: :turned_round(first), when }
+    }
+  }
+
+  for times in reverse 1..=wrong.size {
+    beats = List
+      .filled_by(part.size, beat => beat)
+      .filter(beat => wrong.count(place => place.1 == beat) == times)
+    if not beats.is_empty() { return Finding { fault: :wrong_stroke(beats, times), when } }
+  }
+
+  panic("some beat was wrong")
+}
+
+test "in any meter, with any part, the stroke fault is the one that the plain rule gives" (
+  seed: u32,
+) {
+  set_time_limit(120s)
+  var dice = random.new(seed)
+  dance = any_dance(edit dice)
+  (score, part) = (dance.score(), dance.pattern.part())
+  (turn, turning, slipping) = (dice.below(part.size), dice.below(5), dice.below(3))
+  missed = dice.below(score.step_count())
+  var bars = List<List<Stroke?>>(), taps = List<Tap>()
+  for bar in score.bars() {
+    var strokes = if dice.below(10) < turning { part[turn..] + part[..turn] } else { copy part }
+    if dice.below(4) < slipping { strokes[dice.below(part.size)] = Stroke.all[dice.below(2)] }
+    bars.push([])
+    for beat, stroke in strokes {
+      step = score.step(bar, beat)
+      bars[bar].push(if step == missed { none } else { some(stroke) })
+      if step != missed { taps.push(Tap { at: score.time_of(step), stroke }) }
+    }
+  }
+
+  expected = [plain_finding(part, score.silence, bars)].filter_map(found => found)
+  expect judge_round(dance, taps, 0).verdict == :judged(expected)
+}
+
+test "whatever his habit, his hands change no match and no timing fault" (seed: u32) {
+  set_time_limit(120s)
+  var dice = random.new(seed), jumbled = List<Tap>()
+  dance = any_dance(edit dice)
+  score = dance.score()
+  meant = go_wrong_in(score, score.silent_bars(), any_habit(edit dice, score.meter))
+  for hit in meant {
+    jumbled.push(Tap { at: hit.at, stroke: Stroke.all[dice.below(2)] })
+  }
+
+  taps = with_strokes(meant, dance.pattern.part())
+  one_handed = judge_round(Dance { ..dance, is_two_handed: false }, taps, 0)
+  (right, wrong) = (judge_round(dance, taps, 0), judge_round(dance, jumbled, 0))
+  for outcome in [right, wrong] {
+    expect outcome.played == one_handed.played and timing_of(outcome) == one_handed.verdict
+  }
+
+  // If he keeps to the part, a stroke is wrong only where his tap was heard as another beat.
+  faulted = right.tally?.wrong else []
+  expect faulted.all(step => right.played.hit_on(step) is some(hit) and not meant.has(hit))
+}
+
+fn timing_of(outcome: Outcome) -> Verdict {
+  :judged(findings) = outcome.verdict else return outcome.verdict
+  :judged(findings.filter(found => not found.fault.is_of_strokes()))
+}
