@@ -17,11 +17,14 @@ pub data Plan is Json {
   speed: Speed = full_speed,
   silence: Silence = 1,
   subdivided: List<Int> = [],
+  sounds_part: Bool = false,  // The clicks after the count-in are low and high, as the part is.
 }
 
 pub fn Plan.is_hardest(self) -> Bool {
-  @speed == full_speed and @silence == longest_silence and @subdivided.is_empty()
+  @speed == full_speed and @silence == longest_silence and not @has_help_in_clicks()
 }
+
+fn Plan.has_help_in_clicks(self) -> Bool { @sounds_part or not @subdivided.is_empty() }
 
 // The next two say what README.md's table does, and share no helper with the code that they judge.
 spec fn needs_ticks(groups: [Int], beat: Int, fault: Fault) -> Bool {
@@ -36,12 +39,13 @@ spec fn needs_ticks(groups: [Int], beat: Int, fault: Fault) -> Bool {
   }
 }
 
-spec fn needs_slowing(groups: [Int], ticked: [Int], fault: Fault) -> Bool {
+spec fn needs_slowing(groups: [Int], plan: Plan, fault: Fault) -> Bool {
   match fault {
     :dragged(_) | :unsteady => true
-    :rushed(_) | :off_the_click(_) | :turned_round(_) | :wrong_stroke(_, _) => false
+    :rushed(_) | :off_the_click(_) => false
+    :turned_round(_) | :wrong_stroke(_, _) => plan.sounds_part
     else => every beat in 0..groups.size {
-      if needs_ticks(groups, beat, fault) { ticked.has(beat) }
+      if needs_ticks(groups, beat, fault) { plan.subdivided.has(beat) }
     }
   }
 }
@@ -63,10 +67,15 @@ pub fn next_plan(meter: Meter, plan: Plan, faults: [Fault]) -> Plan {
     }
   }
 
+  // The clicks sound the part just after a stroke fault, or if they did and no strokes were judged.
+  claim result.sounds_part == any fault in faults {
+    fault is :turned_round(_) | :wrong_stroke(_, _)
+      or (plan.sounds_part and fault is :unsteady | :regrouped(_))
+  }
+
   // The tempo drops just when a fault calls for that, if it can, and by one step.
   claim (result.speed < plan.speed)
-    == (plan.speed > 60
-      and (any fault in faults { needs_slowing(meter.groups, plan.subdivided, fault) }))
+    == (plan.speed > 60 and (any fault in faults { needs_slowing(meter.groups, plan, fault) }))
   claim if result.speed < plan.speed { result.speed == max(plan.speed - 10, 60) }
 
   // The silences shrink just when he rushes with every beat ticked out, and by one bar.
@@ -81,9 +90,10 @@ pub fn next_plan(meter: Meter, plan: Plan, faults: [Fault]) -> Plan {
     result.speed >= plan.speed
   }
 
-  // A clean round takes away one kind of help, so he's never stuck, or thrown by two changes.
+  // A clean round takes away one kind of help, so he's never stuck, or thrown by two changes. All
+  // the help that's in the clicks is one kind.
   claim if faults.is_empty() {
-    if not plan.subdivided.is_empty() {
+    if plan.sounds_part or not plan.subdivided.is_empty() {
       result.speed == plan.speed and result.silence == plan.silence
     } else if plan.speed < 100 {
       result.speed == min(plan.speed + 10, 100) and result.silence == plan.silence
@@ -113,11 +123,14 @@ pub fn next_plan(meter: Meter, plan: Plan, faults: [Fault]) -> Plan {
       faults.any(fault => is_to_blame(meter, beat, fault))
         or (keeps_ticks and plan.subdivided.has(beat))
     }),
+    sounds_part: faults.any(
+      fault => fault.is_of_strokes() or (plan.sounds_part and fault.hides_strokes())
+    ),
   }
 }
 
 fn harder(plan: Plan) -> Plan {
-  if not plan.subdivided.is_empty() { return Plan { ..plan, subdivided: [] } }
+  if plan.has_help_in_clicks() { return Plan { ..plan, subdivided: [], sounds_part: false } }
   if plan.speed < full_speed {
     return Plan { ..plan, speed: min(plan.speed + speed_step, full_speed) }
   }
@@ -151,11 +164,12 @@ fn survives_in(groups: [Int], meter: Meter, beat: Int) -> Bool {
 // Slowing down is for a player who can't keep up, or whom subdivisions haven't helped. It would
 // only leave a rusher further ahead.
 fn calls_for_slowing(meter: Meter, plan: Plan, fault: Fault) -> Bool {
-  claim result == needs_slowing(meter.groups, plan.subdivided, fault)
+  claim result == needs_slowing(meter.groups, plan, fault)
 
   match fault {
     :dragged(_) | :unsteady => true
-    :rushed(_) | :off_the_click(_) | :turned_round(_) | :wrong_stroke(_, _) => false
+    :rushed(_) | :off_the_click(_) => false
+    :turned_round(_) | :wrong_stroke(_, _) => plan.sounds_part
     :squeezed(_, _) | :stretched(_, _) | :misplaced(_, _) | :left_out(_, _, _) | :regrouped(_) => {
       meter.beats().all(beat => plan.subdivided.has(beat) or not is_to_blame(meter, beat, fault))
     }

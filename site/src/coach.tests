@@ -45,3 +45,23 @@ test "clean rounds drop the subdivisions, then restore the tempo, then lengthen 
   expect after(Plan {}, []) == Plan { silence: 2 }
   expect after(Plan { silence: 4 }, []).is_hardest()
 }
+
+test "a stroke fault gets the part sounded, and if it already was, one step slower" {
+  fault = each(Fault.turned_round(1), Fault.wrong_stroke([1, 2], 3))
+  helped = Plan { sounds_part: true }
+  expect after(Plan {}, [fault]) == helped
+  expect after(helped, [fault]) == Plan { ..helped, speed: 90 }
+  expect after(helped, [:dragged(6), fault]) == Plan { ..helped, speed: 90 }
+  expect after(Plan { ..helped, speed: 60 }, [fault]) == Plan { ..helped, speed: 60 }
+  expect after(Plan {}, [:squeezed(3, 24), fault]) == Plan { ..helped, subdivided: [3] }
+}
+
+test "the part is sounded until a round's strokes are judged and found right" {
+  helped = Plan { speed: 90, silence: 2, sounds_part: true }
+  expect after(helped, [:unsteady]).sounds_part
+  expect after(helped, [:regrouped([3, 2, 2, 2])]).sounds_part
+  expect not after(helped, [:squeezed(3, 24)]).sounds_part
+  expect not after(Plan {}, [:unsteady]).sounds_part
+  expect after(Plan { ..helped, subdivided: [3] }, []) == Plan { speed: 90, silence: 2 }
+  expect not Plan { silence: 4, sounds_part: true }.is_hardest()
+}

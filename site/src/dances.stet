@@ -59,11 +59,12 @@ pub fn Dance.score(self) -> Score {
   Score { meter: @pattern.meter, eighth, silence: @plan.silence }
 }
 
-// All that sounds in the next round. With two hands, the count-in sounds the part.
+// All that sounds in the next round. With two hands, the count-in sounds the part, and the plan may have the other clicks do so.
 pub fn Dance.clicks(self) -> List<Click> {
   score = @score()
   clicks = score.clicks(@plan.subdivided)
-  if @is_two_handed { score.with_part(clicks, @pattern.part(), 0) } else { clicks }
+  if not @is_two_handed { return clicks }
+  score.with_part(clicks, @pattern.part(), if @plan.sounds_part { score.end() } else { 0 })
 }
 
 pub fn Dance.sample_clicks(self) -> List<Click> {
@@ -89,7 +90,14 @@ pub fn Dance.is_set_up_for(self, played: Dance) -> Bool {
   @has_music_of(played) and @is_two_handed == played.is_two_handed
 }
 
-pub fn Dance.set_two_handed(edit self, is_on: Bool) { @is_two_handed = is_on }
+pub fn Dance.set_two_handed(edit self, is_on: Bool) {
+  // Turning it off drops the help with the part, and the switch changes nothing else.
+  spec plan = Plan { ..old @plan, sounds_part: is_on and old @plan.sounds_part }
+  claim self == Dance { ..old self, is_two_handed: is_on, plan }
+
+  @is_two_handed = is_on
+  if not is_on { @plan.sounds_part = false }
+}
 
 pub fn SetList.add(edit self, take pattern: Pattern) -> Int {
   @dances.push(Dance { id: @next_id, pattern })

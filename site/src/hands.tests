@@ -103,12 +103,18 @@ test "a stroke fault follows a timing fault, but an unsteady or regrouped round 
   on_beat_2 = squeezed.filter(hit => hit.step % 3 == 1 and silent.has(hit.step / 3))
   taps = swap_hands(with_strokes(squeezed, [:low, :high, :high]), on_beat_2.map(hit => hit.at))
   expect headline_of(dance, taps) == "Long beat squeezed · Wrong stroke on beat 2"
+  expect judge_round(dance, taps, 0).next == Plan { silence: 2, subdivided: [2], sounds_part: true }
 
   regrouped = with_strokes(go_wrong_in(score, silent, [300, 200, 200]), [:low])
   expect headline_of(dance, regrouped) == "Regrouped as 3+2+2"
   gappy = play_part(score, [:low]).filter(tap => not 2800 < tap.at < 5600)
   expect headline_of(dance, gappy) == "Unsteady"
-  for unjudged in [regrouped, gappy, []] { expect judge_round(dance, unjudged, 0).tally is none }
+  for unjudged in [regrouped, gappy, []] {
+    outcome = judge_round(dance, unjudged, 0)
+    expect outcome.tally is none and not outcome.next.sounds_part
+    helped = Dance { ..dance, plan: Plan { silence: 2, sounds_part: true } }
+    expect judge_round(helped, unjudged, 0).next.sounds_part
+  }
 }
 
 fn any_dance(edit dice: Rng) -> Dance {

@@ -1,5 +1,6 @@
 #plan { display: grid; grid-template-columns: repeat(3, 1fr); gap: 0.5rem; margin: 0; }
 #plan div { display: block; padding: 0.35rem; border-radius: var(--radius); background: #ffffff0d; }
+#plan #sounds-part { display: flex; grid-column: 1 / -1; align-items: baseline; justify-content: center; gap: 0.5rem; }
 dt { color: var(--muted-foreground); font-size: 0.8rem; font-weight: 400; }
 dd { margin: 0; font-weight: 600; }
 .helping dd { color: var(--short-beat); }

@@ -41,6 +41,9 @@ pub view PlanStrip(dance: Dance) {
       <dt>"Subdivided"</dt>
       <dd id="subdivided">{wording.beat_list(dance.pattern.meter, plan.subdivided)}</dd>
     </div>
+    if plan.sounds_part {
+      <div id="sounds-part" class="helping"><dt>"Clicks"</dt><dd>"sound the part"</dd></div>
+    }
   </dl>
   <label id="two-hands">
     <input

@@ -1,6 +1,6 @@
 import test_tabs { css, open_blank_tab, open_tab, wait }
 import ./drummer { QuietSpeaker, plan, play_round, play_strokes, two_handed_tab, warm_tab }
-import ./players { play_part, play_well, score_of, swap_hands }
+import ./players { play_part, play_well, score_of, swap_hands, turned_racenica }
 import ./score { Score }
 import ./speaker { Speaker }
 import ./strokes { Tap }
@@ -141,4 +141,35 @@ test "two taps that are merged have the first one's stroke" {
 
   play_strokes(tab, first_round(), doubled)
   expect tab.texts(css("#verdict h2")) == ["You held it"] and tab.count(css(".bar .dot.extra")) == 0
+}
+
+test "a turned bar gets the part sounded, then a slower tempo, and a right round drops the part" {
+  set_time_limit(180s)
+  tab = two_handed_tab(silence: "4 bars")
+  score = score_of([2, 2, 3], silence: 4)
+  play_strokes(tab, score, turned_racenica(score))
+  expect tab.texts(css("#verdict h2")) == ["Bar turned round"]
+  expect tab.count(css("#set-list .badge")) == 0
+  expect tab.texts(css("#next")) == ["Next round: The clicks will sound the part."]
+  expect plan(tab) == ["100%", "4 bars", "none"] and tab.count(css("#sounds-part")) == 1
+
+  play_strokes(tab, score, turned_racenica(score))
+  expect sounded() == "L.H.H..".repeat(2) + "LHH".repeat(7)
+  expect plan(tab) == ["90%", "4 bars", "none"] and tab.count(css("#sounds-part")) == 1
+
+  slower = Score { ..score, eighth: 222 }
+  play_strokes(tab, slower, racenica(slower))
+  expect tab.texts(css("#next")) == ["Next round: The clicks stop sounding the part."]
+  expect plan(tab) == ["90%", "4 bars", "none"] and tab.count(css("#sounds-part")) == 0
+}
+
+test "the help with the part is saved, and goes for good when the switch is turned off" {
+  tab = two_handed_tab()
+  play_round(tab, first_round(), play_well(first_round()))
+  tab.reload()
+  expect tab.texts(css("#sounds-part")) == ["Clicks sound the part"]
+  for _ in 0..2 {
+    tab.click("Two hands")
+    expect tab.count(css("#sounds-part")) == 0
+  }
 }

@@ -48,7 +48,8 @@ pub fn explanation(meter: Meter, fault: Fault) -> Text {
         + "If you've changed speakers or headphones, warm up again."
     }
     :unsteady => "Too many beats were missed, doubled or scattered for one habit to stand out."
-    :turned_round(downbeat) => "You took beat {downbeat + 1} for the downbeat, and began the part there."
+    :turned_round(downbeat) =>
+      "You took beat {downbeat + 1} for the downbeat, and began the part there."
     :wrong_stroke(beats, times) => {
       how_often = if times == 1 { "once" } else { "{times} times" }
       "You played the other stroke there {how_often}{if beats.size > 1 { " each" } else { "" }}."
@@ -78,6 +79,12 @@ pub fn plan_change(meter: Meter, before: Plan, after: Plan) -> Text {
       } else {
         "You'll hear the eighths of {beat_list(meter, after.subdivided)}."
       }
+    )
+  }
+
+  if after.sounds_part != before.sounds_part {
+    changes.push(
+      "The clicks {if after.sounds_part { "will sound" } else { "stop sounding" }} the part."
     )
   }
 
