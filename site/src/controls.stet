@@ -73,5 +73,7 @@ pub fn press_on_drum(event: KeyEvent) {
   if not is_stick { return }
   event.prevent_default()
   event.stop_propagation()
-  if not event.repeat { strike(event.time_stamp, if event.code == "KeyJ" { :high } else { :low }) }
+  if not event.repeat {
+    strike(event.time_stamp, if event.code == "KeyJ" { :high } else { :low })
+  }
 }

@@ -22,6 +22,7 @@ pub data Round is Json {
   percent_on_time: Int,
   heard: Text,
   is_clean: Bool,
+  is_two_handed: Bool = false,
 }
 
 pub Round is fields.Fields
@@ -32,6 +33,7 @@ pub data Dance is Json {
   plan: Plan = Plan {},
   rounds: List<Round> = [],
   is_ready: Bool = false,  // The latest round was the hardest, clean, and with the band.
+  is_ready_with_both_hands: Bool = false,  // That round was two-handed too, and had today's part.
   is_two_handed: Bool = false,
 }
 
@@ -59,7 +61,8 @@ pub fn Dance.score(self) -> Score {
   Score { meter: @pattern.meter, eighth, silence: @plan.silence }
 }
 
-// All that sounds in the next round. With two hands, the count-in sounds the part, and the plan may have the other clicks do so.
+// All that sounds in the next round. With two hands, the count-in sounds the part, and the plan may
+// have the other clicks do so.
 pub fn Dance.clicks(self) -> List<Click> {
   score = @score()
   clicks = score.clicks(@plan.subdivided)
@@ -129,6 +132,12 @@ fn Dance.rewrite(edit self, opened: Pattern, typed: Pattern) {
     @plan == old @plan and @rounds == old @rounds and @is_ready == old @is_ready
   }
 
+  // "Both hands" outlasts an edit only if the part does.
+  claim @is_ready_with_both_hands
+    == (old @is_ready_with_both_hands
+      and @is_same_as(old self)
+      and @pattern.part() == old @pattern.part())
+
   pattern = Pattern {
     name: if typed.name == opened.name { @pattern.name } else { typed.name },
     meter: if typed.meter == opened.meter { @pattern.meter } else { typed.meter },
@@ -136,6 +145,7 @@ fn Dance.rewrite(edit self, opened: Pattern, typed: Pattern) {
     strokes: merge_strokes(opened, typed, @pattern),
   }
 
+  if pattern.part() != @pattern.part() { @is_ready_with_both_hands = false }
   fresh = Dance { id: @id, pattern, is_two_handed: @is_two_handed }
   if @is_same_as(fresh) { @pattern = fresh.pattern } else { self = fresh }
 }
@@ -163,7 +173,9 @@ pub fn starter_set() -> SetList {
   _ = set_list.add(traditional("Lesno", [3, 2, 2], 200))
   _ = set_list.add(traditional("Čoček", [2, 2, 2, 3], 320, strokes: [:low, :high, :low, :high]))
   _ = set_list.add(traditional("Pajduška", [2, 3], 300))
-  _ = set_list.add(traditional("Kopanica", [2, 2, 3, 2, 2], 375, strokes: [:low, :high, :low, :high, :high]))
+  _ = set_list.add(traditional("Kopanica", [2, 2, 3, 2, 2], 375, strokes: [
+    :low, :high, :low, :high, :high,
+  ]))
   set_list
 }
 

@@ -8,7 +8,14 @@ const rim_radius = 156.0
 
 // `position` is how many eighths into the bar the music is, if that's to be shown. A drum that's
 // played with two hands has a `part`.
-pub view Drum(meter: Meter, subdivided: [Int], position: Int?, title: Str, caption: Str, part: [Stroke] = []) {
+pub view Drum(
+  meter: Meter,
+  subdivided: [Int],
+  position: Int?,
+  title: Str,
+  caption: Str,
+  part: [Stroke] = [],
+) {
   <svg viewBox="-170 -170 340 340" aria-hidden="true">
     <circle class="hoop" r="162"/>
     <circle class="lacing" r="162"/>

@@ -1,6 +1,6 @@
 import random { Rng }
 import ./coach { Plan }
-import ./dances { Dance, Pattern, starter_set }
+import ./dances { Dance, Pattern, SetList, starter_set }
 import ./diagnosis { Verdict, When }
 import ./outcome { Outcome, judge_round }
 import ./players {
@@ -115,6 +115,35 @@ test "a stroke fault follows a timing fault, but an unsteady or regrouped round 
     helped = Dance { ..dance, plan: Plan { silence: 2, sounds_part: true } }
     expect judge_round(helped, unjudged, 0).next.sounds_part
   }
+}
+
+// Whether the saved dance is ready, and with both hands, after a round that began as `played`.
+fn mark_after(saved: Dance, played: Dance, taps: [Tap]) -> (Bool, Bool) {
+  var set_list = SetList { dances: [saved] }
+  judge_round(played, taps, 0).record_in(edit set_list)
+  (set_list.dances[0].is_ready, set_list.dances[0].is_ready_with_both_hands)
+}
+
+test "both hands takes a clean round with no help, and a missed tap doesn't cost it" {
+  dance = two_handed("Račenica", 4)
+  taps = exact_taps(dance)
+  expect mark_after(dance, dance, taps.filter(tap => tap.at != 4200)) == (true, true)
+  expect mark_after(dance, dance, swap_hands(taps, [0, 4200])) == (true, true)
+
+  ready = Dance { ..dance, is_ready: true, is_ready_with_both_hands: true }
+  expect mark_after(ready, ready, swap_hands(taps, [0, 4200, 4600])) == (false, false)
+  expect mark_after(ready, ready, []) == (true, true)
+  helped = Dance { ..dance, plan: Plan { silence: 4, sounds_part: true } }
+  expect mark_after(helped, helped, taps) == (false, false)
+}
+
+test "a round isn't recorded if another tab has just changed its part or turned its switch" {
+  dance = two_handed("Račenica", 4)
+  changed = each(
+    Dance { ..dance, pattern: Pattern { ..dance.pattern, strokes: [:low, :high, :low] } },
+    Dance { ..dance, is_two_handed: false },
+  )
+  expect mark_after(changed, dance, exact_taps(dance)) == (false, false)
 }
 
 fn any_dance(edit dice: Rng) -> Dance {

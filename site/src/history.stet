@@ -21,7 +21,10 @@ pub view History(dance: Dance) {
           "speed" => "{round.speed}%"
           "silence" => "{wording.bars(round.silence)}"
           "percent_on_time" => "{round.percent_on_time}%"
-          "heard" => <span class.success={round.is_clean}>{round.heard}</span>
+          "heard" => {
+            <span class.success={round.is_clean}>{round.heard}</span>
+            if round.is_two_handed { " " <span class="badge">"two hands"</span> }
+          }
           else => "{round.number}"
         }
       }

@@ -100,8 +100,8 @@ spec fn came_out_with_the_band(played: Performance, silence: Int) -> Bool {
 
 // Another tab may have changed or removed the dance during the round, and then it's left alone.
 pub fn Outcome.record_in(self, edit set_list: SetList) {
-  spec was_hardest =
-    @dance.plan.speed == 100 and @dance.plan.silence == 4 and @dance.plan.subdivided.size == 0
+  spec was_hardest = @dance.plan
+    == Plan { speed: 100, silence: 4, subdivided: [], sounds_part: false }
   spec kept_the_band = every silence in 0..3 { came_out_with_the_band(@played, silence) }
   spec earns_it = @verdict == :judged([]) and was_hardest and kept_the_band
 
@@ -109,6 +109,13 @@ pub fn Outcome.record_in(self, edit set_list: SetList) {
   // silence with the band.
   claim every index, dance in set_list.dances {
     not dance.is_ready or (old set_list.dances).get(index)?.is_ready == true or earns_it
+  }
+
+  // Only such a round earns "both hands", and only if it was two-handed, with the dance's own part.
+  claim every index, dance in set_list.dances {
+    (old set_list.dances).get(index) == dance
+      or (dance.is_ready_with_both_hands == (earns_it and @dance.is_two_handed)
+        and (not @dance.is_two_handed or dance.pattern.part() == @dance.pattern.part()))
   }
 
   // No dance changes but the one that was played, and that gets the round's plan.
@@ -123,6 +130,7 @@ pub fn Outcome.record_in(self, edit set_list: SetList) {
   edit saved = set_list.dances[place]
   saved.plan = @next
   saved.is_ready = @is_clean() and @dance.plan.is_hardest() and @silences_off_the_band().is_empty()
+  saved.is_ready_with_both_hands = saved.is_ready and @dance.is_two_handed
   saved.rounds.push(Round {
     number: (saved.rounds.last()?.number else 0) + 1,
     speed: @dance.plan.speed,
@@ -130,6 +138,7 @@ pub fn Outcome.record_in(self, edit set_list: SetList) {
     percent_on_time: @played.on_time_count() * 100 / @played.score.step_count(),
     heard: wording.headline(@dance.pattern.meter, @verdict),
     is_clean: @is_clean(),
+    is_two_handed: @dance.is_two_handed,
   })
 
   if saved.rounds.size > rounds_kept { _ = saved.rounds.remove(0) }

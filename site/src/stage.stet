@@ -46,7 +46,9 @@ pub view Stage(dance: Dance) {
     <PlanStrip dance={dance}/>
     <footer>
       if dance.is_two_handed {
-        <p id="part-words">"The part is {dance.pattern.part().map(stroke => stroke.name).join("-")}."</p>
+        <p id="part-words">
+          "The part is {dance.pattern.part().map(stroke => stroke.name).join("-")}."
+        </p>
       }
       <p>
         if dance.is_two_handed {

@@ -12,7 +12,9 @@ pub fn has_both_strokes(part: [Stroke]) -> Bool { part.has(:low) and part.has(:h
 // Beats keep their strokes by number, and new ones are high.
 pub fn fit_part(part: [Stroke], beats: Size) -> List<Stroke> {
   claim result.size == beats
-  claim every beat, stroke in result { stroke == if beat < part.size { part[beat] } else { :high } }
+  claim every beat, stroke in result {
+    stroke == if beat < part.size { part[beat] } else { :high }
+  }
 
   List.filled_by(beats, beat => part.get(beat) else :high)
 }

@@ -1,4 +1,4 @@
-import test_tabs { css, open_blank_tab, open_tab, wait }
+import test_tabs { BrowserTab, css, open_blank_tab, open_tab, wait }
 import ./drummer { QuietSpeaker, plan, play_round, play_strokes, two_handed_tab, warm_tab }
 import ./players { play_part, play_well, score_of, swap_hands, turned_racenica }
 import ./score { Score }
@@ -172,4 +172,63 @@ test "the help with the part is saved, and goes for good when the switch is turn
     tab.click("Two hands")
     expect tab.count(css("#sounds-part")) == 0
   }
+}
+
+fn marks(tab: BrowserTab) -> List<Text> { tab.texts(css("#set-list .badge")) }
+
+fn long_round() -> Score { score_of([2, 2, 3], silence: 4) }
+
+fn ready_with_both_hands() -> BrowserTab {
+  tab = two_handed_tab(silence: "4 bars", delay: 120)
+  play_strokes(
+    tab,
+    long_round(),
+    racenica(long_round()).map(tap => Tap { ..tap, at: tap.at + 120 }),
+  )
+  expect marks(tab) == ["Ready, both hands"]
+  tab
+}
+
+test "the mark goes by the latest round's hands, which the list shows, and not by the switch" {
+  set_time_limit(180s)
+  tab = ready_with_both_hands()
+  tab.click("Two hands")
+  expect marks(tab) == ["Ready, both hands"]
+
+  on_j = play_part(long_round(), [:high]).map(tap => Tap { ..tap, at: tap.at + 120 })
+  play_strokes(tab, long_round(), on_j)
+  expect marks(tab) == ["Ready"]
+  expect not tab.has_text(css("#verdict, #round-chart"), "stroke")
+  tab.click("Two hands")
+  tab.reload()
+  expect marks(tab) == ["Ready"]
+  expect tab.texts(css("#history tbody tr"))
+    == ["2 You held it 100% 4 bars 100%", "1 You held it two hands 100% 4 bars 100%"]
+}
+
+test "a new part keeps the plan and the rounds but not both hands, and new groups start over" {
+  set_time_limit(180s)
+  tab = ready_with_both_hands()
+  tab.click("Edit Račenica")
+  tab.type("Name", "Opener")
+  tab.click("Save")
+  expect marks(tab) == ["Ready, both hands"] and tab.count(css("#verdict")) == 1
+
+  tab.click("Edit Opener")
+  tab.click("Beat 1 high")
+  expect tab.is_disabled("Save")
+  tab.click("Beat 1 low")
+  tab.click("Beat 3 low")
+  tab.click("Save")
+  expect marks(tab) == ["Ready"] and plan(tab) == ["100%", "4 bars", "none"]
+  expect tab.count(css("#history tbody tr")) == 1 and tab.count(css("#verdict")) == 0
+
+  tab.click("Edit Opener")
+  tab.type("Eighths in a bar", "9")
+  tab.type("Groups", "2+2+2+3")
+  tab.click("Save")
+  tab.reload()
+  expect marks(tab) == [] and plan(tab) == ["100%", "1 bar", "none"]
+  expect tab.count(css("#history")) == 0 and tab.is_checked("Two hands")
+  expect tab.texts(css("#part-words")) == ["The part is low-high-low-high."]
 }
