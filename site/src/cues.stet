@@ -20,10 +20,10 @@ pub fn face_of(dance: Dance) -> Face {
       position: position_at(heard.score(), now),
     }
     :playing(playing, _) => face_in_round(playing.score(), now)
-    :replaying(played) => Face {
+    :replaying(judged) => Face {
       title: "Replay",
       caption: "you and the band",
-      position: position_at(played.score, now),
+      position: position_at(judged.played.score, now),
     }
     :warming_up => {
       heard = (now.floor_div(warm_up.spacing) + 1).clamp(0, warm_up.click_count)
@@ -79,6 +79,8 @@ pub fn prompt() -> Text {
     :listening(_) => "First with every eighth ticked out, then just the beats."
     :warming_up => "Go by your ears, and tap with each click."
     :playing(_, _) => "Tap once on each beat, with the clicks and without them."
+    :replaying(judged) if judged.dance.is_two_handed =>
+      "The two drums are your low and high strokes. The clicks go on through the silences."
     :replaying(_) => "The low drum is you. The clicks go on through the silences."
     :resting => resting_prompt()
   }

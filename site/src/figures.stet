@@ -2,53 +2,68 @@
 import ./diagnosis { lapses_of }
 import ./lapses { lost_a_silence }
 import ./matching { Hit, nearest_step }
+import ./outcome { Outcome }
 import ./performance { Performance }
 import ./regrouping { find_regrouping }
 import ./score { Score }
+import ./strokes { Stroke, Tap }
 
 pub type MarkKind = on_time | early | late | extra | missed
 
-// `beat` and `tap` are times from the start of the bar. A missed beat's mark is on the beat.
-pub data Mark { bar: Int, beat: Int, tap: Int, kind: MarkKind }
+// `beat` and `tap` are times from the start of the bar. A missed beat's mark is on the beat. Only a
+// tap of a two-handed round has a `stroke`.
+pub data Mark {
+  bar: Int,
+  beat: Int,
+  tap: Int,
+  kind: MarkKind,
+  stroke: Stroke?,
+  is_wrong_stroke: Bool = false,
+}
 
 pub data BarShape { groups: List<Int>, lengths: List<Int> }
 
 pub data LabeledShape { label: Text, shape: BarShape? }
 
-pub fn marks_of(played: Performance) -> List<Mark> {
-  score = played.score
+pub fn marks_of(outcome: Outcome) -> List<Mark> {
+  (played, score) = (outcome.played, outcome.played.score)
   var marks = List<Mark>()
   for step in 0..score.step_count() {
     marks.push(match played.hit_on(step) {
-      some(hit) => mark(score, hit, timing_of(score, hit))
-      none => mark(score, Hit { at: score.time_of(step), step }, :missed)
+      some(hit) => Mark {
+        ..mark(score, hit, timing_of(score, hit), outcome.stroke_at(hit.at)),
+        is_wrong_stroke: outcome.tally is some(tally) and tally.wrong.has(step),
+      }
+      none => mark(score, Hit { at: score.time_of(step), step }, :missed, none)
     })
   }
 
   counted = played.counted_hits()
-  marks + played.hits.filter(hit => not counted.has(hit)).map(hit => mark(score, hit, :extra))
+  extras = played.hits.filter(hit => not counted.has(hit))
+  marks + extras.map(hit => mark(score, hit, :extra, outcome.stroke_at(hit.at)))
 }
 
 // During a round, the taps of a silence are held back, since they'd show him where the band is.
-pub fn marks_so_far(score: Score, taps: [Int], delay: Int) -> List<Mark> {
+pub fn marks_so_far(score: Score, taps: [Tap], delay: Int, is_two_handed: Bool) -> List<Mark> {
   var marks = List<Mark>()
   for tap in taps {
-    hit = Hit { at: tap - delay, step: nearest_step(score, tap - delay) }
+    hit = Hit { at: tap.at - delay, step: nearest_step(score, tap.at - delay) }
     if score.is_silent(score.bar_of(hit.step))
         or score.is_silent(score.bar_at(hit.at + score.slack())) {
       continue
     }
 
-    marks.push(mark(score, hit, timing_of(score, hit)))
+    stroke = if is_two_handed { some(tap.stroke) } else { none }
+    marks.push(mark(score, hit, timing_of(score, hit), stroke))
   }
 
   marks
 }
 
-fn mark(score: Score, hit: Hit, kind: MarkKind) -> Mark {
+fn mark(score: Score, hit: Hit, kind: MarkKind, stroke: Stroke?) -> Mark {
   bar = score.bar_of(hit.step)
   start = bar * score.bar_length()
-  Mark { bar, beat: score.time_of(hit.step) - start, tap: hit.at - start, kind }
+  Mark { bar, beat: score.time_of(hit.step) - start, tap: hit.at - start, kind, stroke }
 }
 
 fn timing_of(score: Score, hit: Hit) -> MarkKind {

@@ -2,11 +2,11 @@
 import ./coach { Plan, next_plan }
 import ./dances { Dance, Round, SetList }
 import ./diagnosis { Verdict, diagnose, is_fair_to_short_beats, leaves_a_beat_out }
-import ./hands { Tally, tally_strokes }
+import ./hands { Tally, stroke_at, tally_strokes }
 import ./lapses { lost_a_silence }
 import ./performance { Performance }
-import ./score { silence_count }
-import ./strokes { Tap }
+import ./score { Click, silence_count }
+import ./strokes { Stroke, Tap }
 import ./wording
 
 const rounds_kept = 10
@@ -79,6 +79,17 @@ fn outcome_of(dance: Dance, taps: [Tap], played: Performance) -> Outcome {
 }
 
 pub fn Outcome.is_clean(self) -> Bool { @verdict == :judged([]) }
+
+// The stroke of his tap at this time. With one hand, taps have none.
+pub fn Outcome.stroke_at(self, time: Int) -> Stroke? {
+  if @dance.is_two_handed { stroke_at(@taps, time) } else { none }
+}
+
+pub fn Outcome.replay(self) -> List<Click> {
+  @played.replay().map(click => {
+    if click.voice == :tap { Click { ..click, stroke: @stroke_at(click.at) } } else { click }
+  })
+}
 
 // The silences that he came out of too far from the band, or didn't play to their end.
 pub fn Outcome.silences_off_the_band(self) -> List<Int> {

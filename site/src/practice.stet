@@ -2,7 +2,6 @@
 import ./dances { Dance }
 import ./library
 import ./outcome { Outcome, judge_round }
-import ./performance { Performance }
 import ./transport
 import ./warm_up { WarmUpError }
 
@@ -11,7 +10,7 @@ pub type Activity =
   | listening(Dance)
   | warming_up
   | playing(dance: Dance, delay: Int)
-  | replaying(Performance)
+  | replaying(Outcome)
 
 pub type Notice = no_sound | interrupted | warm_up_failed(WarmUpError) | warmed_up
 
@@ -44,7 +43,7 @@ pub fn start(dance: Dance) {
   begin(:playing(dance, measured))
 }
 
-pub fn replay() { begin(:replaying((@outcome else return).played)) }
+pub fn replay() { begin(:replaying(@outcome else return)) }
 
 pub fn stop() {
   begin.stop()
@@ -66,7 +65,7 @@ action begin(next: Activity) {
       )
       :warming_up => await run_warm_up()
       :playing(dance, measured) => await run_round(dance, measured)
-      :replaying(played) => await run_replay(played)
+      :replaying(judged) => await run_replay(judged)
     }
   } catch _ {
     @notice = :no_sound
@@ -95,9 +94,10 @@ fn run_round(dance: Dance, measured: Int) {
   @last_outcome = judged
 }
 
-fn run_replay(played: Performance) {
+fn run_replay(judged: Outcome) {
+  played = judged.played
   start = min(played.hits.first()?.at else 0, 0)
-  await transport.run(played.replay(), start, played.score.end())
+  await transport.run(judged.replay(), start, played.score.end())
 }
 
 // Taps can't reach a page that's been left, and they mustn't count as missed.

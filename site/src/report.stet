@@ -23,14 +23,16 @@ pub view Report(dance: Dance) {
       <ShapeChart played={played}/>
       <RoundChart
         score={played.score}
-        marks={marks_of(played)}
+        marks={marks_of(outcome)}
         landings={List.filled_by(silence_count, silence => played.landing_error(silence))}
         current_bar={@current_bar}
         summary="{played.on_time_count()} of {played.score.step_count()} beats on time"
+        is_two_handed={outcome.dance.is_two_handed}
+        tally={outcome.tally}
       />
     } else {
       <Introduction dance={dance}/>
-      <LiveChart score={dance.score()}/>
+      <LiveChart score={dance.score()} is_two_handed={dance.is_two_handed}/>
     }
     if not dance.rounds.is_empty() { <History key={dance.id} dance={dance}/> }
   </section>
@@ -44,12 +46,18 @@ view Introduction(dance: Dance) {
       "{wording.bars(dance.plan.silence)}. Then you'll see whether you squeezed the long beat, "
       "misplaced it, regrouped the bar or rushed, and the next round will help with just that."
     </p>
+    if dance.is_two_handed {
+      <p>
+        "Give each beat its low or high stroke, as the drum's rim shows them. "
+        "Two wrong strokes are forgiven."
+      </p>
+    }
   </div>
 }
 
-view LiveChart(score: Score) {
+view LiveChart(score: Score, is_two_handed: Bool) {
   live marks = if practice.activity is :playing(_, delay) {
-    marks_so_far(score, transport.taps.map(tap => tap.at), delay)
+    marks_so_far(score, transport.taps, delay, is_two_handed)
   } else {
     []
   }
@@ -62,13 +70,15 @@ view LiveChart(score: Score) {
     landings={[]}
     current_bar={@current_bar}
     summary="{score.bar_count()} bars, about {seconds} seconds"
+    is_two_handed={is_two_handed}
+    tally={none}
   />
 }
 
 fn sounding_bar() -> Int? {
   now = try transport.now
   match practice.activity {
-    :replaying(played) => played.score.bar_at(now)
+    :replaying(judged) => judged.played.score.bar_at(now)
     :playing(dance, _) => {
       bar = dance.score().bar_at(now)
       if dance.score().is_silent(bar) { none } else { bar }

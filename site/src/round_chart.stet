@@ -1,7 +1,9 @@
 // A round from top to bottom, with a row for each bar and a dot for each tap.
 import ./figures { Mark, MarkKind, in_lanes }
+import ./hands { Tally }
 import ./meter { long }
 import ./score { Score }
+import ./strokes { Stroke }
 
 // A bar is drawn narrower if that's needed to fit a tap that's far outside it. These are in ms, and
 // `width` is the bar's with both of the others.
@@ -14,11 +16,19 @@ pub view RoundChart(
   landings: [Int?],
   current_bar: Int?,
   summary: Str,
+  is_two_handed: Bool,
+  tally: Tally?,
 ) {
   live margins = margins_for(score, marks)
 
   <figure id="round-chart" class="panel">
-    <figcaption><h3>"Bar by bar"</h3><span>{summary}</span></figcaption>
+    <figcaption>
+      <h3>"Bar by bar"</h3>
+      <span>{summary}</span>
+      if tally is some(Tally { judged, wrong }) {
+        <span id="strokes-right">"{judged.size - wrong.size} of {judged.size} strokes right"</span>
+      }
+    </figcaption>
     if not landings.is_empty() {
       <ul class="landings">
         for silence, late_by in landings key silence {
@@ -42,6 +52,16 @@ pub view RoundChart(
         <span><span class="dot {kind.name}"></span>{kind.name.replace("_", " ")}</span>
       }
     </div>
+    if is_two_handed {
+      <div class="legend" aria-hidden="true">
+        for stroke in Stroke.all {
+          <span><span class="dot {stroke.name}"></span>{stroke.name}</span>
+        }
+        if tally is not none {
+          <span><span class="wrong-stroke"></span>"wrong stroke"</span>
+        }
+      </div>
+    }
   </figure>
 }
 
@@ -83,7 +103,15 @@ view Lane(bar_length: Int, marks: [Mark]) {
         style.left="{percent(mark.start(), bar_length)}%"
         style.right="{100.0 - percent(mark.end(), bar_length)}%"
       ></span>
-      <span class="dot {mark.kind.name}" style.left="{percent(mark.tap, bar_length)}%"></span>
+      if mark.is_wrong_stroke {
+        <span class="wrong-stroke" style.left="{percent(mark.tap, bar_length)}%"></span>
+      }
+      <span
+        class="dot {mark.kind.name}"
+        class.low={mark.stroke == :low}
+        class.high={mark.stroke == :high}
+        style.left="{percent(mark.tap, bar_length)}%"
+      ></span>
     }
   </div>
 }

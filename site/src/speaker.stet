@@ -24,7 +24,9 @@ table sound_of(voice: Voice, stroke: Stroke?) -> Sound {
   :beat        | some(:low)  => Sound { pitch: 330.0, loudness: 0.25, seconds: 0.1, is_reedy: true }
   :beat        | some(:high) => Sound { pitch: 990.0, loudness: 0.2, seconds: 0.1, is_reedy: true }
   :subdivision | _           => Sound { pitch: 1760.0, loudness: 0.14, seconds: 0.04 }
-  :tap         | _           => Sound { pitch: 260.0, loudness: 0.6, seconds: 0.16 }
+  :tap         | none        => Sound { pitch: 260.0, loudness: 0.6, seconds: 0.16 }
+  :tap         | some(:low)  => Sound { pitch: 220.0, loudness: 0.7, seconds: 0.22 }
+  :tap         | some(:high) => Sound { pitch: 494.0, loudness: 0.55, seconds: 0.14 }
 }
 
 // A browser allows sound only after a click or a key press, so this is made when it's first needed.

@@ -1,6 +1,6 @@
 import test_tabs { BrowserTab, css, open_blank_tab, open_tab, wait }
 import ./drummer { QuietSpeaker, plan, play_round, play_strokes, two_handed_tab, warm_tab }
-import ./players { play_part, play_well, score_of, swap_hands, turned_racenica }
+import ./players { play_alone, play_part, play_well, score_of, swap_hands, turned_racenica }
 import ./score { Score }
 import ./speaker { Speaker }
 import ./strokes { Tap }
@@ -114,6 +114,8 @@ test "Listen and the count-in sound the part, but only with the switch on" {
 
 fn first_round() -> Score { score_of([2, 2, 3], silence: 1) }
 
+fn strokes_right(tab: BrowserTab) -> Text { tab.texts(css("#strokes-right")).join("") }
+
 fn racenica(score: Score) -> List<Tap> { play_part(score, [:low, :high, :high]) }
 
 test "F is low and J is high, and a third wrong stroke is a fault" {
@@ -121,9 +123,14 @@ test "F is low and J is high, and a third wrong stroke is a fault" {
   play_strokes(tab, first_round(), swap_hands(racenica(first_round()), [3200, 7400, 11_600]))
   expect tab.texts(css(".finding"))
     == ["Wrong stroke on beat 2 in the silence You played the other stroke there 3 times."]
+  expect strokes_right(tab) == "18 of 21 strokes right"
+}
 
+test "two wrong strokes are forgiven" {
+  tab = two_handed_tab()
   play_strokes(tab, first_round(), swap_hands(racenica(first_round()), [3200, 7400]))
   expect tab.texts(css("#verdict h2")) == ["You held it"]
+  expect strokes_right(tab) == "19 of 21 strokes right" and plan(tab) == ["100%", "2 bars", "none"]
 }
 
 test "Space is low" {
@@ -131,6 +138,7 @@ test "Space is low" {
   play_round(tab, first_round(), play_well(first_round()))
   expect tab.texts(css(".finding"))
     == ["Wrong stroke on beats 2 and 3 throughout You played the other stroke there 7 times each."]
+  expect strokes_right(tab) == "7 of 21 strokes right"
 }
 
 test "two taps that are merged have the first one's stroke" {
@@ -141,6 +149,7 @@ test "two taps that are merged have the first one's stroke" {
 
   play_strokes(tab, first_round(), doubled)
   expect tab.texts(css("#verdict h2")) == ["You held it"] and tab.count(css(".bar .dot.extra")) == 0
+  expect strokes_right(tab) == "21 of 21 strokes right"
 }
 
 test "a turned bar gets the part sounded, then a slower tempo, and a right round drops the part" {
@@ -149,6 +158,8 @@ test "a turned bar gets the part sounded, then a slower tempo, and a right round
   score = score_of([2, 2, 3], silence: 4)
   play_strokes(tab, score, turned_racenica(score))
   expect tab.texts(css("#verdict h2")) == ["Bar turned round"]
+  expect tab.texts(css("#round-chart figcaption span"))
+    == ["57 of 57 beats on time", "40 of 48 strokes right"]
   expect tab.count(css("#set-list .badge")) == 0
   expect tab.texts(css("#next")) == ["Next round: The clicks will sound the part."]
   expect plan(tab) == ["100%", "4 bars", "none"] and tab.count(css("#sounds-part")) == 1
@@ -185,7 +196,7 @@ fn ready_with_both_hands() -> BrowserTab {
     long_round(),
     racenica(long_round()).map(tap => Tap { ..tap, at: tap.at + 120 }),
   )
-  expect marks(tab) == ["Ready, both hands"]
+  expect marks(tab) == ["Ready, both hands"] and strokes_right(tab) == "48 of 48 strokes right"
   tab
 }
 
@@ -198,7 +209,7 @@ test "the mark goes by the latest round's hands, which the list shows, and not b
   on_j = play_part(long_round(), [:high]).map(tap => Tap { ..tap, at: tap.at + 120 })
   play_strokes(tab, long_round(), on_j)
   expect marks(tab) == ["Ready"]
-  expect not tab.has_text(css("#verdict, #round-chart"), "stroke")
+  expect not tab.has_text(css("#report"), "stroke") and tab.count(css(".dot:is(.low, .high)")) == 0
   tab.click("Two hands")
   tab.reload()
   expect marks(tab) == ["Ready"]
@@ -231,4 +242,38 @@ test "a new part keeps the plan and the rounds but not both hands, and new group
   expect marks(tab) == [] and plan(tab) == ["100%", "1 bar", "none"]
   expect tab.count(css("#history")) == 0 and tab.is_checked("Two hands")
   expect tab.texts(css("#part-words")) == ["The part is low-high-low-high."]
+}
+
+// How many low taps, high taps and wrong strokes the chart has in a bar, counted from 1.
+fn drawn_in(tab: BrowserTab, bar: Int) -> List<Int> {
+  [".dot.low", ".dot.high", ".wrong-stroke"].map(
+    kind => tab.count(css(".bar:nth-child({bar}) {kind}"))
+  )
+}
+
+test "the chart and the replay have each tap's stroke, and only judged ones are marked wrong" {
+  tab = two_handed_tab(delay: 200)
+  swapped = swap_hands(racenica(first_round()), [3200, 4200]).filter(tap => tap.at != 400)
+  taps = (swapped + [Tap { at: 2500, stroke: :low }]).sorted_by(tap => tap.at)
+  play_strokes(tab, first_round(), taps.map(tap => Tap { ..tap, at: tap.at + 200 }))
+  expect strokes_right(tab) == "19 of 20 strokes right"
+  expect [1, 2, 3, 4].map(bar => drawn_in(tab, bar)) == [[1, 1, 0], [2, 2, 0], [2, 1, 1], [0, 3, 0]]
+
+  // The replay is of the round as it was played, wherever the switch is by now.
+  tab.click("Two hands")
+  tab.click("Hear it back")
+  expect tab.is_disabled("Two hands")
+  clicks = Speaker.play.calls[2].args.clicks
+  expect clicks.filter(click => click.voice == :tap).map(click => (click.at, click.stroke))
+    == taps.map(tap => (tap.at, some(tap.stroke)))
+  expect clicks.all(click => click.voice == :tap or click.stroke is none)
+}
+
+test "a regrouped round shows its strokes, but doesn't count them or mark any" {
+  tab = two_handed_tab(silence: "2 bars")
+  score = score_of([2, 2, 3], silence: 2)
+  play_round(tab, score, play_alone(score, [300, 200, 200]))
+  expect tab.texts(css("#verdict h2")) == ["Regrouped as 3+2+2"]
+  expect tab.count(css(".bar .dot.low")) == 39
+  expect tab.count(css("#strokes-right, .wrong-stroke, #sounds-part")) == 0
 }
