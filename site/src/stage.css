@@ -42,7 +42,7 @@ header p { color: var(--muted-foreground); }
 @keyframes ripple { from { opacity: 1; scale: 0.55; } }
 
 .buttons { display: flex; gap: 0.5rem; }
-.buttons button { min-height: 2.75rem; }
+.buttons button { min-height: 2.75rem; padding-inline: min(0.8rem, 2vw); }
 .buttons .primary { flex: 1; border-color: transparent; background: var(--short-beat); color: var(--ink); font-weight: 700; }
 .buttons .primary:enabled:hover { background: #f3c268; }
 

@@ -6,6 +6,7 @@ import ./dances { Dance }
 import ./drum { Drum }
 import ./plan_strip { PlanStrip }
 import ./practice
+import ./strokes { Stroke }
 import ./warm_up
 
 pub view Stage(dance: Dance) {
@@ -45,25 +46,15 @@ pub view Stage(dance: Dance) {
     }
     <PlanStrip dance={dance}/>
     <footer>
-      if dance.is_two_handed {
-        <p id="part-words">
-          "The part is {dance.pattern.part().map(stroke => stroke.name).join("-")}."
-        </p>
-      }
+      if dance.is_two_handed { <HandsHint part={dance.pattern.part()}/> }
       <p>
-        if dance.is_two_handed {
-          "Low is the left half, "
-          <kbd>"F"</kbd>
-          " or "
-          <kbd>"Space"</kbd>
-          ", and high the right half or "
-        } else {
+        if not dance.is_two_handed {
           "Tap the drum, "
           <kbd>"Space"</kbd> ", "
           <kbd>"F"</kbd>
           " or "
+          <kbd>"J"</kbd> ". "
         }
-        <kbd>"J"</kbd> ". "
         <kbd>"S"</kbd>
         " starts, "
         <kbd>"Esc"</kbd>
@@ -80,6 +71,12 @@ pub view Stage(dance: Dance) {
       }
     </footer>
   </section>
+}
+
+view HandsHint(part: [Stroke]) {
+  <p id="part-words">"The part is {part.map(stroke => stroke.name).join("-")}."</p>
+  <p>"Low is the drum's left half, " <kbd>"F"</kbd> " or " <kbd>"Space"</kbd> "."</p>
+  <p>"High is its right half, or " <kbd>"J"</kbd> "."</p>
 }
 
 view Buttons() {

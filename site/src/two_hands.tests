@@ -1,5 +1,7 @@
 import test_tabs { BrowserTab, css, open_blank_tab, open_tab, wait }
-import ./drummer { QuietSpeaker, plan, play_round, play_strokes, two_handed_tab, warm_tab }
+import ./drummer {
+  QuietSpeaker, plan, play_round, play_strokes, strike_along, two_handed_tab, warm_tab,
+}
 import ./players { play_alone, play_part, play_well, score_of, swap_hands, turned_racenica }
 import ./score { Score }
 import ./speaker { Speaker }
@@ -276,4 +278,29 @@ test "a regrouped round shows its strokes, but doesn't count them or mark any" {
   expect tab.texts(css("#verdict h2")) == ["Regrouped as 3+2+2"]
   expect tab.count(css(".bar .dot.low")) == 39
   expect tab.count(css("#strokes-right, .wrong-stroke, #sounds-part")) == 0
+}
+
+test "on a phone, the drum's halves are the two strokes, though the other thumb is still down" {
+  set_time_limit(240s)
+  tab = warm_tab()
+  tab.resize(360, 740)
+  tab.set_frame_rate(2)
+  tab.click("Practice Čoček")
+  tab.click("Two hands")
+  tab.click("Start round")
+  middle = tab.bounding_box("Drum").width / 2.0
+  score = Score { ..score_of([2, 2, 2, 3], silence: 1), eighth: 188 }
+  var held: Int? = none
+  strike_along(play_part(score, [:high, :low]), 500 - score.start(), score.end() + 800, stroke => {
+    (thumb, x) = if stroke == :low { (1, middle - 5.0) } else { (2, middle + 5.0) }
+    tab.finger_down("Drum", x, middle * 1.5, finger: thumb)
+    if held is some(other) { tab.finger_up(finger: other) }
+    held = thumb
+  })
+
+  tab.finger_up(finger: 1)
+  expect tab.texts(css(".finding"))
+    == ["Bar turned round throughout You took beat 2 for the downbeat, and began the part there."]
+  expect strokes_right(tab) == "0 of 28 strokes right"
+  expect not tab.overflows_horizontally(css("html, #history > div, .buttons"))
 }
