@@ -32,7 +32,11 @@ figcaption h3 { margin-inline-end: auto; }
 .track .wrong-stroke { position: absolute; top: 50%; translate: -9px -50%; }
 .legend .wrong-stroke { width: 14px; height: 14px; }
 
-.track .dot { position: absolute; top: 50%; translate: -5px -50%; }
+@media (max-width: 30rem) {
+  .track .wrong-stroke { width: 15px; border-width: 1px; translate: -7px -50%; }
+}
+
+.track .dot { position: absolute; z-index: 1; top: 50%; translate: -5px -50%; }
 .whisker { position: absolute; top: calc(50% - 1px); height: 2px; background: currentColor; }
 
 .landings { margin: 0; padding: 0; font-size: 0.9rem; list-style: none; }

@@ -98,14 +98,14 @@ view BarRow(score: Score, bar: Int, marks: [Mark], margins: Margins, is_current:
 view Lane(bar_length: Int, marks: [Mark]) {
   <div class="lane">
     for index, mark in marks key index {
+      if mark.is_wrong_stroke {
+        <span class="wrong-stroke" style.left="{percent(mark.tap, bar_length)}%"></span>
+      }
       <span
         class="whisker {mark.kind.name}"
         style.left="{percent(mark.start(), bar_length)}%"
         style.right="{100.0 - percent(mark.end(), bar_length)}%"
       ></span>
-      if mark.is_wrong_stroke {
-        <span class="wrong-stroke" style.left="{percent(mark.tap, bar_length)}%"></span>
-      }
       <span
         class="dot {mark.kind.name}"
         class.low={mark.stroke == :low}
