@@ -64,6 +64,13 @@ pub fn Dance.score(self) -> Score {
 // All that sounds in the next round. With two hands, the count-in sounds the part, and the plan may
 // have the other clicks do so.
 pub fn Dance.clicks(self) -> List<Click> {
+  // Two hands add no click and move none, so silences stay silent.
+  spec plain = @score().clicks(@plan.subdivided)
+  claim result.size == plain.size
+  claim every index, click in result {
+    click.at == plain[index].at and click.voice == plain[index].voice
+  }
+
   score = @score()
   clicks = score.clicks(@plan.subdivided)
   if not @is_two_handed { return clicks }

@@ -2,6 +2,7 @@
 // by then, going by their times alone.
 import ./diagnosis { Finding, when_of }
 import ./faults { Fault }
+import ./matching { Hit }
 import ./performance { Performance }
 import ./score { Score }
 import ./strokes { Stroke, Tap }
@@ -12,23 +13,46 @@ const forgiven_strokes = 2
 pub data Tally { judged: List<Int>, wrong: List<Int> }
 
 pub fn stroke_at(taps: [Tap], time: Int) -> Stroke {
-  claim taps.has(Tap { at: time, stroke: result })
-
   taps.first_where(tap => tap.at == time)?.stroke else panic("every hit is one of the taps")
+}
+
+// Whether a tap counts for this beat, outside the bars in which the clicks come back. This and the
+// next are kept apart from the code that they judge.
+spec fn is_judged(played: Performance, step: Int) -> Bool {
+  bar = step / played.score.meter.groups.size
+  (bar == 0 or bar % (2 + played.score.silence) != 0) and played.hit_on(step) is not none
+}
+
+pub spec fn is_wrong(played: Performance, taps: [Tap], part: [Stroke], step: Int) -> Bool {
+  opaque
+  is_judged(played, step)
+    and played.hit_on(step) is some(hit)
+    and taps.first_where(tap => tap.at == hit.at)?.stroke
+      != part.get(step % played.score.meter.groups.size)
 }
 
 // `taps` have had the delay taken off, as the performance's have.
 pub fn tally_strokes(played: Performance, taps: [Tap], part: [Stroke]) -> Tally {
-  score = played.score
-  judged = score.steps().filter(step => {
-    not score.is_comeback(score.bar_of(step)) and played.hit_on(step) is not none
-  })
+  claim result.judged == played.score.steps().filter(step => is_judged(played, step))
+  claim result.wrong == played.score.steps().filter(step => is_wrong(played, taps, part, step))
+  claim result.wrong.size == played.score.steps().count(step => is_wrong(played, taps, part, step))
 
-  wrong = judged.filter(step => {
-    played.hit_on(step) is some(hit) and stroke_at(taps, hit.at) != part[score.beat_of(step)]
-  })
+  steps = played.score.steps()
+  Tally {
+    judged: steps.filter(step => judged_hit(played, step) is not none),
+    wrong: steps.filter(step => has_wrong_stroke(played, taps, part, step)),
+  }
+}
 
-  Tally { judged, wrong }
+fn judged_hit(played: Performance, step: Int) -> Hit? {
+  if played.score.is_comeback(played.score.bar_of(step)) { none } else { played.hit_on(step) }
+}
+
+fn has_wrong_stroke(played: Performance, taps: [Tap], part: [Stroke], step: Int) -> Bool {
+  claim if 0 <= step < played.score.step_count() { result == is_wrong(played, taps, part, step) }
+
+  hit = judged_hit(played, step) else return false
+  stroke_at(taps, hit.at) != part[played.score.beat_of(step)]
 }
 
 pub fn Tally.finding(self, score: Score, part: [Stroke]) -> Finding? {

@@ -2,7 +2,7 @@
 import ./coach { Plan, next_plan }
 import ./dances { Dance, Round, SetList }
 import ./diagnosis { Verdict, diagnose, is_fair_to_short_beats, leaves_a_beat_out }
-import ./hands { Tally, stroke_at, tally_strokes }
+import ./hands { Tally, is_wrong, stroke_at, tally_strokes }
 import ./lapses { lost_a_silence }
 import ./performance { Performance }
 import ./score { Click, silence_count }
@@ -31,6 +31,25 @@ pub fn judge_round(dance: Dance, taps: [Tap], delay: Int) -> Outcome {
   claim if result.verdict == :judged([]) { not lost_a_silence(result.played) }
   claim if result.verdict == :judged([]) { not leaves_a_beat_out(result.played) }
 
+  // The matches and the timing faults come of the taps' times alone. All that his hands can do is
+  // add one stroke fault after those, and only with the switch on.
+  claim result.dance == dance and result.taps == taps.map(tap => Tap { ..tap, at: tap.at - delay })
+  claim result.played == Performance(dance.score(), result.taps.map(tap => tap.at), 0)
+  claim result.verdict == diagnose(result.played)
+    or (dance.is_two_handed and adds_a_stroke_fault(diagnose(result.played), result.verdict))
+
+  // A two-handed round whose timing is clean stays clean just if it has under three wrong strokes.
+  claim if dance.is_two_handed {
+    (result.verdict == :judged([]))
+      == (diagnose(result.played) == :judged([]) and wrong_stroke_count(result) < 3)
+  }
+
+  // He's never faulted or slowed for strokes whose beats can't be trusted.
+  claim if diagnose(result.played) is :judged(timing)
+      and (any finding in timing { finding.fault is :unsteady | :regrouped(_) }) {
+    result.verdict == :judged(timing) and result.tally is none
+  }
+
   // A round that he sat out changes nothing.
   claim if result.verdict == :too_few_taps { result.next == dance.plan }
 
@@ -51,11 +70,27 @@ pub fn judge_round(dance: Dance, taps: [Tap], delay: Int) -> Outcome {
     }
   }
 
-  played = Performance(dance.score(), taps.map(tap => tap.at), delay)
-  outcome_of(dance, taps.map(tap => Tap { ..tap, at: tap.at - delay }), played)
+  outcome_of(dance, without_delay(taps, delay))
 }
 
-fn outcome_of(dance: Dance, taps: [Tap], played: Performance) -> Outcome {
+fn without_delay(taps: [Tap], delay: Int) -> List<Tap> {
+  taps.map(tap => Tap { ..tap, at: tap.at - delay })
+}
+
+spec fn adds_a_stroke_fault(timing: Verdict, verdict: Verdict) -> Bool {
+  (timing, verdict) is (:judged(before), :judged(after))
+    and after.last() is some(last)
+    and after == before + [last]
+    and last.fault is :turned_round(_) | :wrong_stroke(_, _)
+}
+
+spec fn wrong_stroke_count(outcome: Outcome) -> Int {
+  part = outcome.dance.pattern.part()
+  outcome.played.score.steps().count(step => is_wrong(outcome.played, outcome.taps, part, step))
+}
+
+fn outcome_of(dance: Dance, taps: [Tap]) -> Outcome {
+  played = Performance(dance.score(), taps.map(tap => tap.at), 0)
   :judged(timing) = diagnose(played) else return Outcome {
     dance,
     taps,
@@ -165,13 +200,14 @@ pub proof fn a_steady_delay_is_no_fault(
   delayed: Outcome,
   undelayed: Outcome,
 ) {
-  require heard == meant.map(tap => Tap { ..tap, at: tap.at + delay })
+  require heard.size == meant.size
+  require every index, tap in meant {
+    heard[index].at == tap.at + delay and heard[index].stroke == tap.stroke
+  }
+
   require identical(delayed, judge_round(dance, heard, delay))
   require identical(undelayed, judge_round(dance, meant, 0))
   claim delayed == undelayed
 
-  prove identical(
-    Performance(dance.score(), heard.map(tap => tap.at), delay),
-    Performance(dance.score(), meant.map(tap => tap.at), 0),
-  )
+  prove identical(without_delay(heard, delay), without_delay(meant, 0))
 }
