@@ -304,3 +304,11 @@ test "on a phone, the drum's halves are the two strokes, though the other thumb 
   expect strokes_right(tab) == "0 of 28 strokes right"
   expect not tab.overflows_horizontally(css("html, #history > div, .buttons"))
 }
+
+test "during a round, the chart has the strokes of the clicked bars, and judges none" {
+  tab = two_handed_tab()
+  tab.click("Start round")
+  taps = swap_hands(racenica(first_round()), [400])[..9]
+  strike_along(taps, 3300, 3700, stroke => tab.press(if stroke == :low { "f" } else { "j" }))
+  expect [1, 2, 3].map(bar => drawn_in(tab, bar)) == [[2, 1, 0], [1, 2, 0], [0, 0, 0]]
+}
