@@ -16,6 +16,7 @@ pub type Tempo = Int where slowest_tempo <= it <= fastest_tempo  // This is in e
 pub data Pattern is Json { name: Text, meter: Meter, tempo: Tempo, strokes: List<Stroke> = [:low] }
 
 pub data Round is Json {
+  id: Int = 0,  // Unlike its number, this is never given to another round. An old save's are all 0.
   number: Int,
   speed: Int,
   silence: Int,
@@ -27,6 +28,9 @@ pub data Round is Json {
 
 pub Round is fields.Fields
 
+// A dance's plan and mark, which are what counting a round replaces.
+pub data Standing is Json { plan: Plan, is_ready: Bool, is_ready_with_both_hands: Bool }
+
 pub data Dance is Json {
   key id: Int,
   pattern: Pattern,
@@ -35,8 +39,11 @@ pub data Dance is Json {
   is_ready: Bool = false,  // The latest round was the hardest, clean, and with the band.
   is_ready_with_both_hands: Bool = false,  // That round was two-handed too, and had today's part.
   is_two_handed: Bool = false,
+  // This is kept while the round can be taken back.
+  before_latest_round: Standing? = none,
 }
 
+// Dances and rounds both get their ids from `next_id`.
 pub data SetList is Json { dances: List<Dance> = [], next_id: Int = 1 }
 
 pub fn Pattern.part(self) -> List<Stroke> {
@@ -109,6 +116,27 @@ pub fn Dance.set_two_handed(edit self, is_on: Bool) {
   if not is_on { @plan.sounds_part = false }
 }
 
+pub fn Dance.standing(self) -> Standing {
+  Standing { plan: @plan, is_ready: @is_ready, is_ready_with_both_hands: @is_ready_with_both_hands }
+}
+
+pub fn Dance.round_to_take_back(self) -> Round? {
+  if @before_latest_round is none { none } else { @rounds.last() }
+}
+
+// Returns false if that's no longer the round to take back, as when another tab got there first.
+pub fn SetList.take_back(edit self, dance_id: Int, round: Round) -> Bool {
+  place = @dances.find_where(dance => dance.id == dance_id and dance.round_to_take_back() == round)
+    else return false
+  edit dance = @dances[place]
+  before = dance.before_latest_round.take() else panic("it has a round to take back")
+  _ = dance.rounds.pop()
+  dance.plan = before.plan
+  dance.is_ready = before.is_ready
+  dance.is_ready_with_both_hands = before.is_ready_with_both_hands
+  true
+}
+
 pub fn SetList.add(edit self, take pattern: Pattern) -> Int {
   @dances.push(Dance { id: @next_id, pattern })
   @next_id += 1
@@ -153,7 +181,7 @@ fn Dance.rewrite(edit self, opened: Pattern, typed: Pattern) {
   }
 
   if pattern.part() != @pattern.part() { @is_ready_with_both_hands = false }
-  fresh = Dance { id: @id, pattern, is_two_handed: @is_two_handed }
+  fresh = Dance { id: @id, pattern, is_two_handed: @is_two_handed, before_latest_round: none }
   if @is_same_as(fresh) { @pattern = fresh.pattern } else { self = fresh }
 }
 

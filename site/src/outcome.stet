@@ -174,10 +174,12 @@ pub fn Outcome.record_in(self, edit set_list: SetList) {
   if @verdict == :too_few_taps { return }
   place = set_list.dances.find_where(dance => dance.is_set_up_for(@dance)) else return
   edit saved = set_list.dances[place]
+  saved.before_latest_round = saved.standing()
   saved.plan = @next
   saved.is_ready = @is_clean() and @dance.plan.is_hardest() and @silences_off_the_band().is_empty()
   saved.is_ready_with_both_hands = saved.is_ready and @dance.is_two_handed
   saved.rounds.push(Round {
+    id: set_list.next_id,
     number: (saved.rounds.last()?.number else 0) + 1,
     speed: @dance.plan.speed,
     silence: @dance.plan.silence,
@@ -188,6 +190,7 @@ pub fn Outcome.record_in(self, edit set_list: SetList) {
   })
 
   if saved.rounds.size > rounds_kept { _ = saved.rounds.remove(0) }
+  set_list.next_id += 1
 }
 
 // Taps that all come late by the measured delay get the same matches, the same verdict and the same
