@@ -108,12 +108,20 @@ pub fn Dance.is_set_up_for(self, played: Dance) -> Bool {
 }
 
 pub fn Dance.set_two_handed(edit self, is_on: Bool) {
-  // Turning it off drops the help with the part, and the switch changes nothing else.
+  // Turning it off drops the help with the part, also from the plan that taking a round back would
+  // restore. The switch changes nothing else.
   spec plan = Plan { ..old @plan, sounds_part: is_on and old @plan.sounds_part }
-  claim self == Dance { ..old self, is_two_handed: is_on, plan }
+  spec before_latest_round = (old @before_latest_round).map(before => Standing {
+    ..before,
+    plan: Plan { ..before.plan, sounds_part: is_on and before.plan.sounds_part },
+  })
+
+  claim self == Dance { ..old self, is_two_handed: is_on, plan, before_latest_round }
 
   @is_two_handed = is_on
-  if not is_on { @plan.sounds_part = false }
+  if is_on { return }
+  @plan.sounds_part = false
+  if edit @before_latest_round is some(before) { before.plan.sounds_part = false }
 }
 
 pub fn Dance.standing(self) -> Standing {
@@ -180,7 +188,11 @@ fn Dance.rewrite(edit self, opened: Pattern, typed: Pattern) {
     strokes: merge_strokes(opened, typed, @pattern),
   }
 
-  if pattern.part() != @pattern.part() { @is_ready_with_both_hands = false }
+  if pattern.part() != @pattern.part() {
+    @is_ready_with_both_hands = false
+    if edit @before_latest_round is some(before) { before.is_ready_with_both_hands = false }
+  }
+
   fresh = Dance { id: @id, pattern, is_two_handed: @is_two_handed, before_latest_round: none }
   if @is_same_as(fresh) { @pattern = fresh.pattern } else { self = fresh }
 }

@@ -89,3 +89,31 @@ test "a new name keeps the round to take back, and starting the drill over doesn
   set_list.rewrite(opened, typed)
   expect (set_list.dances[0].round_to_take_back() is not none) == is_kept
 }
+
+test "taking a round back doesn't bring back both hands for a part that has been changed since" {
+  var set_list = starter_set()
+  dance = Dance { ..set_list.dances[0], is_ready: true, is_ready_with_both_hands: true }
+  set_list.dances[0] = dance
+  play(edit set_list, 0, long_beat: 250)
+  other_part = Pattern { ..dance.pattern, strokes: [:low, :high, :low] }
+  set_list.rewrite(dance, other_part)
+  if each(false, true) {
+    set_list.rewrite(Dance { ..dance, pattern: other_part }, dance.pattern)
+  }
+
+  take_back_first(edit set_list)
+  expect set_list.dances[0].is_ready and not set_list.dances[0].is_ready_with_both_hands
+}
+
+test "taking a round back doesn't bring back the part's help once the switch has been off" {
+  var set_list = starter_set()
+  set_list.dances[0].is_two_handed = true
+  set_list.dances[0].plan = Plan { speed: 80, subdivided: [2], sounds_part: true }
+  play(edit set_list, 0)
+  is_on_again = each(false, true)
+  set_list.dances[0].set_two_handed(false)
+  if is_on_again { set_list.dances[0].set_two_handed(true) }
+  take_back_first(edit set_list)
+  expect set_list.dances[0].plan == Plan { speed: 80, subdivided: [2] }
+  expect set_list.dances[0].is_two_handed == is_on_again
+}
