@@ -1,6 +1,8 @@
 // The table of a dance's latest rounds.
 import extra/data_table { column }
 import ./dances { Dance }
+import ./library
+import ./practice
 import ./wording
 
 pub view History(dance: Dance) {
@@ -14,7 +16,14 @@ pub view History(dance: Dance) {
   live table = data_table.table(dance.rounds.reversed(), round => "{round.number}", @columns)
 
   <div id="history" class="panel">
-    <h3>"Latest rounds"</h3>
+    <header>
+      <h3>"Latest rounds"</h3>
+      if dance.round_to_take_back() is some(round) {
+        <button disabled={practice.is_busy} on.click={library.take_back(dance, round)}>
+          "Take back round {round.number}"
+        </button>
+      }
+    </header>
     <data_table.Table table={@table} label="Latest rounds" cards={false}>
       view cell(round, field) {
         match field {

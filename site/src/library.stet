@@ -3,7 +3,7 @@ import storage
 import extra/sortable { Move }
 import widgets/toasts
 import ./coach { Plan }
-import ./dances { Dance, Pattern, starter_set }
+import ./dances { Dance, Pattern, Round, starter_set }
 import ./outcome { Outcome }
 
 live saved = storage.slot("set-list", starter_set())
@@ -17,6 +17,15 @@ pub live chosen = @all.get(@all.find_where(dance => dance.id == @chosen_id) else
 pub fn choose(id: Int) { @chosen_id = id }
 
 pub fn record(outcome: Outcome) { @saved.change(it => outcome.record_in(edit it)) }
+
+pub fn take_back(dance: Dance, round: Round) {
+  named = "round {round.number} of {dance.pattern.name}"
+  if @saved.change(it => it.take_back(dance.id, round)) {
+    toasts.show("Took back {named}")
+  } else {
+    toasts.show("Couldn't take back {named}, since another tab has changed it", kind: :warning)
+  }
+}
 
 pub fn add(pattern: Pattern) { @chosen_id = @saved.change(it => it.add(pattern)) }
 

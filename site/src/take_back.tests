@@ -1,0 +1,150 @@
+import test_tabs { BrowserTab, css, open_blank_tab, wait }
+import ./drummer {
+  QuietSpeaker, plan, play_long_silences, play_round, play_strokes, two_handed_tab, warm_tab,
+  warm_up_with,
+}
+import ./players { play_alone, play_part, play_well, score_of }
+import ./score { Score, Silence }
+import ./speaker { Speaker }
+
+with test_tabs, Speaker = QuietSpeaker {}
+
+fn racenica(silence: Silence) -> Score { score_of([2, 2, 3], silence: silence) }
+
+fn play_clean(tab: BrowserTab, score: Score) { play_round(tab, score, play_well(score)) }
+
+fn play_squeezed(tab: BrowserTab, score: Score) {
+  play_round(tab, score, play_alone(score, [200, 200, 250]))
+}
+
+fn buttons(tab: BrowserTab) -> List<Text> { tab.texts(css("#history button")) }
+
+fn listed(tab: BrowserTab) -> List<Text> { tab.texts(css("#history tbody tr")) }
+
+fn marks(tab: BrowserTab) -> List<Text> { tab.texts(css("#set-list .badge")) }
+
+test "a clean round is taken back along with the tempo that was chosen since, but not the delay" {
+  tab = warm_tab(delay: 120)
+  expect buttons(tab) == []
+  play_round(tab, racenica(1), play_well(racenica(1)).map(tap => tap + 120))
+  tab.type("Next tempo", "80%")
+  expect plan(tab) == ["80%", "2 bars", "none"]
+  tab.click("Take back round 1")
+  expect plan(tab) == ["100%", "1 bar", "none"] and listed(tab) == [] and buttons(tab) == []
+  expect tab.is_visible("Took back round 1 of Račenica")
+  expect tab.texts(css("#delay")) == ["Steady delay: 120 ms"]
+}
+
+test "taking back the round that earned Ready takes the mark" {
+  tab = play_long_silences(play_well(racenica(4)))
+  expect marks(tab) == ["Ready"]
+  tab.click("Take back round 1")
+  expect marks(tab) == [] and plan(tab) == ["100%", "4 bars", "none"]
+}
+
+test "taking back a round with wrong strokes gives both hands back, and drops its help" {
+  set_time_limit(180s)
+  tab = two_handed_tab(silence: "4 bars")
+  play_strokes(tab, racenica(4), play_part(racenica(4), [:low, :high, :high]))
+  play_clean(tab, racenica(4))
+  expect tab.texts(css("#verdict h2")) == ["Wrong stroke on beats 2 and 3"]
+  expect marks(tab) == [] and tab.count(css("#sounds-part")) == 1
+  tab.click("Take back round 2")
+  expect marks(tab) == ["Ready, both hands"] and tab.count(css("#sounds-part")) == 0
+}
+
+test "the button is locked while anything plays" {
+  set_time_limit(120s)
+  tab = warm_tab()
+  play_clean(tab, racenica(1))
+  for control in ["Hear it back", "Listen", "Warm up again", "Start round"] {
+    tab.click(control)
+    expect tab.is_disabled("Take back round 1")
+    tab.click("Stop")
+    expect tab.is_enabled("Take back round 1")
+  }
+}
+
+test "rounds that don't count leave the button, and each dance has its own" {
+  set_time_limit(180s)
+  tab = warm_tab()
+  tab.set_frame_rate(2)
+  play_clean(tab, racenica(1))
+  tab.click("Start round")
+  wait(4s)
+  expect tab.is_disabled("Take back round 1")
+  tab.click("Stop")
+  play_round(tab, racenica(2), [])
+  tab.click("Practice Lesno")
+  expect buttons(tab) == []
+  play_clean(tab, Score { ..score_of([3, 2, 2], silence: 1), eighth: 300 })
+
+  tab.click("Practice Račenica")
+  tab.click("Take back round 1")
+  expect listed(tab) == [] and plan(tab) == ["100%", "1 bar", "none"]
+  tab.click("Practice Lesno")
+  expect listed(tab) == ["1 You held it 100% 1 bar 100%"]
+  expect plan(tab) == ["100%", "2 bars", "none"] and buttons(tab) == ["Take back round 1"]
+}
+
+fn numbers(tab: BrowserTab) -> Text { tab.texts(css("#history tbody tr > :first-child")).join(" ") }
+
+test "after eleven rounds, a press leaves rounds 2 to 10" {
+  set_time_limit(240s)
+  tab = warm_tab()
+  tab.set_frame_rate(2)
+  for _ in 0..11 {
+    tab.type("Next silences", "1 bar")
+    play_clean(tab, racenica(1))
+  }
+
+  expect numbers(tab) == "11 10 9 8 7 6 5 4 3 2"
+  tab.click("Take back round 11")
+  expect numbers(tab) == "10 9 8 7 6 5 4 3 2" and buttons(tab) == []
+}
+
+// This is what the page wrote before a round could be taken back.
+const old_save = """
+  \{"dances":[\{"id":1,"pattern":\{"name":"Račenica","meter":\{"eighths":7,"groups":[2,2,3]\},
+  "tempo":300,"strokes":["low"]\},"plan":\{"speed":100,"silence":4,"subdivided":[],
+  "sounds_part":false\},"rounds":[\{"number":1,"speed":100,"silence":2,"percent_on_time":100,
+  "heard":"You held it","is_clean":true,"is_two_handed":false\},\{"number":2,"speed":100,
+  "silence":3,"percent_on_time":100,"heard":"You held it","is_clean":true,"is_two_handed":false\},
+  \{"number":3,"speed":100,"silence":4,"percent_on_time":100,"heard":"You held it",
+  "is_clean":true,"is_two_handed":false\}],"is_ready":true,"is_ready_with_both_hands":false,
+  "is_two_handed":false\}],"next_id":6\}
+  """
+
+fn expect_the_old_save(tab: BrowserTab) {
+  expect marks(tab) == ["Ready"] and plan(tab) == ["100%", "4 bars", "none"] and buttons(tab) == []
+  expect listed(tab) == [
+    "3 You held it 100% 4 bars 100%",
+    "2 You held it 100% 3 bars 100%",
+    "1 You held it 100% 2 bars 100%",
+  ]
+}
+
+test "an old set list has no button, and comes back when its next round is taken back" {
+  set_time_limit(120s)
+  tab = open_blank_tab()
+  tab.store(:local, "set-list", old_save)
+  tab.visit("/")
+  expect_the_old_save(tab)
+  warm_up_with(tab, 0)
+  tab.set_frame_rate(2)
+  play_squeezed(tab, racenica(4))
+  expect marks(tab) == [] and plan(tab) == ["100%", "4 bars", "beat 3"]
+  tab.click("Take back round 4")
+  expect_the_old_save(tab)
+}
+
+test "on a phone, the button fits, and a finger presses it" {
+  set_time_limit(180s)
+  tab = warm_tab()
+  tab.resize(320, 640)
+  tab.set_frame_rate(2)
+  play_clean(tab, racenica(1))
+  expect not tab.overflows_horizontally(css("html, #history, #history header, #history button"))
+  tab.tap("Take back round 1")
+  expect tab.is_visible("Took back round 1 of Račenica") and listed(tab) == []
+}
