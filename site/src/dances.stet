@@ -132,6 +132,12 @@ pub fn Dance.round_to_take_back(self) -> Round? {
   if @before_latest_round is none { none } else { @rounds.last() }
 }
 
+// Whether a round that this dance once listed has gone, other than by being pushed off the list.
+pub fn Dance.has_lost(self, round: Round) -> Bool {
+  is_pushed_off = @rounds.first() is some(oldest) and oldest.number > round.number
+  not is_pushed_off and not @rounds.has(round)
+}
+
 // Returns false if that's no longer the round to take back, as when another tab got there first.
 pub fn SetList.take_back(edit self, dance_id: Int, round: Round) -> Bool {
   place = @dances.find_where(dance => dance.id == dance_id and dance.round_to_take_back() == round)

@@ -117,3 +117,16 @@ test "taking a round back doesn't bring back the part's help once the switch has
   expect set_list.dances[0].plan == Plan { speed: 80, subdivided: [2] }
   expect set_list.dances[0].is_two_handed == is_on_again
 }
+
+test "a round that's pushed off the list isn't lost, but one that's taken back stays lost" {
+  var set_list = starter_set()
+  play(edit set_list, 0)
+  first = named_round(set_list)
+  for _ in 0..10 { play(edit set_list, 0) }
+  last = named_round(set_list)
+  expect not set_list.dances[0].has_lost(first) and not set_list.dances[0].has_lost(last)
+  take_back_first(edit set_list)
+  expect set_list.dances[0].has_lost(last)
+  play(edit set_list, 0)
+  expect set_list.dances[0].has_lost(last)
+}

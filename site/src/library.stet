@@ -16,7 +16,7 @@ pub live chosen = @all.get(@all.find_where(dance => dance.id == @chosen_id) else
 
 pub fn choose(id: Int) { @chosen_id = id }
 
-pub fn record(outcome: Outcome) { @saved.change(it => outcome.record_in(edit it)) }
+pub fn record(outcome: Outcome) -> Round? { @saved.change(it => outcome.record_in(edit it)) }
 
 pub fn take_back(dance: Dance, round: Round) {
   named = "round {round.number} of {dance.pattern.name}"

@@ -144,8 +144,9 @@ spec fn came_out_with_the_band(played: Performance, silence: Int) -> Bool {
     and -7 * played.score.eighth <= 10 * late_by <= 7 * played.score.eighth
 }
 
-// Another tab may have changed or removed the dance during the round, and then it's left alone.
-pub fn Outcome.record_in(self, edit set_list: SetList) {
+// Returns the round as it's listed, if it counts. Another tab may have changed or removed the dance
+// during the round, and then it's left alone.
+pub fn Outcome.record_in(self, edit set_list: SetList) -> ignorable Round? {
   spec was_hardest = @dance.plan
     == Plan { speed: 100, silence: 4, subdivided: [], sounds_part: false }
   spec kept_the_band = every silence in 0..3 { came_out_with_the_band(@played, silence) }
@@ -171,14 +172,14 @@ pub fn Outcome.record_in(self, edit set_list: SetList) {
       or (dance.id == @dance.id and dance.plan == @next and dance.is_ready == earns_it)
   }
 
-  if @verdict == :too_few_taps { return }
-  place = set_list.dances.find_where(dance => dance.is_set_up_for(@dance)) else return
+  if @verdict == :too_few_taps { return none }
+  place = try set_list.dances.find_where(dance => dance.is_set_up_for(@dance))
   edit saved = set_list.dances[place]
   saved.before_latest_round = saved.standing()
   saved.plan = @next
   saved.is_ready = @is_clean() and @dance.plan.is_hardest() and @silences_off_the_band().is_empty()
   saved.is_ready_with_both_hands = saved.is_ready and @dance.is_two_handed
-  saved.rounds.push(Round {
+  round = Round {
     id: set_list.next_id,
     number: (saved.rounds.last()?.number else 0) + 1,
     speed: @dance.plan.speed,
@@ -187,10 +188,12 @@ pub fn Outcome.record_in(self, edit set_list: SetList) {
     heard: wording.headline(@dance.pattern.meter, @verdict),
     is_clean: @is_clean(),
     is_two_handed: @dance.is_two_handed,
-  })
+  }
 
+  saved.rounds.push(round)
   if saved.rounds.size > rounds_kept { _ = saved.rounds.remove(0) }
   set_list.next_id += 1
+  round
 }
 
 // Taps that all come late by the measured delay get the same matches, the same verdict and the same

@@ -1,5 +1,5 @@
 // What the player is doing now.
-import ./dances { Dance }
+import ./dances { Dance, Round }
 import ./library
 import ./outcome { Outcome, judge_round }
 import ./transport
@@ -21,6 +21,7 @@ pub var notice: Notice? = none
 pub var delay: Int? = none
 
 var last_outcome: Outcome? = none
+var last_round: Round? = none  // That outcome as it was listed, if it counted.
 
 // A round's outcome shows until the next round, for as long as its dance is the chosen one.
 pub live outcome = if @last_outcome is some(last)
@@ -90,7 +91,7 @@ fn run_round(dance: Dance, measured: Int) {
   // The last tap is as late as all the others, so the round waits for it.
   await transport.run(dance.clicks(), score.start(), score.end() + max(measured, 0))
   judged = judge_round(dance, transport.taps, measured)
-  library.record(judged)
+  @last_round = library.record(judged)
   @last_outcome = judged
 }
 
@@ -114,4 +115,14 @@ task stop_when_the_dance_goes {
   run while @activity is :playing(dance, _) and library.chosen?.is_set_up_for(dance) != true
 
   stop()
+}
+
+// A round's verdict, charts and replay go with it, whichever tab takes it back.
+task forget_a_round_that_is_taken_back {
+  run while @last_outcome is some(last)
+    and @last_round is some(round)
+    and library.all.any(dance => dance.is_same_as(last.dance) and dance.has_lost(round))
+
+  if @activity is :replaying(_) { stop() }
+  @last_outcome = none
 }

@@ -1,7 +1,7 @@
 import test_tabs { BrowserTab, css, open_blank_tab, wait }
 import ./drummer {
-  QuietSpeaker, plan, play_long_silences, play_round, play_strokes, two_handed_tab, warm_tab,
-  warm_up_with,
+  QuietSpeaker, plan, play_long_silences, play_round, play_strokes, prompt, two_handed_tab,
+  warm_tab, warm_up_with,
 }
 import ./players { play_alone, play_part, play_well, score_of }
 import ./score { Score, Silence }
@@ -22,6 +22,31 @@ fn buttons(tab: BrowserTab) -> List<Text> { tab.texts(css("#history button")) }
 fn listed(tab: BrowserTab) -> List<Text> { tab.texts(css("#history tbody tr")) }
 
 fn marks(tab: BrowserTab) -> List<Text> { tab.texts(css("#set-list .badge")) }
+
+fn verdict(tab: BrowserTab) -> List<Text> { tab.texts(css("#verdict h2")) }
+
+test "taking back a squeezed round gives Ready back, with or without reloads" {
+  set_time_limit(180s)
+  tab = play_long_silences(play_well(racenica(4)))
+  play_squeezed(tab, racenica(4))
+  expect verdict(tab) == ["Long beat squeezed"] and marks(tab) == []
+  expect plan(tab) == ["100%", "4 bars", "beat 3"] and buttons(tab) == ["Take back round 2"]
+  expect tab.count(css("#shape-chart")) == 1 and tab.count(css(".bar .dot")) > 0
+
+  reloads = each(false, true)
+  if reloads { tab.reload() }
+  tab.click("Take back round 2")
+  expect tab.is_visible("Took back round 2 of Račenica")
+  if reloads { tab.reload() }
+  expect marks(tab) == ["Ready"] and plan(tab) == ["100%", "4 bars", "none"]
+  expect listed(tab) == ["1 You held it 100% 4 bars 100%"] and buttons(tab) == []
+  expect tab.count(css("#verdict, #shape-chart, .bar .dot")) == 0
+  expect not prompt(tab).contains("squeezed")
+
+  if reloads { warm_up_with(tab, 0) }
+  play_clean(tab, racenica(4))
+  expect buttons(tab) == ["Take back round 2"] and verdict(tab) == ["You held it"]
+}
 
 test "a clean round is taken back along with the tempo that was chosen since, but not the delay" {
   tab = warm_tab(delay: 120)
@@ -47,7 +72,7 @@ test "taking back a round with wrong strokes gives both hands back, and drops it
   tab = two_handed_tab(silence: "4 bars")
   play_strokes(tab, racenica(4), play_part(racenica(4), [:low, :high, :high]))
   play_clean(tab, racenica(4))
-  expect tab.texts(css("#verdict h2")) == ["Wrong stroke on beats 2 and 3"]
+  expect verdict(tab) == ["Wrong stroke on beats 2 and 3"]
   expect marks(tab) == [] and tab.count(css("#sounds-part")) == 1
   tab.click("Take back round 2")
   expect marks(tab) == ["Ready, both hands"] and tab.count(css("#sounds-part")) == 0
@@ -147,4 +172,63 @@ test "on a phone, the button fits, and a finger presses it" {
   expect not tab.overflows_horizontally(css("html, #history, #history header, #history button"))
   tab.tap("Take back round 1")
   expect tab.is_visible("Took back round 1 of Račenica") and listed(tab) == []
+}
+
+// The first has played a clean round 1, and the second a squeezed round 2.
+fn two_tabs() -> (BrowserTab, BrowserTab) {
+  (first, second) = (warm_tab(), warm_tab())
+  play_clean(first, racenica(1))
+  play_squeezed(second, racenica(2))
+  expect verdict(second) == ["Long beat squeezed"]
+  (first, second)
+}
+
+test "two tabs show the same button, and a press in one takes the round from both" {
+  set_time_limit(180s)
+  (first, second) = two_tabs()
+  for tab in [first, second] { expect buttons(tab) == ["Take back round 2"] }
+  first.click("Take back round 2")
+  for tab in [first, second] {
+    expect listed(tab) == ["1 You held it 100% 1 bar 100%"] and buttons(tab) == []
+  }
+
+  expect verdict(first) == ["You held it"] and verdict(second) == []
+
+  // The old verdict doesn't come back when another round gets its number.
+  play_squeezed(first, racenica(2))
+  expect buttons(second) == ["Take back round 2"] and verdict(second) == []
+}
+
+test "a replay stops if another tab takes its round back, and a round of one's own doesn't" {
+  set_time_limit(180s)
+  (first, second) = two_tabs()
+  control = each("Hear it back", "Start round")
+  second.click(control)
+  wait(2s)
+  first.click("Take back round 2")
+  expect second.is_disabled("Stop") == (control == "Hear it back") and verdict(second) == []
+}
+
+test "a tab that hears only afterward that its round was replaced by a twin loses the verdict" {
+  tab = warm_tab()
+  play_clean(tab, racenica(1))
+  saved = tab.stored(:local, "set-list") else panic("the round was saved")
+  tab.store(:local, "set-list", saved.replace(`"id":6,"number":1`, `"id":7,"number":1`))
+  expect buttons(tab) == ["Take back round 1"] and verdict(tab) == []
+}
+
+test "the verdict of a round that he sat out stays when the one before is taken back" {
+  set_time_limit(120s)
+  tab = warm_tab()
+  play_clean(tab, racenica(1))
+  play_round(tab, racenica(2), [])
+  tab.click("Take back round 1")
+  expect verdict(tab) == ["Too few taps to judge"] and listed(tab) == []
+}
+
+test "a round that can't be saved still gets its verdict" {
+  tab = warm_tab()
+  tab.set_storage_full(true)
+  play_clean(tab, racenica(1))
+  expect verdict(tab) == ["You held it"]
 }
