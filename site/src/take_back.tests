@@ -209,12 +209,30 @@ test "a replay stops if another tab takes its round back, and a round of one's o
   expect second.is_disabled("Stop") == (control == "Hear it back") and verdict(second) == []
 }
 
-test "a tab that hears only afterward that its round was replaced by a twin loses the verdict" {
+// Plays round 1, and then stores what another tab would have by taking it back and playing it
+// again.
+fn tab_with_a_twin_round(is_heard: Bool) -> BrowserTab {
   tab = warm_tab()
   play_clean(tab, racenica(1))
   saved = tab.stored(:local, "set-list") else panic("the round was saved")
-  tab.store(:local, "set-list", saved.replace(`"id":6,"number":1`, `"id":7,"number":1`))
+  twin = saved.replace(`"id":6,"number":1`, `"id":7,"number":1`)
+  tab.store(:local, "set-list", twin.replace(`"next_id":7`, `"next_id":8`), is_heard: is_heard)
+  tab
+}
+
+test "a tab that hears only afterward that its round was replaced by a twin loses the verdict" {
+  tab = tab_with_a_twin_round(true)
   expect buttons(tab) == ["Take back round 1"] and verdict(tab) == []
+}
+
+test "a tab that hasn't heard of the twin doesn't take it back, and says so" {
+  tab = tab_with_a_twin_round(false)
+  expect verdict(tab) == ["You held it"]
+  tab.click("Take back round 1")
+  expect tab.is_visible("Couldn't take back round 1 of Račenica, since another tab has changed it")
+  expect listed(tab) == ["1 You held it 100% 1 bar 100%"]
+    and plan(tab) == ["100%", "2 bars", "none"]
+  expect verdict(tab) == []
 }
 
 test "the verdict of a round that he sat out stays when the one before is taken back" {
