@@ -140,6 +140,19 @@ pub fn Dance.has_lost(self, round: Round) -> Bool {
 
 // Returns false if that's no longer the round to take back, as when another tab got there first.
 pub fn SetList.take_back(edit self, dance_id: Int, round: Round) -> Bool {
+  // A press works just if it names the dance's newest round, and that can still be taken back.
+  claim result == any dance in old @dances {
+    dance.id == dance_id and dance.rounds.last() == round and dance.before_latest_round is not none
+  }
+
+  claim if result { self != old self } else { identical(self, old self) }
+
+  // No other dance changes, and no id is given out again.
+  claim @dances.size == (old @dances).size and @next_id == old @next_id
+  claim every index, was in old @dances {
+    @dances[index] == was or (was.id == dance_id and is_taken_back(round, was, @dances[index]))
+  }
+
   place = @dances.find_where(dance => dance.id == dance_id and dance.round_to_take_back() == round)
     else return false
   edit dance = @dances[place]
@@ -149,6 +162,21 @@ pub fn SetList.take_back(edit self, dance_id: Int, round: Round) -> Bool {
   dance.is_ready = before.is_ready
   dance.is_ready_with_both_hands = before.is_ready_with_both_hands
   true
+}
+
+// Just that round has gone, the plan and the mark are those from before it, and there's no going
+// back any further.
+spec fn is_taken_back(round: Round, was: Dance, now: Dance) -> Bool {
+  was.rounds == now.rounds + [round]
+    and was.before_latest_round is some(before)
+    and now == Dance {
+      ..was,
+      rounds: now.rounds,
+      plan: before.plan,
+      is_ready: before.is_ready,
+      is_ready_with_both_hands: before.is_ready_with_both_hands,
+      before_latest_round: none,
+    }
 }
 
 pub fn SetList.add(edit self, take pattern: Pattern) -> Int {
@@ -186,6 +214,18 @@ fn Dance.rewrite(edit self, opened: Pattern, typed: Pattern) {
     == (old @is_ready_with_both_hands
       and @is_same_as(old self)
       and @pattern.part() == old @pattern.part())
+
+  // Nor can taking a round back bring it to a new part, or bring anything to a new rhythm.
+  claim @before_latest_round
+    == if @is_same_as(old self) {
+      (old @before_latest_round).map(before => Standing {
+        ..before,
+        is_ready_with_both_hands: before.is_ready_with_both_hands
+          and @pattern.part() == old @pattern.part(),
+      })
+    } else {
+      none
+    }
 
   pattern = Pattern {
     name: if typed.name == opened.name { @pattern.name } else { typed.name },

@@ -172,6 +172,27 @@ pub fn Outcome.record_in(self, edit set_list: SetList) -> ignorable Round? {
       or (dance.id == @dance.id and dance.plan == @next and dance.is_ready == earns_it)
   }
 
+  // A round that doesn't count changes nothing, and one that does gets an id that's then used up.
+  claim if result is some(round) {
+    round.id == old set_list.next_id and set_list.next_id > round.id
+  } else {
+    identical(set_list, old set_list)
+  }
+
+  // It's then the round to take back, and the dance remembers how it stood.
+  claim if result is some(round) {
+    any dance in set_list.dances {
+      dance.id == @dance.id and dance.round_to_take_back() == round
+    }
+  }
+
+  claim every index, dance in set_list.dances {
+    (old set_list.dances).get(index) is some(was)
+      and dance.id == was.id
+      and (dance == was
+        or (dance.round_to_take_back() == result and dance.before_latest_round == was.standing()))
+  }
+
   if @verdict == :too_few_taps { return none }
   place = try set_list.dances.find_where(dance => dance.is_set_up_for(@dance))
   edit saved = set_list.dances[place]
@@ -194,6 +215,25 @@ pub fn Outcome.record_in(self, edit set_list: SetList) -> ignorable Round? {
   if saved.rounds.size > rounds_kept { _ = saved.rounds.remove(0) }
   set_list.next_id += 1
   round
+}
+
+// The page never calls this. It's here for its claims, which are about a round and a press
+// together.
+pub fn Outcome.record_and_take_back(self, edit set_list: SetList) -> Bool {
+  require every index, dance in set_list.dances {
+    every other in 0..index { set_list.dances[other].id != dance.id }
+  }
+
+  // The press is never refused, and every dance ends with the plan and the mark that it had.
+  claim result and set_list.dances.size == (old set_list.dances).size
+  claim every index, was in old set_list.dances {
+    set_list.dances[index].plan == was.plan
+      and set_list.dances[index].is_ready == was.is_ready
+      and set_list.dances[index].is_ready_with_both_hands == was.is_ready_with_both_hands
+  }
+
+  round = @record_in(edit set_list) else return true
+  set_list.take_back(@dance.id, round)
 }
 
 // Taps that all come late by the measured delay get the same matches, the same verdict and the same
