@@ -49,3 +49,54 @@ README.md names or allows each of these, but they could hurt a player.
 7. **One damaged dance hides the whole set list.** With one saved tempo out of range, the page warns and shows the starters. It keeps a copy of the old text, but a player has no way to get it back.
 
 README.md doesn't cover this one. Open a dance's editor in one tab, play a round of it in another and remove it there, save the editor, and then press Undo. The dance comes back without that round, and Undo does nothing.
+
+## 2027-01-08, second review, of 0fc8b35
+
+Four more bugs, all in the verdict on a round's timing. None was found in the editor, the keys, saving or two hands. The code is the same as in the review above, so its bugs stand.
+
+### What was tried
+
+- **The rules,** on the starter dances: each beat moved on its own, in steps of 10 ms; two beats moved; one short beat lengthened or clipped; every other pattern within two eighths of the bar's length; a moved beat together with a rush; faults made with the clicks too; and never rejoining the clicks. Equal beats, changes of pace and speeding up were also tried on six other meters, with a wobbly hand. 60,000 rounds of mixed faults got a verdict without a panic, and 2,280 taps in the longest bar were judged in 50 ms.
+- **The built site,** in headless Chromium with its real speaker: the shortcuts with a capital S, in a menu and in the editor; removing several dances and undoing two in either order; full and blocked storage; both halves of the drum by mouse; wobbly warm-ups; and 25/8 at 600 eighths a minute, with markup in its name, on a 360 px screen. Nothing was tried by ear, or on a real phone.
+
+Cases are set up as in the first review. Each bug's input was played in the built site, and the variations went through `judge_round`.
+
+### Bugs
+
+**3. A rush can be called a drag, and lower the tempo.**
+
+- **Input:** play each silent bar as 260, 480 and 550 ms, which is 8% fast with beat 2 early. Play on until the click is heard, and then rejoin. The first silence's taps are at 2,800, 3,060, 3,540, 4,090 and 4,350 ms, and the next is at 4,600.
+- **Right answer:** "Beat 2 misplaced" and "Rushing", with the tempo kept, which is what 280, 460 and 550 get. The bars are 110 ms short, and he comes out 110 ms ahead. Limits excuses losing a last tap that's an eighth and a half off, and this one is about half an eighth off.
+- **What it did:** "Beat 1 misplaced" and "Dragging", "Short and long beats alike ran 10% slow", and "The tempo drops to 90%". The charts show a long beat of 810 ms, and say three times that he "came out 150 ms behind the band". With a wobble of 15 ms, about half of such rounds get that verdict. It happens in Čoček too, and was seen only with 1-bar silences.
+
+**4. A misplaced downbeat is called a squeezed or stretched long beat.**
+
+- **Input:** play the downbeat of each silent bar 100 ms late (at 2,900, 7,100 and 11,300 ms). The other 27 taps are exact.
+- **Right answer:** "Beat 1 misplaced", in the silence. The beats around it stayed put, and SPEC.md has the page tell these faults apart. Moving beat 2 or 3 as far is called misplaced, and so is moving every downbeat of the round.
+- **What it did:** "Long beat stretched", "with the clicks", though every tap with the clicks was exact. 100 ms early gets "Long beat squeezed". Half an eighth either way is squeezed or stretched in Lesno too, and in Kopanica it's "Unsteady". With longer silences, Račenica's beat 1 is named, but the long beat is still blamed beside it.
+
+**5. One short beat of the wrong length is blamed on other beats, or called unsteady.**
+
+- **Input:** play every silent bar as below, and rejoin when the clicks return.
+- **Right answer:** a verdict about the beat that was too long, with its eighths ticked out. README.md says that a beat which is half an eighth off in three silent bars "is named, and gets its usual help". An exact long beat shouldn't be called squeezed.
+- **What it did:** the chart had the right lengths, but the beat at fault was never ticked out.
+
+  | Dance | Played, in ms | Verdict | Next round |
+  |-|-|-|-|
+  | Čoček | 376, **564**, 376, 564 (2+3+2+3) | "Beat 2 misplaced", 94 ms early, and "Long beat squeezed", to 2.6 eighths. Beat 2 began on time, and the long beat was exact | Ticks out beats 1 and 4 |
+  | Račenica | **600**, 400, 600 (3+2+3) | "Beat 1 misplaced", 114 ms *early*, though no tap was early | Ticks out beat 3 |
+  | Račenica | **500**, 400, 600 | "Unsteady", with "Too many beats were missed, doubled or scattered". None was, and the three bars were the same | 90% |
+
+  Longer silences get the same verdicts. A short beat that's clipped by half an eighth is "Unsteady" too, and Lesno and Kopanica go wrong in the same ways.
+
+**6. A rush that carries on through the clicks is called a regrouping.**
+
+- **Input:** start with the band, and play the whole round as 380, 380 and 570 ms, which is the right rhythm, 5% fast.
+- **Right answer:** "Rushing", which the same bars get if he rejoins after each silence. SPEC.md has the page tell "a general rush" from the other faults.
+- **What it did:** "Regrouped as 2+3+2", and "Your bars were the right length", above a chart that says "Silent bars were 70 ms short". It ticks out beats 2 and 3, and not every beat. 5% fast or slow is called a regrouping in every starter dance. So is rushing just Račenica's silences by 10%, and then keeping the band's pace without closing the gap.
+
+### For the owner to decide
+
+8. **A player who never finds the clicks again can be told "You held it".** Play all of Lesno 2% fast. Only 7 of 30 beats are on time, he comes out of the last silence 376 ms ahead, and the silences grow.
+9. **A warm-up near the top of its range can be refused.** README.md says that it measures up to 549 ms. Taps that are 515, 535 and 555 ms late in turn are "too scattered to measure", though the same wobble passes at 400 ms. No round can start without a warm-up.
+10. **Undo can reorder the set list.** Remove Lesno and then Čoček, and undo them in that same order. Čoček comes back ahead of Lesno.
