@@ -359,3 +359,8 @@ test "one missed tap and one that's far off leave the exact ones on time" {
   expect played.counted_hits().filter(hit => not hit.is_on_time(played.score))
     == [Hit { at: 5350, step: 12 }]
 }
+
+test "two missed taps of different beats don't lower the tempo" {
+  outcome = judge_times(dance_named("Račenica", 1), leaving_out(1, [3600, 7400]), 0)
+  expect heard_in(outcome) == "You held it" and outcome.next == Plan { silence: 2 }
+}
