@@ -576,6 +576,46 @@ test "missing one beat twice is forgiven, in any two bars and however short the 
   }
 }
 
+test "no two missed taps cost an exact round with 1-bar silences its clean verdict" {
+  set_time_limit(120s)
+  score = score_of(patterns[each(0..5)], silence: 1)
+  taps = play_well(score)
+  for second in 0..taps.size {
+    for first in 0..second {
+      expect verdict_on(score, without(without(taps, second), first)) == :judged([])
+    }
+  }
+}
+
+test "in any meter at any tempo, two taps that are missed in the silences are no fault" (
+  seed: u32,
+) {
+  set_time_limit(120s)
+  var dice = random.new(seed)
+  for _ in 0..3 {
+    score = any_score(edit dice)
+    steps = score.steps().filter(step => {
+      score.is_silent(score.bar_of(step)) or score.is_silent(score.bar_of(step - 1))
+    })
+
+    taps = skipping(score, exact(score.meter.groups), dice.sample(steps, 2))
+    expect verdict_on(score, taps) == :judged([])
+  }
+}
+
+// Missing one beat twice can leave just one bar that's seen to be wrong, and that's forgiven.
+test "missing two different beats doesn't clear a plain fault that's in every silent bar" {
+  set_time_limit(120s)
+  score = score_of([2, 2, 3], silence: 1)
+  lengths = each([200, 200, 250], [250, 150, 300], [200, 250, 250], [180, 180, 270])
+  steps = [0, 1, 2].flat_map(silence => List.filled_by(4, back => score.step_after(silence) - back))
+  for index, second in steps {
+    for first in steps[..index].filter(step => score.beat_of(step) != score.beat_of(second)) {
+      expect verdict_on(score, skipping(score, lengths, [first, second])) != :judged([])
+    }
+  }
+}
+
 test "missing one beat twice doesn't clear a slight rush that it hides" {
   score = score_of([2, 2, 3], silence: 1)
   steps = steps_in(score, [2, 5], each(0..3))
