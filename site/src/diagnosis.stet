@@ -8,6 +8,7 @@ import ./performance { Performance }
 import ./regrouping { find_regrouping }
 import ./score { Score }
 
+const forgiven_misses = 2
 const too_many_misses = 3  // This is of one beat.
 
 pub type When = in_silence | with_clicks | throughout
@@ -67,7 +68,7 @@ pub fn diagnose(played: Performance) -> Verdict {
   left_out = beats_left_out(played)
   if left_out.is_empty() { return verdict }
   [beat] = left_out else return unsteady()
-  if verdict != :judged([]) and judge_timing(played.filled_in(beat)) != :judged([]) {
+  if verdict != :judged([]) and judge_timing(played.filled_in([beat])) != :judged([]) {
     return unsteady()
   }
 
@@ -116,19 +117,31 @@ fn judge_timing(played: Performance) -> Verdict {
   if has_lapsed or is_shaky { unsteady() } else { :judged([]) }
 }
 
-// It takes a usual bar to pass. With 1-bar silences, missing one beat twice leaves too few lengths
-// for that, so the round is then measured with that beat filled in.
+// It takes a usual bar to pass. With 1-bar silences, two missed taps can leave too few lengths for
+// that, so the round is then measured with their beats filled in.
 fn has_enough_to_pass(played: Performance) -> Bool {
   (score, bars) = (played.score, played.score.silent_bars())
-  played.usual_bar(bars) is not none or score.meter.beats().any(beat => {
-    if played.misses_of(beat, score.bars()) != too_many_misses - 1 { return false }
-
-    // If its other tap is off the beat, that may be a neighbor's, and he never played this one.
-    tapped = bars.filter_map(bar => played.hit_on(score.step(bar, beat)))
+  played.usual_bar(bars) is not none or forgivable_misses(played).any(beats => {
+    // If a beat's other taps are off, those may be a neighbor's, and he never played this one.
+    steps = bars.flat_map(bar => beats.map(beat => score.step(bar, beat)))
+    tapped = steps.filter_map(step => played.hit_on(step))
     if not tapped.all(hit => hit.is_on_time(score)) { return false }
-    filled = played.filled_in(beat)
+    filled = played.filled_in(beats)
     filled.usual_bar(bars) is not none and faults_alone(filled).is_empty()
   })
+}
+
+// Each beat that he missed just twice, and the beats of the silences' misses if there were just
+// two.
+fn forgivable_misses(played: Performance) -> List<List<Int>> {
+  score = played.score
+  twice =
+    score.meter.beats().filter(beat => played.misses_of(beat, score.bars()) == forgiven_misses)
+  var found = twice.map(beat => List.filled(1, beat))
+  missed =
+    score.steps().filter(step => score.measures_a_silence(step) and played.hit_on(step) is none)
+  if missed.size == forgiven_misses { found.push(missed.map(step => score.beat_of(step))) }
+  found
 }
 
 // Each has a fault that those before it don't.

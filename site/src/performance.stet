@@ -37,11 +37,10 @@ pub fn Performance.misses_of(self, beat: Int, bars: [Int]) -> Int {
   bars.count(bar => @hit_on(@score.step(bar, beat)) is none)
 }
 
-// The round as it would have been, had he played this beat wherever he had time to. Each new tap is
+// The round as it would have been, had he played these beats wherever he had time to. Each new tap is
 // as early or late as the better of its neighbors, so that a stray one isn't copied.
-pub fn Performance.filled_in(self, beat: Int) -> Performance {
-  added = @score.bars().filter_map(bar => {
-    step = @score.step(bar, beat)
+pub fn Performance.filled_in(self, beats: [Int]) -> Performance {
+  added = @score.steps().filter(step => beats.has(@score.beat_of(step))).filter_map(step => {
     if @hit_on(step) is not none or @gave_up(step) { return none }
     errors = [step - 1, step + 1].filter_map(neighbor => @hit_on(neighbor)?.error(@score))
     Hit { at: @score.time_of(step) + (errors.min_by(error => error.abs()) else 0), step }

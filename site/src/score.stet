@@ -79,6 +79,11 @@ pub fn Score.steps(self) -> List<Int> { List.filled_by(@step_count(), step => st
 // The downbeat with which the clicks come back.
 pub fn Score.step_after(self, silence: Int) -> Int { @step(@first_bar_of(silence) + @silence, 0) }
 
+// Whether this step begins or ends a beat of a silent bar.
+pub fn Score.measures_a_silence(self, step: Int) -> Bool {
+  @is_silent(@bar_of(step)) or @is_silent(@bar_of(step - 1))
+}
+
 pub fn Score.bar_of(self, step: Int) -> Int { step.floor_div(@meter.groups.size) }
 
 pub fn Score.beat_of(self, step: Int) -> Int { step.floor_mod(@meter.groups.size) }
