@@ -3,7 +3,7 @@ import ./meter { Meter }
 import ./players {
   Comeback, any_regrouping, any_score, play_on, exact, go_wrong_in, scaled, scatter, with_late_beat,
   with_long_beats, patterns, perform, play, play_alone, play_silences, play_well, score_of,
-  times_of, without, wobble,
+  times_of, without, wobble, any_score_of_three_beats_or_more, misplace_in,
 }
 
 fn verdict_on(score: Score, taps: [Int]) -> Verdict { diagnose(Performance(score, taps, 0)) }
@@ -627,4 +627,45 @@ test "a beat that's left out three times isn't forgiven because an early tap is 
   var taps = skipping(score, [300, 200, 200], steps_in(score, score.silent_bars(), 1))
   taps = taps.map(tap => if tap is 12_200 | 12_600 { tap - 115 } else { tap })
   expect verdict_on(score, taps) != :judged([])
+}
+
+// What's named, and when, with the sizes left out.
+fn expect_named_alone(verdict: Verdict, fault: Fault, when: When) {
+  :judged(findings) = verdict else panic("he played the round")
+  expect findings.map(finding => (fault.is_among([finding.fault]), finding.when)) == [(true, when)]
+}
+
+// This is every silent bar, or as few as README.md says are enough.
+fn any_bars_that_count(edit dice: Rng, score: Score) -> List<Int> {
+  match dice.below(4) {
+    0 if score.silence >= 2 => score.bars_of(dice.below(3))
+    1 => dice.sample(score.silent_bars(), 3)
+    else => score.silent_bars()
+  }
+}
+
+test "any beat that's half an eighth out of place is named, and no other" (seed: u32) {
+  set_time_limit(120s)
+  var dice = random.new(seed)
+  score = any_score_of_three_beats_or_more(edit dice)
+  for beat in [0, dice.below(score.meter.groups.size)] {
+    late_by = score.eighth.ceil_div(2) * (dice.below(2) * 2 - 1)
+    taps = misplace_in(score, any_bars_that_count(edit dice, score), beat, late_by)
+    expect_named_alone(verdict_on(score, taps), :misplaced(beat, late_by), :in_silence)
+  }
+}
+
+test "a downbeat that's out of place with the clicks too is misplaced throughout" {
+  score = score_of(patterns[each(1..6)], silence: each(1, 2))
+  late_by = each(-100, 100)
+  expect verdict_on(score, misplace_in(score, score.bars(), 0, late_by))
+    == only(:misplaced(0, late_by), :throughout)
+}
+
+test "misplaced downbeats are named, whichever tap is missed" {
+  score = score_of([2, 2, 3], silence: 2)
+  taps = misplace_in(score, score.silent_bars(), 0, 100)
+  for missed in 0..taps.size {
+    expect verdict_on(score, without(taps, missed)) == only(:misplaced(0, 100), :in_silence)
+  }
 }

@@ -5,7 +5,7 @@ import ./faults { Fault }
 import ./matching { Hit }
 import ./meter { Meter }
 import ./players {
-  any_score, go_wrong_in, play_alone, play_on, play_silences, play_well, scatter, times_of,
+  any_score, go_wrong_in, misplace_in, play_alone, play_on, play_silences, play_well, scatter, times_of,
   with_long_beats, without,
 }
 import ./score { Silence }
@@ -365,18 +365,12 @@ test "two missed taps of different beats don't lower the tempo" {
   expect heard_in(outcome) == "You held it" and outcome.next == Plan { silence: 2 }
 }
 
-// An exact round, but for the downbeat of each silent bar.
-fn moving_downbeats(dance: Dance, late_by: Int) -> List<Int> {
-  score = dance.score()
-  moved = score.silent_bars().map(bar => bar * score.bar_length())
-  play_well(score).map(tap => if moved.has(tap) { tap + late_by } else { tap })
-}
-
 test "a downbeat that's late or early in each silent bar is misplaced, and the long beat isn't blamed" {
   (name, silence, size, leading_beat) =
     each(("Račenica", 1, 100, 2), ("Račenica", 2, 100, 2), ("Kopanica", 1, 80, 4))
   (dance, late_by) = (dance_named(name, Silence(silence)), each(size, -size))
-  outcome = judge_times(dance, moving_downbeats(dance, late_by), 0)
+  taps = misplace_in(dance.score(), dance.score().silent_bars(), 0, late_by)
+  outcome = judge_times(dance, taps, 0)
   expect outcome.verdict == in_silence(:misplaced(0, late_by))
   expect heard_in(outcome) == "Beat 1 misplaced"
   expect outcome.next == Plan { ..dance.plan, subdivided: [leading_beat] }

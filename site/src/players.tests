@@ -94,6 +94,12 @@ pub fn play_alone(score: Score, lengths: [Int]) -> List<Int> {
 
 pub fn play_well(score: Score) -> List<Int> { play_alone(score, exact(score.meter.groups)) }
 
+// An exact round, but for one beat of these bars. Unlike lengths, this can move a downbeat.
+pub fn misplace_in(score: Score, bars: [Int], beat: Int, late_by: Int) -> List<Int> {
+  moved = bars.map(bar => score.step(bar, beat))
+  score.steps().map(step => score.time_of(step) + (if moved.has(step) { late_by } else { 0 }))
+}
+
 // Gives each tap its beat's stroke of this part.
 pub fn with_strokes(hits: [Hit], part: [Stroke]) -> List<Tap> {
   hits.map(hit => Tap { at: hit.at, stroke: part[hit.step % part.size] })
@@ -154,6 +160,14 @@ pub fn any_score(edit dice: Rng) -> Score {
     meter: Meter(groups.sum(), groups),
     eighth: 60_000 / dice.between(60, 600),
     silence: dice.between(1, 4),
+  }
+}
+
+// A bar of two beats can't show which of them is at fault.
+pub fn any_score_of_three_beats_or_more(edit dice: Rng) -> Score {
+  loop {
+    score = any_score(edit dice)
+    if score.meter.groups.size >= 3 { return score }
   }
 }
 
