@@ -154,7 +154,8 @@ fn label_of(score: Score, bars: [Int]) -> Text {
 pub fn length_summary(played: Performance) -> Text? {
   score = played.score
   usual = (try player_shape(played, score.silent_bars())).lengths.sum() - score.bar_length()
-  measured = score.silent_bars().filter_map(bar => played.gaps_in(bar))
+  whole = score.silent_bars().filter(bar => not played.borders_a_moved_downbeat(bar))
+  measured = whole.filter_map(bar => played.gaps_in(bar))
   shown = silent_shapes(played).filter_map(row => row.shape?.lengths)
   excesses = (measured + shown).map(lengths => lengths.sum() - score.bar_length())
   (least, most) = (try excesses.min(), try excesses.max())

@@ -1,6 +1,8 @@
 import test_tabs { css }
 import ./drummer { QuietSpeaker, play_long_silences, play_round, tap_along, warm_tab }
-import ./players { go_wrong_in, perform, play_alone, play_well, score_of, times_of, without }
+import ./players {
+  go_wrong_in, misplace_in, perform, play_alone, play_well, score_of, times_of, without,
+}
 import ./speaker { Speaker }
 
 with test_tabs, Speaker = QuietSpeaker {}
@@ -136,4 +138,15 @@ test "with one missed tap and one that's far off, the chart has him come out wit
   play_round(tab, score, taps)
   expect tab.texts(css("#round-chart figcaption span")) == ["46 of 48 beats on time"]
   expect tab.texts(css(".landings li"))[0] == "Silence 1: you came out with the band"
+}
+
+test "a misplaced downbeat shows in the silent bar, and not in the one with the clicks" {
+  (silence, summary) = each(
+    (1, "Silent bars were just the right length"),
+    (2, "Silent bars kept their length, but not their beats"),
+  )
+  score = score_of([2, 2, 3], silence: silence)
+  taps = misplace_in(score, score.silent_bars(), 0, 100)
+  expect shape_chart_of(score, taps) == ["In silence: 300 400 700", summary]
+  expect player_shape(Performance(score, taps, 0), score.settled_bars()) == band_shape(score)
 }

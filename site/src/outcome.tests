@@ -5,8 +5,8 @@ import ./faults { Fault }
 import ./matching { Hit }
 import ./meter { Meter }
 import ./players {
-  any_score, go_wrong_in, misplace_in, play_alone, play_on, play_silences, play_well, scatter, times_of,
-  with_long_beats, without,
+  any_score, go_wrong_in, misplace_in, play_alone, play_on, play_silences, play_well, scatter,
+  times_of, with_long_beats, without,
 }
 import ./score { Silence }
 

@@ -73,9 +73,32 @@ pub fn Performance.length_of(self, step: Int) -> Int? {
   (try @hit_on(step + 1)).at - (try @hit_on(step)).at
 }
 
-// Each known length of one beat, in these bars.
+// Each known length of one beat, in these bars. A moved downbeat changes one length in its own bar
+// and one in the bar before. So where that's usual, a bar is measured from the beat that leads into
+// it, and then has both lengths or neither.
 pub fn Performance.lengths_of(self, beat: Int, bars: [Int]) -> List<Int> {
-  bars.filter_map(bar => @length_of(@score.step(bar, beat)))
+  takes_the_lead_in = beat == @score.meter.groups.size - 1
+    and bars.count(bar => @borders_a_moved_downbeat(bar)) * 2 >= bars.size
+  bars.filter_map(bar => @length_of(@score.step(if takes_the_lead_in { bar - 1 } else { bar }, beat)))
+}
+
+pub fn Performance.borders_a_moved_downbeat(self, bar: Int) -> Bool {
+  @has_a_moved_downbeat(bar) or @has_a_moved_downbeat(bar + 1)
+}
+
+// Whether a silent bar's downbeat was out of place, while the beats around it stayed put. In a bar
+// of two beats, that looks like a long beat of the wrong length either way.
+fn Performance.has_a_moved_downbeat(self, bar: Int) -> Bool {
+  if @score.meter.groups.size == 2 or not @score.is_silent(bar) { return false }
+  step = @score.step(bar, 0)
+  own = @hit_on(step)?.error(@score) else return false
+  around = [step - 1, step + 1].filter_map(neighbor => @hit_on(neighbor)?.error(@score))
+  if around.is_empty() or around.any(error => (own - error).abs() <= @score.slack() * 2 / 3) {
+    return false
+  }
+
+  usual = @usual_error(@score.settled_bars()) else 0
+  around.all(error => (error - usual).abs() * 2 < (own - usual).abs())
 }
 
 // The usual length of each beat in these bars. It's none unless each was measured at least twice.
