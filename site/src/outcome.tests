@@ -375,3 +375,25 @@ test "a downbeat that's late or early in each silent bar is misplaced, and the l
   expect heard_in(outcome) == "Beat 1 misplaced"
   expect outcome.next == Plan { ..dance.plan, subdivided: [leading_beat] }
 }
+
+test "Čoček that's played as 2+3+2+3 has beat 2 stretched, which is ticked out and then slowed" {
+  dance = dance_named("Čoček", 1)
+  taps = play_alone(dance.score(), [200, 300, 200, 300])
+  expect taps.filter(tap => 3384 <= tap <= 5452) == [3384, 3760, 4324, 4700, 5264, 5452]
+  first = judge_times(dance, taps, 0)
+  expect heard_in(first) == "Beat 2 stretched" and first.verdict == in_silence(:stretched(1, 30))
+  expect first.next == Plan { subdivided: [1] }
+  second = judge_times(Dance { ..dance, plan: first.next }, taps, 0)
+  expect second.next == Plan { speed: 90, subdivided: [1] }
+}
+
+test "a first beat that's half an eighth too long or too short is named, and isn't unsteady" {
+  dance = dance_named("Račenica", each(1, 2))
+  (length, name, fault) = each(
+    (250, "Beat 1 stretched", Fault.stretched(0, 25)),
+    (150, "Beat 1 squeezed", Fault.squeezed(0, 15)),
+  )
+  outcome = judge_times(dance, play_alone(dance.score(), [length, 200, 300]), 0)
+  expect heard_in(outcome) == name and outcome.verdict == in_silence(fault)
+  expect outcome.next == Plan { ..dance.plan, subdivided: [0] }
+}
