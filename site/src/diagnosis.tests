@@ -669,3 +669,45 @@ test "misplaced downbeats are named, whichever tap is missed" {
     expect verdict_on(score, without(taps, missed)) == only(:misplaced(0, 100), :in_silence)
   }
 }
+
+fn with_beat_changed(meter: Meter, beat: Int, change: Int) -> List<Int> {
+  var lengths = exact(meter.groups)
+  lengths[beat] += change
+  lengths
+}
+
+fn wrong_length(meter: Meter, beat: Int, change: Int) -> Fault {
+  tenths = meter.groups[beat] * 10 + change / 10
+  if change > 0 { :stretched(beat, tenths) } else { :squeezed(beat, tenths) }
+}
+
+test "any beat that's half an eighth too long or too short is named, and no other" (seed: u32) {
+  set_time_limit(120s)
+  var dice = random.new(seed)
+  score = any_score_of_three_beats_or_more(edit dice)
+  (beat, change) = (dice.below(score.meter.groups.size), dice.below(2) * 100 - 50)
+  lengths = with_beat_changed(score.meter, beat, change)
+  for comeback in Comeback.all {
+    verdict = verdict_on(score, times_of(play_on(score, lengths, comeback)))
+    expect_named_alone(verdict, wrong_length(score.meter, beat, change), :in_silence)
+  }
+}
+
+test "each beat's wrong length is given in eighths, even if it's the bar's only short beat" {
+  score = score_of(patterns[each(1..6)], silence: each(1, 2, 4))
+  for beat in score.meter.beats() {
+    for change in [-50, 50, 100] {
+      taps = play_alone(score, with_beat_changed(score.meter, beat, change))
+      expect verdict_on(score, taps) == only(wrong_length(score.meter, beat, change), :in_silence)
+    }
+  }
+}
+
+test "a short beat of the wrong length is named, even in just one silence" {
+  score = score_of([2, 2, 3])
+  (beat, change) = (each(0, 1), each(-50, 50))
+  lengths = with_beat_changed(score.meter, beat, change)
+  fault = wrong_length(score.meter, beat, change)
+  expect verdict_on(score, times_of(go_wrong_in(score, score.bars_of(1), lengths)))
+    == only(fault, :in_silence)
+}
