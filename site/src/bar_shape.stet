@@ -1,7 +1,8 @@
-// Tells three faults apart by what they do to the lengths of a player's usual bar.
+// Tells four faults apart by what they do to the lengths of a player's usual bar.
 //
 //   A misplaced beat takes from one length just what it gives to its neighbor.
 //   A squeezed long beat is too short for the player's own short beats, at any tempo.
+//   A squeezed short beat is too short, while the others keep the band's lengths.
 //   A rush shortens the short beats and the long ones alike.
 import ./faults { Fault }
 import ./meter { Meter, long, short }
@@ -16,6 +17,10 @@ pub fn bar_faults(score: Score, lengths: [Int], tolerance: Int) -> List<Fault> {
 
   // If he left the band and his short beats didn't do it, his long ones did, however slightly.
   if faults.is_empty() and leaves_the_band(score, lengths, tolerance) {
+    if odd_short_beat(score, lengths) is some(beat) {
+      return short_beat_faults(score.meter, lengths, beat, score.slack() / 2)
+    }
+
     return proportion_faults(score.meter, lengths, score.slack() / 2)
   }
 
@@ -24,6 +29,12 @@ pub fn bar_faults(score: Score, lengths: [Int], tolerance: Int) -> List<Fault> {
 
 pub fn shape_faults(score: Score, lengths: [Int], tolerance: Int) -> List<Fault> {
   meter = score.meter
+
+  // Even a slight one would throw the others out of proportion.
+  if odd_short_beat(score, lengths) is some(beat) {
+    return short_beat_faults(meter, lengths, beat, tolerance)
+  }
+
   var faults = List<Fault>(), mended = lengths.list()
 
   // Even a slight shift is undone first, since a long beat that starts late would look squeezed.
@@ -37,6 +48,34 @@ pub fn shape_faults(score: Score, lengths: [Int], tolerance: Int) -> List<Fault>
   faults + proportion_faults(meter, mended, tolerance)
 }
 
+// A short beat that's over twice as far from the band's length as any other beat is. With only two
+// beats, that's just another proportion of long to short.
+fn odd_short_beat(score: Score, lengths: [Int]) -> Int? {
+  meter = score.meter
+  if meter.groups.size == 2 { return none }
+  errors = meter.beats().map(beat => lengths[beat] - meter.groups[beat] * score.eighth)
+  odd = try meter.beats().first_where(beat => {
+    meter.groups[beat] == short
+      and meter.beats().all(other => other == beat or errors[other].abs() * 2 < errors[beat].abs())
+  })
+
+  // If it's the only short beat, and the long ones make up for it, he has evened the bar out.
+  is_made_up_for = errors.sum() * errors[odd] * 2 < errors[odd].pow(2)
+  if is_made_up_for and meter.groups.count(group => group == short) == 1 { none } else { odd }
+}
+
+// It's measured by the eighths of his other beats.
+fn short_beat_faults(meter: Meter, lengths: [Int], beat: Int, tolerance: Int) -> List<Fault> {
+  (others, eighths) = (lengths.sum() - lengths[beat], meter.eighths - short)
+  excess = lengths[beat] - others * short / eighths
+  wrong_length(beat, excess, rounded(lengths[beat] * eighths * 10, others), tolerance)
+}
+
+fn wrong_length(beat: Int, excess: Int, tenths: Int, tolerance: Int) -> List<Fault> {
+  if excess < -tolerance { return [:squeezed(beat, tenths)] }
+  if excess > tolerance { [:stretched(beat, tenths)] } else { [] }
+}
+
 fn proportion_faults(meter: Meter, lengths: [Int], tolerance: Int) -> List<Fault> {
   var faults = List<Fault>()
   short_length = max(mean_length(meter, lengths, short), 1)
@@ -44,8 +83,7 @@ fn proportion_faults(meter: Meter, lengths: [Int], tolerance: Int) -> List<Fault
     if meter.groups[beat] != long { continue }
     excess = length - short_length * long / short
     tenths = rounded(length * short * 10, short_length)
-    if excess < -tolerance { faults.push(:squeezed(beat, tenths)) }
-    if excess > tolerance { faults.push(:stretched(beat, tenths)) }
+    faults.append(wrong_length(beat, excess, tenths, tolerance))
   }
 
   faults
@@ -62,7 +100,8 @@ fn tempo_fault(score: Score, lengths: [Int], tolerance: Int) -> Fault? {
   claim if result is not none { changes_a_short_beat(score, lengths) }
 
   faults = shape_faults(score, lengths, tolerance)
-  is_in_proportion = faults.all(fault => fault is :misplaced(_, _))
+  is_in_proportion =
+    faults.all(fault => fault is :misplaced(_, _)) and odd_short_beat(score, lengths) is none
   change = if is_in_proportion {
     tempo_change(score, lengths)
   } else {

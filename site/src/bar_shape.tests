@@ -58,3 +58,14 @@ test "in any bar of three beats or more, a misplaced beat is named as just that"
     }
   }
 }
+
+test "a lone short beat is to blame if the long ones are the band's, but not if they make up for it" {
+  expect faults_of([3, 3, 3, 2], [600, 600, 600, 500]) == [:stretched(3, 25)]
+  expect faults_of([3, 3, 3, 2], [550, 550, 550, 550])
+    == [0, 1, 2].map(beat => Fault.squeezed(beat, 20))
+}
+
+test "a short beat that alone carries him off the band is named, however slight, and is no drag" {
+  expect faults_of([3, 3, 2], [600, 600, 460]) == [:stretched(2, 23)]
+  expect faults_of([2, 2, 3], [400, 420, 600]) == []
+}

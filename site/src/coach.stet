@@ -29,7 +29,7 @@ fn Plan.has_help_in_clicks(self) -> Bool { @sounds_part or not @subdivided.is_em
 // The next two say what README.md's table does, and share no helper with the code that they judge.
 spec fn needs_ticks(groups: [Int], beat: Int, fault: Fault) -> Bool {
   0 <= beat < groups.size and match fault {
-    :squeezed(long_beat, _) | :stretched(long_beat, _) => beat == long_beat
+    :squeezed(wrong, _) | :stretched(wrong, _) => beat == wrong
     :misplaced(moved, _) | :left_out(moved, _, _) => beat == (moved - 1).floor_mod(groups.size)
     :regrouped(played) => every index in 0..played.size {
       played[..index].sum() != groups[..beat].sum() or played[index] != groups[beat]
@@ -143,7 +143,7 @@ fn is_to_blame(meter: Meter, beat: Int, fault: Fault) -> Bool {
   claim if 0 <= beat < meter.groups.size { result == needs_ticks(meter.groups, beat, fault) }
 
   match fault {
-    :squeezed(long_beat, _) | :stretched(long_beat, _) => beat == long_beat
+    :squeezed(wrong, _) | :stretched(wrong, _) => beat == wrong
     // A beat is placed by counting out the one that leads into it.
     :misplaced(lost, _) | :left_out(lost, _, _) => beat == meter.beat_before(lost)
     :regrouped(groups) => not survives_in(groups, meter, beat)

@@ -1,7 +1,7 @@
 // What can go wrong in a round. Beats are numbered from 0.
 
 pub type Fault =
-  | squeezed(beat: Int, tenths: Int)  // The long beat lasted this many tenths of an eighth, not 30.
+  | squeezed(beat: Int, tenths: Int)  // It lasted this many tenths of an eighth, not 20 or 30.
   | stretched(beat: Int, tenths: Int)
   | misplaced(beat: Int, late_by: Int)
   | left_out(beat: Int, bars: Int, silent_bars: Int)

@@ -13,7 +13,8 @@ pub fn headline(meter: Meter, verdict: Verdict) -> Text {
 
 pub fn fault_name(meter: Meter, fault: Fault) -> Text {
   match fault {
-    :squeezed(beat, tenths) if tenths <= 22 => "{beat_name(meter, beat)} evened out"
+    :squeezed(beat, tenths) if meter.groups[beat] == long and tenths <= 22 =>
+      "{beat_name(meter, beat)} evened out"
     :squeezed(beat, _) => "{beat_name(meter, beat)} squeezed"
     :stretched(beat, _) => "{beat_name(meter, beat)} stretched"
     :misplaced(beat, _) => "{beat_name(meter, beat)} misplaced"
@@ -30,8 +31,10 @@ pub fn fault_name(meter: Meter, fault: Fault) -> Text {
 
 pub fn explanation(meter: Meter, fault: Fault) -> Text {
   match fault {
-    :squeezed(_, tenths) => "{long_length(tenths)} Wait out its third eighth."
-    :stretched(_, tenths) => "{long_length(tenths)} Move on right after its third eighth."
+    :squeezed(beat, tenths) =>
+      "{how_long(meter, beat, tenths)} Wait out {last_eighth(meter, beat)}."
+    :stretched(beat, tenths) =>
+      "{how_long(meter, beat, tenths)} Move on right after {last_eighth(meter, beat)}."
     :misplaced(beat, late_by) => {
       side = if late_by > 0 { "late" } else { "early" }
       "It came {late_by.abs()} ms {side}, while the beats around it stayed put. "
@@ -126,6 +129,12 @@ fn how_to_place(meter: Meter, beat: Int) -> Text {
   "Count out beat {meter.beat_before(beat) + 1} to place it."
 }
 
-fn long_length(tenths: Int) -> Text {
-  "Against your own short beats, it lasted {tenths / 10}.{tenths % 10} eighths, and it needs 3."
+fn how_long(meter: Meter, beat: Int, tenths: Int) -> Text {
+  group = meter.groups[beat]
+  "Against your {if group == long { "own short" } else { "other" }} beats, "
+    + "it lasted {tenths / 10}.{tenths % 10} eighths, and it needs {group}."
+}
+
+fn last_eighth(meter: Meter, beat: Int) -> Str {
+  if meter.groups[beat] == long { "its third eighth" } else { "its second eighth" }
 }

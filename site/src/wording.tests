@@ -21,3 +21,16 @@ test "each change of plan is told" {
   expect plan_change(meter, Plan { speed: 90 }, Plan {}) == "The tempo rises to the band's."
   expect plan_change(meter, Plan { silence: 2 }, Plan {}) == "The silences shrink to 1 bar."
 }
+
+test "a short beat is never evened out, and needs two eighths" {
+  meter = Meter(7, [2, 2, 3])
+  expect fault_name(meter, :squeezed(0, 15)) == "Beat 1 squeezed"
+  expect explanation(meter, :squeezed(0, 15))
+    == "Against your other beats, it lasted 1.5 eighths, and it needs 2. Wait out its second eighth."
+  expect explanation(meter, :stretched(1, 30))
+    == "Against your other beats, it lasted 3.0 eighths, and it needs 2. "
+      + "Move on right after its second eighth."
+  expect explanation(meter, :stretched(2, 35))
+    == "Against your own short beats, it lasted 3.5 eighths, and it needs 3. "
+      + "Move on right after its third eighth."
+}
