@@ -1,7 +1,10 @@
 import test_tabs { css }
-import ./drummer { QuietSpeaker, play_long_silences, play_round, tap_along, warm_tab }
+import ./drummer {
+  QuietSpeaker, play_long_silences, play_round, play_strokes, plan, tap_along, two_handed_tab,
+  warm_tab,
+}
 import ./players {
-  go_wrong_in, misplace_in, perform, play_alone, play_well, score_of, times_of, without,
+  go_wrong_in, misplace_in, perform, play_alone, play_part, play_well, score_of, times_of, without,
 }
 import ./speaker { Speaker }
 
@@ -149,4 +152,23 @@ test "a misplaced downbeat shows in the silent bar, and not in the one with the 
   taps = misplace_in(score, score.silent_bars(), 0, 100)
   expect shape_chart_of(score, taps) == ["In silence: 300 400 700", summary]
   expect player_shape(Performance(score, taps, 0), score.settled_bars()) == band_shape(score)
+}
+
+test "with every tap 320 ms late, the charts show him behind, and no stroke is wrong" {
+  score = score_of([2, 2, 3], silence: 1)
+  tab = two_handed_tab()
+  taps = play_part(score, [:low, :high, :high]).map(tap => Tap { ..tap, at: tap.at + 320 })
+  play_strokes(tab, score, taps)
+  expect tab.texts(css("#verdict h2")) == ["Behind the click"]
+  expect tab.texts(css(".finding p")) == [
+    "Your bars had the right shape, but sat 320 ms off the click. "
+      + "If you've changed speakers or headphones, warm up again.",
+  ]
+  expect plan(tab) == ["100%", "1 bar", "none"]
+  expect tab.texts(css(".shape"))[1..] == ["With clicks 400 400 600", "In silence 400 400 600"]
+  expect tab.texts(css("figcaption span"))
+    == ["Silent bars were just the right length", "0 of 30 beats on time", "21 of 21 strokes right"]
+  expect tab.texts(css(".landings li"))
+    == [1, 2, 3].map(silence => "Silence {silence}: you came out 320 ms behind the band")
+  expect tab.count(css(".bar .dot.late")) == 30
 }

@@ -5,7 +5,7 @@ import ./faults { Fault }
 import ./matching { Hit }
 import ./meter { Meter }
 import ./players {
-  any_score, go_wrong_in, misplace_in, play_alone, play_on, play_silences, play_well, scatter,
+  any_score, go_wrong_in, misplace_in, play, play_alone, play_on, play_silences, play_well, scatter,
   times_of, with_long_beats, without,
 }
 import ./score { Silence }
@@ -396,4 +396,20 @@ test "a first beat that's half an eighth too long or too short is named, and isn
   outcome = judge_times(dance, play_alone(dance.score(), [length, 200, 300]), 0)
   expect heard_in(outcome) == name and outcome.verdict == in_silence(fault)
   expect outcome.next == Plan { ..dance.plan, subdivided: [0] }
+}
+
+test "the right rhythm, over an eighth off the click, gets no help" {
+  dance = dance_named("Račenica", 1)
+  (late_by, name) = each((320, "Behind the click"), (-250, "Ahead of the click"))
+  outcome = judge_times(dance, play_well(dance.score()).map(tap => tap + late_by), 0)
+  expect heard_in(outcome) == name and outcome.next == dance.plan
+  expect outcome.verdict
+    == :judged([Finding { fault: :off_the_click(late_by), when: :with_clicks }])
+  expect [0, 1, 2].all(silence => outcome.played.landing_error(silence) == late_by)
+}
+
+test "a whole round of 3+2+2 on the band's downbeats is regrouped, and not off the click" {
+  dance = dance_named("Račenica", 1)
+  taps = play(dance.score(), [300, 200, 200], [300, 200, 200])
+  expect heard_in(judge_times(dance, taps, 0)) == "Regrouped as 3+2+2"
 }
