@@ -1,0 +1,95 @@
+import random { Rng }
+import ./diagnosis { Finding, Verdict, diagnose }
+import ./faults { Fault }
+import ./matching { Hit, nearest_step }
+import ./performance { Performance }
+import ./players {
+  any_score, go_wrong_in, patterns, play_well, scatter, score_of, times_of, with_long_beats,
+  without,
+}
+import ./score { Score }
+
+fn faults_of(played: Performance) -> List<Fault> {
+  :judged(findings) = diagnose(played) else panic("he played the round")
+  findings.map(finding => finding.fault)
+}
+
+// The page stops listening when the round ends.
+fn heard(score: Score, meant: [Hit]) -> List<Hit> { meant.filter(hit => hit.at < score.end()) }
+
+fn delayed(score: Score, meant: [Hit], late_by: Int) -> List<Hit> {
+  heard(score, meant.map(hit => Hit { ..hit, at: hit.at + late_by }))
+}
+
+fn puts_a_tap_on_each_downbeat(score: Score, late_by: Int) -> Bool {
+  (score.time_of(nearest_step(score, -late_by)) + late_by).abs() <= score.slack()
+}
+
+// Taps that keep their beats also keep their strokes, and their places in the charts.
+fn expect_off_the_click(score: Score, meant: [Hit], late_by: Int) {
+  played = Performance(score, times_of(meant), 0)
+  if faults_of(played) is [] | [:regrouped(_)] and puts_a_tap_on_each_downbeat(score, late_by) {
+    return
+  }
+
+  expect faults_of(played) == [:off_the_click(late_by)] and played.hits == meant
+}
+
+test "every steady offset within half a bar is off the click, unless it looks like a regrouping" {
+  set_time_limit(120s)
+  score = score_of(patterns[each(0..6)], silence: each(1, 2))
+  for late_by in -score.bar_length() / 2 + 20..score.bar_length() / 2 by 40 {
+    expect_off_the_click(score, delayed(score, go_wrong_in(score, [], []), late_by), late_by)
+  }
+}
+
+test "in any meter at any tempo, a steady offset is off the click, with two taps missed" (
+  seed: u32,
+) {
+  set_time_limit(120s)
+  var dice = random.new(seed)
+  score = any_score(edit dice)
+  late_by = dice.between(score.eighth, score.bar_length() / 2 - 1) * (dice.below(2) * 2 - 1)
+  whole = delayed(score, go_wrong_in(score, [], []), late_by)
+  missed = dice.sample(whole[1..], dice.below(3))
+  expect_off_the_click(score, whole.filter(hit => not missed.has(hit)), late_by)
+}
+
+test "no two missed taps make a steady offset unsteady" {
+  set_time_limit(120s)
+  score = score_of([2, 2, 3], silence: 1)
+  late_by = each(320, -250)
+  whole = delayed(score, go_wrong_in(score, [], []), late_by)
+  for second in score.steps().filter(step => score.measures_a_silence(step)) {
+    for first in 0..second {
+      fewer = whole.filter(hit => hit.step != first and hit.step != second)
+      expect_off_the_click(score, fewer, late_by)
+    }
+  }
+}
+
+test "an offset is measured from the band's nearest bar, and count-in taps don't change it" {
+  score = score_of([2, 2, 3], silence: 1)
+  (late_by, from_nearest) = each((900, -500), (1720, 320), (-1150, 250))
+  count_in = [-2800, -2400, -2000, -1400, -1000, -600]
+  taps = (count_in + play_well(score)).map(tap => tap + late_by).filter(tap => tap < score.end())
+  expect faults_of(Performance(score, taps, 0)) == [:off_the_click(from_nearest)]
+}
+
+test "through a wobbly hand, a steady offset is seldom called anything else" {
+  set_time_limit(120s)
+  score = score_of([2, 2, 3], silence: each(1, 2))
+  late_by = each(200, 320, -250)
+  taps = play_well(score).map(tap => tap + late_by)
+  verdicts =
+    List.filled_by(100, seed => faults_of(Performance(score, scatter(taps, 20.0, seed), 0)))
+  expect verdicts.count(faults => faults is [:off_the_click(_)]) >= 95
+}
+
+test "a real fault is still named beside a steady offset" {
+  score = score_of([2, 2, 3], silence: each(1, 4))
+  (length, late_by) = (each(200, 250), each(320, -250))
+  meant = go_wrong_in(score, score.silent_bars(), with_long_beats(score.meter, length))
+  played = Performance(score, times_of(delayed(score, meant, late_by)), 0)
+  expect faults_of(played) == [:squeezed(2, length / 10), :off_the_click(late_by)]
+}
