@@ -125,7 +125,7 @@ fn has_enough_to_pass(played: Performance) -> Bool {
     // If a beat's other taps are off, those may be a neighbor's, and he never played this one.
     steps = bars.flat_map(bar => beats.map(beat => score.step(bar, beat)))
     tapped = steps.filter_map(step => played.hit_on(step))
-    if not tapped.all(hit => hit.is_on_time(score)) { return false }
+    if not tapped.all(hit => played.own_error(hit).abs() <= score.slack()) { return false }
     filled = played.filled_in(beats)
     filled.usual_bar(bars) is not none and faults_alone(filled).is_empty()
   })
@@ -251,9 +251,11 @@ fn faults_with_clicks(played: Performance) -> List<Fault> {
   claim every fault in result { not (fault is :rushed(_) | :dragged(_)) }
 
   bars = played.score.settled_bars()
-  usual = played.usual_bar(bars) else return []
-  faults = shape_faults(played.score, usual, tolerance_for(played, bars, usual))
+  usual = played.usual_bar(bars)
+  faults = usual.map(bar => shape_faults(played.score, bar, tolerance_for(played, bars, bar))) else []
   if not faults.is_empty() { return faults }
+  if played.offset != 0 { return [:off_the_click(played.offset)] }
+  if usual is none { return [] }
   late_by = played.usual_error(bars) else return []
   if late_by.abs() > played.score.slack() { [:off_the_click(late_by)] } else { [] }
 }

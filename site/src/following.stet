@@ -21,8 +21,8 @@ const manners: List<Manner> = paces.flat_map(pace => {
 
 // A misfit says how unlikely a reading is. A gap that's n tenths of an eighth off adds n squared,
 // so a missed tap is a little likelier than a beat that's a whole eighth off.
-const missed_tap_misfit = 80
-const extra_tap_misfit = 125
+pub const missed_tap_misfit = 80
+pub const extra_tap_misfit = 125
 const repeat_misfit = 10        // A long beat is wrong in just the way that the one before was.
 const regrouped_tap_misfit = 8  // Without this, some grouping would explain any wobble.
 
@@ -186,9 +186,9 @@ fn Course.moves(self, readings: [Reading], tap: Int) -> List<Move> {
       late_by = tap - @due(reading, place)
       is_long =
         not @regroups and place == reading.place + 1 and @score.is_long(@places[reading.place].step)
-      var misfit = @gap_misfit(late_by) + @stride_misfit(reading.place, place)
+      var misfit = gap_misfit(@score, late_by) + @stride_misfit(reading.place, place)
       if is_long {
-        misfit = min(misfit, @gap_misfit(late_by - reading.long_excess) + repeat_misfit)
+        misfit = min(misfit, gap_misfit(@score, late_by - reading.long_excess) + repeat_misfit)
       }
 
       long_excess = if is_long { some(late_by) } else { none }
@@ -213,12 +213,12 @@ fn Course.playing_past_misfit(self, reading: Reading, tap: Int) -> Int? {
   if @regroups or reading.place != @places.size - 2 { return none }
   downbeat = @due(reading, reading.place + 1)
   if downbeat >= @clicks_return() - @score.slack() { return none }
-  missed_tap_misfit + @gap_misfit(tap - downbeat - (@places[1].at - @places[0].at))
+  missed_tap_misfit + gap_misfit(@score, tap - downbeat - (@places[1].at - @places[0].at))
 }
 
 fn Course.clicks_return(self) -> Int { @places[0].at + @score.silence * @score.bar_length() }
 
-fn Course.gap_misfit(self, error: Int) -> Int { (error * 10).pow(2) / @score.eighth.pow(2) }
+pub fn gap_misfit(score: Score, error: Int) -> Int { (error * 10).pow(2) / score.eighth.pow(2) }
 
 fn Course.due(self, reading: Reading, place: Int) -> Int {
   reading.at + @places[place].at - @places[reading.place].at

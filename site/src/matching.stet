@@ -93,7 +93,7 @@ fn taps_in(score: Score, silence: Int, taps: [Int]) -> List<Int> {
   taps.filter(tap => silence_at(score, tap) == silence)
 }
 
-fn is_off_by(score: Score, tap: Int, margin: Int) -> Bool {
+pub fn is_off_by(score: Score, tap: Int, margin: Int) -> Bool {
   claim result == ((tap - score.time_of(nearest_step(score, tap))).abs() > margin)
 
   nearest_hit(score, tap).error(score).abs() > margin

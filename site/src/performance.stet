@@ -1,17 +1,26 @@
 // What a player did in a round, as measurements. Nothing here says whether it was good.
 import ./averages { median }
-import ./matching { Hit, match_taps }
+import ./matching { Hit }
+import ./own_time { match_round }
 import ./score { Click, Score }
 
 // All that's said about a round comes from this, and it can only be made with the delay taken off.
-pub type Performance { pub readonly score: Score, pub readonly hits: List<Hit> }
+pub type Performance {
+  pub readonly score: Score,
+  pub readonly hits: List<Hit>,
+  pub readonly offset: Int,  // He was this late throughout, if that had to be allowed for.
+}
 
 pub fn Performance.new(score: Score, taps: [Int], delay: Int) -> Performance {
-  hits = match_taps(score, taps.map(tap => tap - delay))
+  matched = match_round(score, taps.map(tap => tap - delay))
 
   // Tapping along with the count-in, or on past the end, is no mistake.
-  Performance { score, hits: hits.filter(hit => 0 <= hit.step < score.step_count()) }
+  hits = matched.hits.filter(hit => 0 <= hit.step < score.step_count())
+  Performance { score, hits, offset: matched.offset }
 }
+
+// How late a hit is against the clicks as he hears them.
+pub fn Performance.own_error(self, hit: Hit) -> Int { hit.error(@score) - @offset }
 
 // If a beat was tapped more than once, the closest tap counts and the others are extras.
 pub fn Performance.hit_on(self, step: Int) -> Hit? {
@@ -19,7 +28,7 @@ pub fn Performance.hit_on(self, step: Int) -> Hit? {
   claim (result is none) == every hit in @hits { hit.step != step or hit.is_extra }
 
   hits = @hits.filter(hit => hit.step == step and not hit.is_extra)
-  hits.min_by(hit => hit.error(@score).abs())
+  hits.min_by(hit => @own_error(hit).abs())
 }
 
 pub fn Performance.counted_hits(self) -> List<Hit> {
@@ -37,16 +46,17 @@ pub fn Performance.misses_of(self, beat: Int, bars: [Int]) -> Int {
   bars.count(bar => @hit_on(@score.step(bar, beat)) is none)
 }
 
-// The round as it would have been, had he played these beats wherever he had time to. Each new tap is
-// as early or late as the better of its neighbors, so that a stray one isn't copied.
+// The round as it would have been, had he played these beats wherever he had time to. Each new tap
+// is as early or late as the better of its neighbors, so that a stray one isn't copied.
 pub fn Performance.filled_in(self, beats: [Int]) -> Performance {
   added = @score.steps().filter(step => beats.has(@score.beat_of(step))).filter_map(step => {
     if @hit_on(step) is not none or @gave_up(step) { return none }
-    errors = [step - 1, step + 1].filter_map(neighbor => @hit_on(neighbor)?.error(@score))
-    Hit { at: @score.time_of(step) + (errors.min_by(error => error.abs()) else 0), step }
+    errors =
+      [step - 1, step + 1].filter_map(neighbor => @hit_on(neighbor)).map(hit => @own_error(hit))
+    Hit { at: @score.time_of(step) + @offset + (errors.min_by(error => error.abs()) else 0), step }
   })
 
-  Performance { score: @score, hits: (@hits + added).sorted_by(hit => hit.at) }
+  Performance { ..self, hits: (@hits + added).sorted_by(hit => hit.at) }
 }
 
 // Whether he was so far behind that the clicks were back before he came to this beat.
@@ -56,7 +66,7 @@ pub fn Performance.gave_up(self, step: Int) -> Bool {
   silence = @score.silence_of(@score.bar_of(last.step)) else return false
   landing = @score.step_after(silence)
   step <= landing
-    and @score.time_of(step) + last.error(@score) > @score.time_of(landing) + @score.slack()
+    and @score.time_of(step) + @own_error(last) > @score.time_of(landing) + @score.slack()
 }
 
 // How late he was at the end of a silence. It's none if he had stopped by then.
@@ -79,7 +89,9 @@ pub fn Performance.length_of(self, step: Int) -> Int? {
 pub fn Performance.lengths_of(self, beat: Int, bars: [Int]) -> List<Int> {
   takes_the_lead_in = beat == @score.meter.groups.size - 1
     and bars.count(bar => @borders_a_moved_downbeat(bar)) * 2 >= bars.size
-  bars.filter_map(bar => @length_of(@score.step(if takes_the_lead_in { bar - 1 } else { bar }, beat)))
+  bars.filter_map(
+    bar => @length_of(@score.step(if takes_the_lead_in { bar - 1 } else { bar }, beat))
+  )
 }
 
 pub fn Performance.borders_a_moved_downbeat(self, bar: Int) -> Bool {

@@ -43,8 +43,10 @@ pub fn Score.silent_bars(self) -> List<Int> {
 }
 
 // The clicked bars, apart from those in which a player is finding the band again after a silence.
-pub fn Score.settled_bars(self) -> List<Int> {
-  @bars().filter(bar => not @is_silent(bar) and not @is_silent(bar - 1))
+pub fn Score.settled_bars(self) -> List<Int> { @bars().filter(bar => @is_settled(bar)) }
+
+pub fn Score.is_settled(self, bar: Int) -> Bool {
+  0 <= bar < @bar_count() and not @is_silent(bar) and not @is_silent(bar - 1)
 }
 
 // Whether the clicks come back in this bar.
