@@ -4,7 +4,8 @@ import ./drummer {
   warm_tab,
 }
 import ./players {
-  go_wrong_in, misplace_in, perform, play_alone, play_part, play_well, score_of, times_of, without,
+  go_wrong_in, misplace_in, never_rejoin, with_strokes, perform, play_alone, play_part, play_well,
+  score_of, times_of, without,
 }
 import ./speaker { Speaker }
 
@@ -171,4 +172,23 @@ test "with every tap 320 ms late, the charts show him behind, and no stroke is w
   expect tab.texts(css(".landings li"))
     == [1, 2, 3].map(silence => "Silence {silence}: you came out 320 ms behind the band")
   expect tab.count(css(".bar .dot.late")) == 30
+}
+
+test "with the whole round 5% fast, the charts show him gaining, and no stroke is wrong" {
+  score = score_of([2, 2, 3], silence: 1)
+  tab = two_handed_tab()
+  meant = never_rejoin(score, [190, 190, 285], [190, 190, 285])
+  play_strokes(tab, score, with_strokes(meant, [:low, :high, :high]))
+  expect tab.texts(css("#verdict h2")) == ["Rushing"]
+  expect tab.texts(css("#verdict .badge")) == ["throughout"]
+  expect tab.texts(css(".finding p")) == ["Short and long beats alike ran 5% fast."]
+  expect plan(tab) == ["100%", "1 bar", "every beat"]
+  expect tab.texts(css(".shape"))[1..] == ["With clicks 380 380 570", "In silence 380 380 570"]
+  expect tab.texts(css("figcaption span"))
+    == ["Silent bars were 70 ms short", "3 of 30 beats on time", "21 of 21 strokes right"]
+  expect tab.texts(css(".landings li")) == [1, 2, 3].map(silence => {
+    "Silence {silence}: you came out {silence * 210} ms ahead of the band"
+  })
+
+  expect tab.count(css(".bar .dot.early")) == 27 and tab.count(css(".bar .dot")) == 30
 }

@@ -5,8 +5,8 @@ import ./faults { Fault }
 import ./matching { Hit }
 import ./meter { Meter }
 import ./players {
-  any_score, go_wrong_in, misplace_in, play, play_alone, play_on, play_silences, play_well, scatter,
-  times_of, with_long_beats, without,
+  any_score, go_wrong_in, misplace_in, never_rejoin, play, play_alone, play_on, play_silences,
+  play_well, scatter, times_of, with_long_beats, without,
 }
 import ./score { Silence }
 
@@ -412,4 +412,23 @@ test "a whole round of 3+2+2 on the band's downbeats is regrouped, and not off t
   dance = dance_named("Račenica", 1)
   taps = play(dance.score(), [300, 200, 200], [300, 200, 200])
   expect heard_in(judge_times(dance, taps, 0)) == "Regrouped as 3+2+2"
+}
+
+test "a rush or a drag that carries on through the clicks is named, and is no regrouping" {
+  dance = dance_named("Račenica", 1)
+  (lengths, name, next) = each(
+    ([190, 190, 285], "Rushing", Plan { subdivided: [0, 1, 2] }),
+    ([210, 210, 315], "Dragging", Plan { speed: 90 }),
+  )
+  outcome = judge_times(dance, times_of(never_rejoin(dance.score(), lengths, lengths)), 0)
+  expect heard_in(outcome) == name and outcome.next == next
+}
+
+test "a player who rushes the silences, and never closes the gap, is rushing" {
+  dance = dance_named("Račenica", 1)
+  taps = times_of(never_rejoin(dance.score(), [200, 200, 300], [180, 180, 270]))
+  outcome = judge_times(dance, taps, 0)
+  expect outcome.verdict == in_silence(:rushed(11)) and outcome.next.subdivided == [0, 1, 2]
+  expect [0, 1, 2].map(silence => outcome.played.landing_error(silence) else 0)
+    == [-140, -280, -420]
 }

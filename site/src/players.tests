@@ -85,6 +85,18 @@ pub fn play_on(score: Score, lengths: [Int], comeback: Comeback) -> List<Hit> {
   hits.sorted_by(hit => hit.at)
 }
 
+// A player who starts with the band, and then keeps his own time until the round ends.
+pub fn never_rejoin(score: Score, with_clicks: [Int], alone: [Int]) -> List<Hit> {
+  var hits = List<Hit>(), time = 0
+  for step in score.steps() {
+    hits.push(Hit { at: time * score.eighth / 100, step })
+    lengths = if score.is_silent(score.bar_of(step)) { alone } else { with_clicks }
+    time += lengths[score.beat_of(step)]
+  }
+
+  hits.filter(hit => hit.at < score.end())
+}
+
 pub fn times_of(hits: [Hit]) -> List<Int> { hits.map(hit => hit.at) }
 
 // A player who's right for as long as he has the clicks.
