@@ -1,11 +1,11 @@
-import random { Rng }
-import ./diagnosis { Finding, Verdict, diagnose }
+import random
+import ./diagnosis { When, diagnose }
 import ./faults { Fault }
 import ./matching { Hit, nearest_step }
 import ./performance { Performance }
 import ./players {
-  any_score, go_wrong_in, patterns, play_well, scatter, score_of, times_of, with_long_beats,
-  without,
+  any_score, exact, go_wrong_in, never_rejoin, patterns, perform, play_well, scaled, scatter,
+  score_of, times_of, with_long_beats, wobble,
 }
 import ./score { Score }
 
@@ -92,4 +92,73 @@ test "a real fault is still named beside a steady offset" {
   meant = go_wrong_in(score, score.silent_bars(), with_long_beats(score.meter, length))
   played = Performance(score, times_of(delayed(score, meant, late_by)), 0)
   expect faults_of(played) == [:squeezed(2, length / 10), :off_the_click(late_by)]
+}
+
+// `percent` is the length of his bar, against the band's.
+fn expect_change_of_pace(score: Score, meant: [Hit], percent: Int, when: When) {
+  played = Performance(score, times_of(meant), 0)
+  :judged(findings) = diagnose(played) else panic("he played the round")
+  fault: Fault = if percent < 100 { :rushed(0) } else { :dragged(0) }
+  expect findings.map(finding => (fault.is_among([finding.fault]), finding.when)) == [(true, when)]
+  expect played.hits == meant
+}
+
+test "every pace from 3% to 15% off is a rush or a drag, if he never rejoins the clicks" {
+  set_time_limit(120s)
+  score = score_of(patterns[each(0..6)], silence: each(1, 4))
+  for change in 3..=15 by 2 {
+    for percent in [100 - change, 100 + change] {
+      lengths = scaled(score.meter, percent)
+      expect_change_of_pace(score, never_rejoin(score, lengths, lengths), percent, :throughout)
+    }
+  }
+}
+
+test "in any meter at any tempo, a pace that's never mended is named, with a tap missed" (
+  seed: u32,
+) {
+  set_time_limit(120s)
+  var dice = random.new(seed)
+  score = any_score(edit dice)
+  percent = 100 + dice.between(8, 12) * (dice.below(2) * 2 - 1)
+  lengths = scaled(score.meter, percent)
+  for (with_clicks, when) in [
+    (lengths, When.throughout),
+    (scaled(score.meter, 100), When.in_silence),
+  ] {
+    meant = never_rejoin(score, with_clicks, lengths)
+    missed = meant[dice.below(meant.size)]
+    expect_change_of_pace(score, meant.filter(hit => hit != missed), percent, when)
+  }
+}
+
+test "whichever tap is missed by a rusher who never rejoins, the others keep their beats" {
+  score = score_of([2, 2, 3], silence: each(1, 2))
+  meant = never_rejoin(score, [190, 190, 285], [190, 190, 285])
+  for missed in meant {
+    expect_change_of_pace(score, meant.filter(hit => hit != missed), 95, :throughout)
+  }
+}
+
+test "through a wobbly hand, a rush that carries on is seldom called anything else" {
+  set_time_limit(120s)
+  score = score_of([2, 2, 3], silence: each(1, 2))
+  taps = times_of(never_rejoin(score, [190, 190, 285], [190, 190, 285]))
+  verdicts =
+    List.filled_by(100, seed => faults_of(Performance(score, scatter(taps, 20.0, seed), 0)))
+  expect verdicts.count(faults => faults is [:rushed(_)]) >= 90
+}
+
+test "a squeezed long beat whose gap is never closed is no rush, and no regrouping" {
+  score = score_of([2, 2, 3], silence: each(1, 2, 3, 4))
+  meant = never_rejoin(score, [200, 200, 300], [200, 200, 250])
+  played = Performance(score, times_of(meant), 0)
+  expect faults_of(played) == [:squeezed(2, 25)] and played.hits == meant
+}
+
+test "a player who slips into another grouping, and stays in it, has regrouped" {
+  score = score_of([2, 2, 3], silence: each(1, 2))
+  (from, groups) = (each(2, 3, 5), each([3, 2, 2], [2, 3, 2]))
+  meant = perform(score, bar => if bar < from { [200, 200, 300] } else { exact(groups) })
+  expect faults_of(Performance(score, wobble(times_of(meant), 20, from), 0)) == [:regrouped(groups)]
 }
