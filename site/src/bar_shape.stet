@@ -13,18 +13,15 @@ const least_tempo_change = 3  // This is in percent.
 // All that's wrong with a bar that he played on his own.
 pub fn bar_faults(score: Score, lengths: [Int], tolerance: Int) -> List<Fault> {
   var faults = shape_faults(score, lengths, tolerance)
+  if not leaves_the_band(score, lengths, tolerance) { return faults }
   if tempo_fault(score, lengths, tolerance) is some(fault) { faults.push(fault) }
+  if not faults.is_empty() { return faults }
 
-  // If he left the band and his short beats didn't do it, his long ones did, however slightly.
-  if faults.is_empty() and leaves_the_band(score, lengths, tolerance) {
-    if odd_short_beat(score, lengths) is some(beat) {
-      return short_beat_faults(score.meter, lengths, beat, score.slack() / 2)
-    }
-
-    return proportion_faults(score.meter, lengths, score.slack() / 2)
+  // He left the band and his pace didn't do it, so some beat's length did, however slightly.
+  match odd_short_beat(score, lengths) {
+    some(beat) => short_beat_faults(score.meter, lengths, beat, score.slack() / 2)
+    none => proportion_faults(score.meter, lengths, score.slack() / 2)
   }
-
-  faults
 }
 
 pub fn shape_faults(score: Score, lengths: [Int], tolerance: Int) -> List<Fault> {
@@ -56,6 +53,7 @@ fn odd_short_beat(score: Score, lengths: [Int]) -> Int? {
   errors = meter.beats().map(beat => lengths[beat] - meter.groups[beat] * score.eighth)
   odd = try meter.beats().first_where(beat => {
     meter.groups[beat] == short
+      and errors[beat].abs() > score.slack() / 2
       and meter.beats().all(other => other == beat or errors[other].abs() * 2 < errors[beat].abs())
   })
 
@@ -95,7 +93,8 @@ spec fn changes_a_short_beat(score: Score, lengths: [Int]) -> Bool {
   }
 }
 
-fn tempo_fault(score: Score, lengths: [Int], tolerance: Int) -> Fault? {
+// This names a change of any size, so it's for a player who's known to have left the band.
+pub fn tempo_fault(score: Score, lengths: [Int], tolerance: Int) -> Fault? {
   // Short beats that are exactly the band's are never called a rush or a drag.
   claim if result is not none { changes_a_short_beat(score, lengths) }
 
@@ -108,7 +107,6 @@ fn tempo_fault(score: Score, lengths: [Int], tolerance: Int) -> Fault? {
     shared_change(score, lengths)
   }
 
-  if not leaves_the_band(score, lengths, tolerance) { return none }
   if not short_beats_share(score, lengths, change, faults) { return none }
   if change > 0 { :rushed(change) } else { :dragged(-change) }
 }

@@ -1,6 +1,6 @@
 // Turns a performance into a verdict. The silent bars and the clicked ones are judged apart, since
 // most players are only wrong once the clicks have gone.
-import ./bar_shape { bar_faults, shape_faults }
+import ./bar_shape { bar_faults, shape_faults, tempo_fault }
 import ./faults { Fault }
 import ./lapses { lapsed_bars, lost_a_silence }
 import ./meter { short }
@@ -109,12 +109,56 @@ fn judge_timing(played: Performance) -> Verdict {
   // A fault leaves him off the band, so fumbling his way back mustn't keep it from being named.
   if stumbles_often(played, score.judged_bars()) { return unsteady() }
   alone = faults_alone(played)
+  if played.is_adrift { return :judged(findings_adrift(played, alone)) }
   if alone.is_empty() and not has_enough_to_pass(played) { return unsteady() }
   findings = merge(alone, faults_with_clicks(played))
   if not findings.is_empty() { return :judged(findings) }
   has_lapsed = lost_a_silence(played) or not lapsed_bars(played).is_empty()
   is_shaky = is_scattered(played) or stumbles_often(played, score.bars())
   if has_lapsed or is_shaky { unsteady() } else { :judged([]) }
+}
+
+// A player who's adrift is off the click because of his fault, so that's named only for want of one.
+fn findings_adrift(played: Performance, alone: [Fault]) -> List<Finding> {
+  clicked = faults_with_clicks(played).filter(fault => fault is not :off_the_click(_))
+  findings = merge(alone, clicked)
+  if carried_tempo(played) is some(carried) {
+    others = findings.filter(found => {
+      not found.fault.is_among([carried.fault]) and not is_slight(played.score, found.fault)
+    })
+
+    return others + [carried]
+  }
+
+  if not findings.is_empty() { return findings }
+  last = played.counted_hits().last() else panic("he didn't sit the round out")
+  [Finding { fault: :off_the_click(last.error(played.score)), when: :with_clicks }]
+}
+
+// The rush or drag that took him adrift. It's measured in the silent bars, the clicked ones or both,
+// leaving out a kind that had under a third of the other's change.
+fn carried_tempo(played: Performance) -> Finding? {
+  claim if result is some(found) { is_fair_to_short_beats(played, found.fault) }
+
+  score = played.score
+  (silent, settled) = (score.silent_bars(), score.settled_bars())
+  (alone, clicked) = (mean_excess(played, silent), mean_excess(played, settled))
+  is_shared = alone * clicked * 3 >= max(alone.pow(2), clicked.pow(2))
+  bars = if is_shared { score.bars() } else if alone.abs() > clicked.abs() { silent } else { settled }
+  fault = try tempo_fault(score, try played.mean_bar(bars), score.slack())
+  if is_borne_out(played, bars, fault) { Finding { fault, when: when_of(score, bars) } } else { none }
+}
+
+fn mean_excess(played: Performance, bars: [Int]) -> Int {
+  (played.mean_bar(bars) else return 0).sum() - played.score.bar_length()
+}
+
+// A beat that's this near its length is only blamed where no change of tempo explains the bar.
+fn is_slight(score: Score, fault: Fault) -> Bool {
+  match fault {
+    :squeezed(beat, tenths) | :stretched(beat, tenths) => (tenths - score.meter.groups[beat] * 10).abs() <= 3
+    else => false
+  }
 }
 
 // It takes a usual bar to pass. With 1-bar silences, two missed taps can leave too few lengths for
@@ -185,11 +229,17 @@ fn plainest_faults(played: Performance, bars: [Int], lengths: [Int]) -> List<Fau
 fn faults_in(played: Performance, bars: [Int], lengths: [Int], tolerance: Int) -> List<Fault> {
   claim every fault in result { is_fair_to_short_beats(played, fault) }
 
-  bar_faults(played.score, lengths, tolerance).filter(fault => match fault {
+  bar_faults(played.score, lengths, tolerance).filter(fault => is_borne_out(played, bars, fault))
+}
+
+fn is_borne_out(played: Performance, bars: [Int], fault: Fault) -> Bool {
+  claim if result { is_fair_to_short_beats(played, fault) }
+
+  match fault {
     :rushed(_) => short_beats_went(played, bars, -1)
     :dragged(_) => short_beats_went(played, bars, 1)
     else => true
-  })
+  }
 }
 
 // Whether more short beats were too long (`way` is 1) or too short (-1) than were exact.

@@ -5,8 +5,9 @@ import ./following { extra_tap_misfit, gap_misfit, missed_tap_misfit }
 import ./matching { Hit, is_off_by, match_taps }
 import ./score { Score }
 
-// `offset` is how late all the taps were, if they had to be matched with that taken off.
-pub data Matching { hits: List<Hit>, offset: Int = 0 }
+// `offset` is how late all the taps were, if they had to be matched with that taken off. He's
+// adrift if he slid away from the band and stayed away, and so had to be followed throughout.
+pub data Matching { hits: List<Hit>, offset: Int = 0, is_adrift: Bool = false }
 
 // The likeliest way to read the taps up to one of them, if that one is some beat of the bar. It
 // goes on `from` an earlier tap and its beat, and any taps between the two are extras.
@@ -17,17 +18,59 @@ const most_extras_in_a_row = 2  // That's a tap on each eighth of a long beat.
 pub fn match_round(score: Score, taps: [Int]) -> Matching {
   if not has_lost_the_clicks(score, taps) { return Matching { hits: match_taps(score, taps) } }
   own = follow_throughout(score, taps)
-  offset = steady_offset(score, own) else return Matching { hits: match_taps(score, taps) }
-  if keeps_the_downbeats(score, taps) { return Matching { hits: match_taps(score, taps) } }
+  counted = counted_among(own)
+  if slid_away(score, counted) and not kept_his_distance(score, counted) {
+    return Matching { hits: own, is_adrift: true }
+  }
+
+  offset = steady_offset(score, counted) else 0
+  if offset == 0 or keeps_the_downbeats(score, taps) {
+    return Matching { hits: match_taps(score, taps) }
+  }
+
   hits = match_taps(score, taps.map(tap => tap - offset))
   Matching { hits: hits.map(hit => Hit { ..hit, at: hit.at + offset }), offset }
 }
 
-// Any offset that matters leaves some tap of each bar half an eighth from the band's beats.
+// One stray tap isn't enough, and nor is fumbling his way back from the silences.
 fn has_lost_the_clicks(score: Score, taps: [Int]) -> Bool {
-  taps.count(tap => {
-    score.is_settled(score.bar_at(tap)) and is_off_by(score, tap, (score.eighth - 1) / 2)
-  }) >= 2
+  taps.count(tap => is_off_the_clicks(score, tap)) >= 2
+    and taps.any(tap => is_off_the_clicks(score, tap) and score.is_settled(score.bar_at(tap)))
+}
+
+fn is_off_the_clicks(score: Score, tap: Int) -> Bool {
+  tap >= 0 and not score.is_silent(score.bar_at(tap)) and is_off_by(score, tap, score.slack())
+}
+
+// Whether he ended well away from where he began, and got there mostly by degrees. A regrouping
+// moves him by whole eighths, and so does rejoining the clicks from far off.
+fn slid_away(score: Score, hits: [Hit]) -> Bool {
+  var slid = 0, jumped = 0, stumbles = 0
+  for index in 1..hits.size {
+    (last, hit) = (hits[index - 1], hits[index])
+    moved = hit.error(score) - last.error(score)
+    is_jump = moved.abs() > score.landing_slack()
+    if is_jump { jumped += moved } else { slid += moved }
+    if is_jump or hit.step > last.step + 1 { stumbles += 1 }
+  }
+
+  (slid + jumped).abs() > score.landing_slack()
+    and slid.abs() > jumped.abs() * 2
+    and stumbles * 5 < hits.size
+}
+
+// Whether he was back where he began, against the clicks, in each settled bar.
+fn kept_his_distance(score: Score, hits: [Hit]) -> Bool {
+  start = starting_error(score, hits)
+  score.settled_bars().all(bar => {
+    moves = moves_from(score, start, hits.filter(hit => score.bar_at(hit.at) == bar))
+    (median(moves.map(moved => moved.abs())) else 0) <= score.slack()
+  })
+}
+
+// Whole bars are left out, since a fault in a silence may have had him followed into the wrong one.
+fn moves_from(score: Score, start: Int, hits: [Hit]) -> List<Int> {
+  hits.map(hit => within_half_a_bar(score, hit.error(score) - start))
 }
 
 // With a tap on the band's downbeats, an offset has just the taps of a regrouping. Those that end a
@@ -42,23 +85,21 @@ fn keeps_the_downbeats(score: Score, taps: [Int]) -> Bool {
 }
 
 // How late his taps with the clicks were, if two thirds of them agree that they weren't on time.
-fn steady_offset(score: Score, own: [Hit]) -> Int? {
-  start = try starting_error(score, own)
-  settled = own.filter(hit => not hit.is_extra and score.is_settled(score.bar_at(hit.at)))
-
-  // A fault in a silence may have had him followed into the wrong bar.
-  errors = settled.map(hit => start + within_half_a_bar(score, hit.error(score) - start))
-  usual = try median(errors)
-  agreeing = errors.count(error => (error - usual).abs() <= score.slack())
-  offset = within_half_a_bar(score, usual)
-  if agreeing * 3 >= errors.size * 2 and offset.abs() > score.slack() { offset } else { none }
+fn steady_offset(score: Score, hits: [Hit]) -> Int? {
+  start = starting_error(score, hits)
+  moves = moves_from(score, start, hits.filter(hit => score.is_settled(score.bar_at(hit.at))))
+  usual = try median(moves)
+  agreeing = moves.count(moved => (moved - usual).abs() <= score.slack())
+  offset = within_half_a_bar(score, start + usual)
+  if agreeing * 3 >= moves.size * 2 and offset.abs() > score.slack() { offset } else { none }
 }
 
 // This takes an odd number of taps, since halfway between two bars' errors is neither's.
-fn starting_error(score: Score, hits: [Hit]) -> Int? {
-  played = hits.filter(hit => hit.at >= 0 and not hit.is_extra)
-  median(played.first_items(5).list().map(hit => hit.error(score)))
+fn starting_error(score: Score, hits: [Hit]) -> Int {
+  median(counted_among(hits).first_items(5).list().map(hit => hit.error(score))) else 0
 }
+
+fn counted_among(hits: [Hit]) -> List<Hit> { hits.filter(hit => hit.at >= 0 and not hit.is_extra) }
 
 // Takes off the nearest number of whole bars. Just half a bar is left as it is.
 fn within_half_a_bar(score: Score, time: Int) -> Int {
@@ -74,7 +115,7 @@ fn follow_throughout(score: Score, taps: [Int]) -> List<Hit> {
   }
 
   hits = likeliest_hits(taps, trails)
-  start = starting_error(score, hits) else 0
+  start = starting_error(score, hits)
   bars = (start - within_half_a_bar(score, start)) / score.bar_length()
   hits.map(hit => Hit { ..hit, step: hit.step + score.step(bars, 0) })
 }

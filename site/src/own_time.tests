@@ -162,3 +162,13 @@ test "a player who slips into another grouping, and stays in it, has regrouped" 
   meant = perform(score, bar => if bar < from { [200, 200, 300] } else { exact(groups) })
   expect faults_of(Performance(score, wobble(times_of(meant), 20, from), 0)) == [:regrouped(groups)]
 }
+
+test "one rushed silence whose gap is never closed is a rush, though it leaves him on other beats" {
+  score = score_of([2, 2, 3], silence: 3)
+  (from, to) = (score.time_of(score.step(7, 0)), score.time_of(score.step_after(1)))
+  meant = go_wrong_in(score, [], []).map(hit => {
+    Hit { ..hit, at: hit.at - (hit.at.clamp(from, to) - from) / 10 }
+  })
+
+  expect_change_of_pace(score, meant, 90, :in_silence)
+}

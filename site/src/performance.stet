@@ -9,6 +9,7 @@ pub type Performance {
   pub readonly score: Score,
   pub readonly hits: List<Hit>,
   pub readonly offset: Int,  // He was this late throughout, if that had to be allowed for.
+  pub readonly is_adrift: Bool,  // He slid away from the band, and the clicks didn't bring him back.
 }
 
 pub fn Performance.new(score: Score, taps: [Int], delay: Int) -> Performance {
@@ -16,7 +17,7 @@ pub fn Performance.new(score: Score, taps: [Int], delay: Int) -> Performance {
 
   // Tapping along with the count-in, or on past the end, is no mistake.
   hits = matched.hits.filter(hit => 0 <= hit.step < score.step_count())
-  Performance { score, hits, offset: matched.offset }
+  Performance { score, hits, offset: matched.offset, is_adrift: matched.is_adrift }
 }
 
 // How late a hit is against the clicks as he hears them.
@@ -123,6 +124,18 @@ pub fn Performance.usual_bar(self, bars: [Int]) -> List<Int>? {
   }
 
   usual
+}
+
+// Unlike the usual bar, this adds up to the pace that he kept, however his hand wobbled.
+pub fn Performance.mean_bar(self, bars: [Int]) -> List<Int>? {
+  var means = List<Int>()
+  for beat in @score.meter.beats() {
+    lengths = @lengths_of(beat, bars)
+    if lengths.sum() <= 0 { return none }
+    means.push(lengths.sum() / lengths.size)
+  }
+
+  means
 }
 
 // How much longer than the band's a beat was. If a missed tap joins a long beat to a short one,
