@@ -56,7 +56,11 @@ spec fn has_no_tap(played: Performance, bar: Int, beat: Int) -> Bool {
 }
 
 pub fn diagnose(played: Performance) -> Verdict {
-  claim if result == :judged([]) { not lost_a_silence(played) }
+  claim if result == :judged([]) {
+    (lost_a_silence(played) returns _) and not lost_a_silence(played)
+  }
+
+  claim if result == :judged([]) { played.offset == 0 and not played.is_adrift }
   claim if result == :judged([]) { not leaves_a_beat_out(played) }
   claim if result is :judged(findings) {
     every finding in findings { is_fair_to_short_beats(played, finding.fault) }
@@ -93,7 +97,11 @@ fn left_out_finding(played: Performance, beat: Int) -> Finding {
 
 // This counts missed taps, but doesn't ask which beats they were.
 fn judge_timing(played: Performance) -> Verdict {
-  claim if result == :judged([]) { not lost_a_silence(played) }
+  claim if result == :judged([]) {
+    (lost_a_silence(played) returns _) and not lost_a_silence(played)
+  }
+
+  claim if result == :judged([]) { played.offset == 0 and not played.is_adrift }
   claim if result is :judged(findings) {
     every finding in findings { is_fair_to_short_beats(played, finding.fault) }
   }
@@ -118,13 +126,16 @@ fn judge_timing(played: Performance) -> Verdict {
   if has_lapsed or is_shaky { unsteady() } else { :judged([]) }
 }
 
-// A player who's adrift is off the click because of his fault, so that's named only for want of one.
+// A player who's adrift is off the click because of his fault, so that's named only for want of
+// one.
 fn findings_adrift(played: Performance, alone: [Fault]) -> List<Finding> {
+  claim not result.is_empty()
+
   clicked = faults_with_clicks(played).filter(fault => fault is not :off_the_click(_))
   findings = merge(alone, clicked)
   if carried_tempo(played) is some(carried) {
     others = findings.filter(found => {
-      not found.fault.is_among([carried.fault]) and not is_slight(played.score, found.fault)
+      not found.fault.is_like(carried.fault) and not is_slight(played.score, found.fault)
     })
 
     return others + [carried]
@@ -135,8 +146,8 @@ fn findings_adrift(played: Performance, alone: [Fault]) -> List<Finding> {
   [Finding { fault: :off_the_click(last.error(played.score)), when: :with_clicks }]
 }
 
-// The rush or drag that took him adrift. It's measured in the silent bars, the clicked ones or both,
-// leaving out a kind that had under a third of the other's change.
+// The rush or drag that took him adrift. It's measured in the silent bars, the clicked ones or
+// both, leaving out a kind that had under a third of the other's change.
 fn carried_tempo(played: Performance) -> Finding? {
   claim if result is some(found) { is_fair_to_short_beats(played, found.fault) }
 
@@ -144,9 +155,20 @@ fn carried_tempo(played: Performance) -> Finding? {
   (silent, settled) = (score.silent_bars(), score.settled_bars())
   (alone, clicked) = (mean_excess(played, silent), mean_excess(played, settled))
   is_shared = alone * clicked * 3 >= max(alone.pow(2), clicked.pow(2))
-  bars = if is_shared { score.bars() } else if alone.abs() > clicked.abs() { silent } else { settled }
+  bars = if is_shared {
+    score.bars()
+  } else if alone.abs() > clicked.abs() {
+    silent
+  } else {
+    settled
+  }
+
   fault = try tempo_fault(score, try played.mean_bar(bars), score.slack())
-  if is_borne_out(played, bars, fault) { Finding { fault, when: when_of(score, bars) } } else { none }
+  if is_borne_out(played, bars, fault) {
+    Finding { fault, when: when_of(score, bars) }
+  } else {
+    none
+  }
 }
 
 fn mean_excess(played: Performance, bars: [Int]) -> Int {
@@ -156,7 +178,8 @@ fn mean_excess(played: Performance, bars: [Int]) -> Int {
 // A beat that's this near its length is only blamed where no change of tempo explains the bar.
 fn is_slight(score: Score, fault: Fault) -> Bool {
   match fault {
-    :squeezed(beat, tenths) | :stretched(beat, tenths) => (tenths - score.meter.groups[beat] * 10).abs() <= 3
+    :squeezed(beat, tenths) | :stretched(beat, tenths) =>
+      (tenths - score.meter.groups[beat] * 10).abs() <= 3
     else => false
   }
 }
@@ -299,10 +322,12 @@ fn usual_faults(played: Performance, bars: [Int]) -> List<Fault> {
 
 fn faults_with_clicks(played: Performance) -> List<Fault> {
   claim every fault in result { not (fault is :rushed(_) | :dragged(_)) }
+  claim if result.is_empty() { played.offset == 0 }
 
   bars = played.score.settled_bars()
   usual = played.usual_bar(bars)
-  faults = usual.map(bar => shape_faults(played.score, bar, tolerance_for(played, bars, bar))) else []
+  faults =
+    usual.map(bar => shape_faults(played.score, bar, tolerance_for(played, bars, bar))) else []
   if not faults.is_empty() { return faults }
   if played.offset != 0 { return [:off_the_click(played.offset)] }
   if usual is none { return [] }
@@ -352,6 +377,7 @@ fn is_well_off(played: Performance, from: Int, to: Int) -> Bool {
 
 fn merge(alone: [Fault], clicked: [Fault]) -> List<Finding> {
   claim every finding in result { alone.has(finding.fault) or clicked.has(finding.fault) }
+  claim if result.is_empty() { alone.is_empty() and clicked.is_empty() }
 
   var findings = alone.map(fault => Finding {
     fault,

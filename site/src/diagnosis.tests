@@ -632,7 +632,7 @@ test "a beat that's left out three times isn't forgiven because an early tap is 
 // What's named, and when, with the sizes left out.
 fn expect_named_alone(verdict: Verdict, fault: Fault, when: When) {
   :judged(findings) = verdict else panic("he played the round")
-  expect findings.map(finding => (fault.is_among([finding.fault]), finding.when)) == [(true, when)]
+  expect findings.map(finding => (fault.is_like(finding.fault), finding.when)) == [(true, when)]
 }
 
 // This is every silent bar, or as few as README.md says are enough.

@@ -21,7 +21,7 @@ pub fn Fault.hides_strokes(self) -> Bool { self is :unsteady | :regrouped(_) }
 pub fn Fault.is_among(self, faults: [Fault]) -> Bool { faults.any(other => other.is_like(self)) }
 
 // Whether these are the same mistake, though one may be larger.
-fn Fault.is_like(self, other: Fault) -> Bool {
+pub fn Fault.is_like(self, other: Fault) -> Bool {
   match (self, other) {
     (:squeezed(beat, _), :squeezed(other_beat, _)) => beat == other_beat
     (:stretched(beat, _), :stretched(other_beat, _)) => beat == other_beat

@@ -31,6 +31,11 @@ pub fn judge_round(dance: Dance, taps: [Tap], delay: Int) -> Outcome {
   claim if result.verdict == :judged([]) { not lost_a_silence(result.played) }
   claim if result.verdict == :judged([]) { not leaves_a_beat_out(result.played) }
 
+  // Hearing him in his own time never passes a player who isn't with the band.
+  claim if result.verdict == :judged([]) {
+    result.played.offset == 0 and not result.played.is_adrift
+  }
+
   // The matches and the timing faults come of the taps' times alone. All that his hands can do is
   // add one stroke fault after those, and only with the switch on.
   claim result.dance == dance and result.taps == taps.map(tap => Tap { ..tap, at: tap.at - delay })

@@ -16,6 +16,10 @@ data Trail { hit: Hit, from: (Int, Int)?, misfit: Int }
 const most_extras_in_a_row = 2  // That's a tap on each eighth of a long beat.
 
 pub fn match_round(score: Score, taps: [Int]) -> Matching {
+  // What's proved of `match_taps` holds for a player who hasn't lost the clicks.
+  claim if keeps_the_clicks(score, taps) { result.offset == 0 and not result.is_adrift }
+  claim if result.offset == 0 and not result.is_adrift { result.hits == match_taps(score, taps) }
+
   if not has_lost_the_clicks(score, taps) { return Matching { hits: match_taps(score, taps) } }
   own = follow_throughout(score, taps)
   counted = counted_among(own)
@@ -34,12 +38,48 @@ pub fn match_round(score: Score, taps: [Int]) -> Matching {
 
 // One stray tap isn't enough, and nor is fumbling his way back from the silences.
 fn has_lost_the_clicks(score: Score, taps: [Int]) -> Bool {
+  claim result == not keeps_the_clicks(score, taps)
+
   taps.count(tap => is_off_the_clicks(score, tap)) >= 2
     and taps.any(tap => is_off_the_clicks(score, tap) and score.is_settled(score.bar_at(tap)))
 }
 
 fn is_off_the_clicks(score: Score, tap: Int) -> Bool {
-  tap >= 0 and not score.is_silent(score.bar_at(tap)) and is_off_by(score, tap, score.slack())
+  0 <= tap < score.end()
+    and not score.is_silent(score.bar_at(tap))
+    and is_off_by(score, tap, score.slack())
+}
+
+// At most one tap with the clicks isn't on time, or all that aren't are where the clicks come back.
+// These two are kept apart from the code, so that no slip there can narrow a claim.
+spec fn keeps_the_clicks(score: Score, taps: [Int]) -> Bool {
+  opaque
+  length = score.meter.eighths * score.eighth
+  taps.count(tap => misses_a_click(score, tap)) <= 1 or every tap in taps {
+    if misses_a_click(score, tap) { tap >= length and (tap / length) % (2 + score.silence) == 0 }
+  }
+}
+
+spec fn misses_a_click(score: Score, tap: Int) -> Bool {
+  bar = tap / (score.meter.eighths * score.eighth)
+  tap >= 0
+    and bar <= 3 * (2 + score.silence)
+    and bar % (2 + score.silence) < 2
+    and is_off_by(score, tap, max(score.eighth * 3 / 10, 40))
+}
+
+// So what's proved of a missed tap holds of the round both with it and without.
+pub proof fn a_missed_tap_never_loses_the_clicks(
+  score: Score,
+  before: [Int],
+  missed: Int,
+  after: [Int],
+  with_it: [Int],
+  without_it: [Int],
+) {
+  require with_it == before + [missed] + after and without_it == before + after
+  require keeps_the_clicks(score, with_it)
+  claim keeps_the_clicks(score, without_it)
 }
 
 // Whether he ended well away from where he began, and got there mostly by degrees. A regrouping

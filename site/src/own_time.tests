@@ -99,7 +99,7 @@ fn expect_change_of_pace(score: Score, meant: [Hit], percent: Int, when: When) {
   played = Performance(score, times_of(meant), 0)
   :judged(findings) = diagnose(played) else panic("he played the round")
   fault: Fault = if percent < 100 { :rushed(0) } else { :dragged(0) }
-  expect findings.map(finding => (fault.is_among([finding.fault]), finding.when)) == [(true, when)]
+  expect findings.map(finding => (fault.is_like(finding.fault), finding.when)) == [(true, when)]
   expect played.hits == meant
 }
 

@@ -9,7 +9,8 @@ pub type Performance {
   pub readonly score: Score,
   pub readonly hits: List<Hit>,
   pub readonly offset: Int,  // He was this late throughout, if that had to be allowed for.
-  pub readonly is_adrift: Bool,  // He slid away from the band, and the clicks didn't bring him back.
+  // He slid away from the band, and the clicks didn't bring him back.
+  pub readonly is_adrift: Bool,
 }
 
 pub fn Performance.new(score: Score, taps: [Int], delay: Int) -> Performance {
