@@ -1,5 +1,7 @@
 # Reviews
 
+Bugs 1, 2, 4, 5 and 6 below have since been fixed, and bug 3 is open. Of the points for the owner, 8 is now called a rush, and the long delays of 1 are now mostly called off the click.
+
 ## 2027-01-08, of 74b8fc6
 
 Two bugs, both in the verdict on a round's timing. None was found in taking a round back.
