@@ -202,3 +202,13 @@ test "a clean, hardest round says which silences kept it from Ready, and takes t
     "Next round: The same again.",
   ]
 }
+
+test "a silence that he doesn't play to its end is named in the verdict and in the chart" {
+  score = score_of([2, 2, 3], silence: 4)
+  tab = play_long_silences(play_well(score).filter(tap => tap != 24_600 and tap != 25_200))
+  expect tab.texts(css("#verdict h2")) == ["You held it"]
+  expect tab.count(css("#set-list .badge")) == 0
+  expect tab.texts(css("#round-chart figcaption span")) == ["55 of 57 beats on time"]
+  expect tab.texts(css("#verdict p"))[0].starts_with("Silence 3 kept this dance from Ready.")
+  expect tab.texts(css(".landings li"))[2] == "Silence 3: you didn't play to its end"
+}
