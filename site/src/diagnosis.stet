@@ -1,46 +1,16 @@
 // Turns a performance into a verdict. The silent bars and the clicked ones are judged apart, since
 // most players are only wrong once the clicks have gone.
-import ./bar_shape { bar_faults, shape_faults, tempo_fault }
+import ./bar_shape { shape_faults, tempo_fault }
+import ./evidence { is_borne_out, is_fair_to_short_beats, tolerance_for, usual_faults }
 import ./faults { Fault }
-import ./lapses { lapsed_bars, lost_a_silence }
-import ./meter { short }
+import ./lapses { lapsed_bars, lapses_of, lost_a_silence }
 import ./performance { Performance }
 import ./regrouping { find_regrouping }
 import ./score { Score }
+import ./verdict { Finding, Verdict, when_of }
 
 const forgiven_misses = 2
 const too_many_misses = 3  // This is of one beat.
-
-pub type When = in_silence | with_clicks | throughout
-pub data Finding { fault: Fault, when: When }
-
-// A round that's judged and has no findings was clean.
-pub type Verdict = too_few_taps | judged(List<Finding>)
-
-// Some of the silent bars, and what was plainly wrong with them but not with his usual one.
-pub data Lapse { bars: List<Int>, lengths: List<Int>, faults: List<Fault> }
-
-// He's told that he rushed only if a short beat was too short, and that he dragged only if one was
-// too long. So a player whose short beats are all exact is told neither.
-pub spec fn is_fair_to_short_beats(played: Performance, fault: Fault) -> Bool {
-  match fault {
-    :rushed(_) => has_a_short_beat_off(played, -1)
-    :dragged(_) => has_a_short_beat_off(played, 1)
-    else => true
-  }
-}
-
-pub spec fn has_a_short_beat_off(played: Performance, way: Int) -> Bool {
-  opaque
-  groups = played.score.meter.groups
-  any hit in played.hits {
-    any next in played.hits {
-      next.step == hit.step + 1
-        and groups[hit.step.floor_mod(groups.size)] == 2
-        and (next.at - hit.at - 2 * played.score.eighth) * way > 0
-    }
-  }
-}
 
 // Whether some beat has no tap in three silent bars. This is kept apart from the code's own count.
 pub spec fn leaves_a_beat_out(played: Performance) -> Bool {
@@ -211,90 +181,9 @@ fn forgivable_misses(played: Performance) -> List<List<Int>> {
   found
 }
 
-// Each has a fault that those before it don't.
-pub fn lapses_of(played: Performance) -> List<Lapse> {
-  claim every lapse in result {
-    every fault in lapse.faults { is_fair_to_short_beats(played, fault) }
-  }
-
-  has_a_habit = not usual_faults(played, played.score.silent_bars()).is_empty()
-  found = lapsed_bars(played).filter_map(bars => {
-    lengths = try played.likely_bar(bars)
-    if has_a_habit and is_as_usual(played, lengths) { return none }
-    Lapse { bars, lengths, faults: plainest_faults(played, bars, lengths) }
-  })
-
-  // A beat that he puts early in some bars and late in others is unsteady, and not misplaced.
-  all_faults = found.flat_map(lapse => lapse.faults)
-  var lapses = List<Lapse>(), named = List<Fault>()
-  for lapse in found {
-    faults = lapse.faults.filter(fault => {
-      not fault.is_among(named) and not all_faults.any(other => other.contradicts(fault))
-    })
-
-    named.extend(faults)
-    if not faults.is_empty() { lapses.push(Lapse { ..lapse, faults }) }
-  }
-
-  lapses
-}
-
-// A few wobbly bars can seem to have a second fault, so a slight one is named only if it's all
-// there is.
-fn plainest_faults(played: Performance, bars: [Int], lengths: [Int]) -> List<Fault> {
-  slack = played.score.slack()
-  clear = faults_in(played, bars, lengths, max(slack, played.wobble()))
-  if clear.is_empty() { faults_in(played, bars, lengths, slack) } else { clear }
-}
-
-// `lengths` are the middle ones of these bars, and the middle of two is moved by one misread beat.
-// So a change of tempo has to show in the beats themselves.
-fn faults_in(played: Performance, bars: [Int], lengths: [Int], tolerance: Int) -> List<Fault> {
-  claim every fault in result { is_fair_to_short_beats(played, fault) }
-
-  bar_faults(played.score, lengths, tolerance).filter(fault => is_borne_out(played, bars, fault))
-}
-
-fn is_borne_out(played: Performance, bars: [Int], fault: Fault) -> Bool {
-  claim if result { is_fair_to_short_beats(played, fault) }
-
-  match fault {
-    :rushed(_) => short_beats_went(played, bars, -1)
-    :dragged(_) => short_beats_went(played, bars, 1)
-    else => true
-  }
-}
-
-// Whether more short beats were too long (`way` is 1) or too short (-1) than were exact.
-fn short_beats_went(played: Performance, bars: [Int], way: Int) -> Bool {
-  claim if result { has_a_short_beat_off(played, way) }
-
-  score = played.score
-  steps = score.steps().filter(step => bars.has(score.bar_of(step)) and not score.is_long(step))
-  changed = steps.count(step => is_short_beat_off(played, step, way))
-  changed > steps.count(step => played.length_of(step) == short * score.eighth)
-}
-
-fn is_short_beat_off(played: Performance, step: Int, way: Int) -> Bool {
-  claim if result and not played.score.is_long(step) { has_a_short_beat_off(played, way) }
-
-  played.length_of(step) is some(length) and (length - short * played.score.eighth) * way > 0
-}
-
-fn is_as_usual(played: Performance, lengths: [Int]) -> Bool {
-  usual = played.usual_bar(played.score.silent_bars()) else return false
-  margin = max(played.wobble(), played.score.eighth / 20)
-  played.score.meter.beats().all(beat => (lengths[beat] - usual[beat]).abs() <= margin)
-}
-
 fn sat_out(played: Performance, bars: [Int]) -> Bool {
   tapped = played.hits.count(hit => bars.has(played.score.bar_of(hit.step)))
   tapped * 2 < bars.size * played.score.meter.groups.size
-}
-
-pub fn when_of(score: Score, bars: [Int]) -> When {
-  silent = bars.count(bar => score.is_silent(bar))
-  if silent == bars.size { :in_silence } else if silent == 0 { :with_clicks } else { :throughout }
 }
 
 fn unsteady() -> Verdict { :judged([Finding { fault: :unsteady, when: :throughout }]) }
@@ -313,13 +202,6 @@ fn faults_alone(played: Performance) -> List<Fault> {
   usual.filter(fault => fault.is_among(elsewhere) and not fault.is_among(lapsed)) + lapsed
 }
 
-fn usual_faults(played: Performance, bars: [Int]) -> List<Fault> {
-  claim every fault in result { is_fair_to_short_beats(played, fault) }
-
-  usual = played.usual_bar(bars) else return []
-  faults_in(played, bars, usual, tolerance_for(played, bars, usual))
-}
-
 fn faults_with_clicks(played: Performance) -> List<Fault> {
   claim every fault in result { not (fault is :rushed(_) | :dragged(_)) }
   claim if result.is_empty() { played.offset == 0 }
@@ -333,18 +215,6 @@ fn faults_with_clicks(played: Performance) -> List<Fault> {
   if usual is none { return [] }
   late_by = played.usual_error(bars) else return []
   if late_by.abs() > played.score.slack() { [:off_the_click(late_by)] } else { [] }
-}
-
-// A few wobbly bars can seem to have a habit by chance. So the more they differ from the usual bar,
-// and the fewer there are, the larger a fault must be before it's named.
-fn tolerance_for(played: Performance, bars: [Int], usual: [Int]) -> Int {
-  wobbles = played.score.meter.beats().flat_map(beat => {
-    played.lengths_of(beat, bars).map(length => (length - usual[beat]).abs())
-  })
-
-  mean_wobble = F64(wobbles.sum()) / F64(wobbles.size)
-  by_chance = 10.0 * mean_wobble / F64(bars.size).sqrt()
-  by_chance.to_int_clamped(played.score.slack(), played.score.eighth * 7 / 10)
 }
 
 // Beats that he gave up come of being late, which is a fault with a name of its own.

@@ -1,6 +1,5 @@
 // The numbers and marks that the charts draw.
-import ./diagnosis { lapses_of }
-import ./lapses { lost_a_silence }
+import ./lapses { lapses_of, lost_a_silence }
 import ./matching { Hit, nearest_step }
 import ./outcome { Outcome }
 import ./performance { Performance }

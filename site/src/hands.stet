@@ -1,11 +1,11 @@
 // Judges a two-handed round's strokes against the part. The taps have been matched to their beats
 // by then, going by their times alone.
-import ./diagnosis { Finding, when_of }
 import ./faults { Fault }
 import ./matching { Hit }
 import ./performance { Performance }
 import ./score { Score }
 import ./strokes { Stroke, Tap }
+import ./verdict { Finding, when_of }
 
 const forgiven_strokes = 2
 

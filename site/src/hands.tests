@@ -1,12 +1,12 @@
 import random { Rng }
 import ./coach { Plan }
 import ./dances { Dance, Pattern, SetList, starter_set }
-import ./diagnosis { Verdict, When }
 import ./outcome { Outcome, judge_round }
 import ./players {
   any_habit, any_score, go_wrong_in, play_part, swap_hands, turned_racenica, with_strokes,
 }
 import ./score { Silence }
+import ./verdict { Verdict, When }
 import ./wording
 
 fn two_handed(name: Str, silence: Silence) -> Dance {

@@ -1,5 +1,8 @@
-// Finds the silent bars that were plainly wrong, even if they're too few to change the usual bar.
+// Finds the silent bars that were plainly wrong, even if they're too few to change the usual bar,
+// and says what was wrong with them.
 import ./diagnosis { diagnose }
+import ./evidence { faults_in, is_fair_to_short_beats, usual_faults }
+import ./faults { Fault }
 import ./performance { Performance }
 import ./score { Score, silence_count }
 
@@ -7,11 +10,56 @@ part lemmas/lapses
 
 const plain_percent = 9  // A pace that's 10% faster makes a bar this much shorter.
 
+// Some of the silent bars, and what was plainly wrong with them but not with his usual one.
+pub data Lapse { bars: List<Int>, lengths: List<Int>, faults: List<Fault> }
+
 // One beat, or with none the whole bar, was too long (`way` is 1) or too short (-1).
 data Symptom { beat: Int?, way: Int }
 
 // How far a bar went a symptom's way, and how far is plain. Both are in milliseconds.
 data Slip { size: Int, plain: Int }
+
+// Each has a fault that those before it don't.
+pub fn lapses_of(played: Performance) -> List<Lapse> {
+  claim every lapse in result {
+    every fault in lapse.faults { is_fair_to_short_beats(played, fault) }
+  }
+
+  has_a_habit = not usual_faults(played, played.score.silent_bars()).is_empty()
+  found = lapsed_bars(played).filter_map(bars => {
+    lengths = try played.likely_bar(bars)
+    if has_a_habit and is_as_usual(played, lengths) { return none }
+    Lapse { bars, lengths, faults: plainest_faults(played, bars, lengths) }
+  })
+
+  // A beat that he puts early in some bars and late in others is unsteady, and not misplaced.
+  all_faults = found.flat_map(lapse => lapse.faults)
+  var lapses = List<Lapse>(), named = List<Fault>()
+  for lapse in found {
+    faults = lapse.faults.filter(fault => {
+      not fault.is_among(named) and not all_faults.any(other => other.contradicts(fault))
+    })
+
+    named.extend(faults)
+    if not faults.is_empty() { lapses.push(Lapse { ..lapse, faults }) }
+  }
+
+  lapses
+}
+
+// A few wobbly bars can seem to have a second fault, so a slight one is named only if it's all
+// there is.
+fn plainest_faults(played: Performance, bars: [Int], lengths: [Int]) -> List<Fault> {
+  slack = played.score.slack()
+  clear = faults_in(played, bars, lengths, max(slack, played.wobble()))
+  if clear.is_empty() { faults_in(played, bars, lengths, slack) } else { clear }
+}
+
+fn is_as_usual(played: Performance, lengths: [Int]) -> Bool {
+  usual = played.usual_bar(played.score.silent_bars()) else return false
+  margin = max(played.wobble(), played.score.eighth / 20)
+  played.score.meter.beats().all(beat => (lengths[beat] - usual[beat]).abs() <= margin)
+}
 
 // Each set of bars that share a symptom. It's a lost silence, or else three or more other bars.
 pub fn lapsed_bars(played: Performance) -> List<List<Int>> {

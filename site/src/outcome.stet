@@ -1,12 +1,14 @@
 // All that comes of playing one round.
 import ./coach { Plan, next_plan }
 import ./dances { Dance, Round, SetList }
-import ./diagnosis { Verdict, diagnose, is_fair_to_short_beats, leaves_a_beat_out }
+import ./diagnosis { diagnose, leaves_a_beat_out }
+import ./evidence { is_fair_to_short_beats }
 import ./hands { Tally, is_wrong, stroke_at, tally_strokes }
 import ./lapses { lost_a_silence }
 import ./performance { Performance }
 import ./score { Click, silence_count }
 import ./strokes { Stroke, Tap }
+import ./verdict { Verdict }
 import ./wording
 
 const rounds_kept = 10

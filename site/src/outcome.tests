@@ -1,6 +1,5 @@
 import random { Rng }
 import ./dances { Pattern, starter_set }
-import ./diagnosis { Finding }
 import ./faults { Fault }
 import ./matching { Hit }
 import ./meter { Meter }
@@ -9,6 +8,7 @@ import ./players {
   play_well, scatter, times_of, with_long_beats, without,
 }
 import ./score { Silence }
+import ./verdict { Finding }
 
 // These rounds have the switch off, so the strokes don't matter.
 fn judge_times(dance: Dance, times: [Int], delay: Int) -> Outcome {

@@ -1,13 +1,13 @@
 import random
-import ./diagnosis { When, diagnose }
+import ./diagnosis { diagnose }
 import ./faults { Fault }
-import ./matching { Hit, nearest_step }
+import ./matching { nearest_step }
 import ./performance { Performance }
 import ./players {
   any_score, exact, go_wrong_in, never_rejoin, patterns, perform, play_well, scaled, scatter,
   score_of, times_of, with_long_beats, wobble,
 }
-import ./score { Score }
+import ./verdict { When }
 
 fn faults_of(played: Performance) -> List<Fault> {
   :judged(findings) = diagnose(played) else panic("he played the round")

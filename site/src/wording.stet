@@ -1,9 +1,9 @@
 // The sentences with which the page tells a player what it heard, and what comes next.
 import ./coach { Plan, full_speed }
-import ./diagnosis { Verdict, When }
 import ./faults { Fault }
 import ./meter { Meter, long, write_groups }
 import ./score { Score }
+import ./verdict { Verdict, When }
 
 pub fn headline(meter: Meter, verdict: Verdict) -> Text {
   :judged(findings) = verdict else return "Too few taps to judge"
