@@ -1,10 +1,12 @@
 import random { Rng }
+import ./faults { Fault }
 import ./meter { Meter }
 import ./players {
   Comeback, any_regrouping, any_score, any_score_of_three_beats_or_more, exact, go_wrong_in,
   misplace_in, patterns, perform, play, play_alone, play_on, play_silences, play_well, scaled,
   scatter, score_of, times_of, with_late_beat, with_long_beats, without, wobble,
 }
+import ./score { Score }
 import ./verdict { When }
 
 fn verdict_on(score: Score, taps: [Int]) -> Verdict { diagnose(Performance(score, taps, 0)) }

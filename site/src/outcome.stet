@@ -1,10 +1,11 @@
 // All that comes of playing one round.
 import ./coach { Plan, next_plan }
 import ./dances { Dance, Round, SetList }
-import ./diagnosis { diagnose, leaves_a_beat_out }
+import ./diagnosis { diagnose }
 import ./evidence { is_fair_to_short_beats }
 import ./hands { Tally, is_wrong, stroke_at, tally_strokes }
 import ./lapses { lost_a_silence }
+import ./left_out { leaves_a_beat_out }
 import ./performance { Performance }
 import ./score { Click, silence_count }
 import ./strokes { Stroke, Tap }
