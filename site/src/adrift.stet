@@ -5,16 +5,13 @@ import ./evidence { is_borne_out, is_fair_to_short_beats }
 import ./faults { Fault }
 import ./performance { Performance }
 import ./score { Score }
-import ./timing { faults_with_clicks, merge }
 import ./verdict { Finding, when_of }
 
-// A player who's adrift is off the click because of his fault, so that's named only for want of
-// one.
-pub fn findings_adrift(played: Performance, alone: [Fault]) -> List<Finding> {
+// Adds his change of pace to the `findings` that any player would get. He's off the click because of
+// his fault, so that's named only for want of one.
+pub fn findings_adrift(played: Performance, findings: [Finding]) -> List<Finding> {
   claim not result.is_empty()
 
-  clicked = faults_with_clicks(played).filter(fault => fault is not :off_the_click(_))
-  findings = merge(alone, clicked)
   if carried_tempo(played) is some(carried) {
     others = findings.filter(found => {
       not found.fault.is_like(carried.fault) and not is_slight(played.score, found.fault)

@@ -1,13 +1,11 @@
 // Turns a performance into a verdict.
-import ./adrift { findings_adrift }
 import ./evidence { is_fair_to_short_beats }
 import ./lapses { lost_a_silence }
 import ./left_out { beats_left_out, leaves_a_beat_out, left_out_finding }
-import ./misses { has_enough_to_pass }
 import ./performance { Performance }
 import ./regrouping { find_regrouping }
-import ./steadiness { is_steady, stumbles_often }
-import ./timing { faults_alone, faults_with_clicks, merge }
+import ./steadiness { is_steady }
+import ./timing { timing_findings }
 import ./verdict { Finding, Verdict, when_of }
 
 pub fn diagnose(played: Performance) -> Verdict {
@@ -15,7 +13,7 @@ pub fn diagnose(played: Performance) -> Verdict {
     (lost_a_silence(played) returns _) and not lost_a_silence(played)
   }
 
-  claim if result == :judged([]) { played.offset == 0 and not played.is_adrift }
+  claim if result == :judged([]) { played.hearing == :in_the_bands_time }
   claim if result == :judged([]) { not leaves_a_beat_out(played) }
   claim if result is :judged(findings) {
     every finding in findings { is_fair_to_short_beats(played, finding.fault) }
@@ -40,7 +38,7 @@ fn judge_timing(played: Performance) -> Verdict {
     (lost_a_silence(played) returns _) and not lost_a_silence(played)
   }
 
-  claim if result == :judged([]) { played.offset == 0 and not played.is_adrift }
+  claim if result == :judged([]) { played.hearing == :in_the_bands_time }
   claim if result is :judged(findings) {
     every finding in findings { is_fair_to_short_beats(played, finding.fault) }
   }
@@ -53,12 +51,7 @@ fn judge_timing(played: Performance) -> Verdict {
     return :judged([Finding { fault: :regrouped(found.groups), when: when_of(score, found.bars) }])
   }
 
-  // A fault leaves him off the band, so fumbling his way back mustn't keep it from being named.
-  if stumbles_often(played, score.judged_bars()) { return unsteady() }
-  alone = faults_alone(played)
-  if played.is_adrift { return :judged(findings_adrift(played, alone)) }
-  if alone.is_empty() and not has_enough_to_pass(played) { return unsteady() }
-  findings = merge(alone, faults_with_clicks(played))
+  findings = timing_findings(played) else return unsteady()
   if not findings.is_empty() { return :judged(findings) }
   if is_steady(played) { :judged([]) } else { unsteady() }
 }

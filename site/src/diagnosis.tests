@@ -6,10 +6,11 @@ import ./players {
   misplace_in, patterns, perform, play, play_alone, play_on, play_silences, play_well, scaled,
   scatter, score_of, times_of, with_late_beat, with_long_beats, without, wobble,
 }
+import ./rounds { dance_named, judge_times }
 import ./score { Score }
 import ./verdict { When }
 
-fn verdict_on(score: Score, taps: [Int]) -> Verdict { diagnose(Performance(score, taps, 0)) }
+fn verdict_on(score: Score, taps: [Int]) -> Verdict { diagnose(Performance(score, taps)) }
 
 fn only(fault: Fault, when: When) -> Verdict { :judged([Finding { fault, when }]) }
 
@@ -20,16 +21,6 @@ test "a good round is clean, whichever tap is missed" {
   for missed in 0..taps.size {
     expect verdict_on(score, without(taps, missed)) == :judged([])
   }
-}
-
-test "in any meter at any tempo, a missed tap and a measured delay are no fault" (
-  score: Score,
-  missed: u8,
-  delay: i8,
-) {
-  taps = play_well(score).map(tap => tap + Int(delay) * 4)
-  played = Performance(score, without(taps, Int(missed) % taps.size), Int(delay) * 4)
-  expect diagnose(played) == :judged([]) and played.on_time_count() == taps.size - 1
 }
 
 test "in any meter at any tempo, one stray tap is no fault" (seed: u32) {
@@ -90,10 +81,10 @@ test "a beat that's six tenths of an eighth late is misplaced, and not regrouped
 }
 
 test "a delay is a finding only if it wasn't measured" {
-  score = score_of([2, 2, 3])
-  late = play_well(score).map(tap => tap + 90)
-  expect diagnose(Performance(score, late, 90)) == :judged([])
-  expect diagnose(Performance(score, late, 0)) == only(:off_the_click(90), :with_clicks)
+  dance = dance_named("Račenica", 2)
+  late = play_well(dance.score()).map(tap => tap + 90)
+  expect judge_times(dance, late, 90).verdict == :judged([])
+  expect judge_times(dance, late, 0).verdict == only(:off_the_click(90), :with_clicks)
 }
 
 test "sitting out the silences, or hitting every eighth, doesn't pass" {
@@ -113,7 +104,7 @@ test "a player who's on every beat has no habit, whichever eighth he fills in" (
     beat = dice.below(score.meter.groups.size)
     into_it = dice.between(1, score.meter.groups[beat] - 1) * score.eighth
     extras = score.silent_bars().map(bar => score.time_of(score.step(bar, beat)) + into_it)
-    played = Performance(score, (play_well(score) + extras).sorted(), 0)
+    played = Performance(score, (play_well(score) + extras).sorted())
     expect played.on_time_count() == score.step_count()
     is_too_many = extras.size * 6 > score.step_count()
     expect diagnose(played) == if is_too_many { only(:unsteady, :throughout) } else { :judged([]) }

@@ -88,7 +88,7 @@ test "however far ahead or behind he gets, each tap is drawn to scale and clear 
 }
 
 fn shape_chart_of(score: Score, taps: [Int]) -> List<Text> {
-  played = Performance(score, taps, 0)
+  played = Performance(score, taps)
   rows = silent_shapes(played).map(row => {
     "{row.label}: {(row.shape?.lengths else []).map(length => "{length}").join(" ")}"
   })
@@ -128,7 +128,7 @@ test "the usual bar is split wherever the verdict is about some of the silent ba
 test "a player who gives up comes out as late as his last tap, and one who stops doesn't come out" {
   score = score_of([2, 2, 3], silence: 4)
   taps = times_of(go_wrong_in(score, score.bars_of(0), [200, 200, 400]))
-  played = Performance(score, taps.filter(tap => not 10 <= score.bar_at(tap) <= 12), 0)
+  played = Performance(score, taps.filter(tap => not 10 <= score.bar_at(tap) <= 12))
   expect (played.landing_error(0), played.landing_error(1), played.landing_error(2))
     == (some(600), none, some(0))
 }
@@ -152,7 +152,7 @@ test "a misplaced downbeat shows in the silent bar, and not in the one with the 
   score = score_of([2, 2, 3], silence: silence)
   taps = misplace_in(score, score.silent_bars(), 0, 100)
   expect shape_chart_of(score, taps) == ["In silence: 300 400 700", summary]
-  expect player_shape(Performance(score, taps, 0), score.settled_bars()) == band_shape(score)
+  expect player_shape(Performance(score, taps), score.settled_bars()) == band_shape(score)
 }
 
 test "with every tap 320 ms late, the charts show him behind, and no stroke is wrong" {

@@ -1,7 +1,10 @@
-// Decides which beat each tap was meant for. Taps are never just counted off against beats, since
-// one missed tap would then shift all the rest. Each goes to the band's nearest beat, unless the
-// player has left the band in a silence, and then he's followed through it.
+// Decides which beat each tap was meant for, beginning at `match_round`. Taps are never just
+// counted off against beats, since one missed tap would then shift all the rest.
 import ./following { Manner, follow, habit_among, manner_of }
+import ./own_time {
+  counted_among, follow_throughout, has_lost_the_clicks, is_adrift, keeps_the_clicks,
+  keeps_the_downbeats, steady_offset,
+}
 import ./score { Score, silence_count }
 
 part lemmas/matching
@@ -9,9 +12,46 @@ part lemmas/matching
 // A tap that's known to be an extra has the step of the beat that it fell in.
 pub data Hit { at: Int, step: Int, is_extra: Bool = false }
 
+pub type Offset = Int where it != 0
+
+// A round is heard in just one of these ways. The last two are for a player who has lost the
+// clicks.
+pub type Hearing =
+  | in_the_bands_time
+  // All his taps were this late, and are matched with it taken off.
+  | at_an_offset(late_by: Offset)
+  | adrift  // He slid away from the band, so he's followed throughout.
+
+pub data Matching { hits: List<Hit>, hearing: Hearing }
+
 const band_manner = Manner {}
 
-pub fn match_taps(score: Score, taps: [Int]) -> List<Hit> {
+pub fn match_round(score: Score, taps: [Int]) -> Matching {
+  // What's proved of `match_taps` holds for a player who hasn't lost the clicks.
+  claim if keeps_the_clicks(score, taps) { result.hearing == :in_the_bands_time }
+  claim if result.hearing == :in_the_bands_time { result.hits == match_taps(score, taps) }
+
+  if has_lost_the_clicks(score, taps) {
+    own = follow_throughout(score, taps)
+    counted = counted_among(own)
+    if is_adrift(score, counted) { return Matching { hits: own, hearing: :adrift } }
+    if steady_offset(score, counted) is some(offset) and not keeps_the_downbeats(score, taps) {
+      return Matching { hits: match_at_offset(score, taps, offset), hearing: :at_an_offset(offset) }
+    }
+  }
+
+  Matching { hits: match_taps(score, taps), hearing: :in_the_bands_time }
+}
+
+// The hits keep the times at which they were played, so the charts still show the offset.
+fn match_at_offset(score: Score, taps: [Int], offset: Int) -> List<Hit> {
+  hits = match_taps(score, taps.map(tap => tap - offset))
+  hits.map(hit => Hit { ..hit, at: hit.at + offset })
+}
+
+// Matches taps in the band's time. Each goes to the band's nearest beat, unless the player has left
+// the band in a silence, and then he's followed through it.
+fn match_taps(score: Score, taps: [Int]) -> List<Hit> {
   habit = habit_of(score, taps)
   followed = List.filled_by(
     silence_count,
@@ -50,7 +90,9 @@ fn hit_among(score: Score, followed: [Hit], tap: Int) -> Hit {
 
 fn nearest_hit(score: Score, tap: Int) -> Hit { Hit { at: tap, step: nearest_step(score, tap) } }
 
-// How late a hit is against the band. An early one is negative.
+// How late a hit is against the band. An early one is negative. Use this for what the player is
+// shown or held to, such as the charts and Ready, and to compare two hits, where an offset cancels.
+// To ask if one tap was where he meant it, use `Performance.error_less_offset`.
 pub fn Hit.error(self, score: Score) -> Int { @at - score.time_of(@step) }
 
 pub fn Hit.is_on_time(self, score: Score) -> Bool { @error(score).abs() <= score.slack() }

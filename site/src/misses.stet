@@ -37,7 +37,7 @@ fn is_right_when_filled_in(played: Performance, beats: [Int]) -> Bool {
   // If a beat's other taps are off, those may be a neighbor's, and he never played this one.
   steps = bars.flat_map(bar => beats.map(beat => score.step(bar, beat)))
   tapped = steps.filter_map(step => played.hit_on(step))
-  if not tapped.all(hit => played.own_error(hit).abs() <= score.slack()) { return false }
+  if not tapped.all(hit => played.error_less_offset(hit).abs() <= score.slack()) { return false }
   filled = played.filled_in(beats)
   filled.usual_bar(bars) is not none and faults_alone(filled).is_empty()
 }

@@ -35,14 +35,12 @@ pub fn judge_round(dance: Dance, taps: [Tap], delay: Int) -> Outcome {
   claim if result.verdict == :judged([]) { not leaves_a_beat_out(result.played) }
 
   // Hearing him in his own time never passes a player who isn't with the band.
-  claim if result.verdict == :judged([]) {
-    result.played.offset == 0 and not result.played.is_adrift
-  }
+  claim if result.verdict == :judged([]) { result.played.hearing == :in_the_bands_time }
 
   // The matches and the timing faults come of the taps' times alone. All that his hands can do is
   // add one stroke fault after those, and only with the switch on.
   claim result.dance == dance and result.taps == taps.map(tap => Tap { ..tap, at: tap.at - delay })
-  claim result.played == Performance(dance.score(), result.taps.map(tap => tap.at), 0)
+  claim result.played == Performance(dance.score(), result.taps.map(tap => tap.at))
   claim result.verdict == diagnose(result.played)
     or (dance.is_two_handed and adds_a_stroke_fault(diagnose(result.played), result.verdict))
 
@@ -98,7 +96,7 @@ spec fn wrong_stroke_count(outcome: Outcome) -> Int {
 }
 
 fn outcome_of(dance: Dance, taps: [Tap]) -> Outcome {
-  played = Performance(dance.score(), taps.map(tap => tap.at), 0)
+  played = Performance(dance.score(), taps.map(tap => tap.at))
   :judged(timing) = diagnose(played) else return Outcome {
     dance,
     taps,

@@ -7,13 +7,9 @@ import ./players {
   any_score, go_wrong_in, misplace_in, never_rejoin, play, play_alone, play_on, play_silences,
   play_well, scatter, times_of, with_long_beats, without,
 }
-import ./score { Silence }
+import ./rounds { dance_named, extra_count, judge_times, missed_count }
+import ./score { Score, Silence }
 import ./verdict { Finding }
-
-// These rounds have the switch off, so the strokes don't matter.
-fn judge_times(dance: Dance, times: [Int], delay: Int) -> Outcome {
-  judge_round(dance, times.map(at => Tap { at, stroke: :low }), delay)
-}
 
 test "only the last ten rounds are kept, and their numbers go on" {
   var set_list = starter_set()
@@ -43,12 +39,6 @@ test "a round isn't recorded if its dance has been given other groups" {
   expect set_list == before
 }
 
-fn dance_named(name: Str, silence: Silence) -> Dance {
-  dances = starter_set().dances
-  dance = dances.first_where(dance => dance.pattern.name == name) else panic("it's a starter")
-  Dance { ..dance, plan: Plan { silence } }
-}
-
 fn heard_in(outcome: Outcome) -> Text {
   wording.headline(outcome.dance.pattern.meter, outcome.verdict)
 }
@@ -67,7 +57,7 @@ test "a player who misplaces the long beat and misses a tap has missed only that
   outcome = judge_times(dance, taps, 0)
   expect [4900, 5600, 6000, 6300, 7000].map(tap => place_of(outcome, tap))
     == [(4, 3), (5, 1), (5, 2), (5, 3), (6, 1)]
-  expect outcome.played.missed_count() == 1 and outcome.played.hit_on(10) is none
+  expect missed_count(outcome.played) == 1 and outcome.played.hit_on(10) is none
   expect outcome.verdict == in_silence(:misplaced(2, -100))
   expect heard_in(outcome) == "Long beat misplaced"
   expect outcome.next == Plan { silence: 3, subdivided: [1] }
@@ -204,7 +194,7 @@ test "a player who's on every beat, and taps the long one's last eighth too, has
   extras = score.silent_bars().map(bar => score.time_of(score.step(bar, 3)) + 2 * score.eighth)
   outcome = judge_times(dance, (play_well(score) + extras).sorted(), 0)
   expect heard_in(outcome) == "You held it"
-  expect (outcome.played.on_time_count(), outcome.played.extra_count()) == (76, 12)
+  expect (outcome.played.on_time_count(), extra_count(outcome.played)) == (76, 12)
 }
 
 test "a player who evens the long beat out, plays on and misses a tap keeps his other beats" {
@@ -431,4 +421,16 @@ test "a player who rushes the silences, and never closes the gap, is rushing" {
   expect outcome.verdict == in_silence(:rushed(11)) and outcome.next.subdivided == [0, 1, 2]
   expect [0, 1, 2].map(silence => outcome.played.landing_error(silence) else 0)
     == [-140, -280, -420]
+}
+
+// No dance has some of these scores' tempos, so this takes the delay off as `judge_round` does.
+test "in any meter at any tempo, a missed tap and a measured delay are no fault" (
+  score: Score,
+  missed: u8,
+  delay: i8,
+) {
+  late = play_well(score).map(at => Tap { at: at + Int(delay) * 4, stroke: :low })
+  times = without_delay(late, Int(delay) * 4).map(tap => tap.at)
+  played = Performance(score, without(times, Int(missed) % times.size))
+  expect diagnose(played) == :judged([]) and played.on_time_count() == times.size - 1
 }

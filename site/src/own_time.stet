@@ -1,13 +1,10 @@
 // Hears a player who keeps the rhythm in his own time, and not the clicks'. The band's nearest beat
 // is then no guide to the one that he meant, so this goes by the gaps between his taps.
+// `match_round`, in matching.stet, says when that's done.
 import ./averages { median }
 import ./following { extra_tap_misfit, gap_misfit, missed_tap_misfit }
-import ./matching { Hit, is_off_by, match_taps }
+import ./matching { Hit, Offset, is_off_by }
 import ./score { Score }
-
-// `offset` is how late all the taps were, if they had to be matched with that taken off. He's
-// adrift if he slid away from the band and stayed away, and so had to be followed throughout.
-pub data Matching { hits: List<Hit>, offset: Int = 0, is_adrift: Bool = false }
 
 // The likeliest way to read the taps up to one of them, if that one is some beat of the bar. It
 // goes on `from` an earlier tap and its beat, and any taps between the two are extras.
@@ -15,29 +12,8 @@ data Trail { hit: Hit, from: (Int, Int)?, misfit: Int }
 
 const most_extras_in_a_row = 2  // That's a tap on each eighth of a long beat.
 
-pub fn match_round(score: Score, taps: [Int]) -> Matching {
-  // What's proved of `match_taps` holds for a player who hasn't lost the clicks.
-  claim if keeps_the_clicks(score, taps) { result.offset == 0 and not result.is_adrift }
-  claim if result.offset == 0 and not result.is_adrift { result.hits == match_taps(score, taps) }
-
-  if not has_lost_the_clicks(score, taps) { return Matching { hits: match_taps(score, taps) } }
-  own = follow_throughout(score, taps)
-  counted = counted_among(own)
-  if slid_away(score, counted) and not kept_his_distance(score, counted) {
-    return Matching { hits: own, is_adrift: true }
-  }
-
-  offset = steady_offset(score, counted) else 0
-  if offset == 0 or keeps_the_downbeats(score, taps) {
-    return Matching { hits: match_taps(score, taps) }
-  }
-
-  hits = match_taps(score, taps.map(tap => tap - offset))
-  Matching { hits: hits.map(hit => Hit { ..hit, at: hit.at + offset }), offset }
-}
-
 // One stray tap isn't enough, and nor is fumbling his way back from the silences.
-fn has_lost_the_clicks(score: Score, taps: [Int]) -> Bool {
+pub fn has_lost_the_clicks(score: Score, taps: [Int]) -> Bool {
   claim result == not keeps_the_clicks(score, taps)
 
   taps.count(tap => is_off_the_clicks(score, tap)) >= 2
@@ -52,7 +28,7 @@ fn is_off_the_clicks(score: Score, tap: Int) -> Bool {
 
 // At most one tap with the clicks isn't on time, or all that aren't are where the clicks come back.
 // These two are kept apart from the code, so that no slip there can narrow a claim.
-spec fn keeps_the_clicks(score: Score, taps: [Int]) -> Bool {
+pub spec fn keeps_the_clicks(score: Score, taps: [Int]) -> Bool {
   opaque
   length = score.meter.eighths * score.eighth
   taps.count(tap => misses_a_click(score, tap)) <= 1 or every tap in taps {
@@ -80,6 +56,11 @@ pub proof fn a_missed_tap_never_loses_the_clicks(
   require with_it == before + [missed] + after and without_it == before + after
   require keeps_the_clicks(score, with_it)
   claim keeps_the_clicks(score, without_it)
+}
+
+// Whether he slid away from the band, and the clicks didn't bring him back.
+pub fn is_adrift(score: Score, hits: [Hit]) -> Bool {
+  slid_away(score, hits) and not kept_his_distance(score, hits)
 }
 
 // Whether he ended well away from where he began, and got there mostly by degrees. A regrouping
@@ -113,19 +94,8 @@ fn moves_from(score: Score, start: Int, hits: [Hit]) -> List<Int> {
   hits.map(hit => within_half_a_bar(score, hit.error(score) - start))
 }
 
-// With a tap on the band's downbeats, an offset has just the taps of a regrouping. Those that end a
-// silence aren't counted, since a fault may have carried him off them.
-fn keeps_the_downbeats(score: Score, taps: [Int]) -> Bool {
-  bars = score.bars().filter(bar => not score.is_silent(bar - 1))
-  kept = bars.count(bar => {
-    taps.any(tap => Hit { at: tap, step: score.step(bar, 0) }.is_on_time(score))
-  })
-
-  kept * 2 > bars.size
-}
-
 // How late his taps with the clicks were, if two thirds of them agree that they weren't on time.
-fn steady_offset(score: Score, hits: [Hit]) -> Int? {
+pub fn steady_offset(score: Score, hits: [Hit]) -> Offset? {
   start = starting_error(score, hits)
   moves = moves_from(score, start, hits.filter(hit => score.is_settled(score.bar_at(hit.at))))
   usual = try median(moves)
@@ -134,12 +104,25 @@ fn steady_offset(score: Score, hits: [Hit]) -> Int? {
   if agreeing * 3 >= moves.size * 2 and offset.abs() > score.slack() { offset } else { none }
 }
 
+// With a tap on the band's downbeats, an offset has just the taps of a regrouping. Those that end a
+// silence aren't counted, since a fault may have carried him off them.
+pub fn keeps_the_downbeats(score: Score, taps: [Int]) -> Bool {
+  bars = score.bars().filter(bar => not score.is_silent(bar - 1))
+  kept = bars.count(bar => {
+    taps.any(tap => Hit { at: tap, step: score.step(bar, 0) }.is_on_time(score))
+  })
+
+  kept * 2 > bars.size
+}
+
 // This takes an odd number of taps, since halfway between two bars' errors is neither's.
 fn starting_error(score: Score, hits: [Hit]) -> Int {
   median(counted_among(hits).first_items(5).list().map(hit => hit.error(score))) else 0
 }
 
-fn counted_among(hits: [Hit]) -> List<Hit> { hits.filter(hit => hit.at >= 0 and not hit.is_extra) }
+pub fn counted_among(hits: [Hit]) -> List<Hit> {
+  hits.filter(hit => hit.at >= 0 and not hit.is_extra)
+}
 
 // Takes off the nearest number of whole bars. Just half a bar is left as it is.
 fn within_half_a_bar(score: Score, time: Int) -> Int {
@@ -148,7 +131,7 @@ fn within_half_a_bar(score: Score, time: Int) -> Int {
 }
 
 // The gaps say which beat each tap is, and he's taken to have begun in the band's nearest bar.
-fn follow_throughout(score: Score, taps: [Int]) -> List<Hit> {
+pub fn follow_throughout(score: Score, taps: [Int]) -> List<Hit> {
   var trails: List<List<Trail>> = [score.meter.beats().map(beat => begin(score, taps[0], beat))]
   for tap in taps[1..] {
     trails.push(score.meter.beats().map(beat => extend(score, trails, tap, beat)))

@@ -27,7 +27,7 @@ fn puts_a_tap_on_each_downbeat(score: Score, late_by: Int) -> Bool {
 
 // Taps that keep their beats also keep their strokes, and their places in the charts.
 fn expect_off_the_click(score: Score, meant: [Hit], late_by: Int) {
-  played = Performance(score, times_of(meant), 0)
+  played = Performance(score, times_of(meant))
   if faults_of(played) is [] | [:regrouped(_)] and puts_a_tap_on_each_downbeat(score, late_by) {
     return
   }
@@ -73,7 +73,7 @@ test "an offset is measured from the band's nearest bar, and count-in taps don't
   (late_by, from_nearest) = each((900, -500), (1720, 320), (-1150, 250))
   count_in = [-2800, -2400, -2000, -1400, -1000, -600]
   taps = (count_in + play_well(score)).map(tap => tap + late_by).filter(tap => tap < score.end())
-  expect faults_of(Performance(score, taps, 0)) == [:off_the_click(from_nearest)]
+  expect faults_of(Performance(score, taps)) == [:off_the_click(from_nearest)]
 }
 
 test "through a wobbly hand, a steady offset is seldom called anything else" {
@@ -81,8 +81,7 @@ test "through a wobbly hand, a steady offset is seldom called anything else" {
   score = score_of([2, 2, 3], silence: each(1, 2))
   late_by = each(200, 320, -250)
   taps = play_well(score).map(tap => tap + late_by)
-  verdicts =
-    List.filled_by(100, seed => faults_of(Performance(score, scatter(taps, 20.0, seed), 0)))
+  verdicts = List.filled_by(100, seed => faults_of(Performance(score, scatter(taps, 20.0, seed))))
   expect verdicts.count(faults => faults is [:off_the_click(_)]) >= 95
 }
 
@@ -90,13 +89,13 @@ test "a real fault is still named beside a steady offset" {
   score = score_of([2, 2, 3], silence: each(1, 4))
   (length, late_by) = (each(200, 250), each(320, -250))
   meant = go_wrong_in(score, score.silent_bars(), with_long_beats(score.meter, length))
-  played = Performance(score, times_of(delayed(score, meant, late_by)), 0)
+  played = Performance(score, times_of(delayed(score, meant, late_by)))
   expect faults_of(played) == [:squeezed(2, length / 10), :off_the_click(late_by)]
 }
 
 // `percent` is the length of his bar, against the band's.
 fn expect_change_of_pace(score: Score, meant: [Hit], percent: Int, when: When) {
-  played = Performance(score, times_of(meant), 0)
+  played = Performance(score, times_of(meant))
   :judged(findings) = diagnose(played) else panic("he played the round")
   fault: Fault = if percent < 100 { :rushed(0) } else { :dragged(0) }
   expect findings.map(finding => (fault.is_like(finding.fault), finding.when)) == [(true, when)]
@@ -144,15 +143,14 @@ test "through a wobbly hand, a rush that carries on is seldom called anything el
   set_time_limit(120s)
   score = score_of([2, 2, 3], silence: each(1, 2))
   taps = times_of(never_rejoin(score, [190, 190, 285], [190, 190, 285]))
-  verdicts =
-    List.filled_by(100, seed => faults_of(Performance(score, scatter(taps, 20.0, seed), 0)))
+  verdicts = List.filled_by(100, seed => faults_of(Performance(score, scatter(taps, 20.0, seed))))
   expect verdicts.count(faults => faults is [:rushed(_)]) >= 90
 }
 
 test "a squeezed long beat whose gap is never closed is no rush, and no regrouping" {
   score = score_of([2, 2, 3], silence: each(1, 2, 3, 4))
   meant = never_rejoin(score, [200, 200, 300], [200, 200, 250])
-  played = Performance(score, times_of(meant), 0)
+  played = Performance(score, times_of(meant))
   expect faults_of(played) == [:squeezed(2, 25)] and played.hits == meant
 }
 
@@ -160,7 +158,7 @@ test "a player who slips into another grouping, and stays in it, has regrouped" 
   score = score_of([2, 2, 3], silence: each(1, 2))
   (from, groups) = (each(2, 3, 5), each([3, 2, 2], [2, 3, 2]))
   meant = perform(score, bar => if bar < from { [200, 200, 300] } else { exact(groups) })
-  expect faults_of(Performance(score, wobble(times_of(meant), 20, from), 0)) == [:regrouped(groups)]
+  expect faults_of(Performance(score, wobble(times_of(meant), 20, from))) == [:regrouped(groups)]
 }
 
 test "one rushed silence whose gap is never closed is a rush, though it leaves him on other beats" {

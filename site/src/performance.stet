@@ -1,28 +1,32 @@
 // What a player did in a round, as measurements. Nothing here says whether it was good.
 import ./averages { median }
-import ./matching { Hit }
-import ./own_time { match_round }
+import ./matching { Hearing, Hit, match_round }
 import ./score { Click, Score }
 
-// All that's said about a round comes from this, and it can only be made with the delay taken off.
+// All that's said about a round comes from this.
 pub type Performance {
   pub readonly score: Score,
   pub readonly hits: List<Hit>,
-  pub readonly offset: Int,  // He was this late throughout, if that had to be allowed for.
-  // He slid away from the band, and the clicks didn't bring him back.
-  pub readonly is_adrift: Bool,
+  pub readonly hearing: Hearing,
 }
 
-pub fn Performance.new(score: Score, taps: [Int], delay: Int) -> Performance {
-  matched = match_round(score, taps.map(tap => tap - delay))
+// `taps` have had the warm-up's delay taken off, which `judge_round` does.
+pub fn Performance.new(score: Score, taps: [Int]) -> Performance {
+  matched = match_round(score, taps)
 
   // Tapping along with the count-in, or on past the end, is no mistake.
   hits = matched.hits.filter(hit => 0 <= hit.step < score.step_count())
-  Performance { score, hits, offset: matched.offset, is_adrift: matched.is_adrift }
+  Performance { score, hits, hearing: matched.hearing }
 }
 
-// How late a hit is against the clicks as he hears them.
-pub fn Performance.own_error(self, hit: Hit) -> Int { hit.error(@score) - @offset }
+// How late a hit is against the clicks as he hears them. It's `Hit.error`, unless he's heard at an
+// offset. Use this to ask if a tap was where he meant it, as in choosing the better of two, since
+// by the band's clock a steady offset would make every tap look wrong.
+pub fn Performance.error_less_offset(self, hit: Hit) -> Int { hit.error(@score) - @offset() }
+
+fn Performance.offset(self) -> Int {
+  if @hearing is :at_an_offset(late_by) { late_by } else { 0 }
+}
 
 // If a beat was tapped more than once, the closest tap counts and the others are extras.
 pub fn Performance.hit_on(self, step: Int) -> Hit? {
@@ -30,7 +34,7 @@ pub fn Performance.hit_on(self, step: Int) -> Hit? {
   claim (result is none) == every hit in @hits { hit.step != step or hit.is_extra }
 
   hits = @hits.filter(hit => hit.step == step and not hit.is_extra)
-  hits.min_by(hit => @own_error(hit).abs())
+  hits.min_by(hit => @error_less_offset(hit).abs())
 }
 
 pub fn Performance.counted_hits(self) -> List<Hit> {
@@ -40,8 +44,6 @@ pub fn Performance.counted_hits(self) -> List<Hit> {
 pub fn Performance.on_time_count(self) -> Int {
   @counted_hits().count(hit => hit.is_on_time(@score))
 }
-
-pub fn Performance.missed_count(self) -> Int { @score.step_count() - @counted_hits().size }
 
 // How many of these bars have no tap on this beat.
 pub fn Performance.misses_of(self, beat: Int, bars: [Int]) -> Int {
@@ -53,9 +55,13 @@ pub fn Performance.misses_of(self, beat: Int, bars: [Int]) -> Int {
 pub fn Performance.filled_in(self, beats: [Int]) -> Performance {
   added = @score.steps().filter(step => beats.has(@score.beat_of(step))).filter_map(step => {
     if @hit_on(step) is not none or @gave_up(step) { return none }
-    errors =
-      [step - 1, step + 1].filter_map(neighbor => @hit_on(neighbor)).map(hit => @own_error(hit))
-    Hit { at: @score.time_of(step) + @offset + (errors.min_by(error => error.abs()) else 0), step }
+    errors = [step - 1, step + 1]
+      .filter_map(neighbor => @hit_on(neighbor))
+      .map(hit => @error_less_offset(hit))
+    Hit {
+      at: @score.time_of(step) + @offset() + (errors.min_by(error => error.abs()) else 0),
+      step,
+    }
   })
 
   Performance { ..self, hits: (@hits + added).sorted_by(hit => hit.at) }
@@ -68,7 +74,7 @@ pub fn Performance.gave_up(self, step: Int) -> Bool {
   silence = @score.silence_of(@score.bar_of(last.step)) else return false
   landing = @score.step_after(silence)
   step <= landing
-    and @score.time_of(step) + @own_error(last) > @score.time_of(landing) + @score.slack()
+    and @score.time_of(step) + @error_less_offset(last) > @score.time_of(landing) + @score.slack()
 }
 
 // How late he was at the end of a silence. It's none if he had stopped by then.
@@ -77,8 +83,6 @@ pub fn Performance.landing_error(self, silence: Int) -> Int? {
   last = try @counted_hits().last_where(hit => hit.step <= landing)
   if last.step >= landing - 1 or @gave_up(landing) { last.error(@score) } else { none }
 }
-
-pub fn Performance.extra_count(self) -> Int { @hits.size - @counted_hits().size }
 
 // A beat lasts from its tap to the next beat's. If either was missed, its length isn't known.
 pub fn Performance.length_of(self, step: Int) -> Int? {
