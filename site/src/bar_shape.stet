@@ -113,8 +113,8 @@ pub fn tempo_fault(score: Score, lengths: [Int], tolerance: Int) -> Fault? {
 
 // A bar's length counts as wrong if that's enough to carry the player off the band in one silence.
 fn leaves_the_band(score: Score, lengths: [Int], tolerance: Int) -> Bool {
-  drift = (lengths.sum() - score.bar_length()).abs() * score.silence
-  tempo_change(score, lengths).abs() >= least_tempo_change and drift > tolerance
+  carried = (lengths.sum() - score.bar_length()).abs() * score.silence
+  tempo_change(score, lengths).abs() >= least_tempo_change and carried > tolerance
 }
 
 // Whether the short beats are nearer to this change of tempo than they are to the band's. Those on

@@ -17,7 +17,7 @@ const commands: List<Command<Control>> = [
 var listener = shortcuts.Listener()
 
 // The drum ripples each time this changes.
-pub var strokes = 0
+pub var strike_count = 0
 
 pub fn run(control: Control) {
   // Stop is the only control that works while something is playing, and works only then.
@@ -36,7 +36,7 @@ pub fn run(control: Control) {
 }
 
 fn strike(time_stamp: F64, stroke: Stroke) {
-  @strokes += 1
+  @strike_count += 1
   transport.tap(time_stamp, stroke)
 }
 

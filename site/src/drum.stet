@@ -84,8 +84,8 @@ view BeatArc(meter: Meter, beat: Int, stroke: Stroke?, is_subdivided: Bool, is_s
       <circle class="plate {known.name}" cx={x} cy={y} r="12.5"/>
       <StrokeSign stroke={known} x={x} y={y}/>
     }
-    for part in 1..group {
-      (x, y) = on_ring(start + F64(part) * eighth)
+    for tick in 1..group {
+      (x, y) = on_ring(start + F64(tick) * eighth)
       <circle class="stud" cx={x} cy={y} r="5"/>
     }
   </g>

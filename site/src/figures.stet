@@ -1,4 +1,4 @@
-// The numbers and marks that the charts draw.
+// The numbers and dots that the charts draw.
 import ./lapses { lapses_of, lost_a_silence }
 import ./matching { Hit, nearest_step }
 import ./outcome { Outcome }
@@ -7,15 +7,15 @@ import ./regrouping { find_regrouping }
 import ./score { Score }
 import ./strokes { Stroke, Tap }
 
-pub type MarkKind = on_time | early | late | extra | missed
+pub type DotKind = on_time | early | late | extra | missed
 
-// `beat` and `tap` are times from the start of the bar. A missed beat's mark is on the beat. Only a
-// tap of a two-handed round has a `stroke`.
-pub data Mark {
+// A tap or a missed beat, in the bar-by-bar chart. `beat` and `tap` are times from the start of the
+// bar. A missed beat's dot is on the beat. Only a tap of a two-handed round has a `stroke`.
+pub data Dot {
   bar: Int,
   beat: Int,
   tap: Int,
-  kind: MarkKind,
+  kind: DotKind,
   stroke: Stroke?,
   is_wrong_stroke: Bool = false,
 }
@@ -24,27 +24,27 @@ pub data BarShape { groups: List<Int>, lengths: List<Int> }
 
 pub data LabeledShape { label: Text, shape: BarShape? }
 
-pub fn marks_of(outcome: Outcome) -> List<Mark> {
+pub fn dots_of(outcome: Outcome) -> List<Dot> {
   (played, score) = (outcome.played, outcome.played.score)
-  var marks = List<Mark>()
+  var dots = List<Dot>()
   for step in 0..score.step_count() {
-    marks.push(match played.hit_on(step) {
-      some(hit) => Mark {
-        ..mark(score, hit, timing_of(score, hit), outcome.stroke_at(hit.at)),
+    dots.push(match played.hit_on(step) {
+      some(hit) => Dot {
+        ..dot(score, hit, timing_of(score, hit), outcome.stroke_at(hit.at)),
         is_wrong_stroke: outcome.tally is some(tally) and tally.wrong.has(step),
       }
-      none => mark(score, Hit { at: score.time_of(step), step }, :missed, none)
+      none => dot(score, Hit { at: score.time_of(step), step }, :missed, none)
     })
   }
 
   counted = played.counted_hits()
   extras = played.hits.filter(hit => not counted.has(hit))
-  marks + extras.map(hit => mark(score, hit, :extra, outcome.stroke_at(hit.at)))
+  dots + extras.map(hit => dot(score, hit, :extra, outcome.stroke_at(hit.at)))
 }
 
 // During a round, the taps of a silence are held back, since they'd show him where the band is.
-pub fn marks_so_far(score: Score, taps: [Tap], delay: Int, is_two_handed: Bool) -> List<Mark> {
-  var marks = List<Mark>()
+pub fn dots_so_far(score: Score, taps: [Tap], delay: Int, is_two_handed: Bool) -> List<Dot> {
+  var dots = List<Dot>()
   for tap in taps {
     hit = Hit { at: tap.at - delay, step: nearest_step(score, tap.at - delay) }
     if score.is_silent(score.bar_of(hit.step))
@@ -53,41 +53,41 @@ pub fn marks_so_far(score: Score, taps: [Tap], delay: Int, is_two_handed: Bool) 
     }
 
     stroke = if is_two_handed { some(tap.stroke) } else { none }
-    marks.push(mark(score, hit, timing_of(score, hit), stroke))
+    dots.push(dot(score, hit, timing_of(score, hit), stroke))
   }
 
-  marks
+  dots
 }
 
-fn mark(score: Score, hit: Hit, kind: MarkKind, stroke: Stroke?) -> Mark {
+fn dot(score: Score, hit: Hit, kind: DotKind, stroke: Stroke?) -> Dot {
   bar = score.bar_of(hit.step)
   start = bar * score.bar_length()
-  Mark { bar, beat: score.time_of(hit.step) - start, tap: hit.at - start, kind, stroke }
+  Dot { bar, beat: score.time_of(hit.step) - start, tap: hit.at - start, kind, stroke }
 }
 
-fn timing_of(score: Score, hit: Hit) -> MarkKind {
+fn timing_of(score: Score, hit: Hit) -> DotKind {
   if hit.is_on_time(score) { :on_time } else if hit.error(score) < 0 { :early } else { :late }
 }
 
-// Splits a bar's marks into lanes, in each of which their lines are at least `gap` apart.
-pub fn in_lanes(marks: [Mark], gap: Int) -> List<List<Mark>> {
-  var lanes = List<List<Mark>>()
-  for mark in marks.sorted_by(mark => mark.start()) {
-    match lanes.find_where(lane => lane.all(other => other.end() + gap <= mark.start())) {
-      some(free) => lanes[free].push(mark)
-      none => lanes.push([mark])
+// Splits a bar's dots into lanes, in each of which their lines are at least `gap` apart.
+pub fn in_lanes(dots: [Dot], gap: Int) -> List<List<Dot>> {
+  var lanes = List<List<Dot>>()
+  for dot in dots.sorted_by(dot => dot.start()) {
+    match lanes.find_where(lane => lane.all(other => other.end() + gap <= dot.start())) {
+      some(free) => lanes[free].push(dot)
+      none => lanes.push([dot])
     }
   }
 
   lanes
 }
 
-// A mark's line joins its tap to its beat, and an extra tap has none.
-pub fn Mark.start(self) -> Int {
+// A dot's line joins its tap to its beat, and an extra tap has none.
+pub fn Dot.start(self) -> Int {
   if @kind == :extra { @tap } else { min(@beat, @tap) }
 }
 
-pub fn Mark.end(self) -> Int {
+pub fn Dot.end(self) -> Int {
   if @kind == :extra { @tap } else { max(@beat, @tap) }
 }
 

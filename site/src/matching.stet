@@ -143,7 +143,7 @@ pub fn is_off_by(score: Score, tap: Int, margin: Int) -> Bool {
 
 // Taps that are off the beat are only extras, if he has played the band's beats as well.
 fn has_left_the_band(score: Score, silence: Int, taps: [Int]) -> Bool {
-  has_drifted(score, taps) and not has_the_bands_beats(score, silence, taps)
+  plays_off_the_beats(score, taps) and not has_the_bands_beats(score, silence, taps)
 }
 
 // He may have missed one, if there are two bars to go by. Without the last, he may be anywhere.
@@ -172,7 +172,7 @@ fn has_the_bands_beats(score: Score, silence: Int, taps: [Int]) -> Bool {
 
 // It takes two taps that are off the beat, or one that's so far off that its nearest beat is a
 // guess. This counts them, and not their share, so that missing a good tap can't make it true.
-fn has_drifted(score: Score, taps: [Int]) -> Bool {
+fn plays_off_the_beats(score: Score, taps: [Int]) -> Bool {
   claim result == not stays_with_the_band(score, taps)
 
   off_beat_count(score, taps) >= 2 or taps.any(tap => is_off_by(score, tap, score.eighth * 7 / 10))

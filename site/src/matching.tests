@@ -57,8 +57,8 @@ test "with one tap however far off, and any one missed, the exact ones keep thei
   }
 }
 
-// The proof leaves out a silence in which the player has drifted, so those are tried here.
-test "whichever tap a drifting player misses, the others keep their beats" {
+// The proof leaves out a silence in which the player has left the band, so those are tried here.
+test "whichever tap is missed by a player who leaves the band, the others keep their beats" {
   score = score_of([2, 2, 3], silence: each(1, 2, 3, 4))
   rushed = [186, 186, 279]
   dragged = [208, 208, 312]

@@ -3,7 +3,7 @@ import icons { Icon }
 import ./coach { Plan }
 import ./controls
 import ./dances { Dance }
-import ./figures { marks_of, marks_so_far }
+import ./figures { dots_of, dots_so_far }
 import ./history { History }
 import ./outcome { Outcome }
 import ./practice
@@ -23,7 +23,7 @@ pub view Report(dance: Dance) {
       <ShapeChart played={played}/>
       <RoundChart
         score={played.score}
-        marks={marks_of(outcome)}
+        dots={dots_of(outcome)}
         landings={List.filled_by(silence_count, silence => played.landing_error(silence))}
         current_bar={@current_bar}
         summary="{played.on_time_count()} of {played.score.step_count()} beats on time"
@@ -56,8 +56,8 @@ view Introduction(dance: Dance) {
 }
 
 view LiveChart(score: Score, is_two_handed: Bool) {
-  live marks = if practice.activity is :playing(_, delay) {
-    marks_so_far(score, transport.taps, delay, is_two_handed)
+  live dots = if practice.activity is :playing(_, delay) {
+    dots_so_far(score, transport.taps, delay, is_two_handed)
   } else {
     []
   }
@@ -66,7 +66,7 @@ view LiveChart(score: Score, is_two_handed: Bool) {
 
   <RoundChart
     score={score}
-    marks={@marks}
+    dots={@dots}
     landings={[]}
     current_bar={@current_bar}
     summary="{score.bar_count()} bars, about {seconds} seconds"

@@ -1,5 +1,5 @@
 // A round from top to bottom, with a row for each bar and a dot for each tap.
-import ./figures { Mark, MarkKind, in_lanes }
+import ./figures { Dot, DotKind, in_lanes }
 import ./hands { Tally }
 import ./meter { long }
 import ./score { Score }
@@ -12,14 +12,14 @@ data Margins { before: Int, after: Int, width: Int }
 // `landings` has how late he came out of each silence, once the round is over.
 pub view RoundChart(
   score: Score,
-  marks: [Mark],
+  dots: [Dot],
   landings: [Int?],
   current_bar: Int?,
   summary: Str,
   is_two_handed: Bool,
   tally: Tally?,
 ) {
-  live margins = margins_for(score, marks)
+  live margins = margins_for(score, dots)
 
   <figure id="round-chart" class="panel">
     <figcaption>
@@ -41,14 +41,14 @@ pub view RoundChart(
         <BarRow
           score={score}
           bar={bar}
-          marks={marks.filter(mark => mark.bar == bar)}
+          dots={dots.filter(dot => dot.bar == bar)}
           margins={@margins}
           is_current={current_bar == bar}
         />
       }
     </div>
     <div class="legend" aria-hidden="true">
-      for kind in MarkKind.all {
+      for kind in DotKind.all {
         <span><span class="dot {kind.name}"></span>{kind.name.replace("_", " ")}</span>
       }
     </div>
@@ -65,10 +65,10 @@ pub view RoundChart(
   </figure>
 }
 
-view BarRow(score: Score, bar: Int, marks: [Mark], margins: Margins, is_current: Bool) {
+view BarRow(score: Score, bar: Int, dots: [Dot], margins: Margins, is_current: Bool) {
   meter = score.meter
   is_silent = score.is_silent(bar)
-  lanes = in_lanes(marks, margins.width / 20)
+  lanes = in_lanes(dots, margins.width / 20)
 
   <div class="bar" class.silent={is_silent} class.current={is_current}>
     <small>
@@ -89,42 +89,42 @@ view BarRow(score: Score, bar: Int, marks: [Mark], margins: Margins, is_current:
         ></span>
       }
       <div class="lanes">
-        for index, lane in lanes key index { <Lane bar_length={score.bar_length()} marks={lane}/> }
+        for index, lane in lanes key index { <Lane bar_length={score.bar_length()} dots={lane}/> }
       </div>
     </div>
   </div>
 }
 
-view Lane(bar_length: Int, marks: [Mark]) {
+view Lane(bar_length: Int, dots: [Dot]) {
   <div class="lane">
-    for index, mark in marks key index {
-      if mark.is_wrong_stroke {
-        <span class="wrong-stroke" style.left="{percent(mark.tap, bar_length)}%"></span>
+    for index, dot in dots key index {
+      if dot.is_wrong_stroke {
+        <span class="wrong-stroke" style.left="{percent(dot.tap, bar_length)}%"></span>
       }
       <span
-        class="whisker {mark.kind.name}"
-        style.left="{percent(mark.start(), bar_length)}%"
-        style.right="{100.0 - percent(mark.end(), bar_length)}%"
+        class="whisker {dot.kind.name}"
+        style.left="{percent(dot.start(), bar_length)}%"
+        style.right="{100.0 - percent(dot.end(), bar_length)}%"
       ></span>
       <span
-        class="dot {mark.kind.name}"
-        class.low={mark.stroke == :low}
-        class.high={mark.stroke == :high}
-        style.left="{percent(mark.tap, bar_length)}%"
+        class="dot {dot.kind.name}"
+        class.low={dot.stroke == :low}
+        class.high={dot.stroke == :high}
+        style.left="{percent(dot.tap, bar_length)}%"
       ></span>
     }
   </div>
 }
 
 // The style sheet already leaves room for 15% of a bar before it, and 2% after.
-fn margins_for(score: Score, marks: [Mark]) -> Margins {
-  taps = marks.map(mark => mark.tap)
+fn margins_for(score: Score, dots: [Dot]) -> Margins {
+  taps = dots.map(dot => dot.tap)
   before = max(-(taps.min() else 0) - score.bar_length() * 15 / 100, 0)
   after = max((taps.max() else 0) - score.bar_length() * 102 / 100, 0)
   Margins { before, after, width: before + score.bar_length() + after }
 }
 
-fn percent(part: Int, whole: Int) -> F64 { F64(part * 1000 / whole) / 10.0 }
+fn percent(amount: Int, whole: Int) -> F64 { F64(amount * 1000 / whole) / 10.0 }
 
 fn landing_text(score: Score, landing: Int?) -> Text {
   late_by = landing else return "you didn't play to its end"

@@ -103,16 +103,16 @@ pub fn Score.slack(self) -> Int { max(@eighth * 3 / 10, 40) }
 // How far from the band a player may come out of a silence, and still come in with it.
 pub fn Score.landing_slack(self) -> Int { @eighth * 7 / 10 }
 
-// These say what should sound, and share no helper with the code that they judge. A `part` is one
-// of a beat's eighths.
-spec fn should_sound(score: Score, subdivided: [Int], bar: Int, beat: Int, part: Int) -> Bool {
-  bar < 0 or (bar % (2 + score.silence) < 2 and (part == 0 or subdivided.has(beat)))
+// These say what should sound, and share no helper with the code that they judge. A `tick` is one
+// of a beat's eighths, counted from 0.
+spec fn should_sound(score: Score, subdivided: [Int], bar: Int, beat: Int, tick: Int) -> Bool {
+  bar < 0 or (bar % (2 + score.silence) < 2 and (tick == 0 or subdivided.has(beat)))
 }
 
-spec fn is_click_of(score: Score, click: Click, bar: Int, beat: Int, part: Int) -> Bool {
-  click.at == (bar * score.meter.eighths + score.meter.groups[..beat].sum() + part) * score.eighth
-    and (click.voice == :subdivision) == (part > 0)
-    and (click.voice == :downbeat) == (part == 0 and beat == 0)
+spec fn is_click_of(score: Score, click: Click, bar: Int, beat: Int, tick: Int) -> Bool {
+  click.at == (bar * score.meter.eighths + score.meter.groups[..beat].sum() + tick) * score.eighth
+    and (click.voice == :subdivision) == (tick > 0)
+    and (click.voice == :downbeat) == (tick == 0 and beat == 0)
     and click.voice != :tap
 }
 
@@ -120,9 +120,9 @@ spec fn is_planned(score: Score, subdivided: [Int], click: Click) -> Bool {
   opaque
   any bar in -2..=3 * (2 + score.silence) {
     any beat in 0..score.meter.groups.size {
-      any part in 0..score.meter.groups[beat] {
-        should_sound(score, subdivided, bar, beat, part)
-          and is_click_of(score, click, bar, beat, part)
+      any tick in 0..score.meter.groups[beat] {
+        should_sound(score, subdivided, bar, beat, tick)
+          and is_click_of(score, click, bar, beat, tick)
       }
     }
   }
@@ -135,9 +135,9 @@ spec fn sounds_in_full(
   bar: Int,
   beat: Int,
 ) -> Bool {
-  every part in 0..score.meter.groups[beat] {
-    if should_sound(score, subdivided, bar, beat, part) {
-      any click in clicks { is_click_of(score, click, bar, beat, part) }
+  every tick in 0..score.meter.groups[beat] {
+    if should_sound(score, subdivided, bar, beat, tick) {
+      any click in clicks { is_click_of(score, click, bar, beat, tick) }
     }
   }
 }
@@ -182,10 +182,10 @@ fn Score.clicks_in(self, bar: Int, subdivided: [Int]) -> List<Click> {
     step = @step(bar, beat)
     prove step.floor_div(@meter.groups.size) == bar and step.floor_mod(@meter.groups.size) == beat
     more = @clicks_of(step, is_count_in or subdivided.has(beat))
-    prove every part, click in more {
+    prove every tick, click in more {
       is_planned(self, subdivided, click) and not is_in_a_silence(self, click.at)
     } by {
-      sounds_as_planned(self, subdivided, click, bar, beat, part)
+      sounds_as_planned(self, subdivided, click, bar, beat, tick)
     }
 
     clicks.append(more)
@@ -200,19 +200,19 @@ proof fn sounds_as_planned(
   click: Click,
   bar: Int,
   beat: Int,
-  part: Int,
+  tick: Int,
 ) {
   require -2 <= bar <= 3 * (2 + score.silence)
-  require 0 <= beat < score.meter.groups.size and 0 <= part < score.meter.groups[beat]
-  require should_sound(score, subdivided, bar, beat, part)
-    and is_click_of(score, click, bar, beat, part)
+  require 0 <= beat < score.meter.groups.size and 0 <= tick < score.meter.groups[beat]
+  require should_sound(score, subdivided, bar, beat, tick)
+    and is_click_of(score, click, bar, beat, tick)
   claim is_planned(score, subdivided, click)
   claim not is_in_a_silence(score, click.at)
 
   // A beat ends within its bar, so its clicks can't spill into the next.
   spec groups = score.meter.groups
   prove groups.sum() == groups[..beat].sum() + groups[beat] + groups[beat + 1..].sum()
-  prove 0 <= groups[..beat].sum() + part < score.meter.eighths
+  prove 0 <= groups[..beat].sum() + tick < score.meter.eighths
 }
 
 // To hear how a dance goes, a round is played up to its first silence.
@@ -225,14 +225,14 @@ pub fn Score.sample_clicks(self) -> List<Click> {
 pub fn Score.clicks_of(self, step: Int, is_subdivided: Bool) -> List<Click> {
   spec beats = @meter.groups.size
   claim result.size == if is_subdivided { @meter.groups[step.floor_mod(beats)] } else { 1 }
-  claim every part, click in result {
-    is_click_of(self, click, step.floor_div(beats), step.floor_mod(beats), part)
+  claim every tick, click in result {
+    is_click_of(self, click, step.floor_div(beats), step.floor_mod(beats), tick)
   }
 
   beat = @beat_of(step)
-  List.filled_by(if is_subdivided { @meter.groups[beat] } else { 1 }, part => Click {
-    at: @time_of(step) + part * @eighth,
-    voice: if part > 0 { :subdivision } else if beat == 0 { :downbeat } else { :beat },
+  List.filled_by(if is_subdivided { @meter.groups[beat] } else { 1 }, tick => Click {
+    at: @time_of(step) + tick * @eighth,
+    voice: if tick > 0 { :subdivision } else if beat == 0 { :downbeat } else { :beat },
   })
 }
 

@@ -34,7 +34,7 @@ pub view Stage(dance: Dance) {
         caption={@face.caption}
         part={if dance.is_two_handed { dance.pattern.part() } else { [] }}
       />
-      if controls.strokes > 0 { <span class="ripple" key={controls.strokes}></span> }
+      if controls.strike_count > 0 { <span class="ripple" key={controls.strike_count}></span> }
     </button>
     <Buttons/>
     <p id="prompt" role="status">{prompt()}</p>
