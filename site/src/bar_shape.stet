@@ -132,7 +132,10 @@ fn short_beats_share(score: Score, lengths: [Int], change: Int, faults: [Fault])
 
   beats = if undisturbed.is_empty() { short_beats } else { undisturbed }
   gained = beats.sum(beat => short * score.eighth - lengths[beat])
-  gained * change > 0 and gained.abs() * 200 >= change.abs() * beats.size * short * score.eighth
+
+  // Nearer means that they changed by at least half as much, and `change` is in percent.
+  written = beats.size * short * score.eighth
+  gained * change > 0 and gained.abs() * 2 * 100 >= change.abs() * written
 }
 
 // By how many percent the whole bar was faster than the band's.

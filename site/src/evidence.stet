@@ -5,6 +5,11 @@ import ./faults { Fault }
 import ./meter { short }
 import ./performance { Performance }
 
+// An average of n bars is off by chance by about their mean wobble over the root of n, and a fault
+// must be this many times that. It's tuned on the tests' wobbly hands. At 7 a good player is faulted
+// too often, and at 14 a squeezed long beat is mostly missed.
+const margin_over_chance = 10.0
+
 // He's told that he rushed only if a short beat was too short, and that he dragged only if one was
 // too long. So a player whose short beats are all exact is told neither.
 pub spec fn is_fair_to_short_beats(played: Performance, fault: Fault) -> Bool {
@@ -42,7 +47,7 @@ pub fn tolerance_for(played: Performance, bars: [Int], usual: [Int]) -> Int {
   })
 
   mean_wobble = F64(wobbles.sum()) / F64(wobbles.size)
-  by_chance = 10.0 * mean_wobble / F64(bars.size).sqrt()
+  by_chance = margin_over_chance * mean_wobble / F64(bars.size).sqrt()
   by_chance.to_int_clamped(played.score.slack(), played.score.eighth * 7 / 10)
 }
 

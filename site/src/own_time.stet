@@ -12,6 +12,11 @@ data Trail { hit: Hit, from: (Int, Int)?, misfit: Int }
 
 const most_extras_in_a_row = 2  // That's a tap on each eighth of a long beat.
 
+// If one tap in this many jumps or skips a beat, the gaps are no guide to what he meant, and a
+// slide may only be a misreading. It's a judgment, which lets the shortest round's 20 taps have
+// three.
+const taps_per_stumble = 5
+
 // One stray tap isn't enough, and nor is fumbling his way back from the silences.
 pub fn has_lost_the_clicks(score: Score, taps: [Int]) -> Bool {
   claim result == not keeps_the_clicks(score, taps)
@@ -77,7 +82,7 @@ fn slid_away(score: Score, hits: [Hit]) -> Bool {
 
   (slid + jumped).abs() > score.landing_slack()
     and slid.abs() > jumped.abs() * 2
-    and stumbles * 5 < hits.size
+    and stumbles * taps_per_stumble < hits.size
 }
 
 // Whether he was back where he began, against the clicks, in each settled bar.

@@ -2,6 +2,11 @@
 import ./lapses { lapsed_bars, lost_a_silence }
 import ./performance { Performance }
 
+// He may miss or add a tap for one in this many of a round's beats. That's three in the shortest
+// round, so two missed taps always pass, but it's too few to sit out the bars after 1-bar silences
+// in 2+2+3.
+const beats_per_stumble = 6
+
 pub fn is_steady(played: Performance) -> Bool {
   claim if result { (lost_a_silence(played) returns _) and not lost_a_silence(played) }
 
@@ -15,7 +20,7 @@ pub fn stumbles_often(played: Performance, bars: [Int]) -> Bool {
   steps = score.steps().filter(step => bars.has(score.bar_of(step)))
   missed = steps.count(step => played.hit_on(step) is none and not played.gave_up(step))
   extra = played.hits.count(hit => steps.has(hit.step) and played.hit_on(hit.step) != hit)
-  (missed + extra) * 6 > score.step_count()
+  (missed + extra) * beats_per_stumble > score.step_count()
 }
 
 // Whether more than one beat in eight had a length that was well off, and no one tap is to blame.

@@ -1,6 +1,10 @@
 // The lemmas behind the claims in lapses.stet.
 part of lapses
 
+// The longest round has three 4-bar silences, each after two bars of clicks, and one last bar. The
+// lemmas are only used on a round's bars, and without a bound the prover's search runs out.
+const most_bars = 3 * (2 + 4) + 1
+
 spec fn needs(score: Score, symptom: Symptom, bar: Int, step: Int) -> Bool {
   beats = score.meter.groups.size
   from = bar * beats + (symptom.beat else 0)
@@ -56,7 +60,7 @@ proof fn hides_at_most_a_pair(
   bar: Int,
   later: Int,
 ) {
-  require (symptom.way == 1 or symptom.way == -1) and 0 <= bar < later < 20
+  require (symptom.way == 1 or symptom.way == -1) and 0 <= bar < later < most_bars
   require is_plainly_off(whole, bar, symptom.beat, symptom.way)
   require is_plainly_off(whole, later, symptom.beat, symptom.way)
   require lacks_only(played, whole, missed)
@@ -78,7 +82,7 @@ proof fn is_plain_or_hidden(
   symptom: Symptom,
   bar: Int,
 ) {
-  require (symptom.way == 1 or symptom.way == -1) and 0 <= bar < 20
+  require (symptom.way == 1 or symptom.way == -1) and 0 <= bar < most_bars
   require if symptom.beat is some(number) { 0 <= number < whole.score.meter.groups.size }
   require is_plainly_off(whole, bar, symptom.beat, symptom.way)
   require lacks_only(played, whole, missed)
