@@ -6,6 +6,8 @@ import ./meter { Meter }
 import ./score { Click, Score }
 import ./strokes { Stroke, fit_part, has_both_strokes }
 
+part saved_dances
+
 pub const slowest_tempo = 100
 pub const fastest_tempo = 600
 
@@ -28,16 +30,18 @@ pub data Round is Json {
 
 pub Round is fields.Fields
 
-// A dance's plan and mark, which are what counting a round replaces.
-pub data Standing is Json { plan: Plan, is_ready: Bool, is_ready_with_both_hands: Bool }
+// A dance is ready if its latest round was the hardest, clean, and with the band. It's ready with
+// both hands if that round was two-handed too, and had today's part.
+pub type Mark = unmarked | ready | ready_with_both_hands
 
-pub data Dance is Json {
+// How far he has come with a dance, which is what counting a round replaces.
+pub data Standing { plan: Plan = Plan {}, mark: Mark = :unmarked }
+
+pub data Dance {
   key id: Int,
   pattern: Pattern,
-  plan: Plan = Plan {},
+  standing: Standing = Standing {},
   rounds: List<Round> = [],
-  is_ready: Bool = false,  // The latest round was the hardest, clean, and with the band.
-  is_ready_with_both_hands: Bool = false,  // That round was two-handed too, and had today's part.
   is_two_handed: Bool = false,
   // This is kept while the round can be taken back.
   before_latest_round: Standing? = none,
@@ -61,27 +65,27 @@ pub fn Pattern.part(self) -> List<Stroke> {
 }
 
 // The tempo of the next round, which may be below the band's.
-pub fn Dance.tempo(self) -> Int { @pattern.tempo * @plan.speed / 100 }
+pub fn Dance.tempo(self) -> Int { @pattern.tempo * @standing.plan.speed / 100 }
 
 pub fn Dance.score(self) -> Score {
   eighth = (60_000 + @tempo() / 2) / @tempo()
-  Score { meter: @pattern.meter, eighth, silence: @plan.silence }
+  Score { meter: @pattern.meter, eighth, silence: @standing.plan.silence }
 }
 
 // All that sounds in the next round. With two hands, the count-in sounds the part, and the plan may
 // have the other clicks do so.
 pub fn Dance.clicks(self) -> List<Click> {
   // Two hands add no click and move none, so silences stay silent.
-  spec plain = @score().clicks(@plan.subdivided)
+  spec plain = @score().clicks(@standing.plan.subdivided)
   claim result.size == plain.size
   claim every index, click in result {
     click.at == plain[index].at and click.voice == plain[index].voice
   }
 
   score = @score()
-  clicks = score.clicks(@plan.subdivided)
+  clicks = score.clicks(@standing.plan.subdivided)
   if not @is_two_handed { return clicks }
-  score.with_part(clicks, @pattern.part(), if @plan.sounds_part { score.end() } else { 0 })
+  score.with_part(clicks, @pattern.part(), if @standing.plan.sounds_part { score.end() } else { 0 })
 }
 
 pub fn Dance.sample_clicks(self) -> List<Click> {
@@ -110,22 +114,23 @@ pub fn Dance.is_set_up_for(self, played: Dance) -> Bool {
 pub fn Dance.set_two_handed(edit self, is_on: Bool) {
   // Turning it off drops the help with the part, also from the plan that taking a round back would
   // restore. The switch changes nothing else.
-  spec plan = Plan { ..old @plan, sounds_part: is_on and old @plan.sounds_part }
+  spec was = old @standing
+  spec standing = Standing {
+    ..was,
+    plan: Plan { ..was.plan, sounds_part: is_on and was.plan.sounds_part },
+  }
+
   spec before_latest_round = (old @before_latest_round).map(before => Standing {
     ..before,
     plan: Plan { ..before.plan, sounds_part: is_on and before.plan.sounds_part },
   })
 
-  claim self == Dance { ..old self, is_two_handed: is_on, plan, before_latest_round }
+  claim self == Dance { ..old self, is_two_handed: is_on, standing, before_latest_round }
 
   @is_two_handed = is_on
   if is_on { return }
-  @plan.sounds_part = false
+  @standing.plan.sounds_part = false
   if edit @before_latest_round is some(before) { before.plan.sounds_part = false }
-}
-
-pub fn Dance.standing(self) -> Standing {
-  Standing { plan: @plan, is_ready: @is_ready, is_ready_with_both_hands: @is_ready_with_both_hands }
 }
 
 pub fn Dance.round_to_take_back(self) -> Round? {
@@ -156,11 +161,8 @@ pub fn SetList.take_back(edit self, dance_id: Int, round: Round) -> Bool {
   place = @dances.find_where(dance => dance.id == dance_id and dance.round_to_take_back() == round)
     else return false
   edit dance = @dances[place]
-  before = dance.before_latest_round.take() else panic("it has a round to take back")
+  dance.standing = dance.before_latest_round.take() else panic("it has a round to take back")
   _ = dance.rounds.pop()
-  dance.plan = before.plan
-  dance.is_ready = before.is_ready
-  dance.is_ready_with_both_hands = before.is_ready_with_both_hands
   true
 }
 
@@ -169,14 +171,7 @@ pub fn SetList.take_back(edit self, dance_id: Int, round: Round) -> Bool {
 spec fn is_taken_back(round: Round, was: Dance, now: Dance) -> Bool {
   was.rounds == now.rounds + [round]
     and was.before_latest_round is some(before)
-    and now == Dance {
-      ..was,
-      rounds: now.rounds,
-      plan: before.plan,
-      is_ready: before.is_ready,
-      is_ready_with_both_hands: before.is_ready_with_both_hands,
-      before_latest_round: none,
-    }
+    and now == Dance { ..was, rounds: now.rounds, standing: before, before_latest_round: none }
 }
 
 pub fn SetList.add(edit self, take pattern: Pattern) -> Int {
@@ -206,12 +201,14 @@ fn Dance.rewrite(edit self, opened: Pattern, typed: Pattern) {
 
   // A new part keeps the plan, the rounds and Ready.
   claim if has_same_rhythm {
-    @plan == old @plan and @rounds == old @rounds and @is_ready == old @is_ready
+    @standing.plan == old @standing.plan
+      and @rounds == old @rounds
+      and (@standing.mark == :unmarked) == (old @standing.mark == :unmarked)
   }
 
   // "Both hands" outlasts an edit only if the part does.
-  claim @is_ready_with_both_hands
-    == (old @is_ready_with_both_hands
+  claim (@standing.mark == :ready_with_both_hands)
+    == (old @standing.mark == :ready_with_both_hands
       and @is_same_as(old self)
       and @pattern.part() == old @pattern.part())
 
@@ -220,8 +217,11 @@ fn Dance.rewrite(edit self, opened: Pattern, typed: Pattern) {
     == if @is_same_as(old self) {
       (old @before_latest_round).map(before => Standing {
         ..before,
-        is_ready_with_both_hands: before.is_ready_with_both_hands
-          and @pattern.part() == old @pattern.part(),
+        mark: if before.mark == :ready_with_both_hands and @pattern.part() != old @pattern.part() {
+          :ready
+        } else {
+          before.mark
+        },
       })
     } else {
       none
@@ -235,12 +235,16 @@ fn Dance.rewrite(edit self, opened: Pattern, typed: Pattern) {
   }
 
   if pattern.part() != @pattern.part() {
-    @is_ready_with_both_hands = false
-    if edit @before_latest_round is some(before) { before.is_ready_with_both_hands = false }
+    @standing.drop_both_hands()
+    if edit @before_latest_round is some(before) { before.drop_both_hands() }
   }
 
   fresh = Dance { id: @id, pattern, is_two_handed: @is_two_handed, before_latest_round: none }
   if @is_same_as(fresh) { @pattern = fresh.pattern } else { self = fresh }
+}
+
+fn Standing.drop_both_hands(edit self) {
+  if @mark == :ready_with_both_hands { @mark = :ready }
 }
 
 // Another tab's part is kept unless he changed a stroke, and then on any beats that his lacks.

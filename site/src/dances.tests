@@ -22,13 +22,11 @@ fn take_back_first(edit set_list: SetList) {
 
 fn numbers(set_list: SetList) -> List<Int> { set_list.dances[0].rounds.map(round => round.number) }
 
-test "a round that's taken straight back leaves every dance as it was" (plan: Plan, mark: u8) {
+test "a round that's taken straight back leaves every dance as it was" (standing: Standing) {
   var set_list = starter_set()
   play(edit set_list, 1)
-  set_list.dances[0].plan = plan
-  set_list.dances[0].is_two_handed = plan.sounds_part
-  set_list.dances[0].is_ready = mark % 3 > 0
-  set_list.dances[0].is_ready_with_both_hands = mark % 3 == 2
+  set_list.dances[0].standing = standing
+  set_list.dances[0].is_two_handed = standing.plan.sounds_part
   before = copy set_list.dances
   play(edit set_list, 0, long_beat: each(300, 250))
   take_back_first(edit set_list)
@@ -50,10 +48,10 @@ test "the plan goes back to what it was when the round was counted, not when it 
   var set_list = starter_set()
   dance = copy set_list.dances[0]
   taps = play_alone(dance.score(), [200, 200, 300]).map(at => Tap { at, stroke: :low })
-  set_list.dances[0].plan = Plan { speed: 70 }
+  set_list.dances[0].standing.plan = Plan { speed: 70 }
   judge_round(dance, taps, 0).record_in(edit set_list)
   take_back_first(edit set_list)
-  expect set_list.dances[0].plan == Plan { speed: 70 }
+  expect set_list.dances[0].standing.plan == Plan { speed: 70 }
 }
 
 test "a press that's out of date takes nothing back, even a round just like the one it names" {
@@ -92,7 +90,7 @@ test "a new name keeps the round to take back, and starting the drill over doesn
 
 test "taking a round back doesn't bring back both hands for a part that has been changed since" {
   var set_list = starter_set()
-  dance = Dance { ..set_list.dances[0], is_ready: true, is_ready_with_both_hands: true }
+  dance = Dance { ..set_list.dances[0], standing: Standing { mark: :ready_with_both_hands } }
   set_list.dances[0] = dance
   play(edit set_list, 0, long_beat: 250)
   other_part = Pattern { ..dance.pattern, strokes: [:low, :high, :low] }
@@ -102,19 +100,19 @@ test "taking a round back doesn't bring back both hands for a part that has been
   }
 
   take_back_first(edit set_list)
-  expect set_list.dances[0].is_ready and not set_list.dances[0].is_ready_with_both_hands
+  expect set_list.dances[0].standing.mark == :ready
 }
 
 test "taking a round back doesn't bring back the part's help once the switch has been off" {
   var set_list = starter_set()
   set_list.dances[0].is_two_handed = true
-  set_list.dances[0].plan = Plan { speed: 80, subdivided: [2], sounds_part: true }
+  set_list.dances[0].standing.plan = Plan { speed: 80, subdivided: [2], sounds_part: true }
   play(edit set_list, 0)
   is_on_again = each(false, true)
   set_list.dances[0].set_two_handed(false)
   if is_on_again { set_list.dances[0].set_two_handed(true) }
   take_back_first(edit set_list)
-  expect set_list.dances[0].plan == Plan { speed: 80, subdivided: [2] }
+  expect set_list.dances[0].standing.plan == Plan { speed: 80, subdivided: [2] }
   expect set_list.dances[0].is_two_handed == is_on_again
 }
 

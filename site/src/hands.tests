@@ -1,10 +1,11 @@
 import random { Rng }
 import ./coach { Plan }
-import ./dances { Dance, Pattern, SetList, starter_set }
+import ./dances { Dance, Mark, Pattern, SetList, Standing, starter_set }
 import ./outcome { Outcome, judge_round }
 import ./players {
   any_habit, any_score, go_wrong_in, play_part, swap_hands, turned_racenica, with_strokes,
 }
+import ./rounds { with_plan }
 import ./score { Silence }
 import ./verdict { Verdict, When }
 import ./wording
@@ -12,7 +13,7 @@ import ./wording
 fn two_handed(name: Str, silence: Silence) -> Dance {
   dances = starter_set().dances
   dance = dances.first_where(dance => dance.pattern.name == name) else panic("it's a starter")
-  Dance { ..dance, plan: Plan { silence }, is_two_handed: true }
+  Dance { ..with_plan(dance, Plan { silence }), is_two_handed: true }
 }
 
 fn exact_taps(dance: Dance) -> List<Tap> { play_part(dance.score(), dance.pattern.part()) }
@@ -112,29 +113,29 @@ test "a stroke fault follows a timing fault, but an unsteady or regrouped round 
   for unjudged in [regrouped, gappy, []] {
     outcome = judge_round(dance, unjudged, 0)
     expect outcome.tally is none and not outcome.next.sounds_part
-    helped = Dance { ..dance, plan: Plan { silence: 2, sounds_part: true } }
+    helped = with_plan(dance, Plan { silence: 2, sounds_part: true })
     expect judge_round(helped, unjudged, 0).next.sounds_part
   }
 }
 
-// Whether the saved dance is ready, and with both hands, after a round that began as `played`.
-fn mark_after(saved: Dance, played: Dance, taps: [Tap]) -> (Bool, Bool) {
+// The saved dance's mark after a round that began as `played`.
+fn mark_after(saved: Dance, played: Dance, taps: [Tap]) -> Mark {
   var set_list = SetList { dances: [saved] }
   judge_round(played, taps, 0).record_in(edit set_list)
-  (set_list.dances[0].is_ready, set_list.dances[0].is_ready_with_both_hands)
+  set_list.dances[0].standing.mark
 }
 
 test "both hands takes a clean round with no help, and a missed tap doesn't cost it" {
   dance = two_handed("Račenica", 4)
   taps = exact_taps(dance)
-  expect mark_after(dance, dance, taps.filter(tap => tap.at != 4200)) == (true, true)
-  expect mark_after(dance, dance, swap_hands(taps, [0, 4200])) == (true, true)
+  expect mark_after(dance, dance, taps.filter(tap => tap.at != 4200)) == :ready_with_both_hands
+  expect mark_after(dance, dance, swap_hands(taps, [0, 4200])) == :ready_with_both_hands
 
-  ready = Dance { ..dance, is_ready: true, is_ready_with_both_hands: true }
-  expect mark_after(ready, ready, swap_hands(taps, [0, 4200, 4600])) == (false, false)
-  expect mark_after(ready, ready, []) == (true, true)
-  helped = Dance { ..dance, plan: Plan { silence: 4, sounds_part: true } }
-  expect mark_after(helped, helped, taps) == (false, false)
+  ready = Dance { ..dance, standing: Standing { ..dance.standing, mark: :ready_with_both_hands } }
+  expect mark_after(ready, ready, swap_hands(taps, [0, 4200, 4600])) == :unmarked
+  expect mark_after(ready, ready, []) == :ready_with_both_hands
+  helped = with_plan(dance, Plan { silence: 4, sounds_part: true })
+  expect mark_after(helped, helped, taps) == :unmarked
 }
 
 test "a round isn't recorded if another tab has just changed its part or turned its switch" {
@@ -143,7 +144,7 @@ test "a round isn't recorded if another tab has just changed its part or turned 
     Dance { ..dance, pattern: Pattern { ..dance.pattern, strokes: [:low, :high, :low] } },
     Dance { ..dance, is_two_handed: false },
   )
-  expect mark_after(changed, dance, exact_taps(dance)) == (false, false)
+  expect mark_after(changed, dance, exact_taps(dance)) == :unmarked
 }
 
 fn any_dance(edit dice: Rng) -> Dance {
@@ -151,7 +152,12 @@ fn any_dance(edit dice: Rng) -> Dance {
   var strokes = List<Stroke>()
   for _ in score.meter.groups { strokes.push(Stroke.all[dice.below(2)]) }
   pattern = Pattern { name: "Kolo", meter: score.meter, tempo: dice.between(100, 600), strokes }
-  Dance { id: 1, pattern, plan: Plan { silence: score.silence }, is_two_handed: true }
+  Dance {
+    id: 1,
+    pattern,
+    standing: Standing { plan: Plan { silence: score.silence } },
+    is_two_handed: true,
+  }
 }
 
 // The ticket's rule, worked out from what he played in each bar. A missed beat is none.

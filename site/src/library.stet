@@ -33,7 +33,9 @@ pub fn rewrite(opened: Dance, typed: Pattern) { @saved.change(it => it.rewrite(o
 
 pub fn set_plan(id: Int, plan: Plan) {
   @saved.change(it => {
-    if edit it.dances.first_where(dance => dance.id == id) is some(dance) { dance.plan = plan }
+    if edit it.dances.first_where(dance => dance.id == id) is some(dance) {
+      dance.standing.plan = plan
+    }
   })
 }
 

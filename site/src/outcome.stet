@@ -1,6 +1,6 @@
 // All that comes of playing one round.
 import ./coach { Plan, next_plan }
-import ./dances { Dance, Round, SetList }
+import ./dances { Dance, Mark, Round, SetList, Standing }
 import ./diagnosis { diagnose }
 import ./evidence { is_fair_to_short_beats }
 import ./hands { Tally, is_wrong, stroke_at, tally_strokes }
@@ -57,22 +57,23 @@ pub fn judge_round(dance: Dance, taps: [Tap], delay: Int) -> Outcome {
   }
 
   // A round that he sat out changes nothing.
-  claim if result.verdict == :too_few_taps { result.next == dance.plan }
+  claim if result.verdict == :too_few_taps { result.next == dance.standing.plan }
 
   // Only a clean round makes the drill harder, and it never makes it easier.
   claim if result.verdict == :judged([]) {
     result.next.subdivided.is_empty()
-      and result.next.speed >= dance.plan.speed
-      and result.next.silence >= dance.plan.silence
+      and result.next.speed >= dance.standing.plan.speed
+      and result.next.silence >= dance.standing.plan.silence
   } else {
-    result.next.speed <= dance.plan.speed and result.next.silence <= dance.plan.silence
+    result.next.speed <= dance.standing.plan.speed
+      and result.next.silence <= dance.standing.plan.silence
   }
 
   // An unsteady round doesn't show that he can do without any of his subdivisions.
   claim if result.verdict is :judged(findings)
       and (any finding in findings { finding.fault == :unsteady }) {
     every beat in 0..dance.pattern.meter.groups.size {
-      if dance.plan.subdivided.has(beat) { result.next.subdivided.has(beat) }
+      if dance.standing.plan.subdivided.has(beat) { result.next.subdivided.has(beat) }
     }
   }
 
@@ -103,7 +104,7 @@ fn outcome_of(dance: Dance, taps: [Tap]) -> Outcome {
     played,
     tally: none,
     verdict: :too_few_taps,
-    next: dance.plan,
+    next: dance.standing.plan,
   }
 
   part = dance.pattern.part()
@@ -115,7 +116,7 @@ fn outcome_of(dance: Dance, taps: [Tap]) -> Outcome {
     timing
   }
 
-  next = next_plan(dance.pattern.meter, dance.plan, findings.map(found => found.fault))
+  next = next_plan(dance.pattern.meter, dance.standing.plan, findings.map(found => found.fault))
   Outcome { dance, taps, played, tally, verdict: :judged(findings), next }
 }
 
@@ -150,10 +151,22 @@ spec fn came_out_with_the_band(played: Performance, silence: Int) -> Bool {
     and -7 * played.score.eighth <= 10 * late_by <= 7 * played.score.eighth
 }
 
+fn Outcome.mark(self) -> Mark {
+  is_ready =
+    @is_clean() and @dance.standing.plan.is_hardest() and @silences_off_the_band().is_empty()
+  if not is_ready {
+    :unmarked
+  } else if @dance.is_two_handed {
+    :ready_with_both_hands
+  } else {
+    :ready
+  }
+}
+
 // Returns the round as it's listed, if it counts. Another tab may have changed or removed the dance
 // during the round, and then it's left alone.
 pub fn Outcome.record_in(self, edit set_list: SetList) -> ignorable Round? {
-  spec was_hardest = @dance.plan
+  spec was_hardest = @dance.standing.plan
     == Plan { speed: 100, silence: 4, subdivided: [], sounds_part: false }
   spec kept_the_band = every silence in 0..3 { came_out_with_the_band(@played, silence) }
   spec earns_it = @verdict == :judged([]) and was_hardest and kept_the_band
@@ -161,13 +174,15 @@ pub fn Outcome.record_in(self, edit set_list: SetList) -> ignorable Round? {
   // Only the hardest round makes a dance ready, and only if it was clean and he came out of every
   // silence with the band.
   claim every index, dance in set_list.dances {
-    not dance.is_ready or (old set_list.dances).get(index)?.is_ready == true or earns_it
+    dance.standing.mark == :unmarked
+      or ((old set_list.dances).get(index) is some(was) and was.standing.mark != :unmarked)
+      or earns_it
   }
 
   // Only such a round earns "both hands", and only if it was two-handed, with the dance's own part.
   claim every index, dance in set_list.dances {
     (old set_list.dances).get(index) == dance
-      or (dance.is_ready_with_both_hands == (earns_it and @dance.is_two_handed)
+      or ((dance.standing.mark == :ready_with_both_hands) == (earns_it and @dance.is_two_handed)
         and (not @dance.is_two_handed or dance.pattern.part() == @dance.pattern.part()))
   }
 
@@ -175,7 +190,9 @@ pub fn Outcome.record_in(self, edit set_list: SetList) -> ignorable Round? {
   claim set_list.dances.size == (old set_list.dances).size
   claim every index, dance in set_list.dances {
     (old set_list.dances).get(index) == dance
-      or (dance.id == @dance.id and dance.plan == @next and dance.is_ready == earns_it)
+      or (dance.id == @dance.id
+        and dance.standing.plan == @next
+        and (dance.standing.mark != :unmarked) == earns_it)
   }
 
   // A round that doesn't count changes nothing, and one that does gets an id that's then used up.
@@ -196,21 +213,18 @@ pub fn Outcome.record_in(self, edit set_list: SetList) -> ignorable Round? {
     (old set_list.dances).get(index) is some(was)
       and dance.id == was.id
       and (dance == was
-        or (dance.round_to_take_back() == result and dance.before_latest_round == was.standing()))
+        or (dance.round_to_take_back() == result and dance.before_latest_round == was.standing))
   }
 
   if @verdict == :too_few_taps { return none }
   place = try set_list.dances.find_where(dance => dance.is_set_up_for(@dance))
   edit saved = set_list.dances[place]
-  saved.before_latest_round = saved.standing()
-  saved.plan = @next
-  saved.is_ready = @is_clean() and @dance.plan.is_hardest() and @silences_off_the_band().is_empty()
-  saved.is_ready_with_both_hands = saved.is_ready and @dance.is_two_handed
+  saved.before_latest_round = replace(edit saved.standing, Standing { plan: @next, mark: @mark() })
   round = Round {
     id: set_list.next_id,
     number: (saved.rounds.last()?.number else 0) + 1,
-    speed: @dance.plan.speed,
-    silence: @dance.plan.silence,
+    speed: @dance.standing.plan.speed,
+    silence: @dance.standing.plan.silence,
     percent_on_time: @played.on_time_count() * 100 / @played.score.step_count(),
     heard: wording.headline(@dance.pattern.meter, @verdict),
     is_clean: @is_clean(),
@@ -232,11 +246,7 @@ pub fn Outcome.record_and_take_back(self, edit set_list: SetList) -> Bool {
 
   // The press is never refused, and every dance ends with the plan and the mark that it had.
   claim result and set_list.dances.size == (old set_list.dances).size
-  claim every index, was in old set_list.dances {
-    set_list.dances[index].plan == was.plan
-      and set_list.dances[index].is_ready == was.is_ready
-      and set_list.dances[index].is_ready_with_both_hands == was.is_ready_with_both_hands
-  }
+  claim every index, was in old set_list.dances { set_list.dances[index].standing == was.standing }
 
   round = @record_in(edit set_list) else return true
   set_list.take_back(@dance.id, round)

@@ -7,7 +7,7 @@ import ./players {
   any_score, go_wrong_in, misplace_in, never_rejoin, play, play_alone, play_on, play_silences,
   play_well, scatter, times_of, with_long_beats, without,
 }
-import ./rounds { dance_named, extra_count, judge_times, missed_count }
+import ./rounds { dance_named, extra_count, judge_times, missed_count, with_plan }
 import ./score { Score, Silence }
 import ./verdict { Finding }
 
@@ -24,9 +24,10 @@ test "a dance stops being ready after a faulty round, but not after one that he 
   dance = dance_named("Račenica", 4)
   judge_times(dance, play_well(dance.score()), 0).record_in(edit set_list)
   judge_times(dance, [], 0).record_in(edit set_list)
-  expect set_list.dances.map(saved => saved.is_ready) == [true, false, false, false, false]
+  expect set_list.dances.map(saved => saved.standing.mark)
+    == [:ready, :unmarked, :unmarked, :unmarked, :unmarked]
   judge_times(dance, play_alone(dance.score(), [200, 200, 250]), 0).record_in(edit set_list)
-  expect not set_list.dances[0].is_ready
+  expect set_list.dances[0].standing.mark == :unmarked
 }
 
 test "a round isn't recorded if its dance has been given other groups" {
@@ -87,14 +88,14 @@ test "Čoček that's played as 2+2+2+4 has a stretched long beat" {
   dance = dance_named("Čoček", each(2, 3, 4))
   outcome = judge_times(dance, play_alone(dance.score(), [200, 200, 200, 400]), 0)
   expect outcome.verdict == in_silence(:stretched(3, 40))
-  expect outcome.next == Plan { ..dance.plan, subdivided: [3] }
+  expect outcome.next == Plan { ..dance.standing.plan, subdivided: [3] }
 }
 
 test "Kopanica that's played as 2+2+4+2+2 has a stretched long beat" {
   dance = dance_named("Kopanica", each(2, 3, 4))
   outcome = judge_times(dance, play_alone(dance.score(), [200, 200, 400, 200, 200]), 0)
   expect outcome.verdict == in_silence(:stretched(2, 40))
-  expect outcome.next == Plan { ..dance.plan, subdivided: [2] }
+  expect outcome.next == Plan { ..dance.standing.plan, subdivided: [2] }
 }
 
 test "a long beat that's held for over four eighths, bar after bar, is stretched" {
@@ -148,7 +149,11 @@ fn after_the_hardest_round(taps: [Int]) -> (Text, List<Int>, Bool) {
   var set_list = starter_set()
   outcome = judge_times(dance_named("Račenica", 4), taps, 0)
   outcome.record_in(edit set_list)
-  (heard_in(outcome), set_list.dances[0].plan.subdivided, set_list.dances[0].is_ready)
+  (
+    heard_in(outcome),
+    set_list.dances[0].standing.plan.subdivided,
+    set_list.dances[0].standing.mark == :ready,
+  )
 }
 
 test "one silence that's plainly wrong is named, and the dance isn't ready" {
@@ -212,7 +217,7 @@ test "a player who waits for the next downbeat to rejoin is still told of his sq
   dance = dance_named("Račenica", each(1, 2))
   outcome = judge_times(dance, times_of(play_on(dance.score(), [200, 200, 250], :waits_it_out)), 0)
   expect heard_in(outcome) == "Long beat squeezed"
-  expect outcome.next == Plan { ..dance.plan, subdivided: [2] }
+  expect outcome.next == Plan { ..dance.standing.plan, subdivided: [2] }
 }
 
 test "a rusher who plays on until he hears the clicks isn't slowed for one missed tap" {
@@ -255,7 +260,7 @@ test "a beat that's left out of every silent bar is counted into, and then slowe
   (dance, taps) = (dance_named("Račenica", 1), leaving_out(1, [3600, 7800, 12_000]))
   first = judge_times(dance, taps, 0)
   expect heard_in(first) == "Long beat left out" and first.next == Plan { subdivided: [1] }
-  second = judge_times(Dance { ..dance, plan: first.next }, taps, 0)
+  second = judge_times(with_plan(dance, first.next), taps, 0)
   expect second.verdict == first.verdict and second.next == Plan { speed: 90, subdivided: [1] }
 }
 
@@ -272,13 +277,14 @@ test "a player who comes out of two silences an eighth ahead held it, but is no 
   dance = dance_named("Račenica", 4)
   exact = play_well(dance.score())
   judge_times(dance, exact, 0).record_in(edit set_list)
-  expect set_list.dances[0].is_ready
+  expect set_list.dances[0].standing.mark == :ready
 
   taps = exact.map(tap => if tap is 4200..=8400 | 12_600..=16_800 { tap - 200 } else { tap })
   outcome = judge_times(dance, taps, 0)
   outcome.record_in(edit set_list)
-  expect heard_in(outcome) == "You held it" and set_list.dances[0].plan == dance.plan
-  expect not set_list.dances[0].is_ready
+  expect heard_in(outcome) == "You held it"
+    and set_list.dances[0].standing.plan == dance.standing.plan
+  expect set_list.dances[0].standing.mark == :unmarked
 }
 
 test "a player who comes out a little ahead, or misses the downbeat there, is ready" {
@@ -304,13 +310,13 @@ test "a silence that he doesn't play to its end keeps a dance from being ready" 
 fn any_hardest_dance(edit dice: Rng) -> Dance {
   meter = any_score(edit dice).meter
   pattern = Pattern { name: "Kolo", meter, tempo: dice.between(100, 600) }
-  Dance { id: 1, pattern, plan: Plan { silence: 4 } }
+  Dance { id: 1, pattern, standing: Standing { plan: Plan { silence: 4 } } }
 }
 
 fn is_ready_after(dance: Dance, taps: [Int]) -> Bool {
   var set_list = SetList { dances: [dance] }
   judge_times(dance, taps, 0).record_in(edit set_list)
-  set_list.dances[0].is_ready
+  set_list.dances[0].standing.mark == :ready
 }
 
 // The claim starts from the chart's figure, and this from where he really was.
@@ -363,7 +369,7 @@ test "a downbeat that's late or early in each silent bar is misplaced, and the l
   outcome = judge_times(dance, taps, 0)
   expect outcome.verdict == in_silence(:misplaced(0, late_by))
   expect heard_in(outcome) == "Beat 1 misplaced"
-  expect outcome.next == Plan { ..dance.plan, subdivided: [leading_beat] }
+  expect outcome.next == Plan { ..dance.standing.plan, subdivided: [leading_beat] }
 }
 
 test "Čoček that's played as 2+3+2+3 has beat 2 stretched, which is ticked out and then slowed" {
@@ -373,7 +379,7 @@ test "Čoček that's played as 2+3+2+3 has beat 2 stretched, which is ticked out
   first = judge_times(dance, taps, 0)
   expect heard_in(first) == "Beat 2 stretched" and first.verdict == in_silence(:stretched(1, 30))
   expect first.next == Plan { subdivided: [1] }
-  second = judge_times(Dance { ..dance, plan: first.next }, taps, 0)
+  second = judge_times(with_plan(dance, first.next), taps, 0)
   expect second.next == Plan { speed: 90, subdivided: [1] }
 }
 
@@ -385,14 +391,14 @@ test "a first beat that's half an eighth too long or too short is named, and isn
   )
   outcome = judge_times(dance, play_alone(dance.score(), [length, 200, 300]), 0)
   expect heard_in(outcome) == name and outcome.verdict == in_silence(fault)
-  expect outcome.next == Plan { ..dance.plan, subdivided: [0] }
+  expect outcome.next == Plan { ..dance.standing.plan, subdivided: [0] }
 }
 
 test "the right rhythm, over an eighth off the click, gets no help" {
   dance = dance_named("Račenica", 1)
   (late_by, name) = each((320, "Behind the click"), (-250, "Ahead of the click"))
   outcome = judge_times(dance, play_well(dance.score()).map(tap => tap + late_by), 0)
-  expect heard_in(outcome) == name and outcome.next == dance.plan
+  expect heard_in(outcome) == name and outcome.next == dance.standing.plan
   expect outcome.verdict
     == :judged([Finding { fault: :off_the_click(late_by), when: :with_clicks }])
   expect [0, 1, 2].all(silence => outcome.played.landing_error(silence) == late_by)

@@ -6,7 +6,7 @@ import ./practice
 import ./wording
 
 pub view PlanStrip(dance: Dance) {
-  plan = dance.plan
+  plan = dance.standing.plan
 
   <dl id="plan">
     <div class.helping={plan.speed < full_speed}>

@@ -19,7 +19,7 @@ pub view Report(dance: Dance) {
   <section id="report" aria-label="Results">
     if practice.outcome is some(outcome) {
       played = outcome.played
-      <VerdictCard outcome={outcome} next={dance.plan}/>
+      <VerdictCard outcome={outcome} next={dance.standing.plan}/>
       <ShapeChart played={played}/>
       <RoundChart
         score={played.score}
@@ -43,7 +43,7 @@ view Introduction(dance: Dance) {
     <h2>"Keep going when the clicks stop"</h2>
     <p>
       "After two bars of count-in, tap once on each beat. Three times, the clicks drop out for "
-      "{wording.bars(dance.plan.silence)}. Then you'll see whether you squeezed the long beat, "
+      "{wording.bars(dance.standing.plan.silence)}. Then you'll see whether you squeezed the long beat, "
       "misplaced it, regrouped the bar or rushed, and the next round will help with just that."
     </p>
     if dance.is_two_handed {
@@ -100,7 +100,7 @@ view VerdictCard(outcome: Outcome, next: Plan) {
       :judged(_) if is_clean => {
         <h2>{wording.headline(meter, outcome.verdict)}</h2>
         off_the_band = outcome.silences_off_the_band()
-        if not outcome.dance.plan.is_hardest() {
+        if not outcome.dance.standing.plan.is_hardest() {
           <p>"Your bars kept their shape and their tempo through the silences."</p>
         } else if off_the_band.is_empty() {
           <p>"That was the band's tempo, with the longest silences and no help. Živeli!"</p>
@@ -119,7 +119,7 @@ view VerdictCard(outcome: Outcome, next: Plan) {
     <footer>
       <p id="next">
         <strong>"Next round: "</strong>
-        {wording.plan_change(meter, outcome.dance.plan, next)}
+        {wording.plan_change(meter, outcome.dance.standing.plan, next)}
       </p>
       if outcome.verdict != :too_few_taps { <ReplayButton/> }
     </footer>

@@ -1,6 +1,6 @@
 // Helpers with which the tests of the rules set up a round, judge it and read what came of it.
 import ./coach { Plan }
-import ./dances { Dance, starter_set }
+import ./dances { Dance, Standing, starter_set }
 import ./outcome { Outcome, judge_round }
 import ./performance { Performance }
 import ./score { Silence }
@@ -9,7 +9,11 @@ import ./strokes { Tap }
 pub fn dance_named(name: Str, silence: Silence) -> Dance {
   dances = starter_set().dances
   dance = dances.first_where(dance => dance.pattern.name == name) else panic("it's a starter")
-  Dance { ..dance, plan: Plan { silence } }
+  with_plan(dance, Plan { silence })
+}
+
+pub fn with_plan(dance: Dance, plan: Plan) -> Dance {
+  Dance { ..dance, standing: Standing { ..dance.standing, plan } }
 }
 
 // These rounds have the switch off, so the strokes don't matter.

@@ -67,10 +67,10 @@ view DanceButton(dance: Dance) {
     <span class="stitches">
       for beat, group in pattern.meter.groups key beat { <span class.long={group == long}></span> }
     </span>
-    if dance.is_ready {
-      <span class="badge success">
-        if dance.is_ready_with_both_hands { "Ready, both hands" } else { "Ready" }
-      </span>
+    match dance.standing.mark {
+      :unmarked => {}
+      :ready => <span class="badge success">"Ready"</span>
+      :ready_with_both_hands => <span class="badge success">"Ready, both hands"</span>
     }
   </button>
 }

@@ -28,7 +28,7 @@ pub view Stage(dance: Dance) {
     >
       <Drum
         meter={dance.pattern.meter}
-        subdivided={dance.plan.subdivided}
+        subdivided={dance.standing.plan.subdivided}
         position={@face.position}
         title={@face.title}
         caption={@face.caption}
