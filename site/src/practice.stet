@@ -14,19 +14,21 @@ pub type Activity =
 
 pub type Notice = no_sound | interrupted | warm_up_failed(WarmUpError) | warmed_up
 
+// `listed` is the round as the dance's latest rounds have it, if it counted.
+data LastRound { outcome: Outcome, listed: Round? }
+
 pub var activity = Activity.resting
 pub var notice: Notice? = none
 
 // This isn't saved, since he may have other headphones on next time.
 pub var delay: Int? = none
 
-var last_outcome: Outcome? = none
-var last_round: Round? = none  // That outcome as it was listed, if it counted.
+var last_round: LastRound? = none
 
 // A round's outcome shows until the next round, for as long as its dance is the chosen one.
-pub live outcome = if @last_outcome is some(last)
-    and library.chosen?.has_music_of(last.dance) == true {
-  @last_outcome
+pub live outcome = if @last_round is some(last)
+    and library.chosen?.has_music_of(last.outcome.dance) == true {
+  some(last.outcome)
 } else {
   none
 }
@@ -40,7 +42,7 @@ pub fn start_warm_up() { begin(:warming_up) }
 // There's no round without a measured delay, so the first start is a warm-up.
 pub fn start(dance: Dance) {
   measured = @delay else return start_warm_up()
-  @last_outcome = none
+  @last_round = none
   begin(:playing(dance, measured))
 }
 
@@ -91,8 +93,8 @@ fn run_round(dance: Dance, measured: Int) {
   // The last tap is as late as all the others, so the round waits for it.
   await transport.run(dance.clicks(), score.start(), score.end() + max(measured, 0))
   judged = judge_round(dance, transport.taps, measured)
-  @last_round = library.record(judged)
-  @last_outcome = judged
+  listed = library.record(judged)
+  @last_round = LastRound { outcome: judged, listed }
 }
 
 fn run_replay(judged: Outcome) {
@@ -119,10 +121,10 @@ task stop_when_the_dance_goes {
 
 // A round's verdict, charts and replay go with it, whichever tab takes it back.
 task forget_a_round_that_is_taken_back {
-  run while @last_outcome is some(last)
-    and @last_round is some(round)
-    and library.all.any(dance => dance.is_same_as(last.dance) and dance.has_lost(round))
+  run while @last_round is some(last)
+    and last.listed is some(round)
+    and library.all.any(dance => dance.is_same_as(last.outcome.dance) and dance.has_lost(round))
 
   if @activity is :replaying(_) { stop() }
-  @last_outcome = none
+  @last_round = none
 }
