@@ -1,5 +1,5 @@
-// Names the rush or the drag of a player who's adrift: one who slid away from the band, and whom the
-// clicks didn't bring back.
+// Names the rush or the drag of a player who's adrift: one who slid away from the band, and whom
+// the clicks didn't bring back.
 import ./bar_shape { tempo_fault }
 import ./evidence { is_borne_out, is_fair_to_short_beats }
 import ./faults { Fault }
@@ -7,8 +7,8 @@ import ./performance { Performance }
 import ./score { Score }
 import ./verdict { Finding, when_of }
 
-// Adds his change of pace to the `findings` that any player would get. He's off the click because of
-// his fault, so that's named only for want of one.
+// Adds his change of pace to the `findings` that any player would get. He's off the click because
+// of his fault, so that's named only for want of one.
 pub fn findings_adrift(played: Performance, findings: [Finding]) -> List<Finding> {
   claim not result.is_empty()
 

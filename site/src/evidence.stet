@@ -6,8 +6,8 @@ import ./meter { short }
 import ./performance { Performance }
 
 // An average of n bars is off by chance by about their mean wobble over the root of n, and a fault
-// must be this many times that. It's tuned on the tests' wobbly hands. At 7 a good player is faulted
-// too often, and at 14 a squeezed long beat is mostly missed.
+// must be this many times that. It's tuned on the tests' wobbly hands. At 7 a good player is
+// faulted too often, and at 14 a squeezed long beat is mostly missed.
 const margin_over_chance = 10.0
 
 // He's told that he rushed only if a short beat was too short, and that he dragged only if one was

@@ -8,7 +8,9 @@ import ./performance { Performance }
 const beats_per_stumble = 6
 
 pub fn is_steady(played: Performance) -> Bool {
-  claim if result { (lost_a_silence(played) returns _) and not lost_a_silence(played) }
+  claim if result {
+    (lost_a_silence(played) returns _) and not lost_a_silence(played)
+  }
 
   has_lapsed = lost_a_silence(played) or not lapsed_bars(played).is_empty()
   not (has_lapsed or is_scattered(played) or stumbles_often(played, played.score.bars()))

@@ -1,5 +1,5 @@
-// Names the faults in a player's timing. The silent bars and the clicked ones are judged apart, since
-// most players are only wrong once the clicks have gone.
+// Names the faults in a player's timing. The silent bars and the clicked ones are judged apart,
+// since most players are only wrong once the clicks have gone.
 import ./adrift { findings_adrift }
 import ./bar_shape { shape_faults }
 import ./evidence { is_fair_to_short_beats, tolerance_for, usual_faults }
