@@ -2,9 +2,10 @@ import random { Rng }
 import ./faults { Fault }
 import ./meter { Meter }
 import ./players {
-  Comeback, any_regrouping, any_score, any_score_of_three_beats_or_more, exact, go_wrong_in,
-  misplace_in, patterns, perform, play, play_alone, play_on, play_silences, play_well, scaled,
-  scatter, score_of, times_of, with_late_beat, with_long_beats, without, wobble,
+  Comeback, any_regrouping, any_score, any_score_of_three_beats_or_more, exact_lengths, exact_times,
+  hits_by_bar, hits_by_silence, hits_playing_on, hits_wrong_in, patterns, scaled, score_of,
+  times_alone, times_misplacing, times_of, times_playing, with_late_beat, with_long_beats, without,
+  wobble_normally, wobble_up_to,
 }
 import ./rounds { dance_named, judge_times }
 import ./score { Score }
@@ -16,7 +17,7 @@ fn only(fault: Fault, when: When) -> Verdict { :judged([Finding { fault, when }]
 
 test "a good round is clean, whichever tap is missed" {
   score = score_of(patterns[each(0..6)], silence: each(1, 3))
-  taps = wobble(play_well(score), 15, 3)
+  taps = wobble_up_to(exact_times(score), 15, 3)
   expect verdict_on(score, taps) == :judged([])
   for missed in 0..taps.size {
     expect verdict_on(score, without(taps, missed)) == :judged([])
@@ -28,7 +29,7 @@ test "in any meter at any tempo, one stray tap is no fault" (seed: u32) {
   var dice = random.new(seed)
   for _ in 0..3 {
     score = any_score(edit dice)
-    var taps = play_well(score)
+    var taps = exact_times(score)
     stray = dice.below(taps.size)
     taps[stray] += score.eighth * dice.between(-150, 150) / 100
     expect verdict_on(score, taps) == :judged([])
@@ -37,14 +38,14 @@ test "in any meter at any tempo, one stray tap is no fault" (seed: u32) {
 
 test "two stray taps among a few beats are still unsteady" {
   score = score_of([2, 2, 3], silence: 1)
-  var taps = play_well(score)
+  var taps = exact_times(score)
   (taps[1], taps[4]) = (taps[1] - 100, taps[4] + 100)
   expect verdict_on(score, taps) == only(:unsteady, :throughout)
 }
 
 test "a bar that's wrong a different way each time is unsteady" {
   score = score_of([2, 2, 3])
-  var taps = play_well(score)
+  var taps = exact_times(score)
   for bar in score.silent_bars() {
     taps[score.step(bar, 1)] += if bar % 2 == 0 { 110 } else { -110 }
   }
@@ -54,35 +55,39 @@ test "a bar that's wrong a different way each time is unsteady" {
 
 test "a hand that wobbles by up to 70 ms is seldom taken for a habit" {
   score = score_of([2, 2, 3], silence: 1)
-  verdicts = List.filled_by(200, seed => verdict_on(score, wobble(play_well(score), 70, seed)))
+  verdicts =
+    List.filled_by(200, seed => verdict_on(score, wobble_up_to(exact_times(score), 70, seed)))
   expect verdicts.count(verdict => verdict != :judged([])) <= 15
 }
 
 test "a finding says whether the clicks made a difference" {
   score = score_of([2, 2, 3])
   (right, evened) = ([200, 200, 300], [220, 220, 260])
-  expect verdict_on(score, play(score, right, evened)) == only(:squeezed(2, 24), :in_silence)
-  expect verdict_on(score, play(score, evened, right)) == only(:squeezed(2, 24), :with_clicks)
-  expect verdict_on(score, play(score, evened, evened)) == only(:squeezed(2, 24), :throughout)
+  expect verdict_on(score, times_playing(score, right, evened))
+    == only(:squeezed(2, 24), :in_silence)
+  expect verdict_on(score, times_playing(score, evened, right))
+    == only(:squeezed(2, 24), :with_clicks)
+  expect verdict_on(score, times_playing(score, evened, evened))
+    == only(:squeezed(2, 24), :throughout)
 }
 
 test "another grouping is named, even if it has fewer beats" {
   score = score_of([2, 2, 2, 3], silence: each(1, 2, 3, 4))
   others: List<List<Int>> = [[3, 2, 2, 2], [2, 3, 2, 2], [2, 2, 3, 2], [3, 3, 3]]
   groups = others[each(0..4)]
-  taps = wobble(play_alone(score, exact(groups)), 20, 4)
+  taps = wobble_up_to(times_alone(score, exact_lengths(groups)), 20, 4)
   expect verdict_on(score, taps) == only(:regrouped(groups), :in_silence)
 }
 
 test "a beat that's six tenths of an eighth late is misplaced, and not regrouped" {
   score = score_of([2, 2, 3])
-  expect verdict_on(score, play_alone(score, [200, 260, 240]))
+  expect verdict_on(score, times_alone(score, [200, 260, 240]))
     == only(:misplaced(2, 120), :in_silence)
 }
 
 test "a delay is a finding only if it wasn't measured" {
   dance = dance_named("Račenica", 2)
-  late = play_well(dance.score()).map(tap => tap + 90)
+  late = exact_times(dance.score()).map(tap => tap + 90)
   expect judge_times(dance, late, 90).verdict == :judged([])
   expect judge_times(dance, late, 0).verdict == only(:off_the_click(90), :with_clicks)
 }
@@ -90,7 +95,7 @@ test "a delay is a finding only if it wasn't measured" {
 test "sitting out the silences, or hitting every eighth, doesn't pass" {
   score = score_of([2, 2, 3], silence: each(1, 2, 3, 4))
   expect verdict_on(score, []) == :too_few_taps
-  expect verdict_on(score, play_well(score).filter(tap => not score.is_silent(score.bar_at(tap))))
+  expect verdict_on(score, exact_times(score).filter(tap => not score.is_silent(score.bar_at(tap))))
     == :too_few_taps
   expect verdict_on(score, List.filled_by(score.bar_count() * 7, eighth => eighth * 200))
     == only(:unsteady, :throughout)
@@ -104,7 +109,7 @@ test "a player who's on every beat has no habit, whichever eighth he fills in" (
     beat = dice.below(score.meter.groups.size)
     into_it = dice.between(1, score.meter.groups[beat] - 1) * score.eighth
     extras = score.silent_bars().map(bar => score.time_of(score.step(bar, beat)) + into_it)
-    played = Performance(score, (play_well(score) + extras).sorted())
+    played = Performance(score, (exact_times(score) + extras).sorted())
     expect played.on_time_count() == score.step_count()
     is_too_many = extras.size * 6 > score.step_count()
     expect diagnose(played) == if is_too_many { only(:unsteady, :throughout) } else { :judged([]) }
@@ -124,7 +129,7 @@ test "any taps at all get a verdict" (score: Score, gaps: List<u8>) {
 type Habit = steady | evens | clips | pads | comes_in_late | rushes | drags | rotates
 
 fn lengths_for(habit: Habit, groups: [Int]) -> List<Int> {
-  var lengths = exact(groups)
+  var lengths = exact_lengths(groups)
   even = lengths.sum() / lengths.size
   match habit {
     :steady => {}
@@ -159,24 +164,24 @@ test "each habit is named for what it is, through a wobbly hand" {
   groups = patterns[each(1..6)]
   score = score_of(groups, silence: each(2, 3))
   for habit in Habit.all {
-    taps = wobble(play_alone(score, lengths_for(habit, groups)), 20, Int(habit))
+    taps = wobble_up_to(times_alone(score, lengths_for(habit, groups)), 20, Int(habit))
     expect is_named(habit, verdict_on(score, taps))
   }
 }
 
 test "in a bar of two beats, a late long beat is the same thing as a squeezed one" {
   score = score_of([2, 3])
-  expect verdict_on(score, play_alone(score, [250, 250])) == only(:squeezed(1, 20), :in_silence)
+  expect verdict_on(score, times_alone(score, [250, 250])) == only(:squeezed(1, 20), :in_silence)
 }
 
 test "a player who never finishes the silent bar before the clicks return is unsteady" {
   score = score_of([3, 3, 2], silence: 1)
-  expect verdict_on(score, play_alone(score, [375, 375, 200])) == only(:unsteady, :throughout)
+  expect verdict_on(score, times_alone(score, [375, 375, 200])) == only(:unsteady, :throughout)
 }
 
 test "the beats that a late player gives up don't make him unsteady" {
   score = score_of([3, 3, 2], silence: 4)
-  expect verdict_on(score, without(play_alone(score, [400, 400, 200]), 7))
+  expect verdict_on(score, without(times_alone(score, [400, 400, 200]), 7))
     == :judged([0, 1].map(beat => Finding { fault: :stretched(beat, 40), when: :in_silence }))
 }
 
@@ -186,14 +191,14 @@ test "whatever he does to the long beats, exact short ones are no rush or drag" 
   for _ in 0..5 {
     score = any_score(edit dice)
     (usual, spread) = (dice.between(230, 370), dice.between(0, 30))
-    var bars = score.bars().map(_ => exact(score.meter.groups))
+    var bars = score.bars().map(_ => exact_lengths(score.meter.groups))
     for bar in score.silent_bars() {
       for edit length in bars[bar] {
         if length == 300 { length = usual + dice.between(-spread, spread) }
       }
     }
 
-    if verdict_on(score, times_of(perform(score, bar => bars[bar]))) is :judged(findings) {
+    if verdict_on(score, times_of(hits_by_bar(score, bar => bars[bar]))) is :judged(findings) {
       expect findings.filter(finding => finding.fault is :rushed(_) | :dragged(_)) == []
     }
   }
@@ -208,7 +213,7 @@ fn tempo_findings(score: Score, taps: [Int]) -> List<Finding> {
 test "exact short beats are no rush or drag, even if a missed tap is taken for a held beat" {
   score = score_of(patterns[each(0..5)])
   for length in 200..=400 by 10 {
-    meant = go_wrong_in(score, score.bars_of(1), with_long_beats(score.meter, length))
+    meant = hits_wrong_in(score, score.bars_of(1), with_long_beats(score.meter, length))
     for missed in score.step(6, 0)..=score.step(8, 0) {
       expect tempo_findings(score, times_of(meant.filter(hit => hit.step != missed))) == []
     }
@@ -225,7 +230,7 @@ test "exact short beats are no rush or drag, with three unlike silences and a mi
       ways.push(with_long_beats(score.meter, 25 * dice.between(8, 16)))
     }
 
-    taps = times_of(play_silences(score, ways))
+    taps = times_of(hits_by_silence(score, ways))
     missed = dice.choice(taps.filter(tap => score.is_silent(score.bar_at(tap))))
     expect tempo_findings(score, taps.filter(tap => tap != missed)) == []
   }
@@ -234,7 +239,7 @@ test "exact short beats are no rush or drag, with three unlike silences and a mi
 test "a habit doesn't make an extra of a real beat, and so a drag of exact short ones" {
   score = score_of([3, 2])
   held = each(375, 400)
-  meant = play_silences(score, [[held, 200], [held, 200], [each(225, 250), 200]])
+  meant = hits_by_silence(score, [[held, 200], [held, 200], [each(225, 250), 200]])
   missed = each(21, 24)
   expect tempo_findings(score, times_of(meant.filter(hit => hit.step != missed))) == []
 }
@@ -259,7 +264,7 @@ test "a plain fault in every bar of one silence is named, and no missed tap hide
     (habit, lengths) = any_plain_fault(edit dice, score.meter)
     silence = dice.below(3)
     bars = score.bars_of(silence)
-    taps = times_of(go_wrong_in(score, bars, lengths))
+    taps = times_of(hits_wrong_in(score, bars, lengths))
     expect is_named(habit, verdict_on(score, taps))
 
     missed = score.step(bars[0], 0) + dice.below(score.step(bars.size, 0))
@@ -272,9 +277,9 @@ test "however he finds the band again, a plain fault keeps its name" (seed: u32)
   var dice = random.new(seed)
   score = any_score(edit dice)
   (habit, lengths) = any_plain_fault(edit dice, score.meter)
-  is_measurable = is_named(habit, verdict_on(score, play_alone(score, lengths)))
+  is_measurable = is_named(habit, verdict_on(score, times_alone(score, lengths)))
   for comeback in Comeback.all {
-    verdict = verdict_on(score, times_of(play_on(score, lengths, comeback)))
+    verdict = verdict_on(score, times_of(hits_playing_on(score, lengths, comeback)))
 
     // Playing on with two long beats evened out is the same thing as regrouping the bar into twos.
     is_in_twos = habit == :clips and score.meter.groups.count(group => group == 3) >= 2
@@ -287,14 +292,14 @@ test "however he finds the band again, a plain fault keeps its name" (seed: u32)
 test "a player who squeezes two long beats, and plays on far ahead of the band, isn't dragging" {
   meters: List<List<Int>> = [[3, 3, 2], [3, 3, 2, 2]]
   score = score_of(meters[each(0, 1)], silence: 4)
-  taps = times_of(play_on(score, with_long_beats(score.meter, 230), :rejoins))
+  taps = times_of(hits_playing_on(score, with_long_beats(score.meter, 230), :rejoins))
   expect verdict_on(score, taps)
     == :judged([0, 1].map(beat => Finding { fault: :squeezed(beat, 23), when: :in_silence }))
 }
 
 test "with no fault to explain it, sitting out the bars after the silences is unsteady" {
   score = score_of([2, 2, 3], silence: 1)
-  taps = times_of(play_on(score, [200, 200, 300], :waits_it_out))
+  taps = times_of(hits_playing_on(score, [200, 200, 300], :waits_it_out))
   expect verdict_on(score, taps) == only(:unsteady, :throughout)
 }
 
@@ -312,24 +317,24 @@ test "a regrouped silence is never clean, whichever of its taps is missed" (seed
   var dice = random.new(seed)
   score = score_of(patterns[dice.below(6)], silence: dice.between(2, 4))
   silence = dice.below(3)
-  lengths = exact(any_regrouping(edit dice, score.meter))
-  taps = times_of(go_wrong_in(score, score.bars_of(silence), lengths))
-  expect taps_that_hide(score, silence, wobble(taps, dice.between(0, 20), seed)) == []
+  lengths = exact_lengths(any_regrouping(edit dice, score.meter))
+  taps = times_of(hits_wrong_in(score, score.bars_of(silence), lengths))
+  expect taps_that_hide(score, silence, wobble_up_to(taps, dice.between(0, 20), seed)) == []
 }
 
 test "a silence of three equal beats is never clean, with a slight wobble and a missed tap" {
   set_time_limit(120s)
   score = score_of([2, 2, 3], silence: each(2, 3, 4))
   silence = each(0..3)
-  taps = times_of(go_wrong_in(score, score.bars_of(silence), [233, 233, 234]))
+  taps = times_of(hits_wrong_in(score, score.bars_of(silence), [233, 233, 234]))
   for reach in 0..=20 {
-    expect taps_that_hide(score, silence, wobble(taps, reach, reach * 3 + silence)) == []
+    expect taps_that_hide(score, silence, wobble_up_to(taps, reach, reach * 3 + silence)) == []
   }
 }
 
 test "a guess at the bar that a missed tap hides doesn't clear those that were measured" {
   score = score_of([2, 2, 3], silence: 3)
-  meant = perform(score, bar => match bar {
+  meant = hits_by_bar(score, bar => match bar {
     2 => [240, 240, 220]
     3 => [220, 220, 260]
     4 => [200, 265, 235]
@@ -341,7 +346,7 @@ test "a guess at the bar that a missed tap hides doesn't clear those that were m
 
 test "a missed downbeat doesn't hide two bars that were each a tenth too short" {
   score = score_of([2, 2, 3])
-  meant = perform(score, bar => match bar {
+  meant = hits_by_bar(score, bar => match bar {
     2 => [185, 185, 260]
     3 => [160, 185, 285]
     else => [200, 200, 300]
@@ -357,7 +362,7 @@ test "in any meter at any tempo, no missed tap hides a regrouped silence" (seed:
     score = Score { ..any_score(edit dice), silence: dice.between(2, 4) }
     bars = score.bars_of(dice.below(3))
     groups = any_regrouping(edit dice, score.meter)
-    taps = times_of(go_wrong_in(score, bars, exact(groups)))
+    taps = times_of(hits_wrong_in(score, bars, exact_lengths(groups)))
     missed = score.step(bars[0], 0) + dice.between(0, bars.size * groups.size)
     expect verdict_on(score, without(taps, missed)) != :judged([])
   }
@@ -385,7 +390,7 @@ test "no stray tap with the clicks changes what's said of three wrong bars" (see
     score = Score { ..any_score(edit dice), silence: dice.between(2, 4) }
     (habit, lengths) = any_plain_fault(edit dice, score.meter)
     var taps =
-      times_of(go_wrong_in(score, [0, 1, 2].map(silence => score.first_bar_of(silence)), lengths))
+      times_of(hits_wrong_in(score, [0, 1, 2].map(silence => score.first_bar_of(silence)), lengths))
     stray = dice.below(score.step(2, 0))
     taps[stray] += score.eighth * dice.between(-95, 95) / 100
     expect is_named(habit, verdict_on(score, taps))
@@ -408,7 +413,7 @@ test "last bars that he never finishes aren't named by mixing them with his good
 }
 
 fn expect_named_if_finished(score: Score, bars: [Int], habit: Habit, lengths: [Int]) {
-  meant = go_wrong_in(score, bars, lengths)
+  meant = hits_wrong_in(score, bars, lengths)
   verdict = verdict_on(score, times_of(meant))
 
   // A stretch and a drag are alike, unless he finished both kinds of beat before he gave up.
@@ -422,13 +427,13 @@ fn expect_named_if_finished(score: Score, bars: [Int], habit: Habit, lengths: [I
 
 test "a silence that's sat out, or wrong in a different way in each bar, is unsteady" {
   score = score_of([2, 2, 3, 2, 2])
-  sat_one_out = play_well(score).filter(tap => score.silence_of(score.bar_at(tap)) != 1)
+  sat_one_out = exact_times(score).filter(tap => score.silence_of(score.bar_at(tap)) != 1)
   expect verdict_on(score, sat_one_out) == only(:unsteady, :throughout)
 
-  mixed = perform(score, bar => match bar {
+  mixed = hits_by_bar(score, bar => match bar {
     6 => with_long_beats(score.meter, 250)
     7 => scaled(score.meter, 110)
-    else => exact(score.meter.groups)
+    else => exact_lengths(score.meter.groups)
   })
 
   expect verdict_on(score, times_of(mixed)) == only(:unsteady, :throughout)
@@ -436,7 +441,7 @@ test "a silence that's sat out, or wrong in a different way in each bar, is unst
 
 test "a bar of evened long beats isn't taken for a regrouping, though it's a whole beat short" {
   score = score_of([3, 3, 2, 3], silence: 4)
-  taps = times_of(go_wrong_in(score, [4, 8, 14], with_long_beats(score.meter, 200)))
+  taps = times_of(hits_wrong_in(score, [4, 8, 14], with_long_beats(score.meter, 200)))
   expect is_named(:clips, verdict_on(score, taps))
 }
 
@@ -444,10 +449,10 @@ test "silences with different faults have each named, and nothing that he never 
   score = score_of([2, 2, 3], silence: 3)
 
   // The usual bar is then 400, 400 and 540 ms, which looks squeezed.
-  meant = perform(score, bar => match score.silence_of(bar) {
+  meant = hits_by_bar(score, bar => match score.silence_of(bar) {
     some(0) => scaled(score.meter, 90)
     some(1) => with_late_beat(score.meter, 2, 50)
-    else => exact(score.meter.groups)
+    else => exact_lengths(score.meter.groups)
   })
 
   faults: List<Fault> = [:misplaced(2, 100), :rushed(11)]
@@ -458,7 +463,7 @@ test "silences with different faults have each named, and nothing that he never 
 test "one stray tap in a silence is forgiven, even a downbeat that spoils both its bars" {
   score = score_of([2, 2, 3])
   for step in score.step(score.first_bar_of(1), 1)..=score.step_after(1) {
-    var taps = play_well(score)
+    var taps = exact_times(score)
     taps[step] += 150
     expect verdict_on(score, taps) == :judged([])
   }
@@ -467,9 +472,9 @@ test "one stray tap in a silence is forgiven, even a downbeat that spoils both i
 test "a wobbly hand doesn't hide a silence whose long beats were a whole eighth off" {
   score = score_of([2, 2, 3], silence: each(2, 4))
   taps =
-    times_of(go_wrong_in(score, score.bars_of(1), with_long_beats(score.meter, each(200, 400))))
+    times_of(hits_wrong_in(score, score.bars_of(1), with_long_beats(score.meter, each(200, 400))))
   for seed in 0..100 {
-    expect verdict_on(score, scatter(taps, 20.0, seed)) != :judged([])
+    expect verdict_on(score, wobble_normally(taps, 20.0, seed)) != :judged([])
   }
 }
 
@@ -478,8 +483,8 @@ fn steps_in(score: Score, bars: [Int], beat: Int) -> List<Int> {
 }
 
 // The taps of a player who's with the band in his own way, but for these steps.
-fn skipping(score: Score, lengths: [Int], steps: [Int]) -> List<Int> {
-  meant = go_wrong_in(score, score.silent_bars(), lengths)
+fn times_skipping(score: Score, lengths: [Int], steps: [Int]) -> List<Int> {
+  meant = hits_wrong_in(score, score.silent_bars(), lengths)
   times_of(meant.filter(hit => not steps.has(hit.step)))
 }
 
@@ -491,8 +496,8 @@ test "a beat that's left out of three silent bars is never clean, however he pla
     score = any_score(edit dice)
     bars = dice.sample(score.silent_bars(), 3)
     steps = steps_in(score, bars, dice.below(score.meter.groups.size))
-    taps = skipping(score, scaled(score.meter, dice.between(97, 103)), steps)
-    expect verdict_on(score, wobble(taps, dice.between(0, 50), seed)) != :judged([])
+    taps = times_skipping(score, scaled(score.meter, dice.between(97, 103)), steps)
+    expect verdict_on(score, wobble_up_to(taps, dice.between(0, 50), seed)) != :judged([])
   }
 }
 
@@ -503,8 +508,8 @@ test "any beat is named if it's left out of three silent bars or more" (seed: u3
     score = any_score(edit dice)
     (beat, silent_bars) = (dice.below(score.meter.groups.size), 3 * score.silence)
     bars = dice.sample(score.silent_bars(), dice.between(3, silent_bars))
-    taps = skipping(score, exact(score.meter.groups), steps_in(score, bars, beat))
-    expect verdict_on(score, wobble(taps, dice.between(0, 10), seed))
+    taps = times_skipping(score, exact_lengths(score.meter.groups), steps_in(score, bars, beat))
+    expect verdict_on(score, wobble_up_to(taps, dice.between(0, 10), seed))
       == only(:left_out(beat, bars.size, silent_bars), :in_silence)
   }
 }
@@ -518,20 +523,22 @@ test "any two beats that are each left out of three silent bars are unsteady" (s
     steps.extend(steps_in(score, dice.sample(score.silent_bars(), 3), beat))
   }
 
-  expect verdict_on(score, skipping(score, exact(score.meter.groups), steps))
+  expect verdict_on(score, times_skipping(score, exact_lengths(score.meter.groups), steps))
     == only(:unsteady, :throughout)
 }
 
 test "a beat that's left out with the clicks too is left out throughout" {
   score = score_of([2, 2, 3], silence: 2)
   beat = each(0..3)
-  expect verdict_on(score, skipping(score, [200, 200, 300], steps_in(score, score.bars(), beat)))
-    == only(:left_out(beat, 6, 6), :throughout)
+  expect verdict_on(
+    score,
+    times_skipping(score, [200, 200, 300], steps_in(score, score.bars(), beat)),
+  ) == only(:left_out(beat, 6, 6), :throughout)
 }
 
 test "a beat that's left out is named, whichever other tap is missed or strays" {
   score = score_of([2, 2, 3], silence: 1)
-  taps = skipping(score, [200, 200, 300], steps_in(score, score.silent_bars(), 2))
+  taps = times_skipping(score, [200, 200, 300], steps_in(score, score.silent_bars(), 2))
   expected = only(:left_out(2, 3, 3), :in_silence)
   late_by = each(-130, 130)
   for index in 0..taps.size {
@@ -545,15 +552,15 @@ test "a beat that's left out is named, whichever other tap is missed or strays" 
 test "a beat that's left out isn't named if something else is wrong" {
   score = score_of([2, 2, 3], silence: 4)
   steps = steps_in(score, [2, 8, 14], 1)
-  expect verdict_on(score, skipping(score, [200, 200, 250], steps))
+  expect verdict_on(score, times_skipping(score, [200, 200, 250], steps))
     == only(:squeezed(2, 25), :in_silence)
 
   doubled = score.silent_bars().map(bar => score.time_of(score.step(bar, 2)) + 200)
-  expect verdict_on(score, (skipping(score, [200, 200, 300], steps) + doubled).sorted())
+  expect verdict_on(score, (times_skipping(score, [200, 200, 300], steps) + doubled).sorted())
     == only(:unsteady, :throughout)
 
   every_time = steps_in(score, score.silent_bars(), 2)
-  expect verdict_on(score, skipping(score, [184, 184, 276], every_time))
+  expect verdict_on(score, times_skipping(score, [184, 184, 276], every_time))
     == only(:unsteady, :throughout)
 }
 
@@ -563,7 +570,11 @@ test "missing one beat twice is forgiven, in any two bars and however short the 
   for beat in score.meter.beats() {
     for second in score.bars() {
       for first in 0..second {
-        taps = skipping(score, exact(score.meter.groups), steps_in(score, [first, second], beat))
+        taps = times_skipping(
+          score,
+          exact_lengths(score.meter.groups),
+          steps_in(score, [first, second], beat),
+        )
         expect verdict_on(score, taps) == :judged([])
       }
     }
@@ -573,7 +584,7 @@ test "missing one beat twice is forgiven, in any two bars and however short the 
 test "no two missed taps cost an exact round with 1-bar silences its clean verdict" {
   set_time_limit(120s)
   score = score_of(patterns[each(0..5)], silence: 1)
-  taps = play_well(score)
+  taps = exact_times(score)
   for second in 0..taps.size {
     for first in 0..second {
       expect verdict_on(score, without(without(taps, second), first)) == :judged([])
@@ -592,7 +603,7 @@ test "in any meter at any tempo, two taps that are missed in the silences are no
       score.is_silent(score.bar_of(step)) or score.is_silent(score.bar_of(step - 1))
     })
 
-    taps = skipping(score, exact(score.meter.groups), dice.sample(steps, 2))
+    taps = times_skipping(score, exact_lengths(score.meter.groups), dice.sample(steps, 2))
     expect verdict_on(score, taps) == :judged([])
   }
 }
@@ -605,7 +616,7 @@ test "missing two different beats doesn't clear a plain fault that's in every si
   steps = [0, 1, 2].flat_map(silence => List.filled_by(4, back => score.step_after(silence) - back))
   for index, second in steps {
     for first in steps[..index].filter(step => score.beat_of(step) != score.beat_of(second)) {
-      expect verdict_on(score, skipping(score, lengths, [first, second])) != :judged([])
+      expect verdict_on(score, times_skipping(score, lengths, [first, second])) != :judged([])
     }
   }
 }
@@ -613,12 +624,12 @@ test "missing two different beats doesn't clear a plain fault that's in every si
 test "missing one beat twice doesn't clear a slight rush that it hides" {
   score = score_of([2, 2, 3], silence: 1)
   steps = steps_in(score, [2, 5], each(0..3))
-  expect verdict_on(score, skipping(score, [186, 186, 279], steps)) != :judged([])
+  expect verdict_on(score, times_skipping(score, [186, 186, 279], steps)) != :judged([])
 }
 
 test "a beat that's left out three times isn't forgiven because an early tap is taken for it" {
   score = score_of([3, 2, 2], silence: 1)
-  var taps = skipping(score, [300, 200, 200], steps_in(score, score.silent_bars(), 1))
+  var taps = times_skipping(score, [300, 200, 200], steps_in(score, score.silent_bars(), 1))
   taps = taps.map(tap => if tap is 12_200 | 12_600 { tap - 115 } else { tap })
   expect verdict_on(score, taps) != :judged([])
 }
@@ -644,7 +655,7 @@ test "any beat that's half an eighth out of place is named, and no other" (seed:
   score = any_score_of_three_beats_or_more(edit dice)
   for beat in [0, dice.below(score.meter.groups.size)] {
     late_by = score.eighth.ceil_div(2) * (dice.below(2) * 2 - 1)
-    taps = misplace_in(score, any_bars_that_count(edit dice, score), beat, late_by)
+    taps = times_misplacing(score, any_bars_that_count(edit dice, score), beat, late_by)
     expect_named_alone(verdict_on(score, taps), :misplaced(beat, late_by), :in_silence)
   }
 }
@@ -652,20 +663,20 @@ test "any beat that's half an eighth out of place is named, and no other" (seed:
 test "a downbeat that's out of place with the clicks too is misplaced throughout" {
   score = score_of(patterns[each(1..6)], silence: each(1, 2))
   late_by = each(-100, 100)
-  expect verdict_on(score, misplace_in(score, score.bars(), 0, late_by))
+  expect verdict_on(score, times_misplacing(score, score.bars(), 0, late_by))
     == only(:misplaced(0, late_by), :throughout)
 }
 
 test "misplaced downbeats are named, whichever tap is missed" {
   score = score_of([2, 2, 3], silence: 2)
-  taps = misplace_in(score, score.silent_bars(), 0, 100)
+  taps = times_misplacing(score, score.silent_bars(), 0, 100)
   for missed in 0..taps.size {
     expect verdict_on(score, without(taps, missed)) == only(:misplaced(0, 100), :in_silence)
   }
 }
 
 fn with_beat_changed(meter: Meter, beat: Int, change: Int) -> List<Int> {
-  var lengths = exact(meter.groups)
+  var lengths = exact_lengths(meter.groups)
   lengths[beat] += change
   lengths
 }
@@ -682,7 +693,7 @@ test "any beat that's half an eighth too long or too short is named, and no othe
   (beat, change) = (dice.below(score.meter.groups.size), dice.below(2) * 100 - 50)
   lengths = with_beat_changed(score.meter, beat, change)
   for comeback in Comeback.all {
-    verdict = verdict_on(score, times_of(play_on(score, lengths, comeback)))
+    verdict = verdict_on(score, times_of(hits_playing_on(score, lengths, comeback)))
     expect_named_alone(verdict, wrong_length(score.meter, beat, change), :in_silence)
   }
 }
@@ -691,7 +702,7 @@ test "each beat's wrong length is given in eighths, even if it's the bar's only 
   score = score_of(patterns[each(1..6)], silence: each(1, 2, 4))
   for beat in score.meter.beats() {
     for change in [-50, 50, 100] {
-      taps = play_alone(score, with_beat_changed(score.meter, beat, change))
+      taps = times_alone(score, with_beat_changed(score.meter, beat, change))
       expect verdict_on(score, taps) == only(wrong_length(score.meter, beat, change), :in_silence)
     }
   }
@@ -702,6 +713,6 @@ test "a short beat of the wrong length is named, even in just one silence" {
   (beat, change) = (each(0, 1), each(-50, 50))
   lengths = with_beat_changed(score.meter, beat, change)
   fault = wrong_length(score.meter, beat, change)
-  expect verdict_on(score, times_of(go_wrong_in(score, score.bars_of(1), lengths)))
+  expect verdict_on(score, times_of(hits_wrong_in(score, score.bars_of(1), lengths)))
     == only(fault, :in_silence)
 }

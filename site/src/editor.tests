@@ -1,6 +1,6 @@
 import test_tabs { BrowserTab, css, open_blank_tab, open_tab, wait }
 import ./drummer { QuietSpeaker, plan, play_round, warm_tab }
-import ./players { play_well, score_of }
+import ./players { exact_times, score_of }
 import ./score { Score }
 import ./speaker { Speaker }
 
@@ -18,7 +18,7 @@ fn enter_dance(tab: BrowserTab) {
 
 fn pass_a_round(tab: BrowserTab) {
   score = score_of([2, 2, 3], silence: 1)
-  play_round(tab, score, play_well(score))
+  play_round(tab, score, exact_times(score))
 }
 
 test "a new dance is chosen, and is still there after a reload" {
@@ -135,7 +135,7 @@ test "renaming a dance doesn't undo the tempo or the rounds that another tab has
   other.type("Eighths a minute", "240")
   other.click("Save")
   score = Score { ..score_of([2, 2, 3], silence: 1), eighth: 250 }
-  play_round(other, score, play_well(score))
+  play_round(other, score, exact_times(score))
   tab.click("Save")
   expect tab.texts(css("#stage header")) == ["Opener 7/8 at 240 eighths a minute"]
   expect tab.texts(css("#history tbody tr")) == ["1 You held it 100% 1 bar 100%"]

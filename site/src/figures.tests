@@ -1,12 +1,13 @@
 import test_tabs { css }
 import ./drummer {
-  QuietSpeaker, play_long_silences, play_round, play_strokes, plan, tap_along, two_handed_tab,
+  QuietSpeaker, plan, play_long_silences, play_round, play_strokes, tap_along, two_handed_tab,
   warm_tab,
 }
 import ./players {
-  go_wrong_in, misplace_in, never_rejoin, with_strokes, perform, play_alone, play_part, play_well,
-  score_of, times_of, without,
+  exact_taps, exact_times, hits_by_bar, hits_never_rejoining, hits_wrong_in, score_of, taps_of,
+  times_alone, times_misplacing, times_of, without,
 }
+import ./score { Silence }
 import ./speaker { Speaker }
 
 with test_tabs, Speaker = QuietSpeaker {}
@@ -14,7 +15,7 @@ with test_tabs, Speaker = QuietSpeaker {}
 test "the charts show a clipped long beat, a missed tap and an extra one" {
   set_time_limit(180s)
   score = score_of([2, 2, 3], silence: 1)
-  taps = (without(play_alone(score, [200, 200, 250]), 1) + [2500]).sorted()
+  taps = (without(times_alone(score, [200, 200, 250]), 1) + [2500]).sorted()
   tab = warm_tab(delay: 100)
   play_round(tab, score, taps.map(tap => tap + 100))
 
@@ -37,7 +38,7 @@ test "the charts show a clipped long beat, a missed tap and an extra one" {
 test "a regrouped bar is drawn in the player's own groups" {
   score = score_of([2, 2, 3], silence: 1)
   tab = warm_tab()
-  play_round(tab, score, play_alone(score, [300, 200, 200]))
+  play_round(tab, score, times_alone(score, [300, 200, 200]))
   expect tab.texts(css(".shape")).last() == "In silence 600 400 400"
   expect tab.texts(css(".shape .long")) == ["600", "600", "600"]
   expect tab.count(css(".bar.silent .dot.late")) == 6
@@ -46,14 +47,19 @@ test "a regrouped bar is drawn in the player's own groups" {
 test "during a round, only the taps with the clicks are shown" {
   tab = warm_tab(delay: 150)
   tab.click("Start round")
-  tap_along(tab, play_well(score_of([2, 2, 3], silence: 1))[..11].map(tap => tap + 150), 3300, 4900)
+  tap_along(
+    tab,
+    exact_times(score_of([2, 2, 3], silence: 1))[..11].map(tap => tap + 150),
+    3300,
+    4900,
+  )
   expect tab.count(css(".bar .dot.on_time")) == 8 and tab.count(css(".bar.silent .dot")) == 0
   expect tab.count(css(".bar:nth-child(4).current")) == 1
 }
 
 test "the charts show the silence that he lost, and how far from the band he came out" {
   score = score_of([2, 2, 3], silence: 4)
-  tab = play_long_silences(times_of(go_wrong_in(score, score.bars_of(1), [200, 200, 200])))
+  tab = play_long_silences(times_of(hits_wrong_in(score, score.bars_of(1), [200, 200, 200])))
   expect tab.texts(css("#verdict h2")) == ["Long beat evened out"] and not tab.is_visible("Ready")
   expect tab.texts(css("#shape-chart figcaption span")) == ["Silent bars were up to 200 ms short"]
   expect tab.texts(css(".shape"))[2..] == ["Silence 2 400 400 400", "The rest 400 400 600"]
@@ -67,7 +73,7 @@ test "the charts show the silence that he lost, and how far from the band he cam
 test "however far ahead or behind he gets, each tap is drawn to scale and clear of the others" {
   set_time_limit(240s)
   score = score_of([2, 2, 3], silence: 4)
-  meant = perform(score, bar => match score.silence_of(bar) {
+  meant = hits_by_bar(score, bar => match score.silence_of(bar) {
     some(0) => [200, 200, 400]
     some(1) => [200, 200, 200]
     else => [200, 200, 300]
@@ -98,20 +104,20 @@ fn shape_chart_of(score: Score, taps: [Int]) -> List<Text> {
 
 test "the usual bar is split wherever the verdict is about some of the silent bars" {
   score = score_of([2, 2, 3])
-  expect shape_chart_of(score, play_well(score))
+  expect shape_chart_of(score, exact_times(score))
     == ["In silence: 400 400 600", "Silent bars were just the right length"]
-  expect shape_chart_of(score, times_of(go_wrong_in(score, [3, 7, 11], [200, 200, 200]))) == [
+  expect shape_chart_of(score, times_of(hits_wrong_in(score, [3, 7, 11], [200, 200, 200]))) == [
     "3 silent bars: 400 400 400",
     "The rest: 400 400 600",
     "Silent bars were up to 200 ms short",
   ]
-  expect shape_chart_of(score, times_of(go_wrong_in(score, [10, 11], [300, 200, 200]))) == [
+  expect shape_chart_of(score, times_of(hits_wrong_in(score, [10, 11], [300, 200, 200]))) == [
     "Silence 3: 600 400 400",
     "The rest: 400 400 600",
     "Silent bars kept their length, but not their beats",
   ]
 
-  mixed = perform(score, bar => match score.silence_of(bar) {
+  mixed = hits_by_bar(score, bar => match score.silence_of(bar) {
     some(0) => [180, 180, 270]
     some(1) => [200, 200, 350]
     else => [200, 200, 300]
@@ -127,7 +133,7 @@ test "the usual bar is split wherever the verdict is about some of the silent ba
 
 test "a player who gives up comes out as late as his last tap, and one who stops doesn't come out" {
   score = score_of([2, 2, 3], silence: 4)
-  taps = times_of(go_wrong_in(score, score.bars_of(0), [200, 200, 400]))
+  taps = times_of(hits_wrong_in(score, score.bars_of(0), [200, 200, 400]))
   played = Performance(score, taps.filter(tap => not 10 <= score.bar_at(tap) <= 12))
   expect (played.landing_error(0), played.landing_error(1), played.landing_error(2))
     == (some(600), none, some(0))
@@ -135,7 +141,7 @@ test "a player who gives up comes out as late as his last tap, and one who stops
 
 test "with one missed tap and one that's far off, the chart has him come out with the band" {
   score = score_of([2, 2, 3], silence: 3)
-  taps = (play_well(score).filter(tap => tap != 4200 and tap != 5600) + [5350]).sorted()
+  taps = (exact_times(score).filter(tap => tap != 4200 and tap != 5600) + [5350]).sorted()
   tab = warm_tab()
   tab.set_frame_rate(2)
   tab.type("Next silences", "3 bars")
@@ -150,7 +156,7 @@ test "a misplaced downbeat shows in the silent bar, and not in the one with the 
     (2, "Silent bars kept their length, but not their beats"),
   )
   score = score_of([2, 2, 3], silence: silence)
-  taps = misplace_in(score, score.silent_bars(), 0, 100)
+  taps = times_misplacing(score, score.silent_bars(), 0, 100)
   expect shape_chart_of(score, taps) == ["In silence: 300 400 700", summary]
   expect player_shape(Performance(score, taps), score.settled_bars()) == band_shape(score)
 }
@@ -158,7 +164,7 @@ test "a misplaced downbeat shows in the silent bar, and not in the one with the 
 test "with every tap 320 ms late, the charts show him behind, and no stroke is wrong" {
   score = score_of([2, 2, 3], silence: 1)
   tab = two_handed_tab()
-  taps = play_part(score, [:low, :high, :high]).map(tap => Tap { ..tap, at: tap.at + 320 })
+  taps = exact_taps(score, [:low, :high, :high]).map(tap => Tap { ..tap, at: tap.at + 320 })
   play_strokes(tab, score, taps)
   expect tab.texts(css("#verdict h2")) == ["Behind the click"]
   expect tab.texts(css(".finding p")) == [
@@ -177,8 +183,8 @@ test "with every tap 320 ms late, the charts show him behind, and no stroke is w
 test "with the whole round 5% fast, the charts show him gaining, and no stroke is wrong" {
   score = score_of([2, 2, 3], silence: 1)
   tab = two_handed_tab()
-  meant = never_rejoin(score, [190, 190, 285], [190, 190, 285])
-  play_strokes(tab, score, with_strokes(meant, [:low, :high, :high]))
+  meant = hits_never_rejoining(score, [190, 190, 285], [190, 190, 285])
+  play_strokes(tab, score, taps_of(meant, [:low, :high, :high]))
   expect tab.texts(css("#verdict h2")) == ["Rushing"]
   expect tab.texts(css("#verdict .badge")) == ["throughout"]
   expect tab.texts(css(".finding p")) == ["Short and long beats alike ran 5% fast."]

@@ -3,7 +3,7 @@ import ./coach { Plan }
 import ./dances { Dance, Mark, Pattern, SetList, Standing, starter_set }
 import ./outcome { Outcome, judge_round }
 import ./players {
-  any_habit, any_score, go_wrong_in, play_part, swap_hands, turned_racenica, with_strokes,
+  any_habit, any_score, exact_taps, hits_wrong_in, swap_hands, taps_of, turned_taps,
 }
 import ./rounds { with_plan }
 import ./score { Silence }
@@ -16,7 +16,7 @@ fn two_handed(name: Str, silence: Silence) -> Dance {
   Dance { ..with_plan(dance, Plan { silence }), is_two_handed: true }
 }
 
-fn exact_taps(dance: Dance) -> List<Tap> { play_part(dance.score(), dance.pattern.part()) }
+fn right_taps(dance: Dance) -> List<Tap> { exact_taps(dance.score(), dance.pattern.part()) }
 
 // Such as "Bar turned round, in the silence: You took…", for each fault, and then the count.
 fn told(outcome: Outcome) -> List<Text> {
@@ -34,12 +34,12 @@ fn told(outcome: Outcome) -> List<Text> {
 // An exact round of Račenica, but for the other hand at these times.
 fn told_of_swaps(silence: Silence, times: [Int]) -> List<Text> {
   dance = two_handed("Račenica", silence)
-  told(judge_round(dance, swap_hands(exact_taps(dance), times), 0))
+  told(judge_round(dance, swap_hands(right_taps(dance), times), 0))
 }
 
 test "the right strokes are clean, with a delay or a missed tap too" {
   dance = two_handed("Račenica", 4)
-  taps = exact_taps(dance)
+  taps = right_taps(dance)
   expect told(judge_round(dance, taps, 0)) == ["48 of 48"]
   expect told(judge_round(dance, taps.map(tap => Tap { ..tap, at: tap.at + 120 }), 120))
     == ["48 of 48"]
@@ -65,7 +65,7 @@ test "beats that tie are all named, and the badge goes by all the wrong strokes"
 
 test "a silence that's begun on the long beat is turned round" {
   dance = two_handed("Račenica", 4)
-  expect told(judge_round(dance, turned_racenica(dance.score()), 0)) == [
+  expect told(judge_round(dance, turned_taps(dance.score()), 0)) == [
     "Bar turned round, in the silence: You took beat 3 for the downbeat, and began the part there.",
     "40 of 48",
   ]
@@ -84,31 +84,31 @@ test "it takes two whole bars, turned the same way, with over half of the wrong 
     ([2800, 3600, 7000], "Wrong stroke on beat 1"),
     ([2800, 3600, 7000, 7400], "Wrong stroke on beat 1"),
   )
-  expect headline_of(dance, swap_hands(exact_taps(dance), swaps)) == headline
+  expect headline_of(dance, swap_hands(right_taps(dance), swaps)) == headline
 
-  turned = swap_hands(exact_taps(dance), [2800, 3600, 7000, 7800])
+  turned = swap_hands(right_taps(dance), [2800, 3600, 7000, 7800])
   expect headline_of(dance, turned.filter(tap => tap.at != 7400)) == "Wrong stroke on beats 1 and 3"
 }
 
 test "an extra tap isn't judged, and doesn't lend its stroke to a beat" {
   dance = two_handed("Račenica", 1)
   extras = [300, 1900, 3300].map(at => Tap { at, stroke: :low })
-  taps = (exact_taps(dance) + extras).sorted_by(tap => tap.at)
+  taps = (right_taps(dance) + extras).sorted_by(tap => tap.at)
   expect told(judge_round(dance, taps, 0)) == ["21 of 21"]
 }
 
 test "a stroke fault follows a timing fault, but an unsteady or regrouped round has none" {
   dance = two_handed("Račenica", 2)
   (score, silent) = (dance.score(), dance.score().silent_bars())
-  squeezed = go_wrong_in(score, silent, [200, 200, 250])
+  squeezed = hits_wrong_in(score, silent, [200, 200, 250])
   on_beat_2 = squeezed.filter(hit => hit.step % 3 == 1 and silent.has(hit.step / 3))
-  taps = swap_hands(with_strokes(squeezed, [:low, :high, :high]), on_beat_2.map(hit => hit.at))
+  taps = swap_hands(taps_of(squeezed, [:low, :high, :high]), on_beat_2.map(hit => hit.at))
   expect headline_of(dance, taps) == "Long beat squeezed · Wrong stroke on beat 2"
   expect judge_round(dance, taps, 0).next == Plan { silence: 2, subdivided: [2], sounds_part: true }
 
-  regrouped = with_strokes(go_wrong_in(score, silent, [300, 200, 200]), [:low])
+  regrouped = taps_of(hits_wrong_in(score, silent, [300, 200, 200]), [:low])
   expect headline_of(dance, regrouped) == "Regrouped as 3+2+2"
-  gappy = play_part(score, [:low]).filter(tap => not 2800 < tap.at < 5600)
+  gappy = exact_taps(score, [:low]).filter(tap => not 2800 < tap.at < 5600)
   expect headline_of(dance, gappy) == "Unsteady"
   for unjudged in [regrouped, gappy, []] {
     outcome = judge_round(dance, unjudged, 0)
@@ -127,7 +127,7 @@ fn mark_after(saved: Dance, played: Dance, taps: [Tap]) -> Mark {
 
 test "both hands takes a clean round with no help, and a missed tap doesn't cost it" {
   dance = two_handed("Račenica", 4)
-  taps = exact_taps(dance)
+  taps = right_taps(dance)
   expect mark_after(dance, dance, taps.filter(tap => tap.at != 4200)) == :ready_with_both_hands
   expect mark_after(dance, dance, swap_hands(taps, [0, 4200])) == :ready_with_both_hands
 
@@ -144,7 +144,7 @@ test "a round isn't recorded if another tab has just changed its part or turned 
     Dance { ..dance, pattern: Pattern { ..dance.pattern, strokes: [:low, :high, :low] } },
     Dance { ..dance, is_two_handed: false },
   )
-  expect mark_after(changed, dance, exact_taps(dance)) == :unmarked
+  expect mark_after(changed, dance, right_taps(dance)) == :unmarked
 }
 
 fn any_dance(edit dice: Rng) -> Dance {
@@ -160,7 +160,8 @@ fn any_dance(edit dice: Rng) -> Dance {
   }
 }
 
-// The ticket's rule, worked out from what he played in each bar. A missed beat is none.
+// README.md's rule for the two stroke faults, worked out from what he played in each bar. A missed
+// beat is none.
 fn plain_finding(part: [Stroke], silence: Int, bars: [List<Stroke?>]) -> Finding? {
   var wrong = List<(Int, Int)>(), judged = List<Int>()
   for bar, strokes in bars {
@@ -229,12 +230,12 @@ test "whatever his habit, his hands change no match and no timing fault" (seed: 
   var dice = random.new(seed), jumbled = List<Tap>()
   dance = any_dance(edit dice)
   score = dance.score()
-  meant = go_wrong_in(score, score.silent_bars(), any_habit(edit dice, score.meter))
+  meant = hits_wrong_in(score, score.silent_bars(), any_habit(edit dice, score.meter))
   for hit in meant {
     jumbled.push(Tap { at: hit.at, stroke: Stroke.all[dice.below(2)] })
   }
 
-  taps = with_strokes(meant, dance.pattern.part())
+  taps = taps_of(meant, dance.pattern.part())
   one_handed = judge_round(Dance { ..dance, is_two_handed: false }, taps, 0)
   (right, wrong) = (judge_round(dance, taps, 0), judge_round(dance, jumbled, 0))
   for outcome in [right, wrong] {

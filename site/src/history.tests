@@ -1,6 +1,6 @@
 import test_tabs { css }
 import ./drummer { QuietSpeaker, play_round, warm_tab }
-import ./players { play_alone, play_well, score_of }
+import ./players { exact_times, score_of, times_alone }
 import ./speaker { Speaker }
 
 with test_tabs, Speaker = QuietSpeaker {}
@@ -10,10 +10,10 @@ test "rounds are listed as they were played, newest first, apart from one with n
   (first, second) = (score_of([2, 2, 3], silence: 1), score_of([2, 2, 3], silence: 2))
   play_round(tab, first, [])
   expect tab.count(css("#history")) == 0
-  play_round(tab, first, play_well(first))
+  play_round(tab, first, exact_times(first))
 
   // Six of the 39 beats are late.
-  play_round(tab, second, play_alone(second, [250, 150, 300]))
+  play_round(tab, second, times_alone(second, [250, 150, 300]))
   tab.reload()
   expect tab.texts(css("#history tbody tr"))
     == ["2 Beat 2 misplaced 100% 2 bars 84%", "1 You held it 100% 1 bar 100%"]
@@ -24,7 +24,7 @@ test "a dance is ready once its hardest round has been held" {
   for silence in 1..=4 {
     expect not tab.is_visible("Ready")
     score = score_of([2, 2, 3], silence: silence)
-    play_round(tab, score, play_well(score))
+    play_round(tab, score, exact_times(score))
   }
 
   expect tab.is_visible("Ready") and tab.has_text(css("#verdict"), "Živeli!")

@@ -1,6 +1,6 @@
 import test_tabs { BrowserTab, css, open_blank_tab }
 import ./drummer { QuietSpeaker, play_round, play_strokes, two_handed_tab }
-import ./players { play_part, play_well, score_of }
+import ./players { exact_taps, exact_times, score_of }
 import ./speaker { Speaker }
 
 with test_tabs, Speaker = QuietSpeaker {}
@@ -44,8 +44,8 @@ test "the text that's saved doesn't change by a letter" {
   set_time_limit(180s)
   score = score_of([2, 2, 3], silence: 4)
   tab = two_handed_tab(silence: "4 bars")
-  play_strokes(tab, score, play_part(score, [:low, :high, :high]))
-  play_round(tab, score, play_well(score))
+  play_strokes(tab, score, exact_taps(score, [:low, :high, :high]))
+  play_round(tab, score, exact_times(score))
   expect tab.stored(:local, "set-list") == after_two_rounds
 }
 

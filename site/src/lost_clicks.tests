@@ -1,8 +1,8 @@
 // What the page shows a player who has lost the clicks.
 import test_tabs { BrowserTab, css }
 import ./drummer { QuietSpeaker, plan, play_round, warm_tab }
-import ./players { never_rejoin, play_well, score_of, times_of }
-import ./score { Score }
+import ./players { exact_times, hits_never_rejoining, score_of, times_of }
+import ./score { Score, Silence }
 import ./speaker { Speaker }
 
 with test_tabs, Speaker = QuietSpeaker {}
@@ -16,7 +16,7 @@ fn expect_to_come_out(tab: BrowserTab, side: Str, distances: [Int]) {
 test "an offset is what's left once the measured delay is taken off, and the delay stays" {
   score = score_of([2, 2, 3], silence: 1)
   tab = warm_tab(delay: 120)
-  play_round(tab, score, play_well(score).map(tap => tap + 440))
+  play_round(tab, score, exact_times(score).map(tap => tap + 440))
   expect tab.texts(css("#verdict h2")) == ["Behind the click"]
   expect tab.has_text(css(".finding p"), "sat 320 ms off the click")
   expect_to_come_out(tab, "behind", [320, 320, 320])
@@ -27,7 +27,7 @@ test "an offset is what's left once the measured delay is taken off, and the del
 test "a player who rushes only the clicked bars, and never closes the gap, rushes with the clicks" {
   score = score_of([2, 2, 3], silence: 1)
   tab = warm_tab()
-  play_round(tab, score, times_of(never_rejoin(score, [190, 190, 285], [200, 200, 300])))
+  play_round(tab, score, times_of(hits_never_rejoining(score, [190, 190, 285], [200, 200, 300])))
   expect tab.texts(css(".finding"))
     == ["Rushing with the clicks Short and long beats alike ran 5% fast."]
   expect_to_come_out(tab, "ahead of", [140, 280, 420])
@@ -54,7 +54,7 @@ test "a player who's adrift with no fault to name is off the click by as much as
 
 test "a rush of just 2% is named, if it carries on through the clicks" {
   score = Score { ..score_of([3, 2, 2], silence: 1), eighth: 300 }
-  taps = times_of(never_rejoin(score, [294, 196, 196], [294, 196, 196]))
+  taps = times_of(hits_never_rejoining(score, [294, 196, 196], [294, 196, 196]))
   expect taps[..4] == [0, 882, 1470, 2058]
   tab = warm_tab()
   tab.click("Practice Lesno")

@@ -1,7 +1,7 @@
 import random
 import ./players {
-  any_habit, any_score, with_long_beats, exact, go_wrong_in, patterns, play_alone, play_on,
-  play_silences, play_well, score_of, times_of, without, wobble,
+  any_habit, any_score, exact_lengths, exact_times, hits_by_silence, hits_playing_on, hits_wrong_in,
+  patterns, score_of, times_alone, times_of, with_long_beats, without, wobble_up_to,
 }
 
 fn steps_of(score: Score, taps: [Int]) -> List<Int> { match_taps(score, taps).map(hit => hit.step) }
@@ -16,7 +16,7 @@ test "the nearest beat may be in the next bar, or in the count-in" {
 
 test "whichever tap a good player misses, the others keep their beats" {
   score = score_of(patterns[each(0..7)])
-  taps = wobble(play_well(score), 50, 1)
+  taps = wobble_up_to(exact_times(score), 50, 1)
   for missed in 0..taps.size {
     expect steps_of(score, without(taps, missed)) == without(count_to(taps.size), missed)
   }
@@ -28,8 +28,8 @@ test "in a silence that he holds, no missed tap moves the others, whatever his h
   score = any_score(edit dice)
   held = dice.below(3)
   var ways = List.filled(3, any_habit(edit dice, score.meter))
-  ways[held] = exact(score.meter.groups)
-  meant = play_silences(score, ways)
+  ways[held] = exact_lengths(score.meter.groups)
+  meant = hits_by_silence(score, ways)
   own = meant.filter(hit => silence_at(score, hit.at) == held)
   for missed in dice.sample(own, min(own.size, 5)) {
     hits = match_taps(score, times_of(meant).filter(tap => tap != missed.at))
@@ -46,8 +46,8 @@ test "with one tap however far off, and any one missed, the exact ones keep thei
     score = any_score(edit dice)
     held = dice.below(3)
     var ways = List.filled(3, any_habit(edit dice, score.meter))
-    ways[held] = exact(score.meter.groups)
-    meant = play_silences(score, ways)
+    ways[held] = exact_lengths(score.meter.groups)
+    meant = hits_by_silence(score, ways)
     own = meant.filter(hit => silence_at(score, hit.at) == held)
     picked = dice.sample(own, 2)
     stray = picked[0].at + score.eighth * dice.between(-250, 250) / 100
@@ -64,7 +64,7 @@ test "whichever tap is missed by a player who leaves the band, the others keep t
   dragged = [208, 208, 312]
   evened = [233, 233, 234]
   clipped = [200, 200, 240]
-  taps = wobble(play_alone(score, each(rushed, dragged, evened, clipped)), 20, 2)
+  taps = wobble_up_to(times_alone(score, each(rushed, dragged, evened, clipped)), 20, 2)
   expect steps_of(score, taps) == count_to(taps.size)
   for missed in 0..taps.size {
     expect steps_of(score, without(taps, missed)) == without(count_to(taps.size), missed)
@@ -72,7 +72,7 @@ test "whichever tap is missed by a player who leaves the band, the others keep t
 }
 
 fn expect_beats_as_meant(score: Score, lengths: [Int], missed: Int) {
-  meant = go_wrong_in(score, score.silent_bars(), lengths)
+  meant = hits_wrong_in(score, score.silent_bars(), lengths)
   expect steps_of(score, times_of(meant)) == expected_steps(score, meant)
 
   fewer = meant.filter(hit => hit != meant[missed % meant.size])
@@ -97,8 +97,8 @@ fn looks_held(score: Score, silence: Int, meant: [Hit]) -> Bool {
 
 test "taps that are all on the band's beats go to those, even if his habit could have made them" {
   score = score_of([3, 3, 2], silence: 1)
-  stretched = play_alone(score, [400, 400, 200]).filter(tap => tap != 4000)
-  held = play_silences(score, [[300, 300, 200], [400, 400, 200], [400, 400, 200]])
+  stretched = times_alone(score, [400, 400, 200]).filter(tap => tap != 4000)
+  held = hits_by_silence(score, [[300, 300, 200], [400, 400, 200], [400, 400, 200]])
     .filter(hit => hit.at != 3800 and hit.at != 4400)
   expect stretched == times_of(held)
   expect steps_of(score, stretched) == expected_steps(score, held)
@@ -107,15 +107,15 @@ test "taps that are all on the band's beats go to those, even if his habit could
 
 test "taps that are on the band's beats but for one go to those, even if he meant others" {
   score = score_of([2, 2, 3])
-  held = go_wrong_in(score, [2, 3], [200, 200, 500])
-  slipped = go_wrong_in(score, [3], [200, 200, 200]).filter(hit => hit.at != 4200)
+  held = hits_wrong_in(score, [2, 3], [200, 200, 500])
+  slipped = hits_wrong_in(score, [3], [200, 200, 200]).filter(hit => hit.at != 4200)
   expect times_of(held) == times_of(slipped)
   expect match_taps(score, times_of(held)) == slipped
 }
 
 test "a lone stray tap keeps the beat that it was meant for, if that moves no other" {
   score = score_of([2, 2, 3], silence: each(1, 4))
-  meant = go_wrong_in(score, [score.first_bar_of(1) + score.silence - 1], [200, 200, 425])
+  meant = hits_wrong_in(score, [score.first_bar_of(1) + score.silence - 1], [200, 200, 425])
   expect match_taps(score, times_of(meant)) == meant
 }
 
@@ -134,7 +134,7 @@ test "with any habit, a player who plays on has at most one tap moved by a miss"
   var dice = random.new(seed)
   for _ in 0..3 {
     score = any_score(edit dice)
-    meant = play_on(score, any_habit(edit dice, score.meter), :rejoins)
+    meant = hits_playing_on(score, any_habit(edit dice, score.meter), :rejoins)
     silence = dice.below(3)
     step = score.step_after(silence) - max(dice.between(-3, score.step(1, 0) - 1), 0)
     missed = meant.first_where(hit => hit.step == step) else continue  // He gave it up.
@@ -154,7 +154,7 @@ test "with any habit, a player who plays on has at most one tap moved by a miss"
 test "whichever tap is missed by a player who evens out and plays on, the others keep their beats" {
   set_time_limit(120s)
   score = score_of(patterns[each(0, 1, 2, 4, 5)], silence: each(1, 2, 3, 4))
-  meant = play_on(score, with_long_beats(score.meter, 200), :rejoins)
+  meant = hits_playing_on(score, with_long_beats(score.meter, 200), :rejoins)
   for missed in taps_in(score, 1, times_of(meant)) {
     fewer = meant.filter(hit => hit.at != missed)
     expect match_taps(score, times_of(fewer)) == fewer
@@ -169,7 +169,7 @@ test "in three silences that all differ, no missed tap moves a tap of a later on
   var unused: List<List<Int>> = [rushed, evened, stretched, early]
   first = unused.remove(each(0..4))
   second = unused.remove(each(0..3))
-  meant = play_silences(score, [first, second, unused[each(0..2)]])
+  meant = hits_by_silence(score, [first, second, unused[each(0..2)]])
   for missed, hit in meant {
     silence = silence_at(score, hit.at) else continue
     if silence == 2 { break }
@@ -186,7 +186,7 @@ test "however he plays each silence, a missed tap puts no later silence in the w
     score = any_score(edit dice)
     var ways = List<List<Int>>()
     for _ in 0..3 { ways.push(any_habit(edit dice, score.meter)) }
-    meant = play_silences(score, ways)
+    meant = hits_by_silence(score, ways)
     silence = dice.below(2)
     missed = dice.choice(taps_in(score, silence, times_of(meant))) else panic("he plays in it")
     with_it = match_taps(score, times_of(meant))
@@ -199,8 +199,9 @@ test "however he plays each silence, a missed tap puts no later silence in the w
 // This is why the claim can't cover every later silence: the last has to be read by the first two.
 test "the same last silence is evened for one player, and stretched for another" {
   score = score_of([2, 2, 3])
-  stretched = go_wrong_in(score, score.silent_bars(), [200, 200, 400])
-  evened = go_wrong_in(score, score.silent_bars(), [200, 200, 200]).filter(hit => hit.at != 15_200)
+  stretched = hits_wrong_in(score, score.silent_bars(), [200, 200, 400])
+  evened =
+    hits_wrong_in(score, score.silent_bars(), [200, 200, 200]).filter(hit => hit.at != 15_200)
   expect taps_in(score, 2, times_of(evened)) == taps_in(score, 2, times_of(stretched))
   expect match_taps(score, times_of(evened)) == evened
   expect match_taps(score, times_of(stretched)) == stretched
@@ -224,7 +225,7 @@ test "whichever tap a player who regroups misses, the others keep their beats" {
   ]
   (written, played) = cases[each(0..4)]
   score = score_of(written, silence: each(1, 2, 3, 4))
-  taps = wobble(play_alone(score, exact(played)), 20, 5)
+  taps = wobble_up_to(times_alone(score, exact_lengths(played)), 20, 5)
   steps = steps_of(score, taps)
   for missed in 0..taps.size {
     expect steps_of(score, without(taps, missed)) == without(steps, missed)
@@ -233,7 +234,7 @@ test "whichever tap a player who regroups misses, the others keep their beats" {
 
 test "an extra tap shifts no others" {
   score = score_of([2, 2, 3])
-  taps = play_well(score)
+  taps = exact_times(score)
   extra = each(450, 2950, 3900, 5100)
   hits = match_taps(score, (taps + [extra]).sorted())
   expect hits.filter(hit => hit.at != extra).map(hit => hit.step) == count_to(taps.size)
@@ -241,13 +242,13 @@ test "an extra tap shifts no others" {
 
 test "a player who enters a silence ahead of the click, and then rushes, is followed" {
   score = score_of([2, 2, 3], silence: 1)
-  taps = play_alone(score, [180, 180, 225]).map(tap => tap - 80)
+  taps = times_alone(score, [180, 180, 225]).map(tap => tap - 80)
   expect steps_of(score, taps) == count_to(taps.size)
 }
 
 test "an extra tap shifts no others, even when he has left the band" {
   score = score_of([2, 2, 3], silence: 4)
-  taps = play_alone(score, [200, 200, 200])
+  taps = times_alone(score, [200, 200, 200])
 
   // With the last of these, he plays on after his four bars, until the clicks come back.
   choices: List<List<Int>> = [[3300], [4150], [5500], [8000, 8400]]
@@ -260,14 +261,14 @@ test "an extra tap shifts no others, even when he has left the band" {
 test "a long gap is a missed tap if he clipped or evened the long beat in both other silences" {
   score = score_of([2, 2, 3])
   habit = each([200, 200, 250], [200, 200, 225], [233, 233, 234])
-  meant = play_silences(score, [habit, habit, [200, 200, 200]]).filter(hit => hit.at != 15_200)
+  meant = hits_by_silence(score, [habit, habit, [200, 200, 200]]).filter(hit => hit.at != 15_200)
   expect match_taps(score, times_of(meant)) == meant
 }
 
 test "with no habit to go by, a long gap at the long beat is a held beat" {
   score = score_of([2, 2, 3])
-  held = go_wrong_in(score, [2, 3], [200, 200, 400])
-  evened = go_wrong_in(score, [2, 3], [200, 200, 200])
+  held = hits_wrong_in(score, [2, 3], [200, 200, 400])
+  evened = hits_wrong_in(score, [2, 3], [200, 200, 200])
   expect without(times_of(evened), score.step(3, 0)) == times_of(held)
   expect match_taps(score, times_of(held)) == held
 }

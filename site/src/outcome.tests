@@ -4,8 +4,8 @@ import ./faults { Fault }
 import ./matching { Hit }
 import ./meter { Meter }
 import ./players {
-  any_score, go_wrong_in, misplace_in, never_rejoin, play, play_alone, play_on, play_silences,
-  play_well, scatter, times_of, with_long_beats, without,
+  any_score, exact_times, hits_by_silence, hits_never_rejoining, hits_playing_on, hits_wrong_in,
+  times_alone, times_misplacing, times_of, times_playing, with_long_beats, without, wobble_normally,
 }
 import ./rounds { dance_named, extra_count, judge_times, missed_count, with_plan }
 import ./score { Score, Silence }
@@ -14,7 +14,7 @@ import ./verdict { Finding }
 test "only the last ten rounds are kept, and their numbers go on" {
   var set_list = starter_set()
   dance = set_list.dances[0]
-  outcome = judge_times(dance, play_well(dance.score()), 0)
+  outcome = judge_times(dance, exact_times(dance.score()), 0)
   for _ in 0..12 { outcome.record_in(edit set_list) }
   expect set_list.dances[0].rounds.map(round => round.number) == [3, 4, 5, 6, 7, 8, 9, 10, 11, 12]
 }
@@ -22,18 +22,18 @@ test "only the last ten rounds are kept, and their numbers go on" {
 test "a dance stops being ready after a faulty round, but not after one that he sat out" {
   var set_list = starter_set()
   dance = dance_named("Račenica", 4)
-  judge_times(dance, play_well(dance.score()), 0).record_in(edit set_list)
+  judge_times(dance, exact_times(dance.score()), 0).record_in(edit set_list)
   judge_times(dance, [], 0).record_in(edit set_list)
   expect set_list.dances.map(saved => saved.standing.mark)
     == [:ready, :unmarked, :unmarked, :unmarked, :unmarked]
-  judge_times(dance, play_alone(dance.score(), [200, 200, 250]), 0).record_in(edit set_list)
+  judge_times(dance, times_alone(dance.score(), [200, 200, 250]), 0).record_in(edit set_list)
   expect set_list.dances[0].standing.mark == :unmarked
 }
 
 test "a round isn't recorded if its dance has been given other groups" {
   var set_list = starter_set()
   dance = set_list.dances[0]
-  outcome = judge_times(dance, play_well(dance.score()), 0)
+  outcome = judge_times(dance, exact_times(dance.score()), 0)
   set_list.dances[0].pattern.meter = Meter(5, [2, 3])
   before = copy set_list
   outcome.record_in(edit set_list)
@@ -54,7 +54,7 @@ fn place_of(outcome: Outcome, tap: Int) -> (Int, Int) {
 
 test "a player who misplaces the long beat and misses a tap has missed only that beat" {
   dance = dance_named("Račenica", 3)
-  taps = play_alone(dance.score(), [200, 150, 350]).filter(tap => tap != 4600)
+  taps = times_alone(dance.score(), [200, 150, 350]).filter(tap => tap != 4600)
   outcome = judge_times(dance, taps, 0)
   expect [4900, 5600, 6000, 6300, 7000].map(tap => place_of(outcome, tap))
     == [(4, 3), (5, 1), (5, 2), (5, 3), (6, 1)]
@@ -66,7 +66,7 @@ test "a player who misplaces the long beat and misses a tap has missed only that
 
 test "a player who stretches the long beat and misses a tap keeps his other beats" {
   dance = dance_named("Račenica", 4)
-  taps = play_alone(dance.score(), [200, 200, 400])
+  taps = times_alone(dance.score(), [200, 200, 400])
   outcome = judge_times(dance, taps.filter(tap => tap != 3200), 0)
   expect outcome.played.hits
     == judge_times(dance, taps, 0).played.hits.filter(hit => hit.at != 3200)
@@ -76,7 +76,7 @@ test "a player who stretches the long beat and misses a tap keeps his other beat
 
 test "a missed tap costs only itself in an exact silence, though he stretched the other two" {
   dance = dance_named("Račenica", 2)
-  meant = play_silences(dance.score(), [[200, 200, 400], [200, 200, 300], [200, 200, 400]])
+  meant = hits_by_silence(dance.score(), [[200, 200, 400], [200, 200, 300], [200, 200, 400]])
     .filter(hit => hit.at != 9800)
   outcome = judge_times(dance, times_of(meant), 0)
   expect outcome.played.hits == meant
@@ -86,42 +86,42 @@ test "a missed tap costs only itself in an exact silence, though he stretched th
 
 test "Čoček that's played as 2+2+2+4 has a stretched long beat" {
   dance = dance_named("Čoček", each(2, 3, 4))
-  outcome = judge_times(dance, play_alone(dance.score(), [200, 200, 200, 400]), 0)
+  outcome = judge_times(dance, times_alone(dance.score(), [200, 200, 200, 400]), 0)
   expect outcome.verdict == in_silence(:stretched(3, 40))
   expect outcome.next == Plan { ..dance.standing.plan, subdivided: [3] }
 }
 
 test "Kopanica that's played as 2+2+4+2+2 has a stretched long beat" {
   dance = dance_named("Kopanica", each(2, 3, 4))
-  outcome = judge_times(dance, play_alone(dance.score(), [200, 200, 400, 200, 200]), 0)
+  outcome = judge_times(dance, times_alone(dance.score(), [200, 200, 400, 200, 200]), 0)
   expect outcome.verdict == in_silence(:stretched(2, 40))
   expect outcome.next == Plan { ..dance.standing.plan, subdivided: [2] }
 }
 
 test "a long beat that's held for over four eighths, bar after bar, is stretched" {
   dance = dance_named(each("Račenica", "Čoček"), each(2, 3, 4))
-  taps = play_alone(dance.score(), with_long_beats(dance.pattern.meter, each(425, 450)))
+  taps = times_alone(dance.score(), with_long_beats(dance.pattern.meter, each(425, 450)))
   expect heard_in(judge_times(dance, taps, 0)) == "Long beat stretched"
 }
 
 test "a long beat that alone changes the bar's length is squeezed or stretched" {
   dance = dance_named("Račenica", 2)
   (length, fault) = each((270, Fault.squeezed(2, 27)), (330, Fault.stretched(2, 33)))
-  outcome = judge_times(dance, play_alone(dance.score(), [200, 200, length]), 0)
+  outcome = judge_times(dance, times_alone(dance.score(), [200, 200, length]), 0)
   expect outcome.verdict == in_silence(fault)
   expect outcome.next == Plan { silence: 2, subdivided: [2] }
-  expect heard_in(judge_times(dance, play_alone(dance.score(), [184, 184, 276]), 0)) == "Rushing"
+  expect heard_in(judge_times(dance, times_alone(dance.score(), [184, 184, 276]), 0)) == "Rushing"
 }
 
 // What he's told in each of 300 rounds, with a hand whose standard deviation is 20 ms.
 fn heard_through_a_wobble(dance: Dance, taps: [Int]) -> List<Text> {
-  List.filled_by(300, seed => heard_in(judge_times(dance, scatter(taps, 20.0, seed), 0)))
+  List.filled_by(300, seed => heard_in(judge_times(dance, wobble_normally(taps, 20.0, seed), 0)))
 }
 
 test "through a wobbly hand, a squeezed long beat is seldom called a rush" {
   set_time_limit(120s)
   dance = dance_named("Račenica", 1)
-  heard = heard_through_a_wobble(dance, play_alone(dance.score(), [200, 200, 250]))
+  heard = heard_through_a_wobble(dance, times_alone(dance.score(), [200, 200, 250]))
   expect heard.count(text => text.contains("Rushing")) <= 30
   expect heard.count(text => text.contains("squeezed") or text.contains("evened out")) > 150
 }
@@ -129,7 +129,7 @@ test "through a wobbly hand, a squeezed long beat is seldom called a rush" {
 test "a wobbly hand with no habit is clean in 19 rounds of 20" {
   set_time_limit(120s)
   dance = dance_named("Račenica", each(1, 2, 3, 4))
-  heard = heard_through_a_wobble(dance, play_well(dance.score()))
+  heard = heard_through_a_wobble(dance, exact_times(dance.score()))
   expect heard.count(text => text == "You held it") >= 285
 }
 
@@ -139,7 +139,7 @@ test "a wobbly hand that misses a silent downbeat is seldom faulted for it" {
   // In Pajduška's short bar, a wobble passes for a change of pace more often.
   (name, fewest) = each(("Račenica", 285), ("Pajduška", 275))
   dance = dance_named(name, 2)
-  taps = without(play_well(dance.score()), dance.score().step(each(2, 3, 4), 0))
+  taps = without(exact_times(dance.score()), dance.score().step(each(2, 3, 4), 0))
   expect heard_through_a_wobble(dance, taps).count(text => text == "You held it") >= fewest
 }
 
@@ -159,15 +159,15 @@ fn after_the_hardest_round(taps: [Int]) -> (Text, List<Int>, Bool) {
 test "one silence that's plainly wrong is named, and the dance isn't ready" {
   score = dance_named("Račenica", 4).score()
   second = [8, 9, 10, 11]
-  expect after_the_hardest_round(times_of(go_wrong_in(score, second, [200, 200, 200])))
+  expect after_the_hardest_round(times_of(hits_wrong_in(score, second, [200, 200, 200])))
     == ("Long beat evened out", [2], false)
-  expect after_the_hardest_round(times_of(go_wrong_in(score, second, [180, 180, 270])))
+  expect after_the_hardest_round(times_of(hits_wrong_in(score, second, [180, 180, 270])))
     == ("Rushing", [0, 1, 2], false)
 }
 
 test "a regrouped silence is named, though a missed tap leaves the rest looking like the dance" {
   dance = dance_named("Lesno", 4)
-  taps = times_of(go_wrong_in(dance.score(), [2, 3, 4, 5], [200, 300, 200]))
+  taps = times_of(hits_wrong_in(dance.score(), [2, 3, 4, 5], [200, 300, 200]))
   outcome = judge_times(dance, taps.filter(tap => tap != 4800), 0)
   expect heard_in(outcome) == "Regrouped as 2+3+2"
   expect outcome.next == Plan { silence: 4, subdivided: [0, 1] }
@@ -175,20 +175,20 @@ test "a regrouped silence is named, though a missed tap leaves the rest looking 
 
 test "a fault in the last bar of each silence is named" {
   score = dance_named("Račenica", 4).score()
-  expect after_the_hardest_round(times_of(go_wrong_in(score, [5, 11, 17], [200, 200, 200])))
+  expect after_the_hardest_round(times_of(hits_wrong_in(score, [5, 11, 17], [200, 200, 200])))
     == ("Long beat evened out", [2], false)
 }
 
 test "one missed tap leaves a dance ready, and so does one bad bar that keeps him with the band" {
   score = dance_named("Račenica", 4).score()
   for step in score.steps() {
-    expect after_the_hardest_round(without(play_well(score), step)) == ("You held it", [], true)
+    expect after_the_hardest_round(without(exact_times(score), step)) == ("You held it", [], true)
   }
 
   for bar in score.silent_bars() {
-    expect after_the_hardest_round(times_of(go_wrong_in(score, [bar], [200, 200, 200])))
+    expect after_the_hardest_round(times_of(hits_wrong_in(score, [bar], [200, 200, 200])))
       == ("You held it", [], false)
-    expect after_the_hardest_round(times_of(go_wrong_in(score, [bar], [233, 233, 234])))
+    expect after_the_hardest_round(times_of(hits_wrong_in(score, [bar], [233, 233, 234])))
       == ("You held it", [], true)
   }
 }
@@ -197,7 +197,7 @@ test "a player who's on every beat, and taps the long one's last eighth too, has
   dance = dance_named("Čoček", 4)
   score = dance.score()
   extras = score.silent_bars().map(bar => score.time_of(score.step(bar, 3)) + 2 * score.eighth)
-  outcome = judge_times(dance, (play_well(score) + extras).sorted(), 0)
+  outcome = judge_times(dance, (exact_times(score) + extras).sorted(), 0)
   expect heard_in(outcome) == "You held it"
   expect (outcome.played.on_time_count(), extra_count(outcome.played)) == (76, 12)
 }
@@ -206,7 +206,7 @@ test "a player who evens the long beat out, plays on and misses a tap keeps his 
   // He misses the downbeat after his first silence, or in Lesno the tap that ends its long beat.
   (name, silence, missed) = each(("Kopanica", 3, 8320), ("Pajduška", 4, 5200), ("Lesno", 1, 4800))
   dance = dance_named(name, Silence(silence))
-  meant = play_on(dance.score(), with_long_beats(dance.pattern.meter, 200), :rejoins)
+  meant = hits_playing_on(dance.score(), with_long_beats(dance.pattern.meter, 200), :rejoins)
   fewer = meant.filter(hit => hit.at != missed)
   outcome = judge_times(dance, times_of(fewer), 0)
   expect fewer.size == meant.size - 1 and outcome.played.hits == fewer
@@ -215,28 +215,29 @@ test "a player who evens the long beat out, plays on and misses a tap keeps his 
 
 test "a player who waits for the next downbeat to rejoin is still told of his squeeze" {
   dance = dance_named("Račenica", each(1, 2))
-  outcome = judge_times(dance, times_of(play_on(dance.score(), [200, 200, 250], :waits_it_out)), 0)
+  outcome =
+    judge_times(dance, times_of(hits_playing_on(dance.score(), [200, 200, 250], :waits_it_out)), 0)
   expect heard_in(outcome) == "Long beat squeezed"
   expect outcome.next == Plan { ..dance.standing.plan, subdivided: [2] }
 }
 
 test "a rusher who plays on until he hears the clicks isn't slowed for one missed tap" {
   dance = dance_named("Kopanica", 4)
-  taps = times_of(play_on(dance.score(), [170, 170, 255, 170, 170], :rejoins))
+  taps = times_of(hits_playing_on(dance.score(), [170, 170, 255, 170, 170], :rejoins))
   outcome = judge_times(dance, without(taps, 1), 0)
   expect heard_in(outcome) == "Rushing" and outcome.next.speed == 100
 }
 
 test "one stray tap with the clicks doesn't excuse five squeezed bars" {
   dance = dance_named("Čoček", 4)
-  var taps = times_of(go_wrong_in(dance.score(), [3, 4, 9, 10, 15], [200, 200, 200, 250]))
+  var taps = times_of(hits_wrong_in(dance.score(), [3, 4, 9, 10, 15], [200, 200, 200, 250]))
   taps[1] += 170
   expect heard_in(judge_times(dance, taps, 0)) == "Long beat squeezed"
 }
 
 test "one tap that's 100 ms late doesn't make a good round unsteady, or lower its tempo" {
   dance = dance_named("Račenica", 1)
-  var taps = play_well(dance.score())
+  var taps = exact_times(dance.score())
   taps[each(4, 7)] += 100
   outcome = judge_times(dance, taps, 0)
   expect heard_in(outcome) == "You held it" and outcome.next == Plan { silence: 2 }
@@ -244,7 +245,7 @@ test "one tap that's 100 ms late doesn't make a good round unsteady, or lower it
 
 // An exact round of Račenica, but for the taps at these times.
 fn leaving_out(silence: Silence, times: [Int]) -> List<Int> {
-  taps = play_well(dance_named("Račenica", silence).score())
+  taps = exact_times(dance_named("Račenica", silence).score())
   expect times.all(time => taps.has(time))
   taps.filter(tap => not times.has(tap))
 }
@@ -275,7 +276,7 @@ test "a beat may be missed twice but not three times, and two such beats are uns
 test "a player who comes out of two silences an eighth ahead held it, but is no longer ready" {
   var set_list = starter_set()
   dance = dance_named("Račenica", 4)
-  exact = play_well(dance.score())
+  exact = exact_times(dance.score())
   judge_times(dance, exact, 0).record_in(edit set_list)
   expect set_list.dances[0].standing.mark == :ready
 
@@ -289,7 +290,7 @@ test "a player who comes out of two silences an eighth ahead held it, but is no 
 
 test "a player who comes out a little ahead, or misses the downbeat there, is ready" {
   score = dance_named("Račenica", 4).score()
-  expect after_the_hardest_round(play_alone(score, [196, 196, 294])) == ("You held it", [], true)
+  expect after_the_hardest_round(times_alone(score, [196, 196, 294])) == ("You held it", [], true)
   expect after_the_hardest_round(leaving_out(4, [16_800])) == ("You held it", [], true)
 }
 
@@ -329,7 +330,7 @@ test "a player who slips in one bar is ready just if he comes out near the band"
     landing = score.step_after(silence)
     from = score.time_of(landing - dice.below(score.step(4, 0)))
     slip = score.eighth * dice.between(-100, 100) / 100
-    taps = play_well(score).map(tap => {
+    taps = exact_times(score).map(tap => {
       if from <= tap <= score.time_of(landing) { tap + slip } else { tap }
     })
 
@@ -343,7 +344,7 @@ test "in any meter at any tempo, one missed tap leaves an exact round ready" (se
   dance = any_hardest_dance(edit dice)
   (score, landing) = (dance.score(), dance.score().step_after(dice.below(3)))
   for missed in [landing - 1, landing, dice.below(score.step_count())] {
-    expect is_ready_after(dance, without(play_well(score), missed))
+    expect is_ready_after(dance, without(exact_times(score), missed))
   }
 }
 
@@ -365,7 +366,7 @@ test "a downbeat that's late or early in each silent bar is misplaced, and the l
   (name, silence, size, leading_beat) =
     each(("Račenica", 1, 100, 2), ("Račenica", 2, 100, 2), ("Kopanica", 1, 80, 4))
   (dance, late_by) = (dance_named(name, Silence(silence)), each(size, -size))
-  taps = misplace_in(dance.score(), dance.score().silent_bars(), 0, late_by)
+  taps = times_misplacing(dance.score(), dance.score().silent_bars(), 0, late_by)
   outcome = judge_times(dance, taps, 0)
   expect outcome.verdict == in_silence(:misplaced(0, late_by))
   expect heard_in(outcome) == "Beat 1 misplaced"
@@ -374,7 +375,7 @@ test "a downbeat that's late or early in each silent bar is misplaced, and the l
 
 test "Čoček that's played as 2+3+2+3 has beat 2 stretched, which is ticked out and then slowed" {
   dance = dance_named("Čoček", 1)
-  taps = play_alone(dance.score(), [200, 300, 200, 300])
+  taps = times_alone(dance.score(), [200, 300, 200, 300])
   expect taps.filter(tap => 3384 <= tap <= 5452) == [3384, 3760, 4324, 4700, 5264, 5452]
   first = judge_times(dance, taps, 0)
   expect heard_in(first) == "Beat 2 stretched" and first.verdict == in_silence(:stretched(1, 30))
@@ -389,7 +390,7 @@ test "a first beat that's half an eighth too long or too short is named, and isn
     (250, "Beat 1 stretched", Fault.stretched(0, 25)),
     (150, "Beat 1 squeezed", Fault.squeezed(0, 15)),
   )
-  outcome = judge_times(dance, play_alone(dance.score(), [length, 200, 300]), 0)
+  outcome = judge_times(dance, times_alone(dance.score(), [length, 200, 300]), 0)
   expect heard_in(outcome) == name and outcome.verdict == in_silence(fault)
   expect outcome.next == Plan { ..dance.standing.plan, subdivided: [0] }
 }
@@ -397,7 +398,7 @@ test "a first beat that's half an eighth too long or too short is named, and isn
 test "the right rhythm, over an eighth off the click, gets no help" {
   dance = dance_named("Račenica", 1)
   (late_by, name) = each((320, "Behind the click"), (-250, "Ahead of the click"))
-  outcome = judge_times(dance, play_well(dance.score()).map(tap => tap + late_by), 0)
+  outcome = judge_times(dance, exact_times(dance.score()).map(tap => tap + late_by), 0)
   expect heard_in(outcome) == name and outcome.next == dance.standing.plan
   expect outcome.verdict
     == :judged([Finding { fault: :off_the_click(late_by), when: :with_clicks }])
@@ -406,7 +407,7 @@ test "the right rhythm, over an eighth off the click, gets no help" {
 
 test "a whole round of 3+2+2 on the band's downbeats is regrouped, and not off the click" {
   dance = dance_named("Račenica", 1)
-  taps = play(dance.score(), [300, 200, 200], [300, 200, 200])
+  taps = times_playing(dance.score(), [300, 200, 200], [300, 200, 200])
   expect heard_in(judge_times(dance, taps, 0)) == "Regrouped as 3+2+2"
 }
 
@@ -416,13 +417,13 @@ test "a rush or a drag that carries on through the clicks is named, and is no re
     ([190, 190, 285], "Rushing", Plan { subdivided: [0, 1, 2] }),
     ([210, 210, 315], "Dragging", Plan { speed: 90 }),
   )
-  outcome = judge_times(dance, times_of(never_rejoin(dance.score(), lengths, lengths)), 0)
+  outcome = judge_times(dance, times_of(hits_never_rejoining(dance.score(), lengths, lengths)), 0)
   expect heard_in(outcome) == name and outcome.next == next
 }
 
 test "a player who rushes the silences, and never closes the gap, is rushing" {
   dance = dance_named("Račenica", 1)
-  taps = times_of(never_rejoin(dance.score(), [200, 200, 300], [180, 180, 270]))
+  taps = times_of(hits_never_rejoining(dance.score(), [200, 200, 300], [180, 180, 270]))
   outcome = judge_times(dance, taps, 0)
   expect outcome.verdict == in_silence(:rushed(11)) and outcome.next.subdivided == [0, 1, 2]
   expect [0, 1, 2].map(silence => outcome.played.landing_error(silence) else 0)
@@ -435,7 +436,7 @@ test "in any meter at any tempo, a missed tap and a measured delay are no fault"
   missed: u8,
   delay: i8,
 ) {
-  late = play_well(score).map(at => Tap { at: at + Int(delay) * 4, stroke: :low })
+  late = exact_times(score).map(at => Tap { at: at + Int(delay) * 4, stroke: :low })
   times = without_delay(late, Int(delay) * 4).map(tap => tap.at)
   played = Performance(score, without(times, Int(missed) % times.size))
   expect diagnose(played) == :judged([]) and played.on_time_count() == times.size - 1

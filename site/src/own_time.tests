@@ -4,8 +4,9 @@ import ./faults { Fault }
 import ./matching { nearest_step }
 import ./performance { Performance }
 import ./players {
-  any_score, exact, go_wrong_in, never_rejoin, patterns, perform, play_well, scaled, scatter,
-  score_of, times_of, with_long_beats, wobble,
+  any_score, exact_hits, exact_lengths, exact_times, hits_by_bar, hits_never_rejoining,
+  hits_wrong_in, patterns, scaled, score_of, times_of, with_long_beats, wobble_normally,
+  wobble_up_to,
 }
 import ./verdict { When }
 
@@ -39,7 +40,7 @@ test "every steady offset within half a bar is off the click, unless it looks li
   set_time_limit(120s)
   score = score_of(patterns[each(0..6)], silence: each(1, 2))
   for late_by in -score.bar_length() / 2 + 20..score.bar_length() / 2 by 40 {
-    expect_off_the_click(score, delayed(score, go_wrong_in(score, [], []), late_by), late_by)
+    expect_off_the_click(score, delayed(score, exact_hits(score), late_by), late_by)
   }
 }
 
@@ -50,7 +51,7 @@ test "in any meter at any tempo, a steady offset is off the click, with two taps
   var dice = random.new(seed)
   score = any_score(edit dice)
   late_by = dice.between(score.eighth, score.bar_length() / 2 - 1) * (dice.below(2) * 2 - 1)
-  whole = delayed(score, go_wrong_in(score, [], []), late_by)
+  whole = delayed(score, exact_hits(score), late_by)
   missed = dice.sample(whole[1..], dice.below(3))
   expect_off_the_click(score, whole.filter(hit => not missed.has(hit)), late_by)
 }
@@ -59,7 +60,7 @@ test "no two missed taps make a steady offset unsteady" {
   set_time_limit(120s)
   score = score_of([2, 2, 3], silence: 1)
   late_by = each(320, -250)
-  whole = delayed(score, go_wrong_in(score, [], []), late_by)
+  whole = delayed(score, exact_hits(score), late_by)
   for second in score.steps().filter(step => score.measures_a_silence(step)) {
     for first in 0..second {
       fewer = whole.filter(hit => hit.step != first and hit.step != second)
@@ -72,7 +73,7 @@ test "an offset is measured from the band's nearest bar, and count-in taps don't
   score = score_of([2, 2, 3], silence: 1)
   (late_by, from_nearest) = each((900, -500), (1720, 320), (-1150, 250))
   count_in = [-2800, -2400, -2000, -1400, -1000, -600]
-  taps = (count_in + play_well(score)).map(tap => tap + late_by).filter(tap => tap < score.end())
+  taps = (count_in + exact_times(score)).map(tap => tap + late_by).filter(tap => tap < score.end())
   expect faults_of(Performance(score, taps)) == [:off_the_click(from_nearest)]
 }
 
@@ -80,15 +81,16 @@ test "through a wobbly hand, a steady offset is seldom called anything else" {
   set_time_limit(120s)
   score = score_of([2, 2, 3], silence: each(1, 2))
   late_by = each(200, 320, -250)
-  taps = play_well(score).map(tap => tap + late_by)
-  verdicts = List.filled_by(100, seed => faults_of(Performance(score, scatter(taps, 20.0, seed))))
+  taps = exact_times(score).map(tap => tap + late_by)
+  verdicts =
+    List.filled_by(100, seed => faults_of(Performance(score, wobble_normally(taps, 20.0, seed))))
   expect verdicts.count(faults => faults is [:off_the_click(_)]) >= 95
 }
 
 test "a real fault is still named beside a steady offset" {
   score = score_of([2, 2, 3], silence: each(1, 4))
   (length, late_by) = (each(200, 250), each(320, -250))
-  meant = go_wrong_in(score, score.silent_bars(), with_long_beats(score.meter, length))
+  meant = hits_wrong_in(score, score.silent_bars(), with_long_beats(score.meter, length))
   played = Performance(score, times_of(delayed(score, meant, late_by)))
   expect faults_of(played) == [:squeezed(2, length / 10), :off_the_click(late_by)]
 }
@@ -108,7 +110,12 @@ test "every pace from 3% to 15% off is a rush or a drag, if he never rejoins the
   for change in 3..=15 by 2 {
     for percent in [100 - change, 100 + change] {
       lengths = scaled(score.meter, percent)
-      expect_change_of_pace(score, never_rejoin(score, lengths, lengths), percent, :throughout)
+      expect_change_of_pace(
+        score,
+        hits_never_rejoining(score, lengths, lengths),
+        percent,
+        :throughout,
+      )
     }
   }
 }
@@ -125,7 +132,7 @@ test "in any meter at any tempo, a pace that's never mended is named, with a tap
     (lengths, When.throughout),
     (scaled(score.meter, 100), When.in_silence),
   ] {
-    meant = never_rejoin(score, with_clicks, lengths)
+    meant = hits_never_rejoining(score, with_clicks, lengths)
     missed = meant[dice.below(meant.size)]
     expect_change_of_pace(score, meant.filter(hit => hit != missed), percent, when)
   }
@@ -133,7 +140,7 @@ test "in any meter at any tempo, a pace that's never mended is named, with a tap
 
 test "whichever tap is missed by a rusher who never rejoins, the others keep their beats" {
   score = score_of([2, 2, 3], silence: each(1, 2))
-  meant = never_rejoin(score, [190, 190, 285], [190, 190, 285])
+  meant = hits_never_rejoining(score, [190, 190, 285], [190, 190, 285])
   for missed in meant {
     expect_change_of_pace(score, meant.filter(hit => hit != missed), 95, :throughout)
   }
@@ -142,14 +149,15 @@ test "whichever tap is missed by a rusher who never rejoins, the others keep the
 test "through a wobbly hand, a rush that carries on is seldom called anything else" {
   set_time_limit(120s)
   score = score_of([2, 2, 3], silence: each(1, 2))
-  taps = times_of(never_rejoin(score, [190, 190, 285], [190, 190, 285]))
-  verdicts = List.filled_by(100, seed => faults_of(Performance(score, scatter(taps, 20.0, seed))))
+  taps = times_of(hits_never_rejoining(score, [190, 190, 285], [190, 190, 285]))
+  verdicts =
+    List.filled_by(100, seed => faults_of(Performance(score, wobble_normally(taps, 20.0, seed))))
   expect verdicts.count(faults => faults is [:rushed(_)]) >= 90
 }
 
 test "a squeezed long beat whose gap is never closed is no rush, and no regrouping" {
   score = score_of([2, 2, 3], silence: each(1, 2, 3, 4))
-  meant = never_rejoin(score, [200, 200, 300], [200, 200, 250])
+  meant = hits_never_rejoining(score, [200, 200, 300], [200, 200, 250])
   played = Performance(score, times_of(meant))
   expect faults_of(played) == [:squeezed(2, 25)] and played.hits == meant
 }
@@ -157,14 +165,16 @@ test "a squeezed long beat whose gap is never closed is no rush, and no regroupi
 test "a player who slips into another grouping, and stays in it, has regrouped" {
   score = score_of([2, 2, 3], silence: each(1, 2))
   (from, groups) = (each(2, 3, 5), each([3, 2, 2], [2, 3, 2]))
-  meant = perform(score, bar => if bar < from { [200, 200, 300] } else { exact(groups) })
-  expect faults_of(Performance(score, wobble(times_of(meant), 20, from))) == [:regrouped(groups)]
+  meant =
+    hits_by_bar(score, bar => if bar < from { [200, 200, 300] } else { exact_lengths(groups) })
+  expect faults_of(Performance(score, wobble_up_to(times_of(meant), 20, from)))
+    == [:regrouped(groups)]
 }
 
 test "one rushed silence whose gap is never closed is a rush, though it leaves him on other beats" {
   score = score_of([2, 2, 3], silence: 3)
   (from, to) = (score.time_of(score.step(7, 0)), score.time_of(score.step_after(1)))
-  meant = go_wrong_in(score, [], []).map(hit => {
+  meant = exact_hits(score).map(hit => {
     Hit { ..hit, at: hit.at - (hit.at.clamp(from, to) - from) / 10 }
   })
 

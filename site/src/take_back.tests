@@ -3,7 +3,7 @@ import ./drummer {
   QuietSpeaker, plan, play_long_silences, play_round, play_strokes, prompt, two_handed_tab,
   warm_tab, warm_up_with,
 }
-import ./players { play_alone, play_part, play_well, score_of }
+import ./players { exact_taps, exact_times, score_of, times_alone }
 import ./score { Score, Silence }
 import ./speaker { Speaker }
 
@@ -11,10 +11,10 @@ with test_tabs, Speaker = QuietSpeaker {}
 
 fn racenica(silence: Silence) -> Score { score_of([2, 2, 3], silence: silence) }
 
-fn play_clean(tab: BrowserTab, score: Score) { play_round(tab, score, play_well(score)) }
+fn play_clean(tab: BrowserTab, score: Score) { play_round(tab, score, exact_times(score)) }
 
 fn play_squeezed(tab: BrowserTab, score: Score) {
-  play_round(tab, score, play_alone(score, [200, 200, 250]))
+  play_round(tab, score, times_alone(score, [200, 200, 250]))
 }
 
 fn buttons(tab: BrowserTab) -> List<Text> { tab.texts(css("#history button")) }
@@ -27,7 +27,7 @@ fn verdict(tab: BrowserTab) -> List<Text> { tab.texts(css("#verdict h2")) }
 
 test "taking back a squeezed round gives Ready back, with or without reloads" {
   set_time_limit(180s)
-  tab = play_long_silences(play_well(racenica(4)))
+  tab = play_long_silences(exact_times(racenica(4)))
   play_squeezed(tab, racenica(4))
   expect verdict(tab) == ["Long beat squeezed"] and marks(tab) == []
   expect plan(tab) == ["100%", "4 bars", "beat 3"] and buttons(tab) == ["Take back round 2"]
@@ -51,7 +51,7 @@ test "taking back a squeezed round gives Ready back, with or without reloads" {
 test "a clean round is taken back along with the tempo that was chosen since, but not the delay" {
   tab = warm_tab(delay: 120)
   expect buttons(tab) == []
-  play_round(tab, racenica(1), play_well(racenica(1)).map(tap => tap + 120))
+  play_round(tab, racenica(1), exact_times(racenica(1)).map(tap => tap + 120))
   tab.type("Next tempo", "80%")
   expect plan(tab) == ["80%", "2 bars", "none"]
   tab.click("Take back round 1")
@@ -61,7 +61,7 @@ test "a clean round is taken back along with the tempo that was chosen since, bu
 }
 
 test "taking back the round that earned Ready takes the mark" {
-  tab = play_long_silences(play_well(racenica(4)))
+  tab = play_long_silences(exact_times(racenica(4)))
   expect marks(tab) == ["Ready"]
   tab.click("Take back round 1")
   expect marks(tab) == [] and plan(tab) == ["100%", "4 bars", "none"]
@@ -70,7 +70,7 @@ test "taking back the round that earned Ready takes the mark" {
 test "taking back a round with wrong strokes gives both hands back, and drops its help" {
   set_time_limit(180s)
   tab = two_handed_tab(silence: "4 bars")
-  play_strokes(tab, racenica(4), play_part(racenica(4), [:low, :high, :high]))
+  play_strokes(tab, racenica(4), exact_taps(racenica(4), [:low, :high, :high]))
   play_clean(tab, racenica(4))
   expect verdict(tab) == ["Wrong stroke on beats 2 and 3"]
   expect marks(tab) == [] and tab.count(css("#sounds-part")) == 1

@@ -2,7 +2,7 @@ import test_tabs { BrowserTab, css, open_blank_tab, open_tab, wait }
 import ./drummer {
   QuietSpeaker, plan, play_round, play_strokes, strike_along, two_handed_tab, warm_tab,
 }
-import ./players { play_alone, play_part, play_well, score_of, swap_hands, turned_racenica }
+import ./players { exact_taps, exact_times, score_of, swap_hands, times_alone, turned_taps }
 import ./score { Score }
 import ./speaker { Speaker }
 import ./strokes { Tap }
@@ -118,7 +118,7 @@ fn first_round() -> Score { score_of([2, 2, 3], silence: 1) }
 
 fn strokes_right(tab: BrowserTab) -> Text { tab.texts(css("#strokes-right")).join("") }
 
-fn racenica(score: Score) -> List<Tap> { play_part(score, [:low, :high, :high]) }
+fn racenica(score: Score) -> List<Tap> { exact_taps(score, [:low, :high, :high]) }
 
 test "F is low and J is high, and a third wrong stroke is a fault" {
   tab = two_handed_tab()
@@ -137,7 +137,7 @@ test "two wrong strokes are forgiven" {
 
 test "Space is low" {
   tab = two_handed_tab()
-  play_round(tab, first_round(), play_well(first_round()))
+  play_round(tab, first_round(), exact_times(first_round()))
   expect tab.texts(css(".finding"))
     == ["Wrong stroke on beats 2 and 3 throughout You played the other stroke there 7 times each."]
   expect strokes_right(tab) == "7 of 21 strokes right"
@@ -158,7 +158,7 @@ test "a turned bar gets the part sounded, then a slower tempo, and a right round
   set_time_limit(180s)
   tab = two_handed_tab(silence: "4 bars")
   score = score_of([2, 2, 3], silence: 4)
-  play_strokes(tab, score, turned_racenica(score))
+  play_strokes(tab, score, turned_taps(score))
   expect tab.texts(css("#verdict h2")) == ["Bar turned round"]
   expect tab.texts(css("#round-chart figcaption span"))
     == ["57 of 57 beats on time", "40 of 48 strokes right"]
@@ -166,7 +166,7 @@ test "a turned bar gets the part sounded, then a slower tempo, and a right round
   expect tab.texts(css("#next")) == ["Next round: The clicks will sound the part."]
   expect plan(tab) == ["100%", "4 bars", "none"] and tab.count(css("#sounds-part")) == 1
 
-  play_strokes(tab, score, turned_racenica(score))
+  play_strokes(tab, score, turned_taps(score))
   expect sounded() == "L.H.H..".repeat(2) + "LHH".repeat(7)
   expect plan(tab) == ["90%", "4 bars", "none"] and tab.count(css("#sounds-part")) == 1
 
@@ -178,7 +178,7 @@ test "a turned bar gets the part sounded, then a slower tempo, and a right round
 
 test "the help with the part is saved, and goes for good when the switch is turned off" {
   tab = two_handed_tab()
-  play_round(tab, first_round(), play_well(first_round()))
+  play_round(tab, first_round(), exact_times(first_round()))
   tab.reload()
   expect tab.texts(css("#sounds-part")) == ["Clicks sound the part"]
   for _ in 0..2 {
@@ -208,7 +208,7 @@ test "the mark goes by the latest round's hands, which the list shows, and not b
   tab.click("Two hands")
   expect marks(tab) == ["Ready, both hands"]
 
-  on_j = play_part(long_round(), [:high]).map(tap => Tap { ..tap, at: tap.at + 120 })
+  on_j = exact_taps(long_round(), [:high]).map(tap => Tap { ..tap, at: tap.at + 120 })
   play_strokes(tab, long_round(), on_j)
   expect marks(tab) == ["Ready"]
   expect not tab.has_text(css("#report"), "stroke") and tab.count(css(".dot:is(.low, .high)")) == 0
@@ -274,7 +274,7 @@ test "the chart and the replay have each tap's stroke, and only judged ones are 
 test "a regrouped round shows its strokes, but doesn't count them or mark any" {
   tab = two_handed_tab(silence: "2 bars")
   score = score_of([2, 2, 3], silence: 2)
-  play_round(tab, score, play_alone(score, [300, 200, 200]))
+  play_round(tab, score, times_alone(score, [300, 200, 200]))
   expect tab.texts(css("#verdict h2")) == ["Regrouped as 3+2+2"]
   expect tab.count(css(".bar .dot.low")) == 39
   expect tab.count(css("#strokes-right, .wrong-stroke, #sounds-part")) == 0
@@ -291,7 +291,7 @@ test "on a phone, the drum's halves are the two strokes, though the other thumb 
   middle = tab.bounding_box("Drum").width / 2.0
   score = Score { ..score_of([2, 2, 2, 3], silence: 1), eighth: 188 }
   var held: Int? = none
-  strike_along(play_part(score, [:high, :low]), 500 - score.start(), score.end() + 800, stroke => {
+  strike_along(exact_taps(score, [:high, :low]), 500 - score.start(), score.end() + 800, stroke => {
     (thumb, x) = if stroke == :low { (1, middle - 5.0) } else { (2, middle + 5.0) }
     tab.finger_down("Drum", x, middle * 1.5, finger: thumb)
     if held is some(other) { tab.finger_up(finger: other) }
