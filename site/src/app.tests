@@ -1,6 +1,6 @@
 import test_tabs { css, open_tab, wait }
 import ./drummer { QuietSpeaker, play_round }
-import ./players { score_of, times_alone }
+import ./players { racenica, times_alone }
 
 with test_tabs, Speaker = QuietSpeaker {}
 
@@ -34,7 +34,7 @@ test "on a phone, a finger's tap counts as it lands, and the results fit the scr
 
   wait(1s)
   expect tab.texts(css("#delay")) == ["Steady delay: 80 ms"]
-  score = score_of([2, 2, 3], silence: 1)
+  score = racenica(1)
   play_round(tab, score, times_alone(score, [180, 180, 225]).map(tap => tap + 80))
   expect tab.texts(css("#verdict h2")) == ["Long beat squeezed", "Rushing"]
   expect not tab.overflows_horizontally(css("html, #history > div"))

@@ -3,17 +3,13 @@ import ./faults { Fault }
 import ./meter { Meter }
 import ./players {
   Comeback, any_regrouping, any_score, any_score_of_three_beats_or_more, exact_lengths, exact_times,
-  hits_by_bar, hits_by_silence, hits_playing_on, hits_wrong_in, patterns, scaled, score_of,
-  times_alone, times_misplacing, times_of, times_playing, with_late_beat, with_long_beats, without,
-  wobble_normally, wobble_up_to,
+  hits_by_bar, hits_by_silence, hits_playing_on, hits_wrong_in, patterns, racenica, scaled,
+  score_of, steps_in, times_alone, times_misplacing, times_of, times_playing, times_skipping,
+  with_late_beat, with_long_beats, without, wobble_normally, wobble_up_to,
 }
-import ./rounds { dance_named, judge_times }
+import ./rounds { dance_named, judge_times, only, verdict_on }
 import ./score { Score }
 import ./verdict { When }
-
-fn verdict_on(score: Score, taps: [Int]) -> Verdict { diagnose(Performance(score, taps)) }
-
-fn only(fault: Fault, when: When) -> Verdict { :judged([Finding { fault, when }]) }
 
 test "a good round is clean, whichever tap is missed" {
   score = score_of(patterns[each(0..6)], silence: each(1, 3))
@@ -37,14 +33,14 @@ test "in any meter at any tempo, one stray tap is no fault" (seed: u32) {
 }
 
 test "two stray taps among a few beats are still unsteady" {
-  score = score_of([2, 2, 3], silence: 1)
+  score = racenica(1)
   var taps = exact_times(score)
   (taps[1], taps[4]) = (taps[1] - 100, taps[4] + 100)
   expect verdict_on(score, taps) == only(:unsteady, :throughout)
 }
 
 test "a bar that's wrong a different way each time is unsteady" {
-  score = score_of([2, 2, 3])
+  score = racenica(2)
   var taps = exact_times(score)
   for bar in score.silent_bars() {
     taps[score.step(bar, 1)] += if bar % 2 == 0 { 110 } else { -110 }
@@ -54,14 +50,14 @@ test "a bar that's wrong a different way each time is unsteady" {
 }
 
 test "a hand that wobbles by up to 70 ms is seldom taken for a habit" {
-  score = score_of([2, 2, 3], silence: 1)
+  score = racenica(1)
   verdicts =
     List.filled_by(200, seed => verdict_on(score, wobble_up_to(exact_times(score), 70, seed)))
   expect verdicts.count(verdict => verdict != :judged([])) <= 15
 }
 
 test "a finding says whether the clicks made a difference" {
-  score = score_of([2, 2, 3])
+  score = racenica(2)
   (right, evened) = ([200, 200, 300], [220, 220, 260])
   expect verdict_on(score, times_playing(score, right, evened))
     == only(:squeezed(2, 24), :in_silence)
@@ -80,7 +76,7 @@ test "another grouping is named, even if it has fewer beats" {
 }
 
 test "a beat that's six tenths of an eighth late is misplaced, and not regrouped" {
-  score = score_of([2, 2, 3])
+  score = racenica(2)
   expect verdict_on(score, times_alone(score, [200, 260, 240]))
     == only(:misplaced(2, 120), :in_silence)
 }
@@ -93,7 +89,7 @@ test "a delay is a finding only if it wasn't measured" {
 }
 
 test "sitting out the silences, or hitting every eighth, doesn't pass" {
-  score = score_of([2, 2, 3], silence: each(1, 2, 3, 4))
+  score = racenica(each(1, 2, 3, 4))
   expect verdict_on(score, []) == :too_few_taps
   expect verdict_on(score, exact_times(score).filter(tap => not score.is_silent(score.bar_at(tap))))
     == :too_few_taps
@@ -298,7 +294,7 @@ test "a player who squeezes two long beats, and plays on far ahead of the band, 
 }
 
 test "with no fault to explain it, sitting out the bars after the silences is unsteady" {
-  score = score_of([2, 2, 3], silence: 1)
+  score = racenica(1)
   taps = times_of(hits_playing_on(score, [200, 200, 300], :waits_it_out))
   expect verdict_on(score, taps) == only(:unsteady, :throughout)
 }
@@ -324,7 +320,7 @@ test "a regrouped silence is never clean, whichever of its taps is missed" (seed
 
 test "a silence of three equal beats is never clean, with a slight wobble and a missed tap" {
   set_time_limit(120s)
-  score = score_of([2, 2, 3], silence: each(2, 3, 4))
+  score = racenica(each(2, 3, 4))
   silence = each(0..3)
   taps = times_of(hits_wrong_in(score, score.bars_of(silence), [233, 233, 234]))
   for reach in 0..=20 {
@@ -333,7 +329,7 @@ test "a silence of three equal beats is never clean, with a slight wobble and a 
 }
 
 test "a guess at the bar that a missed tap hides doesn't clear those that were measured" {
-  score = score_of([2, 2, 3], silence: 3)
+  score = racenica(3)
   meant = hits_by_bar(score, bar => match bar {
     2 => [240, 240, 220]
     3 => [220, 220, 260]
@@ -345,7 +341,7 @@ test "a guess at the bar that a missed tap hides doesn't clear those that were m
 }
 
 test "a missed downbeat doesn't hide two bars that were each a tenth too short" {
-  score = score_of([2, 2, 3])
+  score = racenica(2)
   meant = hits_by_bar(score, bar => match bar {
     2 => [185, 185, 260]
     3 => [160, 185, 285]
@@ -446,7 +442,7 @@ test "a bar of evened long beats isn't taken for a regrouping, though it's a who
 }
 
 test "silences with different faults have each named, and nothing that he never played" {
-  score = score_of([2, 2, 3], silence: 3)
+  score = racenica(3)
 
   // The usual bar is then 400, 400 and 540 ms, which looks squeezed.
   meant = hits_by_bar(score, bar => match score.silence_of(bar) {
@@ -461,7 +457,7 @@ test "silences with different faults have each named, and nothing that he never 
 }
 
 test "one stray tap in a silence is forgiven, even a downbeat that spoils both its bars" {
-  score = score_of([2, 2, 3])
+  score = racenica(2)
   for step in score.step(score.first_bar_of(1), 1)..=score.step_after(1) {
     var taps = exact_times(score)
     taps[step] += 150
@@ -470,22 +466,12 @@ test "one stray tap in a silence is forgiven, even a downbeat that spoils both i
 }
 
 test "a wobbly hand doesn't hide a silence whose long beats were a whole eighth off" {
-  score = score_of([2, 2, 3], silence: each(2, 4))
+  score = racenica(each(2, 4))
   taps =
     times_of(hits_wrong_in(score, score.bars_of(1), with_long_beats(score.meter, each(200, 400))))
   for seed in 0..100 {
     expect verdict_on(score, wobble_normally(taps, 20.0, seed)) != :judged([])
   }
-}
-
-fn steps_in(score: Score, bars: [Int], beat: Int) -> List<Int> {
-  bars.map(bar => score.step(bar, beat))
-}
-
-// The taps of a player who's with the band in his own way, but for these steps.
-fn times_skipping(score: Score, lengths: [Int], steps: [Int]) -> List<Int> {
-  meant = hits_wrong_in(score, score.silent_bars(), lengths)
-  times_of(meant.filter(hit => not steps.has(hit.step)))
 }
 
 // The claim starts from matched taps, so this checks that no matching fills the gaps.
@@ -528,7 +514,7 @@ test "any two beats that are each left out of three silent bars are unsteady" (s
 }
 
 test "a beat that's left out with the clicks too is left out throughout" {
-  score = score_of([2, 2, 3], silence: 2)
+  score = racenica(2)
   beat = each(0..3)
   expect verdict_on(
     score,
@@ -537,7 +523,7 @@ test "a beat that's left out with the clicks too is left out throughout" {
 }
 
 test "a beat that's left out is named, whichever other tap is missed or strays" {
-  score = score_of([2, 2, 3], silence: 1)
+  score = racenica(1)
   taps = times_skipping(score, [200, 200, 300], steps_in(score, score.silent_bars(), 2))
   expected = only(:left_out(2, 3, 3), :in_silence)
   late_by = each(-130, 130)
@@ -550,7 +536,7 @@ test "a beat that's left out is named, whichever other tap is missed or strays" 
 }
 
 test "a beat that's left out isn't named if something else is wrong" {
-  score = score_of([2, 2, 3], silence: 4)
+  score = racenica(4)
   steps = steps_in(score, [2, 8, 14], 1)
   expect verdict_on(score, times_skipping(score, [200, 200, 250], steps))
     == only(:squeezed(2, 25), :in_silence)
@@ -611,7 +597,7 @@ test "in any meter at any tempo, two taps that are missed in the silences are no
 // Missing one beat twice can leave just one bar that's seen to be wrong, and that's forgiven.
 test "missing two different beats doesn't clear a plain fault that's in every silent bar" {
   set_time_limit(120s)
-  score = score_of([2, 2, 3], silence: 1)
+  score = racenica(1)
   lengths = each([200, 200, 250], [250, 150, 300], [200, 250, 250], [180, 180, 270])
   steps = [0, 1, 2].flat_map(silence => List.filled_by(4, back => score.step_after(silence) - back))
   for index, second in steps {
@@ -622,7 +608,7 @@ test "missing two different beats doesn't clear a plain fault that's in every si
 }
 
 test "missing one beat twice doesn't clear a slight rush that it hides" {
-  score = score_of([2, 2, 3], silence: 1)
+  score = racenica(1)
   steps = steps_in(score, [2, 5], each(0..3))
   expect verdict_on(score, times_skipping(score, [186, 186, 279], steps)) != :judged([])
 }
@@ -668,7 +654,7 @@ test "a downbeat that's out of place with the clicks too is misplaced throughout
 }
 
 test "misplaced downbeats are named, whichever tap is missed" {
-  score = score_of([2, 2, 3], silence: 2)
+  score = racenica(2)
   taps = times_misplacing(score, score.silent_bars(), 0, 100)
   for missed in 0..taps.size {
     expect verdict_on(score, without(taps, missed)) == only(:misplaced(0, 100), :in_silence)
@@ -709,7 +695,7 @@ test "each beat's wrong length is given in eighths, even if it's the bar's only 
 }
 
 test "a short beat of the wrong length is named, even in just one silence" {
-  score = score_of([2, 2, 3])
+  score = racenica(2)
   (beat, change) = (each(0, 1), each(-50, 50))
   lengths = with_beat_changed(score.meter, beat, change)
   fault = wrong_length(score.meter, beat, change)

@@ -1,6 +1,6 @@
 // Helpers with which the page tests hear the clicks and tap along.
 import test_tabs { BrowserTab, css, open_tab, wait }
-import ./players { score_of }
+import ./players { exact_times, racenica }
 import ./score { Click, Score }
 import ./speaker { Speaker }
 import ./strokes { Stroke, Tap }
@@ -47,6 +47,8 @@ pub fn play_round(tab: BrowserTab, score: Score, taps: [Int]) {
   tap_along(tab, taps, 500 - score.start(), score.end() + 800)
 }
 
+pub fn play_exactly(tab: BrowserTab, score: Score) { play_round(tab, score, exact_times(score)) }
+
 // Plays low strokes on F, and high ones on J.
 pub fn play_strokes(tab: BrowserTab, score: Score, taps: [Tap]) {
   tab.click("Start round")
@@ -68,7 +70,7 @@ pub fn play_long_silences(taps: [Int]) -> BrowserTab {
   tab = warm_tab()
   tab.set_frame_rate(2)
   tab.type("Next silences", "4 bars")
-  play_round(tab, score_of([2, 2, 3], silence: 4), taps)
+  play_round(tab, racenica(4), taps)
   tab
 }
 
@@ -80,3 +82,5 @@ pub fn plan(tab: BrowserTab) -> List<Text> {
     tab.texts(css("#subdivided")).join(""),
   ]
 }
+
+pub fn marks(tab: BrowserTab) -> List<Text> { tab.texts(css("#set-list .badge")) }

@@ -1,6 +1,6 @@
 import test_tabs { BrowserTab, css, open_blank_tab, open_tab, wait }
-import ./drummer { QuietSpeaker, plan, play_round, warm_tab }
-import ./players { exact_times, score_of }
+import ./drummer { QuietSpeaker, plan, play_exactly, warm_tab }
+import ./players { racenica }
 import ./score { Score }
 import ./speaker { Speaker }
 
@@ -14,11 +14,6 @@ fn enter_dance(tab: BrowserTab) {
   tab.type("Eighths in a bar", "12")
   tab.type("Groups", "3 2 2 3 2")
   tab.type("Eighths a minute", "240")
-}
-
-fn pass_a_round(tab: BrowserTab) {
-  score = score_of([2, 2, 3], silence: 1)
-  play_round(tab, score, exact_times(score))
 }
 
 test "a new dance is chosen, and is still there after a reload" {
@@ -55,7 +50,7 @@ test "a mistake is explained, and can't be saved" {
 
 test "a new name keeps a dance's progress, and new groups start it over" {
   tab = warm_tab()
-  pass_a_round(tab)
+  play_exactly(tab, racenica(1))
   tab.click("Edit Račenica")
   tab.type("Name", "Opener")
   tab.click("Save")
@@ -134,8 +129,8 @@ test "renaming a dance doesn't undo the tempo or the rounds that another tab has
   other.click("Edit Račenica")
   other.type("Eighths a minute", "240")
   other.click("Save")
-  score = Score { ..score_of([2, 2, 3], silence: 1), eighth: 250 }
-  play_round(other, score, exact_times(score))
+  score = Score { ..racenica(1), eighth: 250 }
+  play_exactly(other, score)
   tab.click("Save")
   expect tab.texts(css("#stage header")) == ["Opener 7/8 at 240 eighths a minute"]
   expect tab.texts(css("#history tbody tr")) == ["1 You held it 100% 1 bar 100%"]

@@ -4,7 +4,7 @@ import ./drummer {
   warm_tab,
 }
 import ./players {
-  exact_taps, exact_times, hits_by_bar, hits_never_rejoining, hits_wrong_in, score_of, taps_of,
+  exact_times, hits_by_bar, hits_never_rejoining, hits_wrong_in, racenica, racenica_taps, taps_of,
   times_alone, times_misplacing, times_of, without,
 }
 import ./score { Silence }
@@ -14,7 +14,7 @@ with test_tabs, Speaker = QuietSpeaker {}
 
 test "the charts show a clipped long beat, a missed tap and an extra one" {
   set_time_limit(180s)
-  score = score_of([2, 2, 3], silence: 1)
+  score = racenica(1)
   taps = (without(times_alone(score, [200, 200, 250]), 1) + [2500]).sorted()
   tab = warm_tab(delay: 100)
   play_round(tab, score, taps.map(tap => tap + 100))
@@ -36,7 +36,7 @@ test "the charts show a clipped long beat, a missed tap and an extra one" {
 }
 
 test "a regrouped bar is drawn in the player's own groups" {
-  score = score_of([2, 2, 3], silence: 1)
+  score = racenica(1)
   tab = warm_tab()
   play_round(tab, score, times_alone(score, [300, 200, 200]))
   expect tab.texts(css(".shape")).last() == "In silence 600 400 400"
@@ -47,18 +47,13 @@ test "a regrouped bar is drawn in the player's own groups" {
 test "during a round, only the taps with the clicks are shown" {
   tab = warm_tab(delay: 150)
   tab.click("Start round")
-  tap_along(
-    tab,
-    exact_times(score_of([2, 2, 3], silence: 1))[..11].map(tap => tap + 150),
-    3300,
-    4900,
-  )
+  tap_along(tab, exact_times(racenica(1))[..11].map(tap => tap + 150), 3300, 4900)
   expect tab.count(css(".bar .dot.on_time")) == 8 and tab.count(css(".bar.silent .dot")) == 0
   expect tab.count(css(".bar:nth-child(4).current")) == 1
 }
 
 test "the charts show the silence that he lost, and how far from the band he came out" {
-  score = score_of([2, 2, 3], silence: 4)
+  score = racenica(4)
   tab = play_long_silences(times_of(hits_wrong_in(score, score.bars_of(1), [200, 200, 200])))
   expect tab.texts(css("#verdict h2")) == ["Long beat evened out"] and not tab.is_visible("Ready")
   expect tab.texts(css("#shape-chart figcaption span")) == ["Silent bars were up to 200 ms short"]
@@ -72,7 +67,7 @@ test "the charts show the silence that he lost, and how far from the band he cam
 
 test "however far ahead or behind he gets, each tap is drawn to scale and clear of the others" {
   set_time_limit(240s)
-  score = score_of([2, 2, 3], silence: 4)
+  score = racenica(4)
   meant = hits_by_bar(score, bar => match score.silence_of(bar) {
     some(0) => [200, 200, 400]
     some(1) => [200, 200, 200]
@@ -103,7 +98,7 @@ fn shape_chart_of(score: Score, taps: [Int]) -> List<Text> {
 }
 
 test "the usual bar is split wherever the verdict is about some of the silent bars" {
-  score = score_of([2, 2, 3])
+  score = racenica(2)
   expect shape_chart_of(score, exact_times(score))
     == ["In silence: 400 400 600", "Silent bars were just the right length"]
   expect shape_chart_of(score, times_of(hits_wrong_in(score, [3, 7, 11], [200, 200, 200]))) == [
@@ -132,7 +127,7 @@ test "the usual bar is split wherever the verdict is about some of the silent ba
 }
 
 test "a player who gives up comes out as late as his last tap, and one who stops doesn't come out" {
-  score = score_of([2, 2, 3], silence: 4)
+  score = racenica(4)
   taps = times_of(hits_wrong_in(score, score.bars_of(0), [200, 200, 400]))
   played = Performance(score, taps.filter(tap => not 10 <= score.bar_at(tap) <= 12))
   expect (played.landing_error(0), played.landing_error(1), played.landing_error(2))
@@ -140,7 +135,7 @@ test "a player who gives up comes out as late as his last tap, and one who stops
 }
 
 test "with one missed tap and one that's far off, the chart has him come out with the band" {
-  score = score_of([2, 2, 3], silence: 3)
+  score = racenica(3)
   taps = (exact_times(score).filter(tap => tap != 4200 and tap != 5600) + [5350]).sorted()
   tab = warm_tab()
   tab.set_frame_rate(2)
@@ -155,16 +150,16 @@ test "a misplaced downbeat shows in the silent bar, and not in the one with the 
     (1, "Silent bars were just the right length"),
     (2, "Silent bars kept their length, but not their beats"),
   )
-  score = score_of([2, 2, 3], silence: silence)
+  score = racenica(silence)
   taps = times_misplacing(score, score.silent_bars(), 0, 100)
   expect shape_chart_of(score, taps) == ["In silence: 300 400 700", summary]
   expect player_shape(Performance(score, taps), score.settled_bars()) == band_shape(score)
 }
 
 test "with every tap 320 ms late, the charts show him behind, and no stroke is wrong" {
-  score = score_of([2, 2, 3], silence: 1)
+  score = racenica(1)
   tab = two_handed_tab()
-  taps = exact_taps(score, [:low, :high, :high]).map(tap => Tap { ..tap, at: tap.at + 320 })
+  taps = racenica_taps(score).map(tap => Tap { ..tap, at: tap.at + 320 })
   play_strokes(tab, score, taps)
   expect tab.texts(css("#verdict h2")) == ["Behind the click"]
   expect tab.texts(css(".finding p")) == [
@@ -181,7 +176,7 @@ test "with every tap 320 ms late, the charts show him behind, and no stroke is w
 }
 
 test "with the whole round 5% fast, the charts show him gaining, and no stroke is wrong" {
-  score = score_of([2, 2, 3], silence: 1)
+  score = racenica(1)
   tab = two_handed_tab()
   meant = hits_never_rejoining(score, [190, 190, 285], [190, 190, 285])
   play_strokes(tab, score, taps_of(meant, [:low, :high, :high]))

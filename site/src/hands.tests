@@ -1,20 +1,12 @@
-import random { Rng }
+import random
 import ./coach { Plan }
-import ./dances { Dance, Mark, Pattern, SetList, Standing, starter_set }
+import ./dances { Dance, Pattern, Standing }
 import ./outcome { Outcome, judge_round }
-import ./players {
-  any_habit, any_score, exact_taps, hits_wrong_in, swap_hands, taps_of, turned_taps,
-}
-import ./rounds { with_plan }
+import ./players { any_habit, exact_taps, hits_wrong_in, swap_hands, taps_of, turned_taps }
+import ./rounds { any_dance, dance_named, headline_of, standing_after, with_plan }
 import ./score { Silence }
 import ./verdict { Verdict, When }
 import ./wording
-
-fn two_handed(name: Str, silence: Silence) -> Dance {
-  dances = starter_set().dances
-  dance = dances.first_where(dance => dance.pattern.name == name) else panic("it's a starter")
-  Dance { ..with_plan(dance, Plan { silence }), is_two_handed: true }
-}
 
 fn right_taps(dance: Dance) -> List<Tap> { exact_taps(dance.score(), dance.pattern.part()) }
 
@@ -33,12 +25,12 @@ fn told(outcome: Outcome) -> List<Text> {
 
 // An exact round of Račenica, but for the other hand at these times.
 fn told_of_swaps(silence: Silence, times: [Int]) -> List<Text> {
-  dance = two_handed("Račenica", silence)
+  dance = dance_named("Račenica", silence, is_two_handed: true)
   told(judge_round(dance, swap_hands(right_taps(dance), times), 0))
 }
 
 test "the right strokes are clean, with a delay or a missed tap too" {
-  dance = two_handed("Račenica", 4)
+  dance = dance_named("Račenica", 4, is_two_handed: true)
   taps = right_taps(dance)
   expect told(judge_round(dance, taps, 0)) == ["48 of 48"]
   expect told(judge_round(dance, taps.map(tap => Tap { ..tap, at: tap.at + 120 }), 120))
@@ -64,19 +56,15 @@ test "beats that tie are all named, and the badge goes by all the wrong strokes"
 }
 
 test "a silence that's begun on the long beat is turned round" {
-  dance = two_handed("Račenica", 4)
+  dance = dance_named("Račenica", 4, is_two_handed: true)
   expect told(judge_round(dance, turned_taps(dance.score()), 0)) == [
     "Bar turned round, in the silence: You took beat 3 for the downbeat, and began the part there.",
     "40 of 48",
   ]
 }
 
-fn headline_of(dance: Dance, taps: [Tap]) -> Text {
-  wording.headline(dance.pattern.meter, judge_round(dance, taps, 0).verdict)
-}
-
 test "it takes two whole bars, turned the same way, with over half of the wrong strokes" {
-  dance = two_handed("Račenica", 1)
+  dance = dance_named("Račenica", 1, is_two_handed: true)
   (swaps, headline) = each(
     ([2800, 3600, 7000, 7800], "Bar turned round"),
     ([2800, 3600, 7000, 7800, 400, 1800, 6000], "Bar turned round"),
@@ -84,32 +72,33 @@ test "it takes two whole bars, turned the same way, with over half of the wrong 
     ([2800, 3600, 7000], "Wrong stroke on beat 1"),
     ([2800, 3600, 7000, 7400], "Wrong stroke on beat 1"),
   )
-  expect headline_of(dance, swap_hands(right_taps(dance), swaps)) == headline
+  expect headline_of(judge_round(dance, swap_hands(right_taps(dance), swaps), 0)) == headline
 
   turned = swap_hands(right_taps(dance), [2800, 3600, 7000, 7800])
-  expect headline_of(dance, turned.filter(tap => tap.at != 7400)) == "Wrong stroke on beats 1 and 3"
+  expect headline_of(judge_round(dance, turned.filter(tap => tap.at != 7400), 0))
+    == "Wrong stroke on beats 1 and 3"
 }
 
 test "an extra tap isn't judged, and doesn't lend its stroke to a beat" {
-  dance = two_handed("Račenica", 1)
+  dance = dance_named("Račenica", 1, is_two_handed: true)
   extras = [300, 1900, 3300].map(at => Tap { at, stroke: :low })
   taps = (right_taps(dance) + extras).sorted_by(tap => tap.at)
   expect told(judge_round(dance, taps, 0)) == ["21 of 21"]
 }
 
 test "a stroke fault follows a timing fault, but an unsteady or regrouped round has none" {
-  dance = two_handed("Račenica", 2)
+  dance = dance_named("Račenica", 2, is_two_handed: true)
   (score, silent) = (dance.score(), dance.score().silent_bars())
   squeezed = hits_wrong_in(score, silent, [200, 200, 250])
   on_beat_2 = squeezed.filter(hit => hit.step % 3 == 1 and silent.has(hit.step / 3))
   taps = swap_hands(taps_of(squeezed, [:low, :high, :high]), on_beat_2.map(hit => hit.at))
-  expect headline_of(dance, taps) == "Long beat squeezed · Wrong stroke on beat 2"
+  expect headline_of(judge_round(dance, taps, 0)) == "Long beat squeezed · Wrong stroke on beat 2"
   expect judge_round(dance, taps, 0).next == Plan { silence: 2, subdivided: [2], sounds_part: true }
 
   regrouped = taps_of(hits_wrong_in(score, silent, [300, 200, 200]), [:low])
-  expect headline_of(dance, regrouped) == "Regrouped as 3+2+2"
+  expect headline_of(judge_round(dance, regrouped, 0)) == "Regrouped as 3+2+2"
   gappy = exact_taps(score, [:low]).filter(tap => not 2800 < tap.at < 5600)
-  expect headline_of(dance, gappy) == "Unsteady"
+  expect headline_of(judge_round(dance, gappy, 0)) == "Unsteady"
   for unjudged in [regrouped, gappy, []] {
     outcome = judge_round(dance, unjudged, 0)
     expect outcome.tally is none and not outcome.next.sounds_part
@@ -118,46 +107,28 @@ test "a stroke fault follows a timing fault, but an unsteady or regrouped round 
   }
 }
 
-// The saved dance's mark after a round that began as `played`.
-fn mark_after(saved: Dance, played: Dance, taps: [Tap]) -> Mark {
-  var set_list = SetList { dances: [saved] }
-  judge_round(played, taps, 0).record_in(edit set_list)
-  set_list.dances[0].standing.mark
-}
-
 test "both hands takes a clean round with no help, and a missed tap doesn't cost it" {
-  dance = two_handed("Račenica", 4)
+  dance = dance_named("Račenica", 4, is_two_handed: true)
   taps = right_taps(dance)
-  expect mark_after(dance, dance, taps.filter(tap => tap.at != 4200)) == :ready_with_both_hands
-  expect mark_after(dance, dance, swap_hands(taps, [0, 4200])) == :ready_with_both_hands
+  expect standing_after(judge_round(dance, taps.filter(tap => tap.at != 4200), 0)).mark
+    == :ready_with_both_hands
+  expect standing_after(judge_round(dance, swap_hands(taps, [0, 4200]), 0)).mark
+    == :ready_with_both_hands
 
   ready = Dance { ..dance, standing: Standing { ..dance.standing, mark: :ready_with_both_hands } }
-  expect mark_after(ready, ready, swap_hands(taps, [0, 4200, 4600])) == :unmarked
-  expect mark_after(ready, ready, []) == :ready_with_both_hands
+  expect standing_after(judge_round(ready, swap_hands(taps, [0, 4200, 4600]), 0)).mark == :unmarked
+  expect standing_after(judge_round(ready, [], 0)).mark == :ready_with_both_hands
   helped = with_plan(dance, Plan { silence: 4, sounds_part: true })
-  expect mark_after(helped, helped, taps) == :unmarked
+  expect standing_after(judge_round(helped, taps, 0)).mark == :unmarked
 }
 
 test "a round isn't recorded if another tab has just changed its part or turned its switch" {
-  dance = two_handed("Račenica", 4)
+  dance = dance_named("Račenica", 4, is_two_handed: true)
   changed = each(
     Dance { ..dance, pattern: Pattern { ..dance.pattern, strokes: [:low, :high, :low] } },
     Dance { ..dance, is_two_handed: false },
   )
-  expect mark_after(changed, dance, right_taps(dance)) == :unmarked
-}
-
-fn any_dance(edit dice: Rng) -> Dance {
-  score = any_score(edit dice)
-  var strokes = List<Stroke>()
-  for _ in score.meter.groups { strokes.push(Stroke.all[dice.below(2)]) }
-  pattern = Pattern { name: "Kolo", meter: score.meter, tempo: dice.between(100, 600), strokes }
-  Dance {
-    id: 1,
-    pattern,
-    standing: Standing { plan: Plan { silence: score.silence } },
-    is_two_handed: true,
-  }
+  expect standing_after(judge_round(dance, right_taps(dance), 0), saved: changed).mark == :unmarked
 }
 
 // README.md's rule for the two stroke faults, worked out from what he played in each bar. A missed
@@ -205,7 +176,7 @@ test "in any meter, with any part, the stroke fault is the one that the plain ru
 ) {
   set_time_limit(120s)
   var dice = random.new(seed)
-  dance = any_dance(edit dice)
+  dance = any_dance(edit dice, is_two_handed: true)
   (score, part) = (dance.score(), dance.pattern.part())
   (turn, turning, slipping) = (dice.below(part.size), dice.below(5), dice.below(3))
   missed = dice.below(score.step_count())
@@ -228,7 +199,7 @@ test "in any meter, with any part, the stroke fault is the one that the plain ru
 test "whatever his habit, his hands change no match and no timing fault" (seed: u32) {
   set_time_limit(120s)
   var dice = random.new(seed), jumbled = List<Tap>()
-  dance = any_dance(edit dice)
+  dance = any_dance(edit dice, is_two_handed: true)
   score = dance.score()
   meant = hits_wrong_in(score, score.silent_bars(), any_habit(edit dice, score.meter))
   for hit in meant {

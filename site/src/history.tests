@@ -1,16 +1,16 @@
 import test_tabs { css }
-import ./drummer { QuietSpeaker, play_round, warm_tab }
-import ./players { exact_times, score_of, times_alone }
+import ./drummer { QuietSpeaker, play_exactly, play_round, warm_tab }
+import ./players { racenica, times_alone }
 import ./speaker { Speaker }
 
 with test_tabs, Speaker = QuietSpeaker {}
 
 test "rounds are listed as they were played, newest first, apart from one with no taps" {
   tab = warm_tab()
-  (first, second) = (score_of([2, 2, 3], silence: 1), score_of([2, 2, 3], silence: 2))
+  (first, second) = (racenica(1), racenica(2))
   play_round(tab, first, [])
   expect tab.count(css("#history")) == 0
-  play_round(tab, first, exact_times(first))
+  play_exactly(tab, first)
 
   // Six of the 39 beats are late.
   play_round(tab, second, times_alone(second, [250, 150, 300]))
@@ -23,8 +23,8 @@ test "a dance is ready once its hardest round has been held" {
   tab = warm_tab()
   for silence in 1..=4 {
     expect not tab.is_visible("Ready")
-    score = score_of([2, 2, 3], silence: silence)
-    play_round(tab, score, exact_times(score))
+    score = racenica(silence)
+    play_exactly(tab, score)
   }
 
   expect tab.is_visible("Ready") and tab.has_text(css("#verdict"), "Živeli!")

@@ -1,6 +1,6 @@
 import test_tabs { BrowserTab, css, open_blank_tab }
-import ./drummer { QuietSpeaker, play_round, play_strokes, two_handed_tab }
-import ./players { exact_taps, exact_times, score_of }
+import ./drummer { QuietSpeaker, marks, play_exactly, play_strokes, two_handed_tab }
+import ./players { racenica, racenica_taps }
 import ./speaker { Speaker }
 
 with test_tabs, Speaker = QuietSpeaker {}
@@ -42,18 +42,18 @@ fn opened_from(text: Str) -> BrowserTab {
 
 test "the text that's saved doesn't change by a letter" {
   set_time_limit(180s)
-  score = score_of([2, 2, 3], silence: 4)
+  score = racenica(4)
   tab = two_handed_tab(silence: "4 bars")
-  play_strokes(tab, score, exact_taps(score, [:low, :high, :high]))
-  play_round(tab, score, exact_times(score))
+  play_strokes(tab, score, racenica_taps(score))
+  play_exactly(tab, score)
   expect tab.stored(:local, "set-list") == after_two_rounds
 }
 
 test "the saved text has the mark from before the latest round" {
   tab = opened_from(after_two_rounds)
-  expect tab.count(css("#set-list .badge")) == 0
+  expect marks(tab) == []
   tab.click("Take back round 2")
-  expect tab.texts(css("#set-list .badge")) == ["Ready, both hands"]
+  expect marks(tab) == ["Ready, both hands"]
 }
 
 test "a dance that's saved with both hands, but not as Ready, has no mark and no warning" {

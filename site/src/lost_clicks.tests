@@ -1,7 +1,7 @@
 // What the page shows a player who has lost the clicks.
 import test_tabs { BrowserTab, css }
 import ./drummer { QuietSpeaker, plan, play_round, warm_tab }
-import ./players { exact_times, hits_never_rejoining, score_of, times_of }
+import ./players { exact_times, hits_never_rejoining, racenica, score_of, times_of }
 import ./score { Score, Silence }
 import ./speaker { Speaker }
 
@@ -14,7 +14,7 @@ fn expect_to_come_out(tab: BrowserTab, side: Str, distances: [Int]) {
 }
 
 test "an offset is what's left once the measured delay is taken off, and the delay stays" {
-  score = score_of([2, 2, 3], silence: 1)
+  score = racenica(1)
   tab = warm_tab(delay: 120)
   play_round(tab, score, exact_times(score).map(tap => tap + 440))
   expect tab.texts(css("#verdict h2")) == ["Behind the click"]
@@ -25,7 +25,7 @@ test "an offset is what's left once the measured delay is taken off, and the del
 }
 
 test "a player who rushes only the clicked bars, and never closes the gap, rushes with the clicks" {
-  score = score_of([2, 2, 3], silence: 1)
+  score = racenica(1)
   tab = warm_tab()
   play_round(tab, score, times_of(hits_never_rejoining(score, [190, 190, 285], [200, 200, 300])))
   expect tab.texts(css(".finding"))
@@ -35,7 +35,7 @@ test "a player who rushes only the clicked bars, and never closes the gap, rushe
 }
 
 test "a player who's adrift with no fault to name is off the click by as much as his last tap" {
-  score = score_of([2, 2, 3], silence: 1)
+  score = racenica(1)
   var taps = List<Int>(), time = 0
   for bar in score.bars() {
     for length in if bar is 3 | 6 | 9 { [370, 370, 555] } else { [400, 400, 600] } {

@@ -1,7 +1,7 @@
 import random
 import ./players {
   any_habit, any_score, exact_lengths, exact_times, hits_by_silence, hits_playing_on, hits_wrong_in,
-  patterns, score_of, times_alone, times_of, with_long_beats, without, wobble_up_to,
+  patterns, racenica, score_of, times_alone, times_of, with_long_beats, without, wobble_up_to,
 }
 
 fn steps_of(score: Score, taps: [Int]) -> List<Int> { match_taps(score, taps).map(hit => hit.step) }
@@ -9,7 +9,7 @@ fn steps_of(score: Score, taps: [Int]) -> List<Int> { match_taps(score, taps).ma
 fn count_to(size: Int) -> List<Int> { List.filled_by(size, step => step) }
 
 test "the nearest beat may be in the next bar, or in the count-in" {
-  score = score_of([2, 2, 3])
+  score = racenica(2)
   expect [-400, -290, 190, 210, 1090, 1110, 1650].map(time => nearest_step(score, time))
     == [-1, 0, 0, 1, 2, 3, 4]
 }
@@ -59,7 +59,7 @@ test "with one tap however far off, and any one missed, the exact ones keep thei
 
 // The proof leaves out a silence in which the player has left the band, so those are tried here.
 test "whichever tap is missed by a player who leaves the band, the others keep their beats" {
-  score = score_of([2, 2, 3], silence: each(1, 2, 3, 4))
+  score = racenica(each(1, 2, 3, 4))
   rushed = [186, 186, 279]
   dragged = [208, 208, 312]
   evened = [233, 233, 234]
@@ -106,7 +106,7 @@ test "taps that are all on the band's beats go to those, even if his habit could
 }
 
 test "taps that are on the band's beats but for one go to those, even if he meant others" {
-  score = score_of([2, 2, 3])
+  score = racenica(2)
   held = hits_wrong_in(score, [2, 3], [200, 200, 500])
   slipped = hits_wrong_in(score, [3], [200, 200, 200]).filter(hit => hit.at != 4200)
   expect times_of(held) == times_of(slipped)
@@ -114,7 +114,7 @@ test "taps that are on the band's beats but for one go to those, even if he mean
 }
 
 test "a lone stray tap keeps the beat that it was meant for, if that moves no other" {
-  score = score_of([2, 2, 3], silence: each(1, 4))
+  score = racenica(each(1, 4))
   meant = hits_wrong_in(score, [score.first_bar_of(1) + score.silence - 1], [200, 200, 425])
   expect match_taps(score, times_of(meant)) == meant
 }
@@ -163,7 +163,7 @@ test "whichever tap is missed by a player who evens out and plays on, the others
 
 test "in three silences that all differ, no missed tap moves a tap of a later one" {
   set_time_limit(120s)
-  score = score_of([2, 2, 3], silence: each(1, 2, 3))
+  score = racenica(each(1, 2, 3))
   (rushed, evened, stretched, early) =
     ([180, 180, 270], [200, 200, 200], [200, 200, 400], [200, 150, 350])
   var unused: List<List<Int>> = [rushed, evened, stretched, early]
@@ -198,7 +198,7 @@ test "however he plays each silence, a missed tap puts no later silence in the w
 
 // This is why the claim can't cover every later silence: the last has to be read by the first two.
 test "the same last silence is evened for one player, and stretched for another" {
-  score = score_of([2, 2, 3])
+  score = racenica(2)
   stretched = hits_wrong_in(score, score.silent_bars(), [200, 200, 400])
   evened =
     hits_wrong_in(score, score.silent_bars(), [200, 200, 200]).filter(hit => hit.at != 15_200)
@@ -233,7 +233,7 @@ test "whichever tap a player who regroups misses, the others keep their beats" {
 }
 
 test "an extra tap shifts no others" {
-  score = score_of([2, 2, 3])
+  score = racenica(2)
   taps = exact_times(score)
   extra = each(450, 2950, 3900, 5100)
   hits = match_taps(score, (taps + [extra]).sorted())
@@ -241,13 +241,13 @@ test "an extra tap shifts no others" {
 }
 
 test "a player who enters a silence ahead of the click, and then rushes, is followed" {
-  score = score_of([2, 2, 3], silence: 1)
+  score = racenica(1)
   taps = times_alone(score, [180, 180, 225]).map(tap => tap - 80)
   expect steps_of(score, taps) == count_to(taps.size)
 }
 
 test "an extra tap shifts no others, even when he has left the band" {
-  score = score_of([2, 2, 3], silence: 4)
+  score = racenica(4)
   taps = times_alone(score, [200, 200, 200])
 
   // With the last of these, he plays on after his four bars, until the clicks come back.
@@ -259,14 +259,14 @@ test "an extra tap shifts no others, even when he has left the band" {
 }
 
 test "a long gap is a missed tap if he clipped or evened the long beat in both other silences" {
-  score = score_of([2, 2, 3])
+  score = racenica(2)
   habit = each([200, 200, 250], [200, 200, 225], [233, 233, 234])
   meant = hits_by_silence(score, [habit, habit, [200, 200, 200]]).filter(hit => hit.at != 15_200)
   expect match_taps(score, times_of(meant)) == meant
 }
 
 test "with no habit to go by, a long gap at the long beat is a held beat" {
-  score = score_of([2, 2, 3])
+  score = racenica(2)
   held = hits_wrong_in(score, [2, 3], [200, 200, 400])
   evened = hits_wrong_in(score, [2, 3], [200, 200, 200])
   expect without(times_of(evened), score.step(3, 0)) == times_of(held)

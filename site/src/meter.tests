@@ -1,5 +1,3 @@
-import json
-
 test "groups can be written in several ways" {
   expect read_groups(each("2+2+3", "2 2 3", "2-2-3", "223", " 2, 2, 3 ")) == [2, 2, 3]
   expect read_groups(each("2+4", "two", "2+2+٣")) fails MeterError.bad_group

@@ -1,15 +1,18 @@
-import random { Rng }
-import ./dances { Pattern, starter_set }
+import random
+import ./dances { starter_set }
 import ./faults { Fault }
 import ./matching { Hit }
 import ./meter { Meter }
 import ./players {
-  any_score, exact_times, hits_by_silence, hits_never_rejoining, hits_playing_on, hits_wrong_in,
-  times_alone, times_misplacing, times_of, times_playing, with_long_beats, without, wobble_normally,
+  exact_times, hits_by_silence, hits_never_rejoining, hits_playing_on, hits_wrong_in,
+  racenica_times_without, times_alone, times_misplacing, times_of, times_playing, with_long_beats,
+  without, wobble_normally,
 }
-import ./rounds { dance_named, extra_count, judge_times, missed_count, with_plan }
+import ./rounds {
+  after_the_hardest_round, any_dance, dance_named, extra_count, headline_of, judge_times,
+  missed_count, only, standing_after, with_plan,
+}
 import ./score { Score, Silence }
-import ./verdict { Finding }
 
 test "only the last ten rounds are kept, and their numbers go on" {
   var set_list = starter_set()
@@ -40,12 +43,6 @@ test "a round isn't recorded if its dance has been given other groups" {
   expect set_list == before
 }
 
-fn heard_in(outcome: Outcome) -> Text {
-  wording.headline(outcome.dance.pattern.meter, outcome.verdict)
-}
-
-fn in_silence(fault: Fault) -> Verdict { :judged([Finding { fault, when: :in_silence }]) }
-
 // The bar and the beat that the tap at this time was matched to, both counted from 1.
 fn place_of(outcome: Outcome, tap: Int) -> (Int, Int) {
   hit = outcome.played.hits.first_where(hit => hit.at == tap) else panic("he tapped then")
@@ -59,8 +56,8 @@ test "a player who misplaces the long beat and misses a tap has missed only that
   expect [4900, 5600, 6000, 6300, 7000].map(tap => place_of(outcome, tap))
     == [(4, 3), (5, 1), (5, 2), (5, 3), (6, 1)]
   expect missed_count(outcome.played) == 1 and outcome.played.hit_on(10) is none
-  expect outcome.verdict == in_silence(:misplaced(2, -100))
-  expect heard_in(outcome) == "Long beat misplaced"
+  expect outcome.verdict == only(:misplaced(2, -100), :in_silence)
+  expect headline_of(outcome) == "Long beat misplaced"
   expect outcome.next == Plan { silence: 3, subdivided: [1] }
 }
 
@@ -71,7 +68,7 @@ test "a player who stretches the long beat and misses a tap keeps his other beat
   expect outcome.played.hits
     == judge_times(dance, taps, 0).played.hits.filter(hit => hit.at != 3200)
   expect [4400, 6000, 7600].map(tap => place_of(outcome, tap)) == [(4, 1), (5, 1), (6, 1)]
-  expect heard_in(outcome) == "Long beat stretched"
+  expect headline_of(outcome) == "Long beat stretched"
 }
 
 test "a missed tap costs only itself in an exact silence, though he stretched the other two" {
@@ -80,42 +77,43 @@ test "a missed tap costs only itself in an exact silence, though he stretched th
     .filter(hit => hit.at != 9800)
   outcome = judge_times(dance, times_of(meant), 0)
   expect outcome.played.hits == meant
-  expect outcome.verdict == in_silence(:stretched(2, 40))
+  expect outcome.verdict == only(:stretched(2, 40), :in_silence)
   expect outcome.next == Plan { silence: 2, subdivided: [2] }
 }
 
 test "Čoček that's played as 2+2+2+4 has a stretched long beat" {
   dance = dance_named("Čoček", each(2, 3, 4))
   outcome = judge_times(dance, times_alone(dance.score(), [200, 200, 200, 400]), 0)
-  expect outcome.verdict == in_silence(:stretched(3, 40))
+  expect outcome.verdict == only(:stretched(3, 40), :in_silence)
   expect outcome.next == Plan { ..dance.standing.plan, subdivided: [3] }
 }
 
 test "Kopanica that's played as 2+2+4+2+2 has a stretched long beat" {
   dance = dance_named("Kopanica", each(2, 3, 4))
   outcome = judge_times(dance, times_alone(dance.score(), [200, 200, 400, 200, 200]), 0)
-  expect outcome.verdict == in_silence(:stretched(2, 40))
+  expect outcome.verdict == only(:stretched(2, 40), :in_silence)
   expect outcome.next == Plan { ..dance.standing.plan, subdivided: [2] }
 }
 
 test "a long beat that's held for over four eighths, bar after bar, is stretched" {
   dance = dance_named(each("Račenica", "Čoček"), each(2, 3, 4))
   taps = times_alone(dance.score(), with_long_beats(dance.pattern.meter, each(425, 450)))
-  expect heard_in(judge_times(dance, taps, 0)) == "Long beat stretched"
+  expect headline_of(judge_times(dance, taps, 0)) == "Long beat stretched"
 }
 
 test "a long beat that alone changes the bar's length is squeezed or stretched" {
   dance = dance_named("Račenica", 2)
   (length, fault) = each((270, Fault.squeezed(2, 27)), (330, Fault.stretched(2, 33)))
   outcome = judge_times(dance, times_alone(dance.score(), [200, 200, length]), 0)
-  expect outcome.verdict == in_silence(fault)
+  expect outcome.verdict == only(fault, :in_silence)
   expect outcome.next == Plan { silence: 2, subdivided: [2] }
-  expect heard_in(judge_times(dance, times_alone(dance.score(), [184, 184, 276]), 0)) == "Rushing"
+  expect headline_of(judge_times(dance, times_alone(dance.score(), [184, 184, 276]), 0))
+    == "Rushing"
 }
 
 // What he's told in each of 300 rounds, with a hand whose standard deviation is 20 ms.
 fn heard_through_a_wobble(dance: Dance, taps: [Int]) -> List<Text> {
-  List.filled_by(300, seed => heard_in(judge_times(dance, wobble_normally(taps, 20.0, seed), 0)))
+  List.filled_by(300, seed => headline_of(judge_times(dance, wobble_normally(taps, 20.0, seed), 0)))
 }
 
 test "through a wobbly hand, a squeezed long beat is seldom called a rush" {
@@ -143,53 +141,40 @@ test "a wobbly hand that misses a silent downbeat is seldom faulted for it" {
   expect heard_through_a_wobble(dance, taps).count(text => text == "You held it") >= fewest
 }
 
-// What he's told of a round of Račenica with 4-bar silences, which beats are then subdivided, and
-// whether the dance is ready.
-fn after_the_hardest_round(taps: [Int]) -> (Text, List<Int>, Bool) {
-  var set_list = starter_set()
-  outcome = judge_times(dance_named("Račenica", 4), taps, 0)
-  outcome.record_in(edit set_list)
-  (
-    heard_in(outcome),
-    set_list.dances[0].standing.plan.subdivided,
-    set_list.dances[0].standing.mark == :ready,
-  )
-}
-
 test "one silence that's plainly wrong is named, and the dance isn't ready" {
   score = dance_named("Račenica", 4).score()
   second = [8, 9, 10, 11]
   expect after_the_hardest_round(times_of(hits_wrong_in(score, second, [200, 200, 200])))
-    == ("Long beat evened out", [2], false)
+    == ("Long beat evened out", [2], :unmarked)
   expect after_the_hardest_round(times_of(hits_wrong_in(score, second, [180, 180, 270])))
-    == ("Rushing", [0, 1, 2], false)
+    == ("Rushing", [0, 1, 2], :unmarked)
 }
 
 test "a regrouped silence is named, though a missed tap leaves the rest looking like the dance" {
   dance = dance_named("Lesno", 4)
   taps = times_of(hits_wrong_in(dance.score(), [2, 3, 4, 5], [200, 300, 200]))
   outcome = judge_times(dance, taps.filter(tap => tap != 4800), 0)
-  expect heard_in(outcome) == "Regrouped as 2+3+2"
+  expect headline_of(outcome) == "Regrouped as 2+3+2"
   expect outcome.next == Plan { silence: 4, subdivided: [0, 1] }
 }
 
 test "a fault in the last bar of each silence is named" {
   score = dance_named("Račenica", 4).score()
   expect after_the_hardest_round(times_of(hits_wrong_in(score, [5, 11, 17], [200, 200, 200])))
-    == ("Long beat evened out", [2], false)
+    == ("Long beat evened out", [2], :unmarked)
 }
 
 test "one missed tap leaves a dance ready, and so does one bad bar that keeps him with the band" {
   score = dance_named("Račenica", 4).score()
   for step in score.steps() {
-    expect after_the_hardest_round(without(exact_times(score), step)) == ("You held it", [], true)
+    expect after_the_hardest_round(without(exact_times(score), step)) == ("You held it", [], :ready)
   }
 
   for bar in score.silent_bars() {
     expect after_the_hardest_round(times_of(hits_wrong_in(score, [bar], [200, 200, 200])))
-      == ("You held it", [], false)
+      == ("You held it", [], :unmarked)
     expect after_the_hardest_round(times_of(hits_wrong_in(score, [bar], [233, 233, 234])))
-      == ("You held it", [], true)
+      == ("You held it", [], :ready)
   }
 }
 
@@ -198,7 +183,7 @@ test "a player who's on every beat, and taps the long one's last eighth too, has
   score = dance.score()
   extras = score.silent_bars().map(bar => score.time_of(score.step(bar, 3)) + 2 * score.eighth)
   outcome = judge_times(dance, (exact_times(score) + extras).sorted(), 0)
-  expect heard_in(outcome) == "You held it"
+  expect headline_of(outcome) == "You held it"
   expect (outcome.played.on_time_count(), extra_count(outcome.played)) == (76, 12)
 }
 
@@ -210,14 +195,14 @@ test "a player who evens the long beat out, plays on and misses a tap keeps his 
   fewer = meant.filter(hit => hit.at != missed)
   outcome = judge_times(dance, times_of(fewer), 0)
   expect fewer.size == meant.size - 1 and outcome.played.hits == fewer
-  expect not heard_in(outcome).contains("stretched")
+  expect not headline_of(outcome).contains("stretched")
 }
 
 test "a player who waits for the next downbeat to rejoin is still told of his squeeze" {
   dance = dance_named("Račenica", each(1, 2))
   outcome =
     judge_times(dance, times_of(hits_playing_on(dance.score(), [200, 200, 250], :waits_it_out)), 0)
-  expect heard_in(outcome) == "Long beat squeezed"
+  expect headline_of(outcome) == "Long beat squeezed"
   expect outcome.next == Plan { ..dance.standing.plan, subdivided: [2] }
 }
 
@@ -225,14 +210,14 @@ test "a rusher who plays on until he hears the clicks isn't slowed for one misse
   dance = dance_named("Kopanica", 4)
   taps = times_of(hits_playing_on(dance.score(), [170, 170, 255, 170, 170], :rejoins))
   outcome = judge_times(dance, without(taps, 1), 0)
-  expect heard_in(outcome) == "Rushing" and outcome.next.speed == 100
+  expect headline_of(outcome) == "Rushing" and outcome.next.speed == 100
 }
 
 test "one stray tap with the clicks doesn't excuse five squeezed bars" {
   dance = dance_named("Čoček", 4)
   var taps = times_of(hits_wrong_in(dance.score(), [3, 4, 9, 10, 15], [200, 200, 200, 250]))
   taps[1] += 170
-  expect heard_in(judge_times(dance, taps, 0)) == "Long beat squeezed"
+  expect headline_of(judge_times(dance, taps, 0)) == "Long beat squeezed"
 }
 
 test "one tap that's 100 ms late doesn't make a good round unsteady, or lower its tempo" {
@@ -240,37 +225,32 @@ test "one tap that's 100 ms late doesn't make a good round unsteady, or lower it
   var taps = exact_times(dance.score())
   taps[each(4, 7)] += 100
   outcome = judge_times(dance, taps, 0)
-  expect heard_in(outcome) == "You held it" and outcome.next == Plan { silence: 2 }
-}
-
-// An exact round of Račenica, but for the taps at these times.
-fn leaving_out(silence: Silence, times: [Int]) -> List<Int> {
-  taps = exact_times(dance_named("Račenica", silence).score())
-  expect times.all(time => taps.has(time))
-  taps.filter(tap => not times.has(tap))
+  expect headline_of(outcome) == "You held it" and outcome.next == Plan { silence: 2 }
 }
 
 test "a player who dodges the long beat is told so, and isn't ready" {
-  taps = leaving_out(4, [3600, 5000, 6400, 7800, 12_000, 13_400, 14_800, 16_200])
-  expect after_the_hardest_round(taps) == ("Long beat left out", [1], false)
+  taps = racenica_times_without(4, [3600, 5000, 6400, 7800, 12_000, 13_400, 14_800, 16_200])
+  expect after_the_hardest_round(taps) == ("Long beat left out", [1], :unmarked)
   expect judge_times(dance_named("Račenica", 4), taps, 0).next
     == Plan { silence: 4, subdivided: [1] }
 }
 
 test "a beat that's left out of every silent bar is counted into, and then slowed" {
-  (dance, taps) = (dance_named("Račenica", 1), leaving_out(1, [3600, 7800, 12_000]))
+  (dance, taps) = (dance_named("Račenica", 1), racenica_times_without(1, [3600, 7800, 12_000]))
   first = judge_times(dance, taps, 0)
-  expect heard_in(first) == "Long beat left out" and first.next == Plan { subdivided: [1] }
+  expect headline_of(first) == "Long beat left out" and first.next == Plan { subdivided: [1] }
   second = judge_times(with_plan(dance, first.next), taps, 0)
   expect second.verdict == first.verdict and second.next == Plan { speed: 90, subdivided: [1] }
 }
 
 test "a beat may be missed twice but not three times, and two such beats are unsteady" {
-  expect after_the_hardest_round(leaving_out(4, [3200, 13_000])) == ("You held it", [], true)
-  expect after_the_hardest_round(leaving_out(4, [3200, 13_000, 22_800]))
-    == ("Beat 2 left out", [0], false)
-  expect after_the_hardest_round(leaving_out(4, [3200, 13_000, 22_800, 6400, 16_200, 20_400]))
-    == ("Unsteady", [], false)
+  expect after_the_hardest_round(racenica_times_without(4, [3200, 13_000]))
+    == ("You held it", [], :ready)
+  expect after_the_hardest_round(racenica_times_without(4, [3200, 13_000, 22_800]))
+    == ("Beat 2 left out", [0], :unmarked)
+  expect after_the_hardest_round(racenica_times_without(4, [
+    3200, 13_000, 22_800, 6400, 16_200, 20_400,
+  ])) == ("Unsteady", [], :unmarked)
 }
 
 test "a player who comes out of two silences an eighth ahead held it, but is no longer ready" {
@@ -283,41 +263,29 @@ test "a player who comes out of two silences an eighth ahead held it, but is no 
   taps = exact.map(tap => if tap is 4200..=8400 | 12_600..=16_800 { tap - 200 } else { tap })
   outcome = judge_times(dance, taps, 0)
   outcome.record_in(edit set_list)
-  expect heard_in(outcome) == "You held it"
+  expect headline_of(outcome) == "You held it"
     and set_list.dances[0].standing.plan == dance.standing.plan
   expect set_list.dances[0].standing.mark == :unmarked
 }
 
 test "a player who comes out a little ahead, or misses the downbeat there, is ready" {
   score = dance_named("Račenica", 4).score()
-  expect after_the_hardest_round(times_alone(score, [196, 196, 294])) == ("You held it", [], true)
-  expect after_the_hardest_round(leaving_out(4, [16_800])) == ("You held it", [], true)
+  expect after_the_hardest_round(times_alone(score, [196, 196, 294])) == ("You held it", [], :ready)
+  expect after_the_hardest_round(racenica_times_without(4, [16_800])) == ("You held it", [], :ready)
 }
 
 test "seven tenths of an eighth from the band is ready, and any more isn't" {
-  (late_by, is_ready) = each((-141, false), (-140, true), (140, true), (141, false), (250, false))
+  late_by = each(-141, -140, 140, 141, 250)
+  mark: Mark = if late_by is -140 | 140 { :ready } else { :unmarked }
   landing = each(8400, 16_800, 25_200)
-  taps = (leaving_out(4, [landing]) + [landing + late_by]).sorted()
-  expect after_the_hardest_round(taps) == ("You held it", [], is_ready)
+  taps = (racenica_times_without(4, [landing]) + [landing + late_by]).sorted()
+  expect after_the_hardest_round(taps) == ("You held it", [], mark)
 }
 
 test "a silence that he doesn't play to its end keeps a dance from being ready" {
-  taps = leaving_out(4, [24_600, 25_200])
-  expect after_the_hardest_round(taps) == ("You held it", [], false)
+  taps = racenica_times_without(4, [24_600, 25_200])
+  expect after_the_hardest_round(taps) == ("You held it", [], :unmarked)
   expect judge_times(dance_named("Račenica", 4), taps, 0).silences_off_the_band() == [2]
-}
-
-// Any meter at any tempo, with the hardest plan.
-fn any_hardest_dance(edit dice: Rng) -> Dance {
-  meter = any_score(edit dice).meter
-  pattern = Pattern { name: "Kolo", meter, tempo: dice.between(100, 600) }
-  Dance { id: 1, pattern, standing: Standing { plan: Plan { silence: 4 } } }
-}
-
-fn is_ready_after(dance: Dance, taps: [Int]) -> Bool {
-  var set_list = SetList { dances: [dance] }
-  judge_times(dance, taps, 0).record_in(edit set_list)
-  set_list.dances[0].standing.mark == :ready
 }
 
 // The claim starts from the chart's figure, and this from where he really was.
@@ -325,7 +293,7 @@ test "a player who slips in one bar is ready just if he comes out near the band"
   set_time_limit(120s)
   var dice = random.new(seed)
   for _ in 0..3 {
-    dance = any_hardest_dance(edit dice)
+    dance = with_plan(any_dance(edit dice), Plan { silence: 4 })
     (score, silence) = (dance.score(), dice.below(3))
     landing = score.step_after(silence)
     from = score.time_of(landing - dice.below(score.step(4, 0)))
@@ -334,22 +302,23 @@ test "a player who slips in one bar is ready just if he comes out near the band"
       if from <= tap <= score.time_of(landing) { tap + slip } else { tap }
     })
 
-    expect is_ready_after(dance, taps) == (slip.abs() * 10 <= score.eighth * 7)
+    mark: Mark = if slip.abs() * 10 <= score.eighth * 7 { :ready } else { :unmarked }
+    expect standing_after(judge_times(dance, taps, 0)).mark == mark
   }
 }
 
 test "in any meter at any tempo, one missed tap leaves an exact round ready" (seed: u32) {
   set_time_limit(120s)
   var dice = random.new(seed)
-  dance = any_hardest_dance(edit dice)
+  dance = with_plan(any_dance(edit dice), Plan { silence: 4 })
   (score, landing) = (dance.score(), dance.score().step_after(dice.below(3)))
   for missed in [landing - 1, landing, dice.below(score.step_count())] {
-    expect is_ready_after(dance, without(exact_times(score), missed))
+    expect standing_after(judge_times(dance, without(exact_times(score), missed), 0)).mark == :ready
   }
 }
 
 test "one missed tap and one that's far off leave the exact ones on time" {
-  taps = (leaving_out(3, [4200, 5600]) + [5350]).sorted()
+  taps = (racenica_times_without(3, [4200, 5600]) + [5350]).sorted()
   played = judge_times(dance_named("Račenica", 3), taps, 0).played
   expect (played.on_time_count(), played.score.step_count()) == (46, 48)
   expect played.landing_error(0) == 0
@@ -358,8 +327,8 @@ test "one missed tap and one that's far off leave the exact ones on time" {
 }
 
 test "two missed taps of different beats don't lower the tempo" {
-  outcome = judge_times(dance_named("Račenica", 1), leaving_out(1, [3600, 7400]), 0)
-  expect heard_in(outcome) == "You held it" and outcome.next == Plan { silence: 2 }
+  outcome = judge_times(dance_named("Račenica", 1), racenica_times_without(1, [3600, 7400]), 0)
+  expect headline_of(outcome) == "You held it" and outcome.next == Plan { silence: 2 }
 }
 
 test "a downbeat that's late or early in each silent bar is misplaced, and the long beat isn't blamed" {
@@ -368,8 +337,8 @@ test "a downbeat that's late or early in each silent bar is misplaced, and the l
   (dance, late_by) = (dance_named(name, Silence(silence)), each(size, -size))
   taps = times_misplacing(dance.score(), dance.score().silent_bars(), 0, late_by)
   outcome = judge_times(dance, taps, 0)
-  expect outcome.verdict == in_silence(:misplaced(0, late_by))
-  expect heard_in(outcome) == "Beat 1 misplaced"
+  expect outcome.verdict == only(:misplaced(0, late_by), :in_silence)
+  expect headline_of(outcome) == "Beat 1 misplaced"
   expect outcome.next == Plan { ..dance.standing.plan, subdivided: [leading_beat] }
 }
 
@@ -378,7 +347,8 @@ test "Čoček that's played as 2+3+2+3 has beat 2 stretched, which is ticked out
   taps = times_alone(dance.score(), [200, 300, 200, 300])
   expect taps.filter(tap => 3384 <= tap <= 5452) == [3384, 3760, 4324, 4700, 5264, 5452]
   first = judge_times(dance, taps, 0)
-  expect heard_in(first) == "Beat 2 stretched" and first.verdict == in_silence(:stretched(1, 30))
+  expect headline_of(first) == "Beat 2 stretched"
+    and first.verdict == only(:stretched(1, 30), :in_silence)
   expect first.next == Plan { subdivided: [1] }
   second = judge_times(with_plan(dance, first.next), taps, 0)
   expect second.next == Plan { speed: 90, subdivided: [1] }
@@ -391,7 +361,7 @@ test "a first beat that's half an eighth too long or too short is named, and isn
     (150, "Beat 1 squeezed", Fault.squeezed(0, 15)),
   )
   outcome = judge_times(dance, times_alone(dance.score(), [length, 200, 300]), 0)
-  expect heard_in(outcome) == name and outcome.verdict == in_silence(fault)
+  expect headline_of(outcome) == name and outcome.verdict == only(fault, :in_silence)
   expect outcome.next == Plan { ..dance.standing.plan, subdivided: [0] }
 }
 
@@ -399,16 +369,15 @@ test "the right rhythm, over an eighth off the click, gets no help" {
   dance = dance_named("Račenica", 1)
   (late_by, name) = each((320, "Behind the click"), (-250, "Ahead of the click"))
   outcome = judge_times(dance, exact_times(dance.score()).map(tap => tap + late_by), 0)
-  expect heard_in(outcome) == name and outcome.next == dance.standing.plan
-  expect outcome.verdict
-    == :judged([Finding { fault: :off_the_click(late_by), when: :with_clicks }])
+  expect headline_of(outcome) == name and outcome.next == dance.standing.plan
+  expect outcome.verdict == only(:off_the_click(late_by), :with_clicks)
   expect [0, 1, 2].all(silence => outcome.played.landing_error(silence) == late_by)
 }
 
 test "a whole round of 3+2+2 on the band's downbeats is regrouped, and not off the click" {
   dance = dance_named("Račenica", 1)
   taps = times_playing(dance.score(), [300, 200, 200], [300, 200, 200])
-  expect heard_in(judge_times(dance, taps, 0)) == "Regrouped as 3+2+2"
+  expect headline_of(judge_times(dance, taps, 0)) == "Regrouped as 3+2+2"
 }
 
 test "a rush or a drag that carries on through the clicks is named, and is no regrouping" {
@@ -418,14 +387,14 @@ test "a rush or a drag that carries on through the clicks is named, and is no re
     ([210, 210, 315], "Dragging", Plan { speed: 90 }),
   )
   outcome = judge_times(dance, times_of(hits_never_rejoining(dance.score(), lengths, lengths)), 0)
-  expect heard_in(outcome) == name and outcome.next == next
+  expect headline_of(outcome) == name and outcome.next == next
 }
 
 test "a player who rushes the silences, and never closes the gap, is rushing" {
   dance = dance_named("Račenica", 1)
   taps = times_of(hits_never_rejoining(dance.score(), [200, 200, 300], [180, 180, 270]))
   outcome = judge_times(dance, taps, 0)
-  expect outcome.verdict == in_silence(:rushed(11)) and outcome.next.subdivided == [0, 1, 2]
+  expect outcome.verdict == only(:rushed(11), :in_silence) and outcome.next.subdivided == [0, 1, 2]
   expect [0, 1, 2].map(silence => outcome.played.landing_error(silence) else 0)
     == [-140, -280, -420]
 }

@@ -5,7 +5,7 @@ import ./matching { nearest_step }
 import ./performance { Performance }
 import ./players {
   any_score, exact_hits, exact_lengths, exact_times, hits_by_bar, hits_never_rejoining,
-  hits_wrong_in, patterns, scaled, score_of, times_of, with_long_beats, wobble_normally,
+  hits_wrong_in, patterns, racenica, scaled, score_of, times_of, with_long_beats, wobble_normally,
   wobble_up_to,
 }
 import ./verdict { When }
@@ -58,7 +58,7 @@ test "in any meter at any tempo, a steady offset is off the click, with two taps
 
 test "no two missed taps make a steady offset unsteady" {
   set_time_limit(120s)
-  score = score_of([2, 2, 3], silence: 1)
+  score = racenica(1)
   late_by = each(320, -250)
   whole = delayed(score, exact_hits(score), late_by)
   for second in score.steps().filter(step => score.measures_a_silence(step)) {
@@ -70,7 +70,7 @@ test "no two missed taps make a steady offset unsteady" {
 }
 
 test "an offset is measured from the band's nearest bar, and count-in taps don't change it" {
-  score = score_of([2, 2, 3], silence: 1)
+  score = racenica(1)
   (late_by, from_nearest) = each((900, -500), (1720, 320), (-1150, 250))
   count_in = [-2800, -2400, -2000, -1400, -1000, -600]
   taps = (count_in + exact_times(score)).map(tap => tap + late_by).filter(tap => tap < score.end())
@@ -79,7 +79,7 @@ test "an offset is measured from the band's nearest bar, and count-in taps don't
 
 test "through a wobbly hand, a steady offset is seldom called anything else" {
   set_time_limit(120s)
-  score = score_of([2, 2, 3], silence: each(1, 2))
+  score = racenica(each(1, 2))
   late_by = each(200, 320, -250)
   taps = exact_times(score).map(tap => tap + late_by)
   verdicts =
@@ -88,7 +88,7 @@ test "through a wobbly hand, a steady offset is seldom called anything else" {
 }
 
 test "a real fault is still named beside a steady offset" {
-  score = score_of([2, 2, 3], silence: each(1, 4))
+  score = racenica(each(1, 4))
   (length, late_by) = (each(200, 250), each(320, -250))
   meant = hits_wrong_in(score, score.silent_bars(), with_long_beats(score.meter, length))
   played = Performance(score, times_of(delayed(score, meant, late_by)))
@@ -139,7 +139,7 @@ test "in any meter at any tempo, a pace that's never mended is named, with a tap
 }
 
 test "whichever tap is missed by a rusher who never rejoins, the others keep their beats" {
-  score = score_of([2, 2, 3], silence: each(1, 2))
+  score = racenica(each(1, 2))
   meant = hits_never_rejoining(score, [190, 190, 285], [190, 190, 285])
   for missed in meant {
     expect_change_of_pace(score, meant.filter(hit => hit != missed), 95, :throughout)
@@ -148,7 +148,7 @@ test "whichever tap is missed by a rusher who never rejoins, the others keep the
 
 test "through a wobbly hand, a rush that carries on is seldom called anything else" {
   set_time_limit(120s)
-  score = score_of([2, 2, 3], silence: each(1, 2))
+  score = racenica(each(1, 2))
   taps = times_of(hits_never_rejoining(score, [190, 190, 285], [190, 190, 285]))
   verdicts =
     List.filled_by(100, seed => faults_of(Performance(score, wobble_normally(taps, 20.0, seed))))
@@ -156,14 +156,14 @@ test "through a wobbly hand, a rush that carries on is seldom called anything el
 }
 
 test "a squeezed long beat whose gap is never closed is no rush, and no regrouping" {
-  score = score_of([2, 2, 3], silence: each(1, 2, 3, 4))
+  score = racenica(each(1, 2, 3, 4))
   meant = hits_never_rejoining(score, [200, 200, 300], [200, 200, 250])
   played = Performance(score, times_of(meant))
   expect faults_of(played) == [:squeezed(2, 25)] and played.hits == meant
 }
 
 test "a player who slips into another grouping, and stays in it, has regrouped" {
-  score = score_of([2, 2, 3], silence: each(1, 2))
+  score = racenica(each(1, 2))
   (from, groups) = (each(2, 3, 5), each([3, 2, 2], [2, 3, 2]))
   meant =
     hits_by_bar(score, bar => if bar < from { [200, 200, 300] } else { exact_lengths(groups) })
@@ -172,7 +172,7 @@ test "a player who slips into another grouping, and stays in it, has regrouped" 
 }
 
 test "one rushed silence whose gap is never closed is a rush, though it leaves him on other beats" {
-  score = score_of([2, 2, 3], silence: 3)
+  score = racenica(3)
   (from, to) = (score.time_of(score.step(7, 0)), score.time_of(score.step_after(1)))
   meant = exact_hits(score).map(hit => {
     Hit { ..hit, at: hit.at - (hit.at.clamp(from, to) - from) / 10 }

@@ -1,14 +1,14 @@
-import ./players { exact_times, score_of, times_alone, without }
+import ./players { exact_times, racenica, times_alone, without }
 import ./rounds { dance_named, extra_count, judge_times, missed_count }
 
 test "taps in the count-in and after the end are left out" {
-  score = score_of([2, 2, 3])
+  score = racenica(2)
   played = Performance(score, [-2800, -1400, -600] + exact_times(score) + [18_200])
   expect (played.on_time_count(), missed_count(played), extra_count(played)) == (39, 0, 0)
 }
 
 test "a missed tap hides the lengths on either side of it, and no others" {
-  score = score_of([2, 2, 3], silence: 1)
+  score = racenica(1)
   played = Performance(score, without(exact_times(score), 7))
   expect (played.on_time_count(), missed_count(played)) == (29, 1)
   expect played.lengths_of(0, [2, 5, 8]) == [400, 400]
@@ -18,14 +18,14 @@ test "a missed tap hides the lengths on either side of it, and no others" {
 }
 
 test "a long beat that a missed tap hides is guessed from the bar's short ones" {
-  score = score_of([2, 2, 3], silence: 1)
+  score = racenica(1)
   (lengths, excess) = each(([230, 230, 240], -120), ([200, 200, 250], -100), ([180, 180, 270], -60))
   played = Performance(score, without(times_alone(score, lengths), 8))
   expect played.likely_excess(8) == excess and played.likely_excess(7) is none
 }
 
 test "of two taps on one beat, the closer counts" {
-  score = score_of([2, 2, 3])
+  score = racenica(2)
   played = Performance(score, (exact_times(score) + [290]).sorted())
   expect (played.on_time_count(), extra_count(played)) == (39, 1)
 }

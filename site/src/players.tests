@@ -29,6 +29,9 @@ pub fn score_of(groups: [Int], silence: Silence = 2) -> Score {
   Score { meter: Meter(groups.sum(), groups), eighth: 200, silence }
 }
 
+// The first starter dance, at the band's tempo.
+pub fn racenica(silence: Silence) -> Score { score_of([2, 2, 3], silence: silence) }
+
 // Any meter at any tempo. Generated values lean toward the small and even, so this uses dice.
 pub fn any_score(edit dice: Rng) -> Score {
   var groups: List<Int> = [2, 3]
@@ -50,6 +53,10 @@ pub fn any_score_of_three_beats_or_more(edit dice: Rng) -> Score {
     score = any_score(edit dice)
     if score.meter.groups.size >= 3 { return score }
   }
+}
+
+pub fn steps_in(score: Score, bars: [Int], beat: Int) -> List<Int> {
+  bars.map(bar => score.step(bar, beat))
 }
 
 // ---- The lengths of a bar's beats
@@ -197,6 +204,19 @@ pub fn times_misplacing(score: Score, bars: [Int], beat: Int, late_by: Int) -> L
   score.steps().map(step => score.time_of(step) + (if moved.has(step) { late_by } else { 0 }))
 }
 
+// A player who's with the band in his own way, but for these steps.
+pub fn times_skipping(score: Score, lengths: [Int], steps: [Int]) -> List<Int> {
+  meant = hits_wrong_in(score, score.silent_bars(), lengths)
+  times_of(meant.filter(hit => not steps.has(hit.step)))
+}
+
+// An exact round of Račenica, but for the taps at these times.
+pub fn racenica_times_without(silence: Silence, times: [Int]) -> List<Int> {
+  taps = exact_times(racenica(silence))
+  expect times.all(time => taps.has(time))
+  taps.filter(tap => not times.has(tap))
+}
+
 pub fn without(taps: [Int], missed: Int) -> List<Int> {
   taps[..missed].list() + taps[missed + 1..].list()
 }
@@ -231,6 +251,8 @@ pub fn taps_of(hits: [Hit], part: [Stroke]) -> List<Tap> {
 
 pub fn exact_taps(score: Score, part: [Stroke]) -> List<Tap> { taps_of(exact_hits(score), part) }
 
+pub fn racenica_taps(score: Score) -> List<Tap> { exact_taps(score, [:low, :high, :high]) }
+
 // Moves the taps at these times to the other hand.
 pub fn swap_hands(taps: [Tap], times: [Int]) -> List<Tap> {
   expect times.all(time => taps.any(tap => tap.at == time))
@@ -243,5 +265,5 @@ pub fn swap_hands(taps: [Tap], times: [Int]) -> List<Tap> {
 // Račenica with 4-bar silences, whose second one is played high-high-low.
 pub fn turned_taps(score: Score) -> List<Tap> {
   swapped = score.bars_of(1).flat_map(bar => [score.step(bar, 0), score.step(bar, 2)])
-  swap_hands(exact_taps(score, [:low, :high, :high]), swapped.map(step => score.time_of(step)))
+  swap_hands(racenica_taps(score), swapped.map(step => score.time_of(step)))
 }

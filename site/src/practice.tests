@@ -1,5 +1,5 @@
 import test_tabs { css, open_tab, wait }
-import ./drummer { QuietSpeaker, prompt, tap_along, warm_up_with }
+import ./drummer { QuietSpeaker, prompt, warm_up_with }
 import ./speaker { Speaker }
 
 with test_tabs, Speaker = QuietSpeaker {}

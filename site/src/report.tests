@@ -1,18 +1,16 @@
 import test_tabs { css, wait }
 import ./drummer {
-  QuietSpeaker, plan, play_long_silences, play_round, prompt, tap_along, warm_tab, warm_up_with,
+  QuietSpeaker, marks, plan, play_exactly, play_long_silences, play_round, prompt, tap_along,
+  warm_tab, warm_up_with,
 }
-import ./players { exact_times, hits_wrong_in, score_of, times_alone, times_of, without }
+import ./players { exact_times, hits_wrong_in, racenica, score_of, times_alone, times_of, without }
 import ./speaker { Speaker }
 
 with test_tabs, Speaker = QuietSpeaker {}
 
-// This is the first round of the first dance.
-fn first_round() -> Score { score_of([2, 2, 3], silence: 1) }
-
 test "a long delay and a missed tap don't spoil a good round" {
   tab = warm_tab(delay: 420)
-  play_round(tab, first_round(), without(exact_times(first_round()), 7).map(tap => tap + 420))
+  play_round(tab, racenica(1), without(exact_times(racenica(1)), 7).map(tap => tap + 420))
   expect tab.texts(css("#verdict h2")) == ["You held it"] and prompt(tab) == "You held it"
   expect tab.texts(css("#next")) == ["Next round: The silences grow to 2 bars."]
   expect plan(tab) == ["100%", "2 bars", "none"]
@@ -35,7 +33,7 @@ test "each fault is named, and gets its own help" {
   ]
   (lengths, name, subdivided) = cases[each(0..4)]
   tab = warm_tab()
-  play_round(tab, first_round(), times_alone(first_round(), lengths))
+  play_round(tab, racenica(1), times_alone(racenica(1), lengths))
   expect tab.texts(css("#verdict h2")) == [name]
   expect tab.texts(css("#verdict .badge")) == ["in the silence"]
   expect plan(tab) == ["100%", "1 bar", subdivided]
@@ -44,7 +42,7 @@ test "each fault is named, and gets its own help" {
 test "a lasting fault is subdivided and then slowed, in that dance alone, and that's saved" {
   tab = warm_tab()
   for _ in 0..2 {
-    play_round(tab, first_round(), times_alone(first_round(), [200, 200, 250]))
+    play_round(tab, racenica(1), times_alone(racenica(1), [200, 200, 250]))
   }
 
   expect tab.has_text(css("#verdict"), "it lasted 2.5 eighths, and it needs 3.")
@@ -65,7 +63,7 @@ test "a lasting fault is subdivided and then slowed, in that dance alone, and th
 
 test "the speaker gets the plan's ticks in each clicked bar, and nothing in a silent one" {
   tab = warm_tab()
-  play_round(tab, first_round(), times_alone(first_round(), [200, 250, 250]))
+  play_round(tab, racenica(1), times_alone(racenica(1), [200, 250, 250]))
   tab.click("Start round")
   times = Speaker.play.calls[2].args.clicks.map(click => click.at - 2800)
   expect times.filter(time => time >= 0)
@@ -89,7 +87,7 @@ test "nothing on the page keeps time during a silence" {
 test "a round that's cut short goes quiet, and counts for nothing" {
   tab = warm_tab()
   tab.press("s")
-  tap_along(tab, exact_times(first_round())[..27], 3300, 12_100)
+  tap_along(tab, exact_times(racenica(1))[..27], 3300, 12_100)
   hushes = Speaker.hush.calls.size
   match each(0..4) {
     0 => tab.click("Stop")
@@ -109,7 +107,7 @@ test "a round that's cut short goes quiet, and counts for nothing" {
 
 test "a round with no taps changes nothing, and late taps start nothing" {
   tab = warm_tab()
-  play_round(tab, first_round(), [])
+  play_round(tab, racenica(1), [])
   tab.press("space")
   expect tab.texts(css("#verdict h2")) == ["Too few taps to judge"]
   expect plan(tab) == ["100%", "1 bar", "none"] and tab.is_enabled("Start round")
@@ -145,13 +143,13 @@ test "a second warm-up replaces the delay, unless it fails" {
 
 test "the replay has his taps without the delay, and every beat of the band's" {
   tab = warm_tab(delay: 200)
-  taps = times_alone(first_round(), [200, 200, 250])
-  play_round(tab, first_round(), taps.map(tap => tap + 200))
+  taps = times_alone(racenica(1), [200, 200, 250])
+  play_round(tab, racenica(1), taps.map(tap => tap + 200))
   tab.click("Hear it back")
   clicks = Speaker.play.calls[2].args.clicks
   expect clicks.filter(click => click.voice == :tap).map(click => click.at) == taps
   expect clicks.filter(click => click.voice != :tap).map(click => click.at)
-    == exact_times(first_round())
+    == exact_times(racenica(1))
 
   wait(4s)
   expect tab.count(css(".bar:nth-child(3).current")) == 1
@@ -161,21 +159,21 @@ test "the replay has his taps without the delay, and every beat of the band's" {
 
 test "the player can overrule the coach, between rounds" {
   tab = warm_tab()
-  play_round(tab, first_round(), exact_times(first_round()))
+  play_exactly(tab, racenica(1))
   tab.type("Next tempo", "80%")
   tab.type("Next silences", "3 bars")
   expect tab.texts(css("#next"))
     == ["Next round: The tempo drops to 80% of the band's. The silences grow to 3 bars."]
 
-  slower = Score { ..first_round(), eighth: 250, silence: 3 }
-  play_round(tab, slower, exact_times(slower))
+  slower = Score { ..racenica(1), eighth: 250, silence: 3 }
+  play_exactly(tab, slower)
   expect prompt(tab) == "You held it" and plan(tab) == ["90%", "3 bars", "none"]
   tab.click("Start round")
   expect tab.is_disabled("Next tempo") and tab.is_disabled("Next silences")
 }
 
 test "a beat that's left out is named, with its count of bars, and gets its help" {
-  score = score_of([2, 2, 3], silence: 4)
+  score = racenica(4)
   dodged = [3600, 5000, 6400, 7800, 12_000, 13_400, 14_800, 16_200]
   tab = play_long_silences(exact_times(score).filter(tap => not dodged.has(tap)))
   expect tab.texts(css("#verdict h2")) == ["Long beat left out"] and not tab.is_visible("Ready")
@@ -186,15 +184,13 @@ test "a beat that's left out is named, with its count of bars, and gets its help
 
 test "a clean, hardest round says which silences kept it from Ready, and takes the mark away" {
   set_time_limit(120s)
-  score = score_of([2, 2, 3], silence: 4)
+  score = racenica(4)
   tab = play_long_silences(times_alone(score, [196, 196, 294]))
   expect tab.texts(css(".landings li"))[0] == "Silence 1: you came out 112 ms ahead of the band"
-  expect tab.texts(css("#set-list .badge")) == ["Ready"]
-    and tab.has_text(css("#verdict"), "Živeli!")
+  expect marks(tab) == ["Ready"] and tab.has_text(css("#verdict"), "Živeli!")
 
   play_round(tab, score, times_of(hits_wrong_in(score, [2, 8], [200, 200, 200])))
-  expect tab.texts(css("#verdict h2")) == ["You held it"]
-    and tab.count(css("#set-list .badge")) == 0
+  expect tab.texts(css("#verdict h2")) == ["You held it"] and marks(tab) == []
   expect tab.texts(css("#verdict p")) == [
     "Silences 1 and 2 kept this dance from Ready. "
       + "Play each silence to its end, and come out within 140 ms of the band.",
@@ -203,10 +199,10 @@ test "a clean, hardest round says which silences kept it from Ready, and takes t
 }
 
 test "a silence that he doesn't play to its end is named in the verdict and in the chart" {
-  score = score_of([2, 2, 3], silence: 4)
+  score = racenica(4)
   tab = play_long_silences(exact_times(score).filter(tap => tap != 24_600 and tap != 25_200))
   expect tab.texts(css("#verdict h2")) == ["You held it"]
-  expect tab.count(css("#set-list .badge")) == 0
+  expect marks(tab) == []
   expect tab.texts(css("#round-chart figcaption span")) == ["55 of 57 beats on time"]
   expect tab.texts(css("#verdict p"))[0].starts_with("Silence 3 kept this dance from Ready.")
   expect tab.texts(css(".landings li"))[2] == "Silence 3: you didn't play to its end"

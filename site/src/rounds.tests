@@ -1,24 +1,68 @@
 // Helpers with which the tests of the rules set up a round, judge it and read what came of it.
+import random { Rng }
 import ./coach { Plan }
-import ./dances { Dance, Standing, starter_set }
+import ./dances { Dance, Mark, Pattern, SetList, Standing, starter_set }
+import ./diagnosis { diagnose }
+import ./faults { Fault }
 import ./outcome { Outcome, judge_round }
 import ./performance { Performance }
-import ./score { Silence }
-import ./strokes { Tap }
+import ./players { any_score }
+import ./score { Score, Silence }
+import ./strokes { Stroke, Tap }
+import ./verdict { Finding, Verdict, When }
+import ./wording
 
-pub fn dance_named(name: Str, silence: Silence) -> Dance {
+// ---- Dances
+
+pub fn dance_named(name: Str, silence: Silence, is_two_handed: Bool = false) -> Dance {
   dances = starter_set().dances
   dance = dances.first_where(dance => dance.pattern.name == name) else panic("it's a starter")
-  with_plan(dance, Plan { silence })
+  Dance { ..with_plan(dance, Plan { silence }), is_two_handed }
+}
+
+// Any meter at any tempo, with any part and any length of silence.
+pub fn any_dance(edit dice: Rng, is_two_handed: Bool = false) -> Dance {
+  score = any_score(edit dice)
+  var strokes = List<Stroke>()
+  for _ in score.meter.groups { strokes.push(Stroke.all[dice.below(2)]) }
+  pattern = Pattern { name: "Kolo", meter: score.meter, tempo: dice.between(100, 600), strokes }
+  with_plan(Dance { id: 1, pattern, is_two_handed }, Plan { silence: score.silence })
 }
 
 pub fn with_plan(dance: Dance, plan: Plan) -> Dance {
   Dance { ..dance, standing: Standing { ..dance.standing, plan } }
 }
 
+// ---- Verdicts
+
+pub fn verdict_on(score: Score, times: [Int]) -> Verdict { diagnose(Performance(score, times)) }
+
+pub fn only(fault: Fault, when: When) -> Verdict { :judged([Finding { fault, when }]) }
+
+// ---- Outcomes
+
 // These rounds have the switch off, so the strokes don't matter.
 pub fn judge_times(dance: Dance, times: [Int], delay: Int) -> Outcome {
   judge_round(dance, times.map(at => Tap { at, stroke: :low }), delay)
+}
+
+pub fn headline_of(outcome: Outcome) -> Text {
+  wording.headline(outcome.dance.pattern.meter, outcome.verdict)
+}
+
+// How the dance stands once this round has been recorded. Give `saved` if another tab has changed
+// the dance since the round began.
+pub fn standing_after(outcome: Outcome, saved: Dance? = none) -> Standing {
+  var set_list = SetList { dances: [saved else outcome.dance] }
+  outcome.record_in(edit set_list)
+  set_list.dances[0].standing
+}
+
+// The headline, the subdivided beats and the mark that come of Račenica's hardest round.
+pub fn after_the_hardest_round(times: [Int]) -> (Text, List<Int>, Mark) {
+  outcome = judge_times(dance_named("Račenica", 4), times, 0)
+  standing = standing_after(outcome)
+  (headline_of(outcome), standing.plan.subdivided, standing.mark)
 }
 
 pub fn missed_count(played: Performance) -> Int {

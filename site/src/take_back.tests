@@ -1,17 +1,13 @@
 import test_tabs { BrowserTab, css, open_blank_tab, wait }
 import ./drummer {
-  QuietSpeaker, plan, play_long_silences, play_round, play_strokes, prompt, two_handed_tab,
-  warm_tab, warm_up_with,
+  QuietSpeaker, marks, plan, play_exactly, play_long_silences, play_round, play_strokes, prompt,
+  two_handed_tab, warm_tab, warm_up_with,
 }
-import ./players { exact_taps, exact_times, score_of, times_alone }
-import ./score { Score, Silence }
+import ./players { exact_times, racenica, racenica_taps, score_of, times_alone }
+import ./score { Score }
 import ./speaker { Speaker }
 
 with test_tabs, Speaker = QuietSpeaker {}
-
-fn racenica(silence: Silence) -> Score { score_of([2, 2, 3], silence: silence) }
-
-fn play_clean(tab: BrowserTab, score: Score) { play_round(tab, score, exact_times(score)) }
 
 fn play_squeezed(tab: BrowserTab, score: Score) {
   play_round(tab, score, times_alone(score, [200, 200, 250]))
@@ -20,8 +16,6 @@ fn play_squeezed(tab: BrowserTab, score: Score) {
 fn buttons(tab: BrowserTab) -> List<Text> { tab.texts(css("#history button")) }
 
 fn listed(tab: BrowserTab) -> List<Text> { tab.texts(css("#history tbody tr")) }
-
-fn marks(tab: BrowserTab) -> List<Text> { tab.texts(css("#set-list .badge")) }
 
 fn verdict(tab: BrowserTab) -> List<Text> { tab.texts(css("#verdict h2")) }
 
@@ -44,7 +38,7 @@ test "taking back a squeezed round gives Ready back, with or without reloads" {
   expect not prompt(tab).contains("squeezed")
 
   if reloads { warm_up_with(tab, 0) }
-  play_clean(tab, racenica(4))
+  play_exactly(tab, racenica(4))
   expect buttons(tab) == ["Take back round 2"] and verdict(tab) == ["You held it"]
 }
 
@@ -70,8 +64,8 @@ test "taking back the round that earned Ready takes the mark" {
 test "taking back a round with wrong strokes gives both hands back, and drops its help" {
   set_time_limit(180s)
   tab = two_handed_tab(silence: "4 bars")
-  play_strokes(tab, racenica(4), exact_taps(racenica(4), [:low, :high, :high]))
-  play_clean(tab, racenica(4))
+  play_strokes(tab, racenica(4), racenica_taps(racenica(4)))
+  play_exactly(tab, racenica(4))
   expect verdict(tab) == ["Wrong stroke on beats 2 and 3"]
   expect marks(tab) == [] and tab.count(css("#sounds-part")) == 1
   tab.click("Take back round 2")
@@ -81,7 +75,7 @@ test "taking back a round with wrong strokes gives both hands back, and drops it
 test "the button is locked while anything plays" {
   set_time_limit(120s)
   tab = warm_tab()
-  play_clean(tab, racenica(1))
+  play_exactly(tab, racenica(1))
   for control in ["Hear it back", "Listen", "Warm up again", "Start round"] {
     tab.click(control)
     expect tab.is_disabled("Take back round 1")
@@ -94,7 +88,7 @@ test "rounds that don't count leave the button, and each dance has its own" {
   set_time_limit(180s)
   tab = warm_tab()
   tab.set_frame_rate(2)
-  play_clean(tab, racenica(1))
+  play_exactly(tab, racenica(1))
   tab.click("Start round")
   wait(4s)
   expect tab.is_disabled("Take back round 1")
@@ -102,7 +96,7 @@ test "rounds that don't count leave the button, and each dance has its own" {
   play_round(tab, racenica(2), [])
   tab.click("Practice Lesno")
   expect buttons(tab) == []
-  play_clean(tab, Score { ..score_of([3, 2, 2], silence: 1), eighth: 300 })
+  play_exactly(tab, Score { ..score_of([3, 2, 2], silence: 1), eighth: 300 })
 
   tab.click("Practice Račenica")
   tab.click("Take back round 1")
@@ -120,7 +114,7 @@ test "after eleven rounds, a press leaves rounds 2 to 10" {
   tab.set_frame_rate(2)
   for _ in 0..11 {
     tab.type("Next silences", "1 bar")
-    play_clean(tab, racenica(1))
+    play_exactly(tab, racenica(1))
   }
 
   expect numbers(tab) == "11 10 9 8 7 6 5 4 3 2"
@@ -168,7 +162,7 @@ test "on a phone, the button fits, and a finger presses it" {
   tab = warm_tab()
   tab.resize(320, 640)
   tab.set_frame_rate(2)
-  play_clean(tab, racenica(1))
+  play_exactly(tab, racenica(1))
   expect not tab.overflows_horizontally(css("html, #history, #history header, #history button"))
   tab.tap("Take back round 1")
   expect tab.is_visible("Took back round 1 of Račenica") and listed(tab) == []
@@ -177,7 +171,7 @@ test "on a phone, the button fits, and a finger presses it" {
 // The first has played a clean round 1, and the second a squeezed round 2.
 fn two_tabs() -> (BrowserTab, BrowserTab) {
   (first, second) = (warm_tab(), warm_tab())
-  play_clean(first, racenica(1))
+  play_exactly(first, racenica(1))
   play_squeezed(second, racenica(2))
   expect verdict(second) == ["Long beat squeezed"]
   (first, second)
@@ -213,7 +207,7 @@ test "a replay stops if another tab takes its round back, and a round of one's o
 // again.
 fn tab_with_a_twin_round(is_heard: Bool) -> BrowserTab {
   tab = warm_tab()
-  play_clean(tab, racenica(1))
+  play_exactly(tab, racenica(1))
   saved = tab.stored(:local, "set-list") else panic("the round was saved")
   twin = saved.replace(`"id":6,"number":1`, `"id":7,"number":1`)
   tab.store(:local, "set-list", twin.replace(`"next_id":7`, `"next_id":8`), is_heard: is_heard)
@@ -238,7 +232,7 @@ test "a tab that hasn't heard of the twin doesn't take it back, and says so" {
 test "the verdict of a round that he sat out stays when the one before is taken back" {
   set_time_limit(120s)
   tab = warm_tab()
-  play_clean(tab, racenica(1))
+  play_exactly(tab, racenica(1))
   play_round(tab, racenica(2), [])
   tab.click("Take back round 1")
   expect verdict(tab) == ["Too few taps to judge"] and listed(tab) == []
@@ -247,6 +241,6 @@ test "the verdict of a round that he sat out stays when the one before is taken 
 test "a round that can't be saved still gets its verdict" {
   tab = warm_tab()
   tab.set_storage_full(true)
-  play_clean(tab, racenica(1))
+  play_exactly(tab, racenica(1))
   expect verdict(tab) == ["You held it"]
 }

@@ -1,8 +1,11 @@
 import test_tabs { BrowserTab, css, open_blank_tab, open_tab, wait }
 import ./drummer {
-  QuietSpeaker, plan, play_round, play_strokes, strike_along, two_handed_tab, warm_tab,
+  QuietSpeaker, marks, plan, play_exactly, play_round, play_strokes, strike_along, two_handed_tab,
+  warm_tab,
 }
-import ./players { exact_taps, exact_times, score_of, swap_hands, times_alone, turned_taps }
+import ./players {
+  exact_taps, racenica, racenica_taps, score_of, swap_hands, times_alone, turned_taps,
+}
 import ./score { Score }
 import ./speaker { Speaker }
 import ./strokes { Tap }
@@ -114,15 +117,11 @@ test "Listen and the count-in sound the part, but only with the switch on" {
   expect sounded() == "L.H.L.H..".repeat(2) + "xxxx".repeat(7)
 }
 
-fn first_round() -> Score { score_of([2, 2, 3], silence: 1) }
-
 fn strokes_right(tab: BrowserTab) -> Text { tab.texts(css("#strokes-right")).join("") }
-
-fn racenica(score: Score) -> List<Tap> { exact_taps(score, [:low, :high, :high]) }
 
 test "F is low and J is high, and a third wrong stroke is a fault" {
   tab = two_handed_tab()
-  play_strokes(tab, first_round(), swap_hands(racenica(first_round()), [3200, 7400, 11_600]))
+  play_strokes(tab, racenica(1), swap_hands(racenica_taps(racenica(1)), [3200, 7400, 11_600]))
   expect tab.texts(css(".finding"))
     == ["Wrong stroke on beat 2 in the silence You played the other stroke there 3 times."]
   expect strokes_right(tab) == "18 of 21 strokes right"
@@ -130,14 +129,14 @@ test "F is low and J is high, and a third wrong stroke is a fault" {
 
 test "two wrong strokes are forgiven" {
   tab = two_handed_tab()
-  play_strokes(tab, first_round(), swap_hands(racenica(first_round()), [3200, 7400]))
+  play_strokes(tab, racenica(1), swap_hands(racenica_taps(racenica(1)), [3200, 7400]))
   expect tab.texts(css("#verdict h2")) == ["You held it"]
   expect strokes_right(tab) == "19 of 21 strokes right" and plan(tab) == ["100%", "2 bars", "none"]
 }
 
 test "Space is low" {
   tab = two_handed_tab()
-  play_round(tab, first_round(), exact_times(first_round()))
+  play_exactly(tab, racenica(1))
   expect tab.texts(css(".finding"))
     == ["Wrong stroke on beats 2 and 3 throughout You played the other stroke there 7 times each."]
   expect strokes_right(tab) == "7 of 21 strokes right"
@@ -145,11 +144,11 @@ test "Space is low" {
 
 test "two taps that are merged have the first one's stroke" {
   tab = two_handed_tab()
-  doubled = racenica(first_round()).flat_map(tap => {
+  doubled = racenica_taps(racenica(1)).flat_map(tap => {
     if tap.stroke == :high { [tap, Tap { at: tap.at + 30, stroke: :low }] } else { [tap] }
   })
 
-  play_strokes(tab, first_round(), doubled)
+  play_strokes(tab, racenica(1), doubled)
   expect tab.texts(css("#verdict h2")) == ["You held it"] and tab.count(css(".bar .dot.extra")) == 0
   expect strokes_right(tab) == "21 of 21 strokes right"
 }
@@ -157,12 +156,12 @@ test "two taps that are merged have the first one's stroke" {
 test "a turned bar gets the part sounded, then a slower tempo, and a right round drops the part" {
   set_time_limit(180s)
   tab = two_handed_tab(silence: "4 bars")
-  score = score_of([2, 2, 3], silence: 4)
+  score = racenica(4)
   play_strokes(tab, score, turned_taps(score))
   expect tab.texts(css("#verdict h2")) == ["Bar turned round"]
   expect tab.texts(css("#round-chart figcaption span"))
     == ["57 of 57 beats on time", "40 of 48 strokes right"]
-  expect tab.count(css("#set-list .badge")) == 0
+  expect marks(tab) == []
   expect tab.texts(css("#next")) == ["Next round: The clicks will sound the part."]
   expect plan(tab) == ["100%", "4 bars", "none"] and tab.count(css("#sounds-part")) == 1
 
@@ -171,14 +170,14 @@ test "a turned bar gets the part sounded, then a slower tempo, and a right round
   expect plan(tab) == ["90%", "4 bars", "none"] and tab.count(css("#sounds-part")) == 1
 
   slower = Score { ..score, eighth: 222 }
-  play_strokes(tab, slower, racenica(slower))
+  play_strokes(tab, slower, racenica_taps(slower))
   expect tab.texts(css("#next")) == ["Next round: The clicks stop sounding the part."]
   expect plan(tab) == ["90%", "4 bars", "none"] and tab.count(css("#sounds-part")) == 0
 }
 
 test "the help with the part is saved, and goes for good when the switch is turned off" {
   tab = two_handed_tab()
-  play_round(tab, first_round(), exact_times(first_round()))
+  play_exactly(tab, racenica(1))
   tab.reload()
   expect tab.texts(css("#sounds-part")) == ["Clicks sound the part"]
   for _ in 0..2 {
@@ -187,16 +186,12 @@ test "the help with the part is saved, and goes for good when the switch is turn
   }
 }
 
-fn marks(tab: BrowserTab) -> List<Text> { tab.texts(css("#set-list .badge")) }
-
-fn long_round() -> Score { score_of([2, 2, 3], silence: 4) }
-
 fn ready_with_both_hands() -> BrowserTab {
   tab = two_handed_tab(silence: "4 bars", delay: 120)
   play_strokes(
     tab,
-    long_round(),
-    racenica(long_round()).map(tap => Tap { ..tap, at: tap.at + 120 }),
+    racenica(4),
+    racenica_taps(racenica(4)).map(tap => Tap { ..tap, at: tap.at + 120 }),
   )
   expect marks(tab) == ["Ready, both hands"] and strokes_right(tab) == "48 of 48 strokes right"
   tab
@@ -208,8 +203,8 @@ test "the mark goes by the latest round's hands, which the list shows, and not b
   tab.click("Two hands")
   expect marks(tab) == ["Ready, both hands"]
 
-  on_j = exact_taps(long_round(), [:high]).map(tap => Tap { ..tap, at: tap.at + 120 })
-  play_strokes(tab, long_round(), on_j)
+  on_j = exact_taps(racenica(4), [:high]).map(tap => Tap { ..tap, at: tap.at + 120 })
+  play_strokes(tab, racenica(4), on_j)
   expect marks(tab) == ["Ready"]
   expect not tab.has_text(css("#report"), "stroke") and tab.count(css(".dot:is(.low, .high)")) == 0
   tab.click("Two hands")
@@ -255,9 +250,9 @@ fn drawn_in(tab: BrowserTab, bar: Int) -> List<Int> {
 
 test "the chart and the replay have each tap's stroke, and only judged ones are marked wrong" {
   tab = two_handed_tab(delay: 200)
-  swapped = swap_hands(racenica(first_round()), [3200, 4200]).filter(tap => tap.at != 400)
+  swapped = swap_hands(racenica_taps(racenica(1)), [3200, 4200]).filter(tap => tap.at != 400)
   taps = (swapped + [Tap { at: 2500, stroke: :low }]).sorted_by(tap => tap.at)
-  play_strokes(tab, first_round(), taps.map(tap => Tap { ..tap, at: tap.at + 200 }))
+  play_strokes(tab, racenica(1), taps.map(tap => Tap { ..tap, at: tap.at + 200 }))
   expect strokes_right(tab) == "19 of 20 strokes right"
   expect [1, 2, 3, 4].map(bar => drawn_in(tab, bar)) == [[1, 1, 0], [2, 2, 0], [2, 1, 1], [0, 3, 0]]
 
@@ -273,7 +268,7 @@ test "the chart and the replay have each tap's stroke, and only judged ones are 
 
 test "a regrouped round shows its strokes, but doesn't count them or mark any" {
   tab = two_handed_tab(silence: "2 bars")
-  score = score_of([2, 2, 3], silence: 2)
+  score = racenica(2)
   play_round(tab, score, times_alone(score, [300, 200, 200]))
   expect tab.texts(css("#verdict h2")) == ["Regrouped as 3+2+2"]
   expect tab.count(css(".bar .dot.low")) == 39
@@ -308,7 +303,7 @@ test "on a phone, the drum's halves are the two strokes, though the other thumb 
 test "during a round, the chart has the strokes of the clicked bars, and judges none" {
   tab = two_handed_tab()
   tab.click("Start round")
-  taps = swap_hands(racenica(first_round()), [400])[..9]
+  taps = swap_hands(racenica_taps(racenica(1)), [400])[..9]
   strike_along(taps, 3300, 3700, stroke => tab.press(if stroke == :low { "f" } else { "j" }))
   expect [1, 2, 3].map(bar => drawn_in(tab, bar)) == [[2, 1, 0], [1, 2, 0], [0, 0, 0]]
 }
