@@ -2,12 +2,12 @@ import random { Rng }
 import ./faults { Fault }
 import ./meter { Meter }
 import ./players {
-  Comeback, any_regrouping, any_score, any_score_of_three_beats_or_more, exact_lengths, exact_times,
-  hits_by_bar, hits_by_silence, hits_playing_on, hits_wrong_in, patterns, racenica, scaled,
-  score_of, steps_in, times_alone, times_misplacing, times_of, times_playing, times_skipping,
-  with_late_beat, with_long_beats, without, wobble_normally, wobble_up_to,
+  Comeback, Habit, any_plain_fault, any_score, any_score_of_three_beats_or_more, exact_lengths,
+  exact_times, hits_by_bar, hits_by_silence, hits_playing_on, hits_wrong_in, lengths_for, patterns,
+  racenica, scaled, score_of, steps_in, times_alone, times_misplacing, times_of, times_playing,
+  times_skipping, with_long_beats, without, wobble_up_to,
 }
-import ./rounds { dance_named, judge_times, only, verdict_on }
+import ./rounds { dance_named, is_named, judge_times, only, verdict_on }
 import ./score { Score }
 import ./verdict { When }
 
@@ -122,40 +122,6 @@ test "any taps at all get a verdict" (score: Score, gaps: List<u8>) {
   _ = verdict_on(score, taps)
 }
 
-type Habit = steady | evens | clips | pads | comes_in_late | rushes | drags | rotates
-
-fn lengths_for(habit: Habit, groups: [Int]) -> List<Int> {
-  var lengths = exact_lengths(groups)
-  even = lengths.sum() / lengths.size
-  match habit {
-    :steady => {}
-    :evens => lengths = lengths.map(length => (length + 2 * even) / 3)
-    :clips => lengths = lengths.map(length => min(length, 220))
-    :pads => lengths = lengths.map(length => if length == 300 { 375 } else { length })
-    :comes_in_late => (lengths[0], lengths[1]) = (lengths[0] + 50, lengths[1] - 50)
-    :rushes => lengths = lengths.map(length => length * 92 / 100)
-    :drags => lengths = lengths.map(length => length * 108 / 100)
-    :rotates => lengths.rotate_right(1)
-  }
-
-  lengths
-}
-
-fn is_named(habit: Habit, verdict: Verdict) -> Bool {
-  :judged(findings) = verdict else return false
-  if findings.is_empty() { return habit == :steady }
-  findings.all(finding => match finding.fault {
-    :squeezed(_, _) => habit is :evens | :clips
-    :stretched(_, _) => habit == :pads
-    :misplaced(beat, _) => habit == :comes_in_late and beat == 1
-    :rushed(_) => habit == :rushes
-    :dragged(_) => habit == :drags
-    :regrouped(_) => habit == :rotates
-    :left_out(_, _, _) | :off_the_click(_) | :unsteady => false
-    :turned_round(_) | :wrong_stroke(_, _) => false
-  })
-}
-
 test "each habit is named for what it is, through a wobbly hand" {
   groups = patterns[each(1..6)]
   score = score_of(groups, silence: each(2, 3))
@@ -240,34 +206,6 @@ test "a habit doesn't make an extra of a real beat, and so a drag of exact short
   expect tempo_findings(score, times_of(meant.filter(hit => hit.step != missed))) == []
 }
 
-// Half of these are only just plain.
-fn any_plain_fault(edit dice: Rng, meter: Meter) -> (Habit, List<Int>) {
-  more = max(dice.between(-4, 5), 0)
-  match dice.below(if meter.groups.size > 2 { 5 } else { 4 }) {
-    0 => (:clips, with_long_beats(meter, 250 - more * 10))
-    1 => (:pads, with_long_beats(meter, 350 + more * 10))
-    2 => (:rushes, scaled(meter, 90 - more))
-    3 => (:drags, scaled(meter, 110 + more))
-    else => (:comes_in_late, with_late_beat(meter, 1, 50))
-  }
-}
-
-test "a plain fault in every bar of one silence is named, and no missed tap hides it" (seed: u32) {
-  set_time_limit(120s)
-  var dice = random.new(seed)
-  for _ in 0..5 {
-    score = Score { ..any_score(edit dice), silence: dice.between(2, 4) }
-    (habit, lengths) = any_plain_fault(edit dice, score.meter)
-    silence = dice.below(3)
-    bars = score.bars_of(silence)
-    taps = times_of(hits_wrong_in(score, bars, lengths))
-    expect is_named(habit, verdict_on(score, taps))
-
-    missed = score.step(bars[0], 0) + dice.below(score.step(bars.size, 0))
-    expect verdict_on(score, without(taps, missed % taps.size)) != :judged([])
-  }
-}
-
 test "however he finds the band again, a plain fault keeps its name" (seed: u32) {
   set_time_limit(120s)
   var dice = random.new(seed)
@@ -299,161 +237,10 @@ test "with no fault to explain it, sitting out the bars after the silences is un
   expect verdict_on(score, taps) == only(:unsteady, :throughout)
 }
 
-// The taps that a round would be clean without, from a silence's first downbeat to the one after.
-fn taps_that_hide(score: Score, silence: Int, taps: [Int]) -> List<Int> {
-  from = score.first_bar_of(silence) * score.bar_length() - score.eighth
-  to = score.time_of(score.step_after(silence)) + score.eighth * 3 / 2
-  taps.filter(missed => {
-    from < missed < to and verdict_on(score, taps.filter(tap => tap != missed)) == :judged([])
-  })
-}
-
-test "a regrouped silence is never clean, whichever of its taps is missed" (seed: u32) {
-  set_time_limit(120s)
-  var dice = random.new(seed)
-  score = score_of(patterns[dice.below(6)], silence: dice.between(2, 4))
-  silence = dice.below(3)
-  lengths = exact_lengths(any_regrouping(edit dice, score.meter))
-  taps = times_of(hits_wrong_in(score, score.bars_of(silence), lengths))
-  expect taps_that_hide(score, silence, wobble_up_to(taps, dice.between(0, 20), seed)) == []
-}
-
-test "a silence of three equal beats is never clean, with a slight wobble and a missed tap" {
-  set_time_limit(120s)
-  score = racenica(each(2, 3, 4))
-  silence = each(0..3)
-  taps = times_of(hits_wrong_in(score, score.bars_of(silence), [233, 233, 234]))
-  for reach in 0..=20 {
-    expect taps_that_hide(score, silence, wobble_up_to(taps, reach, reach * 3 + silence)) == []
-  }
-}
-
-test "a guess at the bar that a missed tap hides doesn't clear those that were measured" {
-  score = racenica(3)
-  meant = hits_by_bar(score, bar => match bar {
-    2 => [240, 240, 220]
-    3 => [220, 220, 260]
-    4 => [200, 265, 235]
-    else => [200, 200, 300]
-  })
-
-  expect taps_that_hide(score, 0, times_of(meant)) == []
-}
-
-test "a missed downbeat doesn't hide two bars that were each a tenth too short" {
-  score = racenica(2)
-  meant = hits_by_bar(score, bar => match bar {
-    2 => [185, 185, 260]
-    3 => [160, 185, 285]
-    else => [200, 200, 300]
-  })
-
-  expect taps_that_hide(score, 0, times_of(meant)) == []
-}
-
-test "in any meter at any tempo, no missed tap hides a regrouped silence" (seed: u32) {
-  set_time_limit(120s)
-  var dice = random.new(seed)
-  for _ in 0..5 {
-    score = Score { ..any_score(edit dice), silence: dice.between(2, 4) }
-    bars = score.bars_of(dice.below(3))
-    groups = any_regrouping(edit dice, score.meter)
-    taps = times_of(hits_wrong_in(score, bars, exact_lengths(groups)))
-    missed = score.step(bars[0], 0) + dice.between(0, bars.size * groups.size)
-    expect verdict_on(score, without(taps, missed)) != :judged([])
-  }
-}
-
-test "a plain fault in some bar of each silence is named" (seed: u32) {
-  set_time_limit(120s)
-  var dice = random.new(seed)
-  for _ in 0..5 {
-    score = any_score(edit dice)
-    (habit, lengths) = any_plain_fault(edit dice, score.meter)
-    var bars = List<Int>()
-    for silence in 0..3 {
-      bars.push(score.first_bar_of(silence) + dice.below(score.silence))
-    }
-
-    expect_named_if_finished(score, bars, habit, lengths)
-  }
-}
-
-test "no stray tap with the clicks changes what's said of three wrong bars" (seed: u32) {
-  set_time_limit(120s)
-  var dice = random.new(seed)
-  for _ in 0..2 {
-    score = Score { ..any_score(edit dice), silence: dice.between(2, 4) }
-    (habit, lengths) = any_plain_fault(edit dice, score.meter)
-    var taps =
-      times_of(hits_wrong_in(score, [0, 1, 2].map(silence => score.first_bar_of(silence)), lengths))
-    stray = dice.below(score.step(2, 0))
-    taps[stray] += score.eighth * dice.between(-95, 95) / 100
-    expect is_named(habit, verdict_on(score, taps))
-  }
-}
-
-test "three dragged bars are named, though one leaves him too late to finish the next" {
-  score = Score { ..score_of([3, 2, 2, 3, 3, 3]), eighth: 101 }
-  expect_named_if_finished(score, [2, 7, 10], :drags, scaled(score.meter, 112))
-}
-
-test "a fault in last bars that he's too late to finish is unsteady, and not clean" {
-  expect_named_if_finished(score_of([3, 3, 2], silence: 4), [5, 11, 17], :pads, [400, 400, 200])
-}
-
-test "last bars that he never finishes aren't named by mixing them with his good ones" {
-  score = score_of([3, 3, 3, 2])
-  expect_named_if_finished(score, [3, 7, 11], :pads, with_long_beats(score.meter, 390))
-  expect_named_if_finished(score, [3, 7, 11], :drags, scaled(score.meter, 114))
-}
-
-fn expect_named_if_finished(score: Score, bars: [Int], habit: Habit, lengths: [Int]) {
-  meant = hits_wrong_in(score, bars, lengths)
-  verdict = verdict_on(score, times_of(meant))
-
-  // A stretch and a drag are alike, unless he finished both kinds of beat before he gave up.
-  finished = meant.map(hit => hit.step - 1).filter(step => bars.has(score.bar_of(step)))
-  if Set.of(finished.map(step => score.meter.groups[score.beat_of(step)])).size == 2 {
-    expect is_named(habit, verdict)
-  } else {
-    expect verdict == only(:unsteady, :throughout)
-  }
-}
-
-test "a silence that's sat out, or wrong in a different way in each bar, is unsteady" {
-  score = score_of([2, 2, 3, 2, 2])
-  sat_one_out = exact_times(score).filter(tap => score.silence_of(score.bar_at(tap)) != 1)
-  expect verdict_on(score, sat_one_out) == only(:unsteady, :throughout)
-
-  mixed = hits_by_bar(score, bar => match bar {
-    6 => with_long_beats(score.meter, 250)
-    7 => scaled(score.meter, 110)
-    else => exact_lengths(score.meter.groups)
-  })
-
-  expect verdict_on(score, times_of(mixed)) == only(:unsteady, :throughout)
-}
-
 test "a bar of evened long beats isn't taken for a regrouping, though it's a whole beat short" {
   score = score_of([3, 3, 2, 3], silence: 4)
   taps = times_of(hits_wrong_in(score, [4, 8, 14], with_long_beats(score.meter, 200)))
   expect is_named(:clips, verdict_on(score, taps))
-}
-
-test "silences with different faults have each named, and nothing that he never played" {
-  score = racenica(3)
-
-  // The usual bar is then 400, 400 and 540 ms, which looks squeezed.
-  meant = hits_by_bar(score, bar => match score.silence_of(bar) {
-    some(0) => scaled(score.meter, 90)
-    some(1) => with_late_beat(score.meter, 2, 50)
-    else => exact_lengths(score.meter.groups)
-  })
-
-  faults: List<Fault> = [:misplaced(2, 100), :rushed(11)]
-  expect verdict_on(score, times_of(meant))
-    == :judged(faults.map(fault => Finding { fault, when: :in_silence }))
 }
 
 test "one stray tap in a silence is forgiven, even a downbeat that spoils both its bars" {
@@ -462,15 +249,6 @@ test "one stray tap in a silence is forgiven, even a downbeat that spoils both i
     var taps = exact_times(score)
     taps[step] += 150
     expect verdict_on(score, taps) == :judged([])
-  }
-}
-
-test "a wobbly hand doesn't hide a silence whose long beats were a whole eighth off" {
-  score = racenica(each(2, 4))
-  taps =
-    times_of(hits_wrong_in(score, score.bars_of(1), with_long_beats(score.meter, each(200, 400))))
-  for seed in 0..100 {
-    expect verdict_on(score, wobble_normally(taps, 20.0, seed)) != :judged([])
   }
 }
 

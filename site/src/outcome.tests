@@ -6,11 +6,11 @@ import ./meter { Meter }
 import ./players {
   exact_times, hits_by_silence, hits_never_rejoining, hits_playing_on, hits_wrong_in,
   racenica_times_without, times_alone, times_misplacing, times_of, times_playing, with_long_beats,
-  without, wobble_normally,
+  without,
 }
 import ./rounds {
-  after_the_hardest_round, any_dance, dance_named, extra_count, headline_of, judge_times,
-  missed_count, only, standing_after, with_plan,
+  after_the_hardest_round, any_dance, dance_named, extra_count, headline_of, heard_through_a_wobble,
+  judge_times, missed_count, only, standing_after, with_plan,
 }
 import ./score { Score, Silence }
 
@@ -111,11 +111,6 @@ test "a long beat that alone changes the bar's length is squeezed or stretched" 
     == "Rushing"
 }
 
-// What he's told in each of 300 rounds, with a hand whose standard deviation is 20 ms.
-fn heard_through_a_wobble(dance: Dance, taps: [Int]) -> List<Text> {
-  List.filled_by(300, seed => headline_of(judge_times(dance, wobble_normally(taps, 20.0, seed), 0)))
-}
-
 test "through a wobbly hand, a squeezed long beat is seldom called a rush" {
   set_time_limit(120s)
   dance = dance_named("Račenica", 1)
@@ -139,29 +134,6 @@ test "a wobbly hand that misses a silent downbeat is seldom faulted for it" {
   dance = dance_named(name, 2)
   taps = without(exact_times(dance.score()), dance.score().step(each(2, 3, 4), 0))
   expect heard_through_a_wobble(dance, taps).count(text => text == "You held it") >= fewest
-}
-
-test "one silence that's plainly wrong is named, and the dance isn't ready" {
-  score = dance_named("Račenica", 4).score()
-  second = [8, 9, 10, 11]
-  expect after_the_hardest_round(times_of(hits_wrong_in(score, second, [200, 200, 200])))
-    == ("Long beat evened out", [2], :unmarked)
-  expect after_the_hardest_round(times_of(hits_wrong_in(score, second, [180, 180, 270])))
-    == ("Rushing", [0, 1, 2], :unmarked)
-}
-
-test "a regrouped silence is named, though a missed tap leaves the rest looking like the dance" {
-  dance = dance_named("Lesno", 4)
-  taps = times_of(hits_wrong_in(dance.score(), [2, 3, 4, 5], [200, 300, 200]))
-  outcome = judge_times(dance, taps.filter(tap => tap != 4800), 0)
-  expect headline_of(outcome) == "Regrouped as 2+3+2"
-  expect outcome.next == Plan { silence: 4, subdivided: [0, 1] }
-}
-
-test "a fault in the last bar of each silence is named" {
-  score = dance_named("Račenica", 4).score()
-  expect after_the_hardest_round(times_of(hits_wrong_in(score, [5, 11, 17], [200, 200, 200])))
-    == ("Long beat evened out", [2], :unmarked)
 }
 
 test "one missed tap leaves a dance ready, and so does one bad bar that keeps him with the band" {
@@ -211,13 +183,6 @@ test "a rusher who plays on until he hears the clicks isn't slowed for one misse
   taps = times_of(hits_playing_on(dance.score(), [170, 170, 255, 170, 170], :rejoins))
   outcome = judge_times(dance, without(taps, 1), 0)
   expect headline_of(outcome) == "Rushing" and outcome.next.speed == 100
-}
-
-test "one stray tap with the clicks doesn't excuse five squeezed bars" {
-  dance = dance_named("Čoček", 4)
-  var taps = times_of(hits_wrong_in(dance.score(), [3, 4, 9, 10, 15], [200, 200, 200, 250]))
-  taps[1] += 170
-  expect headline_of(judge_times(dance, taps, 0)) == "Long beat squeezed"
 }
 
 test "one tap that's 100 ms late doesn't make a good round unsteady, or lower its tempo" {

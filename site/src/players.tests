@@ -97,6 +97,38 @@ pub fn any_habit(edit dice: Rng, meter: Meter) -> List<Int> {
   }
 }
 
+// A way of playing that the verdict has a name for.
+pub type Habit = steady | evens | clips | pads | comes_in_late | rushes | drags | rotates
+
+pub fn lengths_for(habit: Habit, groups: [Int]) -> List<Int> {
+  var lengths = exact_lengths(groups)
+  even = lengths.sum() / lengths.size
+  match habit {
+    :steady => {}
+    :evens => lengths = lengths.map(length => (length + 2 * even) / 3)
+    :clips => lengths = lengths.map(length => min(length, 220))
+    :pads => lengths = lengths.map(length => if length == 300 { 375 } else { length })
+    :comes_in_late => (lengths[0], lengths[1]) = (lengths[0] + 50, lengths[1] - 50)
+    :rushes => lengths = lengths.map(length => length * 92 / 100)
+    :drags => lengths = lengths.map(length => length * 108 / 100)
+    :rotates => lengths.rotate_right(1)
+  }
+
+  lengths
+}
+
+// Half of these are only just plain.
+pub fn any_plain_fault(edit dice: Rng, meter: Meter) -> (Habit, List<Int>) {
+  more = max(dice.between(-4, 5), 0)
+  match dice.below(if meter.groups.size > 2 { 5 } else { 4 }) {
+    0 => (:clips, with_long_beats(meter, 250 - more * 10))
+    1 => (:pads, with_long_beats(meter, 350 + more * 10))
+    2 => (:rushes, scaled(meter, 90 - more))
+    3 => (:drags, scaled(meter, 110 + more))
+    else => (:comes_in_late, with_late_beat(meter, 1, 50))
+  }
+}
+
 // ---- Hits
 
 // A player who gives each bar's beats these lengths. He keeps his own time through a silence and

@@ -6,7 +6,7 @@ import ./diagnosis { diagnose }
 import ./faults { Fault }
 import ./outcome { Outcome, judge_round }
 import ./performance { Performance }
-import ./players { any_score }
+import ./players { Habit, any_score, wobble_normally }
 import ./score { Score, Silence }
 import ./strokes { Stroke, Tap }
 import ./verdict { Finding, Verdict, When }
@@ -39,6 +39,21 @@ pub fn verdict_on(score: Score, times: [Int]) -> Verdict { diagnose(Performance(
 
 pub fn only(fault: Fault, when: When) -> Verdict { :judged([Finding { fault, when }]) }
 
+pub fn is_named(habit: Habit, verdict: Verdict) -> Bool {
+  :judged(findings) = verdict else return false
+  if findings.is_empty() { return habit == :steady }
+  findings.all(finding => match finding.fault {
+    :squeezed(_, _) => habit is :evens | :clips
+    :stretched(_, _) => habit == :pads
+    :misplaced(beat, _) => habit == :comes_in_late and beat == 1
+    :rushed(_) => habit == :rushes
+    :dragged(_) => habit == :drags
+    :regrouped(_) => habit == :rotates
+    :left_out(_, _, _) | :off_the_click(_) | :unsteady => false
+    :turned_round(_) | :wrong_stroke(_, _) => false
+  })
+}
+
 // ---- Outcomes
 
 // These rounds have the switch off, so the strokes don't matter.
@@ -48,6 +63,11 @@ pub fn judge_times(dance: Dance, times: [Int], delay: Int) -> Outcome {
 
 pub fn headline_of(outcome: Outcome) -> Text {
   wording.headline(outcome.dance.pattern.meter, outcome.verdict)
+}
+
+// What he's told in each of 300 rounds, with a hand whose standard deviation is 20 ms.
+pub fn heard_through_a_wobble(dance: Dance, taps: [Int]) -> List<Text> {
+  List.filled_by(300, seed => headline_of(judge_times(dance, wobble_normally(taps, 20.0, seed), 0)))
 }
 
 // How the dance stands once this round has been recorded. Give `saved` if another tab has changed
