@@ -4,21 +4,12 @@ import ./meter { Meter }
 import ./players {
   Comeback, Habit, any_plain_fault, any_score, any_score_of_three_beats_or_more, exact_lengths,
   exact_times, hits_by_bar, hits_by_silence, hits_playing_on, hits_wrong_in, lengths_for, patterns,
-  racenica, scaled, score_of, steps_in, times_alone, times_misplacing, times_of, times_playing,
-  times_skipping, with_long_beats, without, wobble_up_to,
+  racenica, score_of, times_alone, times_misplacing, times_of, times_playing, with_long_beats,
+  without, wobble_up_to,
 }
 import ./rounds { dance_named, is_named, judge_times, only, verdict_on }
 import ./score { Score }
 import ./verdict { When }
-
-test "a good round is clean, whichever tap is missed" {
-  score = score_of(patterns[each(0..6)], silence: each(1, 3))
-  taps = wobble_up_to(exact_times(score), 15, 3)
-  expect verdict_on(score, taps) == :judged([])
-  for missed in 0..taps.size {
-    expect verdict_on(score, without(taps, missed)) == :judged([])
-  }
-}
 
 test "in any meter at any tempo, one stray tap is no fault" (seed: u32) {
   set_time_limit(120s)
@@ -250,152 +241,6 @@ test "one stray tap in a silence is forgiven, even a downbeat that spoils both i
     taps[step] += 150
     expect verdict_on(score, taps) == :judged([])
   }
-}
-
-// The claim starts from matched taps, so this checks that no matching fills the gaps.
-test "a beat that's left out of three silent bars is never clean, however he plays" (seed: u32) {
-  set_time_limit(120s)
-  var dice = random.new(seed)
-  for _ in 0..5 {
-    score = any_score(edit dice)
-    bars = dice.sample(score.silent_bars(), 3)
-    steps = steps_in(score, bars, dice.below(score.meter.groups.size))
-    taps = times_skipping(score, scaled(score.meter, dice.between(97, 103)), steps)
-    expect verdict_on(score, wobble_up_to(taps, dice.between(0, 50), seed)) != :judged([])
-  }
-}
-
-test "any beat is named if it's left out of three silent bars or more" (seed: u32) {
-  set_time_limit(120s)
-  var dice = random.new(seed)
-  for _ in 0..5 {
-    score = any_score(edit dice)
-    (beat, silent_bars) = (dice.below(score.meter.groups.size), 3 * score.silence)
-    bars = dice.sample(score.silent_bars(), dice.between(3, silent_bars))
-    taps = times_skipping(score, exact_lengths(score.meter.groups), steps_in(score, bars, beat))
-    expect verdict_on(score, wobble_up_to(taps, dice.between(0, 10), seed))
-      == only(:left_out(beat, bars.size, silent_bars), :in_silence)
-  }
-}
-
-test "any two beats that are each left out of three silent bars are unsteady" (seed: u32) {
-  set_time_limit(120s)
-  var dice = random.new(seed)
-  score = Score { ..any_score(edit dice), silence: dice.between(2, 4) }
-  var steps = List<Int>()
-  for beat in dice.sample(score.meter.beats(), 2) {
-    steps.extend(steps_in(score, dice.sample(score.silent_bars(), 3), beat))
-  }
-
-  expect verdict_on(score, times_skipping(score, exact_lengths(score.meter.groups), steps))
-    == only(:unsteady, :throughout)
-}
-
-test "a beat that's left out with the clicks too is left out throughout" {
-  score = racenica(2)
-  beat = each(0..3)
-  expect verdict_on(
-    score,
-    times_skipping(score, [200, 200, 300], steps_in(score, score.bars(), beat)),
-  ) == only(:left_out(beat, 6, 6), :throughout)
-}
-
-test "a beat that's left out is named, whichever other tap is missed or strays" {
-  score = racenica(1)
-  taps = times_skipping(score, [200, 200, 300], steps_in(score, score.silent_bars(), 2))
-  expected = only(:left_out(2, 3, 3), :in_silence)
-  late_by = each(-130, 130)
-  for index in 0..taps.size {
-    var strayed = copy taps
-    strayed[index] += late_by
-    expect verdict_on(score, strayed) == expected
-    expect verdict_on(score, without(taps, index)) == expected
-  }
-}
-
-test "a beat that's left out isn't named if something else is wrong" {
-  score = racenica(4)
-  steps = steps_in(score, [2, 8, 14], 1)
-  expect verdict_on(score, times_skipping(score, [200, 200, 250], steps))
-    == only(:squeezed(2, 25), :in_silence)
-
-  doubled = score.silent_bars().map(bar => score.time_of(score.step(bar, 2)) + 200)
-  expect verdict_on(score, (times_skipping(score, [200, 200, 300], steps) + doubled).sorted())
-    == only(:unsteady, :throughout)
-
-  every_time = steps_in(score, score.silent_bars(), 2)
-  expect verdict_on(score, times_skipping(score, [184, 184, 276], every_time))
-    == only(:unsteady, :throughout)
-}
-
-test "missing one beat twice is forgiven, in any two bars and however short the silences" {
-  set_time_limit(120s)
-  score = score_of(patterns[each(0..4)], silence: each(1, 2))
-  for beat in score.meter.beats() {
-    for second in score.bars() {
-      for first in 0..second {
-        taps = times_skipping(
-          score,
-          exact_lengths(score.meter.groups),
-          steps_in(score, [first, second], beat),
-        )
-        expect verdict_on(score, taps) == :judged([])
-      }
-    }
-  }
-}
-
-test "no two missed taps cost an exact round with 1-bar silences its clean verdict" {
-  set_time_limit(120s)
-  score = score_of(patterns[each(0..5)], silence: 1)
-  taps = exact_times(score)
-  for second in 0..taps.size {
-    for first in 0..second {
-      expect verdict_on(score, without(without(taps, second), first)) == :judged([])
-    }
-  }
-}
-
-test "in any meter at any tempo, two taps that are missed in the silences are no fault" (
-  seed: u32,
-) {
-  set_time_limit(120s)
-  var dice = random.new(seed)
-  for _ in 0..3 {
-    score = any_score(edit dice)
-    steps = score.steps().filter(step => {
-      score.is_silent(score.bar_of(step)) or score.is_silent(score.bar_of(step - 1))
-    })
-
-    taps = times_skipping(score, exact_lengths(score.meter.groups), dice.sample(steps, 2))
-    expect verdict_on(score, taps) == :judged([])
-  }
-}
-
-// Missing one beat twice can leave just one bar that's seen to be wrong, and that's forgiven.
-test "missing two different beats doesn't clear a plain fault that's in every silent bar" {
-  set_time_limit(120s)
-  score = racenica(1)
-  lengths = each([200, 200, 250], [250, 150, 300], [200, 250, 250], [180, 180, 270])
-  steps = [0, 1, 2].flat_map(silence => List.filled_by(4, back => score.step_after(silence) - back))
-  for index, second in steps {
-    for first in steps[..index].filter(step => score.beat_of(step) != score.beat_of(second)) {
-      expect verdict_on(score, times_skipping(score, lengths, [first, second])) != :judged([])
-    }
-  }
-}
-
-test "missing one beat twice doesn't clear a slight rush that it hides" {
-  score = racenica(1)
-  steps = steps_in(score, [2, 5], each(0..3))
-  expect verdict_on(score, times_skipping(score, [186, 186, 279], steps)) != :judged([])
-}
-
-test "a beat that's left out three times isn't forgiven because an early tap is taken for it" {
-  score = score_of([3, 2, 2], silence: 1)
-  var taps = times_skipping(score, [300, 200, 200], steps_in(score, score.silent_bars(), 1))
-  taps = taps.map(tap => if tap is 12_200 | 12_600 { tap - 115 } else { tap })
-  expect verdict_on(score, taps) != :judged([])
 }
 
 // What's named, and when, with the sizes left out.

@@ -1,8 +1,13 @@
 import random
+import ./coach { Plan }
+import ./outcome { Outcome }
 import ./players {
   any_habit, any_score, exact_lengths, exact_times, hits_by_silence, hits_playing_on, hits_wrong_in,
-  patterns, racenica, score_of, times_alone, times_of, with_long_beats, without, wobble_up_to,
+  patterns, racenica, racenica_times_without, score_of, times_alone, times_of, with_long_beats,
+  without, wobble_up_to,
 }
+import ./rounds { dance_named, headline_of, judge_times, missed_count, only }
+import ./score { Silence }
 
 fn steps_of(score: Score, taps: [Int]) -> List<Int> { match_taps(score, taps).map(hit => hit.step) }
 
@@ -271,4 +276,71 @@ test "with no habit to go by, a long gap at the long beat is a held beat" {
   evened = hits_wrong_in(score, [2, 3], [200, 200, 200])
   expect without(times_of(evened), score.step(3, 0)) == times_of(held)
   expect match_taps(score, times_of(held)) == held
+}
+
+// ---- What a missed tap does to a whole round's verdict
+
+// The bar and the beat that the tap at this time was matched to, both counted from 1.
+fn place_of(outcome: Outcome, tap: Int) -> (Int, Int) {
+  hit = outcome.played.hits.first_where(hit => hit.at == tap) else panic("he tapped then")
+  (outcome.played.score.bar_of(hit.step) + 1, outcome.played.score.beat_of(hit.step) + 1)
+}
+
+test "a player who misplaces the long beat and misses a tap has missed only that beat" {
+  dance = dance_named("Račenica", 3)
+  taps = times_alone(dance.score(), [200, 150, 350]).filter(tap => tap != 4600)
+  outcome = judge_times(dance, taps, 0)
+  expect [4900, 5600, 6000, 6300, 7000].map(tap => place_of(outcome, tap))
+    == [(4, 3), (5, 1), (5, 2), (5, 3), (6, 1)]
+  expect missed_count(outcome.played) == 1 and outcome.played.hit_on(10) is none
+  expect outcome.verdict == only(:misplaced(2, -100), :in_silence)
+  expect headline_of(outcome) == "Long beat misplaced"
+  expect outcome.next == Plan { silence: 3, subdivided: [1] }
+}
+
+test "a player who stretches the long beat and misses a tap keeps his other beats" {
+  dance = dance_named("Račenica", 4)
+  taps = times_alone(dance.score(), [200, 200, 400])
+  outcome = judge_times(dance, taps.filter(tap => tap != 3200), 0)
+  expect outcome.played.hits
+    == judge_times(dance, taps, 0).played.hits.filter(hit => hit.at != 3200)
+  expect [4400, 6000, 7600].map(tap => place_of(outcome, tap)) == [(4, 1), (5, 1), (6, 1)]
+  expect headline_of(outcome) == "Long beat stretched"
+}
+
+test "a missed tap costs only itself in an exact silence, though he stretched the other two" {
+  dance = dance_named("Račenica", 2)
+  meant = hits_by_silence(dance.score(), [[200, 200, 400], [200, 200, 300], [200, 200, 400]])
+    .filter(hit => hit.at != 9800)
+  outcome = judge_times(dance, times_of(meant), 0)
+  expect outcome.played.hits == meant
+  expect outcome.verdict == only(:stretched(2, 40), :in_silence)
+  expect outcome.next == Plan { silence: 2, subdivided: [2] }
+}
+
+test "a player who evens the long beat out, plays on and misses a tap keeps his other beats" {
+  // He misses the downbeat after his first silence, or in Lesno the tap that ends its long beat.
+  (name, silence, missed) = each(("Kopanica", 3, 8320), ("Pajduška", 4, 5200), ("Lesno", 1, 4800))
+  dance = dance_named(name, Silence(silence))
+  meant = hits_playing_on(dance.score(), with_long_beats(dance.pattern.meter, 200), :rejoins)
+  fewer = meant.filter(hit => hit.at != missed)
+  outcome = judge_times(dance, times_of(fewer), 0)
+  expect fewer.size == meant.size - 1 and outcome.played.hits == fewer
+  expect not headline_of(outcome).contains("stretched")
+}
+
+test "a rusher who plays on until he hears the clicks isn't slowed for one missed tap" {
+  dance = dance_named("Kopanica", 4)
+  taps = times_of(hits_playing_on(dance.score(), [170, 170, 255, 170, 170], :rejoins))
+  outcome = judge_times(dance, without(taps, 1), 0)
+  expect headline_of(outcome) == "Rushing" and outcome.next.speed == 100
+}
+
+test "one missed tap and one that's far off leave the exact ones on time" {
+  taps = (racenica_times_without(3, [4200, 5600]) + [5350]).sorted()
+  played = judge_times(dance_named("Račenica", 3), taps, 0).played
+  expect (played.on_time_count(), played.score.step_count()) == (46, 48)
+  expect played.landing_error(0) == 0
+  expect played.counted_hits().filter(hit => not hit.is_on_time(played.score))
+    == [Hit { at: 5350, step: 12 }]
 }

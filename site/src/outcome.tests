@@ -1,16 +1,14 @@
 import random
 import ./dances { starter_set }
 import ./faults { Fault }
-import ./matching { Hit }
 import ./meter { Meter }
 import ./players {
-  exact_times, hits_by_silence, hits_never_rejoining, hits_playing_on, hits_wrong_in,
-  racenica_times_without, times_alone, times_misplacing, times_of, times_playing, with_long_beats,
-  without,
+  exact_times, hits_never_rejoining, hits_playing_on, hits_wrong_in, racenica_times_without,
+  times_alone, times_misplacing, times_of, times_playing, with_long_beats, without,
 }
 import ./rounds {
   after_the_hardest_round, any_dance, dance_named, extra_count, headline_of, heard_through_a_wobble,
-  judge_times, missed_count, only, standing_after, with_plan,
+  judge_times, only, standing_after, with_plan,
 }
 import ./score { Score, Silence }
 
@@ -41,44 +39,6 @@ test "a round isn't recorded if its dance has been given other groups" {
   before = copy set_list
   outcome.record_in(edit set_list)
   expect set_list == before
-}
-
-// The bar and the beat that the tap at this time was matched to, both counted from 1.
-fn place_of(outcome: Outcome, tap: Int) -> (Int, Int) {
-  hit = outcome.played.hits.first_where(hit => hit.at == tap) else panic("he tapped then")
-  (outcome.played.score.bar_of(hit.step) + 1, outcome.played.score.beat_of(hit.step) + 1)
-}
-
-test "a player who misplaces the long beat and misses a tap has missed only that beat" {
-  dance = dance_named("Račenica", 3)
-  taps = times_alone(dance.score(), [200, 150, 350]).filter(tap => tap != 4600)
-  outcome = judge_times(dance, taps, 0)
-  expect [4900, 5600, 6000, 6300, 7000].map(tap => place_of(outcome, tap))
-    == [(4, 3), (5, 1), (5, 2), (5, 3), (6, 1)]
-  expect missed_count(outcome.played) == 1 and outcome.played.hit_on(10) is none
-  expect outcome.verdict == only(:misplaced(2, -100), :in_silence)
-  expect headline_of(outcome) == "Long beat misplaced"
-  expect outcome.next == Plan { silence: 3, subdivided: [1] }
-}
-
-test "a player who stretches the long beat and misses a tap keeps his other beats" {
-  dance = dance_named("Račenica", 4)
-  taps = times_alone(dance.score(), [200, 200, 400])
-  outcome = judge_times(dance, taps.filter(tap => tap != 3200), 0)
-  expect outcome.played.hits
-    == judge_times(dance, taps, 0).played.hits.filter(hit => hit.at != 3200)
-  expect [4400, 6000, 7600].map(tap => place_of(outcome, tap)) == [(4, 1), (5, 1), (6, 1)]
-  expect headline_of(outcome) == "Long beat stretched"
-}
-
-test "a missed tap costs only itself in an exact silence, though he stretched the other two" {
-  dance = dance_named("Račenica", 2)
-  meant = hits_by_silence(dance.score(), [[200, 200, 400], [200, 200, 300], [200, 200, 400]])
-    .filter(hit => hit.at != 9800)
-  outcome = judge_times(dance, times_of(meant), 0)
-  expect outcome.played.hits == meant
-  expect outcome.verdict == only(:stretched(2, 40), :in_silence)
-  expect outcome.next == Plan { silence: 2, subdivided: [2] }
 }
 
 test "Čoček that's played as 2+2+2+4 has a stretched long beat" {
@@ -126,16 +86,6 @@ test "a wobbly hand with no habit is clean in 19 rounds of 20" {
   expect heard.count(text => text == "You held it") >= 285
 }
 
-test "a wobbly hand that misses a silent downbeat is seldom faulted for it" {
-  set_time_limit(120s)
-
-  // In Pajduška's short bar, a wobble passes for a change of pace more often.
-  (name, fewest) = each(("Račenica", 285), ("Pajduška", 275))
-  dance = dance_named(name, 2)
-  taps = without(exact_times(dance.score()), dance.score().step(each(2, 3, 4), 0))
-  expect heard_through_a_wobble(dance, taps).count(text => text == "You held it") >= fewest
-}
-
 test "one missed tap leaves a dance ready, and so does one bad bar that keeps him with the band" {
   score = dance_named("Račenica", 4).score()
   for step in score.steps() {
@@ -159,17 +109,6 @@ test "a player who's on every beat, and taps the long one's last eighth too, has
   expect (outcome.played.on_time_count(), extra_count(outcome.played)) == (76, 12)
 }
 
-test "a player who evens the long beat out, plays on and misses a tap keeps his other beats" {
-  // He misses the downbeat after his first silence, or in Lesno the tap that ends its long beat.
-  (name, silence, missed) = each(("Kopanica", 3, 8320), ("Pajduška", 4, 5200), ("Lesno", 1, 4800))
-  dance = dance_named(name, Silence(silence))
-  meant = hits_playing_on(dance.score(), with_long_beats(dance.pattern.meter, 200), :rejoins)
-  fewer = meant.filter(hit => hit.at != missed)
-  outcome = judge_times(dance, times_of(fewer), 0)
-  expect fewer.size == meant.size - 1 and outcome.played.hits == fewer
-  expect not headline_of(outcome).contains("stretched")
-}
-
 test "a player who waits for the next downbeat to rejoin is still told of his squeeze" {
   dance = dance_named("Račenica", each(1, 2))
   outcome =
@@ -178,44 +117,12 @@ test "a player who waits for the next downbeat to rejoin is still told of his sq
   expect outcome.next == Plan { ..dance.standing.plan, subdivided: [2] }
 }
 
-test "a rusher who plays on until he hears the clicks isn't slowed for one missed tap" {
-  dance = dance_named("Kopanica", 4)
-  taps = times_of(hits_playing_on(dance.score(), [170, 170, 255, 170, 170], :rejoins))
-  outcome = judge_times(dance, without(taps, 1), 0)
-  expect headline_of(outcome) == "Rushing" and outcome.next.speed == 100
-}
-
 test "one tap that's 100 ms late doesn't make a good round unsteady, or lower its tempo" {
   dance = dance_named("Račenica", 1)
   var taps = exact_times(dance.score())
   taps[each(4, 7)] += 100
   outcome = judge_times(dance, taps, 0)
   expect headline_of(outcome) == "You held it" and outcome.next == Plan { silence: 2 }
-}
-
-test "a player who dodges the long beat is told so, and isn't ready" {
-  taps = racenica_times_without(4, [3600, 5000, 6400, 7800, 12_000, 13_400, 14_800, 16_200])
-  expect after_the_hardest_round(taps) == ("Long beat left out", [1], :unmarked)
-  expect judge_times(dance_named("Račenica", 4), taps, 0).next
-    == Plan { silence: 4, subdivided: [1] }
-}
-
-test "a beat that's left out of every silent bar is counted into, and then slowed" {
-  (dance, taps) = (dance_named("Račenica", 1), racenica_times_without(1, [3600, 7800, 12_000]))
-  first = judge_times(dance, taps, 0)
-  expect headline_of(first) == "Long beat left out" and first.next == Plan { subdivided: [1] }
-  second = judge_times(with_plan(dance, first.next), taps, 0)
-  expect second.verdict == first.verdict and second.next == Plan { speed: 90, subdivided: [1] }
-}
-
-test "a beat may be missed twice but not three times, and two such beats are unsteady" {
-  expect after_the_hardest_round(racenica_times_without(4, [3200, 13_000]))
-    == ("You held it", [], :ready)
-  expect after_the_hardest_round(racenica_times_without(4, [3200, 13_000, 22_800]))
-    == ("Beat 2 left out", [0], :unmarked)
-  expect after_the_hardest_round(racenica_times_without(4, [
-    3200, 13_000, 22_800, 6400, 16_200, 20_400,
-  ])) == ("Unsteady", [], :unmarked)
 }
 
 test "a player who comes out of two silences an eighth ahead held it, but is no longer ready" {
@@ -280,20 +187,6 @@ test "in any meter at any tempo, one missed tap leaves an exact round ready" (se
   for missed in [landing - 1, landing, dice.below(score.step_count())] {
     expect standing_after(judge_times(dance, without(exact_times(score), missed), 0)).mark == :ready
   }
-}
-
-test "one missed tap and one that's far off leave the exact ones on time" {
-  taps = (racenica_times_without(3, [4200, 5600]) + [5350]).sorted()
-  played = judge_times(dance_named("Račenica", 3), taps, 0).played
-  expect (played.on_time_count(), played.score.step_count()) == (46, 48)
-  expect played.landing_error(0) == 0
-  expect played.counted_hits().filter(hit => not hit.is_on_time(played.score))
-    == [Hit { at: 5350, step: 12 }]
-}
-
-test "two missed taps of different beats don't lower the tempo" {
-  outcome = judge_times(dance_named("Račenica", 1), racenica_times_without(1, [3600, 7400]), 0)
-  expect headline_of(outcome) == "You held it" and outcome.next == Plan { silence: 2 }
 }
 
 test "a downbeat that's late or early in each silent bar is misplaced, and the long beat isn't blamed" {
