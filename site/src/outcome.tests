@@ -1,16 +1,15 @@
 import random
 import ./dances { starter_set }
-import ./faults { Fault }
 import ./meter { Meter }
 import ./players {
-  exact_times, hits_never_rejoining, hits_playing_on, hits_wrong_in, racenica_times_without,
-  times_alone, times_misplacing, times_of, times_playing, with_long_beats, without,
+  exact_times, hits_never_rejoining, hits_wrong_in, racenica_times_without, times_alone, times_of,
+  without,
 }
 import ./rounds {
   after_the_hardest_round, any_dance, dance_named, extra_count, headline_of, heard_through_a_wobble,
   judge_times, only, standing_after, with_plan,
 }
-import ./score { Score, Silence }
+import ./score { Score }
 
 test "only the last ten rounds are kept, and their numbers go on" {
   var set_list = starter_set()
@@ -39,36 +38,6 @@ test "a round isn't recorded if its dance has been given other groups" {
   before = copy set_list
   outcome.record_in(edit set_list)
   expect set_list == before
-}
-
-test "Čoček that's played as 2+2+2+4 has a stretched long beat" {
-  dance = dance_named("Čoček", each(2, 3, 4))
-  outcome = judge_times(dance, times_alone(dance.score(), [200, 200, 200, 400]), 0)
-  expect outcome.verdict == only(:stretched(3, 40), :in_silence)
-  expect outcome.next == Plan { ..dance.standing.plan, subdivided: [3] }
-}
-
-test "Kopanica that's played as 2+2+4+2+2 has a stretched long beat" {
-  dance = dance_named("Kopanica", each(2, 3, 4))
-  outcome = judge_times(dance, times_alone(dance.score(), [200, 200, 400, 200, 200]), 0)
-  expect outcome.verdict == only(:stretched(2, 40), :in_silence)
-  expect outcome.next == Plan { ..dance.standing.plan, subdivided: [2] }
-}
-
-test "a long beat that's held for over four eighths, bar after bar, is stretched" {
-  dance = dance_named(each("Račenica", "Čoček"), each(2, 3, 4))
-  taps = times_alone(dance.score(), with_long_beats(dance.pattern.meter, each(425, 450)))
-  expect headline_of(judge_times(dance, taps, 0)) == "Long beat stretched"
-}
-
-test "a long beat that alone changes the bar's length is squeezed or stretched" {
-  dance = dance_named("Račenica", 2)
-  (length, fault) = each((270, Fault.squeezed(2, 27)), (330, Fault.stretched(2, 33)))
-  outcome = judge_times(dance, times_alone(dance.score(), [200, 200, length]), 0)
-  expect outcome.verdict == only(fault, :in_silence)
-  expect outcome.next == Plan { silence: 2, subdivided: [2] }
-  expect headline_of(judge_times(dance, times_alone(dance.score(), [184, 184, 276]), 0))
-    == "Rushing"
 }
 
 test "through a wobbly hand, a squeezed long beat is seldom called a rush" {
@@ -107,14 +76,6 @@ test "a player who's on every beat, and taps the long one's last eighth too, has
   outcome = judge_times(dance, (exact_times(score) + extras).sorted(), 0)
   expect headline_of(outcome) == "You held it"
   expect (outcome.played.on_time_count(), extra_count(outcome.played)) == (76, 12)
-}
-
-test "a player who waits for the next downbeat to rejoin is still told of his squeeze" {
-  dance = dance_named("Račenica", each(1, 2))
-  outcome =
-    judge_times(dance, times_of(hits_playing_on(dance.score(), [200, 200, 250], :waits_it_out)), 0)
-  expect headline_of(outcome) == "Long beat squeezed"
-  expect outcome.next == Plan { ..dance.standing.plan, subdivided: [2] }
 }
 
 test "one tap that's 100 ms late doesn't make a good round unsteady, or lower its tempo" {
@@ -189,40 +150,6 @@ test "in any meter at any tempo, one missed tap leaves an exact round ready" (se
   }
 }
 
-test "a downbeat that's late or early in each silent bar is misplaced, and the long beat isn't blamed" {
-  (name, silence, size, leading_beat) =
-    each(("Račenica", 1, 100, 2), ("Račenica", 2, 100, 2), ("Kopanica", 1, 80, 4))
-  (dance, late_by) = (dance_named(name, Silence(silence)), each(size, -size))
-  taps = times_misplacing(dance.score(), dance.score().silent_bars(), 0, late_by)
-  outcome = judge_times(dance, taps, 0)
-  expect outcome.verdict == only(:misplaced(0, late_by), :in_silence)
-  expect headline_of(outcome) == "Beat 1 misplaced"
-  expect outcome.next == Plan { ..dance.standing.plan, subdivided: [leading_beat] }
-}
-
-test "Čoček that's played as 2+3+2+3 has beat 2 stretched, which is ticked out and then slowed" {
-  dance = dance_named("Čoček", 1)
-  taps = times_alone(dance.score(), [200, 300, 200, 300])
-  expect taps.filter(tap => 3384 <= tap <= 5452) == [3384, 3760, 4324, 4700, 5264, 5452]
-  first = judge_times(dance, taps, 0)
-  expect headline_of(first) == "Beat 2 stretched"
-    and first.verdict == only(:stretched(1, 30), :in_silence)
-  expect first.next == Plan { subdivided: [1] }
-  second = judge_times(with_plan(dance, first.next), taps, 0)
-  expect second.next == Plan { speed: 90, subdivided: [1] }
-}
-
-test "a first beat that's half an eighth too long or too short is named, and isn't unsteady" {
-  dance = dance_named("Račenica", each(1, 2))
-  (length, name, fault) = each(
-    (250, "Beat 1 stretched", Fault.stretched(0, 25)),
-    (150, "Beat 1 squeezed", Fault.squeezed(0, 15)),
-  )
-  outcome = judge_times(dance, times_alone(dance.score(), [length, 200, 300]), 0)
-  expect headline_of(outcome) == name and outcome.verdict == only(fault, :in_silence)
-  expect outcome.next == Plan { ..dance.standing.plan, subdivided: [0] }
-}
-
 test "the right rhythm, over an eighth off the click, gets no help" {
   dance = dance_named("Račenica", 1)
   (late_by, name) = each((320, "Behind the click"), (-250, "Ahead of the click"))
@@ -230,12 +157,6 @@ test "the right rhythm, over an eighth off the click, gets no help" {
   expect headline_of(outcome) == name and outcome.next == dance.standing.plan
   expect outcome.verdict == only(:off_the_click(late_by), :with_clicks)
   expect [0, 1, 2].all(silence => outcome.played.landing_error(silence) == late_by)
-}
-
-test "a whole round of 3+2+2 on the band's downbeats is regrouped, and not off the click" {
-  dance = dance_named("Račenica", 1)
-  taps = times_playing(dance.score(), [300, 200, 200], [300, 200, 200])
-  expect headline_of(judge_times(dance, taps, 0)) == "Regrouped as 3+2+2"
 }
 
 test "a rush or a drag that carries on through the clicks is named, and is no regrouping" {

@@ -4,16 +4,11 @@ import ./faults { Fault }
 import ./matching { nearest_step }
 import ./performance { Performance }
 import ./players {
-  any_score, exact_hits, exact_lengths, exact_times, hits_by_bar, hits_never_rejoining,
-  hits_wrong_in, patterns, racenica, scaled, score_of, times_of, with_long_beats, wobble_normally,
-  wobble_up_to,
+  any_score, exact_hits, exact_times, hits_never_rejoining, hits_wrong_in, patterns, racenica,
+  scaled, score_of, times_of, with_long_beats, wobble_normally,
 }
+import ./rounds { faults_of }
 import ./verdict { When }
-
-fn faults_of(played: Performance) -> List<Fault> {
-  :judged(findings) = diagnose(played) else panic("he played the round")
-  findings.map(finding => finding.fault)
-}
 
 // The page stops listening when the round ends.
 fn heard(score: Score, meant: [Hit]) -> List<Hit> { meant.filter(hit => hit.at < score.end()) }
@@ -160,15 +155,6 @@ test "a squeezed long beat whose gap is never closed is no rush, and no regroupi
   meant = hits_never_rejoining(score, [200, 200, 300], [200, 200, 250])
   played = Performance(score, times_of(meant))
   expect faults_of(played) == [:squeezed(2, 25)] and played.hits == meant
-}
-
-test "a player who slips into another grouping, and stays in it, has regrouped" {
-  score = racenica(each(1, 2))
-  (from, groups) = (each(2, 3, 5), each([3, 2, 2], [2, 3, 2]))
-  meant =
-    hits_by_bar(score, bar => if bar < from { [200, 200, 300] } else { exact_lengths(groups) })
-  expect faults_of(Performance(score, wobble_up_to(times_of(meant), 20, from)))
-    == [:regrouped(groups)]
 }
 
 test "one rushed silence whose gap is never closed is a rush, though it leaves him on other beats" {

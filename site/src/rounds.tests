@@ -37,6 +37,11 @@ pub fn with_plan(dance: Dance, plan: Plan) -> Dance {
 
 pub fn verdict_on(score: Score, times: [Int]) -> Verdict { diagnose(Performance(score, times)) }
 
+pub fn faults_of(played: Performance) -> List<Fault> {
+  :judged(findings) = diagnose(played) else panic("he played the round")
+  findings.map(finding => finding.fault)
+}
+
 pub fn only(fault: Fault, when: When) -> Verdict { :judged([Finding { fault, when }]) }
 
 pub fn is_named(habit: Habit, verdict: Verdict) -> Bool {
