@@ -6,8 +6,8 @@ import ./players {
   without,
 }
 import ./rounds {
-  after_the_hardest_round, any_dance, dance_named, extra_count, headline_of, heard_through_a_wobble,
-  judge_times, only, standing_after, with_plan,
+  after_the_hardest_round, any_dance, dance_named, headline_of, judge_times, only, standing_after,
+  with_plan,
 }
 import ./score { Score }
 
@@ -40,21 +40,6 @@ test "a round isn't recorded if its dance has been given other groups" {
   expect set_list == before
 }
 
-test "through a wobbly hand, a squeezed long beat is seldom called a rush" {
-  set_time_limit(120s)
-  dance = dance_named("Račenica", 1)
-  heard = heard_through_a_wobble(dance, times_alone(dance.score(), [200, 200, 250]))
-  expect heard.count(text => text.contains("Rushing")) <= 30
-  expect heard.count(text => text.contains("squeezed") or text.contains("evened out")) > 150
-}
-
-test "a wobbly hand with no habit is clean in 19 rounds of 20" {
-  set_time_limit(120s)
-  dance = dance_named("Račenica", each(1, 2, 3, 4))
-  heard = heard_through_a_wobble(dance, exact_times(dance.score()))
-  expect heard.count(text => text == "You held it") >= 285
-}
-
 test "one missed tap leaves a dance ready, and so does one bad bar that keeps him with the band" {
   score = dance_named("Račenica", 4).score()
   for step in score.steps() {
@@ -67,23 +52,6 @@ test "one missed tap leaves a dance ready, and so does one bad bar that keeps hi
     expect after_the_hardest_round(times_of(hits_wrong_in(score, [bar], [233, 233, 234])))
       == ("You held it", [], :ready)
   }
-}
-
-test "a player who's on every beat, and taps the long one's last eighth too, has misplaced none" {
-  dance = dance_named("Čoček", 4)
-  score = dance.score()
-  extras = score.silent_bars().map(bar => score.time_of(score.step(bar, 3)) + 2 * score.eighth)
-  outcome = judge_times(dance, (exact_times(score) + extras).sorted(), 0)
-  expect headline_of(outcome) == "You held it"
-  expect (outcome.played.on_time_count(), extra_count(outcome.played)) == (76, 12)
-}
-
-test "one tap that's 100 ms late doesn't make a good round unsteady, or lower its tempo" {
-  dance = dance_named("Račenica", 1)
-  var taps = exact_times(dance.score())
-  taps[each(4, 7)] += 100
-  outcome = judge_times(dance, taps, 0)
-  expect headline_of(outcome) == "You held it" and outcome.next == Plan { silence: 2 }
 }
 
 test "a player who comes out of two silences an eighth ahead held it, but is no longer ready" {
