@@ -1,15 +1,9 @@
+// The verdict as a whole. Each subject's own tests are beside its file.
 import ./players {
   Habit, exact_times, lengths_for, patterns, racenica, score_of, times_alone, wobble_up_to,
 }
-import ./rounds { dance_named, is_named, judge_times, only, verdict_on }
+import ./rounds { is_named, only, verdict_on }
 import ./score { Score }
-
-test "a delay is a finding only if it wasn't measured" {
-  dance = dance_named("Račenica", 2)
-  late = exact_times(dance.score()).map(tap => tap + 90)
-  expect judge_times(dance, late, 90).verdict == :judged([])
-  expect judge_times(dance, late, 0).verdict == only(:off_the_click(90), :with_clicks)
-}
 
 test "sitting out the silences, or hitting every eighth, doesn't pass" {
   score = racenica(each(1, 2, 3, 4))

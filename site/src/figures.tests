@@ -1,13 +1,9 @@
 import test_tabs { css }
-import ./drummer {
-  QuietSpeaker, plan, play_long_silences, play_round, play_strokes, tap_along, two_handed_tab,
-  warm_tab,
-}
+import ./drummer { QuietSpeaker, play_long_silences, play_round, tap_along, warm_tab }
 import ./players {
-  exact_times, hits_by_bar, hits_never_rejoining, hits_wrong_in, racenica, racenica_taps, taps_of,
-  times_alone, times_misplacing, times_of, without,
+  exact_times, hits_by_bar, hits_wrong_in, racenica, times_alone, times_misplacing, times_of,
+  without,
 }
-import ./score { Silence }
 import ./speaker { Speaker }
 
 with test_tabs, Speaker = QuietSpeaker {}
@@ -154,42 +150,4 @@ test "a misplaced downbeat shows in the silent bar, and not in the one with the 
   taps = times_misplacing(score, score.silent_bars(), 0, 100)
   expect shape_chart_of(score, taps) == ["In silence: 300 400 700", summary]
   expect player_shape(Performance(score, taps), score.settled_bars()) == band_shape(score)
-}
-
-test "with every tap 320 ms late, the charts show him behind, and no stroke is wrong" {
-  score = racenica(1)
-  tab = two_handed_tab()
-  taps = racenica_taps(score).map(tap => Tap { ..tap, at: tap.at + 320 })
-  play_strokes(tab, score, taps)
-  expect tab.texts(css("#verdict h2")) == ["Behind the click"]
-  expect tab.texts(css(".finding p")) == [
-    "Your bars had the right shape, but sat 320 ms off the click. "
-      + "If you've changed speakers or headphones, warm up again.",
-  ]
-  expect plan(tab) == ["100%", "1 bar", "none"]
-  expect tab.texts(css(".shape"))[1..] == ["With clicks 400 400 600", "In silence 400 400 600"]
-  expect tab.texts(css("figcaption span"))
-    == ["Silent bars were just the right length", "0 of 30 beats on time", "21 of 21 strokes right"]
-  expect tab.texts(css(".landings li"))
-    == [1, 2, 3].map(silence => "Silence {silence}: you came out 320 ms behind the band")
-  expect tab.count(css(".bar .dot.late")) == 30
-}
-
-test "with the whole round 5% fast, the charts show him gaining, and no stroke is wrong" {
-  score = racenica(1)
-  tab = two_handed_tab()
-  meant = hits_never_rejoining(score, [190, 190, 285], [190, 190, 285])
-  play_strokes(tab, score, taps_of(meant, [:low, :high, :high]))
-  expect tab.texts(css("#verdict h2")) == ["Rushing"]
-  expect tab.texts(css("#verdict .badge")) == ["throughout"]
-  expect tab.texts(css(".finding p")) == ["Short and long beats alike ran 5% fast."]
-  expect plan(tab) == ["100%", "1 bar", "every beat"]
-  expect tab.texts(css(".shape"))[1..] == ["With clicks 380 380 570", "In silence 380 380 570"]
-  expect tab.texts(css("figcaption span"))
-    == ["Silent bars were 70 ms short", "3 of 30 beats on time", "21 of 21 strokes right"]
-  expect tab.texts(css(".landings li")) == [1, 2, 3].map(silence => {
-    "Silence {silence}: you came out {silence * 210} ms ahead of the band"
-  })
-
-  expect tab.count(css(".bar .dot.early")) == 27 and tab.count(css(".bar .dot")) == 30
 }

@@ -1,4 +1,5 @@
 import random
+import ./coach { Plan }
 import ./diagnosis { diagnose }
 import ./faults { Fault }
 import ./matching { nearest_step }
@@ -7,14 +8,14 @@ import ./players {
   any_score, exact_hits, exact_times, hits_never_rejoining, hits_wrong_in, patterns, racenica,
   scaled, score_of, times_of, with_long_beats, wobble_normally,
 }
-import ./rounds { faults_of }
+import ./rounds { dance_named, faults_of, headline_of, judge_times, only }
 import ./verdict { When }
 
-// The page stops listening when the round ends.
-fn heard(score: Score, meant: [Hit]) -> List<Hit> { meant.filter(hit => hit.at < score.end()) }
+// ---- A steady offset
 
+// The page stops listening when the round ends.
 fn delayed(score: Score, meant: [Hit], late_by: Int) -> List<Hit> {
-  heard(score, meant.map(hit => Hit { ..hit, at: hit.at + late_by }))
+  meant.map(hit => Hit { ..hit, at: hit.at + late_by }).filter(hit => hit.at < score.end())
 }
 
 fn puts_a_tap_on_each_downbeat(score: Score, late_by: Int) -> Bool {
@@ -29,6 +30,15 @@ fn expect_off_the_click(score: Score, meant: [Hit], late_by: Int) {
   }
 
   expect faults_of(played) == [:off_the_click(late_by)] and played.hits == meant
+}
+
+test "the right rhythm, over an eighth off the click, gets no help" {
+  dance = dance_named("Račenica", 1)
+  (late_by, name) = each((320, "Behind the click"), (-250, "Ahead of the click"))
+  outcome = judge_times(dance, exact_times(dance.score()).map(tap => tap + late_by), 0)
+  expect headline_of(outcome) == name and outcome.next == dance.standing.plan
+  expect outcome.verdict == only(:off_the_click(late_by), :with_clicks)
+  expect [0, 1, 2].all(silence => outcome.played.landing_error(silence) == late_by)
 }
 
 test "every steady offset within half a bar is off the click, unless it looks like a regrouping" {
@@ -90,6 +100,8 @@ test "a real fault is still named beside a steady offset" {
   expect faults_of(played) == [:squeezed(2, length / 10), :off_the_click(late_by)]
 }
 
+// ---- Adrift
+
 // `percent` is the length of his bar, against the band's.
 fn expect_change_of_pace(score: Score, meant: [Hit], percent: Int, when: When) {
   played = Performance(score, times_of(meant))
@@ -97,6 +109,25 @@ fn expect_change_of_pace(score: Score, meant: [Hit], percent: Int, when: When) {
   fault: Fault = if percent < 100 { :rushed(0) } else { :dragged(0) }
   expect findings.map(finding => (fault.is_like(finding.fault), finding.when)) == [(true, when)]
   expect played.hits == meant
+}
+
+test "a rush or a drag that carries on through the clicks is named, and is no regrouping" {
+  dance = dance_named("Račenica", 1)
+  (lengths, name, next) = each(
+    ([190, 190, 285], "Rushing", Plan { subdivided: [0, 1, 2] }),
+    ([210, 210, 315], "Dragging", Plan { speed: 90 }),
+  )
+  outcome = judge_times(dance, times_of(hits_never_rejoining(dance.score(), lengths, lengths)), 0)
+  expect headline_of(outcome) == name and outcome.next == next
+}
+
+test "a player who rushes the silences, and never closes the gap, is rushing" {
+  dance = dance_named("Račenica", 1)
+  taps = times_of(hits_never_rejoining(dance.score(), [200, 200, 300], [180, 180, 270]))
+  outcome = judge_times(dance, taps, 0)
+  expect outcome.verdict == only(:rushed(11), :in_silence) and outcome.next.subdivided == [0, 1, 2]
+  expect [0, 1, 2].map(silence => outcome.played.landing_error(silence) else 0)
+    == [-140, -280, -420]
 }
 
 test "every pace from 3% to 15% off is a rush or a drag, if he never rejoins the clicks" {
