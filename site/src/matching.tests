@@ -9,6 +9,8 @@ import ./players {
 import ./rounds { dance_named, headline_of, judge_times, missed_count, only }
 import ./score { Silence }
 
+// ---- Which beat each tap goes to
+
 fn steps_of(score: Score, taps: [Int]) -> List<Int> { match_taps(score, taps).map(hit => hit.step) }
 
 fn count_to(size: Int) -> List<Int> { List.filled_by(size, step => step) }
