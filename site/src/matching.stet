@@ -12,15 +12,12 @@ part lemmas/matching
 // A tap that's known to be an extra has the step of the beat that it fell in.
 pub data Hit { at: Int, step: Int, is_extra: Bool = false }
 
+// How late all of a round's taps were. With 0, it would be in the band's time.
 pub type Offset = Int where it != 0
 
-// A round is heard in just one of these ways. The last two are for a player who has lost the
-// clicks.
-pub type Hearing =
-  | in_the_bands_time
-  // All his taps were this late, and are matched with it taken off.
-  | at_an_offset(late_by: Offset)
-  | adrift  // He slid away from the band, so he's followed throughout.
+// A round is heard in just one of these ways. Only a player who has lost the clicks is heard at an
+// offset, or as adrift: he slid away from the band, and so has to be followed throughout.
+pub type Hearing = in_the_bands_time | at_an_offset(Offset) | adrift
 
 pub data Matching { hits: List<Hit>, hearing: Hearing }
 
